@@ -1,0 +1,113 @@
+// The rules in NOTES.md, on short stretches of noise.
+
+import leakremover { Remover, Settings, max_sample }
+import random
+import ./plain
+
+const small = Settings { weights: 64 }
+
+fn noise(seed: Int, size: Size, level: F64) -> List<F32> {
+  var rng = random.new(seed)
+  List.filled_by(size, _ => F32(level * (2.0 * rng.float() - 1.0)))
+}
+
+// The track at half its level, `lag` samples late.
+fn echo(track: [F32], lag: Size) -> List<F32> {
+  List.filled_by(track.size, i => if i < lag { F32(0) } else { 0.5 * track[i - lag] })
+}
+
+data Take { microphone: List<F32>, track: List<F32> }
+
+// A track with a silent gap, and a recording of its echo with bursts of another sound.
+fn any_take(seed: Int, size: Size) -> Take {
+  var rng = random.new(seed), track = noise(seed + 1, size, 0.3)
+  gap = rng.below(size)
+  track[gap..min(gap + rng.below(300), size)].fill(0.0)
+
+  var microphone = echo(track, rng.below(64))
+  for i, sample in noise(seed + 2, size, 0.4) {
+    microphone[i] += if i / 1700 % 2 == 1 { sample } else { 0.01 * sample }
+  }
+
+  Take { microphone, track }
+}
+
+fn cleaned(settings: Settings, microphone: [F32], track: [F32]) -> List<F32> {
+  var remover = Remover.new(settings), audio = copy microphone
+  remover.clean(edit audio, track)
+  audio
+}
+
+fn bits(audio: [F32]) -> List<u32> { audio.map(sample => sample.bits()) }
+
+fn peak(audio: [F32]) -> F32 {
+  var most = F32(0)
+  for sample in audio { most = max(most, sample.abs()) }
+  if audio.all(sample => sample.is_finite()) { most } else { F32.infinity() }
+}
+
+test "an echo is learned at either end of the window" {
+  track = noise(1, 16_000, 0.3)
+  expect peak(cleaned(small, echo(track, each(0, 63)), track)[15_000..]) < 1e-3
+}
+
+test "a silent track leaves every bit of the recording alone" (samples: List<F32>) {
+  original = samples + [-0.0, 1e-42, max_sample]
+  var remover = Remover.new(small), audio = copy original
+  remover.clean(edit audio, List.filled(audio.size, each(F32(0.0), F32(-0.0)))) catch _ {
+    expect peak(original) > max_sample
+  }
+
+  expect bits(audio) == bits(original)
+}
+
+test "the recording is untouched again once the track's echo is over" {
+  track = noise(1, 2000, 0.3) + List.filled(500, F32(0))
+  microphone = echo(track, 9)[..2000] + noise(2, 500, 0.3)
+  expect bits(cleaned(small, microphone, track)[2064..]) == bits(microphone[2064..])
+}
+
+test "block sizes never change the result" (seed: u8, sizes: List<u8>) {
+  Take { microphone, track } = any_take(seed, 4000)
+  var remover = Remover.new(small), audio = copy microphone, at = 0
+  for size in sizes {
+    end = min(at + size, audio.size)
+    remover.clean(edit audio[at..end], track[at..end])
+    at = end
+  }
+
+  for i in at..audio.size { remover.clean(edit audio[i..i + 1], track[i..i + 1]) }
+
+  expect bits(audio) == bits(cleaned(small, microphone, track))
+}
+
+test "the result is close to the plain version's" (seed: u8) {
+  settings = Settings { weights: each(64, 192) }
+  Take { microphone, track } = any_take(seed, 4000)
+  expected = plain.clean(microphone, track, settings.weights)
+  actual = cleaned(settings, microphone, track)
+  expect peak(List.filled_by(actual.size, i => actual[i] - expected[i])) < 1e-5
+}
+
+test "a refused block changes neither the audio nor what comes after" {
+  Take { microphone, track } = any_take(1, 1000)
+  var remover = Remover.new(small), audio = copy microphone
+  remover.clean(edit audio[..500], track[..500])
+
+  bad = each(F32.nan(), F32.infinity(), -F32.infinity(), F32(1000.1), F32(-1000.1))
+  var good_block: List<F32> = [0.1, 0.2, 0.3], bad_block: List<F32> = [0.1, bad, 0.3]
+  expect remover.clean(edit good_block, track[..2]) fails :sizes_differ(3, 2)
+  expect remover.clean(edit good_block, bad_block) fails :bad_track_sample(1)
+  expect remover.clean(edit bad_block, good_block) fails :bad_microphone_sample(1)
+  expect good_block == [0.1, 0.2, 0.3] and bits(bad_block) == bits([0.1, bad, 0.3])
+
+  remover.clean(edit audio[500..], track[500..])
+  expect bits(audio) == bits(cleaned(small, microphone, track))
+}
+
+test "a refusal says what was wrong" {
+  expect "{leakremover.BadBlock.sizes_differ(3, 2)}"
+    == "the microphone has 3 samples, but the track has 2"
+  expect "{leakremover.BadBlock.bad_track_sample(7)}"
+    == "track sample 7 isn't a number from -1000 to 1000"
+}
