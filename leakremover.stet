@@ -2,13 +2,17 @@
 
 pub module
 
+import ./delay_line { DelayLine }
 import ./filter { Filter }
 
 // A multiple of 64, from 64 to 16,384.
 pub type WeightCount = filter.WeightCount
 
 pub data Settings {
-  // How many samples of echo are learned. The default is 16 ms at 48 kHz.
+  // How many samples pass between playing a sound and its first echo in the recording. Round it
+  // down, since an echo that comes sooner can't be removed.
+  delay: Size = 0,
+  // How many samples of echo are learned, starting at `delay`. The default is 16 ms at 48 kHz.
   weights: WeightCount = 768,
 }
 
@@ -44,13 +48,14 @@ const smallest_gain = 1e-15
 
 // Cleans one stream of mono audio. All that it remembers is counted in samples and not in blocks.
 pub type Remover {
+  delay: DelayLine,
   filter: Filter,
   // How many more samples the track's last sound can still be heard for.
   audible_for: Size = 0,
 }
 
 pub fn Remover.new(settings: Settings) -> Remover {
-  Remover { filter: Filter.new(settings.weights) }
+  Remover { delay: DelayLine.new(settings.delay), filter: Filter.new(settings.weights) }
 }
 
 // Subtracts the predicted leak from the next block of the recording, in place. `track` is what was
@@ -72,9 +77,9 @@ simd fn Remover.clean_samples(edit self, edit microphone: [F32], track: [F32]) {
 }
 
 inline fn Remover.clean_sample(edit self, heard: F32, played: F32) -> F32 {
-  leak = F64(@filter.predict(flush(F64(played), smallest_sample)))
+  leak = F64(@filter.predict(flush(F64(@delay.shift(played)), smallest_sample)))
 
-  if played != 0.0 { @audible_for = @filter.size() }
+  if played != 0.0 { @audible_for = @delay.size() + @filter.size() }
   if @audible_for == 0 { return heard }
   @audible_for -= 1
 

@@ -1,9 +1,9 @@
 // The remover as a textbook would give it, for tests to compare with. It takes the whole recording
 // at once, sums in order, and shares no code with the package.
 
-pub fn clean(microphone: [F32], track: [F32], size: Size) -> List<F32> {
+pub fn clean(microphone: [F32], track: [F32], delay: Size, size: Size) -> List<F32> {
   // The track with silence before it, so that the window at `now` is input[now..now + size].
-  input = List.filled(size - 1, F32(0)) + track
+  input = List.filled(delay + size - 1, F32(0)) + track
   var weights = List.filled(size, F32(0)), output = List<F32>()
   for now, heard in microphone {
     window = input[now..now + size]

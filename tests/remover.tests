@@ -4,7 +4,7 @@ import leakremover { Remover, Settings, max_sample }
 import random
 import ./plain
 
-const small = Settings { weights: 64 }
+const small = Settings { delay: 5, weights: 64 }
 
 fn noise(seed: Int, size: Size, level: F64) -> List<F32> {
   var rng = random.new(seed)
@@ -24,7 +24,7 @@ fn any_take(seed: Int, size: Size) -> Take {
   gap = rng.below(size)
   track[gap..min(gap + rng.below(300), size)].fill(0.0)
 
-  var microphone = echo(track, rng.below(64))
+  var microphone = echo(track, rng.between(5, 63))
   for i, sample in noise(seed + 2, size, 0.4) {
     microphone[i] += if i / 1700 % 2 == 1 { sample } else { 0.01 * sample }
   }
@@ -47,8 +47,16 @@ fn peak(audio: [F32]) -> F32 {
 }
 
 test "an echo is learned at either end of the window" {
+  delay = each(0, 1, 2400)
+  track = noise(1, delay + 16_000, 0.3)
+  microphone = echo(track, delay + each(0, 63))
+  expect peak(cleaned(Settings { ..small, delay }, microphone, track).last_items(1000)) < 1e-3
+}
+
+test "an echo just outside the window stays" {
   track = noise(1, 16_000, 0.3)
-  expect peak(cleaned(small, echo(track, each(0, 63)), track)[15_000..]) < 1e-3
+  microphone = echo(track, small.delay + each(-1, 64))
+  expect peak(cleaned(small, microphone, track).last_items(1000)) > 0.1
 }
 
 test "a silent track leaves every bit of the recording alone" (samples: List<F32>) {
@@ -64,7 +72,7 @@ test "a silent track leaves every bit of the recording alone" (samples: List<F32
 test "the recording is untouched again once the track's echo is over" {
   track = noise(1, 2000, 0.3) + List.filled(500, F32(0))
   microphone = echo(track, 9)[..2000] + noise(2, 500, 0.3)
-  expect bits(cleaned(small, microphone, track)[2064..]) == bits(microphone[2064..])
+  expect bits(cleaned(small, microphone, track)[2069..]) == bits(microphone[2069..])
 }
 
 test "block sizes never change the result" (seed: u8, sizes: List<u8>) {
@@ -82,9 +90,9 @@ test "block sizes never change the result" (seed: u8, sizes: List<u8>) {
 }
 
 test "the result is close to the plain version's" (seed: u8) {
-  settings = Settings { weights: each(64, 192) }
+  settings = Settings { delay: each(0, 5), weights: each(64, 192) }
   Take { microphone, track } = any_take(seed, 4000)
-  expected = plain.clean(microphone, track, settings.weights)
+  expected = plain.clean(microphone, track, settings.delay, settings.weights)
   actual = cleaned(settings, microphone, track)
   expect peak(List.filled_by(actual.size, i => actual[i] - expected[i])) < 1e-5
 }
