@@ -10,3 +10,6 @@
 4. The track gets much quieter in my recording, and singing loudly over it doesn't bring it back or spoil my voice.
 5. A bad block changes neither my recording nor what has been learned.
 6. Cleaning a block never allocates memory or crashes, so it's safe in an audio callback.
+
+## Other rules
+- After 32 zeros in a row, the microphone counts as muted. Its output stays silent, and what was learned is kept.

@@ -4,11 +4,16 @@ pub module
 
 import ./delay_line { DelayLine }
 import ./filter { Filter }
+import ./pace { Pace }
+
+// Samples a second, from 8,000 up.
+pub type SampleRate = pace.SampleRate
 
 // A multiple of 64, from 64 to 16,384.
 pub type WeightCount = filter.WeightCount
 
 pub data Settings {
+  sample_rate: SampleRate,
   // How many samples pass between playing a sound and its first echo in the recording. Round it
   // down, since an echo that comes sooner can't be removed.
   delay: Size = 0,
@@ -37,25 +42,30 @@ BadBlock is Shown {
   }
 }
 
-const learning_rate = 0.07
-
-// A power of -100 dB, which keeps a faint track from causing huge nudges.
-const power_floor = 1e-10
-
 // Smaller values are inaudible, and would lead to subnormal floats, which are very slow.
 const smallest_sample = 1e-10
 const smallest_gain = 1e-15
+
+// A live microphone never gives this many zeros in a row. A muted one has no leak to subtract, and
+// would look like a perfect result, which would put off learning.
+const muted_after = 32
 
 // Cleans one stream of mono audio. All that it remembers is counted in samples and not in blocks.
 pub type Remover {
   delay: DelayLine,
   filter: Filter,
+  pace: Pace,
   // How many more samples the track's last sound can still be heard for.
   audible_for: Size = 0,
+  zeros_heard: Size = 0,
 }
 
 pub fn Remover.new(settings: Settings) -> Remover {
-  Remover { delay: DelayLine.new(settings.delay), filter: Filter.new(settings.weights) }
+  Remover {
+    delay: DelayLine.new(settings.delay),
+    filter: Filter.new(settings.weights),
+    pace: Pace.new(settings.sample_rate, settings.weights),
+  }
 }
 
 // Subtracts the predicted leak from the next block of the recording, in place. `track` is what was
@@ -79,13 +89,14 @@ simd fn Remover.clean_samples(edit self, edit microphone: [F32], track: [F32]) {
 inline fn Remover.clean_sample(edit self, heard: F32, played: F32) -> F32 {
   leak = F64(@filter.predict(flush(F64(@delay.shift(played)), smallest_sample)))
 
+  @zeros_heard = if heard == 0.0 { min(@zeros_heard + 1, muted_after) } else { 0 }
   if played != 0.0 { @audible_for = @delay.size() + @filter.size() }
   if @audible_for == 0 { return heard }
   @audible_for -= 1
+  if @zeros_heard == muted_after { return heard }
 
   cleaned = F64(heard) - leak
-  step = learning_rate / (@filter.energy() + F64(@filter.size()) * power_floor)
-  @filter.nudge(flush(step * cleaned, smallest_gain))
+  @filter.nudge(flush(@pace.gain(cleaned, @filter.energy()), smallest_gain))
   F32(cleaned)
 }
 

@@ -40,7 +40,7 @@ fn main() -> u8 {
   voice = song.voice(size, intro_bars: 2)
   recorded = song.record(voice, song.leak(track, song.room(1), playback_delay))
 
-  var remover = Remover.new(Settings { delay: playback_delay }), audio = copy recorded
+  var remover = Remover.new(Settings { sample_rate, delay: playback_delay }), audio = copy recorded
   started = Clock.monotonic()
   for start in 0..size by block_size {
     end = min(start + block_size, size)

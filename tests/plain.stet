@@ -1,11 +1,21 @@
 // The remover as a textbook would give it, for tests to compare with. It takes the whole recording
 // at once, sums in order, and shares no code with the package.
 
-pub fn clean(microphone: [F32], track: [F32], delay: Size, size: Size) -> List<F32> {
+fn is_silent(audio: [F32]) -> Bool { audio.find_last_where(x => x != 0.0) is none }
+
+pub fn clean(microphone: [F32], track: [F32], rate: Int, delay: Size, size: Size) -> List<F32> {
   // The track with silence before it, so that the window at `now` is input[now..now + size].
   input = List.filled(delay + size - 1, F32(0)) + track
   var weights = List.filled(size, F32(0)), output = List<F32>()
+  var power = 0.0, output_level = 0.0, track_level = 0.0
+  var frame = List<(F64, F64)>(), cleanness = List<F64>(), peak = 0.0, cleanest = 0.0
   for now, heard in microphone {
+    is_muted = now >= 31 and is_silent(microphone[now - 31..now + 1])
+    if is_muted or is_silent(track[..now + 1].last_items(delay + size)) {
+      output.push(heard)
+      continue
+    }
+
     window = input[now..now + size]
     var prediction = F32(0), energy = 0.0
     for i in 0..size {
@@ -16,8 +26,30 @@ pub fn clean(microphone: [F32], track: [F32], delay: Size, size: Size) -> List<F
     cleaned = F64(heard) - F64(prediction)
     output.push(F32(cleaned))
 
-    gain = F32(0.07 * cleaned / (energy + F64(size) * 1e-10))
-    for i in 0..size { weights[i] += gain * window[i] }
+    track_power = energy / F64(size) + 1e-10
+    power += (cleaned * cleaned + 1e-20 - power) * 750.0 / F64(rate)
+    output_level = max(power, output_level * (1.0 - 96.0 / F64(rate)))
+    track_level = max(track_power, track_level * (1.0 - 96.0 / F64(rate)))
+    step = 0.04 / (1.0 + (output_level / track_level * cleanest / 80.0).powi(2))
+    gain = F32(step * cleaned / (F64(size) * (track_power + 3.0 * output_level)))
+    for i in 0..size { weights[i] = gain.mul_add(window[i], weights[i]) }
+
+    frame.push((track_power, cleaned * cleaned + 1e-20))
+    if frame.size == rate / 10 {
+      loudness = frame.sum(powers => powers.0)
+      peak = max(loudness, peak * 0.993)
+      if loudness >= peak / 1000.0 {
+        cleanness.push(loudness / frame.sum(powers => powers.1))
+
+        // The best of the current second's frames and the seven whole seconds before it.
+        cleanest = 0.0
+        for each_frame in cleanness[max(0, (cleanness.size - 1) / 10 - 7) * 10..] {
+          cleanest = max(cleanest, each_frame)
+        }
+      }
+
+      frame.clear()
+    }
   }
 
   output

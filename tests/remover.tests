@@ -4,7 +4,7 @@ import leakremover { Remover, Settings, max_sample }
 import random
 import ./plain
 
-const small = Settings { delay: 5, weights: 64 }
+const small = Settings { sample_rate: 8000, delay: 5, weights: 64 }
 
 fn noise(seed: Int, size: Size, level: F64) -> List<F32> {
   var rng = random.new(seed)
@@ -18,7 +18,8 @@ fn echo(track: [F32], lag: Size) -> List<F32> {
 
 data Take { microphone: List<F32>, track: List<F32> }
 
-// A track with a silent gap, and a recording of its echo with bursts of another sound.
+// A track with a silent gap, and a recording of its echo with bursts of another sound, and
+// a moment when it was muted.
 fn any_take(seed: Int, size: Size) -> Take {
   var rng = random.new(seed), track = noise(seed + 1, size, 0.3)
   gap = rng.below(size)
@@ -29,6 +30,8 @@ fn any_take(seed: Int, size: Size) -> Take {
     microphone[i] += if i / 1700 % 2 == 1 { sample } else { 0.01 * sample }
   }
 
+  muted = rng.below(size)
+  microphone[muted..min(muted + rng.below(100), size)].fill(0.0)
   Take { microphone, track }
 }
 
@@ -75,6 +78,15 @@ test "the recording is untouched again once the track's echo is over" {
   expect bits(cleaned(small, microphone, track)[2069..]) == bits(microphone[2069..])
 }
 
+test "a muted microphone stays silent, and what was learned is kept" {
+  track = noise(1, 20_000, 0.3)
+  var microphone = echo(track, 9)
+  microphone[16_000..19_000].fill(0.0)
+  audio = cleaned(small, microphone, track)
+  expect peak(audio[16_031..19_000]) == 0.0
+  expect peak(audio[19_000..]) < 1e-3
+}
+
 test "block sizes never change the result" (seed: u8, sizes: List<u8>) {
   Take { microphone, track } = any_take(seed, 4000)
   var remover = Remover.new(small), audio = copy microphone, at = 0
@@ -90,9 +102,9 @@ test "block sizes never change the result" (seed: u8, sizes: List<u8>) {
 }
 
 test "the result is close to the plain version's" (seed: u8) {
-  settings = Settings { delay: each(0, 5), weights: each(64, 192) }
+  settings = Settings { ..small, delay: each(0, 5), weights: each(64, 192) }
   Take { microphone, track } = any_take(seed, 4000)
-  expected = plain.clean(microphone, track, settings.delay, settings.weights)
+  expected = plain.clean(microphone, track, settings.sample_rate, settings.delay, settings.weights)
   actual = cleaned(settings, microphone, track)
   expect peak(List.filled_by(actual.size, i => actual[i] - expected[i])) < 1e-5
 }

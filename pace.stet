@@ -1,0 +1,106 @@
+// Chooses how far to nudge the weights, so that the filter learns the room and not the singer.
+//
+// A voice is in tune with the track, so a filter that goes on learning will use the track to cancel
+// it. But a singer has to breathe. The cleanest moment of the last few seconds shows how much leak
+// is really left, and output that's far louder than that must be singing.
+//
+// The constants were tuned on synthesized songs: bright and dull, with loud and faint leaks.
+
+// The share of the error that a nudge removes when nobody is singing.
+const learning_rate = 0.04
+
+// Learning is at half speed when the output has this many times its cleanest power, beside the
+// track's. Beyond that it slows by the square.
+const singing_ratio = 80.0
+
+// The output's power is added to the track's, this many times over. That limits a nudge even before
+// the first breath has been heard.
+const caution = 3.0
+
+// Longer than a sung phrase. If the room changes, it takes this long for fast learning to resume.
+const memory_seconds = 8
+
+// A frame has to fit inside a breath.
+const frames_per_second = 10
+
+// A frame is left out if its track is 30 dB under the recent peak, which sinks by 0.3 dB a second.
+// Otherwise a long quiet passage would push the last real breath out of memory.
+const faint_share = 1e-3
+const peak_decay = 0.993
+
+// Powers of -100 dB and -200 dB. They keep divisors from zero, and levels from becoming subnormal.
+const track_floor = 1e-10
+const output_floor = 1e-20
+
+pub type SampleRate = Int where it >= 8000
+
+// Sums of power over the frame so far.
+type Frame { samples: Size = 0, track: F64 = 0.0, output: F64 = 0.0 }
+
+pub type Pace {
+  frame_size: Int,
+  window_size: F64,
+  attack: F64,
+  release: F64,
+  // The output's power over the last millisecond or so.
+  output_power: F64 = 0.0,
+  // Levels follow a power up at once, and down over about 10 ms.
+  output_level: F64 = 0.0,
+  track_level: F64 = 0.0,
+  frame: Frame = Frame {},
+  breaths: Breaths = Breaths {},
+}
+
+pub fn Pace.new(sample_rate: SampleRate, window_size: Size) -> Pace {
+  Pace {
+    frame_size: sample_rate / frames_per_second,
+    window_size: F64(window_size),
+    attack: 750.0 / F64(sample_rate),
+    release: 1.0 - 96.0 / F64(sample_rate),
+  }
+}
+
+// Takes the next sample of output and the energy in the filter's window, and returns the gain for
+// the nudge. Without the terms for singing, that's learning_rate * output / energy.
+pub inline fn Pace.gain(edit self, output: F64, energy: F64) -> F64 {
+  track_power = energy / @window_size + track_floor
+  power = output * output + output_floor
+  @output_power += @attack * (power - @output_power)
+  @output_level = max(@output_power, @release * @output_level)
+  @track_level = max(track_power, @release * @track_level)
+
+  singing = @output_level * (@breaths.cleanest / (singing_ratio * @track_level))
+  slowdown = (track_power + caution * @output_level) * (1.0 + singing * singing)
+
+  @frame.track += track_power
+  @frame.output += power
+  if @frame.samples + 1 < @frame_size {
+    @frame.samples += 1
+  } else {
+    @breaths.add(replace(edit @frame, Frame {}))
+  }
+
+  output * (learning_rate / @window_size) / slowdown
+}
+
+// Remembers the cleanest recent frame. A frame's cleanness is its track's power over its output's.
+type Breaths {
+  // The best frame of each second, in a ring. Zero means that there was none.
+  seconds: [F64; memory_seconds] = [0.0; memory_seconds],
+  position: Size = 0,
+  cleanest: F64 = 0.0,
+  track_peak: F64 = 0.0,
+} where position < memory_seconds * frames_per_second
+
+fn Breaths.add(edit self, frame: Frame) {
+  @track_peak = max(frame.track, peak_decay * @track_peak)
+  if frame.track < faint_share * @track_peak { return }
+
+  second = @position / frames_per_second
+  if @position % frames_per_second == 0 { @seconds[second] = 0.0 }
+  @seconds[second] = max(@seconds[second], frame.track / frame.output)
+  @position = (@position + 1) % (memory_seconds * frames_per_second)
+
+  @cleanest = 0.0
+  for cleanness in @seconds { @cleanest = max(@cleanest, cleanness) }
+}
