@@ -1,0 +1,56 @@
+// Runs the three-minute song through the real vector code, and compares it with the plain version.
+
+import leakremover { Remover, Settings }
+import random
+import ./plain
+import /demo/song { sample_rate }
+
+const size = 180 * sample_rate
+const settings = Settings { sample_rate, delay: 2400 }
+
+// A third of one step of 16-bit audio.
+const tolerance: F32 = 1e-5
+
+fn cleaned_in_blocks(recorded: [F32], track: [F32], smallest: Int, largest: Int) -> List<F32> {
+  var remover = Remover.new(settings), audio = copy recorded, rng = random.new(1), start = 0
+  while start < size {
+    end = min(start + rng.between(smallest, largest), size)
+    remover.clean(edit audio[start..end], track[start..end])
+    start = end
+  }
+
+  audio
+}
+
+fn main() -> u8 {
+  track = song.track(size)
+  leak = song.leak(track, song.room(1), settings.delay)
+  recorded = song.record(song.voice(size, intro_bars: 2), leak)
+
+  whole = cleaned_in_blocks(recorded, track, size, size)
+  for (smallest, largest) in [(1, 1), (0, 40), (256, 256), (1, 10_000)] {
+    audio = cleaned_in_blocks(recorded, track, smallest, largest)
+    if audio.map(sample => sample.bits()) != whole.map(sample => sample.bits()) {
+      Console.print("blocks of {smallest} to {largest} samples changed the result")
+      return 1
+    }
+  }
+
+  started = Clock.monotonic()
+  expected = plain.clean(recorded, track, sample_rate, settings.delay, settings.weights)
+  Console.print("the plain version took {Clock.monotonic() - started}")
+
+  var furthest = F32(0)
+  for i, sample in whole {
+    distance = (sample - expected[i]).abs()
+    if not (distance <= tolerance) {
+      Console.print("sample {i} is {sample}, but the plain version has {expected[i]}")
+      return 1
+    }
+
+    furthest = max(furthest, distance)
+  }
+
+  Console.print("no sample is more than {furthest} from it")
+  0
+}
