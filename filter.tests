@@ -12,7 +12,7 @@ test "matches plain sums exactly, on whole numbers" (seed: u8) {
 
     var prediction = 0
     for i in 0..size { prediction += weights[i] * window[i] }
-    expect filter.predict(F32(sample)) == F32(prediction)
+    expect filter.predict(F32(sample)) == F64(prediction)
     expect filter.energy() == F64(window.sum(x => x * x))
 
     if rng.chance(0.8) {

@@ -2,6 +2,7 @@
 
 pub module
 
+import hint
 import ./delay_line { DelayLine }
 import ./filter { Filter }
 import ./pace { Pace }
@@ -87,7 +88,7 @@ simd fn Remover.clean_samples(edit self, edit microphone: [F32], track: [F32]) {
 }
 
 inline fn Remover.clean_sample(edit self, heard: F32, played: F32) -> F32 {
-  leak = F64(@filter.predict(flush(F64(@delay.shift(played)), smallest_sample)))
+  leak = @filter.predict(flush(F64(@delay.shift(played)), smallest_sample))
 
   @zeros_heard = if heard == 0.0 { min(@zeros_heard + 1, muted_after) } else { 0 }
   if played != 0.0 { @audible_for = @delay.size() + @filter.size() }
@@ -101,5 +102,10 @@ inline fn Remover.clean_sample(edit self, heard: F32, played: F32) -> F32 {
 }
 
 inline fn flush(value: F64, smallest: F64) -> F32 {
-  if value.abs() < smallest { 0.0 } else { F32(value) }
+  if value.abs() < smallest {
+    hint.cold_path()  // A branch is predicted, while a choice of values would be waited for.
+    return 0.0
+  }
+
+  F32(value)
 }

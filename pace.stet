@@ -61,16 +61,17 @@ pub fn Pace.new(sample_rate: SampleRate, window_size: Size) -> Pace {
 }
 
 // Takes the next sample of output and the energy in the filter's window, and returns the gain for
-// the nudge. Without the terms for singing, that's learning_rate * output / energy.
+// the nudge. Without the terms for singing, that's learning_rate * output / energy. Each sample
+// waits for the last one's gain, so the steps from `output` to the result are kept few.
 pub inline fn Pace.gain(edit self, output: F64, energy: F64) -> F64 {
   track_power = energy / @window_size + track_floor
-  power = output * output + output_floor
-  @output_power += @attack * (power - @output_power)
-  @output_level = max(@output_power, @release * @output_level)
-  @track_level = max(track_power, @release * @track_level)
+  power = output.mul_add(output, output_floor)
+  @output_power = @attack.mul_add(power, (1.0 - @attack) * @output_power)
+  @output_level = larger(@output_power, @release * @output_level)
+  @track_level = larger(track_power, @release * @track_level)
 
   singing = @output_level * (@breaths.cleanest / (singing_ratio * @track_level))
-  slowdown = (track_power + caution * @output_level) * (1.0 + singing * singing)
+  slowdown = @output_level.mul_add(caution, track_power) * singing.mul_add(singing, 1.0)
 
   @frame.track += track_power
   @frame.output += power
@@ -81,6 +82,11 @@ pub inline fn Pace.gain(edit self, output: F64, energy: F64) -> F64 {
   }
 
   output * (learning_rate / @window_size) / slowdown
+}
+
+// One instruction, where `max` takes four to allow for NaNs.
+inline fn larger(a: F64, b: F64) -> F64 {
+  if a > b { a } else { b }
 }
 
 // Remembers the cleanest recent frame. A frame's cleanness is its track's power over its output's.
