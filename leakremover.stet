@@ -2,6 +2,8 @@
 
 pub module
 
+must not panic
+
 import hint
 import ./delay_line { DelayLine }
 import ./filter { Filter }
@@ -61,7 +63,12 @@ pub type Remover {
   zeros_heard: Size = 0,
 }
 
+// True until the track makes a sound, and again once that's further back than the filter reaches.
+pub spec fn Remover.is_idle(self) -> Bool { @audible_for == 0 }
+
 pub fn Remover.new(settings: Settings) -> Remover {
+  claim result.is_idle()
+
   Remover {
     delay: DelayLine.new(settings.delay),
     filter: Filter.new(settings.weights),
@@ -72,6 +79,20 @@ pub fn Remover.new(settings: Settings) -> Remover {
 // Subtracts the predicted leak from the next block of the recording, in place. `track` is what was
 // played while it was recorded. Blocks can have any size. One that's refused changes nothing.
 pub fn Remover.clean(edit self, edit microphone: [F32], track: [F32]) fails BadBlock {
+  // Until the track makes a sound, the recording is untouched.
+  claim if (old self).is_idle() and is_silent(track) {
+    identical(microphone, old microphone) and @is_idle()
+  }
+
+  claim succeeds == (microphone.size == track.size and is_audio(old microphone) and is_audio(track))
+  claim if fails {
+    identical(self, old self) and identical(microphone, old microphone)
+  }
+
+  claim never allocates
+  claim never frees
+  claim terminates
+
   if microphone.size != track.size { fail :sizes_differ(microphone.size, track.size) }
   if microphone.find_where(is_bad) is some(at) { fail :bad_microphone_sample(at) }
   if track.find_where(is_bad) is some(at) { fail :bad_track_sample(at) }
@@ -79,15 +100,29 @@ pub fn Remover.clean(edit self, edit microphone: [F32], track: [F32]) fails BadB
   @clean_samples(edit microphone, track)
 }
 
+pub spec fn is_silent(audio: [F32]) -> Bool {
+  every sample in audio { sample == 0.0 }
+}
+
+pub spec fn is_audio(audio: [F32]) -> Bool {
+  every sample in audio { -1000.0 <= sample <= 1000.0 }
+}
+
 fn is_bad(sample: F32) -> Bool { not (sample.abs() <= max_sample) }
 
 simd fn Remover.clean_samples(edit self, edit microphone: [F32], track: [F32]) {
   require microphone.size == track.size
 
+  claim if (old self).is_idle() and is_silent(track) {
+    identical(microphone, old microphone) and @is_idle()
+  }
+
   for i, played in track { microphone[i] = @clean_sample(microphone[i], played) }
 }
 
 inline fn Remover.clean_sample(edit self, heard: F32, played: F32) -> F32 {
+  claim if (old self).is_idle() and played == 0.0 { identical(result, heard) and @is_idle() }
+
   leak = @filter.predict(flush(F64(@delay.shift(played)), smallest_sample))
 
   @zeros_heard = if heard == 0.0 { min(@zeros_heard + 1, muted_after) } else { 0 }

@@ -32,13 +32,13 @@ const peak_decay = 0.993
 const track_floor = 1e-10
 const output_floor = 1e-20
 
-pub type SampleRate = Int where it >= 8000
+pub type SampleRate = Size where it >= 8000
 
 // Sums of power over the frame so far.
 type Frame { samples: Size = 0, track: F64 = 0.0, output: F64 = 0.0 }
 
 pub type Pace {
-  frame_size: Int,
+  frame_size: Size,
   window_size: F64,
   attack: F64,
   release: F64,
