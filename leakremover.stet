@@ -2,6 +2,8 @@
 
 pub module
 
+part block_proofs
+
 must not panic
 
 import hint
@@ -89,6 +91,10 @@ pub fn Remover.clean(edit self, edit microphone: [F32], track: [F32]) fails BadB
     identical(self, old self) and identical(microphone, old microphone)
   }
 
+  claim if succeeds {
+    went_by_samples(old self, old microphone, track, self, microphone)
+  }
+
   claim never allocates
   claim never frees
   claim terminates
@@ -117,7 +123,18 @@ simd fn Remover.clean_samples(edit self, edit microphone: [F32], track: [F32]) {
     identical(microphone, old microphone) and @is_idle()
   }
 
-  for i, played in track { microphone[i] = @clean_sample(microphone[i], played) }
+  claim went_by_samples(old self, old microphone, track, self, microphone)
+
+  for i, played in track {
+    invariant identical(self, state_after(old self, old microphone, track, i))
+    invariant every j in 0..i {
+      identical(microphone[j], output_at(old self, old microphone, track, j))
+    }
+
+    invariant every j in i..track.size { identical(microphone[j], (old microphone)[j]) }
+
+    microphone[i] = @clean_sample(microphone[i], played)
+  }
 }
 
 inline fn Remover.clean_sample(edit self, heard: F32, played: F32) -> F32 {

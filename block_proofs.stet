@@ -1,0 +1,82 @@
+// Proves that block sizes don't matter. Nothing here runs in a program that uses the package.
+
+part of leakremover
+
+// Cutting a block in two, anywhere, changes neither the audio nor the remover that's left. Any
+// other way to cut it is a series of such cuts.
+fn cutting_changes_nothing(
+  start: Remover,
+  microphone: [F32],
+  track: [F32],
+  cut: Size,
+) -> ProofOnly<Bool> {
+  proved require cut <= microphone.size, microphone.size == track.size
+  proved require is_audio(microphone), is_audio(track)
+
+  claim succeeds and result
+
+  var whole = start, whole_audio = copy microphone
+  whole.clean(edit whole_audio, track)
+
+  var split = start, first = copy microphone[..cut], second = copy microphone[cut..]
+  split.clean(edit first, track[..cut])
+  split.clean(edit second, track[cut..])
+
+  spec middle = state_after(start, microphone, track, cut)
+  prove every i in 0..cut + 1 {
+    identical(
+      state_after(start, microphone[..cut], track[..cut], i),
+      state_after(start, microphone, track, i),
+    )
+  }
+
+  prove every i in 0..track.size - cut + 1 {
+    identical(
+      state_after(middle, microphone[cut..], track[cut..], i),
+      state_after(start, microphone, track, cut + i),
+    )
+  }
+
+  proof_only(identical(split, whole) and identical(first + second, whole_audio))
+}
+
+// Whether `end` and `output` are what comes of cleaning the block one sample at a time.
+spec fn went_by_samples(
+  start: Remover,
+  microphone: [F32],
+  track: [F32],
+  end: Remover,
+  output: [F32],
+) -> Bool {
+  microphone.size == track.size
+    and output.size == track.size
+    and identical(end, state_after(start, microphone, track, track.size))
+    and every i in 0..track.size { identical(output[i], output_at(start, microphone, track, i)) }
+}
+
+spec fn state_after(start: Remover, microphone: [F32], track: [F32], count: Int) -> Remover {
+  require 0 <= count <= microphone.size, count <= track.size
+  decreases count
+
+  if count == 0 { return start }
+  stepped(
+    state_after(start, microphone, track, count - 1),
+    microphone[count - 1],
+    track[count - 1],
+  ).0
+}
+
+spec fn output_at(start: Remover, microphone: [F32], track: [F32], at: Int) -> F32 {
+  require 0 <= at < microphone.size, at < track.size
+
+  stepped(state_after(start, microphone, track, at), microphone[at], track[at]).1
+}
+
+// A claim can't call a method that edits, so this makes the call on a copy.
+fn stepped(take remover: Remover, heard: F32, played: F32) -> (Remover, F32) {
+  claim never panics
+  claim terminates
+
+  output = remover.clean_sample(heard, played)
+  (remover, output)
+}
