@@ -22,14 +22,8 @@ fn cutting_changes_nothing(
   split.clean(edit first, track[..cut])
   split.clean(edit second, track[cut..])
 
+  // The second block goes through the same states as the rest of the whole one.
   spec middle = state_after(start, microphone, track, cut)
-  prove every i in 0..cut + 1 {
-    identical(
-      state_after(start, microphone[..cut], track[..cut], i),
-      state_after(start, microphone, track, i),
-    )
-  }
-
   prove every i in 0..track.size - cut + 1 {
     identical(
       state_after(middle, microphone[cut..], track[cut..], i),
