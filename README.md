@@ -1,3 +1,61 @@
 # leakremover
 
-A package that learns how a backing track leaks into a singer's microphone, and subtracts the predicted leak from the recording.
+When a singer practices over loudspeakers, the microphone picks up the backing track too. This package learns how the track leaks in, and subtracts the predicted leak from the recording. It's a normalized least-mean-squares filter that predicts and learns with vector instructions.
+
+## Using it
+
+Add it with `stet add PATH/TO/THIS/FOLDER audio/leakremover`. Make one `Remover` for a stream, and give it each block of the recording with the block of track that was played meanwhile.
+
+```stet
+import audio/leakremover { Remover, Settings }
+
+fn main() {
+  var remover = Remover.new(Settings { sample_rate: 48_000, delay: 2400 })
+
+  // In the audio callback. The microphone's block is cleaned in place.
+  var microphone = List.filled(256, F32(0.25))
+  track = List.filled(256, F32(0))
+  remover.clean(edit microphone, track)
+
+  Console.print("{microphone[0]}")  // 0.25, since the track was silent
+}
+```
+
+Audio is mono, with a full scale of 1. Blocks can have any size, and cleaning adds no latency. `clean` fails with a `BadBlock` if the two blocks differ in size, or if a sample isn't a number from -1000 to 1000.
+
+| Setting | Default | Meaning |
+|-|-|-|
+| `sample_rate` | | Samples a second, from 8,000 up. |
+| `delay` | 0 | Samples from playing a sound to its first echo in the recording. |
+| `weights` | 768 | Samples of echo that are learned after that. A multiple of 64, up to 16,384. |
+
+**Get the delay right.** Only echoes from `delay` to `delay + weights` samples late are removed, which by default is a span of 16 ms at 48 kHz. The package doesn't measure the delay. Use the device's input and output latency added together, less a millisecond or two. Use more weights if you're unsure of it or the room echoes for long, though learning is then slower.
+
+## The demo
+
+    stet build demo/main.stet -o tmp/demo
+    tmp/demo tmp/song
+
+It synthesizes three minutes of band, voice and room at 48 kHz, cleans them, and saves before.wav and after.wav in tmp/song. The leak goes down by about 17 dB while the singer sings, with any damage to the voice counted against that. Cleaning takes about half a second on one core of a recent Xeon, with AVX2 or AVX-512. The plain version in the tests takes 6 seconds.
+
+## What to expect
+
+The filter learns when nobody is singing: in the introduction, and in each breath. It takes the cleanest tenth of a second in the last eight seconds as a breath, and all but stops learning while the output is far louder than that.
+
+- If the singer starts with the track, the first phrase may come out worse than it went in. So may singing that goes on for more than eight seconds without a breath.
+- If the microphone or the speaker moves, the old leak is still subtracted for about eight seconds, and the new one is learned over the next few phrases. Make a new `Remover` when you know that the path has changed, as when headphones are plugged in.
+- Chords and bass are removed better than drums, which can be mistaken for singing.
+- It has only been tried on synthesized audio. It can't remove a speaker's distortion, or follow clocks that drift apart.
+
+## What's proved and what's tested
+
+Proved:
+- If the track has been silent from the start, the recording comes through untouched.
+- Cutting a block in two, anywhere, changes neither the output nor what's learned. So block sizes never matter, as long as no block is refused.
+- A block is refused exactly when its sizes differ or it has a bad sample, and a refusal changes nothing.
+- `clean` always ends and never panics. The compiler also checks that it doesn't allocate or free memory.
+
+Only tested:
+- The output is within 0.00001 of a plain version's, on generated audio and on the whole song.
+- The leak goes down by at least 12 dB in ten kinds of session, including very loud singing and a microphone that's moved.
+- The delay is exact to the sample, the recording is untouched again once a track's echo is over, and extreme audio doesn't make the filter blow up.

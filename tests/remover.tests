@@ -109,6 +109,40 @@ test "the result is close to the plain version's" (seed: u8) {
   expect peak(List.filled_by(actual.size, i => actual[i] - expected[i])) < 1e-5
 }
 
+type Extreme = silence | subnormal | faint | loudest | stuck | alternating | click
+
+fn Extreme.samples(self, seed: Int) -> List<F32> {
+  match self {
+    :silence => List.filled(900, F32(0))
+    :subnormal => noise(seed, 900, 1e-40)
+    :faint => noise(seed, 900, 1e-5)
+    :loudest => noise(seed, 900, F64(max_sample))
+    :stuck => List.filled(900, max_sample)
+    :alternating => List.filled_by(900, i => if i % 2 == 0 { max_sample } else { -max_sample })
+    :click => List.filled_by(900, i => if i == 450 { max_sample } else { F32(1e-5) })
+  }
+}
+
+type Passages = List<(Extreme, Extreme)> where it.size <= 8
+
+test "extreme audio never makes the filter blow up" (passages: Passages) {
+  var microphone = List<F32>(), track = List<F32>()
+  for i, (heard, played) in passages {
+    microphone.append(heard.samples(2 * i))
+    track.append(played.samples(2 * i + 1))
+  }
+
+  expect peak(cleaned(small, microphone, track)) < 10.0 * max_sample
+}
+
+test "the most weights, at another sample rate, are close to the plain version too" {
+  settings = Settings { sample_rate: 44_100, weights: 16_384 }
+  Take { microphone, track } = any_take(1, 300)
+  expected = plain.clean(microphone, track, 44_100, 0, 16_384)
+  actual = cleaned(settings, microphone, track)
+  expect peak(List.filled_by(actual.size, i => actual[i] - expected[i])) < 1e-5
+}
+
 test "a refused block changes neither the audio nor what comes after" {
   Take { microphone, track } = any_take(1, 1000)
   var remover = Remover.new(small), audio = copy microphone
