@@ -36,7 +36,7 @@ Audio is mono, with a full scale of 1. Blocks can have any size, and cleaning ad
     stet build demo/main.stet -o tmp/demo
     tmp/demo tmp/song
 
-It synthesizes three minutes of band, voice and room at 48 kHz, cleans them, and saves before.wav and after.wav in tmp/song. The leak goes down by about 17 dB while the singer sings, with any damage to the voice counted against that. Cleaning takes about half a second on one core of a recent Xeon, with AVX2 or AVX-512. The plain version in the tests takes 6 seconds.
+It synthesizes three minutes of band, voice and room at 48 kHz, cleans them, and saves before.wav and after.wav in tmp/song. The leak goes down by about 17 dB while the singer sings, with any damage to the voice counted against that. Cleaning takes about 0.5 seconds on one core of a recent Xeon, or 0.6 without AVX-512. The plain version in the tests takes 6 seconds.
 
 ## What to expect
 

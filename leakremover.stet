@@ -6,7 +6,6 @@ part block_proofs
 
 must not panic
 
-import hint
 import ./delay_line { DelayLine }
 import ./filter { Filter }
 import ./pace { Pace }
@@ -154,10 +153,6 @@ inline fn Remover.clean_sample(edit self, heard: F32, played: F32) -> F32 {
 }
 
 inline fn flush(value: F64, smallest: F64) -> F32 {
-  if value.abs() < smallest {
-    hint.cold_path()  // A branch is predicted, while a choice of values would be waited for.
-    return 0.0
-  }
-
+  if value.abs() < smallest { return 0.0 }
   F32(value)
 }
