@@ -6,7 +6,7 @@ import random
 
 pub const sample_rate = 48_000
 
-const beat = sample_rate * 6 / 10  // 100 beats a minute
+pub const beat = sample_rate * 6 / 10  // 100 beats a minute
 const bar = 4 * beat
 
 // The chords C, G, A minor and F, as MIDI notes. Each lasts a bar.

@@ -1,0 +1,29 @@
+// The leak stays down through a long phrase, and a microphone that's moved is still learned again.
+
+import ./session { Session, filled, meets, ringing, scaled, settings, size }
+import /demo/song { beat, sample_rate }
+
+fn main() -> u8 {
+  track = song.track(size)
+  voice = song.voice(size, intro_bars: 2)
+  leak = song.leak(track, song.room(1), settings.delay)
+  moved_at = 20 * sample_rate
+  moved = song.leak(track, song.room(2), settings.delay)[..moved_at] + leak[moved_at..]
+
+  long = filled(voice, [23, 39, 55, 71, 87])
+  longer = filled(voice, [31, 55, 79])
+  hurried = ringing(scaled(filled(voice, [], beat / 2), 0.4))
+
+  results = [
+    meets("9 s phrases", Session(track, long, leak).worst_gain(), 12.0),
+    meets("13.8 s phrases", Session(track, longer, leak).worst_gain(), 12.0),
+    meets("loud phrases", Session(track, scaled(longer, 4.0), leak).worst_gain(), 12.0),
+    meets("a faint leak", Session(track, longer, scaled(leak, 0.1)).worst_gain(), 10.0),
+    meets("no breaths", Session(track, filled(voice, []), leak).worst_gain(), 12.0),
+    meets("short breaths that ring", Session(track, hurried, leak).worst_gain(), 12.0),
+    meets("every breath", Session(track, voice, leak).gain(10, 60), 16.0),
+    meets("a microphone that was moved", Session(track, voice, moved).gain(40, 60), 13.0),
+  ]
+
+  if results.has(false) { 1 } else { 0 }
+}
