@@ -1,0 +1,64 @@
+// Draws sessions at random. However the singer sings, a room that's been learned stays learned, and
+// however the room changes, it's learned again. One rule without the other would be easy to meet.
+
+import random
+import ./session { Session, filled, meets, ringing, scaled, settings, size }
+import /demo/song { beat, sample_rate }
+
+const draws = 24
+
+// Every ratio between the two is as likely as any other.
+fn level(edit rng: random.Rng, lowest: F64, highest: F64) -> F64 {
+  lowest * (highest / lowest).pow(rng.float())
+}
+
+fn any_leak(edit rng: random.Rng, track: [F32]) -> List<F32> {
+  song.leak(track, song.room(rng.below(1000)), settings.delay)
+}
+
+// Few breaths or none, at any level from a whisper up, which may swell and sink or ring.
+fn any_singing(edit rng: random.Rng, voice: [F32]) -> List<F32> {
+  var kept = List<Int>()
+  for breath in 15..size / beat by 8 {
+    if rng.chance(0.2) { kept.push(breath) }
+  }
+
+  var audio = filled(voice, kept, if rng.chance(0.25) { rng.between(beat / 2, beat) } else { beat })
+  if rng.chance(0.5) {
+    period = F64(rng.between(1, 8) * sample_rate)
+    for i in 0..size { audio[i] *= F32(0.55 + 0.45 * (F64(i) / period).sin()) }
+  }
+
+  scaled(if rng.chance(0.2) { ringing(audio) } else { audio }, level(edit rng, 0.01, 4.0))
+}
+
+fn stays_learned(seed: Int, track: [F32], voice: [F32]) -> Bool {
+  var rng = random.new(seed)
+  leak = scaled(any_leak(edit rng, track), level(edit rng, 0.1, 4.0))
+  sung = Session(track, any_singing(edit rng, voice), leak)
+  meets("singing {seed}", sung.worst_gain(), 10.0)
+}
+
+// The microphone moves, or the speakers are turned up or down, or they were off until then.
+fn is_learned_again(seed: Int, track: [F32], voice: [F32]) -> Bool {
+  var rng = random.new(seed)
+  leak = scaled(any_leak(edit rng, track), level(edit rng, 0.3, 2.0))
+  before = match seed % 3 {
+    0 => scaled(any_leak(edit rng, track), level(edit rng, 0.3, 1.0))
+    1 => scaled(leak, level(edit rng, 0.1, 2.0))
+    else => scaled(leak, 0.0)
+  }
+
+  at = rng.between(10 * sample_rate, 20 * sample_rate)
+  sung = Session(track, scaled(voice, level(edit rng, 0.01, 4.0)), before[..at] + leak[at..])
+  meets("change {seed}", sung.gain(40, 60), 12.0)
+}
+
+fn main() -> u8 {
+  track = song.track(size)
+  voice = song.voice(size, intro_bars: 2)
+  results = List.filled_by(draws, seed => stays_learned(seed, track, voice))
+    + List.filled_by(draws, seed => is_learned_again(seed, track, voice))
+
+  if results.has(false) { 1 } else { 0 }
+}
