@@ -9,12 +9,15 @@
 // out. So each nudge reaches the weights one pass late, and the prediction in between allows for
 // it: (weights + gain * previous) . window = weights . window + gain * (previous . window).
 
-const lanes = 16
+pub const lanes = 16
 
 // Four sums are kept side by side, so that each addition needn't wait for the last.
-const rows_per_pass = 4
+pub const rows_per_pass = 4
 
-type Row = [F32; lanes]
+pub type Row = [F32; lanes]
+
+// Smaller nudges are flushed to zero.
+pub const smallest_gain = 1e-15
 
 // The upper limit is a third of a second at 48 kHz, where one core can still keep up.
 pub type WeightCount = Int where 64 <= it <= 16_384 and it % 64 == 0
@@ -43,10 +46,15 @@ pub fn Filter.new(size: WeightCount) -> Filter {
   }
 }
 
+pub fn Filter.rows(self) -> Size { @weights.size }
+
 pub fn Filter.size(self) -> Size { @weights.size * lanes }
 
 // The sum of the squares of the window's samples.
 pub fn Filter.energy(self) -> F64 { max(@squares.total, 0.0) }
+
+// The window's samples. Their order isn't that of time, but each place always has the same lag.
+pub inline fn Filter.window(self) -> [Row] { @history[@oldest + 2..@oldest + 2 + @weights.size] }
 
 // Moves the window on by one sample, and returns the sum of each weight times its sample.
 pub inline fn Filter.predict(edit self, sample: F32) -> F64 {
@@ -99,7 +107,7 @@ inline fn nudge_and_predict(edit weights: [Row], history: [Row], gain: F32) -> F
 }
 
 // Adds by halves. The order is the same on every processor, and so is the answer.
-inline fn add_up(sums: [Row; rows_per_pass]) -> F32 {
+pub inline fn add_up(sums: [Row; rows_per_pass]) -> F32 {
   var sixteen = [F32(0); 16], eight = [F32(0); 8], four = [F32(0); 4]
   for k in 0..16 {
     sixteen[k] = (sums[0][k] + sums[1][k]) + (sums[2][k] + sums[3][k])
@@ -108,6 +116,12 @@ inline fn add_up(sums: [Row; rows_per_pass]) -> F32 {
   for k in 0..8 { eight[k] = sixteen[k] + sixteen[k + 8] }
   for k in 0..4 { four[k] = eight[k] + eight[k + 4] }
   (four[0] + four[2]) + (four[1] + four[3])
+}
+
+// Turns an inaudible value into zero, since it would lead to subnormal floats, which are very slow.
+pub inline fn flush(value: F64, smallest: F64) -> F32 {
+  if value.abs() < smallest { return 0.0 }
+  F32(value)
 }
 
 // A running sum over the window. Adding and subtracting would gather rounding errors forever, so

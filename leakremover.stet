@@ -7,7 +7,7 @@ part block_proofs
 must not panic
 
 import ./delay_line { DelayLine }
-import ./filter { Filter }
+import ./filter { Filter, flush, smallest_gain }
 import ./pace { Pace }
 
 // Samples a second, from 8,000 up.
@@ -46,9 +46,8 @@ BadBlock is Shown {
   }
 }
 
-// Smaller values are inaudible, and would lead to subnormal floats, which are very slow.
+// Smaller samples of the track are inaudible, and are flushed to zero.
 const smallest_sample = 1e-10
-const smallest_gain = 1e-15
 
 // A live microphone never gives this many zeros in a row. A muted one has no leak to subtract, and
 // would look like a perfect result, which would put off learning.
@@ -62,7 +61,7 @@ pub type Remover {
   // How many more samples the track's last sound can still be heard for.
   audible_for: Size = 0,
   zeros_heard: Size = 0,
-}
+} where pace.rows() == filter.rows()
 
 // True until the track makes a sound, and again once that's further back than the filter reaches.
 pub spec fn Remover.is_idle(self) -> Bool { @audible_for == 0 }
@@ -148,11 +147,6 @@ inline fn Remover.clean_sample(edit self, heard: F32, played: F32) -> F32 {
   if @zeros_heard == muted_after { return heard }
 
   cleaned = F64(heard) - leak
-  @filter.nudge(flush(@pace.gain(cleaned, @filter.energy()), smallest_gain))
+  @filter.nudge(flush(@pace.gain(cleaned, @filter.energy(), @filter.window()), smallest_gain))
   F32(cleaned)
-}
-
-inline fn flush(value: F64, smallest: F64) -> F32 {
-  if value.abs() < smallest { return 0.0 }
-  F32(value)
 }

@@ -1,11 +1,23 @@
+import random
+import ./filter { Filter }
+
 const rate = 8000
 
-// Holds the track and the output steady, and returns the share of the full rate that's then used.
-fn Pace.hold(edit self, tenths: Int, track: F64, output: F64) -> F64 {
-  energy = 64.0 * track * track
-  var gain = 0.0
-  for _ in 0..tenths * rate / 10 { gain = @gain(output, energy) }
-  gain / (learning_rate * output / energy)
+// Plays a track at a steady level, and returns the share of the full rate that's then used. The
+// output is steady too, and follows the track's sign only if it `is_leak`.
+fn Pace.hold(edit self, tenths: Int, track: F64, output: F64, is_leak: Bool = false) -> F64 {
+  var rng = random.new(tenths), filter = Filter.new(64), share = 0.0
+  for i in 0..64 + tenths * rate / 10 {
+    sign = if rng.chance(0.5) { 1.0 } else { -1.0 }
+    _ = filter.predict(F32(sign * track))
+    if i < 64 { continue }
+
+    heard = if is_leak { sign * output } else { output }
+    gain = @gain(heard, filter.energy(), filter.window())
+    share = gain / (learning_rate * heard / filter.energy())
+  }
+
+  share
 }
 
 test "learning stops for singing, and resumes in a breath" {
@@ -15,10 +27,16 @@ test "learning stops for singing, and resumes in a breath" {
   expect pace.hold(3, track: 0.1, output: 1e-4) > 0.99
 }
 
-test "an error that outlasts any phrase is learned from" {
+test "a leak that outlasts the memory of a breath is learned from" {
   var pace = Pace.new(rate, 64)
   _ = pace.hold(10, track: 0.1, output: 1e-4)
-  expect pace.hold(81, track: 0.1, output: 0.05) > 0.5
+  expect pace.hold(81, track: 0.1, output: 0.05, is_leak: true) > 0.5
+}
+
+test "singing is never learned from, however long it lasts" {
+  var pace = Pace.new(rate, 64)
+  _ = pace.hold(10, track: 0.1, output: 1e-4)
+  expect pace.hold(300, track: 0.1, output: 0.05) < 1e-6
 }
 
 test "singing through a long quiet passage doesn't use up the memory of a breath" {

@@ -9,6 +9,8 @@ pub fn clean(microphone: [F32], track: [F32], rate: Int, delay: Size, size: Size
   var weights = List.filled(size, F32(0)), output = List<F32>()
   var power = 0.0, output_level = 0.0, track_level = 0.0
   var frame = List<(F64, F64)>(), cleanness = List<F64>(), peak = 0.0, cleanest = 0.0
+  var probe = List.filled(size, F32(0)), probed = List<(F64, F64)>()
+  var counted = 0, total_worth = 0.0
   for now, heard in microphone {
     is_muted = now >= 31 and is_silent(microphone[now - 31..now + 1])
     if is_muted or is_silent(track[..now + 1].last_items(delay + size)) {
@@ -30,25 +32,47 @@ pub fn clean(microphone: [F32], track: [F32], rate: Int, delay: Size, size: Size
     power += (cleaned * cleaned + 1e-20 - power) * 750.0 / F64(rate)
     output_level = max(power, output_level * (1.0 - 96.0 / F64(rate)))
     track_level = max(track_power, track_level * (1.0 - 96.0 / F64(rate)))
-    step = 0.04 / (1.0 + (output_level / track_level * cleanest / 80.0).powi(2))
+    ratio = (output_level / track_level * cleanest / 80.0).powi(2)
+    step = 0.04 / (1.0 + ratio)
     gain = F32(step * cleaned / (F64(size) * (track_power + 3.0 * output_level)))
     for i in 0..size { weights[i] = gain.mul_add(window[i], weights[i]) }
 
+    // The probe predicts the output, and learns from what the filter passed over.
+    counted += 1
+    stride = rate / 3000
+    if counted % stride == 0 {
+      var guess = F32(0)
+      for i in 0..size { guess += probe[i] * window[i] }
+      error = cleaned - F64(guess)
+      probed.push((cleaned * cleaned, error * error))
+
+      worth = ratio / (1.0 + ratio) * track_power / output_level
+      total_worth += worth + 1e-20 - total_worth * F64(stride) / (2.0 * F64(rate))
+      probe_gain = F32(worth / (worth + total_worth / 300.0) * error / (energy + 1e-8))
+      for i in 0..size { probe[i] = probe_gain.mul_add(window[i], probe[i]) }
+    }
+
     frame.push((track_power, cleaned * cleaned + 1e-20))
     if frame.size == rate / 10 {
+      left = (probed.sum(powers => powers.1) + 1e-20) / (probed.sum(powers => powers.0) + 1e-20)
+      if left > 1.0 { probe = probe.map(weight => F32(F64(weight) / left)) }
+
       loudness = frame.sum(powers => powers.0)
       peak = max(loudness, peak * 0.993)
       if loudness >= peak / 1000.0 {
         cleanness.push(loudness / frame.sum(powers => powers.1))
 
-        // The best of the current second's frames and the seven whole seconds before it.
-        cleanest = 0.0
+        // The cleanest frame is forgotten only as far as the probe predicts the output.
+        if left < 0.15 { cleanest *= (left / 0.15).powi(8) }
+
+        // The best of that, the current second's frames and the seven whole seconds before it.
         for each_frame in cleanness[max(0, (cleanness.size - 1) / 10 - 7) * 10..] {
           cleanest = max(cleanest, each_frame)
         }
       }
 
       frame.clear()
+      probed.clear()
     }
   }
 

@@ -1,8 +1,10 @@
 // Runs the three-minute song through the real vector code, and compares it with the plain version.
+// The second time through, the first minute has long phrases, and the microphone is moved twice.
 
 import leakremover { Remover, Settings }
 import random
 import ./plain
+import ./session
 import /demo/song { sample_rate }
 
 const size = 180 * sample_rate
@@ -22,17 +24,13 @@ fn cleaned_in_blocks(recorded: [F32], track: [F32], smallest: Int, largest: Int)
   audio
 }
 
-fn main() -> u8 {
-  track = song.track(size)
-  leak = song.leak(track, song.room(1), settings.delay)
-  recorded = song.record(song.voice(size, intro_bars: 2), leak)
-
+fn agrees(recorded: [F32], track: [F32]) -> Bool {
   whole = cleaned_in_blocks(recorded, track, size, size)
   for (smallest, largest) in [(1, 1), (0, 40), (256, 256), (1, 10_000)] {
     audio = cleaned_in_blocks(recorded, track, smallest, largest)
     if audio.map(sample => sample.bits()) != whole.map(sample => sample.bits()) {
       Console.print("blocks of {smallest} to {largest} samples changed the result")
-      return 1
+      return false
     }
   }
 
@@ -45,12 +43,27 @@ fn main() -> u8 {
     distance = (sample - expected[i]).abs()
     if not (distance <= tolerance) {
       Console.print("sample {i} is {sample}, but the plain version has {expected[i]}")
-      return 1
+      return false
     }
 
     furthest = max(furthest, distance)
   }
 
   Console.print("no sample is more than {furthest} from it")
-  0
+  true
+}
+
+fn main() -> u8 {
+  track = song.track(size)
+  voice = song.voice(size, intro_bars: 2)
+  leak = song.leak(track, song.room(1), settings.delay)
+  (away, back) = (20 * sample_rate, 100 * sample_rate)
+  moved = leak[..away] + song.leak(track, song.room(2), settings.delay)[away..back] + leak[back..]
+
+  results = [
+    agrees(song.record(voice, leak), track),
+    agrees(song.record(session.filled(voice, [31, 55, 79]), moved), track),
+  ]
+
+  if results.has(false) { 1 } else { 0 }
 }

@@ -1,0 +1,103 @@
+// Finds out whether loud output is singing, or leak that the filter hasn't learned.
+//
+// The probe is a second filter, which tries to predict the first one's output from the track. It
+// can predict nearly all of a leak, but only part of a voice, even one that's in tune. What it
+// predicts is never subtracted, so it may chase the voice freely, and it only needs a few of the
+// samples.
+
+import ./filter { Row, WeightCount, add_up, flush, lanes, rows_per_pass, smallest_gain }
+
+const samples_per_second = 3000
+
+// A sample's worth is compared with the total of about this many seconds before it.
+const memory_seconds = 2.0
+
+// A sample that's worth 1/300 of that total has half of its error removed. So the probe learns
+// slowly in steady singing, and fast enough in a breath to be done before the breath is.
+const eagerness = 300.0
+
+// Keeps divisors from zero, and the total from becoming subnormal.
+const floor = 1e-20
+
+// A window with less energy is all but silent, and is hardly learned from.
+const smallest_energy = 1e-8
+
+pub type Probe {
+  weights: List<Row>,
+  stride: Size,
+  skipped: Size = 0,
+  decay: F64,
+  total_worth: F64 = 0.0,
+  // Sums of power over the frame so far: the output's, and that of what the probe didn't predict.
+  output: F64 = floor,
+  missed: F64 = floor,
+}
+
+pub fn Probe.new(sample_rate: Size, size: WeightCount) -> Probe {
+  stride = sample_rate / samples_per_second
+  Probe {
+    weights: List.filled(size / lanes, [F32(0); lanes]),
+    stride,
+    decay: 1.0 - F64(stride) / (memory_seconds * F64(sample_rate)),
+  }
+}
+
+pub fn Probe.rows(self) -> Size { @weights.size }
+
+// Counts a sample, and says whether it's one to learn from.
+pub inline fn Probe.is_due(edit self) -> Bool {
+  @skipped = if @skipped + 1 < @stride { @skipped + 1 } else { 0 }
+  @skipped == 0
+}
+
+// Predicts a sample of output, and learns from it according to its `worth`, which has any scale.
+pub inline fn Probe.learn(edit self, output: F64, window: [Row], worth: F64) {
+  require window.size == @rows()
+
+  error = output - dot(@weights, window)
+  @output += output * output
+  @missed += error * error
+
+  @total_worth = @decay * @total_worth + worth + floor
+  step = eagerness * worth / (eagerness * worth + @total_worth)
+
+  // The filter's running energy can be far too low just after a loud passage, and steps as large
+  // as these would then overshoot.
+  gain = flush(step * error / (dot(window, window) + smallest_energy), smallest_gain)
+  for at, samples in window {
+    var row = @weights[at]
+    for k in 0..lanes { row[k] = gain.mul_add(samples[k], row[k]) }
+    @weights[at] = row
+  }
+}
+
+// Returns the share of the frame's output power that the probe didn't predict.
+pub fn Probe.end_frame(edit self) -> F64 {
+  unexplained = replace(edit @missed, floor) / replace(edit @output, floor)
+
+  // Weights that do worse than none are dropped, the more the worse they do. Unlearning them could
+  // take many breaths, as after loud singing over a faint track.
+  if unexplained > 1.0 {
+    for edit row in @weights {
+      for k in 0..lanes { row[k] = flush(F64(row[k]) / unexplained, smallest_gain) }
+    }
+  }
+
+  unexplained
+}
+
+inline fn dot(weights: [Row], window: [Row]) -> F64 {
+  require window.size == weights.size
+
+  var sums = [[F32(0); lanes]; rows_per_pass], at: Size = 0
+  while at + rows_per_pass <= weights.size {
+    for r in 0..rows_per_pass {
+      (row, samples) = (weights[at + r], window[at + r])
+      for k in 0..lanes { sums[r][k] = row[k].mul_add(samples[k], sums[r][k]) }
+    }
+
+    at += rows_per_pass
+  }
+
+  F64(add_up(sums))
+}
