@@ -7,12 +7,12 @@ import random
 pub const sample_rate = 48_000
 
 pub const beat = sample_rate * 6 / 10  // 100 beats a minute
-const bar = 4 * beat
+pub const bar = 4 * beat
 
 // The chords C, G, A minor and F, as MIDI notes. Each lasts a bar.
-const chords = [[60, 64, 67], [55, 59, 62], [57, 60, 64], [53, 57, 60]]
+pub const chords = [[60, 64, 67], [55, 59, 62], [57, 60, 64], [53, 57, 60]]
 
-fn hertz(note: Int) -> F64 { 440.0 * (F64(note - 69) / 12.0).exp2() }
+pub fn hertz(note: Int) -> F64 { 440.0 * (F64(note - 69) / 12.0).exp2() }
 
 fn seconds_of(samples: Int) -> F64 { F64(samples) / F64(sample_rate) }
 

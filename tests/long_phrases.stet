@@ -1,6 +1,6 @@
 // The leak stays down through a long phrase, and a microphone that's moved is still learned again.
 
-import ./session { Session, filled, meets, ringing, scaled, settings, size }
+import ./session { Session, filled, meets, mellow, ringing, scaled, settings, size }
 import /demo/song { beat, sample_rate }
 
 fn main() -> u8 {
@@ -25,5 +25,18 @@ fn main() -> u8 {
     meets("a microphone that was moved", Session(track, voice, moved).gain(40, 60), 13.0),
   ]
 
-  if results.has(false) { 1 } else { 0 }
+  // These are the hardest to tell apart: a voice that's like a leak, a leak that the introduction
+  // was too short to learn, and a new leak that's 40 dB under the voice.
+  ballads = List.filled_by(6, seed => {
+    meets("ballad {seed}", Session(track, mellow(seed), leak).worst_gain(), 12.0)
+  })
+
+  large = Session(track, filled(voice, []), leak, weights: 4096)
+  drowned = Session(track, scaled(longer, 4.0), scaled(moved, 0.1))
+  hardest = [
+    meets("a large filter", large.worst_gain(), 7.0),
+    meets("a faint leak that moved under loud phrases", drowned.gain(40, 50), 3.0),
+  ]
+
+  if (results + ballads + hardest).has(false) { 1 } else { 0 }
 }

@@ -135,6 +135,16 @@ test "extreme audio never makes the filter blow up" (passages: Passages) {
   expect peak(cleaned(small, microphone, track)) < 10.0 * max_sample
 }
 
+test "a loud track that turns faint doesn't make the filter blow up" {
+  var track = List<F32>()
+  for seed in 0..4 {
+    track += noise(seed, 700, F64(max_sample)) + noise(seed, 2500, 3e-5)
+  }
+
+  microphone = noise(9, track.size, each(1e-6, 0.3))
+  expect peak(cleaned(Settings { ..small, weights: 1024 }, microphone, track)) < 10.0 * max_sample
+}
+
 test "the most weights, at another sample rate, are close to the plain version too" {
   settings = Settings { sample_rate: 44_100, weights: 16_384 }
   Take { microphone, track } = any_take(1, 300)

@@ -1,8 +1,9 @@
 // A minute of the demo's song, for tests that vary how it's sung and how it leaks.
 
-import leakremover { Remover, Settings }
+import leakremover { Remover, Settings, WeightCount }
+import math { tau }
 import random
-import /demo/song { beat, sample_rate }
+import /demo/song { bar, beat, sample_rate }
 
 pub const size = 60 * sample_rate
 pub const settings = Settings { sample_rate, delay: 2400 }
@@ -34,11 +35,30 @@ pub fn ringing(voice: [F32]) -> List<F32> {
   List.filled_by(voice.size, i => voice[i] + factor * rung[i])
 }
 
+// A ballad without a breath, which is much easier to predict from the track than the demo's voice.
+// Each note lasts a bar, is within 9 cents of the chord's, and has weak harmonics.
+pub fn mellow(seed: Int) -> List<F32> {
+  var rng = random.new(seed), audio = List.filled(size, F32(0))
+  for start in 2 * bar..size by bar {
+    note = song.chords[start / bar % song.chords.size][rng.below(3)]
+    pitch = song.hertz(note) * (0.995 + 0.01 * rng.float())
+    level = 0.1 * 0.1.pow(rng.float())
+    for i in 0..bar {
+      time = F64(i) / F64(sample_rate)
+      phase = pitch * (tau * time + 0.015 / 5.5 * (tau * 5.5 * time).sin())
+      tone = [1.0, 2.0, 3.0].sum(k => (k * phase).sin() / k.pow(1.5))
+      audio[start + i] = F32(level * tone * min(1.0, F64(min(i, bar - i)) / 2000.0))
+    }
+  }
+
+  audio
+}
+
 pub data Session { voice: List<F32>, recorded: List<F32>, cleaned: List<F32> }
 
-pub fn Session.new(track: [F32], voice: [F32], leak: [F32]) -> Session {
+pub fn Session.new(track: [F32], voice: [F32], leak: [F32], weights: WeightCount = 768) -> Session {
   recorded = song.record(voice, leak)
-  var remover = Remover.new(settings), cleaned = copy recorded
+  var remover = Remover.new(Settings { ..settings, weights }), cleaned = copy recorded
   remover.clean(edit cleaned, track)
   Session { voice, recorded, cleaned }
 }
