@@ -43,9 +43,9 @@ It synthesizes three minutes of band, voice and room at 48 kHz, cleans them, and
 The filter learns when nobody is singing: in the introduction, and in each breath. It takes the cleanest tenth of a second so far as a breath, and all but stops learning while the output is far louder than that. So what was learned lasts through a phrase of any length. Learning only starts over if eight seconds pass without so clean a moment, and the loud output proves to be predictable from the track, as a leak is and a voice isn't.
 
 - If the singer starts with the track, the first phrase may come out worse than it went in.
-- A long phrase keeps what was learned before it, and adds little. Two bars of introduction are enough for 768 weights, but leave the leak only about 8 dB down with 4,096.
-- A long note that's nearly a pure tone, in tune and with little vibrato, can pass for leak. If that happens over eight seconds after the last breath, the voice may be spoiled until the next one.
-- A very faint leak comes partly back in a long phrase. At a tenth of the demo's level it stays at least 10 dB down, and at a thirtieth about 6 dB.
+- A long phrase keeps what was learned before it, and adds little. Two bars of introduction are enough for 768 weights, but leave the leak only about 7 dB down with 4,096.
+- A long note that's nearly a pure tone, in tune and with little vibrato, can pass for leak. If that happens over eight seconds after the last breath, the voice may be spoiled until the next one. A very soft one can be dulled sooner.
+- A very faint leak comes partly back in a long phrase. At a tenth of the demo's level it stays at least 10 dB down, and at a thirtieth about 8 dB.
 - If the microphone or the speaker moves, the old leak is still subtracted for about eight seconds, and the new one is learned over the next few breaths. That takes a moment when the singer is much quieter than the leak, so it waits for as long as the singing is unbroken. A track that's more like noise than notes can take a few breaths longer. Make a new `Remover` when you know that the path has changed, as when headphones are plugged in.
 - Chords and bass are removed better than drums, which can be mistaken for singing.
 - It has only been tried on synthesized audio. It can't remove a speaker's distortion, or follow clocks that drift apart.
@@ -61,6 +61,6 @@ Proved:
 Only tested:
 - The output is within 0.00001 of a plain version's, on generated audio and on the whole song, with and without long phrases and a microphone that's moved.
 - The leak goes down by at least 12 dB in ten kinds of session, including very loud singing and a microphone that's moved.
-- Through phrases of 9 seconds and more, the leak stays at least 12 dB down in every five seconds, or 10 dB if it's faint. It stays 10 dB down in 24 sessions with random rooms, levels and breaths.
+- With the default weights, through phrases of 9 seconds and more, the leak stays at least 12 dB down in every five seconds, or 10 dB if it's faint. That includes six ballads in a soft, mellow voice. It stays 10 dB down in 24 sessions with random rooms, levels and breaths.
 - After 24 random changes of the room or the speakers' volume, the leak is at least 12 dB down again.
 - The delay is exact to the sample, the recording is untouched again once a track's echo is over, and extreme audio doesn't make the filter blow up.

@@ -1,11 +1,11 @@
 // Chooses how far to nudge the weights, so that the filter learns the room and not the singer.
 //
 // A voice is in tune with the track, so a filter that goes on learning will use the track to cancel
-// it. But a singer has to breathe. The cleanest moment so far shows how much leak is really
-// left, and output that's far louder than that must be singing.
+// it. But a singer has to breathe. The cleanest moment so far shows how much leak is really left,
+// and output that's far louder than that must be singing.
 //
-// Or else the room has changed. Time can't tell which, since a phrase can last any time. So
-// that moment is kept in mind until a probe shows that the loud output comes from the track.
+// Or else the room has changed. Time can't tell which, since a phrase can last any time. So that
+// moment is kept in mind until a probe shows that the loud output comes from the track.
 //
 // The constants were tuned on synthesized songs: bright and dull, with loud and faint leaks.
 
@@ -17,7 +17,7 @@ const learning_rate = 0.04
 
 // Learning is at half speed when the output has this many times its cleanest power, beside the
 // track's. Beyond that it slows by the square.
-const singing_ratio = 80.0
+const singing_ratio = 45.0
 
 // The output's power is added to the track's, this many times over. That limits a nudge even before
 // the first breath has been heard.
@@ -28,7 +28,7 @@ const caution = 3.0
 const memory_seconds = 8
 
 // A frame is leak if the probe leaves less than this share of its power. It leaves about 0.02 of a
-// moved microphone's leak, 0.5 of a bright voice, and 0.15 of a mellow one on a long, steady note.
+// moved microphone's leak, at least 0.5 of a bright voice and 0.15 of a mellow one.
 const leak_share = 0.15
 
 // A frame has to fit inside a breath.
@@ -127,12 +127,15 @@ fn Breaths.add(edit self, frame: Frame, unexplained: F64) {
   @track_peak = max(frame.track, peak_decay * @track_peak)
   if frame.track < faint_share * @track_peak { return }
 
+  cleanness = frame.track / frame.output
   second = @position / frames_per_second
   if @position % frames_per_second == 0 { @seconds[second] = 0.0 }
-  @seconds[second] = max(@seconds[second], frame.track / frame.output)
+  @seconds[second] = max(@seconds[second], cleanness)
   @position = (@position + 1) % (memory_seconds * frames_per_second)
 
-  // The fade is steep but has no step, so that rounding can't tip it one way or the other.
-  @cleanest *= min(1.0, unexplained / leak_share).powi(8)
-  for cleanness in @seconds { @cleanest = max(@cleanest, cleanness) }
+  // The fade is steep but has no step, so that rounding can't tip it one way or the other. It stops
+  // once a frame like this one is learned from, since going further would only let singing in.
+  fade = min(1.0, unexplained / leak_share).powi(16)
+  @cleanest = max(fade * @cleanest, min(@cleanest, cleanness * singing_ratio / 3.0))
+  for best in @seconds { @cleanest = max(@cleanest, best) }
 }

@@ -31,6 +31,7 @@ pub type Probe {
   // Sums of power over the frame so far: the output's, and that of what the probe didn't predict.
   output: F64 = floor,
   missed: F64 = floor,
+  last_unexplained: F64 = 1.0,
 }
 
 pub fn Probe.new(sample_rate: Size, size: WeightCount) -> Probe {
@@ -71,7 +72,8 @@ pub inline fn Probe.learn(edit self, output: F64, window: [Row], worth: F64) {
   }
 }
 
-// Returns the share of the frame's output power that the probe didn't predict.
+// Returns the share of the output's power that the probe didn't predict, in this frame or the last,
+// whichever is more. It can keep up with a held note for one frame by luck, but seldom for two.
 pub fn Probe.end_frame(edit self) -> F64 {
   unexplained = replace(edit @missed, floor) / replace(edit @output, floor)
 
@@ -83,7 +85,7 @@ pub fn Probe.end_frame(edit self) -> F64 {
     }
   }
 
-  unexplained
+  max(replace(edit @last_unexplained, unexplained), unexplained)
 }
 
 inline fn dot(weights: [Row], window: [Row]) -> F64 {

@@ -32,9 +32,11 @@ fn main() -> u8 {
   })
 
   large = Session(track, filled(voice, []), leak, weights: 4096)
+  large_with_breaths = Session(track, longer, leak, weights: 4096)
   drowned = Session(track, scaled(longer, 4.0), scaled(moved, 0.1))
   hardest = [
-    meets("a large filter", large.worst_gain(), 7.0),
+    meets("a large filter", large.worst_gain(), 6.0),
+    meets("a large filter with a few breaths", large_with_breaths.worst_gain(), 6.0),
     meets("a faint leak that moved under loud phrases", drowned.gain(40, 50), 3.0),
   ]
 

@@ -10,7 +10,7 @@ pub fn clean(microphone: [F32], track: [F32], rate: Int, delay: Size, size: Size
   var power = 0.0, output_level = 0.0, track_level = 0.0
   var frame = List<(F64, F64)>(), cleanness = List<F64>(), peak = 0.0, cleanest = 0.0
   var probe = List.filled(size, F32(0)), probed = List<(F64, F64)>()
-  var counted = 0, total_worth = 0.0
+  var counted = 0, total_worth = 0.0, left_before = 1.0
   for now, heard in microphone {
     is_muted = now >= 31 and is_silent(microphone[now - 31..now + 1])
     if is_muted or is_silent(track[..now + 1].last_items(delay + size)) {
@@ -32,7 +32,7 @@ pub fn clean(microphone: [F32], track: [F32], rate: Int, delay: Size, size: Size
     power += (cleaned * cleaned + 1e-20 - power) * 750.0 / F64(rate)
     output_level = max(power, output_level * (1.0 - 96.0 / F64(rate)))
     track_level = max(track_power, track_level * (1.0 - 96.0 / F64(rate)))
-    ratio = (output_level / track_level * cleanest / 80.0).powi(2)
+    ratio = (output_level / track_level * cleanest / 45.0).powi(2)
     step = 0.04 / (1.0 + ratio)
     gain = F32(step * cleaned / (F64(size) * (track_power + 3.0 * output_level)))
     for i in 0..size { weights[i] = gain.mul_add(window[i], weights[i]) }
@@ -56,6 +56,8 @@ pub fn clean(microphone: [F32], track: [F32], rate: Int, delay: Size, size: Size
     if frame.size == rate / 10 {
       left = (probed.sum(powers => powers.1) + 1e-20) / (probed.sum(powers => powers.0) + 1e-20)
       if left > 1.0 { probe = probe.map(weight => F32(F64(weight) / left)) }
+      most_left = max(left, left_before)
+      left_before = left
 
       loudness = frame.sum(powers => powers.0)
       peak = max(loudness, peak * 0.993)
@@ -63,7 +65,10 @@ pub fn clean(microphone: [F32], track: [F32], rate: Int, delay: Size, size: Size
         cleanness.push(loudness / frame.sum(powers => powers.1))
 
         // The cleanest frame is forgotten only as far as the probe predicts the output.
-        if left < 0.15 { cleanest *= (left / 0.15).powi(8) }
+        enough = 15.0 * cleanness[cleanness.size - 1]
+        if most_left < 0.15 and cleanest > enough {
+          cleanest = max(enough, cleanest * (most_left / 0.15).powi(16))
+        }
 
         // The best of that, the current second's frames and the seven whole seconds before it.
         for each_frame in cleanness[max(0, (cleanness.size - 1) / 10 - 7) * 10..] {
