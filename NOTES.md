@@ -12,7 +12,7 @@ None.
 6. Cleaning a block never allocates memory or crashes, so it's safe in an audio callback.
 
 ## Other rules
-- The limits in test/singing.sh and test/long_phrases.sh are how much of the leak has to go. The owner has agreed to them.
+- The limits in tests/singing.stet, and the first eight in tests/long_phrases.stet, are how much of the leak the owner says has to go.
 - After 32 zeros in a row, the microphone counts as muted. Its output stays silent, and what was learned is kept.
 - Once the track has been silent for `delay + weights` samples, the recording is untouched until it plays again, and what was learned is kept.
 - The output isn't clipped, so it can go over full scale.
