@@ -7,14 +7,15 @@ part block_proofs
 must not panic
 
 import ./delay_line { DelayLine }
-import ./filter { Filter, flush, smallest_gain }
+import ./filter { Filter }
 import ./pace { Pace }
+import ./rows { flush, smallest_gain }
 
 // Samples a second, from 8,000 up.
 pub type SampleRate = pace.SampleRate
 
 // A multiple of 64, from 64 to 16,384.
-pub type WeightCount = filter.WeightCount
+pub type WeightCount = rows.WeightCount
 
 pub data Settings {
   sample_rate: SampleRate,
@@ -47,7 +48,7 @@ BadBlock is Shown {
 }
 
 // Smaller samples of the track are inaudible, and are flushed to zero.
-const smallest_sample = 1e-10
+const smallest_sample: F32 = 1e-10
 
 // A live microphone never gives this many zeros in a row. A muted one has no leak to subtract, and
 // would look like a perfect result, which would put off learning.
@@ -138,7 +139,7 @@ simd fn Remover.clean_samples(edit self, edit microphone: [F32], track: [F32]) {
 inline fn Remover.clean_sample(edit self, heard: F32, played: F32) -> F32 {
   claim if (old self).is_idle() and played == 0.0 { identical(result, heard) and @is_idle() }
 
-  leak = @filter.predict(flush(F64(@delay.shift(played)), smallest_sample))
+  leak = @filter.predict(flush(@delay.shift(played), smallest_sample))
 
   @zeros_heard = if heard == 0.0 { min(@zeros_heard + 1, muted_after) } else { 0 }
   if played != 0.0 { @audible_for = @delay.size() + @filter.size() }
@@ -146,7 +147,8 @@ inline fn Remover.clean_sample(edit self, heard: F32, played: F32) -> F32 {
   @audible_for -= 1
   if @zeros_heard == muted_after { return heard }
 
-  cleaned = F64(heard) - leak
-  @filter.nudge(flush(@pace.gain(cleaned, @filter.energy(), @filter.window()), smallest_gain))
-  F32(cleaned)
+  cleaned = heard - leak
+  gain = @pace.gain(F64(cleaned), F64(@filter.energy()), @filter.window())
+  @filter.nudge(flush(F32(gain), smallest_gain))
+  cleaned
 }

@@ -9,8 +9,8 @@
 //
 // The constants were tuned on synthesized songs: bright and dull, with loud and faint leaks.
 
-import ./filter { Row, WeightCount }
 import ./probe { Probe }
+import ./rows { Row, WeightCount }
 
 // The share of the error that a nudge removes when nobody is singing.
 const learning_rate = 0.04
@@ -93,7 +93,7 @@ pub inline fn Pace.gain(edit self, output: F64, energy: F64, window: [Row]) -> F
   if @probe.is_due() {
     // The probe learns from what the filter passes over, and most from the cleanest of that.
     passed_over = singing * singing / singing.mul_add(singing, 1.0)
-    @probe.learn(output, window, worth: passed_over * track_power / @output_level)
+    @probe.learn(output, energy, window, worth: passed_over * track_power / @output_level)
   }
 
   @frame.track += track_power

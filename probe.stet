@@ -5,7 +5,7 @@
 // predicts is never subtracted, so it may chase the voice freely, and it only needs a few of the
 // samples.
 
-import ./filter { Row, WeightCount, add_up, flush, lanes, rows_per_pass, smallest_gain }
+import ./rows { Row, WeightCount, dot, flush, lanes, smallest_gain }
 
 const samples_per_second = 3000
 
@@ -52,19 +52,17 @@ pub inline fn Probe.is_due(edit self) -> Bool {
 }
 
 // Predicts a sample of output, and learns from it according to its `worth`, which has any scale.
-pub inline fn Probe.learn(edit self, output: F64, window: [Row], worth: F64) {
+pub inline fn Probe.learn(edit self, output: F64, energy: F64, window: [Row], worth: F64) {
   require window.size == @rows()
 
-  error = output - dot(@weights, window)
+  error = output - F64(dot(@weights, window))
   @output += output * output
   @missed += error * error
 
   @total_worth = @decay * @total_worth + worth + floor
   step = eagerness * worth / (eagerness * worth + @total_worth)
 
-  // The filter's running energy can be far too low just after a loud passage, and steps as large
-  // as these would then overshoot.
-  gain = flush(step * error / (dot(window, window) + smallest_energy), smallest_gain)
+  gain = flush(F32(error * (step / (energy + smallest_energy))), smallest_gain)
   for at, samples in window {
     var row = @weights[at]
     for k in 0..lanes { row[k] = gain.mul_add(samples[k], row[k]) }
@@ -81,25 +79,11 @@ pub fn Probe.end_frame(edit self) -> F64 {
   // take many breaths, as after loud singing over a faint track.
   if unexplained > 1.0 {
     for edit row in @weights {
-      for k in 0..lanes { row[k] = flush(F64(row[k]) / unexplained, smallest_gain) }
+      for k in 0..lanes {
+        row[k] = flush(F32(F64(row[k]) / unexplained), smallest_gain)
+      }
     }
   }
 
   max(replace(edit @last_unexplained, unexplained), unexplained)
-}
-
-inline fn dot(weights: [Row], window: [Row]) -> F64 {
-  require window.size == weights.size
-
-  var sums = [[F32(0); lanes]; rows_per_pass], at: Size = 0
-  while at + rows_per_pass <= weights.size {
-    for r in 0..rows_per_pass {
-      (row, samples) = (weights[at + r], window[at + r])
-      for k in 0..lanes { sums[r][k] = row[k].mul_add(samples[k], sums[r][k]) }
-    }
-
-    at += rows_per_pass
-  }
-
-  F64(add_up(sums))
 }
