@@ -148,7 +148,7 @@ inline fn Remover.clean_sample(edit self, heard: F32, played: F32) -> F32 {
   if @zeros_heard == muted_after { return heard }
 
   cleaned = heard - leak
-  gain = @pace.gain(F64(cleaned), F64(@filter.energy()), @filter.window())
-  @filter.nudge(flush(F32(gain), smallest_gain))
+  gain = @pace.gain(cleaned, @filter.energy(), @filter.window())
+  @filter.nudge(flush(gain, smallest_gain))
   cleaned
 }

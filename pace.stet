@@ -45,30 +45,72 @@ const output_floor = 1e-20
 
 pub type SampleRate = Size where it >= 8000
 
-// Sums of power over the frame so far.
-type Frame { samples: Size = 0, track: F64 = 0.0, output: F64 = 0.0 }
+// Sums over the frame so far, of the window's energy and the output's power.
+type Frame { energy: F64 = 0.0, output: F64 = 0.0 }
+
+// All that each sample needs. It's in single precision, and scaled to save multiplications: the
+// track's power is times the window's size, and the output's is over the attack.
+type Levels {
+  // The share of the output's power that's kept for the next sample, and of a level that's lost.
+  kept: F32,
+  release: F32,
+  energy_floor: F32,
+  caution: F32,
+  // Turns the ratio of the two levels into how much the output seems to be singing.
+  alertness: F32 = 0.0,
+  // The output's power over the last millisecond or so.
+  output_power: F32 = 0.0,
+  // Levels follow a power up at once, and down over about 10 ms.
+  output: F32 = 0.0,
+  track: F32 = 0.0,
+  // The last few samples' part of the frame's sums.
+  energy_sum: F32 = 0.0,
+  output_sum: F32 = 0.0,
+}
+
+// Each sample waits for the last one's gain, so the steps from `output` to the result are kept few.
+inline fn Levels.gain(edit self, output: F32, energy: F32) -> F32 {
+  track_power = energy + @energy_floor
+  @output_power = output.mul_add(output, @output_power.mul_add(@kept, F32(output_floor)))
+  @output = larger(@output_power, @output.mul_add(-@release, @output))
+  @track = larger(track_power, @track.mul_add(-@release, @track))
+  @energy_sum += track_power
+  @output_sum = output.mul_add(output, @output_sum)
+
+  // If this overflows, the gain is zero, as it should be.
+  singing = @output * (@alertness / @track)
+  output
+    / (@output.mul_add(@caution, track_power) * singing.mul_add(singing, F32(1.0 / learning_rate)))
+}
+
+// One instruction, where `max` takes four to allow for NaNs.
+inline fn larger(a: F32, b: F32) -> F32 {
+  if a > b { a } else { b }
+}
 
 pub type Pace {
+  levels: Levels,
   frame_size: Size,
   window_size: F64,
   attack: F64,
-  release: F64,
-  // The output's power over the last millisecond or so.
-  output_power: F64 = 0.0,
-  // Levels follow a power up at once, and down over about 10 ms.
-  output_level: F64 = 0.0,
-  track_level: F64 = 0.0,
+  frame_samples: Size = 0,
   frame: Frame = Frame {},
   breaths: Breaths = Breaths {},
   probe: Probe,
 }
 
 pub fn Pace.new(sample_rate: SampleRate, window_size: WeightCount) -> Pace {
+  attack = 750.0 / F64(sample_rate)
   Pace {
+    levels: Levels {
+      kept: F32(1.0 - attack),
+      release: F32(96.0 / F64(sample_rate)),
+      energy_floor: F32(track_floor * F64(window_size)),
+      caution: F32(caution * attack * F64(window_size)),
+    },
     frame_size: sample_rate / frames_per_second,
     window_size: F64(window_size),
-    attack: 750.0 / F64(sample_rate),
-    release: 1.0 - 96.0 / F64(sample_rate),
+    attack,
     probe: Probe.new(sample_rate, window_size),
   }
 }
@@ -76,40 +118,43 @@ pub fn Pace.new(sample_rate: SampleRate, window_size: WeightCount) -> Pace {
 pub fn Pace.rows(self) -> Size { @probe.rows() }
 
 // Takes the next sample of output, and the filter's window and its energy, and returns the gain for
-// the nudge. Without the terms for singing, that's learning_rate * output / energy. Each sample
-// waits for the last one's gain, so the steps from `output` to the result are kept few.
-pub inline fn Pace.gain(edit self, output: F64, energy: F64, window: [Row]) -> F64 {
+// the nudge. Without the terms for singing, that's learning_rate * output / energy.
+pub inline fn Pace.gain(edit self, output: F32, energy: F32, window: [Row]) -> F32 {
   require window.size == @rows()
 
-  track_power = energy / @window_size + track_floor
-  power = output.mul_add(output, output_floor)
-  @output_power = @attack.mul_add(power, (1.0 - @attack) * @output_power)
-  @output_level = larger(@output_power, @release * @output_level)
-  @track_level = larger(track_power, @release * @track_level)
-
-  singing = @output_level * (@breaths.cleanest / (singing_ratio * @track_level))
-  slowdown = @output_level.mul_add(caution, track_power) * singing.mul_add(singing, 1.0)
-
+  gain = @levels.gain(output, energy)
   if @probe.is_due() {
-    // The probe learns from what the filter passes over, and most from the cleanest of that.
-    passed_over = singing * singing / singing.mul_add(singing, 1.0)
-    @probe.learn(output, energy, window, worth: passed_over * track_power / @output_level)
+    @gather_sums()
+    @probe.learn(F64(output), F64(energy), window, @worth(energy))
   }
 
-  @frame.track += track_power
-  @frame.output += power
-  if @frame.samples + 1 < @frame_size {
-    @frame.samples += 1
-  } else {
-    @breaths.add(replace(edit @frame, Frame {}), @probe.end_frame())
-  }
-
-  output * (learning_rate / @window_size) / slowdown
+  if @frame_samples + 1 < @frame_size { @frame_samples += 1 } else { @end_frame() }
+  gain
 }
 
-// One instruction, where `max` takes four to allow for NaNs.
-inline fn larger(a: F64, b: F64) -> F64 {
-  if a > b { a } else { b }
+// The probe learns from what the filter passes over, and most from the cleanest of that.
+inline fn Pace.worth(self, energy: F32) -> F64 {
+  level = F64(@levels.output)
+  singing = level * F64(@levels.alertness / @levels.track)
+  squared = singing * singing
+  squared * F64(energy + @levels.energy_floor)
+    / ((squared + 1.0 / learning_rate) * (level * (@attack * @window_size)))
+}
+
+// Single precision is too coarse to sum a whole frame in.
+inline fn Pace.gather_sums(edit self) {
+  @frame.energy += F64(replace(edit @levels.energy_sum, 0.0))
+  @frame.output += F64(replace(edit @levels.output_sum, 0.0))
+}
+
+fn Pace.end_frame(edit self) {
+  @gather_sums()
+  Frame { energy, output } = replace(edit @frame, Frame {})
+  @frame_samples = 0
+  @breaths.add(energy / @window_size, output + output_floor * F64(@frame_size), @probe.end_frame())
+
+  scale = @attack * @window_size / learning_rate.sqrt()
+  @levels.alertness = F32(@breaths.cleanest / singing_ratio * scale)
 }
 
 // Remembers the cleanest frame that still counts. A frame's cleanness is its track's power over its
@@ -123,11 +168,11 @@ type Breaths {
   track_peak: F64 = 0.0,
 } where position < memory_seconds * frames_per_second
 
-fn Breaths.add(edit self, frame: Frame, unexplained: F64) {
-  @track_peak = max(frame.track, peak_decay * @track_peak)
-  if frame.track < faint_share * @track_peak { return }
+fn Breaths.add(edit self, track: F64, output: F64, unexplained: F64) {
+  @track_peak = max(track, peak_decay * @track_peak)
+  if track < faint_share * @track_peak { return }
 
-  cleanness = frame.track / frame.output
+  cleanness = track / output
   second = @position / frames_per_second
   if @position % frames_per_second == 0 { @seconds[second] = 0.0 }
   @seconds[second] = max(@seconds[second], cleanness)
