@@ -7,9 +7,10 @@ part block_proofs
 must not panic
 
 import ./delay_line { DelayLine }
-import ./filter { Filter }
+import ./group_filter { GroupFilter, lookahead }
 import ./pace { Pace }
 import ./rows { flush, smallest_gain }
+import ./sample_filter { SampleFilter }
 
 // Samples a second, from 8,000 up.
 pub type SampleRate = pace.SampleRate
@@ -54,26 +55,54 @@ const smallest_sample: F32 = 1e-10
 // would look like a perfect result, which would put off learning.
 const muted_after = 32
 
-// Cleans one stream of mono audio. All that it remembers is counted in samples and not in blocks.
-pub type Remover {
-  delay: DelayLine,
-  filter: Filter,
-  pace: Pace,
-  // How many more samples the track's last sound can still be heard for.
+// Both make the same predictions, apart from rounding. Groups are faster, but need some delay.
+type Filter = by_groups(GroupFilter) | by_samples(SampleFilter)
+
+fn Filter.rows(self) -> Size {
+  match self {
+    :by_groups(filter) => filter.rows()
+    :by_samples(filter) => filter.rows()
+  }
+}
+
+// Says which samples to clean: those where the track can be heard, and the microphone is on.
+type Gate {
+  // How long a sound of the track can be heard for, and how much is left of that for its last one.
+  reach: Size,
   audible_for: Size = 0,
   zeros_heard: Size = 0,
-} where pace.rows() == filter.rows()
+}
+
+inline fn Gate.admits(edit self, heard: F32, played: F32) -> Bool {
+  @zeros_heard = if heard == 0.0 { min(@zeros_heard + 1, muted_after) } else { 0 }
+  if played != 0.0 { @audible_for = @reach }
+  if @audible_for == 0 { return false }
+  @audible_for -= 1
+  @zeros_heard < muted_after
+}
+
+// Cleans one stream of mono audio. All that it remembers is counted in samples and not in blocks.
+pub type Remover { delay: DelayLine, filter: Filter, pace: Pace, gate: Gate }
+  where pace.rows() == filter.rows()
 
 // True until the track makes a sound, and again once that's further back than the filter reaches.
-pub spec fn Remover.is_idle(self) -> Bool { @audible_for == 0 }
+pub spec fn Remover.is_idle(self) -> Bool { @gate.audible_for == 0 }
 
 pub fn Remover.new(settings: Settings) -> Remover {
   claim result.is_idle()
 
+  Settings { sample_rate, delay, weights } = settings
+  looks_ahead = delay >= lookahead
+  line = DelayLine.new(if looks_ahead { delay - lookahead } else { delay })
   Remover {
-    delay: DelayLine.new(settings.delay),
-    filter: Filter.new(settings.weights),
-    pace: Pace.new(settings.sample_rate, settings.weights),
+    gate: Gate { reach: line.size() + (if looks_ahead { lookahead } else { 0 }) + weights },
+    delay: line,
+    filter: if looks_ahead {
+      :by_groups(GroupFilter(weights))
+    } else {
+      :by_samples(SampleFilter(weights))
+    },
+    pace: Pace.new(sample_rate, weights),
   }
 }
 
@@ -81,16 +110,17 @@ pub fn Remover.new(settings: Settings) -> Remover {
 // played while it was recorded. Blocks can have any size. One that's refused changes nothing.
 pub fn Remover.clean(edit self, edit microphone: [F32], track: [F32]) fails BadBlock {
   // Until the track makes a sound, the recording is untouched.
-  claim if (old self).is_idle() and is_silent(track) {
+  tested claim if (old self).is_idle() and is_silent(track) {
     identical(microphone, old microphone) and @is_idle()
   }
 
-  claim succeeds == (microphone.size == track.size and is_audio(old microphone) and is_audio(track))
-  claim if fails {
+  tested claim succeeds
+    == (microphone.size == track.size and is_audio(old microphone) and is_audio(track))
+  tested claim if fails {
     identical(self, old self) and identical(microphone, old microphone)
   }
 
-  claim if succeeds {
+  tested claim if succeeds {
     went_by_samples(old self, old microphone, track, self, microphone)
   }
 
@@ -118,11 +148,11 @@ fn is_bad(sample: F32) -> Bool { not (sample.abs() <= max_sample) }
 simd fn Remover.clean_samples(edit self, edit microphone: [F32], track: [F32]) {
   require microphone.size == track.size
 
-  claim if (old self).is_idle() and is_silent(track) {
+  tested claim if (old self).is_idle() and is_silent(track) {
     identical(microphone, old microphone) and @is_idle()
   }
 
-  claim went_by_samples(old self, old microphone, track, self, microphone)
+  tested claim went_by_samples(old self, old microphone, track, self, microphone)
 
   for i, played in track {
     invariant identical(self, state_after(old self, old microphone, track, i))
@@ -137,18 +167,22 @@ simd fn Remover.clean_samples(edit self, edit microphone: [F32], track: [F32]) {
 }
 
 inline fn Remover.clean_sample(edit self, heard: F32, played: F32) -> F32 {
-  claim if (old self).is_idle() and played == 0.0 { identical(result, heard) and @is_idle() }
+  tested claim if (old self).is_idle() and played == 0.0 { identical(result, heard) and @is_idle() }
 
-  leak = @filter.predict(flush(@delay.shift(played), smallest_sample))
-
-  @zeros_heard = if heard == 0.0 { min(@zeros_heard + 1, muted_after) } else { 0 }
-  if played != 0.0 { @audible_for = @delay.size() + @filter.size() }
-  if @audible_for == 0 { return heard }
-  @audible_for -= 1
-  if @zeros_heard == muted_after { return heard }
-
-  cleaned = heard - leak
-  gain = @pace.gain(cleaned, @filter.energy(), @filter.window())
-  @filter.nudge(flush(gain, smallest_gain))
-  cleaned
+  sample = flush(@delay.shift(played), smallest_sample)
+  is_admitted = @gate.admits(heard, played)
+  match edit @filter {
+    :by_groups(filter) => {
+      cleaned = if is_admitted { heard - filter.prediction() } else { heard }
+      gain = if is_admitted { @pace.gain(cleaned, filter.energy(), filter.window()) } else { 0.0 }
+      filter.advance(gain, sample)
+      cleaned
+    }
+    :by_samples(filter) => {
+      cleaned = heard - filter.predict(sample)
+      if not is_admitted { return heard }
+      filter.nudge(flush(@pace.gain(cleaned, filter.energy(), filter.window()), smallest_gain))
+      cleaned
+    }
+  }
 }

@@ -1,12 +1,12 @@
 import random
-import ./filter { Filter }
+import ./sample_filter { SampleFilter }
 
 const rate = 8000
 
 // Plays a track at a steady level, and returns the share of the full rate that's then used. The
 // output is steady too, and follows the track's sign only if it `is_leak`.
 fn Pace.hold(edit self, tenths: Int, track: F64, output: F64, is_leak: Bool = false) -> F64 {
-  var rng = random.new(tenths), filter = Filter.new(64), share = 0.0
+  var rng = random.new(tenths), filter = SampleFilter.new(64), share = 0.0
   for i in 0..64 + tenths * rate / 10 {
     sign = if rng.chance(0.5) { 1.0 } else { -1.0 }
     _ = filter.predict(F32(sign * track))

@@ -50,7 +50,7 @@ fn peak(audio: [F32]) -> F32 {
 }
 
 test "an echo is learned at either end of the window" {
-  delay = each(0, 1, 2400)
+  delay = each(0, 1, 31, 32, 33, 2400)
   track = noise(1, delay + 16_000, 0.3)
   microphone = echo(track, delay + each(0, 63))
   expect peak(cleaned(Settings { ..small, delay }, microphone, track).last_items(1000)) < 1e-3
@@ -102,7 +102,7 @@ test "block sizes never change the result" (seed: u8, sizes: List<u8>) {
 }
 
 test "the result is close to the plain version's" (seed: u8) {
-  settings = Settings { ..small, delay: each(0, 5), weights: each(64, 192) }
+  settings = Settings { ..small, delay: each(0, 5, 32, 45), weights: each(64, 192) }
   Take { microphone, track } = any_take(seed, 4000)
   expected = plain.clean(microphone, track, settings.sample_rate, settings.delay, settings.weights)
   actual = cleaned(settings, microphone, track)

@@ -3,7 +3,7 @@ import random
 // Small whole numbers never round, so the order of the sums can't matter.
 test "matches plain sums exactly, on whole numbers" (seed: u8) {
   size = each(64, 192)
-  var rng = random.new(seed), filter = Filter.new(size)
+  var rng = random.new(seed), filter = SampleFilter.new(size)
   var weights = List.filled(size, 0), window = List.filled(size, 0)
   for _ in 0..3 * size {
     sample = rng.between(-8, 8)
@@ -24,14 +24,14 @@ test "matches plain sums exactly, on whole numbers" (seed: u8) {
 }
 
 test "a loud passage leaves no rounding error in the energy" {
-  var rng = random.new(1), filter = Filter.new(64)
+  var rng = random.new(1), filter = SampleFilter.new(64)
   for _ in 0..1000 { _ = filter.predict(F32(rng.normal() * 1000.0)) }
   for _ in 0..128 { _ = filter.predict(0.0) }
   expect filter.energy() == 0.0
 }
 
 test "the energy is right as soon as a loud passage has left the window" {
-  var rng = random.new(1), filter = Filter.new(64)
+  var rng = random.new(1), filter = SampleFilter.new(64)
   for _ in 0..1000 { _ = filter.predict(F32(rng.normal() * 1000.0)) }
   for _ in 0..64 { _ = filter.predict(1e-6) }
   expect F64(filter.energy()).is_near(64e-12, 1e-16)

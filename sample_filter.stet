@@ -1,4 +1,4 @@
-// The weights, and the stretch of track that they apply to.
+// The filter for a track that isn't known in advance. It passes over the weights for each sample.
 //
 // A nudge depends on the prediction before it, and the vector units would be idle while it's worked
 // out. So each nudge reaches the weights one pass late, and the prediction in between allows for
@@ -6,7 +6,7 @@
 
 import ./rows { Row, WeightCount, add_up, dot, lanes, rows_per_pass, shifted, worn_share }
 
-pub type Filter {
+pub type SampleFilter {
   weights: List<Row>,
   // A ring of the window's rows and the two before them. It's stored twice over, so that it can be
   // read from `oldest` onward without wrapping.
@@ -23,26 +23,26 @@ pub type Filter {
   where 0 < weights.size <= 1024 and weights.size % rows_per_pass == 0,
     history.size == 2 * (weights.size + 2) and oldest < weights.size + 2
 
-pub fn Filter.new(size: WeightCount) -> Filter {
+pub fn SampleFilter.new(size: WeightCount) -> SampleFilter {
   count = size / lanes
-  Filter {
+  SampleFilter {
     weights: List.filled(count, [F32(0); lanes]),
     history: List.filled(2 * (count + 2), [F32(0); lanes]),
   }
 }
 
-pub fn Filter.rows(self) -> Size { @weights.size }
-
-pub fn Filter.size(self) -> Size { @weights.size * lanes }
+pub fn SampleFilter.rows(self) -> Size { @weights.size }
 
 // The sum of the squares of the window's samples.
-pub fn Filter.energy(self) -> F32 { @squares }
+pub fn SampleFilter.energy(self) -> F32 { @squares }
 
 // The window's samples. Their order isn't that of time, but each place always has the same lag.
-pub inline fn Filter.window(self) -> [Row] { @history[@oldest + 2..@oldest + 2 + @weights.size] }
+pub inline fn SampleFilter.window(self) -> [Row] {
+  @history[@oldest + 2..@oldest + 2 + @weights.size]
+}
 
 // Moves the window on by one sample, and returns the sum of each weight times its sample.
-pub inline fn Filter.predict(edit self, sample: F32) -> F32 {
+pub inline fn SampleFilter.predict(edit self, sample: F32) -> F32 {
   ring_size = @weights.size + 2
   leaving = @history[@oldest + 2]
   entering = shifted(leaving, sample)
@@ -70,7 +70,7 @@ pub inline fn Filter.predict(edit self, sample: F32) -> F32 {
 }
 
 // Adds `gain` times its sample to each weight. Call it at most once after each prediction.
-pub fn Filter.nudge(edit self, gain: F32) { @latest_gain = gain }
+pub fn SampleFilter.nudge(edit self, gain: F32) { @latest_gain = gain }
 
 // Nudges the weights by the window of two samples ago, and applies them to the current one.
 inline fn nudge_and_predict(edit weights: [Row], history: [Row], gain: F32) -> F32 {
