@@ -4,9 +4,7 @@ pub type DelayLine { ring: List<F32>, oldest: Size = 0 } where oldest < max(ring
 
 pub fn DelayLine.new(delay: Size) -> DelayLine { DelayLine { ring: List.filled(delay, F32(0)) } }
 
-pub fn DelayLine.size(self) -> Size { @ring.size }
-
-// Takes a sample, and returns the one from `size` samples ago.
+// Takes a sample, and returns the one from `delay` samples ago.
 pub inline fn DelayLine.shift(edit self, sample: F32) -> F32 {
   if @ring.is_empty() { return sample }
 

@@ -10,16 +10,13 @@
 // does a quarter of a pass that doesn't depend on it. The first four make the last group's nudges,
 // and the other four apply the weights to the next group's windows.
 
-import ./rows { Row, WeightCount, dot, flush, lanes, shifted, smallest_gain, worn_share }
+import ./rows { Row, WeightCount, flush_gain, lanes, shifted, worn_share }
+import ./tape { Place, Tape, group, lookahead }
 
-pub const group = 8
-pub const quarters = 4
+const quarters = 4
 
-// How many samples early the filter is given the track.
-pub const lookahead = 4 * group
-
-// The history has this many more rows than a window, to cover the last group and the lookahead.
-const extra_rows = group + lookahead
+// The history has this many more rows than a window, to cover the last, this and the next group.
+const extra_rows = 3 * group
 
 // Where the first windows of three groups start in the history.
 const last_group_row = 1
@@ -28,8 +25,10 @@ const next_group_row = this_group_row + group
 
 // A tile is as many rows of weights as are worked on in registers at once.
 const tile_rows = 12
+const small_tile_rows = 4
 
-pub type Place = Int where 0 <= it < group
+type Pass = nudging | predicting
+type Side = Int where 0 <= it <= 1
 type Quarter = Int where 0 <= it < quarters
 
 pub type GroupFilter {
@@ -37,17 +36,15 @@ pub type GroupFilter {
   sums: [Row; group] = [[0.0; lanes]; group],
   // Lane k is what's known of the prediction for k samples from now.
   predictions: Row = [0.0; lanes],
-  // For each sample of this group, lane k is its window's overlap with the one k samples later.
-  overlaps: [Row; group] = [[0.0; lanes]; group],
-  // The samples that enter and leave the window, from the start of this group on.
-  entering: [F32; lookahead] = [0.0; lookahead],
-  leaving: [F32; lookahead] = [0.0; lookahead],
-  // What this group has been given so far, and the last group's gains.
-  arrived: [F32; group] = [0.0; group],
-  gains: [F32; group] = [0.0; group],
-  due_gains: [F32; group] = [0.0; group],
-  wear: F32 = 0.0,
+  // Lane k is the window's overlap with the one k samples later.
+  overlaps: Row = [0.0; lanes],
+  // This group's gains are on one side, and the last group's on the other.
+  gains: [[F32; group]; 2] = [[0.0; group]; 2],
+  side: Side = 0,
+  // The least energy that the overlaps can still be trusted at.
+  worn_below: F32 = 0.0,
   place: Place = 0,
+  tape: Tape,
   weights: List<Row>,
   // The rows from `oldest` on are in use. They're moved back to the start when they reach the end.
   history: List<Row>,
@@ -56,9 +53,12 @@ pub type GroupFilter {
   where 0 < weights.size <= 1024 and weights.size % quarters == 0,
     oldest + weights.size + extra_rows + group <= history.size
 
-pub fn GroupFilter.new(size: WeightCount) -> GroupFilter {
+pub fn GroupFilter.new(delay: Size, size: WeightCount) -> GroupFilter {
+  require delay >= lookahead
+
   count = size / lanes
   GroupFilter {
+    tape: Tape.new(delay, size),
     weights: List.filled(count, [F32(0); lanes]),
     history: List.filled(2 * (count + extra_rows), [F32(0); lanes]),
   }
@@ -66,35 +66,33 @@ pub fn GroupFilter.new(size: WeightCount) -> GroupFilter {
 
 pub fn GroupFilter.rows(self) -> Size { @weights.size }
 
+pub fn GroupFilter.is_between_groups(self) -> Bool { @place == 0 }
+
 // The sum of each weight times its sample.
 pub inline fn GroupFilter.prediction(self) -> F32 { @predictions[0] }
 
 // The sum of the squares of the window's samples.
-pub inline fn GroupFilter.energy(self) -> F32 { @overlaps[@place][0] }
+pub inline fn GroupFilter.energy(self) -> F32 { @overlaps[0] }
 
 // The window's samples. Their order isn't that of time, but each place always has the same lag.
 pub inline fn GroupFilter.window(self) -> [Row] { @window_at(@place) }
 
-// The window of the sample that's `offset` after this group's first.
-inline fn GroupFilter.window_at(self, offset: Size) -> [Row] {
-  require offset < lookahead
-
-  start = @oldest + this_group_row + offset
+inline fn GroupFilter.window_at(self, place: Place) -> [Row] {
+  start = @oldest + this_group_row + place
   @history[start..start + @weights.size]
 }
 
-// Adds `gain` times its sample to each weight, and moves the window on by one sample. `upcoming` is
-// the sample that will enter it `lookahead` moves after the last one.
-pub inline fn GroupFilter.advance(edit self, gain: F32, upcoming: F32) {
+// Adds `gain` times its sample to each weight, and moves on by one sample of the track.
+pub inline fn GroupFilter.advance(edit self, gain: F32, played: F32) {
   place = @place
-  @arrived[place] = upcoming
-  @gains[place] = gain
-  @predictions = after_nudge(@predictions, gain, @overlaps[place])
+  @tape.record(place, [played])
+  @gains[@side][place] = flush_gain(gain)
+  @predictions = after_nudge(@predictions, gain, @overlaps)
+  var sums = copy @sums
   if place < quarters {
-    @nudge_quarter(place)
+    @pass_quarter(:nudging, place, edit sums)
   } else {
-    var sums = @sums
-    @predict_quarter(place - quarters, edit sums)
+    @pass_quarter(:predicting, place - quarters, edit sums)
     @sums = sums
   }
 
@@ -104,8 +102,39 @@ pub inline fn GroupFilter.advance(edit self, gain: F32, upcoming: F32) {
     @place = 0
     @predictions = with_totals(@predictions, @sums)
     @sums = [[0.0; lanes]; group]
-    @start_group()
+    @start_group(@overlaps[0])
   }
+
+  @overlaps = @slide(@overlaps, @place)
+}
+
+// Does what `advance` does for a whole group, with the sums and predictions kept in registers.
+// The two have to round alike, or block sizes would matter. `gain_for` is given each sample's
+// place, prediction, energy and window.
+pub inline fn GroupFilter.advance_group(
+  edit self,
+  played: [F32; group],
+  gain_for: fn(Place, F32, F32, [Row]) -> F32,
+) {
+  require @is_between_groups()
+
+  @tape.record(0, played)
+  var predictions = @predictions, overlaps = @overlaps, sums = [[F32(0); lanes]; group]
+  for place in 0..group {
+    gain = gain_for(place, predictions[0], overlaps[0], @window_at(place))
+    predictions = after_nudge(predictions, gain, overlaps)
+    @gains[@side][place] = flush_gain(gain)
+    if place + 1 < group { overlaps = @slide(overlaps, place + 1) }
+    @pass_quarter(
+      if place < quarters { :nudging } else { :predicting },
+      place % quarters,
+      edit sums,
+    )
+  }
+
+  @predictions = with_totals(predictions, sums)
+  @start_group(overlaps[0])
+  @overlaps = @slide(overlaps, 0)
 }
 
 // Allows for a nudge in the coming predictions, and moves them on by a sample.
@@ -115,67 +144,70 @@ inline fn after_nudge(predictions: Row, gain: F32, overlaps: Row) -> Row {
   shifted(row, 0.0)
 }
 
-inline fn GroupFilter.nudge_quarter(edit self, quarter: Quarter) {
+inline fn GroupFilter.pass_quarter(
+  edit self,
+  pass: Pass,
+  quarter: Quarter,
+  edit sums: [Row; group],
+) {
   count = @weights.size / quarters
+
+  // The default size needs no loop.
+  if count == tile_rows {
+    @pass_tile<tile_rows>(pass, quarter * tile_rows, edit sums)
+    return
+  }
+
   var at = quarter * count
-  (end, start) = (at + count, @oldest + last_group_row)
+  end = at + count
   while at + tile_rows <= end {
-    nudge_tile<tile_rows>(edit @weights[at..], @history[start + at..], @due_gains)
+    @pass_tile<tile_rows>(pass, at, edit sums)
     at += tile_rows
   }
 
-  while at + 4 <= end {
-    nudge_tile<4>(edit @weights[at..], @history[start + at..], @due_gains)
-    at += 4
+  while at + small_tile_rows <= end {
+    @pass_tile<small_tile_rows>(pass, at, edit sums)
+    at += small_tile_rows
   }
 
   while at < end {
-    nudge_tile<1>(edit @weights[at..], @history[start + at..], @due_gains)
+    @pass_tile<1>(pass, at, edit sums)
     at += 1
+  }
+}
+
+inline fn GroupFilter.pass_tile<n>(edit self, pass: Pass, at: Size, edit sums: [Row; group]) {
+  require at + n <= @weights.size
+
+  history = @history[@oldest + at..]
+  match pass {
+    :nudging => nudge_tile<n>(edit @weights[at..], history[last_group_row..], @gains[1 - @side])
+    :predicting => predict_tile<n>(@weights[at..], history[next_group_row..], edit sums)
   }
 }
 
 inline fn nudge_tile<n>(edit weights: [Row], history: [Row], gains: [F32; group]) {
   require n <= weights.size, n + group - 1 <= history.size
 
-  var tile = [[F32(0); lanes]; n], samples = [[F32(0); lanes]; n + 7]
-  for r in 0..n { tile[r] = weights[r] }
-  for r in 0..n - 1 { samples[r] = history[r] }
-  for i in 0..group {
-    samples[i + n - 1] = history[i + n - 1]
-    gain = gains[i]
+  // Going by rows of history keeps only eight rows of weights in registers at a time.
+  var tile = [[F32(0); lanes]; n]
+  for h in 0..n + group - 1 {
+    if h < n { tile[h] = weights[h] }
+    samples = history[h]
     for r in 0..n {
-      for k in 0..lanes { tile[r][k] = gain.mul_add(samples[r + i][k], tile[r][k]) }
+      if 0 <= h - r < group {
+        for k in 0..lanes { tile[r][k] = gains[h - r].mul_add(samples[k], tile[r][k]) }
+      }
     }
-  }
 
-  for r in 0..n { weights[r] = tile[r] }
-}
-
-inline fn GroupFilter.predict_quarter(self, quarter: Quarter, edit sums: [Row; group]) {
-  count = @weights.size / quarters
-  var at = quarter * count
-  (end, start) = (at + count, @oldest + next_group_row)
-  while at + tile_rows <= end {
-    predict_tile<tile_rows>(@weights[at..], @history[start + at..], edit sums)
-    at += tile_rows
-  }
-
-  while at + 4 <= end {
-    predict_tile<4>(@weights[at..], @history[start + at..], edit sums)
-    at += 4
-  }
-
-  while at < end {
-    predict_tile<1>(@weights[at..], @history[start + at..], edit sums)
-    at += 1
+    if h >= group - 1 { weights[h - (group - 1)] = tile[h - (group - 1)] }
   }
 }
 
 inline fn predict_tile<n>(weights: [Row], history: [Row], edit sums: [Row; group]) {
   require n <= weights.size, n + group - 1 <= history.size
 
-  var samples = [[F32(0); lanes]; n + 7]
+  var samples = [[F32(0); lanes]; n + group - 1]
   for i in 0..group - 1 { samples[i] = history[i] }
   for r in 0..n {
     samples[r + group - 1] = history[r + group - 1]
@@ -214,22 +246,16 @@ inline fn add_pairs(a: Row, b: Row) -> Row {
   even
 }
 
-inline fn GroupFilter.start_group(edit self) {
-  for i in 0..group { @due_gains[i] = flush(@gains[i], smallest_gain) }
-  @extend_history()
-  @slide_overlaps()
-  for i in 0..lookahead - group { @entering[i] = @entering[i + group] }
-  for i in 0..lookahead - group { @leaving[i] = @leaving[i + group] }
-  for i in 0..group { @entering[lookahead - group + i] = @arrived[i] }
-  for i in 0..group {
-    @leaving[lookahead - group + i] = @history[@oldest + lookahead + i][0]
-  }
-}
+// Moves on by a group, and adds the rows that the group after it needs.
+inline fn GroupFilter.start_group(edit self, energy: F32) {
+  @side = 1 - @side
+  @worn_below = energy.mul_add(F32(group) * worn_share, @worn_below)
+  @tape.next_group()
 
-inline fn GroupFilter.extend_history(edit self) {
   used = @weights.size + extra_rows
   for i in 0..group {
-    @history[@oldest + used + i] = shifted(@history[@oldest + extra_rows + i], @arrived[i])
+    sample = @tape.entering_at(group + i)
+    @history[@oldest + used + i] = shifted(@history[@oldest + extra_rows + i], sample)
   }
 
   oldest = @oldest + group
@@ -241,25 +267,11 @@ inline fn GroupFilter.extend_history(edit self) {
   }
 }
 
-inline fn GroupFilter.slide_overlaps(edit self) {
-  var row = @overlaps[group - 1]
-  @wear = row[0].mul_add(F32(group), @wear)
-  var least = worn_share * @wear
-  for i in 0..group {
-    (entered, left) = (@entering[group + i], @leaving[group + i])
-    for k in 0..lanes { row[k] = entered.mul_add(@entering[group + i + k], row[k]) }
-    for k in 0..lanes { row[k] = (-left).mul_add(@leaving[group + i + k], row[k]) }
-    if row[0] < least {
-      row = @sum_overlaps(i)
-      (least, @wear) = (0.0, 0.0)
-    }
+// Returns the overlaps at `place`, given those of the sample before it.
+inline fn GroupFilter.slide(edit self, overlaps: Row, place: Place) -> Row {
+  row = @tape.slide_overlaps(overlaps, place)
+  if row[0] >= @worn_below { return row }
 
-    @overlaps[i] = row
-  }
-}
-
-simd fn GroupFilter.sum_overlaps(self, place: Place) -> Row {
-  var row = [F32(0); lanes]
-  for k in 0..lanes { row[k] = dot(@window_at(place), @window_at(place + k)) }
-  row
+  @worn_below = 0.0
+  @tape.sum_overlaps(place, @weights.size * lanes)
 }

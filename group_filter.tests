@@ -3,9 +3,10 @@ import random
 // Small whole numbers never round, so the order of the sums can't matter. The sizes use each size
 // of tile.
 test "matches plain sums exactly, on whole numbers" (seed: u8) {
-  size = each(64, 320, 1088)
-  var rng = random.new(seed), filter = GroupFilter.new(size)
-  var weights = List.filled(size, 0), track = List.filled(size + lookahead - 1, 0)
+  size = each(64, 320, 768, 1088)
+  delay = lookahead + seed % 20
+  var rng = random.new(seed), filter = GroupFilter.new(delay, size)
+  var weights = List.filled(size, 0), track = List.filled(size + delay - 1, 0)
   for now in 0..size + 150 {
     window = track[now..now + size]
     var prediction = 0
@@ -21,9 +22,30 @@ test "matches plain sums exactly, on whole numbers" (seed: u8) {
 }
 
 test "the energy is right as soon as a loud passage has left the window" {
-  var rng = random.new(1), filter = GroupFilter.new(64)
+  var rng = random.new(1), filter = GroupFilter.new(lookahead, 64)
   faint = each(0.0, 1e-6)
   for _ in 0..1000 + each(0..group) { filter.advance(0.0, F32(rng.normal() * 1000.0)) }
   for _ in 0..63 + lookahead { filter.advance(0.0, F32(faint)) }
   expect (F64(filter.energy()) - 64.0 * faint * faint).abs() <= 1e-4 * faint * faint
 }
+
+test "a whole group leaves the same filter as its samples do, to the last bit" {
+  var rng = random.new(1), grouped = GroupFilter.new(29, each(64, 320, 768, 1088))
+  var single = copy grouped
+  for number in 0..200 {
+    // The drop in level has the overlaps summed afresh.
+    var played = [F32(0); group]
+    for i in 0..group {
+      played[i] = F32(rng.normal() * if number < 20 { 1.0 } else { 1e-3 })
+    }
+
+    grouped.advance_group(played, (place, leak, energy, _) => gain_for(played[place], leak, energy))
+    for sample in played {
+      single.advance(gain_for(sample, single.prediction(), single.energy()), sample)
+    }
+  }
+
+  expect grouped == single
+}
+
+fn gain_for(heard: F32, leak: F32, energy: F32) -> F32 { 0.04 * (heard - leak) / (energy + 1.0) }

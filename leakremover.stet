@@ -7,10 +7,12 @@ part block_proofs
 must not panic
 
 import ./delay_line { DelayLine }
-import ./group_filter { GroupFilter, lookahead }
+import ./gate { Gate }
+import ./group_filter { GroupFilter }
 import ./pace { Pace }
-import ./rows { flush, smallest_gain }
+import ./rows { flush, flush_gain, smallest_sample }
 import ./sample_filter { SampleFilter }
+import ./tape { group, lookahead }
 
 // Samples a second, from 8,000 up.
 pub type SampleRate = pace.SampleRate
@@ -48,60 +50,33 @@ BadBlock is Shown {
   }
 }
 
-// Smaller samples of the track are inaudible, and are flushed to zero.
-const smallest_sample: F32 = 1e-10
-
-// A live microphone never gives this many zeros in a row. A muted one has no leak to subtract, and
-// would look like a perfect result, which would put off learning.
-const muted_after = 32
-
 // Both make the same predictions, apart from rounding. Groups are faster, but need some delay.
-type Filter = by_groups(GroupFilter) | by_samples(SampleFilter)
+type Filter = by_groups(GroupFilter) | by_samples(SampleFilter, DelayLine)
 
 fn Filter.rows(self) -> Size {
   match self {
     :by_groups(filter) => filter.rows()
-    :by_samples(filter) => filter.rows()
+    :by_samples(filter, _) => filter.rows()
   }
 }
 
-// Says which samples to clean: those where the track can be heard, and the microphone is on.
-type Gate {
-  // How long a sound of the track can be heard for, and how much is left of that for its last one.
-  reach: Size,
-  audible_for: Size = 0,
-  zeros_heard: Size = 0,
-}
-
-inline fn Gate.admits(edit self, heard: F32, played: F32) -> Bool {
-  @zeros_heard = if heard == 0.0 { min(@zeros_heard + 1, muted_after) } else { 0 }
-  if played != 0.0 { @audible_for = @reach }
-  if @audible_for == 0 { return false }
-  @audible_for -= 1
-  @zeros_heard < muted_after
-}
-
 // Cleans one stream of mono audio. All that it remembers is counted in samples and not in blocks.
-pub type Remover { delay: DelayLine, filter: Filter, pace: Pace, gate: Gate }
-  where pace.rows() == filter.rows()
+pub type Remover { filter: Filter, pace: Pace, gate: Gate } where pace.rows() == filter.rows()
 
 // True until the track makes a sound, and again once that's further back than the filter reaches.
-pub spec fn Remover.is_idle(self) -> Bool { @gate.audible_for == 0 }
+pub spec fn Remover.is_idle(self) -> Bool { @gate.is_idle() }
 
 pub fn Remover.new(settings: Settings) -> Remover {
   claim result.is_idle()
 
   Settings { sample_rate, delay, weights } = settings
-  looks_ahead = delay >= lookahead
-  line = DelayLine.new(if looks_ahead { delay - lookahead } else { delay })
   Remover {
-    gate: Gate { reach: line.size() + (if looks_ahead { lookahead } else { 0 }) + weights },
-    delay: line,
-    filter: if looks_ahead {
-      :by_groups(GroupFilter(weights))
+    filter: if delay >= lookahead {
+      :by_groups(GroupFilter(delay, weights))
     } else {
-      :by_samples(SampleFilter(weights))
+      :by_samples(SampleFilter(weights), DelayLine(delay))
     },
+    gate: Gate.new(delay + weights),
     pace: Pace.new(sample_rate, weights),
   }
 }
@@ -154,34 +129,64 @@ simd fn Remover.clean_samples(edit self, edit microphone: [F32], track: [F32]) {
 
   tested claim went_by_samples(old self, old microphone, track, self, microphone)
 
-  for i, played in track {
-    invariant identical(self, state_after(old self, old microphone, track, i))
-    invariant every j in 0..i {
-      identical(microphone[j], output_at(old self, old microphone, track, j))
+  var at: Size = 0
+  loop {
+    if track.size - at >= group
+        and edit @filter is :by_groups(filter)
+        and filter.is_between_groups() {
+      at += clean_groups(edit filter, edit @pace, edit @gate, edit microphone[at..], track[at..])
     }
 
-    invariant every j in i..track.size { identical(microphone[j], (old microphone)[j]) }
-
-    microphone[i] = @clean_sample(microphone[i], played)
+    if at >= track.size { return }
+    microphone[at] = @clean_sample(microphone[at], track[at])
+    at += 1
   }
+}
+
+// Does what `clean_sample` does, for as many whole groups as the block, the frame and the gate
+// allow, and returns the number of samples.
+simd fn clean_groups(
+  edit filter: GroupFilter,
+  edit pace: Pace,
+  edit gate: Gate,
+  edit microphone: [F32],
+  track: [F32],
+) -> Size {
+  require microphone.size == track.size, pace.rows() == filter.rows(), filter.is_between_groups()
+
+  var at: Size = 0
+  end = min(track.size, pace.frame_left)
+  while at + group <= end and gate.admits_group(microphone[at..at + group], track[at..at + group]) {
+    var played = [F32(0); group]
+    for i in 0..group { played[i] = track[at + i] }
+    filter.advance_group(played, (place, leak, energy, window) => {
+      cleaned = microphone[at + place] - leak
+      microphone[at + place] = cleaned
+      pace.uncounted_gain(cleaned, energy, window)
+    })
+
+    at += group
+  }
+
+  pace.count(at)
+  at
 }
 
 inline fn Remover.clean_sample(edit self, heard: F32, played: F32) -> F32 {
   tested claim if (old self).is_idle() and played == 0.0 { identical(result, heard) and @is_idle() }
 
-  sample = flush(@delay.shift(played), smallest_sample)
   is_admitted = @gate.admits(heard, played)
   match edit @filter {
     :by_groups(filter) => {
       cleaned = if is_admitted { heard - filter.prediction() } else { heard }
       gain = if is_admitted { @pace.gain(cleaned, filter.energy(), filter.window()) } else { 0.0 }
-      filter.advance(gain, sample)
+      filter.advance(gain, played)
       cleaned
     }
-    :by_samples(filter) => {
-      cleaned = heard - filter.predict(sample)
+    :by_samples(filter, delay) => {
+      cleaned = heard - filter.predict(flush(delay.shift(played), smallest_sample))
       if not is_admitted { return heard }
-      filter.nudge(flush(@pace.gain(cleaned, filter.energy(), filter.window()), smallest_gain))
+      filter.nudge(flush_gain(@pace.gain(cleaned, filter.energy(), filter.window())))
       cleaned
     }
   }

@@ -93,7 +93,7 @@ pub type Pace {
   frame_size: Size,
   window_size: F64,
   attack: F64,
-  frame_samples: Size = 0,
+  pub readonly frame_left: Size,
   frame: Frame = Frame {},
   breaths: Breaths = Breaths {},
   probe: Probe,
@@ -109,6 +109,7 @@ pub fn Pace.new(sample_rate: SampleRate, window_size: WeightCount) -> Pace {
       caution: F32(caution * attack * F64(window_size)),
     },
     frame_size: sample_rate / frames_per_second,
+    frame_left: sample_rate / frames_per_second,
     window_size: F64(window_size),
     attack,
     probe: Probe.new(sample_rate, window_size),
@@ -122,14 +123,26 @@ pub fn Pace.rows(self) -> Size { @probe.rows() }
 pub inline fn Pace.gain(edit self, output: F32, energy: F32, window: [Row]) -> F32 {
   require window.size == @rows()
 
+  gain = @uncounted_gain(output, energy, window)
+  @count(1)
+  gain
+}
+
+// Like `gain`, for a run of up to `frame_left` samples, which the caller then has to `count`.
+pub inline fn Pace.uncounted_gain(edit self, output: F32, energy: F32, window: [Row]) -> F32 {
+  require window.size == @rows()
+
   gain = @levels.gain(output, energy)
   if @probe.is_due() {
     @gather_sums()
     @probe.learn(F64(output), F64(energy), window, @worth(energy))
   }
 
-  if @frame_samples + 1 < @frame_size { @frame_samples += 1 } else { @end_frame() }
   gain
+}
+
+pub inline fn Pace.count(edit self, samples: Size) {
+  if samples < @frame_left { @frame_left -= samples } else { @end_frame() }
 }
 
 // The probe learns from what the filter passes over, and most from the cleanest of that.
@@ -150,7 +163,7 @@ inline fn Pace.gather_sums(edit self) {
 fn Pace.end_frame(edit self) {
   @gather_sums()
   Frame { energy, output } = replace(edit @frame, Frame {})
-  @frame_samples = 0
+  @frame_left = @frame_size
   @breaths.add(energy / @window_size, output + output_floor * F64(@frame_size), @probe.end_frame())
 
   scale = @attack * @window_size / learning_rate.sqrt()

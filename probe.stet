@@ -47,8 +47,13 @@ pub fn Probe.rows(self) -> Size { @weights.size }
 
 // Counts a sample, and says whether it's one to learn from.
 pub inline fn Probe.is_due(edit self) -> Bool {
-  @skipped = if @skipped + 1 < @stride { @skipped + 1 } else { 0 }
-  @skipped == 0
+  if @skipped + 1 < @stride {
+    @skipped += 1
+    return false
+  }
+
+  @skipped = 0
+  true
 }
 
 // Predicts a sample of output, and learns from it according to its `worth`, which has any scale.

@@ -12,7 +12,8 @@ pub const rows_per_pass = 4
 
 pub type Row = [F32; lanes]
 
-// Smaller nudges are flushed to zero.
+// Smaller samples of the track are inaudible. They're flushed to zero, and so are smaller nudges.
+pub const smallest_sample: F32 = 1e-10
 pub const smallest_gain: F32 = 1e-15
 
 // The upper limit is a third of a second at 48 kHz, where one core can still keep up.
@@ -65,3 +66,6 @@ pub inline fn add_up(sums: [Row; rows_per_pass]) -> F32 {
 pub inline fn flush(value: F32, smallest: F32) -> F32 {
   if value.abs() < smallest { 0.0 } else { value }
 }
+
+// Rounds a tiny gain to a multiple of about `smallest_gain`, which is cheaper than `flush`.
+pub inline fn flush_gain(gain: F32) -> F32 { (gain + 1e-8) - 1e-8 }

@@ -6,6 +6,9 @@ import ./plain
 
 const small = Settings { sample_rate: 8000, delay: 5, weights: 64 }
 
+// A delay of 24 or more is cleaned by groups of samples, and a shorter one by single samples.
+const both_ways = [small, Settings { ..small, delay: 29 }]
+
 fn noise(seed: Int, size: Size, level: F64) -> List<F32> {
   var rng = random.new(seed)
   List.filled_by(size, _ => F32(level * (2.0 * rng.float() - 1.0)))
@@ -20,12 +23,12 @@ data Take { microphone: List<F32>, track: List<F32> }
 
 // A track with a silent gap, and a recording of its echo with bursts of another sound, and
 // a moment when it was muted.
-fn any_take(seed: Int, size: Size) -> Take {
+fn any_take(seed: Int, size: Size, delay: Size = 0) -> Take {
   var rng = random.new(seed), track = noise(seed + 1, size, 0.3)
   gap = rng.below(size)
   track[gap..min(gap + rng.below(300), size)].fill(0.0)
 
-  var microphone = echo(track, rng.between(5, 63))
+  var microphone = echo(track, rng.between(max(delay, 5), 63))
   for i, sample in noise(seed + 2, size, 0.4) {
     microphone[i] += if i / 1700 % 2 == 1 { sample } else { 0.01 * sample }
   }
@@ -50,7 +53,7 @@ fn peak(audio: [F32]) -> F32 {
 }
 
 test "an echo is learned at either end of the window" {
-  delay = each(0, 1, 31, 32, 33, 2400)
+  delay = each(0, 1, 23, 24, 25, 2400)
   track = noise(1, delay + 16_000, 0.3)
   microphone = echo(track, delay + each(0, 63))
   expect peak(cleaned(Settings { ..small, delay }, microphone, track).last_items(1000)) < 1e-3
@@ -58,13 +61,14 @@ test "an echo is learned at either end of the window" {
 
 test "an echo just outside the window stays" {
   track = noise(1, 16_000, 0.3)
-  microphone = echo(track, small.delay + each(-1, 64))
-  expect peak(cleaned(small, microphone, track).last_items(1000)) > 0.1
+  settings = each(both_ways)
+  microphone = echo(track, settings.delay + each(-1, 64))
+  expect peak(cleaned(settings, microphone, track).last_items(1000)) > 0.1
 }
 
 test "a silent track leaves every bit of the recording alone" (samples: List<F32>) {
   original = samples + [-0.0, 1e-42, max_sample]
-  var remover = Remover.new(small), audio = copy original
+  var remover = Remover.new(each(both_ways)), audio = copy original
   remover.clean(edit audio, List.filled(audio.size, each(F32(0.0), F32(-0.0)))) catch _ {
     expect peak(original) > max_sample
   }
@@ -74,22 +78,26 @@ test "a silent track leaves every bit of the recording alone" (samples: List<F32
 
 test "the recording is untouched again once the track's echo is over" {
   track = noise(1, 2000, 0.3) + List.filled(500, F32(0))
-  microphone = echo(track, 9)[..2000] + noise(2, 500, 0.3)
-  expect bits(cleaned(small, microphone, track)[2069..]) == bits(microphone[2069..])
+  settings = each(both_ways)
+  over = 2000 + settings.delay + settings.weights
+  microphone = echo(track, settings.delay + 4)[..2000] + noise(2, 500, 0.3)
+  expect bits(cleaned(settings, microphone, track)[over..]) == bits(microphone[over..])
 }
 
 test "a muted microphone stays silent, and what was learned is kept" {
   track = noise(1, 20_000, 0.3)
-  var microphone = echo(track, 9)
+  settings = each(both_ways)
+  var microphone = echo(track, settings.delay + 4)
   microphone[16_000..19_000].fill(0.0)
-  audio = cleaned(small, microphone, track)
+  audio = cleaned(settings, microphone, track)
   expect peak(audio[16_031..19_000]) == 0.0
   expect peak(audio[19_000..]) < 1e-3
 }
 
 test "block sizes never change the result" (seed: u8, sizes: List<u8>) {
-  Take { microphone, track } = any_take(seed, 4000)
-  var remover = Remover.new(small), audio = copy microphone, at = 0
+  settings = each(both_ways)
+  Take { microphone, track } = any_take(seed, 4000, settings.delay)
+  var remover = Remover.new(settings), audio = copy microphone, at = 0
   for size in sizes {
     end = min(at + size, audio.size)
     remover.clean(edit audio[at..end], track[at..end])
@@ -98,12 +106,12 @@ test "block sizes never change the result" (seed: u8, sizes: List<u8>) {
 
   for i in at..audio.size { remover.clean(edit audio[i..i + 1], track[i..i + 1]) }
 
-  expect bits(audio) == bits(cleaned(small, microphone, track))
+  expect bits(audio) == bits(cleaned(settings, microphone, track))
 }
 
 test "the result is close to the plain version's" (seed: u8) {
-  settings = Settings { ..small, delay: each(0, 5, 32, 45), weights: each(64, 192) }
-  Take { microphone, track } = any_take(seed, 4000)
+  settings = Settings { ..small, delay: each(0, 5, 24, 45), weights: each(64, 192) }
+  Take { microphone, track } = any_take(seed, 4000, settings.delay)
   expected = plain.clean(microphone, track, settings.sample_rate, settings.delay, settings.weights)
   actual = cleaned(settings, microphone, track)
   expect peak(List.filled_by(actual.size, i => actual[i] - expected[i])) < 1e-5
@@ -132,7 +140,7 @@ test "extreme audio never makes the filter blow up" (passages: Passages) {
     track.append(played.samples(2 * i + 1))
   }
 
-  expect peak(cleaned(small, microphone, track)) < 10.0 * max_sample
+  expect peak(cleaned(each(both_ways), microphone, track)) < 10.0 * max_sample
 }
 
 test "a loud track that turns faint doesn't make the filter blow up" {
@@ -142,20 +150,22 @@ test "a loud track that turns faint doesn't make the filter blow up" {
   }
 
   microphone = noise(9, track.size, each(1e-6, 0.3))
-  expect peak(cleaned(Settings { ..small, weights: 1024 }, microphone, track)) < 10.0 * max_sample
+  settings = Settings { ..each(both_ways), weights: 1024 }
+  expect peak(cleaned(settings, microphone, track)) < 10.0 * max_sample
 }
 
 test "the most weights, at another sample rate, are close to the plain version too" {
-  settings = Settings { sample_rate: 44_100, weights: 16_384 }
+  settings = Settings { sample_rate: 44_100, delay: each(0, 24), weights: 16_384 }
   Take { microphone, track } = any_take(1, 300)
-  expected = plain.clean(microphone, track, 44_100, 0, 16_384)
+  expected = plain.clean(microphone, track, 44_100, settings.delay, 16_384)
   actual = cleaned(settings, microphone, track)
   expect peak(List.filled_by(actual.size, i => actual[i] - expected[i])) < 1e-5
 }
 
 test "a refused block changes neither the audio nor what comes after" {
+  settings = each(both_ways)
   Take { microphone, track } = any_take(1, 1000)
-  var remover = Remover.new(small), audio = copy microphone
+  var remover = Remover.new(settings), audio = copy microphone
   remover.clean(edit audio[..500], track[..500])
 
   bad = each(F32.nan(), F32.infinity(), -F32.infinity(), F32(1000.1), F32(-1000.1))
@@ -166,7 +176,7 @@ test "a refused block changes neither the audio nor what comes after" {
   expect good_block == [0.1, 0.2, 0.3] and bits(bad_block) == bits([0.1, bad, 0.3])
 
   remover.clean(edit audio[500..], track[500..])
-  expect bits(audio) == bits(cleaned(small, microphone, track))
+  expect bits(audio) == bits(cleaned(settings, microphone, track))
 }
 
 test "a refusal says what was wrong" {
