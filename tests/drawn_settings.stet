@@ -1,0 +1,82 @@
+// Draws settings and takes at random, and runs them through the real vector code. Each result has
+// to be close to the plain version's, and the same to the last bit however it's cut into blocks.
+
+import leakremover { Remover, Settings }
+import random
+import ./plain
+import ./session { scaled }
+import /demo/song
+
+const draws = 200
+const size = 60_000
+const tolerance: F32 = 1e-5
+
+fn any_settings(edit rng: random.Rng) -> Settings {
+  Settings {
+    sample_rate: [8000, 11_025, 44_100, 48_000, 192_000][rng.below(5)],
+    delay: rng.below(if rng.chance(0.5) { 50 } else { 3000 }),
+    weights: 64 * rng.between(1, 26),
+  }
+}
+
+// Scales a few stretches, which start and end abruptly.
+fn interrupt(edit rng: random.Rng, edit audio: [F32], longest: Int, factor: F32) {
+  for _ in 0..rng.below(4) {
+    start = rng.below(size)
+    for edit sample in audio[start..min(start + rng.below(longest), size)] { sample *= factor }
+  }
+}
+
+fn cleaned(settings: Settings, recorded: [F32], track: [F32], largest_block: Int) -> List<F32> {
+  var remover = Remover.new(settings), audio = copy recorded, rng = random.new(1), start = 0
+  while start < size {
+    end = min(start + rng.between(0, largest_block), size)
+    remover.clean(edit audio[start..end], track[start..end])
+    start = end
+  }
+
+  audio
+}
+
+fn agrees(seed: Int, band: [F32], voice: [F32]) -> Bool {
+  var rng = random.new(seed)
+  settings = any_settings(edit rng)
+  start = rng.below(band.size - size)
+  var track = copy band[start..start + size]
+  interrupt(edit rng, edit track, 6000, 0.0)
+  interrupt(edit rng, edit track, 6000, 1e-3)
+
+  sung = scaled(voice[start..start + size], rng.float())
+  var recorded = song.record(sung, song.leak(track, song.room(seed), settings.delay))
+  interrupt(edit rng, edit recorded, 100, 0.0)
+
+  // With 16 bits, a quiet moment has many zeros.
+  if rng.chance(0.5) {
+    recorded = recorded.map(sample => (sample * 32_768.0).round() / 32_768.0)
+  }
+
+  actual = cleaned(settings, recorded, track, size)
+  for largest in [1, 20, 512] {
+    audio = cleaned(settings, recorded, track, largest)
+    if audio.map(sample => sample.bits()) != actual.map(sample => sample.bits()) {
+      Console.print("take {seed}, {settings}: blocks of up to {largest} changed the result")
+      return false
+    }
+  }
+
+  expected = plain.clean(recorded, track, settings.sample_rate, settings.delay, settings.weights)
+  for i, sample in actual {
+    if not ((sample - expected[i]).abs() <= tolerance) {
+      Console.print("take {seed}, {settings}: sample {i} is {sample}, and not {expected[i]}")
+      return false
+    }
+  }
+
+  true
+}
+
+fn main() -> u8 {
+  band = song.track(4 * song.bar)
+  voice = song.voice(4 * song.bar, intro_bars: 1)
+  if List.filled_by(draws, seed => agrees(seed, band, voice)).has(false) { 1 } else { 0 }
+}
