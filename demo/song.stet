@@ -132,9 +132,14 @@ pub fn room(seed: Int) -> List<Echo> {
 // What the microphone hears of a track that's played `delay` samples late.
 pub simd fn leak(played: [F32], echoes: [Echo], delay: Size) -> List<F32> {
   var audio = List.filled(played.size, F32(0))
-  for echo in echoes {
-    lag = delay + echo.lag
-    for i in lag..played.size { audio[i] += echo.gain * played[i - lag] }
+
+  // A stretch of 4,096 samples stays in the cache for all of its echoes.
+  for start in 0..played.size by 4096 {
+    end = min(start + 4096, played.size)
+    for echo in echoes {
+      lag = delay + echo.lag
+      for i in max(start, lag)..end { audio[i] += echo.gain * played[i - lag] }
+    }
   }
 
   audio
