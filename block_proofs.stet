@@ -1,6 +1,9 @@
-// Proves that block sizes don't matter. Nothing here runs in a program that uses the package.
+// Says that block sizes don't matter. That follows once `clean` is proved to give what single
+// samples would, which is only tested. Nothing here runs in a program that uses the package.
 
 part of leakremover
+
+type Outcome { remover: Remover, audio: List<F32> }
 
 // Cutting a block in two, anywhere, changes neither the audio nor the remover that's left. Any
 // other way to cut it is a series of such cuts.
@@ -9,11 +12,11 @@ fn cutting_changes_nothing(
   microphone: [F32],
   track: [F32],
   cut: Size,
-) -> ProofOnly<Bool> {
+) -> (Outcome, Outcome) {
   proved require cut <= microphone.size, microphone.size == track.size
   proved require is_audio(microphone), is_audio(track)
 
-  claim succeeds and result
+  tested claim succeeds and identical(result.0, result.1)
 
   var whole = start, whole_audio = copy microphone
   whole.clean(edit whole_audio, track)
@@ -31,7 +34,10 @@ fn cutting_changes_nothing(
     )
   }
 
-  proof_only(identical(split, whole) and identical(first + second, whole_audio))
+  (
+    Outcome { remover: whole, audio: whole_audio },
+    Outcome { remover: split, audio: first + second },
+  )
 }
 
 // Whether `end` and `output` are what comes of cleaning the block one sample at a time.

@@ -85,13 +85,12 @@ pub fn Remover.new(settings: Settings) -> Remover {
 // played while it was recorded. Blocks can have any size. One that's refused changes nothing.
 pub fn Remover.clean(edit self, edit microphone: [F32], track: [F32]) fails BadBlock {
   // Until the track makes a sound, the recording is untouched.
-  tested claim if (old self).is_idle() and is_silent(track) {
+  claim if (old self).is_idle() and is_silent(track) {
     identical(microphone, old microphone) and @is_idle()
   }
 
-  tested claim succeeds
-    == (microphone.size == track.size and is_audio(old microphone) and is_audio(track))
-  tested claim if fails {
+  claim succeeds == (microphone.size == track.size and is_audio(old microphone) and is_audio(track))
+  claim if fails {
     identical(self, old self) and identical(microphone, old microphone)
   }
 
@@ -123,7 +122,7 @@ fn is_bad(sample: F32) -> Bool { not (sample.abs() <= max_sample) }
 simd fn Remover.clean_samples(edit self, edit microphone: [F32], track: [F32]) {
   require microphone.size == track.size
 
-  tested claim if (old self).is_idle() and is_silent(track) {
+  claim if (old self).is_idle() and is_silent(track) {
     identical(microphone, old microphone) and @is_idle()
   }
 
@@ -154,6 +153,10 @@ simd fn clean_groups(
 ) -> Size {
   require microphone.size == track.size, pace.rows() == filter.rows(), filter.is_between_groups()
 
+  claim if (old gate).is_idle() {
+    result == 0 and identical(microphone, old microphone) and gate.is_idle()
+  }
+
   var at: Size = 0
   end = min(track.size, pace.frame_left)
   while at + group <= end and gate.admits_group(microphone[at..at + group], track[at..at + group]) {
@@ -173,7 +176,7 @@ simd fn clean_groups(
 }
 
 inline fn Remover.clean_sample(edit self, heard: F32, played: F32) -> F32 {
-  tested claim if (old self).is_idle() and played == 0.0 { identical(result, heard) and @is_idle() }
+  claim if (old self).is_idle() and played == 0.0 { identical(result, heard) and @is_idle() }
 
   is_admitted = @gate.admits(heard, played)
   match edit @filter {

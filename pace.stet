@@ -97,7 +97,7 @@ pub type Pace {
   frame: Frame = Frame {},
   breaths: Breaths = Breaths {},
   probe: Probe,
-}
+} where 0 < frame_left <= frame_size
 
 pub fn Pace.new(sample_rate: SampleRate, window_size: WeightCount) -> Pace {
   attack = 750.0 / F64(sample_rate)
