@@ -27,6 +27,8 @@ const next_group_row = this_group_row + group
 const tile_rows = 12
 const small_tile_rows = 4
 
+const wear_per_group = F32(group) * worn_share
+
 type Pass = nudging | predicting
 type Side = Int where 0 <= it <= 1
 type Quarter = Int where 0 <= it < quarters
@@ -249,7 +251,7 @@ inline fn add_pairs(a: Row, b: Row) -> Row {
 // Moves on by a group, and adds the rows that the group after it needs.
 inline fn GroupFilter.start_group(edit self, energy: F32) {
   @side = 1 - @side
-  @worn_below = energy.mul_add(F32(group) * worn_share, @worn_below)
+  @worn_below = energy.mul_add(wear_per_group, @worn_below)
   @tape.next_group()
 
   used = @weights.size + extra_rows
@@ -272,6 +274,8 @@ inline fn GroupFilter.slide(edit self, overlaps: Row, place: Place) -> Row {
   row = @tape.slide_overlaps(overlaps, place)
   if row[0] >= @worn_below { return row }
 
-  @worn_below = 0.0
-  @tape.sum_overlaps(place, @weights.size * lanes)
+  // The energy may drop again before this group ends, so its wear is counted now.
+  fresh = @tape.sum_overlaps(place, @weights.size * lanes)
+  @worn_below = fresh[0] * wear_per_group
+  fresh
 }

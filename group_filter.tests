@@ -49,3 +49,11 @@ test "a whole group leaves the same filter as its samples do, to the last bit" {
 }
 
 fn gain_for(heard: F32, leak: F32, energy: F32) -> F32 { 0.04 * (heard - leak) / (energy + 1.0) }
+
+test "the energy is right when it drops twice in one group" {
+  var rng = random.new(each(0..4)), filter = GroupFilter.new(lookahead, 64)
+  for _ in 0..100 + each(0..group) { filter.advance(0.0, F32(rng.normal() * 1000.0)) }
+  for _ in 0..3 { filter.advance(0.0, F32(rng.normal())) }
+  for _ in 0..63 + lookahead { filter.advance(0.0, 0.0) }
+  expect filter.overlaps == [0.0; lanes]
+}
