@@ -122,16 +122,25 @@ pub inline fn GroupFilter.advance_group(
 
   @tape.record(0, played)
   var predictions = @predictions, overlaps = @overlaps, sums = [[F32(0); lanes]; group]
-  for place in 0..group {
+
+  // A `for` would be unrolled, which makes four times the code, and is slower without AVX-512.
+  var place: Size = @place
+  while place < quarters {
+    gain = gain_for(place, predictions[0], overlaps[0], @window_at(place))
+    predictions = after_nudge(predictions, gain, overlaps)
+    @gains[@side][place] = flush_gain(gain)
+    overlaps = @slide(overlaps, place + 1)
+    @pass_quarter(:nudging, place, edit sums)
+    place += 1
+  }
+
+  while place < group {
     gain = gain_for(place, predictions[0], overlaps[0], @window_at(place))
     predictions = after_nudge(predictions, gain, overlaps)
     @gains[@side][place] = flush_gain(gain)
     if place + 1 < group { overlaps = @slide(overlaps, place + 1) }
-    @pass_quarter(
-      if place < quarters { :nudging } else { :predicting },
-      place % quarters,
-      edit sums,
-    )
+    @pass_quarter(:predicting, place - quarters, edit sums)
+    place += 1
   }
 
   @predictions = with_totals(predictions, sums)
@@ -153,13 +162,6 @@ inline fn GroupFilter.pass_quarter(
   edit sums: [Row; group],
 ) {
   count = @weights.size / quarters
-
-  // The default size needs no loop.
-  if count == tile_rows {
-    @pass_tile<tile_rows>(pass, quarter * tile_rows, edit sums)
-    return
-  }
-
   var at = quarter * count
   end = at + count
   while at + tile_rows <= end {
