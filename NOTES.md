@@ -1,7 +1,7 @@
 # Notes
 
 ## Open questions
-None.
+- The spec nudges all the weights after each sample. Is it enough that every prediction is as if it did? Each weight gets each sample's nudge, in order and by vector instructions, but up to 12 samples late, and the predictions in between allow for that. A filter that works by Fourier transforms was taken to be another method, and wasn't tried.
 
 ## Rules that must always hold
 1. If the track is silent throughout, my recording comes through untouched.

@@ -36,7 +36,16 @@ Audio is mono, with a full scale of 1. Blocks can have any size, and cleaning ad
     stet build demo/main.stet -o tmp/demo
     tmp/demo tmp/song
 
-It synthesizes three minutes of band, voice and room at 48 kHz, cleans them, and saves before.wav and after.wav in tmp/song. The leak goes down by about 17 dB while the singer sings, with any damage to the voice counted against that. Cleaning takes about 0.55 seconds on one core of a recent Xeon, or 0.7 without AVX-512. The plain version in the tests takes 6 seconds.
+It synthesizes three minutes of band, voice and room at 48 kHz, cleans them, and saves before.wav and after.wav in tmp/song. The leak goes down by about 17 dB while the singer sings, with any damage to the voice counted against that.
+
+## Speed and memory
+
+    stet build bench/main.stet -o tmp/bench
+    tmp/bench
+
+That cleans ten three-minute songs at 48 kHz, with a delay of 2,400 and 768 weights, in blocks of 64 to 512 samples. A song takes 0.3 to 0.5 seconds on one core of a shared, recent Xeon, and about half as long again without AVX-512. The plain version in the tests takes 6 to 11 seconds. A `Remover` with those settings holds about 29 KB.
+
+With a `delay` of 24 or more, the track is known far enough ahead for one pass over the weights to serve eight samples. A shorter delay takes about 1.7 times as long. A recording that's all subnormal floats (under 1e-38) takes about five times as long.
 
 ## What to expect
 
@@ -54,12 +63,12 @@ The filter learns when nobody is singing: in the introduction, and in each breat
 
 Proved:
 - If the track has been silent from the start, the recording comes through untouched.
-- Cutting a block in two, anywhere, changes neither the output nor what's learned. So block sizes never matter, as long as no block is refused.
 - A block is refused exactly when its sizes differ or it has a bad sample, and a refusal changes nothing.
 - `clean` always ends and never panics. The compiler also checks that it doesn't allocate or free memory.
 
 Only tested:
-- The output is within 0.00001 of a plain version's, on generated audio and on the whole song, with and without long phrases and a microphone that's moved.
+- Block sizes don't change a bit of the output, on the whole song and on 200 takes with random settings. On short blocks, a cut anywhere also leaves what's learned the same.
+- The output is within 0.00001 of a plain version's, on those takes, on generated audio and on the whole song, with and without long phrases and a microphone that's moved.
 - The leak goes down by at least 12 dB in ten kinds of session, including very loud singing and a microphone that's moved.
 - With the default weights, through phrases of 9 seconds and more, the leak stays at least 12 dB down in every five seconds, or 10 dB if it's faint. That includes six ballads in a soft, mellow voice. It stays 10 dB down in 24 sessions with random rooms, levels and breaths.
 - After 24 random changes of the room or the speakers' volume, the leak is at least 12 dB down again.
