@@ -33,19 +33,34 @@ type Pass = nudging | predicting
 type Side = Int where 0 <= it <= 1
 type Quarter = Int where 0 <= it < quarters
 
-pub type GroupFilter {
-  // The next group's predictions so far, with their lanes still to be added up.
-  sums: [Row; group] = [[0.0; lanes]; group],
+// The next group's predictions so far, with their lanes still to be added up. They'd be slower
+// without AVX-512 if they were part of `Running`.
+pub type Sums = [Row; group]
+
+pub const no_sums: Sums = [[0.0; lanes]; group]
+
+// What each sample hands to the next. It fits in registers while a whole group is cleaned.
+pub type Running {
   // Lane k is what's known of the prediction for k samples from now.
   predictions: Row = [0.0; lanes],
   // Lane k is the window's overlap with the one k samples later.
   overlaps: Row = [0.0; lanes],
+}
+
+// The sum of each weight times its sample.
+pub inline fn Running.prediction(self) -> F32 { @predictions[0] }
+
+// The sum of the squares of the window's samples.
+pub inline fn Running.energy(self) -> F32 { @overlaps[0] }
+
+// What stays in memory. Single samples and whole groups change it by the same two methods, `step`
+// and `end_group`, so they round alike.
+type Core {
   // This group's gains are on one side, and the last group's on the other.
   gains: [[F32; group]; 2] = [[0.0; group]; 2],
   side: Side = 0,
   // The least energy that the overlaps can still be trusted at.
   worn_below: F32 = 0.0,
-  place: Place = 0,
   tape: Tape,
   weights: List<Row>,
   // The rows from `oldest` on are in use. They're moved back to the start when they reach the end.
@@ -55,97 +70,93 @@ pub type GroupFilter {
   where 0 < weights.size <= 1024 and weights.size % quarters == 0,
     oldest + weights.size + extra_rows + group <= history.size
 
+pub type GroupFilter {
+  running: Running = Running {},
+  sums: Sums = no_sums,
+  // The track's samples before `place`. They go on the tape when the group ends.
+  played: [F32; group] = [0.0; group],
+  pub readonly place: Place = 0,
+  core: Core,
+}
+
 pub fn GroupFilter.new(delay: Size, size: WeightCount) -> GroupFilter {
   require delay >= lookahead
 
   count = size / lanes
   GroupFilter {
-    tape: Tape.new(delay, size),
-    weights: List.filled(count, [F32(0); lanes]),
-    history: List.filled(2 * (count + extra_rows), [F32(0); lanes]),
+    core: Core {
+      tape: Tape.new(delay, size),
+      weights: List.filled(count, [F32(0); lanes]),
+      history: List.filled(2 * (count + extra_rows), [F32(0); lanes]),
+    },
   }
 }
 
-pub fn GroupFilter.rows(self) -> Size { @weights.size }
+pub fn GroupFilter.rows(self) -> Size { @core.weights.size }
 
 pub fn GroupFilter.is_between_groups(self) -> Bool { @place == 0 }
 
-// The sum of each weight times its sample.
-pub inline fn GroupFilter.prediction(self) -> F32 { @predictions[0] }
+pub inline fn GroupFilter.prediction(self) -> F32 { @running.prediction() }
 
-// The sum of the squares of the window's samples.
-pub inline fn GroupFilter.energy(self) -> F32 { @overlaps[0] }
+pub inline fn GroupFilter.energy(self) -> F32 { @running.energy() }
 
 // The window's samples. Their order isn't that of time, but each place always has the same lag.
 pub inline fn GroupFilter.window(self) -> [Row] { @window_at(@place) }
 
-inline fn GroupFilter.window_at(self, place: Place) -> [Row] {
-  start = @oldest + this_group_row + place
-  @history[start..start + @weights.size]
+pub inline fn GroupFilter.window_at(self, place: Place) -> [Row] {
+  start = @core.oldest + this_group_row + place
+  @core.history[start..start + @core.weights.size]
 }
 
 // Adds `gain` times its sample to each weight, and moves on by one sample of the track.
 pub inline fn GroupFilter.advance(edit self, gain: F32, played: F32) {
   place = @place
-  @tape.record(place, [played])
+  var running = @running, sums = copy @sums, samples = @played
+  samples[place] = played
+  @core.step(edit running, edit sums, place, gain)
+  if place + 1 < group {
+    (@running, @sums, @played, @place) = (running, sums, samples, place + 1)
+  } else {
+    @running = @core.end_group(running, sums, samples)
+    (@sums, @played, @place) = (no_sums, [0.0; group], 0)
+  }
+}
+
+// A faster way to advance by a whole group is to call this, then `step` for each place, starting
+// with `no_sums`, and then `end_group`.
+pub inline fn GroupFilter.begin_group(self) -> Running { @running }
+
+pub inline fn GroupFilter.step(
+  edit self,
+  edit running: Running,
+  edit sums: Sums,
+  place: Place,
+  gain: F32,
+) {
+  @core.step(edit running, edit sums, place, gain)
+}
+
+pub inline fn GroupFilter.end_group(edit self, running: Running, sums: Sums, played: [F32; group]) {
+  @running = @core.end_group(running, sums, played)
+}
+
+inline fn Core.step(edit self, edit running: Running, edit sums: Sums, place: Place, gain: F32) {
+  running.predictions = after_nudge(running.predictions, gain, running.overlaps)
   @gains[@side][place] = flush_gain(gain)
-  @predictions = after_nudge(@predictions, gain, @overlaps)
-  var sums = copy @sums
+  if place + 1 < group { running.overlaps = @slide(running.overlaps, place + 1) }
   if place < quarters {
     @pass_quarter(:nudging, place, edit sums)
   } else {
     @pass_quarter(:predicting, place - quarters, edit sums)
-    @sums = sums
   }
-
-  if place + 1 < group {
-    @place = place + 1
-  } else {
-    @place = 0
-    @predictions = with_totals(@predictions, @sums)
-    @sums = [[0.0; lanes]; group]
-    @start_group(@overlaps[0])
-  }
-
-  @overlaps = @slide(@overlaps, @place)
 }
 
-// Does what `advance` does for a whole group, with the sums and predictions kept in registers.
-// The two have to round alike, or block sizes would matter. `gain_for` is given each sample's
-// place, prediction, energy and window.
-pub inline fn GroupFilter.advance_group(
-  edit self,
-  played: [F32; group],
-  gain_for: fn(Place, F32, F32, [Row]) -> F32,
-) {
-  require @is_between_groups()
-
-  @tape.record(0, played)
-  var predictions = @predictions, overlaps = @overlaps, sums = [[F32(0); lanes]; group]
-
-  // A `for` would be unrolled, which makes four times the code, and is slower without AVX-512.
-  var place: Size = @place
-  while place < quarters {
-    gain = gain_for(place, predictions[0], overlaps[0], @window_at(place))
-    predictions = after_nudge(predictions, gain, overlaps)
-    @gains[@side][place] = flush_gain(gain)
-    overlaps = @slide(overlaps, place + 1)
-    @pass_quarter(:nudging, place, edit sums)
-    place += 1
-  }
-
-  while place < group {
-    gain = gain_for(place, predictions[0], overlaps[0], @window_at(place))
-    predictions = after_nudge(predictions, gain, overlaps)
-    @gains[@side][place] = flush_gain(gain)
-    if place + 1 < group { overlaps = @slide(overlaps, place + 1) }
-    @pass_quarter(:predicting, place - quarters, edit sums)
-    place += 1
-  }
-
-  @predictions = with_totals(predictions, sums)
-  @start_group(overlaps[0])
-  @overlaps = @slide(overlaps, 0)
+// Returns what the next group starts with.
+inline fn Core.end_group(edit self, running: Running, sums: Sums, played: [F32; group]) -> Running {
+  predictions = with_totals(running.predictions, sums)
+  @tape.record(played)
+  @start_group(running.energy())
+  Running { predictions, overlaps: @slide(running.overlaps, 0) }
 }
 
 // Allows for a nudge in the coming predictions, and moves them on by a sample.
@@ -155,12 +166,7 @@ inline fn after_nudge(predictions: Row, gain: F32, overlaps: Row) -> Row {
   shifted(row, 0.0)
 }
 
-inline fn GroupFilter.pass_quarter(
-  edit self,
-  pass: Pass,
-  quarter: Quarter,
-  edit sums: [Row; group],
-) {
+inline fn Core.pass_quarter(edit self, pass: Pass, quarter: Quarter, edit sums: Sums) {
   count = @weights.size / quarters
   var at = quarter * count
   end = at + count
@@ -180,7 +186,7 @@ inline fn GroupFilter.pass_quarter(
   }
 }
 
-inline fn GroupFilter.pass_tile<n>(edit self, pass: Pass, at: Size, edit sums: [Row; group]) {
+inline fn Core.pass_tile<n>(edit self, pass: Pass, at: Size, edit sums: Sums) {
   require at + n <= @weights.size
 
   history = @history[@oldest + at..]
@@ -208,7 +214,7 @@ inline fn nudge_tile<n>(edit weights: [Row], history: [Row], gains: [F32; group]
   }
 }
 
-inline fn predict_tile<n>(weights: [Row], history: [Row], edit sums: [Row; group]) {
+inline fn predict_tile<n>(weights: [Row], history: [Row], edit sums: Sums) {
   require n <= weights.size, n + group - 1 <= history.size
 
   var samples = [[F32(0); lanes]; n + group - 1]
@@ -224,7 +230,7 @@ inline fn predict_tile<n>(weights: [Row], history: [Row], edit sums: [Row; group
 
 // Completes a group's predictions. What was allowed for in the group after it is dropped, since
 // those nudges will have reached the weights by then.
-inline fn with_totals(predictions: Row, sums: [Row; group]) -> Row {
+inline fn with_totals(predictions: Row, sums: Sums) -> Row {
   first = add_pairs(add_pairs(sums[0], sums[1]), add_pairs(sums[2], sums[3]))
   second = add_pairs(add_pairs(sums[4], sums[5]), add_pairs(sums[6], sums[7]))
   var totals = add_pairs(add_pairs(first, second), [0.0; lanes])
@@ -251,7 +257,7 @@ inline fn add_pairs(a: Row, b: Row) -> Row {
 }
 
 // Moves on by a group, and adds the rows that the group after it needs.
-inline fn GroupFilter.start_group(edit self, energy: F32) {
+inline fn Core.start_group(edit self, energy: F32) {
   @side = 1 - @side
   @worn_below = energy.mul_add(wear_per_group, @worn_below)
   @tape.next_group()
@@ -272,7 +278,7 @@ inline fn GroupFilter.start_group(edit self, energy: F32) {
 }
 
 // Returns the overlaps at `place`, given those of the sample before it.
-inline fn GroupFilter.slide(edit self, overlaps: Row, place: Place) -> Row {
+inline fn Core.slide(edit self, overlaps: Row, place: Place) -> Row {
   row = @tape.slide_overlaps(overlaps, place)
   if row[0] >= @worn_below { return row }
 

@@ -39,7 +39,13 @@ test "a whole group leaves the same filter as its samples do, to the last bit" {
       played[i] = F32(rng.normal() * if number < 20 { 1.0 } else { 1e-3 })
     }
 
-    grouped.advance_group(played, (place, leak, energy, _) => gain_for(played[place], leak, energy))
+    var running = grouped.begin_group(), sums = no_sums
+    for place, sample in played {
+      gain = gain_for(sample, running.prediction(), running.energy())
+      grouped.step(edit running, edit sums, place, gain)
+    }
+
+    grouped.end_group(running, sums, played)
     for sample in played {
       single.advance(gain_for(sample, single.prediction(), single.energy()), sample)
     }
@@ -55,5 +61,5 @@ test "the energy is right when it drops twice in one group" {
   for _ in 0..100 + each(0..group) { filter.advance(0.0, F32(rng.normal() * 1000.0)) }
   for _ in 0..3 { filter.advance(0.0, F32(rng.normal())) }
   for _ in 0..63 + lookahead { filter.advance(0.0, 0.0) }
-  expect filter.overlaps == [0.0; lanes]
+  expect filter.running.overlaps == [0.0; lanes]
 }

@@ -8,11 +8,11 @@ must not panic
 
 import ./delay_line { DelayLine }
 import ./gate { Gate }
-import ./group_filter { GroupFilter }
+import ./group_filter { GroupFilter, Running, Sums, no_sums }
 import ./pace { Pace }
 import ./rows { flush, flush_gain, smallest_sample }
 import ./sample_filter { SampleFilter }
-import ./tape { group, lookahead }
+import ./tape { Place, group, lookahead }
 
 // Samples a second, from 8,000 up.
 pub type SampleRate = pace.SampleRate
@@ -160,19 +160,58 @@ simd fn clean_groups(
   var at: Size = 0
   end = min(track.size, pace.frame_left)
   while at + group <= end and gate.admits_group(microphone[at..at + group], track[at..at + group]) {
-    var played = [F32(0); group]
-    for i in 0..group { played[i] = track[at + i] }
-    filter.advance_group(played, (place, leak, energy, window) => {
-      cleaned = microphone[at + place] - leak
-      microphone[at + place] = cleaned
-      pace.uncounted_gain(cleaned, energy, window)
-    })
-
+    clean_group(edit filter, edit pace, edit microphone[at..at + group], track[at..at + group])
     at += group
   }
 
   pace.count(at)
   at
+}
+
+// Cleans a group that the gate has admitted, and leaves the caller to count it for the pace.
+inline fn clean_group(
+  edit filter: GroupFilter,
+  edit pace: Pace,
+  edit microphone: [F32],
+  track: [F32],
+) {
+  require microphone.size == group, track.size == group
+  require pace.rows() == filter.rows(), filter.is_between_groups()
+
+  // Each half has its own loop, which is compiled with just that half's pass over the weights. A
+  // `for` would be unrolled, which makes four times the code, and is slower without AVX-512.
+  var running = filter.begin_group(), sums = no_sums, place: Size = filter.place
+  while place < group / 2 {
+    microphone[place] =
+      clean_in_group(edit filter, edit running, edit sums, edit pace, place, microphone[place])
+    place += 1
+  }
+
+  while place < group {
+    microphone[place] =
+      clean_in_group(edit filter, edit running, edit sums, edit pace, place, microphone[place])
+    place += 1
+  }
+
+  var played = [F32(0); group]
+  for i in 0..group { played[i] = track[i] }
+  filter.end_group(running, sums, played)
+}
+
+inline fn clean_in_group(
+  edit filter: GroupFilter,
+  edit running: Running,
+  edit sums: Sums,
+  edit pace: Pace,
+  place: Place,
+  heard: F32,
+) -> F32 {
+  require pace.rows() == filter.rows()
+
+  cleaned = heard - running.prediction()
+  gain = pace.uncounted_gain(cleaned, running.energy(), filter.window_at(place))
+  filter.step(edit running, edit sums, place, gain)
+  cleaned
 }
 
 inline fn Remover.clean_sample(edit self, heard: F32, played: F32) -> F32 {

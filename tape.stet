@@ -37,14 +37,12 @@ pub fn Tape.new(delay: Size, window_size: WeightCount) -> Tape {
   }
 }
 
-pub inline fn Tape.record<n>(edit self, place: Place, played: [F32; n]) {
-  require place + n <= group
-
+pub inline fn Tape.record(edit self, played: [F32; group]) {
   var audible = played
-  for i in 0..n { audible[i] = flush(played[i], smallest_sample) }
-  for i in 0..n { @samples[@played + place + i] = audible[i] }
+  for i in 0..group { audible[i] = flush(played[i], smallest_sample) }
+  for i in 0..group { @samples[@played + i] = audible[i] }
   if @played < lookahead {
-    for i in 0..n { @samples[@size + @played + place + i] = audible[i] }
+    for i in 0..group { @samples[@size + @played + i] = audible[i] }
   }
 }
 
