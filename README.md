@@ -62,12 +62,12 @@ The filter learns when nobody is singing: in the introduction, and in each breat
 ## What's proved and what's tested
 
 Proved:
+- Cutting a block anywhere changes no bit of the output, or of what's learned, whatever the delay.
 - If the track has been silent from the start, the recording comes through untouched.
 - A block is refused exactly when its sizes differ or it has a bad sample, and a refusal changes nothing.
 - `clean` always ends and never panics. The compiler also checks that it doesn't allocate or free memory.
 
 Only tested:
-- Block sizes don't change a bit of the output, on the whole song and on 200 takes with random settings. On short blocks, a cut anywhere also leaves what's learned the same.
 - The output is within 0.00001 of a plain version's, on those takes, on generated audio and on the whole song, with and without long phrases and a microphone that's moved.
 - The leak goes down by at least 12 dB in ten kinds of session, including very loud singing and a microphone that's moved.
 - With the default weights, through phrases of 9 seconds and more, the leak stays at least 12 dB down in every five seconds, or 10 dB if it's faint. That includes six ballads in a soft, mellow voice. It stays 10 dB down in 24 sessions with random rooms, levels and breaths.

@@ -1,5 +1,5 @@
-// Says that block sizes don't matter. That follows once `clean` is proved to give what single
-// samples would, which is only tested. Nothing here runs in a program that uses the package.
+// Proves that block sizes don't matter, since `clean` gives what single samples would. Nothing here
+// runs in a program that uses the package.
 
 part of leakremover
 
@@ -16,7 +16,7 @@ fn cutting_changes_nothing(
   proved require cut <= microphone.size, microphone.size == track.size
   proved require is_audio(microphone), is_audio(track)
 
-  tested claim succeeds and identical(result.0, result.1)
+  claim succeeds and identical(result.0, result.1)
 
   var whole = start, whole_audio = copy microphone
   whole.clean(edit whole_audio, track)
@@ -79,4 +79,60 @@ fn stepped(take remover: Remover, heard: F32, played: F32) -> (Remover, F32) {
 
   output = remover.clean_sample(heard, played)
   (remover, output)
+}
+
+// A block as it was before cleaning, and the remover that it was given to.
+spec data Block { start: Remover, heard: List<F32>, played: List<F32> }
+
+// Whether the first `count` samples of `audio` were cleaned one at a time, which left `end`, and
+// the rest are as they were heard.
+spec fn Block.got_to(self, count: Int, end: Remover, audio: [F32]) -> Bool {
+  0 <= count <= audio.size
+    and @heard.size == audio.size
+    and @played.size == audio.size
+    and identical(end, state_after(@start, @heard, @played, count))
+    and (every i in 0..count { identical(audio[i], output_at(@start, @heard, @played, i)) })
+    and every i in count..audio.size { identical(audio[i], @heard[i]) }
+}
+
+// A stretch that starts where the cleaning has got to goes through the block's own states.
+proof fn resumes(block: Block, from: Int, to: Int, middle: Remover, audio: [F32]) {
+  require block.got_to(from, middle, audio), from <= to <= audio.size
+
+  spec (heard, played) = (audio[from..to], block.played[from..to])
+  claim every i in 0..to - from + 1 {
+    identical(
+      state_after(middle, heard, played, i),
+      state_after(block.start, block.heard, block.played, from + i),
+    )
+  }
+
+  claim every i in from..to {
+    identical(
+      output_at(middle, heard, played, i - from),
+      output_at(block.start, block.heard, block.played, i),
+    )
+  }
+}
+
+spec fn joined(filter: GroupFilter, pace: Pace, gate: Gate) -> Remover {
+  require pace.rows() == filter.rows()
+
+  Remover { filter: :by_groups(filter), pace, gate }
+}
+
+// What `clean_sample` does with a sample that the gate admits, if the filter goes by groups.
+spec fn admitted(
+  filter: GroupFilter,
+  pace: Pace,
+  heard: F32,
+  played: F32,
+) -> (GroupFilter, Pace, F32) {
+  require pace.rows() == filter.rows()
+
+  claim result.0.rows() == result.1.rows()
+
+  cleaned = heard - filter.prediction()
+  (next, gain) = pace.stepped(cleaned, filter.energy(), filter.window())
+  (filter.advanced(gain, played), next, cleaned)
 }

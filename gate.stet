@@ -34,6 +34,9 @@ pub inline fn Gate.admits(edit self, heard: F32, played: F32) -> Bool {
 pub inline fn Gate.admits_group(edit self, heard: [F32], played: [F32]) -> Bool {
   require heard.size == group, played.size == group
 
+  claim identical(self, if result { (old self).after(heard, played, group) } else { old self })
+  claim if result { (old self).admits_all(heard, played) }
+
   if @audible_for < group or @zeros_heard >= muted_after - group { return false }
   if heard[group - 1] != 0.0 and played[group - 1] != 0.0 {
     (@zeros_heard, @audible_for) = (0, @reach - 1)
@@ -42,4 +45,26 @@ pub inline fn Gate.admits_group(edit self, heard: [F32], played: [F32]) -> Bool 
   }
 
   true
+}
+
+// The gate after it has counted the first `count` samples, one at a time.
+pub spec fn Gate.after(self, heard: [F32], played: [F32], count: Int) -> Gate {
+  require 0 <= count <= heard.size, count <= played.size
+  decreases count
+
+  if count == 0 { return self }
+  @after(heard, played, count - 1).stepped(heard[count - 1], played[count - 1]).0
+}
+
+pub spec fn Gate.admits_all(self, heard: [F32], played: [F32]) -> Bool {
+  heard.size == played.size
+    and every i in 0..played.size { @after(heard, played, i).stepped(heard[i], played[i]).1 }
+}
+
+// A claim can't call a method that edits, so this makes the call on a copy.
+pub fn Gate.stepped(take self, heard: F32, played: F32) -> (Gate, Bool) {
+  claim never panics
+
+  is_admitted = @admits(heard, played)
+  (self, is_admitted)
 }

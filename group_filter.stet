@@ -61,6 +61,8 @@ type Core {
   side: Side = 0,
   // The least energy that the overlaps can still be trusted at.
   worn_below: F32 = 0.0,
+  // This group's samples of the track. They go on the tape when it ends.
+  played: [F32; group] = [0.0; group],
   tape: Tape,
   weights: List<Row>,
   // The rows from `oldest` on are in use. They're moved back to the start when they reach the end.
@@ -73,11 +75,10 @@ type Core {
 pub type GroupFilter {
   running: Running = Running {},
   sums: Sums = no_sums,
-  // The track's samples before `place`. They go on the tape when the group ends.
-  played: [F32; group] = [0.0; group],
   pub readonly place: Place = 0,
   core: Core,
 }
+  claim if @place == 0 { identical(@sums, no_sums) }
 
 pub fn GroupFilter.new(delay: Size, size: WeightCount) -> GroupFilter {
   require delay >= lookahead
@@ -111,20 +112,22 @@ pub inline fn GroupFilter.window_at(self, place: Place) -> [Row] {
 // Adds `gain` times its sample to each weight, and moves on by one sample of the track.
 pub inline fn GroupFilter.advance(edit self, gain: F32, played: F32) {
   place = @place
-  var running = @running, sums = copy @sums, samples = @played
-  samples[place] = played
-  @core.step(edit running, edit sums, place, gain)
+  var running = @running, sums = copy @sums
+  @core.step(edit running, edit sums, place, gain, played)
   if place + 1 < group {
-    (@running, @sums, @played, @place) = (running, sums, samples, place + 1)
+    (@running, @sums, @place) = (running, sums, place + 1)
   } else {
-    @running = @core.end_group(running, sums, samples)
-    (@sums, @played, @place) = (no_sums, [0.0; group], 0)
+    (@running, @sums, @place) = (@core.end_group(running, sums), no_sums, 0)
   }
 }
 
 // A faster way to advance by a whole group is to call this, then `step` for each place, starting
 // with `no_sums`, and then `end_group`.
-pub inline fn GroupFilter.begin_group(self) -> Running { @running }
+pub inline fn GroupFilter.begin_group(self) -> Running {
+  claim if @is_between_groups() { identical(@part_way(result, no_sums, 0), self) }
+
+  @running
+}
 
 pub inline fn GroupFilter.step(
   edit self,
@@ -132,15 +135,67 @@ pub inline fn GroupFilter.step(
   edit sums: Sums,
   place: Place,
   gain: F32,
+  played: F32,
 ) {
-  @core.step(edit running, edit sums, place, gain)
+  proved require @is_between_groups(), place > 0 or identical(sums, no_sums)
+
+  claim @is_between_groups()
+  claim identical(
+    @part_way(running, sums, place + 1),
+    (old self).part_way(old running, old sums, place).advanced(gain, played),
+  )
+
+  @core.step(edit running, edit sums, place, gain, played)
 }
 
-pub inline fn GroupFilter.end_group(edit self, running: Running, sums: Sums, played: [F32; group]) {
-  @running = @core.end_group(running, sums, played)
+pub inline fn GroupFilter.end_group(edit self, running: Running, sums: Sums) {
+  proved require @is_between_groups()
+
+  claim identical(self, (old self).part_way(running, sums, group))
+
+  @running = @core.end_group(running, sums)
 }
 
-inline fn Core.step(edit self, edit running: Running, edit sums: Sums, place: Place, gain: F32) {
+// The filter that a caller's `running` and `sums` stand for, after `steps` calls of `step`.
+pub spec fn GroupFilter.part_way(self, running: Running, sums: Sums, steps: Int) -> GroupFilter {
+  require 0 <= steps <= group
+
+  claim result.rows() == @rows()
+
+  if steps == 0 { return GroupFilter { running, core: @core } }
+  if steps < group {
+    return GroupFilter { running, sums, place: steps, core: @core }
+  }
+
+  @core.ended(running, sums)
+}
+
+// A claim can't call a method that edits, so these two make the call on a copy.
+fn Core.ended(take self, running: Running, sums: Sums) -> GroupFilter {
+  claim never panics
+  claim terminates
+
+  next = @end_group(running, sums)
+  GroupFilter { running: next, core: self }
+}
+
+pub fn GroupFilter.advanced(take self, gain: F32, played: F32) -> GroupFilter {
+  claim never panics
+  claim terminates
+
+  @advance(gain, played)
+  self
+}
+
+inline fn Core.step(
+  edit self,
+  edit running: Running,
+  edit sums: Sums,
+  place: Place,
+  gain: F32,
+  played: F32,
+) {
+  @played[place] = played
   running.predictions = after_nudge(running.predictions, gain, running.overlaps)
   @gains[@side][place] = flush_gain(gain)
   if place + 1 < group { running.overlaps = @slide(running.overlaps, place + 1) }
@@ -152,9 +207,9 @@ inline fn Core.step(edit self, edit running: Running, edit sums: Sums, place: Pl
 }
 
 // Returns what the next group starts with.
-inline fn Core.end_group(edit self, running: Running, sums: Sums, played: [F32; group]) -> Running {
+inline fn Core.end_group(edit self, running: Running, sums: Sums) -> Running {
   predictions = with_totals(running.predictions, sums)
-  @tape.record(played)
+  @tape.record(@played)
   @start_group(running.energy())
   Running { predictions, overlaps: @slide(running.overlaps, 0) }
 }

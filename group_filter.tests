@@ -42,10 +42,10 @@ test "a whole group leaves the same filter as its samples do, to the last bit" {
     var running = grouped.begin_group(), sums = no_sums
     for place, sample in played {
       gain = gain_for(sample, running.prediction(), running.energy())
-      grouped.step(edit running, edit sums, place, gain)
+      grouped.step(edit running, edit sums, place, gain, sample)
     }
 
-    grouped.end_group(running, sums, played)
+    grouped.end_group(running, sums)
     for sample in played {
       single.advance(gain_for(sample, single.prediction(), single.energy()), sample)
     }

@@ -2,7 +2,7 @@
 
 pub module
 
-part block_proofs
+part block_proofs, whole_groups
 
 must not panic
 
@@ -94,7 +94,7 @@ pub fn Remover.clean(edit self, edit microphone: [F32], track: [F32]) fails BadB
     identical(self, old self) and identical(microphone, old microphone)
   }
 
-  tested claim if succeeds {
+  claim if succeeds {
     went_by_samples(old self, old microphone, track, self, microphone)
   }
 
@@ -126,96 +126,35 @@ simd fn Remover.clean_samples(edit self, edit microphone: [F32], track: [F32]) {
     identical(microphone, old microphone) and @is_idle()
   }
 
-  tested claim went_by_samples(old self, old microphone, track, self, microphone)
+  claim went_by_samples(old self, old microphone, track, self, microphone)
 
+  spec block = Block { start: self, heard: microphone, played: track }
   var at: Size = 0
   loop {
+    invariant block.got_to(at, self, microphone)
+
+    proof resumes(block, at, track.size, self, microphone)
     if track.size - at >= group
         and edit @filter is :by_groups(filter)
         and filter.is_between_groups() {
       at += clean_groups(edit filter, edit @pace, edit @gate, edit microphone[at..], track[at..])
     }
 
+    prove block.got_to(at, self, microphone)
     if at >= track.size { return }
     microphone[at] = @clean_sample(microphone[at], track[at])
     at += 1
   }
 }
 
-// Does what `clean_sample` does, for as many whole groups as the block, the frame and the gate
-// allow, and returns the number of samples.
-simd fn clean_groups(
-  edit filter: GroupFilter,
-  edit pace: Pace,
-  edit gate: Gate,
-  edit microphone: [F32],
-  track: [F32],
-) -> Size {
-  require microphone.size == track.size, pace.rows() == filter.rows(), filter.is_between_groups()
-
-  claim if (old gate).is_idle() {
-    result == 0 and identical(microphone, old microphone) and gate.is_idle()
-  }
-
-  var at: Size = 0
-  end = min(track.size, pace.frame_left)
-  while at + group <= end and gate.admits_group(microphone[at..at + group], track[at..at + group]) {
-    clean_group(edit filter, edit pace, edit microphone[at..at + group], track[at..at + group])
-    at += group
-  }
-
-  pace.count(at)
-  at
-}
-
-// Cleans a group that the gate has admitted, and leaves the caller to count it for the pace.
-inline fn clean_group(
-  edit filter: GroupFilter,
-  edit pace: Pace,
-  edit microphone: [F32],
-  track: [F32],
-) {
-  require microphone.size == group, track.size == group
-  require pace.rows() == filter.rows(), filter.is_between_groups()
-
-  // Each half has its own loop, which is compiled with just that half's pass over the weights. A
-  // `for` would be unrolled, which makes four times the code, and is slower without AVX-512.
-  var running = filter.begin_group(), sums = no_sums, place: Size = filter.place
-  while place < group / 2 {
-    microphone[place] =
-      clean_in_group(edit filter, edit running, edit sums, edit pace, place, microphone[place])
-    place += 1
-  }
-
-  while place < group {
-    microphone[place] =
-      clean_in_group(edit filter, edit running, edit sums, edit pace, place, microphone[place])
-    place += 1
-  }
-
-  var played = [F32(0); group]
-  for i in 0..group { played[i] = track[i] }
-  filter.end_group(running, sums, played)
-}
-
-inline fn clean_in_group(
-  edit filter: GroupFilter,
-  edit running: Running,
-  edit sums: Sums,
-  edit pace: Pace,
-  place: Place,
-  heard: F32,
-) -> F32 {
-  require pace.rows() == filter.rows()
-
-  cleaned = heard - running.prediction()
-  gain = pace.uncounted_gain(cleaned, running.energy(), filter.window_at(place))
-  filter.step(edit running, edit sums, place, gain)
-  cleaned
-}
-
 inline fn Remover.clean_sample(edit self, heard: F32, played: F32) -> F32 {
   claim if (old self).is_idle() and played == 0.0 { identical(result, heard) and @is_idle() }
+  claim if old @filter is :by_groups(filter)
+      and (old @gate).stepped(heard, played) is (gate, true) {
+    admitted(filter, old @pace, heard, played) is (next, pace, cleaned)
+      and identical(self, joined(next, pace, gate))
+      and identical(result, cleaned)
+  }
 
   is_admitted = @gate.admits(heard, played)
   match edit @filter {

@@ -4,10 +4,8 @@ fn noise(edit rng: random.Rng, size: Size) -> List<F32> {
   List.filled_by(size, _ => if rng.chance(0.1) { F32(0) } else { F32(rng.float() - 0.5) })
 }
 
-// The block is short enough for the claims on `clean` to be checked too. The second one has the end
-// of a frame in it.
+// The second block has the end of a frame in it.
 test "cutting a block anywhere changes neither the audio nor the remover" {
-  set_max_claim_steps(20_000_000)
   var rng = random.new(1)
   var remover = Remover.new(Settings { sample_rate: 8000, delay: each(5, 29), weights: 64 })
   for played in noise(edit rng, each(80, 779)) {

@@ -132,6 +132,14 @@ pub inline fn Pace.gain(edit self, output: F32, energy: F32, window: [Row]) -> F
 pub inline fn Pace.uncounted_gain(edit self, output: F32, energy: F32, window: [Row]) -> F32 {
   require window.size == @rows()
 
+  claim @frame_left == old @frame_left
+  claim every done in 0..@frame_left {
+    identical(
+      (old self).counted(done).stepped(output, energy, window),
+      (@counted(done + 1), result),
+    )
+  }
+
   gain = @levels.gain(output, energy)
   if @probe.is_due() {
     @gather_sums()
@@ -143,6 +151,26 @@ pub inline fn Pace.uncounted_gain(edit self, output: F32, energy: F32, window: [
 
 pub inline fn Pace.count(edit self, samples: Size) {
   if samples < @frame_left { @frame_left -= samples } else { @end_frame() }
+}
+
+// A claim can't call a method that edits, so these two make the call on a copy.
+pub fn Pace.stepped(take self, output: F32, energy: F32, window: [Row]) -> (Pace, F32) {
+  require window.size == @rows()
+
+  claim never panics
+  claim terminates
+
+  gain = @gain(output, energy, window)
+  (self, gain)
+}
+
+pub fn Pace.counted(take self, samples: Size) -> Pace {
+  claim result.rows() == (old self).rows()
+  claim never panics
+  claim terminates
+
+  @count(samples)
+  self
 }
 
 // The probe learns from what the filter passes over, and most from the cleanest of that.

@@ -1,0 +1,142 @@
+// The fast way through a block, which cleans eight samples at a time. Each function here is proved
+// to give what `clean_sample` would, to the last bit.
+
+part of leakremover
+
+// Cleans as many whole groups as the block, the frame and the gate allow, and returns the number of
+// samples.
+simd fn clean_groups(
+  edit filter: GroupFilter,
+  edit pace: Pace,
+  edit gate: Gate,
+  edit microphone: [F32],
+  track: [F32],
+) -> Size {
+  require microphone.size == track.size, pace.rows() == filter.rows(), filter.is_between_groups()
+
+  spec start = joined(old filter, old pace, old gate)
+  spec block = Block { start, heard: old microphone, played: track }
+  claim block.got_to(result, joined(filter, pace, gate), microphone)
+  claim if (old gate).is_idle() {
+    result == 0 and identical(microphone, old microphone) and gate.is_idle()
+  }
+
+  var at: Size = 0
+  end = min(track.size, pace.frame_left)
+  while at + group <= end {
+    invariant is_ready(filter, pace, old pace) and at <= end
+    invariant block.got_to(at, joined(filter, pace.counted(at), gate), microphone)
+    invariant if (old gate).is_idle() { at == 0 and gate.is_idle() }
+
+    next = at + group
+    proof resumes(block, at, next, joined(filter, pace.counted(at), gate), microphone)
+    spec gate_before = gate
+    if not gate.admits_group(microphone[at..next], track[at..next]) { break }
+    clean_group(
+      edit filter,
+      edit pace,
+      edit microphone[at..next],
+      track[at..next],
+      proof_only(gate_before),
+      proof_only(at),
+    )
+    at = next
+  }
+
+  pace.count(at)
+  at
+}
+
+// Cleans a group that `gate` has gone on to admit. It leaves the caller to count it for the pace,
+// along with the `done` samples before it.
+inline fn clean_group(
+  edit filter: GroupFilter,
+  edit pace: Pace,
+  edit microphone: [F32],
+  track: [F32],
+  gate: ProofOnly<Gate>,
+  done: ProofOnly<Size>,
+) {
+  require microphone.size == group, track.size == group
+  require pace.rows() == filter.rows(), filter.is_between_groups()
+  proved require gate.admits_all(microphone, track), done + group <= pace.frame_left
+
+  spec heard = old microphone
+  spec block = Block {
+    start: joined(old filter, (old pace).counted(done), gate),
+    heard,
+    played: track,
+  }
+
+  claim is_ready(filter, pace, old pace)
+  claim block.got_to(
+    group,
+    joined(filter, pace.counted(done + group), gate.after(heard, track, group)),
+    microphone,
+  )
+
+  // Each half has its own loop, which is compiled with just that half's pass over the weights. A
+  // `for` would be unrolled, which makes four times the code, and is slower without AVX-512.
+  var running = filter.begin_group(), sums = no_sums, at: Size = filter.place
+  while at < group / 2 {
+    spec midway = filter.part_way(running, sums, at)
+    spec so_far = joined(midway, pace.counted(done + at), gate.after(heard, track, at))
+
+    invariant is_ready(filter, pace, old pace) and at <= group
+    invariant at > 0 or identical(sums, no_sums)
+    invariant block.got_to(at, so_far, microphone)
+
+    microphone[at] =
+      clean_in_group(edit filter, edit running, edit sums, edit pace, at, microphone[at], track[at])
+    at += 1
+  }
+
+  while at < group {
+    spec midway = filter.part_way(running, sums, at)
+    spec so_far = joined(midway, pace.counted(done + at), gate.after(heard, track, at))
+
+    invariant is_ready(filter, pace, old pace) and at <= group
+    invariant at > 0 or identical(sums, no_sums)
+    invariant block.got_to(at, so_far, microphone)
+
+    microphone[at] =
+      clean_in_group(edit filter, edit running, edit sums, edit pace, at, microphone[at], track[at])
+    at += 1
+  }
+
+  filter.end_group(running, sums)
+}
+
+inline fn clean_in_group(
+  edit filter: GroupFilter,
+  edit running: Running,
+  edit sums: Sums,
+  edit pace: Pace,
+  place: Place,
+  heard: F32,
+  played: F32,
+) -> F32 {
+  require pace.rows() == filter.rows()
+  proved require filter.is_between_groups(), place > 0 or identical(sums, no_sums)
+
+  spec before = (old filter).part_way(old running, old sums, place)
+  claim is_ready(filter, pace, old pace)
+  claim every done in 0..pace.frame_left {
+    identical(
+      admitted(before, (old pace).counted(done), heard, played),
+      (filter.part_way(running, sums, place + 1), pace.counted(done + 1), result),
+    )
+  }
+
+  cleaned = heard - running.prediction()
+  gain = pace.uncounted_gain(cleaned, running.energy(), filter.window_at(place))
+  filter.step(edit running, edit sums, place, gain, played)
+  cleaned
+}
+
+// Whether another group can begin, with the pace's count still as it was at the start.
+spec fn is_ready(filter: GroupFilter, pace: Pace, start: Pace) -> Bool {
+  filter.is_between_groups()
+    and pace.rows() == filter.rows()
+    and pace.frame_left == start.frame_left
+}
