@@ -63,7 +63,7 @@ The filter learns when nobody is singing: in the introduction, and in each breat
 
 Proved:
 - Cutting a block anywhere changes no bit of the output, or of what's learned, whatever the delay.
-- If the track has been silent from the start, the recording comes through untouched.
+- A sample of the recording comes through untouched if the track has been silent from the start, or for the last `delay + weights` samples, in whatever blocks. For your own proofs, `clean` claims exactly when `is_idle` holds, and proved.stet shows how to use that.
 - A block is refused exactly when its sizes differ or it has a bad sample, and a refusal changes nothing.
 - `clean` always ends and never panics. The compiler also checks that it doesn't allocate or free memory.
 
@@ -72,4 +72,4 @@ Only tested:
 - The leak goes down by at least 12 dB in ten kinds of session, including very loud singing and a microphone that's moved.
 - With the default weights, through phrases of 9 seconds and more, the leak stays at least 12 dB down in every five seconds, or 10 dB if it's faint. That includes six ballads in a soft, mellow voice. It stays 10 dB down in 24 sessions with random rooms, levels and breaths.
 - After 24 random changes of the room or the speakers' volume, the leak is at least 12 dB down again.
-- The delay is exact to the sample, the recording is untouched again once a track's echo is over, and extreme audio doesn't make the filter blow up.
+- The delay is exact to the sample, what was learned lasts through a pause, and extreme audio doesn't make the filter blow up.

@@ -8,18 +8,16 @@ const muted_after = 32
 
 pub type Gate {
   // How many samples a sound of the track can be heard for, and how many are left for its last one.
-  reach: Int,
-  audible_for: Int = 0,
+  pub readonly reach: Int,
+  pub readonly audible_for: Int = 0,
   zeros_heard: Size = 0,
-} where reach >= group and audible_for >= 0
+} where reach >= group and 0 <= audible_for < reach
 
 pub fn Gate.new(reach: Int) -> Gate {
   require reach >= group
 
   Gate { reach }
 }
-
-pub fn Gate.is_idle(self) -> Bool { @audible_for == 0 }
 
 // Counts a sample, and says whether to clean it.
 pub inline fn Gate.admits(edit self, heard: F32, played: F32) -> Bool {

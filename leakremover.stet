@@ -2,7 +2,7 @@
 
 pub module
 
-part block_proofs, whole_groups
+part block_proofs, silence_proofs, whole_groups
 
 must not panic
 
@@ -63,11 +63,21 @@ fn Filter.rows(self) -> Size {
 // Cleans one stream of mono audio. All that it remembers is counted in samples and not in blocks.
 pub type Remover { filter: Filter, pace: Pace, gate: Gate } where pace.rows() == filter.rows()
 
+// For how many samples a sound of the track affects the recording, counting the sound's own.
+pub spec fn Remover.reach(self) -> Int { @gate.reach }
+
+// How many more samples of silence it takes for the track's last sound to be out of reach.
+pub spec fn Remover.echo_left(self) -> Int {
+  claim 0 <= result < @reach()
+
+  @gate.audible_for
+}
+
 // True until the track makes a sound, and again once that's further back than the filter reaches.
-pub spec fn Remover.is_idle(self) -> Bool { @gate.is_idle() }
+pub spec fn Remover.is_idle(self) -> Bool { @echo_left() == 0 }
 
 pub fn Remover.new(settings: Settings) -> Remover {
-  claim result.is_idle()
+  claim result.is_idle() and result.reach() == settings.delay + settings.weights
 
   Settings { sample_rate, delay, weights } = settings
   Remover {
@@ -89,6 +99,21 @@ pub fn Remover.clean(edit self, edit microphone: [F32], track: [F32]) fails BadB
     identical(microphone, old microphone) and @is_idle()
   }
 
+  // It's untouched again from the very sample at which the last sound is out of reach.
+  claim every i in 0..min(microphone.size, track.size) {
+    if (old self).is_past_echo(track[..i + 1]) { identical(microphone[i], (old microphone)[i]) }
+  }
+
+  // Silence uses up the echo, however it's cut into blocks, and each sound renews it.
+  claim @reach() == (old self).reach()
+  claim if succeeds and is_silent(track) {
+    @echo_left() == max((old self).echo_left() - track.size, 0)
+  }
+
+  claim if succeeds and track.find_last_where(sample => sample != 0.0) is some(last) {
+    @echo_left() == max(@reach() - (track.size - last), 0)
+  }
+
   claim succeeds == (microphone.size == track.size and is_audio(old microphone) and is_audio(track))
   claim if fails {
     identical(self, old self) and identical(microphone, old microphone)
@@ -106,7 +131,17 @@ pub fn Remover.clean(edit self, edit microphone: [F32], track: [F32]) fails BadB
   if microphone.find_where(is_bad) is some(at) { fail :bad_microphone_sample(at) }
   if track.find_where(is_bad) is some(at) { fail :bad_track_sample(at) }
 
+  proof echo_dies_away(self, microphone, track)
   @clean_samples(edit microphone, track)
+}
+
+// Whether no sound is within reach of the last sample of `track`, if that's played next.
+pub spec fn Remover.is_past_echo(self, track: [F32]) -> Bool {
+  if track.size >= @reach() {
+    is_silent(track[track.size - @reach()..])
+  } else {
+    is_silent(track) and @echo_left() < track.size
+  }
 }
 
 pub spec fn is_silent(audio: [F32]) -> Bool {
@@ -121,10 +156,6 @@ fn is_bad(sample: F32) -> Bool { not (sample.abs() <= max_sample) }
 
 simd fn Remover.clean_samples(edit self, edit microphone: [F32], track: [F32]) {
   require microphone.size == track.size
-
-  claim if (old self).is_idle() and is_silent(track) {
-    identical(microphone, old microphone) and @is_idle()
-  }
 
   claim went_by_samples(old self, old microphone, track, self, microphone)
 
@@ -149,6 +180,9 @@ simd fn Remover.clean_samples(edit self, edit microphone: [F32], track: [F32]) {
 
 inline fn Remover.clean_sample(edit self, heard: F32, played: F32) -> F32 {
   claim if (old self).is_idle() and played == 0.0 { identical(result, heard) and @is_idle() }
+  claim @reach() == (old self).reach()
+  claim @echo_left()
+    == if played == 0.0 { max((old self).echo_left() - 1, 0) } else { @reach() - 1 }
   claim if old @filter is :by_groups(filter)
       and (old @gate).stepped(heard, played) is (gate, true) {
     admitted(filter, old @pace, heard, played) is (next, pace, cleaned)

@@ -17,16 +17,12 @@ simd fn clean_groups(
   spec start = joined(old filter, old pace, old gate)
   spec block = Block { start, heard: old microphone, played: track }
   claim block.got_to(result, joined(filter, pace, gate), microphone)
-  claim if (old gate).is_idle() {
-    result == 0 and identical(microphone, old microphone) and gate.is_idle()
-  }
 
   var at: Size = 0
   end = min(track.size, pace.frame_left)
   while at + group <= end {
     invariant is_ready(filter, pace, old pace) and at <= end
     invariant block.got_to(at, joined(filter, pace.counted(at), gate), microphone)
-    invariant if (old gate).is_idle() { at == 0 and gate.is_idle() }
 
     next = at + group
     proof resumes(block, at, next, joined(filter, pace.counted(at), gate), microphone)

@@ -84,6 +84,23 @@ test "the recording is untouched again once the track's echo is over" {
   expect bits(cleaned(settings, microphone, track)[over..]) == bits(microphone[over..])
 }
 
+test "an echo is removed to its last sample, and what was learned lasts through a pause" {
+  settings = each(both_ways)
+  reach = settings.delay + settings.weights
+  end = 16_000 + each(0, 3)
+  track = noise(1, end, 0.3) + List.filled(reach + 100_000, F32(0)) + noise(2, 500, 0.3)
+
+  // The hiss keeps the microphone from counting as muted.
+  hiss = noise(3, track.size, 1e-4)
+  leak = echo(track, reach - 1)
+  microphone = List.filled_by(track.size, i => leak[i] + hiss[i])
+  audio = cleaned(settings, microphone, track)
+  (over, again) = (end - 1 + reach, track.size - 500)
+  expect microphone[over - 1].abs() > 0.01
+  expect bits(audio[over..again]) == bits(microphone[over..again])
+  expect peak(audio[15_000..]) < 1e-3
+}
+
 test "a muted microphone stays silent, and what was learned is kept" {
   track = noise(1, 20_000, 0.3)
   settings = each(both_ways)

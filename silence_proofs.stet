@@ -1,0 +1,34 @@
+// Proves when the recording is left alone. Nothing here runs in a program that uses the package.
+
+part of leakremover
+
+// What the gate knows after each sample of a block, and so which samples are untouched.
+proof fn echo_dies_away(start: Remover, microphone: [F32], track: [F32]) {
+  require microphone.size == track.size
+
+  claim every count in 0..track.size + 1 {
+    state_after(start, microphone, track, count).reach() == start.reach()
+      and state_after(start, microphone, track, count).echo_left()
+        == echo_after(start, track, count)
+  }
+
+  claim every i in 0..track.size {
+    if start.is_past_echo(track[..i + 1]) {
+      identical(output_at(start, microphone, track, i), microphone[i])
+    }
+  } by {
+    if start.is_past_echo(track[..i + 1]) {
+      prove track[i] == 0.0 and echo_after(start, track, i) == 0
+      prove state_after(start, microphone, track, i).is_idle()
+    }
+  }
+}
+
+spec fn echo_after(start: Remover, track: [F32], count: Int) -> Int {
+  require 0 <= count <= track.size
+
+  match track[..count].find_last_where(sample => sample != 0.0) {
+    some(last) => max(start.reach() - (count - last), 0)
+    none => max(start.echo_left() - count, 0)
+  }
+}
