@@ -62,7 +62,7 @@ The filter learns when nobody is singing: in the introduction, and in each breat
 ## What's proved and what's tested
 
 Proved:
-- Cutting a block anywhere changes no bit of the output, or of what's learned, whatever the delay.
+- Cutting the audio into other blocks changes no bit of the output, or of what's learned, whatever the delay.
 - A sample of the recording comes through untouched if the track has been silent from the start, or for the last `delay + weights` samples, in whatever blocks. For your own proofs, `clean` claims exactly when `is_idle` holds, and proved.stet shows how to use that.
 - A block is refused exactly when its sizes differ or it has a bad sample, and a refusal changes nothing.
 - `clean` always ends and never panics. The compiler also checks that it doesn't allocate or free memory.

@@ -5,8 +5,7 @@ part of leakremover
 
 type Outcome { remover: Remover, audio: List<F32> }
 
-// Cutting a block in two, anywhere, changes neither the audio nor the remover that's left. Any
-// other way to cut it is a series of such cuts.
+// Cutting a block in two, anywhere, changes neither the audio nor the remover that's left.
 fn cutting_changes_nothing(
   start: Remover,
   microphone: [F32],
@@ -38,6 +37,37 @@ fn cutting_changes_nothing(
     Outcome { remover: whole, audio: whole_audio },
     Outcome { remover: split, audio: first + second },
   )
+}
+
+// Nor does cutting a stream into any number of blocks, of any sizes, even empty ones.
+fn any_blocks_change_nothing(
+  start: Remover,
+  microphone: [F32],
+  track: [F32],
+  sizes: [Size],
+) -> (Outcome, Outcome) {
+  proved require microphone.size == track.size, is_audio(microphone), is_audio(track)
+
+  claim succeeds and identical(result.0, result.1)
+
+  var whole = start, whole_audio = copy microphone
+  whole.clean(edit whole_audio, track)
+
+  spec stream = Block { start, heard: microphone, played: track }
+  var split = start, audio = copy microphone, at: Size = 0
+  for size in sizes {
+    invariant stream.got_to(at, split, audio)
+
+    end = min(at + size, track.size)
+    proof resumes(stream, at, end, split, audio)
+    split.clean(edit audio[at..end], track[at..end])
+    at = end
+  }
+
+  proof resumes(stream, at, track.size, split, audio)
+  split.clean(edit audio[at..], track[at..])
+  prove stream.got_to(track.size, split, audio)
+  (Outcome { remover: whole, audio: whole_audio }, Outcome { remover: split, audio })
 }
 
 // Whether `end` and `output` are what comes of cleaning the block one sample at a time.
