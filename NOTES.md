@@ -2,6 +2,7 @@
 
 ## Open questions
 - The spec nudges all the weights after each sample. Is it enough that every prediction is as if it did? Each weight gets each sample's nudge, in order and by vector instructions, but up to 12 samples late, and the predictions in between allow for that. A filter that works by Fourier transforms was taken to be another method, and wasn't tried.
+- Is 0.002 close enough to the plain version, just after learning has started over? It was taken to be, since the spec allows for summing in another order, and that alone moves the plain version as far. Staying within 0.00001 there would take a gentler way to start over, which would change how the room is relearned.
 
 ## Rules that must always hold
 1. If the track is silent throughout, my recording comes through untouched.

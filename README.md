@@ -68,7 +68,8 @@ Proved:
 - `clean` always ends and never panics. The compiler also checks that it doesn't allocate or free memory.
 
 Only tested:
-- The output is within 0.00001 of a plain version's, on those takes, on generated audio and on the whole song, with and without long phrases and a microphone that's moved.
+- The output is within 0.00001 of a plain version's on 200 takes with random settings of up to 7.5 seconds, on generated audio, and on the whole song, with and without long phrases and a microphone that's moved.
+- That bound doesn't hold for every take. Rounding shifts the moment at which learning starts over, and the two can then be further apart for a few seconds. Of 2,000 takes of 16 seconds with a changed room, one in 20 was over it, and the worst was 0.002, which is as far as the plain version moves if it just sums backward. On 234 such takes, the difference is tested to be 50 dB under the leak that's left, and within 0.00001 if the plain version judges how fast to learn from the package's output.
 - The leak goes down by at least 12 dB in ten kinds of session, including very loud singing and a microphone that's moved.
 - With the default weights, through phrases of 9 seconds and more, the leak stays at least 12 dB down in every five seconds, or 10 dB if it's faint. That includes six ballads in a soft, mellow voice. It stays 10 dB down in 24 sessions with random rooms, levels and breaths.
 - After 24 random changes of the room or the speakers' volume, the leak is at least 12 dB down again.

@@ -3,7 +3,17 @@
 
 fn is_silent(audio: [F32]) -> Bool { audio.find_last_where(x => x != 0.0) is none }
 
-pub fn clean(microphone: [F32], track: [F32], rate: Int, delay: Size, size: Size) -> List<F32> {
+// A `guide` is another version's output. If there is one, how fast to learn is judged from that, so
+// that the two can't drift apart by choosing differently. The weights and the output are still this
+// version's own.
+pub fn clean(
+  microphone: [F32],
+  track: [F32],
+  rate: Int,
+  delay: Size,
+  size: Size,
+  guide: [F32] = [],
+) -> List<F32> {
   // The track with silence before it, so that the window at `now` is input[now..now + size].
   input = List.filled(delay + size - 1, F32(0)) + track
   var weights = List.filled(size, F32(0)), output = List<F32>()
@@ -27,9 +37,10 @@ pub fn clean(microphone: [F32], track: [F32], rate: Int, delay: Size, size: Size
 
     cleaned = F64(heard) - F64(prediction)
     output.push(F32(cleaned))
+    judged = if guide.is_empty() { cleaned } else { F64(guide[now]) }
 
     track_power = energy / F64(size) + 1e-10
-    power += (cleaned * cleaned + 1e-20 - power) * 750.0 / F64(rate)
+    power += (judged * judged + 1e-20 - power) * 750.0 / F64(rate)
     output_level = max(power, output_level * (1.0 - 96.0 / F64(rate)))
     track_level = max(track_power, track_level * (1.0 - 96.0 / F64(rate)))
     ratio = (output_level / track_level * cleanest / 45.0).powi(2)
@@ -43,8 +54,8 @@ pub fn clean(microphone: [F32], track: [F32], rate: Int, delay: Size, size: Size
     if counted % stride == 0 {
       var guess = F32(0)
       for i in 0..size { guess += probe[i] * window[i] }
-      error = cleaned - F64(guess)
-      probed.push((cleaned * cleaned, error * error))
+      error = judged - F64(guess)
+      probed.push((judged * judged, error * error))
 
       worth = ratio / (1.0 + ratio) * track_power / output_level
       total_worth += worth + 1e-20 - total_worth * F64(stride) / (2.0 * F64(rate))
@@ -52,7 +63,7 @@ pub fn clean(microphone: [F32], track: [F32], rate: Int, delay: Size, size: Size
       for i in 0..size { probe[i] = probe_gain.mul_add(window[i], probe[i]) }
     }
 
-    frame.push((track_power, cleaned * cleaned + 1e-20))
+    frame.push((track_power, judged * judged + 1e-20))
     if frame.size == rate / 10 {
       left = (probed.sum(powers => powers.1) + 1e-20) / (probed.sum(powers => powers.0) + 1e-20)
       if left > 1.0 { probe = probe.map(weight => F32(F64(weight) / left)) }

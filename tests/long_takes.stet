@@ -1,0 +1,103 @@
+// Compares takes with the plain version that are long enough for learning to start over.
+//
+// Starting over magnifies rounding. Its moment depends on the power of a very quiet output, and
+// then on the 16th power of what the probe leaves. Even the plain version moves by up to 0.002 if
+// it only sums backward. So it's run twice: guided by the package's output, where each sample has
+// to be as close as on any other take, and by itself, where the difference has to be far too quiet
+// to hear.
+
+import leakremover { Remover, Settings }
+import math { tau }
+import random
+import ./plain
+import /demo/song
+
+const seconds = 16
+const tolerance: F32 = 1e-5
+
+// How many decibels the difference has to be under the leak that's left.
+const least_margin = 50.0
+
+// These drifted furthest of the first 2,000, apart from 282, where only the package drifts.
+const hardest_seeds = [282, 1082, 1198, 1358, 1594, 1690]
+
+data Take { delay: Size, track: List<F32>, voice: List<F32>, recorded: List<F32> }
+
+fn tone(edit rng: random.Rng, rate: Size, level: F64) -> List<F32> {
+  pitch = 100.0 + 1900.0 * rng.float()
+  List.filled_by(seconds * rate, i => F32(level * (tau * pitch * F64(i) / F64(rate)).sin()))
+}
+
+// Noise and a tone, through four echoes that change after three seconds. Half of the takes have
+// bursts of another tone for a voice, and half have a microphone that hisses.
+fn Take.new(seed: Int, rate: Size) -> Take {
+  var rng = random.new(seed)
+  delay = rng.below(60)
+  noise = 0.3 * 0.03.pow(rng.float())
+  track = tone(edit rng, rate, 0.3 * rng.float())
+    .map(sample => sample + F32(noise * (2.0 * rng.float() - 1.0)))
+  echoes = List.filled_by(4, _ => song.Echo { lag: rng.below(64), gain: F32(rng.float() - 0.5) })
+  var leak = song.leak(track, echoes, delay)
+  for edit sample in leak[3 * rate..] { sample *= -0.7 }
+
+  var voice = tone(edit rng, rate, if seed % 2 == 0 { 0.0 } else { 0.3 * rng.float() })
+  burst = rng.between(rate / 4, 2 * rate)
+  for i in 0..voice.size {
+    if i / burst % 2 == 0 { voice[i] = 0.0 }
+  }
+
+  hiss = if seed % 4 < 2 { 0.0 } else { 1e-3 * 0.01.pow(rng.float()) }
+  recorded = List.filled_by(voice.size, i => voice[i] + leak[i] + F32(hiss * (rng.float() - 0.5)))
+  Take { delay, track, voice, recorded }
+}
+
+fn power_of_difference(a: [F32], b: [F32]) -> F64 {
+  var sum = 0.0
+  for i, sample in a { sum += F64(sample - b[i]).powi(2) }
+  sum
+}
+
+type Verdict = differs | agrees | agrees_and_starts_over
+
+fn compare(seed: Int, rate: leakremover.SampleRate, weights: leakremover.WeightCount) -> Verdict {
+  Take { delay, track, voice, recorded } = Take(seed, rate)
+  settings = Settings { sample_rate: rate, delay, weights }
+  var remover = Remover.new(settings), actual = copy recorded
+  remover.clean(edit actual, track)
+
+  guided = plain.clean(recorded, track, rate, delay, weights, guide: actual)
+  for i, sample in actual {
+    if not ((sample - guided[i]).abs() <= tolerance) {
+      Console.print("take {seed}, {settings}: sample {i} is {sample}, and not {guided[i]}")
+      return :differs
+    }
+  }
+
+  alone = plain.clean(recorded, track, rate, delay, weights)
+  margin = 10.0 * (power_of_difference(alone, voice) / power_of_difference(alone, actual)).log10()
+  if not (margin >= least_margin) {
+    Console.print("take {seed}, {settings}: the difference is only {margin} dB under the leak")
+    return :differs
+  }
+
+  // The old leak is still being subtracted in the fifth second, and the new one is gone in the
+  // last.
+  gain = [4, seconds - 1].map(second => {
+    (start, end) = (second * rate, (second + 1) * rate)
+    song.improvement(voice[start..end], recorded[start..end], actual[start..end])
+  })
+
+  if gain[0] < 0.0 and gain[1] > 6.0 { :agrees_and_starts_over } else { :agrees }
+}
+
+fn main() -> u8 {
+  verdicts = List.filled_by(200, seed => compare(seed, 8000, 64))
+    + hardest_seeds.map(seed => compare(seed, 8000, 64))
+    + List.filled_by(12, seed => compare(seed, 11_025, 320))
+    + List.filled_by(12, seed => compare(seed, 44_100, 128))
+    + List.filled_by(4, seed => compare(seed, 192_000, 64))
+
+  restarts = verdicts.count(verdict => verdict is :agrees_and_starts_over)
+  Console.print("learning started over in {restarts} of {verdicts.size} takes")
+  if verdicts.has(:differs) or restarts < verdicts.size / 3 { 1 } else { 0 }
+}
