@@ -2,7 +2,7 @@
 
 ## Open questions
 - The spec nudges all the weights after each sample. Is it enough that every prediction is as if it did? Each weight gets each sample's nudge, in order and by vector instructions, but up to 12 samples late, and the predictions in between allow for that. A filter that works by Fourier transforms was taken to be another method, and wasn't tried.
-- Is 0.002 close enough to the plain version, just after learning has started over? It was taken to be, since the spec allows for summing in another order, and that alone moves the plain version as far. Staying within 0.00001 there would take a gentler way to start over, which would change how the room is relearned.
+- Is 0.002 close enough to the plain version, just after learning has started over? It was taken to be, since the spec allows for summing in another order, and that alone moves the plain version about as far. Staying within 0.00001 there would take a gentler way to start over, which would change how the room is relearned.
 
 ## Rules that must always hold
 1. If the track is silent throughout, my recording comes through untouched.
@@ -16,5 +16,6 @@
 - The limits in tests/singing.stet, and the first eight in tests/long_phrases.stet, are how much of the leak the owner says has to go.
 - After 32 zeros in a row, the microphone counts as muted. Its output stays silent, and what was learned is kept.
 - Once the track has been silent for `delay + weights` samples, the recording is untouched until it plays again, and what was learned is kept.
+- However quiet the microphone was before, as with headphones, a new leak is learned within about 12 seconds if nobody sings.
 - The output isn't clipped, so it can go over full scale.
 - Track samples under 1e-10 (-200 dB) are filtered as zeros.

@@ -56,6 +56,7 @@ The filter learns when nobody is singing: in the introduction, and in each breat
 - A long note that's nearly a pure tone, in tune and with little vibrato, can pass for leak. If that happens over eight seconds after the last breath, the voice may be spoiled until the next one. A very soft one can be dulled sooner.
 - A very faint leak comes partly back in a long phrase. At a tenth of the demo's level it stays at least 10 dB down, and at a thirtieth about 8 dB.
 - If the microphone or the speaker moves, the old leak is still subtracted for about eight seconds, and the new one is learned over the next few breaths. That takes a moment when the singer is much quieter than the leak, so it waits for as long as the singing is unbroken. A track that's more like noise than notes can take a few breaths longer. Make a new `Remover` when you know that the path has changed, as when headphones are plugged in.
+- A track that drops by more than 30 dB isn't used to judge breaths until its old level has sunk out of memory, at 0.3 dB a second. A change of room in that time goes unnoticed.
 - Chords and bass are removed better than drums, which can be mistaken for singing.
 - It has only been tried on synthesized audio. It can't remove a speaker's distortion, or follow clocks that drift apart.
 
@@ -69,7 +70,7 @@ Proved:
 
 Only tested:
 - The output is within 0.00001 of a plain version's on 200 takes with random settings of up to 7.5 seconds, on generated audio, and on the whole song, with and without long phrases and a microphone that's moved.
-- That bound doesn't hold for every take. Rounding shifts the moment at which learning starts over, and the two can then be further apart for a few seconds. Of 2,000 takes of 16 seconds with a changed room, one in 20 was over it, and the worst was 0.002, which is as far as the plain version moves if it just sums backward. On 234 such takes, the difference is tested to be 50 dB under the leak that's left, and within 0.00001 if the plain version judges how fast to learn from the package's output.
+- That bound doesn't hold for every take. Rounding shifts the moment at which learning starts over, and the two can then be further apart for a few seconds. Of 2,000 takes of 16 seconds with a changed room, one in 16 was over it, and the worst was 0.002, which is about as far as the plain version moves if it just sums backward. On 238 such takes, the difference is tested to be 50 dB under the leak that's left, and within 0.00001 if the plain version judges how fast to learn from the package's output.
 - The leak goes down by at least 12 dB in ten kinds of session, including very loud singing and a microphone that's moved.
 - With the default weights, through phrases of 9 seconds and more, the leak stays at least 12 dB down in every five seconds, or 10 dB if it's faint. That includes six ballads in a soft, mellow voice. It stays 10 dB down in 24 sessions with random rooms, levels and breaths.
 - After 24 random changes of the room or the speakers' volume, the leak is at least 12 dB down again.

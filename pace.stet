@@ -39,6 +39,10 @@ const frames_per_second = 10
 const faint_share = 1e-3
 const peak_decay = 0.993
 
+// To the probe, a new leak is worth about 1, and a breath up to about this. Without a limit, a
+// moment of near silence would outweigh all of the next minute, and a new leak would go unnoticed.
+const most_worth = 1000.0
+
 // Powers of -100 dB and -200 dB. They keep divisors from zero, and levels from becoming subnormal.
 const track_floor = 1e-10
 const output_floor = 1e-20
@@ -178,8 +182,9 @@ inline fn Pace.worth(self, energy: F32) -> F64 {
   level = F64(@levels.output)
   singing = level * F64(@levels.alertness / @levels.track)
   squared = singing * singing
-  squared * F64(energy + @levels.energy_floor)
+  worth = squared * F64(energy + @levels.energy_floor)
     / ((squared + 1.0 / learning_rate) * (level * (@attack * @window_size)))
+  if worth < most_worth { worth } else { most_worth }
 }
 
 // Single precision is too coarse to sum a whole frame in.

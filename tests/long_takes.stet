@@ -18,8 +18,8 @@ const tolerance: F32 = 1e-5
 // How many decibels the difference has to be under the leak that's left.
 const least_margin = 50.0
 
-// These drifted furthest of the first 2,000, apart from 282, where only the package drifts.
-const hardest_seeds = [282, 1082, 1198, 1358, 1594, 1690]
+// These have drifted furthest of the first 2,000, apart from 282, where only the package drifts.
+const hardest_seeds = [282, 324, 672, 845, 1082, 1198, 1358, 1594, 1690, 1984]
 
 data Take { delay: Size, track: List<F32>, voice: List<F32>, recorded: List<F32> }
 

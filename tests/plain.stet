@@ -57,7 +57,7 @@ pub fn clean(
       error = judged - F64(guess)
       probed.push((judged * judged, error * error))
 
-      worth = ratio / (1.0 + ratio) * track_power / output_level
+      worth = min(ratio / (1.0 + ratio) * track_power / output_level, 1000.0)
       total_worth += worth + 1e-20 - total_worth * F64(stride) / (2.0 * F64(rate))
       probe_gain = F32(worth / (worth + total_worth / 300.0) * error / (energy + 1e-8))
       for i in 0..size { probe[i] = probe_gain.mul_add(window[i], probe[i]) }

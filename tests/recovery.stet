@@ -1,0 +1,87 @@
+// Whatever came before, an ordinary leak is learned soon afterward. And a long, pure note, which
+// leaves most of the weights free to drift, doesn't make the filter blow up when the band comes
+// back.
+
+import leakremover { Remover, Settings }
+import math { tau }
+import random
+import /demo/song
+
+const rate = 8000
+
+// One for each filter.
+const delays = [5, 29]
+
+// From subnormal floats, through one step of 16-bit audio, to the loudest that's allowed.
+const levels = [1e-40, 1e-10, 1e-6, 3e-5, 3e-4, 3e-3, 0.3, 1000.0]
+
+fn noise(seed: Int, seconds: Size, level: F64) -> List<F32> {
+  var rng = random.new(seed)
+  List.filled_by(seconds * rate, _ => F32(level * (2.0 * rng.float() - 1.0)))
+}
+
+fn tone(pitch: F64, seconds: Size, level: F64) -> List<F32> {
+  List.filled_by(seconds * rate, i => F32(level * (tau * pitch * F64(i) / F64(rate)).sin()))
+}
+
+fn echo(track: [F32]) -> List<F32> { song.leak(track, [song.Echo { lag: 40, gain: 0.5 }], 0) }
+
+fn cleaned(delay: Size, microphone: [F32], track: [F32]) -> List<F32> {
+  var remover = Remover.new(Settings { sample_rate: rate, delay, weights: 64 })
+  var audio = copy microphone
+  remover.clean(edit audio, track)
+  audio
+}
+
+// The microphone hears only its own noise at first, as with headphones, and then a leak of 0.15.
+fn recovers(delay: Size, heard: (F64, F64), played: F64, limit: Size) -> Bool {
+  band = noise(1, limit + 5, 0.3)
+  microphone = noise(2, 3, heard.0) + noise(3, 3, heard.1) + echo(band)
+  audio = cleaned(delay, microphone, noise(4, 6, played) + band)
+  last_loud = audio.find_last_where(sample => not (sample.abs() < 0.01)) else 0
+  seconds = F64(last_loud) / F64(rate) - 6.0
+  if seconds > F64(limit) {
+    Console.print("after {heard} under a track of {played}, the leak lasted {seconds} s")
+  }
+
+  seconds <= F64(limit)
+}
+
+fn holds_steady(delay: Size, played: F64, sung: F64, level: F64) -> Bool {
+  track = tone(played, 299, 0.3) + noise(1, 1, 0.3)
+  microphone = song.record(tone(sung, 300, level), echo(track))
+  limit = 1.5 * (F32(level) + 0.15)
+  at = cleaned(delay, microphone, track).find_where(sample => not (sample.abs() <= limit))
+    else return true
+  Console.print("with a track of {played} Hz and {level} of {sung} Hz, sample {at} is over {limit}")
+  false
+}
+
+fn main() -> u8 {
+  var results = List<Bool>()
+  for delay in delays {
+    for first in levels {
+      for second in levels {
+        for played in [1e-5, 0.3] {
+          results.push(recovers(delay, (first, second), played, limit: 12))
+        }
+      }
+
+      // A track that's 70 dB louder has to sink out of memory first.
+      results.push(recovers(delay, (first, first), 1000.0, limit: 150))
+    }
+
+    for (played, sung) in [
+      (440.0, 441.0),
+      (440.0, 440.01),
+      (440.0, 660.0),
+      (50.0, 60.0),
+      (1e-4, 3.0),
+      (3999.0, 3990.0),
+    ] {
+      for level in [0.003, 0.03, 0.3] { results.push(holds_steady(delay, played, sung, level)) }
+    }
+  }
+
+  if results.has(false) { 1 } else { 0 }
+}
