@@ -111,6 +111,24 @@ test "a muted microphone stays silent, and what was learned is kept" {
   expect peak(audio[19_000..]) < 1e-3
 }
 
+test "a track is filtered as zeros only where it's under 1e-10" {
+  settings = each(both_ways)
+  (level, is_filtered) = each((F32(0.9e-10), false), (F32(1.1e-10), true))
+  track = noise(1, 4000, 0.3) + List.filled(200, level)
+  microphone = echo(track, settings.delay + 4)
+  audio = cleaned(settings, microphone, track)
+  expect (bits(audio[4100..]) != bits(microphone[4100..])) == is_filtered
+}
+
+test "a voice that's over full scale isn't clipped" {
+  settings = each(both_ways)
+  track = noise(1, 16_100, 0.3)
+  var microphone = echo(track, settings.delay + 4)
+  voice = each(F32(-900), F32(1.5))
+  microphone[16_000] += voice
+  expect (cleaned(settings, microphone, track)[16_000] - voice).abs() < 1e-3
+}
+
 test "block sizes never change the result" (seed: u8, sizes: List<u8>) {
   settings = each(both_ways)
   Take { microphone, track } = any_take(seed, 4000, settings.delay)
