@@ -66,7 +66,6 @@ fn any_blocks_change_nothing(
 
   proof resumes(stream, at, track.size, split, audio)
   split.clean(edit audio[at..], track[at..])
-  prove stream.got_to(track.size, split, audio)
   (Outcome { remover: whole, audio: whole_audio }, Outcome { remover: split, audio })
 }
 

@@ -162,6 +162,7 @@ simd fn Remover.clean_samples(edit self, edit microphone: [F32], track: [F32]) {
   spec block = Block { start: self, heard: microphone, played: track }
   var at: Size = 0
   loop {
+    // Groups or not, the samples before `at` are as if they'd been cleaned one at a time.
     invariant block.got_to(at, self, microphone)
 
     proof resumes(block, at, track.size, self, microphone)

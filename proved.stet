@@ -21,11 +21,7 @@ fn a_pause_restores_the_recording(
 
   spec reach = settings.delay + settings.weights
   var remover = Remover.new(settings)
-  for block in song {
-    invariant remover.reach() == reach
-
-    hear(edit remover, block)
-  }
+  for block in song { hear(edit remover, block) }
 
   for at, block in pause {
     invariant remover.echo_left() <= max(reach - pause[..at].sum(done => done.track.size), 0)

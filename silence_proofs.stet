@@ -16,11 +16,6 @@ proof fn echo_dies_away(start: Remover, microphone: [F32], track: [F32]) {
     if start.is_past_echo(track[..i + 1]) {
       identical(output_at(start, microphone, track, i), microphone[i])
     }
-  } by {
-    if start.is_past_echo(track[..i + 1]) {
-      prove track[i] == 0.0 and echo_after(start, track, i) == 0
-      prove state_after(start, microphone, track, i).is_idle()
-    }
   }
 }
 

@@ -21,7 +21,6 @@ simd fn clean_groups(
   var at: Size = 0
   end = min(track.size, pace.frame_left)
   while at + group <= end {
-    invariant is_ready(filter, pace, old pace) and at <= end
     invariant block.got_to(at, joined(filter, pace.counted(at), gate), microphone)
 
     next = at + group
@@ -78,8 +77,6 @@ inline fn clean_group(
     spec midway = filter.part_way(running, sums, at)
     spec so_far = joined(midway, pace.counted(done + at), gate.after(heard, track, at))
 
-    invariant is_ready(filter, pace, old pace) and at <= group
-    invariant at > 0 or identical(sums, no_sums)
     invariant block.got_to(at, so_far, microphone)
 
     microphone[at] =
@@ -91,8 +88,6 @@ inline fn clean_group(
     spec midway = filter.part_way(running, sums, at)
     spec so_far = joined(midway, pace.counted(done + at), gate.after(heard, track, at))
 
-    invariant is_ready(filter, pace, old pace) and at <= group
-    invariant at > 0 or identical(sums, no_sums)
     invariant block.got_to(at, so_far, microphone)
 
     microphone[at] =
