@@ -57,21 +57,29 @@ The filter learns when nobody is singing: in the introduction, and in each breat
 - A very faint leak comes partly back in a long phrase. At a tenth of the demo's level it stays at least 10 dB down, and at a thirtieth about 8 dB.
 - If the microphone or the speaker moves, the old leak is still subtracted for about eight seconds, and the new one is learned over the next few breaths. That takes a moment when the singer is much quieter than the leak, so it waits for as long as the singing is unbroken. A track that's more like noise than notes can take a few breaths longer. Make a new `Remover` when you know that the path has changed, as when headphones are plugged in.
 - A track that drops by more than 30 dB isn't used to judge breaths until its old level has sunk out of memory, at 0.3 dB a second. A change of room in that time goes unnoticed.
+- If the track is as faint as the microphone's hiss, a little of the hiss is taken for leak. When the track comes in loud, a little of it is then added to the recording, up to about a tenth of its level, until that's unlearned.
 - Chords and bass are removed better than drums, which can be mistaken for singing.
 - It has only been tried on synthesized audio. It can't remove a speaker's distortion, or follow clocks that drift apart.
 
 ## What's proved and what's tested
 
-Proved:
-- Cutting the audio into other blocks changes no bit of the output, or of what's learned, whatever the delay.
+Proved, for all settings and so for both filters:
+- Cutting the audio into other blocks, of any number and size, changes no bit of the output or of what's learned.
 - A sample of the recording comes through untouched if the track has been silent from the start, or for the last `delay + weights` samples, in whatever blocks. For your own proofs, `clean` claims exactly when `is_idle` holds, and proved.stet shows how to use that.
 - A block is refused exactly when its sizes differ or it has a bad sample, and a refusal changes nothing.
 - `clean` always ends and never panics. The compiler also checks that it doesn't allocate or free memory.
 
+The proofs stop there. They show that a block gives what its samples would one at a time, but not that a sample's arithmetic is right, that the output is finite or that any leak is removed. They're about the source, so the built vector code is also tested in other block sizes, on the whole song and on 200 takes with random settings.
+
 Only tested:
 - The output is within 0.00001 of a plain version's on 200 takes with random settings of up to 7.5 seconds, on generated audio, and on the whole song, with and without long phrases and a microphone that's moved.
 - That bound doesn't hold for every take. Rounding shifts the moment at which learning starts over, and the two can then be further apart for a few seconds. Of 2,000 takes of 16 seconds with a changed room, one in 16 was over it, and the worst was 0.002, which is about as far as the plain version moves if it just sums backward. On 238 such takes, the difference is tested to be 50 dB under the leak that's left, and within 0.00001 if the plain version judges how fast to learn from the package's output.
-- The leak goes down by at least 12 dB in ten kinds of session, including very loud singing and a microphone that's moved.
-- With the default weights, through phrases of 9 seconds and more, the leak stays at least 12 dB down in every five seconds, or 10 dB if it's faint. That includes six ballads in a soft, mellow voice. It stays 10 dB down in 24 sessions with random rooms, levels and breaths.
+- On the demo's song at 48 kHz, the leak goes down by at least 12 dB in ten kinds of session, including very loud singing and a microphone that's moved.
+- On that song, with the default weights, through phrases of 9 seconds and more, the leak stays at least 12 dB down in every five seconds, or 10 dB if it's faint. That includes six ballads in a soft, mellow voice. It stays 10 dB down in 24 sessions with random rooms, levels and breaths.
 - After 24 random changes of the room or the speakers' volume, the leak is at least 12 dB down again.
-- The delay is exact to the sample, what was learned lasts through a pause, and extreme audio doesn't make the filter blow up.
+- On 26 other songs, with their own instruments, singers and rooms, at seven sample rates from 8 to 192 kHz and with 16 ms of weights, the leak is at least 11 dB down after the first 20 seconds, and 8 dB in every five seconds of that. The mean at each rate up to 96 kHz is at least 15 dB.
+- After a microphone that had no leak, at any level from subnormal to the loudest, a leak with no singing is learned within 12 seconds.
+- On extreme audio, the output stays within three times the recording's peak, plus an allowance for a track that gets louder, which is at most 0.15 of the track's peak. Through five minutes of a pure note, and the band's return, it stays within 1.5 times the voice and the leak together.
+- The delay is exact to the sample, a muted microphone stays silent, and what was learned lasts through muting and through a pause.
+
+No test checks the speed, or that vector instructions are used. Run the benchmark for that.
