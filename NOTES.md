@@ -16,6 +16,6 @@
 - The limits in tests/singing.stet, and the first eight in tests/long_phrases.stet, are how much of the leak the owner says has to go.
 - After 32 zeros in a row, the microphone counts as muted. Its output stays silent, and what was learned is kept.
 - Once the track has been silent for `delay + weights` samples, the recording is untouched until it plays again, and what was learned is kept.
-- However quiet the microphone was before, as with headphones, a new leak is learned within about 12 seconds if nobody sings.
+- However quiet the microphone was before, as with headphones, a new leak is learned in 8 to 12 seconds if nobody sings, or about 14 if it's twice as loud as the track.
 - The output isn't clipped, so it can go over full scale.
 - Track samples under 1e-10 (-200 dB) are filtered as zeros.

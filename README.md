@@ -78,7 +78,7 @@ Only tested:
 - On that song, with the default weights, through phrases of 9 seconds and more, the leak stays at least 12 dB down in every five seconds, or 10 dB if it's faint. That includes six ballads in a soft, mellow voice. It stays 10 dB down in 24 sessions with random rooms, levels and breaths.
 - After 24 random changes of the room or the speakers' volume, the leak is at least 12 dB down again.
 - On 26 other songs, with their own instruments, singers and rooms, at seven sample rates from 8 to 192 kHz and with 16 ms of weights, the leak is at least 11 dB down after the first 20 seconds, and 8 dB in every five seconds of that. The mean at each rate up to 96 kHz is at least 15 dB.
-- After a microphone that had no leak, at any level from subnormal to the loudest, a leak with no singing is learned within 12 seconds.
+- After a microphone that had no leak, at any level from subnormal to the loudest, a leak at half the track's level is learned within 12 seconds, at 8 kHz and with no singing. After a track that was 70 dB louder, it takes up to 150.
 - On extreme audio, the output stays within three times the recording's peak, plus an allowance for a track that gets louder, which is at most 0.15 of the track's peak. Through five minutes of a pure note, and the band's return, it stays within 1.5 times the voice and the leak together.
 - The delay is exact to the sample, a muted microphone stays silent, and what was learned lasts through muting and through a pause.
 
