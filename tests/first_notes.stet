@@ -2,11 +2,14 @@
 
 import leakremover { Remover, Settings, WeightCount }
 import math { tau }
-import ./session { meets }
+import random
+import ./session { meets, scaled }
 import /demo/song { bar, beat, sample_rate }
 
 // Two bars of introduction, and two phrases.
 const size = 6 * bar
+
+const draws = 32
 
 // A bar with a click on each beat.
 fn count_in() -> List<F32> {
@@ -20,18 +23,50 @@ fn count_in() -> List<F32> {
   })
 }
 
-// A song to sing to, and what's played before it.
-data Take { opening: [F32], track: [F32], voice: [F32] }
+// A song to sing to, what's played before it, and how many samples pass before the remover is made.
+data Take { opening: [F32], track: [F32], voice: [F32], missed: Size = 0 }
 
 // The decibels gained in the two phrases. The room's echoes come `slack` samples after the delay.
 fn Take.gain(self, room: [song.Echo], delay: Size, slack: Size, weights: WeightCount) -> F64 {
   (track, voice) = (@opening + @track, List.filled(@opening.size, F32(0)) + @voice)
   recorded = song.record(voice, song.leak(track, room, delay + slack))
   var remover = Remover.new(Settings { sample_rate, delay, weights }), audio = copy recorded
-  remover.clean(edit audio, track)
+  remover.clean(edit audio[@missed..], track[@missed..])
 
   from = @opening.size + 2 * bar
   song.improvement(voice[from..], recorded[from..], audio[from..])
+}
+
+// Each half beat is cut off after `length` samples.
+fn staccato(track: [F32], length: Size) -> List<F32> {
+  List.filled_by(track.size, i => {
+    track[i] * (F32(length - i % (beat / 2)) / 200.0).clamp(0.0, 1.0)
+  })
+}
+
+// Draws the settings, where in the window the room's first 700 samples fall, and how the track
+// starts and stops. It has to do about as well as if it had joined the same song under way, with
+// the leak there from its first sample. And however long the filter is, it has to gain something.
+fn does_as_well(seed: Int, direct: Take) -> Bool {
+  var rng = random.new(seed)
+  weights = WeightCount([768, 1024, 2048, 4096, 8192, 16_384][rng.below(6)])
+  (delay, slack) = (rng.below(10_000), rng.below(weights - 700))
+  level = F32(0.1.pow(rng.float()))
+  room = song.room(seed).map(echo => song.Echo { ..echo, gain: level * echo.gain })
+
+  // Noise isn't silence, so the song can come in at any point of a frame.
+  noise = List.filled_by(rng.below(beat), _ => F32(6e-5 * (rng.float() - 0.5)))
+  opening = if rng.chance(0.5) { noise } else { noise + scaled(count_in(), 0.2 + rng.float()) }
+  track = if seed % 4 == 0 {
+    staccato(direct.track, rng.between(2400, 9600))
+  } else {
+    copy direct.track
+  }
+
+  gain = Take { ..direct, opening, track }.gain(room, delay, slack, weights)
+  under_way = Take { ..direct, opening: track[3 * bar..4 * bar], track, missed: bar }
+  least = max(under_way.gain(room, 0, slack, weights) - 3.0, 2.0)
+  meets("draw {seed}, with {weights} weights", gain, least)
 }
 
 fn main() -> u8 {
@@ -46,5 +81,6 @@ fn main() -> u8 {
     meets("a delay that isn't known", direct.gain(room, 0, 4900, 8192), 3.0),
   ]
 
-  if results.has(false) { 1 } else { 0 }
+  drawn = List.filled_by(draws, seed => does_as_well(seed, direct))
+  if (results + drawn).has(false) { 1 } else { 0 }
 }
