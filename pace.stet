@@ -11,6 +11,7 @@
 
 import ./probe { Probe }
 import ./rows { Row, WeightCount }
+import ./stretch { Stretch }
 
 // The share of the error that a nudge removes when nobody is singing.
 const learning_rate = 0.04
@@ -99,6 +100,7 @@ pub type Pace {
   attack: F64,
   pub readonly frame_left: Size,
   frame: Frame = Frame {},
+  stretch: Stretch = Stretch.new(),
   breaths: Breaths = Breaths {},
   probe: Probe,
 } where 0 < frame_left <= frame_size
@@ -145,6 +147,7 @@ pub inline fn Pace.uncounted_gain(edit self, output: F32, energy: F32, window: [
   }
 
   gain = @levels.gain(output, energy)
+  @stretch.add(window)
   if @probe.is_due() {
     @gather_sums()
     @probe.learn(F64(output), F64(energy), window, @worth(energy))
@@ -195,16 +198,18 @@ inline fn Pace.gather_sums(edit self) {
 
 fn Pace.end_frame(edit self) {
   @gather_sums()
-  Frame { energy, output } = replace(edit @frame, Frame {})
+  frame = replace(edit @frame, Frame {})
   @frame_left = @frame_size
-  @breaths.add(energy / @window_size, output + output_floor * F64(@frame_size), @probe.end_frame())
+  (track, output) = (frame.energy / @window_size, frame.output + output_floor * F64(@frame_size))
+  cleanness = @stretch.end_frame(track, output, @window_size / F64(@frame_size))
+  @breaths.add(track, output, cleanness, @probe.end_frame())
 
   scale = @attack * @window_size / learning_rate.sqrt()
   @levels.alertness = F32(@breaths.cleanest / singing_ratio * scale)
 }
 
 // Remembers the cleanest frame that still counts. A frame's cleanness is its track's power over its
-// output's.
+// output's, as far as `Stretch` can vouch for that.
 type Breaths {
   // The best frame of each second, in a ring. Zero means that there was none.
   seconds: [F64; memory_seconds] = [0.0; memory_seconds],
@@ -214,11 +219,10 @@ type Breaths {
   track_peak: F64 = 0.0,
 } where position < memory_seconds * frames_per_second
 
-fn Breaths.add(edit self, track: F64, output: F64, unexplained: F64) {
+fn Breaths.add(edit self, track: F64, output: F64, cleanness: F64, unexplained: F64) {
   @track_peak = max(track, peak_decay * @track_peak)
   if track < faint_share * @track_peak { return }
 
-  cleanness = track / output
   second = @position / frames_per_second
   if @position % frames_per_second == 0 { @seconds[second] = 0.0 }
   @seconds[second] = max(@seconds[second], cleanness)
@@ -227,6 +231,6 @@ fn Breaths.add(edit self, track: F64, output: F64, unexplained: F64) {
   // The fade is steep but has no step, so that rounding can't tip it one way or the other. It stops
   // once a frame like this one is learned from, since going further would only let singing in.
   fade = min(1.0, unexplained / leak_share).powi(16)
-  @cleanest = max(fade * @cleanest, min(@cleanest, cleanness * singing_ratio / 3.0))
+  @cleanest = max(fade * @cleanest, min(@cleanest, track / output * singing_ratio / 3.0))
   for best in @seconds { @cleanest = max(@cleanest, best) }
 }

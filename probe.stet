@@ -32,7 +32,7 @@ pub type Probe {
   output: F64 = floor,
   missed: F64 = floor,
   last_unexplained: F64 = 1.0,
-}
+} where weights.size > 0
 
 pub fn Probe.new(sample_rate: Size, size: WeightCount) -> Probe {
   stride = sample_rate / samples_per_second

@@ -20,6 +20,7 @@ pub fn clean(
   var power = 0.0, output_level = 0.0, track_level = 0.0
   var frame = List<(F64, F64)>(), cleanness = List<F64>(), peak = 0.0, cleanest = 0.0
   var probe = List.filled(size, F32(0)), probed = List<(F64, F64)>()
+  var stretch = List<(F64, F64)>(), by_place = [0.0; 32]
   var counted = 0, total_worth = 0.0, left_before = 1.0
   for now, heard in microphone {
     is_muted = now >= 31 and is_silent(microphone[now - 31..now + 1])
@@ -64,19 +65,35 @@ pub fn clean(
     }
 
     frame.push((track_power, judged * judged + 1e-20))
+
+    // The track's power at both ends of each sixteenth of the window.
+    for k in 0..32 {
+      by_place[k] += F64(window[(k + 1) / 2 * (size / 16) - k % 2]).powi(2)
+    }
+
     if frame.size == rate / 10 {
       left = (probed.sum(powers => powers.1) + 1e-20) / (probed.sum(powers => powers.0) + 1e-20)
       if left > 1.0 { probe = probe.map(weight => F32(F64(weight) / left)) }
       most_left = max(left, left_before)
       left_before = left
 
+      // Frames are judged together until the track has been about as loud all over the window.
+      stretch.extend(frame)
+      played = stretch.sum(powers => powers.0)
+      most = 4.0 * by_place.sorted()[0]
+      stretch_cleanness = min(played, most) / stretch.sum(powers => powers.1)
+      if played <= most or stretch.size >= size + frame.size {
+        stretch.clear()
+        by_place.fill(0.0)
+      }
+
       loudness = frame.sum(powers => powers.0)
       peak = max(loudness, peak * 0.993)
       if loudness >= peak / 1000.0 {
-        cleanness.push(loudness / frame.sum(powers => powers.1))
+        cleanness.push(stretch_cleanness)
 
         // The cleanest frame is forgotten only as far as the probe predicts the output.
-        enough = 15.0 * cleanness[cleanness.size - 1]
+        enough = 15.0 * loudness / frame.sum(powers => powers.1)
         if most_left < 0.15 and cleanest > enough {
           cleanest = max(enough, cleanest * (most_left / 0.15).powi(16))
         }

@@ -1,0 +1,52 @@
+// Measures how clean the output is, counting only the track that must have been heard by now.
+//
+// A sound stays in the window for `weights` samples, and its echo may come at any one of them. So
+// a frame can have a sound but not its echo, and seem spotless though nothing has been learned.
+// Such a frame is joined with the next ones, until about as much track has gone by at every lag.
+
+import ./rows { Row, lanes }
+
+// A stretch counts for at most this many times the track that went by at its quietest lag.
+const leeway = 4.0
+
+pub type Stretch {
+  // Sums of the track's power at 32 lags, which are spread from one end of the window to the other.
+  by_lag: [Row; 2] = [[0.0; lanes]; 2],
+  // Sums of power over its whole frames. The track's is the mean of all lags.
+  track: F64 = 0.0,
+  output: F64 = 0.0,
+  frames: F64 = 0.0,
+}
+
+pub fn Stretch.new() -> Stretch { Stretch {} }
+
+// Counts a sample.
+pub inline fn Stretch.add(edit self, window: [Row]) {
+  require window.size > 0
+
+  for end in 0..2 {
+    samples = window[end * (window.size - 1)]
+    var sums = @by_lag[end]
+    for k in 0..lanes { sums[k] = samples[k].mul_add(samples[k], sums[k]) }
+    @by_lag[end] = sums
+  }
+}
+
+// Takes a frame's sums of power, and returns the cleanness of the stretch so far.
+pub fn Stretch.end_frame(edit self, track: F64, output: F64, frames_per_window: F64) -> F64 {
+  @track += track
+  @output += output
+  @frames += 1.0
+
+  var least = F32.infinity()
+  for sums in @by_lag {
+    for sum in sums { least = min(least, sum) }
+  }
+
+  most = leeway * F64(least)
+  cleanness = min(@track, most) / @output
+
+  // Waiting any longer would only put off the next breath, as after a drop in the track's level.
+  if @track <= most or @frames >= frames_per_window + 1.0 { self = Stretch {} }
+  cleanness
+}
