@@ -3,6 +3,7 @@
 
 import leakremover { Remover, Settings }
 import math { tau }
+import random
 import ./session { meets }
 import /demo/song { bar, sample_rate }
 
@@ -10,6 +11,8 @@ const settings = Settings { sample_rate, delay: 2400 }
 
 // Two bars of introduction, and two phrases.
 const size = 6 * bar
+
+const draws = 16
 
 // One step of 16-bit audio.
 const step = 1.0 / 32_768.0
@@ -19,6 +22,16 @@ data Song { track: List<F32>, voice: List<F32> }
 // Mains hum, or at 0 Hz an offset. It's in both the track and the microphone, until the band
 // starts.
 data Hum { hertz: F64, played: F64, heard: F64, seconds: Size }
+
+fn Hum.draw(seed: Int) -> Hum {
+  var rng = random.new(seed)
+  Hum {
+    hertz: [0.0, 50.0, 60.0, 120.0][rng.below(4)],
+    played: step * 20.0.pow(rng.float()),
+    heard: 1e-4 * 100.0.pow(rng.float()),
+    seconds: rng.between(1, 30),
+  }
+}
 
 fn Hum.samples(self, level: F64) -> List<F32> {
   List.filled_by(@seconds * sample_rate, i => {
@@ -55,5 +68,6 @@ fn main() -> u8 {
     sung.survives(Hum { hertz: 60.0, played: step, heard: 1e-3, seconds: 5 }),
   ]
 
-  if results.has(false) { 1 } else { 0 }
+  drawn = List.filled_by(draws, seed => sung.survives(Hum.draw(seed)))
+  if (results + drawn).has(false) { 1 } else { 0 }
 }

@@ -221,6 +221,23 @@ test "a loud track that turns faint doesn't make the filter blow up" {
   expect F64(peak(audio)) < limit
 }
 
+// A slow wave under a steady track has the weights grow far beyond those of any room.
+test "no sample comes out more than twice as loud as the recording has been" (seed: u8) {
+  var rng = random.new(seed), microphone = List<F32>(), track = List<F32>()
+  for _ in 0..4 {
+    (heard, played) = (1e-4.pow(rng.float()), 1e-4.pow(rng.float()))
+    (heard_speed, played_speed) = (1e-4.pow(rng.float()), 1e-4.pow(rng.float()))
+    microphone += List.filled_by(1000, i => F32(heard * (heard_speed * F64(i)).cos()))
+    track += List.filled_by(1000, i => F32(played * (played_speed * F64(i)).cos()))
+  }
+
+  var loudest = F32(0)
+  for i, sample in cleaned(each(both_ways), microphone, track) {
+    loudest = max(loudest, microphone[i].abs())
+    expect sample.abs() <= 2.0 * loudest
+  }
+}
+
 test "the most weights, at another sample rate, are close to the plain version too" {
   settings = Settings { sample_rate: 44_100, delay: each(0, 24), weights: 16_384 }
   Take { microphone, track } = any_take(1, 300)
