@@ -24,6 +24,11 @@ const singing_ratio = 45.0
 // the first breath has been heard.
 const caution = 3.0
 
+// Nothing is learned from a track under this power of -63 dB, and the full share from twice that.
+// So faint a track has no leak to speak of. But its hum could predict the microphone's own, with
+// weights far too large for the song that follows.
+const least_track = 5e-7
+
 // A breath is remembered for this long, whatever the probe finds. So if the room changes, it takes
 // this long for fast learning to resume.
 const memory_seconds = 8
@@ -60,6 +65,8 @@ type Levels {
   kept: F32,
   release: F32,
   energy_floor: F32,
+  // One over the window's energy at `least_track`.
+  per_least_energy: F32,
   caution: F32,
   // Turns the ratio of the two levels into how much the output seems to be singing.
   alertness: F32 = 0.0,
@@ -82,9 +89,12 @@ inline fn Levels.gain(edit self, output: F32, energy: F32) -> F32 {
   @energy_sum += track_power
   @output_sum = output.mul_add(output, @output_sum)
 
+  audible = larger(energy.mul_add(@per_least_energy, -1.0), 0.0)
+  share = if audible < 1.0 { audible } else { 1.0 }
+
   // If this overflows, the gain is zero, as it should be.
   singing = @output * (@alertness / @track)
-  output
+  share * output
     / (@output.mul_add(@caution, track_power) * singing.mul_add(singing, F32(1.0 / learning_rate)))
 }
 
@@ -112,6 +122,7 @@ pub fn Pace.new(sample_rate: SampleRate, window_size: WeightCount) -> Pace {
       kept: F32(1.0 - attack),
       release: F32(96.0 / F64(sample_rate)),
       energy_floor: F32(track_floor * F64(window_size)),
+      per_least_energy: F32(1.0 / (least_track * F64(window_size))),
       caution: F32(caution * attack * F64(window_size)),
     },
     frame_size: sample_rate / frames_per_second,

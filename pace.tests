@@ -50,3 +50,9 @@ test "loud singing is learned from slowly even before the first breath" {
   var pace = Pace.new(rate, 64)
   expect pace.hold(10, track: 0.1, output: 0.5) < 0.02
 }
+
+test "nothing is learned from a track under -63 dB, and nothing is held back from -60 dB" {
+  var pace = Pace.new(rate, 64)
+  expect pace.hold(10, track: 7e-4, output: 1e-6) == 0.0
+  expect pace.hold(10, track: 1e-3, output: 1e-6) > 0.99
+}

@@ -45,7 +45,7 @@ pub fn clean(
     output_level = max(power, output_level * (1.0 - 96.0 / F64(rate)))
     track_level = max(track_power, track_level * (1.0 - 96.0 / F64(rate)))
     ratio = (output_level / track_level * cleanest / 45.0).powi(2)
-    step = 0.04 / (1.0 + ratio)
+    step = 0.04 / (1.0 + ratio) * (energy / F64(size) / 5e-7 - 1.0).clamp(0.0, 1.0)
     gain = F32(step * cleaned / (F64(size) * (track_power + 3.0 * output_level)))
     for i in 0..size { weights[i] = gain.mul_add(window[i], weights[i]) }
 
