@@ -144,24 +144,26 @@ proof fn resumes(block: Block, from: Int, to: Int, middle: Remover, audio: [F32]
   }
 }
 
-spec fn joined(filter: GroupFilter, pace: Pace, gate: Gate) -> Remover {
+spec fn joined(filter: GroupFilter, pace: Pace, gate: Gate, limiter: Limiter) -> Remover {
   require pace.rows() == filter.rows()
 
-  Remover { filter: :by_groups(filter), pace, gate }
+  Remover { filter: :by_groups(filter), pace, gate, limiter }
 }
 
 // What `clean_sample` does with a sample that the gate admits, if the filter goes by groups.
 spec fn admitted(
   filter: GroupFilter,
   pace: Pace,
+  limiter: Limiter,
   heard: F32,
   played: F32,
-) -> (GroupFilter, Pace, F32) {
+) -> (GroupFilter, Pace, Limiter, F32) {
   require pace.rows() == filter.rows()
 
   claim result.0.rows() == result.1.rows()
 
-  cleaned = heard - filter.prediction()
-  (next, gain) = pace.stepped(cleaned, filter.energy(), filter.window())
-  (filter.advanced(gain, played), next, cleaned)
+  error = heard - filter.prediction()
+  (next_pace, gain) = pace.stepped(error, filter.energy(), filter.window())
+  (next_limiter, cleaned) = limiter.stepped(heard, error)
+  (filter.advanced(gain, played), next_pace, next_limiter, cleaned)
 }

@@ -9,6 +9,7 @@ must not panic
 import ./delay_line { DelayLine }
 import ./gate { Gate }
 import ./group_filter { GroupFilter, Running, Sums, no_sums }
+import ./limiter { Limiter }
 import ./pace { Pace }
 import ./rows { flush, flush_gain, smallest_sample }
 import ./sample_filter { SampleFilter }
@@ -61,7 +62,8 @@ fn Filter.rows(self) -> Size {
 }
 
 // Cleans one stream of mono audio. All that it remembers is counted in samples and not in blocks.
-pub type Remover { filter: Filter, pace: Pace, gate: Gate } where pace.rows() == filter.rows()
+pub type Remover { filter: Filter, pace: Pace, gate: Gate, limiter: Limiter }
+  where pace.rows() == filter.rows()
 
 // For how many samples a sound of the track affects the recording, counting the sound's own.
 pub spec fn Remover.reach(self) -> Int { @gate.reach }
@@ -88,6 +90,7 @@ pub fn Remover.new(settings: Settings) -> Remover {
     },
     gate: Gate.new(delay + weights),
     pace: Pace.new(sample_rate, weights),
+    limiter: Limiter.new(sample_rate),
   }
 }
 
@@ -169,7 +172,14 @@ simd fn Remover.clean_samples(edit self, edit microphone: [F32], track: [F32]) {
     if track.size - at >= group
         and edit @filter is :by_groups(filter)
         and filter.is_between_groups() {
-      at += clean_groups(edit filter, edit @pace, edit @gate, edit microphone[at..], track[at..])
+      at += clean_groups(
+        edit filter,
+        edit @pace,
+        edit @gate,
+        edit @limiter,
+        edit microphone[at..],
+        track[at..],
+      )
     }
 
     prove block.got_to(at, self, microphone)
@@ -186,24 +196,24 @@ inline fn Remover.clean_sample(edit self, heard: F32, played: F32) -> F32 {
     == if played == 0.0 { max((old self).echo_left() - 1, 0) } else { @reach() - 1 }
   claim if old @filter is :by_groups(filter)
       and (old @gate).stepped(heard, played) is (gate, true) {
-    admitted(filter, old @pace, heard, played) is (next, pace, cleaned)
-      and identical(self, joined(next, pace, gate))
+    admitted(filter, old @pace, old @limiter, heard, played) is (next, pace, limiter, cleaned)
+      and identical(self, joined(next, pace, gate, limiter))
       and identical(result, cleaned)
   }
 
   is_admitted = @gate.admits(heard, played)
   match edit @filter {
     :by_groups(filter) => {
-      cleaned = if is_admitted { heard - filter.prediction() } else { heard }
-      gain = if is_admitted { @pace.gain(cleaned, filter.energy(), filter.window()) } else { 0.0 }
+      error = heard - filter.prediction()
+      gain = if is_admitted { @pace.gain(error, filter.energy(), filter.window()) } else { 0.0 }
       filter.advance(gain, played)
-      cleaned
+      if is_admitted { @limiter.output(heard, error) } else { heard }
     }
     :by_samples(filter, delay) => {
-      cleaned = heard - filter.predict(flush(delay.shift(played), smallest_sample))
+      error = heard - filter.predict(flush(delay.shift(played), smallest_sample))
       if not is_admitted { return heard }
-      filter.nudge(flush_gain(@pace.gain(cleaned, filter.energy(), filter.window())))
-      cleaned
+      filter.nudge(flush_gain(@pace.gain(error, filter.energy(), filter.window())))
+      @limiter.output(heard, error)
     }
   }
 }

@@ -10,7 +10,7 @@
 // The constants were tuned on synthesized songs: bright and dull, with loud and faint leaks.
 
 import ./probe { Probe }
-import ./rows { Row, WeightCount }
+import ./rows { Row, WeightCount, larger }
 import ./stretch { Stretch }
 
 // The share of the error that a nudge removes when nobody is singing.
@@ -96,11 +96,6 @@ inline fn Levels.gain(edit self, output: F32, energy: F32) -> F32 {
   singing = @output * (@alertness / @track)
   share * output
     / (@output.mul_add(@caution, track_power) * singing.mul_add(singing, F32(1.0 / learning_rate)))
-}
-
-// One instruction, where `max` takes four to allow for NaNs.
-inline fn larger(a: F32, b: F32) -> F32 {
-  if a > b { a } else { b }
 }
 
 pub type Pace {

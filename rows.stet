@@ -62,6 +62,11 @@ pub inline fn add_up(sums: [Row; rows_per_pass]) -> F32 {
   (four[0] + four[2]) + (four[1] + four[3])
 }
 
+// One instruction, where `max` takes four to allow for NaNs.
+pub inline fn larger(a: F32, b: F32) -> F32 {
+  if a > b { a } else { b }
+}
+
 // Turns an inaudible value into zero, since it would lead to subnormal floats, which are very slow.
 pub inline fn flush(value: F32, smallest: F32) -> F32 {
   if value.abs() < smallest { 0.0 } else { value }

@@ -9,27 +9,29 @@ simd fn clean_groups(
   edit filter: GroupFilter,
   edit pace: Pace,
   edit gate: Gate,
+  edit limiter: Limiter,
   edit microphone: [F32],
   track: [F32],
 ) -> Size {
   require microphone.size == track.size, pace.rows() == filter.rows(), filter.is_between_groups()
 
-  spec start = joined(old filter, old pace, old gate)
+  spec start = joined(old filter, old pace, old gate, old limiter)
   spec block = Block { start, heard: old microphone, played: track }
-  claim block.got_to(result, joined(filter, pace, gate), microphone)
+  claim block.got_to(result, joined(filter, pace, gate, limiter), microphone)
 
   var at: Size = 0
   end = min(track.size, pace.frame_left)
   while at + group <= end {
-    invariant block.got_to(at, joined(filter, pace.counted(at), gate), microphone)
+    invariant block.got_to(at, joined(filter, pace.counted(at), gate, limiter), microphone)
 
     next = at + group
-    proof resumes(block, at, next, joined(filter, pace.counted(at), gate), microphone)
+    proof resumes(block, at, next, joined(filter, pace.counted(at), gate, limiter), microphone)
     spec gate_before = gate
     if not gate.admits_group(microphone[at..next], track[at..next]) { break }
     clean_group(
       edit filter,
       edit pace,
+      edit limiter,
       edit microphone[at..next],
       track[at..next],
       proof_only(gate_before),
@@ -47,6 +49,7 @@ simd fn clean_groups(
 inline fn clean_group(
   edit filter: GroupFilter,
   edit pace: Pace,
+  edit limiter: Limiter,
   edit microphone: [F32],
   track: [F32],
   gate: ProofOnly<Gate>,
@@ -58,7 +61,7 @@ inline fn clean_group(
 
   spec heard = old microphone
   spec block = Block {
-    start: joined(old filter, (old pace).counted(done), gate),
+    start: joined(old filter, (old pace).counted(done), gate, old limiter),
     heard,
     played: track,
   }
@@ -66,7 +69,7 @@ inline fn clean_group(
   claim is_ready(filter, pace, old pace)
   claim block.got_to(
     group,
-    joined(filter, pace.counted(done + group), gate.after(heard, track, group)),
+    joined(filter, pace.counted(done + group), gate.after(heard, track, group), limiter),
     microphone,
   )
 
@@ -75,23 +78,39 @@ inline fn clean_group(
   var running = filter.begin_group(), sums = no_sums, at: Size = filter.place
   while at < group / 2 {
     spec midway = filter.part_way(running, sums, at)
-    spec so_far = joined(midway, pace.counted(done + at), gate.after(heard, track, at))
+    spec so_far = joined(midway, pace.counted(done + at), gate.after(heard, track, at), limiter)
 
     invariant block.got_to(at, so_far, microphone)
 
-    microphone[at] =
-      clean_in_group(edit filter, edit running, edit sums, edit pace, at, microphone[at], track[at])
+    microphone[at] = clean_in_group(
+      edit filter,
+      edit running,
+      edit sums,
+      edit pace,
+      edit limiter,
+      at,
+      microphone[at],
+      track[at],
+    )
     at += 1
   }
 
   while at < group {
     spec midway = filter.part_way(running, sums, at)
-    spec so_far = joined(midway, pace.counted(done + at), gate.after(heard, track, at))
+    spec so_far = joined(midway, pace.counted(done + at), gate.after(heard, track, at), limiter)
 
     invariant block.got_to(at, so_far, microphone)
 
-    microphone[at] =
-      clean_in_group(edit filter, edit running, edit sums, edit pace, at, microphone[at], track[at])
+    microphone[at] = clean_in_group(
+      edit filter,
+      edit running,
+      edit sums,
+      edit pace,
+      edit limiter,
+      at,
+      microphone[at],
+      track[at],
+    )
     at += 1
   }
 
@@ -103,6 +122,7 @@ inline fn clean_in_group(
   edit running: Running,
   edit sums: Sums,
   edit pace: Pace,
+  edit limiter: Limiter,
   place: Place,
   heard: F32,
   played: F32,
@@ -114,15 +134,15 @@ inline fn clean_in_group(
   claim is_ready(filter, pace, old pace)
   claim every done in 0..pace.frame_left {
     identical(
-      admitted(before, (old pace).counted(done), heard, played),
-      (filter.part_way(running, sums, place + 1), pace.counted(done + 1), result),
+      admitted(before, (old pace).counted(done), old limiter, heard, played),
+      (filter.part_way(running, sums, place + 1), pace.counted(done + 1), limiter, result),
     )
   }
 
-  cleaned = heard - running.prediction()
-  gain = pace.uncounted_gain(cleaned, running.energy(), filter.window_at(place))
+  error = heard - running.prediction()
+  gain = pace.uncounted_gain(error, running.energy(), filter.window_at(place))
   filter.step(edit running, edit sums, place, gain, played)
-  cleaned
+  limiter.output(heard, error)
 }
 
 // Whether another group can begin, with the pace's count still as it was at the start.

@@ -15,7 +15,7 @@ import /demo/song
 const seconds = 16
 const tolerance: F32 = 1e-5
 
-// How many decibels the difference has to be under the leak that's left.
+// How many decibels the difference has to be under the leak that the weights leave.
 const least_margin = 50.0
 
 // These have drifted furthest of the first 2,000, apart from 282, where only the package drifts.
@@ -65,7 +65,7 @@ fn compare(seed: Int, rate: leakremover.SampleRate, weights: leakremover.WeightC
   var remover = Remover.new(settings), actual = copy recorded
   remover.clean(edit actual, track)
 
-  guided = plain.clean(recorded, track, rate, delay, weights, guide: actual)
+  guided = plain.run(recorded, track, rate, delay, weights, guide: actual).output
   for i, sample in actual {
     if not ((sample - guided[i]).abs() <= tolerance) {
       Console.print("take {seed}, {settings}: sample {i} is {sample}, and not {guided[i]}")
@@ -73,8 +73,9 @@ fn compare(seed: Int, rate: leakremover.SampleRate, weights: leakremover.WeightC
     }
   }
 
-  alone = plain.clean(recorded, track, rate, delay, weights)
-  margin = 10.0 * (power_of_difference(alone, voice) / power_of_difference(alone, actual)).log10()
+  alone = plain.run(recorded, track, rate, delay, weights)
+  left = power_of_difference(alone.unfaded, voice)
+  margin = 10.0 * (left / power_of_difference(alone.output, actual)).log10()
   if not (margin >= least_margin) {
     Console.print("take {seed}, {settings}: the difference is only {margin} dB under the leak")
     return :differs

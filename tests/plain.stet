@@ -3,29 +3,38 @@
 
 fn is_silent(audio: [F32]) -> Bool { audio.find_last_where(x => x != 0.0) is none }
 
+pub fn clean(microphone: [F32], track: [F32], rate: Int, delay: Size, size: Size) -> List<F32> {
+  run(microphone, track, rate, delay, size).output
+}
+
+// `unfaded` is what the output would be if the whole prediction were always subtracted.
+pub data Run { output: List<F32>, unfaded: List<F32> }
+
 // A `guide` is another version's output. If there is one, how fast to learn is judged from that, so
 // that the two can't drift apart by choosing differently. The weights and the output are still this
 // version's own.
-pub fn clean(
+pub fn run(
   microphone: [F32],
   track: [F32],
   rate: Int,
   delay: Size,
   size: Size,
   guide: [F32] = [],
-) -> List<F32> {
+) -> Run {
   // The track with silence before it, so that the window at `now` is input[now..now + size].
   input = List.filled(delay + size - 1, F32(0)) + track
-  var weights = List.filled(size, F32(0)), output = List<F32>()
+  var weights = List.filled(size, F32(0)), output = List<F32>(), unfaded = List<F32>()
   var power = 0.0, output_level = 0.0, track_level = 0.0
   var frame = List<(F64, F64)>(), cleanness = List<F64>(), peak = 0.0, cleanest = 0.0
   var probe = List.filled(size, F32(0)), probed = List<(F64, F64)>()
   var stretch = List<(F64, F64)>(), by_place = [0.0; 32]
+  var heard_peak = 0.0, cleaned_peak = 0.0
   var counted = 0, total_worth = 0.0, left_before = 1.0
   for now, heard in microphone {
     is_muted = now >= 31 and is_silent(microphone[now - 31..now + 1])
     if is_muted or is_silent(track[..now + 1].last_items(delay + size)) {
       output.push(heard)
+      unfaded.push(heard)
       continue
     }
 
@@ -37,8 +46,21 @@ pub fn clean(
     }
 
     cleaned = F64(heard) - F64(prediction)
-    output.push(F32(cleaned))
-    judged = if guide.is_empty() { cleaned } else { F64(guide[now]) }
+    unfaded.push(F32(cleaned))
+
+    // The prediction is faded out as the peak that it leaves goes from two to three times as high.
+    heard_peak = max(F64(heard).abs(), heard_peak * (1.0 - 20.0 / F64(rate)))
+    cleaned_peak = max(cleaned.abs(), cleaned_peak * (1.0 - 20.0 / F64(rate)))
+    share = if cleaned_peak <= 2.0 * heard_peak {
+      1.0
+    } else {
+      max(3.0 - cleaned_peak / heard_peak, 0.0)
+    }
+
+    output.push(F32(F64(heard) - share * F64(prediction)))
+
+    // A guide doesn't show its whole error while its prediction is faded.
+    judged = if guide.is_empty() or share < 1.0 { cleaned } else { F64(guide[now]) }
 
     track_power = energy / F64(size) + 1e-10
     power += (judged * judged + 1e-20 - power) * 750.0 / F64(rate)
@@ -109,5 +131,5 @@ pub fn clean(
     }
   }
 
-  output
+  Run { output, unfaded }
 }

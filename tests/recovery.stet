@@ -48,11 +48,18 @@ fn recovers(delay: Size, heard: (F64, F64), played: F64, limit: Size) -> Bool {
 }
 
 fn holds_steady(delay: Size, played: F64, sung: F64, level: F64) -> Bool {
-  track = tone(played, 299, 0.3) + noise(1, 1, 0.3)
-  microphone = song.record(tone(sung, 300, level), echo(track))
+  track = tone(played, 299, 0.3) + noise(1, 16, 0.3)
+  microphone = song.record(tone(sung, 300, level) + noise(2, 15, 0.0), echo(track))
+  audio = cleaned(delay, microphone, track)
+
+  // The limiter hides weights that have blown up, but then the leak would stay.
+  if audio.last_items(rate).any(sample => not (sample.abs() < 0.01)) {
+    Console.print("with a track of {played} Hz and {level} of {sung} Hz, the leak stays")
+    return false
+  }
+
   limit = 1.5 * (F32(level) + 0.15)
-  at = cleaned(delay, microphone, track).find_where(sample => not (sample.abs() <= limit))
-    else return true
+  at = audio.find_where(sample => not (sample.abs() <= limit)) else return true
   Console.print("with a track of {played} Hz and {level} of {sung} Hz, sample {at} is over {limit}")
   false
 }

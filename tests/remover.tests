@@ -111,6 +111,16 @@ test "a muted microphone stays silent, and what was learned is kept" {
   expect peak(audio[19_000..]) < 1e-3
 }
 
+test "a microphone that's switched off, but still hisses, isn't given the track" {
+  track = noise(1, 24_000, 0.3)
+  settings = each(both_ways)
+  hiss = noise(2, 6000, 1e-4)
+  leak = echo(track, settings.delay + 4)
+  audio = cleaned(settings, leak[..16_000] + hiss + leak[22_000..], track)
+  expect bits(audio[16_500..22_000]) == bits(hiss[500..])
+  expect peak(audio[22_100..]) < 1e-3
+}
+
 test "a track is filtered as zeros only where it's under 1e-10" {
   settings = each(both_ways)
   (level, is_filtered) = each((F32(0.9e-10), false), (F32(1.1e-10), true))
@@ -150,75 +160,6 @@ test "the result is close to the plain version's" (seed: u8) {
   expected = plain.clean(microphone, track, settings.sample_rate, settings.delay, settings.weights)
   actual = cleaned(settings, microphone, track)
   expect peak(List.filled_by(actual.size, i => actual[i] - expected[i])) < 1e-5
-}
-
-// The level is that of most of the samples, unless they're filtered as zeros.
-table Extreme | level: F32? {
-  silence     | none
-  subnormal   | none
-  faint       | 1e-5
-  ordinary    | 0.3
-  loudest     | max_sample
-  stuck       | max_sample
-  alternating | max_sample
-  click       | 1e-5
-}
-
-fn Extreme.samples(self, seed: Int) -> List<F32> {
-  match self {
-    :silence => List.filled(900, F32(0))
-    :subnormal => noise(seed, 900, 1e-40)
-    :faint => noise(seed, 900, 1e-5)
-    :ordinary => noise(seed, 900, 0.3)
-    :loudest => noise(seed, 900, F64(max_sample))
-    :stuck => List.filled(900, max_sample)
-    :alternating => List.filled_by(900, i => if i % 2 == 0 { max_sample } else { -max_sample })
-    :click => List.filled_by(900, i => if i == 450 { max_sample } else { F32(1e-5) })
-  }
-}
-
-type Passages = List<(Extreme, Extreme)> where it.size <= 8
-
-fn expect_no_blow_up(settings: Settings, passages: [(Extreme, Extreme)]) {
-  var microphone = List<F32>(), track = List<F32>(), quietest = max_sample
-  for i, (heard, played) in passages {
-    microphone.append(heard.samples(2 * i))
-    track.append(played.samples(2 * i + 1))
-    if played.level is some(level) { quietest = min(quietest, level) }
-  }
-
-  // Any filter takes a little of an unrelated recording for leak, and that grows with the track.
-  grown = min(0.5 * peak(microphone) * (peak(track) / quietest), 0.15 * peak(track))
-  expect peak(cleaned(settings, microphone, track)) <= 3.0 * peak(microphone) + grown
-}
-
-test "extreme audio never makes the filter blow up" (passages: Passages) {
-  expect_no_blow_up(each(both_ways), passages)
-}
-
-// Generated passages nearly always have a loud one in the recording, which raises the limit.
-test "nor does any change of track under a recording that stays quiet" {
-  heard = each(Extreme.subnormal, :faint, :ordinary)
-  (first, second) = (each(Extreme.all), each(Extreme.all))
-  expect_no_blow_up(each(both_ways), [
-    (heard, first),
-    (heard, second),
-    (heard, first),
-    (heard, second),
-  ])
-}
-
-test "a loud track that turns faint doesn't make the filter blow up" {
-  var track = List<F32>()
-  for seed in 0..4 {
-    track += noise(seed, 700, F64(max_sample)) + noise(seed, 2500, 3e-5)
-  }
-
-  // A recording that's about as faint as the track passes for leak, until the track is loud again.
-  (level, limit) = each((0.3, 0.4), (0.01, 0.03), (1e-4, 1.5), (1e-6, 0.5))
-  audio = cleaned(Settings { ..each(both_ways), weights: 1024 }, noise(9, track.size, level), track)
-  expect F64(peak(audio[..3200])) < 1.3 * level
-  expect F64(peak(audio)) < limit
 }
 
 // A slow wave under a steady track has the weights grow far beyond those of any room.
