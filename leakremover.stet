@@ -2,7 +2,7 @@
 
 pub module
 
-part block_proofs, silence_proofs, whole_groups
+part block_proofs, loudness_proofs, silence_proofs, whole_groups
 
 must not panic
 
@@ -78,8 +78,16 @@ pub spec fn Remover.echo_left(self) -> Int {
 // True until the track makes a sound, and again once that's further back than the filter reaches.
 pub spec fn Remover.is_idle(self) -> Bool { @echo_left() == 0 }
 
+// True of any level up to `max_sample` that no sample of the recording has gone over.
+pub spec fn Remover.has_heard_at_most(self, level: F32) -> Bool {
+  @limiter.has_heard_at_most(level)
+}
+
 pub fn Remover.new(settings: Settings) -> Remover {
   claim result.is_idle() and result.reach() == settings.delay + settings.weights
+  claim every level: F32 {
+    if 0.0 <= level <= max_sample { result.has_heard_at_most(level) }
+  }
 
   Settings { sample_rate, delay, weights } = settings
   Remover {
@@ -117,6 +125,13 @@ pub fn Remover.clean(edit self, edit microphone: [F32], track: [F32]) fails BadB
     @echo_left() == max(@reach() - (track.size - last), 0)
   }
 
+  // No sample comes out more than twice as loud as the recording has been, and none is a NaN.
+  claim every level: F32 {
+    if succeeds and (old self).has_heard_at_most(level) and is_within(old microphone, level) {
+      is_within(microphone, 2.0 * level) and @has_heard_at_most(level)
+    }
+  }
+
   claim succeeds == (microphone.size == track.size and is_audio(old microphone) and is_audio(track))
   claim if fails {
     identical(self, old self) and identical(microphone, old microphone)
@@ -135,6 +150,7 @@ pub fn Remover.clean(edit self, edit microphone: [F32], track: [F32]) fails BadB
   if track.find_where(is_bad) is some(at) { fail :bad_track_sample(at) }
 
   proof echo_dies_away(self, microphone, track)
+  proof never_much_louder(self, microphone, track)
   @clean_samples(edit microphone, track)
 }
 
@@ -153,6 +169,10 @@ pub spec fn is_silent(audio: [F32]) -> Bool {
 
 pub spec fn is_audio(audio: [F32]) -> Bool {
   every sample in audio { -1000.0 <= sample <= 1000.0 }
+}
+
+pub spec fn is_within(audio: [F32], level: F32) -> Bool {
+  every sample in audio { sample.abs() <= level }
 }
 
 fn is_bad(sample: F32) -> Bool { not (sample.abs() <= max_sample) }
@@ -194,6 +214,12 @@ inline fn Remover.clean_sample(edit self, heard: F32, played: F32) -> F32 {
   claim @reach() == (old self).reach()
   claim @echo_left()
     == if played == 0.0 { max((old self).echo_left() - 1, 0) } else { @reach() - 1 }
+  claim every level: F32 {
+    if (old self).has_heard_at_most(level) and heard.abs() <= level {
+      @has_heard_at_most(level) and result.abs() <= 2.0 * level
+    }
+  }
+
   claim if old @filter is :by_groups(filter)
       and (old @gate).stepped(heard, played) is (gate, true) {
     admitted(filter, old @pace, old @limiter, heard, played) is (next, pace, limiter, cleaned)

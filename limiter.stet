@@ -27,22 +27,46 @@ pub fn Limiter.new(sample_rate: SampleRate) -> Limiter {
   Limiter { release: F32(sinking_per_second / F64(sample_rate)) }
 }
 
+pub spec fn Limiter.has_heard_at_most(self, level: F32) -> Bool {
+  claim if result { level <= 2.0 * level }
+
+  0.0 <= @heard_peak <= level <= 1000.0
+}
+
 // Returns `error` as long as its peak is at most twice the recording's, and `heard` once it's three
 // times. The fade between them has no step, so that rounding can't tip it one way or the other.
 pub inline fn Limiter.output(edit self, heard: F32, error: F32) -> F32 {
-  @heard_peak = larger(@sunk(@heard_peak), heard.abs())
-  @error_peak = larger(@sunk(@error_peak), error.abs())
+  claim every level: F32 {
+    if (old self).has_heard_at_most(level) and heard.abs() <= level {
+      @has_heard_at_most(level) and result.abs() <= 2.0 * level
+    }
+  }
+
+  @heard_peak = @next_peak(@heard_peak, heard)
+  @error_peak = @next_peak(@error_peak, error)
   limit = 2.0 * @heard_peak
+  prove every level: F32 {
+    if 0.0 <= @heard_peak <= level <= 1000.0 { @heard_peak <= limit <= 2.0 * level }
+  }
+
   if @error_peak <= limit { return error }
-
-  share = 3.0 - @error_peak / @heard_peak
-  faded = share.mul_add(error - heard, heard)
-
-  // The fade keeps to the limit by itself, apart from rounding.
-  if share > 0.0 and faded == faded { faded.clamp(-limit, limit) } else { heard }
+  mixed(heard, error, 3.0 - @error_peak / @heard_peak, limit)
 }
 
-inline fn Limiter.sunk(self, peak: F32) -> F32 { peak - peak.mul_add(@release, smallest_peak) }
+inline fn Limiter.next_peak(self, peak: F32, sample: F32) -> F32 {
+  claim if result == result { sample.abs() <= result }
+  claim if 0.0 <= peak <= 1000.0 and sample == sample { result <= peak or result == sample.abs() }
+
+  larger(peak - peak.mul_add(@release, smallest_peak), sample.abs())
+}
+
+// The fade would keep to the limit by itself, but for rounding.
+inline fn mixed(heard: F32, error: F32, share: F32, limit: F32) -> F32 {
+  claim if heard.abs() <= limit { result.abs() <= limit }
+
+  mix = share.mul_add(error - heard, heard)
+  if share > 0.0 and not mix.is_nan() { mix.clamp(-limit, limit) } else { heard }
+}
 
 // A claim can't call a method that edits, so this makes the call on a copy.
 pub fn Limiter.stepped(take self, heard: F32, error: F32) -> (Limiter, F32) {
