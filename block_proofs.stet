@@ -56,6 +56,7 @@ fn any_blocks_change_nothing(
   spec stream = Block { start, heard: microphone, played: track }
   var split = start, audio = copy microphone, at: Size = 0
   for size in sizes {
+    // Whatever the blocks so far, it's as if their samples had been cleaned one at a time.
     invariant stream.got_to(at, split, audio)
 
     end = min(at + size, track.size)
