@@ -21,7 +21,7 @@ fn main() {
 }
 ```
 
-Audio is mono, with a full scale of 1. Blocks can have any size, and cleaning adds no latency. `clean` fails with a `BadBlock` if the two blocks differ in size, or if a sample isn't a number from -1000 to 1000.
+Audio is mono, with a full scale of 1. Blocks can have any size, and cleaning adds no latency. `clean` fails with a `BadBlock` if the two blocks differ in size, or if a sample isn't a number from -1000 to 1000. Mend such a block and hand it over again. If you skip it, the remover misses that part of the track, and the next `delay + weights` samples can come out worse than they went in.
 
 | Setting | Default | Meaning |
 |-|-|-|
@@ -30,6 +30,8 @@ Audio is mono, with a full scale of 1. Blocks can have any size, and cleaning ad
 | `weights` | 768 | Samples of echo that are learned after that. A multiple of 64, up to 16,384. |
 
 **Get the delay right.** Only echoes from `delay` to `delay + weights` samples late are removed, which by default is a span of 16 ms at 48 kHz. The package doesn't measure the delay. Use the device's input and output latency added together, less a millisecond or two. Use more weights if you're unsure of it or the room echoes for long, though learning is then slower.
+
+**Get the levels right.** The track should be about as loud as its leak, or louder. A leak at 5 times the track's level is still learned well, at 15 times slowly, and at 50 times hardly at all. So if your app plays quietly into loud speakers, hand over the track at its full level. Take any constant offset out of the microphone's audio too: one of 0.003 leaves the demo's leak only 9 dB down.
 
 ## The demo
 
@@ -43,7 +45,7 @@ It synthesizes three minutes of band, voice and room at 48 kHz, cleans them, and
     stet build bench/main.stet -o tmp/bench
     tmp/bench
 
-That cleans ten three-minute songs at 48 kHz, with a delay of 2,400 and 768 weights, in blocks of 64 to 512 samples. A song takes 0.3 to 0.5 seconds on one core of a shared, recent Xeon, and about half as long again without AVX-512. The plain version in the tests takes 6 to 11 seconds. A `Remover` with those settings holds about 29 KB.
+That cleans ten three-minute songs at 48 kHz, with a delay of 2,400 and 768 weights, in blocks of 64 to 512 samples. A song takes 0.4 to 0.6 seconds on one core of a shared, recent Xeon, and about half as long again without AVX-512. The plain version in the tests takes 6 to 11 seconds. A `Remover` with those settings holds about 29 KB.
 
 With a `delay` of 24 or more, the track is known far enough ahead for one pass over the weights to serve eight samples. A shorter delay takes about 1.7 times as long. A recording that's all subnormal floats (under 1e-38) takes about five times as long.
 
@@ -51,35 +53,41 @@ With a `delay` of 24 or more, the track is known far enough ahead for one pass o
 
 The filter learns when nobody is singing: in the introduction, and in each breath. It takes the cleanest tenth of a second so far as a breath, and all but stops learning while the output is far louder than that. So what was learned lasts through a phrase of any length. Learning only starts over if eight seconds pass without so clean a moment, and the loud output proves to be predictable from the track, as a leak is and a voice isn't.
 
-- If the singer starts with the track, the first phrase may come out worse than it went in.
+- If the singer starts with the track, the first phrase may come out worse than it went in. The fainter the leak, the longer that lasts: 10 seconds at a tenth of the demo's level, 30 at a thirtieth, and over a minute with headphones, though by then it's barely above the hiss.
+- If the track starts before it leaks, the leak then counts as a change of room, and stays for 10 to 20 seconds. That happens with a speaker that takes a moment to wake up, or a small one that can't play an opening bass note.
 - A long phrase keeps what was learned before it, and adds little. Two bars of introduction are enough for 768 weights, but leave the leak only about 7 dB down with 4,096.
 - A long note that's nearly a pure tone, in tune and with little vibrato, can pass for leak. If that happens over eight seconds after the last breath, the voice may be spoiled until the next one. A very soft one can be dulled sooner.
 - A very faint leak comes partly back in a long phrase. At a tenth of the demo's level it stays at least 10 dB down, and at a thirtieth about 8 dB.
-- If the microphone or the speaker moves, the old leak is still subtracted for about eight seconds, and the new one is learned over the next few breaths. That takes a moment when the singer is much quieter than the leak, so it waits for as long as the singing is unbroken. A track that's more like noise than notes can take a few breaths longer. Make a new `Remover` when you know that the path has changed, as when headphones are plugged in.
+- If the microphone or the speaker moves, the old leak is still subtracted for about eight seconds, unless that makes the recording two or three times as loud, and the new one is learned over the next few breaths. That takes a moment when the singer is much quieter than the leak, so it waits for as long as the singing is unbroken. A track that's more like noise than notes can take a few breaths longer. Make a new `Remover` when you know that the path has changed, as when headphones are plugged in.
 - A track that drops by more than 30 dB isn't used to judge breaths until its old level has sunk out of memory, at 0.3 dB a second. A change of room in that time goes unnoticed.
-- If the track is as faint as the microphone's hiss, a little of the hiss is taken for leak. When the track comes in loud, a little of it is then added to the recording, up to about a tenth of its level, until that's unlearned.
+- Nothing is learned from a track under -63 dB. Above that, hum or humming that's in tune with a soft passage can be taken for leak. When the track comes in loud, some of it is then added to the recording until that's unlearned.
+- Muting the microphone leaves a click of 31 samples, at the leak's level.
+- Echoes after `delay + weights` mostly stay. A room whose tail is 10 dB under the direct sound leaves the leak about 8 dB down.
 - Chords and bass are removed better than drums, which can be mistaken for singing.
 - It has only been tried on synthesized audio. It can't remove a speaker's distortion, or follow clocks that drift apart.
 
 ## What's proved and what's tested
 
 Proved, for all settings and so for both filters:
-- Cutting the audio into other blocks, of any number and size, changes no bit of the output or of what's learned.
+- Cutting the audio into other blocks, of any number and size, changes no bit of the output or of what's learned, as long as no block is refused.
 - A sample of the recording comes through untouched if the track has been silent from the start, or for the last `delay + weights` samples, in whatever blocks. For your own proofs, `clean` claims exactly when `is_idle` holds, and proved.stet shows how to use that.
+- No sample comes out more than twice as loud as the loudest that the recording has had so far, or as a NaN. A limiter sees to that on every sample, so it doesn't show that the weights are sound.
 - A block is refused exactly when its sizes differ or it has a bad sample, and a refusal changes nothing.
 - `clean` always ends and never panics. The compiler also checks that it doesn't allocate or free memory.
 
-The proofs stop there. They show that a block gives what its samples would one at a time, but not that a sample's arithmetic is right, that the output is finite or that any leak is removed. They're about the source, so the built vector code is also tested in other block sizes, on the whole song and on 200 takes with random settings.
+The proofs stop there. They show that a block gives what its samples would one at a time, but not that a sample's arithmetic is right or that any leak is removed. They're about the source, so the built vector code is also tested in other block sizes, on the whole song and on 200 takes with random settings.
 
 Only tested:
 - The output is within 0.00001 of a plain version's on 200 takes with random settings of up to 7.5 seconds, on generated audio, and on the whole song, with and without long phrases and a microphone that's moved.
-- That bound doesn't hold for every take. Rounding shifts the moment at which learning starts over, and the two can then be further apart for a few seconds. Of 2,000 takes of 16 seconds with a changed room, one in 16 was over it, and the worst was 0.002, which is about as far as the plain version moves if it just sums backward. On 238 such takes, the difference is tested to be 50 dB under the leak that's left, and within 0.00001 if the plain version judges how fast to learn from the package's output.
+- That bound doesn't hold for every take. Rounding shifts the moment at which learning starts over, and the two can then be further apart for a few seconds. Of 2,000 takes of 16 seconds with a changed room, one in 16 was over it, and the worst was 0.002, which is about as far as the plain version moves if it just sums backward. On 238 such takes, the difference is tested to be 50 dB under the leak that the weights leave, and within 0.00001 if the plain version judges how fast to learn from the package's output.
 - On the demo's song at 48 kHz, the leak goes down by at least 12 dB in ten kinds of session, including very loud singing and a microphone that's moved.
 - On that song, with the default weights, through phrases of 9 seconds and more, the leak stays at least 12 dB down in every five seconds, or 10 dB if it's faint. That includes six ballads in a soft, mellow voice. It stays 10 dB down in 24 sessions with random rooms, levels and breaths.
 - After 24 random changes of the room or the speakers' volume, the leak is at least 12 dB down again.
 - On 26 other songs, with their own instruments, singers and rooms, at seven sample rates from 8 to 192 kHz and with 16 ms of weights, the leak is at least 11 dB down after the first 20 seconds, and 8 dB in every five seconds of that. The mean at each rate up to 96 kHz is at least 15 dB.
+- On 32 takes with random delays, weights, count-ins and staccato, the first two phrases gain at least 2 dB, and at most 3 dB less than if the song had been under way.
+- After 18 lead-ins whose track is under -63 dB and shares a hum or an offset with the microphone, the first two phrases gain at least 12 dB.
 - After a microphone that had no leak, at any level from subnormal to the loudest, a leak at half the track's level is learned within 12 seconds, at 8 kHz and with no singing. After a track that was 70 dB louder, it takes up to 150.
-- On extreme audio, the output stays within three times the recording's peak, plus an allowance for a track that gets louder, which is at most 0.15 of the track's peak. Through five minutes of a pure note, and the band's return, it stays within 1.5 times the voice and the leak together.
-- The delay is exact to the sample, a muted microphone stays silent, and what was learned lasts through muting and through a pause.
+- On a second of extreme audio, the weights don't blow up behind the limiter. Through five minutes of a pure note, and the band's return, the output stays within 1.5 times the voice and the leak together, and the leak is then learned again.
+- The delay is exact to the sample, a muted microphone stays silent after its click, one that only hisses isn't given the track, and what was learned lasts through muting and through a pause.
 
 No test checks the speed, or that vector instructions are used. Run the benchmark for that.
