@@ -18,6 +18,9 @@ const tolerance: F32 = 1e-5
 // How many decibels the difference has to be under the leak that the weights leave.
 const least_margin = 50.0
 
+// How far apart any sample may be when the plain version runs by itself.
+const furthest: F32 = 0.002
+
 // These have drifted furthest of the first 2,000, apart from 282, where only the package drifts.
 const hardest_seeds = [282, 324, 672, 845, 1082, 1198, 1358, 1594, 1690, 1984]
 
@@ -74,6 +77,13 @@ fn compare(seed: Int, rate: leakremover.SampleRate, weights: leakremover.WeightC
   }
 
   alone = plain.run(recorded, track, rate, delay, weights)
+  for i, sample in actual {
+    if not ((sample - alone.output[i]).abs() <= furthest) {
+      Console.print("take {seed}, {settings}: sample {i} is {sample}, far from {alone.output[i]}")
+      return :differs
+    }
+  }
+
   left = power_of_difference(alone.unfaded, voice)
   margin = 10.0 * (left / power_of_difference(alone.output, actual)).log10()
   if not (margin >= least_margin) {
@@ -97,6 +107,8 @@ fn main() -> u8 {
     + List.filled_by(12, seed => compare(seed, 11_025, 320))
     + List.filled_by(12, seed => compare(seed, 44_100, 128))
     + List.filled_by(4, seed => compare(seed, 192_000, 64))
+    // With no hiss, these are cleaned until nothing but rounding is left.
+    + [16, 20, 28, 32, 33].map(seed => compare(seed, 192_000, 64))
 
   restarts = verdicts.count(verdict => verdict is :agrees_and_starts_over)
   Console.print("learning started over in {restarts} of {verdicts.size} takes")
