@@ -49,9 +49,10 @@ const peak_decay = 0.993
 // moment of near silence would outweigh all of the next minute, and a new leak would go unnoticed.
 const most_worth = 1000.0
 
-// Powers of -100 dB and -200 dB. They keep divisors from zero, and levels from becoming subnormal.
+// Powers of -100 dB and -120 dB. They keep divisors from zero, and levels from becoming subnormal.
+// The second is under any microphone's hiss, but keeps rounding from deciding how clean a frame is.
 const track_floor = 1e-10
-const output_floor = 1e-20
+const output_floor = 1e-12
 
 pub type SampleRate = Size where it >= 8000
 

@@ -63,7 +63,7 @@ pub fn run(
     judged = if guide.is_empty() or share < 1.0 { cleaned } else { F64(guide[now]) }
 
     track_power = energy / F64(size) + 1e-10
-    power += (judged * judged + 1e-20 - power) * 750.0 / F64(rate)
+    power += (judged * judged + 1e-12 - power) * 750.0 / F64(rate)
     output_level = max(power, output_level * (1.0 - 96.0 / F64(rate)))
     track_level = max(track_power, track_level * (1.0 - 96.0 / F64(rate)))
     ratio = (output_level / track_level * cleanest / 45.0).powi(2)
@@ -86,7 +86,7 @@ pub fn run(
       for i in 0..size { probe[i] = probe_gain.mul_add(window[i], probe[i]) }
     }
 
-    frame.push((track_power, judged * judged + 1e-20))
+    frame.push((track_power, judged * judged + 1e-12))
 
     // The track's power at both ends of each sixteenth of the window.
     for k in 0..32 {
