@@ -19,6 +19,8 @@
 - After 32 zeros in a row, the microphone counts as muted. Its output stays silent, and what was learned is kept.
 - Once the track has been silent for `delay + weights` samples, the recording is untouched until it plays again, and what was learned is kept.
 - However quiet the microphone was before, as with headphones, a new leak is learned in 8 to 12 seconds if nobody sings, or about 14 if it's twice as loud as the track.
-- The output isn't clipped at full scale. The prediction is faded out as the peak that it leaves goes from two to three times the recording's, over the last 50 ms or so.
+- The output isn't clipped at full scale. The prediction is faded out as the peak that it leaves goes from two to three times the recording's, over the last 50 ms or so, with or without the offset.
+- An offset from -0.05 to 0.05 costs at most 1 dB, and stays in the output. It's taken to be the output's mean over the last quarter second or so.
+- No output counts as quieter than -120 dB when breaths are judged.
 - Learning slows for a track under -60 dB, and stops at -63 dB. What was learned is still subtracted.
 - Track samples under 1e-10 (-200 dB) are filtered as zeros.

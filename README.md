@@ -31,7 +31,7 @@ Audio is mono, with a full scale of 1. Blocks can have any size, and cleaning ad
 
 **Get the delay right.** Only echoes from `delay` to `delay + weights` samples late are removed, which by default is a span of 16 ms at 48 kHz. The package doesn't measure the delay. Use the device's input and output latency added together, less a millisecond or two. Use more weights if you're unsure of it or the room echoes for long, though learning is then slower.
 
-**Get the levels right.** The track should be about as loud as its leak, or louder. A leak at 5 times the track's level is still learned well, at 15 times slowly, and at 50 times hardly at all. So if your app plays quietly into loud speakers, hand over the track at its full level. Take any constant offset out of the microphone's audio too: one of 0.003 leaves the demo's leak only 9 dB down.
+**Get the levels right.** The track should be about as loud as its leak, or louder. A leak at 5 times the track's level is still learned well, at 15 times slowly, and at 50 times hardly at all. So if your app plays quietly into loud speakers, hand over the track at its full level. A constant offset in the microphone needs no help. It's ignored for learning, and stays in the output.
 
 ## The demo
 
@@ -75,10 +75,10 @@ Proved, for all settings and so for both filters:
 - A block is refused exactly when its sizes differ or it has a bad sample, and a refusal changes nothing.
 - `clean` always ends and never panics. The compiler also checks that it doesn't allocate or free memory.
 
-The proofs stop there. They show that a block gives what its samples would one at a time, but not that a sample's arithmetic is right or that any leak is removed. They're about the source, so the built vector code is also tested in other block sizes, on the whole song and on 200 takes with random settings.
+The proofs stop there. They show that a block gives what its samples would one at a time, but not that a sample's arithmetic is right or that any leak is removed. They're about the source, so the built vector code is also tested in other block sizes, on the whole song and on 260 takes with random settings.
 
 Only tested:
-- The output is within 0.00001 of a plain version's on 200 takes with random settings of up to 7.5 seconds, on generated audio, and on the whole song, with and without long phrases and a microphone that's moved.
+- The output is within 0.00001 of a plain version's on 260 takes with random settings of up to 7.5 seconds, on generated audio, and on the whole song, with and without long phrases and a microphone that's moved.
 - That bound doesn't hold for every take. Rounding shifts the moment at which learning starts over, and the two can then be further apart for a few seconds. Of 2,000 takes of 16 seconds with a changed room, one in 16 was over it, and the worst was 0.002, which is about as far as the plain version moves if it just sums backward. On 238 such takes, the difference is tested to be 50 dB under the leak that the weights leave, and within 0.00001 if the plain version judges how fast to learn from the package's output.
 - On the demo's song at 48 kHz, the leak goes down by at least 12 dB in ten kinds of session, including very loud singing and a microphone that's moved.
 - On that song, with the default weights, through phrases of 9 seconds and more, the leak stays at least 12 dB down in every five seconds, or 10 dB if it's faint. That includes six ballads in a soft, mellow voice. It stays 10 dB down in 24 sessions with random rooms, levels and breaths.
@@ -86,6 +86,7 @@ Only tested:
 - On 26 other songs, with their own instruments, singers and rooms, at seven sample rates from 8 to 192 kHz and with 16 ms of weights, the leak is at least 11 dB down after the first 20 seconds, and 8 dB in every five seconds of that. The mean at each rate up to 96 kHz is at least 15 dB.
 - On 32 takes with random delays, weights, count-ins and staccato, the first two phrases gain at least 2 dB, and at most 3 dB less than if the song had been under way.
 - After 18 lead-ins whose track is under -63 dB and shares a hum or an offset with the microphone, the first two phrases gain at least 12 dB.
+- In 36 random sessions, with muting, pauses, headphones and a moved microphone, an offset of up to 0.05 either way costs at most 1 dB in every two seconds.
 - After a microphone that had no leak, at any level from subnormal to the loudest, a leak at half the track's level is learned within 12 seconds, at 8 kHz and with no singing. After a track that was 70 dB louder, it takes up to 150.
 - On a second of extreme audio, the weights don't blow up behind the limiter. Through five minutes of a pure note, and the band's return, the output stays within 1.5 times the voice and the leak together, and the leak is then learned again.
 - The delay is exact to the sample, a muted microphone stays silent after its click, one that only hisses isn't given the track, and what was learned lasts through muting and through a pause.

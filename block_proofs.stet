@@ -145,26 +145,34 @@ proof fn resumes(block: Block, from: Int, to: Int, middle: Remover, audio: [F32]
   }
 }
 
-spec fn joined(filter: GroupFilter, pace: Pace, gate: Gate, limiter: Limiter) -> Remover {
+spec fn joined(
+  filter: GroupFilter,
+  offset: Offset,
+  pace: Pace,
+  gate: Gate,
+  limiter: Limiter,
+) -> Remover {
   require pace.rows() == filter.rows()
 
-  Remover { filter: :by_groups(filter), pace, gate, limiter }
+  Remover { filter: :by_groups(filter), offset, pace, gate, limiter }
 }
 
 // What `clean_sample` does with a sample that the gate admits, if the filter goes by groups.
 spec fn admitted(
   filter: GroupFilter,
+  offset: Offset,
   pace: Pace,
   limiter: Limiter,
   heard: F32,
   played: F32,
-) -> (GroupFilter, Pace, Limiter, F32) {
+) -> (GroupFilter, Offset, Pace, Limiter, F32) {
   require pace.rows() == filter.rows()
 
-  claim result.0.rows() == result.1.rows()
+  claim result.0.rows() == result.2.rows()
 
   error = heard - filter.prediction()
-  (next_pace, gain) = pace.stepped(error, filter.energy(), filter.window())
-  (next_limiter, cleaned) = limiter.stepped(heard, error)
-  (filter.advanced(gain, played), next_pace, next_limiter, cleaned)
+  level = offset.level(heard)
+  (next_pace, gain) = pace.stepped(error - level, filter.energy(), filter.window())
+  (next_limiter, cleaned) = limiter.stepped(heard, error, level)
+  (filter.advanced(gain, played), offset.added(cleaned), next_pace, next_limiter, cleaned)
 }

@@ -10,6 +10,7 @@ import ./delay_line { DelayLine }
 import ./gate { Gate }
 import ./group_filter { GroupFilter, Running, Sums, no_sums }
 import ./limiter { Limiter }
+import ./offset { Offset }
 import ./pace { Pace }
 import ./rows { flush, flush_gain, smallest_sample }
 import ./sample_filter { SampleFilter }
@@ -62,7 +63,7 @@ fn Filter.rows(self) -> Size {
 }
 
 // Cleans one stream of mono audio. All that it remembers is counted in samples and not in blocks.
-pub type Remover { filter: Filter, pace: Pace, gate: Gate, limiter: Limiter }
+pub type Remover { filter: Filter, offset: Offset, pace: Pace, gate: Gate, limiter: Limiter }
   where pace.rows() == filter.rows()
 
 // For how many samples a sound of the track affects the recording, counting the sound's own.
@@ -97,6 +98,7 @@ pub fn Remover.new(settings: Settings) -> Remover {
       :by_samples(SampleFilter(weights), DelayLine(delay))
     },
     gate: Gate.new(delay + weights),
+    offset: Offset.new(sample_rate),
     pace: Pace.new(sample_rate, weights),
     limiter: Limiter.new(sample_rate),
   }
@@ -194,6 +196,7 @@ simd fn Remover.clean_samples(edit self, edit microphone: [F32], track: [F32]) {
         and filter.is_between_groups() {
       at += clean_groups(
         edit filter,
+        edit @offset,
         edit @pace,
         edit @gate,
         edit @limiter,
@@ -222,24 +225,36 @@ inline fn Remover.clean_sample(edit self, heard: F32, played: F32) -> F32 {
 
   claim if old @filter is :by_groups(filter)
       and (old @gate).stepped(heard, played) is (gate, true) {
-    admitted(filter, old @pace, old @limiter, heard, played) is (next, pace, limiter, cleaned)
-      and identical(self, joined(next, pace, gate, limiter))
+    admitted(filter, old @offset, old @pace, old @limiter, heard, played)
+        is (next, offset, pace, limiter, cleaned)
+      and identical(self, joined(next, offset, pace, gate, limiter))
       and identical(result, cleaned)
   }
 
   is_admitted = @gate.admits(heard, played)
-  match edit @filter {
+  level = @offset.level(heard)
+  unfaded = match edit @filter {
     :by_groups(filter) => {
       error = heard - filter.prediction()
-      gain = if is_admitted { @pace.gain(error, filter.energy(), filter.window()) } else { 0.0 }
+      gain = if is_admitted {
+        @pace.gain(error - level, filter.energy(), filter.window())
+      } else {
+        0.0
+      }
+
       filter.advance(gain, played)
-      if is_admitted { @limiter.output(heard, error) } else { heard }
+      if not is_admitted { return heard }
+      error
     }
     :by_samples(filter, delay) => {
       error = heard - filter.predict(flush(delay.shift(played), smallest_sample))
       if not is_admitted { return heard }
-      filter.nudge(flush_gain(@pace.gain(error, filter.energy(), filter.window())))
-      @limiter.output(heard, error)
+      filter.nudge(flush_gain(@pace.gain(error - level, filter.energy(), filter.window())))
+      error
     }
   }
+
+  output = @limiter.output(heard, unfaded, level)
+  @offset.add(output)
+  output
 }

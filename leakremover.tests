@@ -37,14 +37,16 @@ fn peak(audio: [F32]) -> F32 {
   most
 }
 
-// Cleans with a limiter that has just heard something far louder, so that it never steps in.
-fn unlimited(settings: Settings, microphone: [F32], track: [F32]) -> List<F32> {
-  var remover = Remover.new(settings), audio = copy microphone
-  _ = remover.limiter.output(1e30, 0.0)
-  remover.clean(edit audio, track)
-  expect remover.limiter.heard_peak > 1e12
-  expect remover.limiter.error_peak.is_finite() and audio.all(sample => sample.is_finite())
-  audio
+// The highest peak that subtracting the whole prediction would leave, as the limiter sees it.
+fn unlimited_peak(settings: Settings, microphone: [F32], track: [F32]) -> F32 {
+  var remover = Remover.new(settings), most = F32(0)
+  for i, heard in microphone {
+    output = remover.clean_sample(heard, track[i])
+    expect remover.limiter.error_peak.is_finite() and output.is_finite()
+    most = max(most, max(remover.limiter.error_peak, output.abs()))
+  }
+
+  most
 }
 
 // The level is that of most of the samples, unless they're filtered as zeros.
@@ -84,7 +86,7 @@ fn expect_no_blow_up(settings: Settings, passages: [(Extreme, Extreme)]) {
 
   // Any filter takes a little of an unrelated recording for leak, and that grows with the track.
   grown = min(0.5 * peak(microphone) * (peak(track) / quietest), 0.15 * peak(track))
-  expect peak(unlimited(settings, microphone, track)) <= 3.0 * peak(microphone) + grown
+  expect unlimited_peak(settings, microphone, track) <= 3.0 * peak(microphone) + grown
 }
 
 test "extreme audio never makes the filter blow up" (passages: Passages) {
@@ -111,8 +113,8 @@ test "a loud track that turns faint doesn't make the filter blow up" {
 
   // A recording that's about as faint as the track passes for leak, until the track is loud again.
   (level, limit) = each((0.3, 0.4), (0.01, 0.03), (1e-4, 1.5), (1e-6, 0.5))
-  audio =
-    unlimited(Settings { ..each(both_ways), weights: 1024 }, hiss(9, track.size, level), track)
-  expect F64(peak(audio[..3200])) < 1.3 * level
-  expect F64(peak(audio)) < limit
+  settings = Settings { ..each(both_ways), weights: 1024 }
+  microphone = hiss(9, track.size, level)
+  expect F64(unlimited_peak(settings, microphone[..3200], track[..3200])) < 1.3 * level
+  expect F64(unlimited_peak(settings, microphone, track)) < limit
 }

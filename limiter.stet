@@ -19,6 +19,9 @@ pub type Limiter {
   // The recent peaks of the recording, and of what's left after subtracting the whole prediction.
   pub readonly heard_peak: F32 = 0.0,
   pub readonly error_peak: F32 = 0.0,
+  // The same without the microphone's offset, which would pass for a recording that's loud.
+  heard_swing: F32 = 0.0,
+  error_swing: F32 = 0.0,
 } where 0.0 <= release <= 1.0
 
 pub fn Limiter.new(sample_rate: SampleRate) -> Limiter {
@@ -34,8 +37,9 @@ pub spec fn Limiter.has_heard_at_most(self, level: F32) -> Bool {
 }
 
 // Returns `error` as long as its peak is at most twice the recording's, and `heard` once it's three
-// times. The fade between them has no step, so that rounding can't tip it one way or the other.
-pub inline fn Limiter.output(edit self, heard: F32, error: F32) -> F32 {
+// times, with or without the offset. The fade between them has no step, so that rounding can't tip
+// it one way or the other.
+pub inline fn Limiter.output(edit self, heard: F32, error: F32, offset: F32) -> F32 {
   claim every level: F32 {
     if (old self).has_heard_at_most(level) and heard.abs() <= level {
       @has_heard_at_most(level) and result.abs() <= 2.0 * level
@@ -44,13 +48,16 @@ pub inline fn Limiter.output(edit self, heard: F32, error: F32) -> F32 {
 
   @heard_peak = @next_peak(@heard_peak, heard)
   @error_peak = @next_peak(@error_peak, error)
+  @heard_swing = @next_peak(@heard_swing, heard - offset)
+  @error_swing = @next_peak(@error_swing, error - offset)
   limit = 2.0 * @heard_peak
   prove every level: F32 {
     if 0.0 <= @heard_peak <= level <= 1000.0 { @heard_peak <= limit <= 2.0 * level }
   }
 
-  if @error_peak <= limit { return error }
-  mixed(heard, error, 3.0 - @error_peak / @heard_peak, limit)
+  if @error_peak <= limit and @error_swing <= 2.0 * @heard_swing { return error }
+  ratio = max(@error_peak / @heard_peak, @error_swing / @heard_swing)
+  mixed(heard, error, 3.0 - ratio, limit)
 }
 
 inline fn Limiter.next_peak(self, peak: F32, sample: F32) -> F32 {
@@ -69,9 +76,9 @@ inline fn mixed(heard: F32, error: F32, share: F32, limit: F32) -> F32 {
 }
 
 // A claim can't call a method that edits, so this makes the call on a copy.
-pub fn Limiter.stepped(take self, heard: F32, error: F32) -> (Limiter, F32) {
+pub fn Limiter.stepped(take self, heard: F32, error: F32, offset: F32) -> (Limiter, F32) {
   claim never panics
 
-  output = @output(heard, error)
+  output = @output(heard, error, offset)
   (self, output)
 }

@@ -7,6 +7,7 @@ part of leakremover
 // samples.
 simd fn clean_groups(
   edit filter: GroupFilter,
+  edit offset: Offset,
   edit pace: Pace,
   edit gate: Gate,
   edit limiter: Limiter,
@@ -15,21 +16,28 @@ simd fn clean_groups(
 ) -> Size {
   require microphone.size == track.size, pace.rows() == filter.rows(), filter.is_between_groups()
 
-  spec start = joined(old filter, old pace, old gate, old limiter)
+  spec start = joined(old filter, old offset, old pace, old gate, old limiter)
   spec block = Block { start, heard: old microphone, played: track }
-  claim block.got_to(result, joined(filter, pace, gate, limiter), microphone)
+  claim block.got_to(result, joined(filter, offset, pace, gate, limiter), microphone)
 
   var at: Size = 0
   end = min(track.size, pace.frame_left)
   while at + group <= end {
-    invariant block.got_to(at, joined(filter, pace.counted(at), gate, limiter), microphone)
+    invariant block.got_to(at, joined(filter, offset, pace.counted(at), gate, limiter), microphone)
 
     next = at + group
-    proof resumes(block, at, next, joined(filter, pace.counted(at), gate, limiter), microphone)
+    proof resumes(
+      block,
+      at,
+      next,
+      joined(filter, offset, pace.counted(at), gate, limiter),
+      microphone,
+    )
     spec gate_before = gate
     if not gate.admits_group(microphone[at..next], track[at..next]) { break }
     clean_group(
       edit filter,
+      edit offset,
       edit pace,
       edit limiter,
       edit microphone[at..next],
@@ -48,6 +56,7 @@ simd fn clean_groups(
 // along with the `done` samples before it.
 inline fn clean_group(
   edit filter: GroupFilter,
+  edit offset: Offset,
   edit pace: Pace,
   edit limiter: Limiter,
   edit microphone: [F32],
@@ -61,7 +70,7 @@ inline fn clean_group(
 
   spec heard = old microphone
   spec block = Block {
-    start: joined(old filter, (old pace).counted(done), gate, old limiter),
+    start: joined(old filter, old offset, (old pace).counted(done), gate, old limiter),
     heard,
     played: track,
   }
@@ -69,7 +78,7 @@ inline fn clean_group(
   claim is_ready(filter, pace, old pace)
   claim block.got_to(
     group,
-    joined(filter, pace.counted(done + group), gate.after(heard, track, group), limiter),
+    joined(filter, offset, pace.counted(done + group), gate.after(heard, track, group), limiter),
     microphone,
   )
 
@@ -78,7 +87,8 @@ inline fn clean_group(
   var running = filter.begin_group(), sums = no_sums, at: Size = filter.place
   while at < group / 2 {
     spec midway = filter.part_way(running, sums, at)
-    spec so_far = joined(midway, pace.counted(done + at), gate.after(heard, track, at), limiter)
+    spec so_far =
+      joined(midway, offset, pace.counted(done + at), gate.after(heard, track, at), limiter)
 
     invariant block.got_to(at, so_far, microphone)
 
@@ -86,6 +96,7 @@ inline fn clean_group(
       edit filter,
       edit running,
       edit sums,
+      edit offset,
       edit pace,
       edit limiter,
       at,
@@ -97,7 +108,8 @@ inline fn clean_group(
 
   while at < group {
     spec midway = filter.part_way(running, sums, at)
-    spec so_far = joined(midway, pace.counted(done + at), gate.after(heard, track, at), limiter)
+    spec so_far =
+      joined(midway, offset, pace.counted(done + at), gate.after(heard, track, at), limiter)
 
     invariant block.got_to(at, so_far, microphone)
 
@@ -105,6 +117,7 @@ inline fn clean_group(
       edit filter,
       edit running,
       edit sums,
+      edit offset,
       edit pace,
       edit limiter,
       at,
@@ -121,6 +134,7 @@ inline fn clean_in_group(
   edit filter: GroupFilter,
   edit running: Running,
   edit sums: Sums,
+  edit offset: Offset,
   edit pace: Pace,
   edit limiter: Limiter,
   place: Place,
@@ -134,15 +148,18 @@ inline fn clean_in_group(
   claim is_ready(filter, pace, old pace)
   claim every done in 0..pace.frame_left {
     identical(
-      admitted(before, (old pace).counted(done), old limiter, heard, played),
-      (filter.part_way(running, sums, place + 1), pace.counted(done + 1), limiter, result),
+      admitted(before, old offset, (old pace).counted(done), old limiter, heard, played),
+      (filter.part_way(running, sums, place + 1), offset, pace.counted(done + 1), limiter, result),
     )
   }
 
   error = heard - running.prediction()
-  gain = pace.uncounted_gain(error, running.energy(), filter.window_at(place))
+  level = offset.level(heard)
+  gain = pace.uncounted_gain(error - level, running.energy(), filter.window_at(place))
   filter.step(edit running, edit sums, place, gain, played)
-  limiter.output(heard, error)
+  output = limiter.output(heard, error, level)
+  offset.add(output)
+  output
 }
 
 // Whether another group can begin, with the pace's count still as it was at the start.

@@ -7,7 +7,11 @@ import ./plain
 import ./session { scaled }
 import /demo/song
 
-const draws = 200
+const draws = 260
+
+// The takes from this one on have an offset in the microphone.
+const first_with_offset = 200
+
 const size = 60_000
 const tolerance: F32 = 1e-5
 
@@ -48,6 +52,11 @@ fn agrees(seed: Int, band: [F32], voice: [F32]) -> Bool {
 
   sung = scaled(voice[start..start + size], rng.float())
   var recorded = song.record(sung, song.leak(track, song.room(seed), settings.delay))
+  if seed >= first_with_offset {
+    offset = F32(0.1 * rng.float() - 0.05)
+    for edit sample in recorded { sample += offset }
+  }
+
   interrupt(edit rng, edit recorded, 100, 0.0)
 
   // With 16 bits, a quiet moment has many zeros.

@@ -28,7 +28,7 @@ pub fn run(
   var frame = List<(F64, F64)>(), cleanness = List<F64>(), peak = 0.0, cleanest = 0.0
   var probe = List.filled(size, F32(0)), probed = List<(F64, F64)>()
   var stretch = List<(F64, F64)>(), by_place = [0.0; 32]
-  var heard_peak = 0.0, cleaned_peak = 0.0
+  var heard_peaks = [0.0; 2], cleaned_peaks = [0.0; 2], offset = 0.0, averaged = 0
   var counted = 0, total_worth = 0.0, left_before = 1.0
   for now, heard in microphone {
     is_muted = now >= 31 and is_silent(microphone[now - 31..now + 1])
@@ -48,19 +48,31 @@ pub fn run(
     cleaned = F64(heard) - F64(prediction)
     unfaded.push(F32(cleaned))
 
-    // The prediction is faded out as the peak that it leaves goes from two to three times as high.
-    heard_peak = max(F64(heard).abs(), heard_peak * (1.0 - 20.0 / F64(rate)))
-    cleaned_peak = max(cleaned.abs(), cleaned_peak * (1.0 - 20.0 / F64(rate)))
-    share = if cleaned_peak <= 2.0 * heard_peak {
-      1.0
-    } else {
-      max(3.0 - cleaned_peak / heard_peak, 0.0)
+    if averaged == 0 { offset = F64(heard) }
+
+    // The prediction is faded out as the peak that it leaves goes from two to three times as high,
+    // measured from zero or from the offset.
+    var share = 1.0
+    for i, middle in [0.0, offset] {
+      heard_peaks[i] = max((F64(heard) - middle).abs(), heard_peaks[i] * (1.0 - 20.0 / F64(rate)))
+      cleaned_peaks[i] = max((cleaned - middle).abs(), cleaned_peaks[i] * (1.0 - 20.0 / F64(rate)))
+      if cleaned_peaks[i] > 2.0 * heard_peaks[i] {
+        share = (3.0 - cleaned_peaks[i] / heard_peaks[i]).clamp(0.0, share)
+      }
     }
 
     output.push(F32(F64(heard) - share * F64(prediction)))
 
     // A guide doesn't show its whole error while its prediction is faded.
-    judged = if guide.is_empty() or share < 1.0 { cleaned } else { F64(guide[now]) }
+    shown = if guide.is_empty() or share < 1.0 { cleaned } else { F64(guide[now]) }
+
+    // Nothing is learned or judged from the offset, the output's mean over a quarter second.
+    (error, judged) = (cleaned - offset, shown - offset)
+    if averaged > 0 or heard != 0.0 {
+      averaged = min(averaged + 1, rate / 4)
+      offset += (F64(if guide.is_empty() { output[now] } else { guide[now] }) - offset)
+        / F64(averaged)
+    }
 
     track_power = energy / F64(size) + 1e-10
     power += (judged * judged + 1e-12 - power) * 750.0 / F64(rate)
@@ -68,7 +80,7 @@ pub fn run(
     track_level = max(track_power, track_level * (1.0 - 96.0 / F64(rate)))
     ratio = (output_level / track_level * cleanest / 45.0).powi(2)
     step = 0.04 / (1.0 + ratio) * (energy / F64(size) / 5e-7 - 1.0).clamp(0.0, 1.0)
-    gain = F32(step * cleaned / (F64(size) * (track_power + 3.0 * output_level)))
+    gain = F32(step * error / (F64(size) * (track_power + 3.0 * output_level)))
     for i in 0..size { weights[i] = gain.mul_add(window[i], weights[i]) }
 
     // The probe predicts the output, and learns from what the filter passed over.
@@ -77,12 +89,12 @@ pub fn run(
     if counted % stride == 0 {
       var guess = F32(0)
       for i in 0..size { guess += probe[i] * window[i] }
-      error = judged - F64(guess)
-      probed.push((judged * judged, error * error))
+      missed = judged - F64(guess)
+      probed.push((judged * judged, missed * missed))
 
       worth = min(ratio / (1.0 + ratio) * track_power / output_level, 1000.0)
       total_worth += worth + 1e-20 - total_worth * F64(stride) / (2.0 * F64(rate))
-      probe_gain = F32(worth / (worth + total_worth / 300.0) * error / (energy + 1e-8))
+      probe_gain = F32(worth / (worth + total_worth / 300.0) * missed / (energy + 1e-8))
       for i in 0..size { probe[i] = probe_gain.mul_add(window[i], probe[i]) }
     }
 

@@ -19,6 +19,8 @@ fn echo(track: [F32], lag: Size) -> List<F32> {
   List.filled_by(track.size, i => if i < lag { F32(0) } else { 0.5 * track[i - lag] })
 }
 
+fn raised(audio: [F32], offset: F32) -> List<F32> { audio.map(sample => sample + offset) }
+
 data Take { microphone: List<F32>, track: List<F32> }
 
 // A track with a silent gap, and a recording of its echo with bursts of another sound, and
@@ -114,11 +116,25 @@ test "a muted microphone stays silent, and what was learned is kept" {
 test "a microphone that's switched off, but still hisses, isn't given the track" {
   track = noise(1, 24_000, 0.3)
   settings = each(both_ways)
-  hiss = noise(2, 6000, 1e-4)
-  leak = echo(track, settings.delay + 4)
+  offset = each(F32(0), F32(0.05))
+  hiss = raised(noise(2, 6000, 1e-4), offset)
+  leak = raised(echo(track, settings.delay + 4), offset)
   audio = cleaned(settings, leak[..16_000] + hiss + leak[22_000..], track)
   expect bits(audio[16_500..22_000]) == bits(hiss[500..])
-  expect peak(audio[22_100..]) < 1e-3
+  expect peak(raised(audio[22_100..], -offset)) < 1e-3
+}
+
+test "an offset stays in the output as the track stops and starts, and through muting" {
+  settings = each(both_ways)
+  offset = each(F32(0.003), F32(-0.05))
+  track = noise(1, 16_000, 0.3) + List.filled(1000, F32(0)) + noise(2, 3000, 0.3)
+  var microphone = raised(echo(track, settings.delay + 4), offset)
+  microphone[..each(0, 100)].fill(0.0)
+  microphone[18_000..19_000].fill(0.0)
+  audio = cleaned(settings, microphone, track)
+  expect peak(raised(audio[15_000..18_000], -offset)) < 1e-4
+  expect peak(audio[18_031..19_000]) == 0.0
+  expect peak(raised(audio[19_000..], -offset)) < 1e-3
 }
 
 test "a track is filtered as zeros only where it's under 1e-10" {
