@@ -1,21 +1,7 @@
 // An opening that doesn't leak like the song doesn't keep the introduction from teaching the room.
 
-import math { tau }
-import ./session { Session, meets, scaled, settings, size }
+import ./session { Session, meets, scaled, settings, silence, silenced, sine, size }
 import /demo/song { beat, sample_rate }
-
-fn silence(count: Size) -> List<F32> { List.filled(count, F32(0)) }
-
-// The audio with its first `count` samples silenced.
-fn from(audio: [F32], count: Size) -> List<F32> { silence(count) + audio[count..] }
-
-// It fades in and out over 5 ms.
-fn sine(hertz: F64, level: F64, count: Size, rate: Size) -> List<F32> {
-  List.filled_by(count, i => {
-    edge = min(1.0, F64(min(i, count - i)) / (0.005 * F64(rate)))
-    F32(level * edge * (tau * hertz * F64(i) / F64(rate)).sin())
-  })
-}
 
 fn leaked(track: [F32]) -> List<F32> { song.leak(track, song.room(1), settings.delay) }
 
@@ -25,11 +11,11 @@ fn main() -> u8 {
   bass = sine(55.0, 0.15, 4 * beat, sample_rate)
   tuning = sine(440.0, 0.2, 3 * sample_rate, sample_rate) + silence(sample_rate)
 
-  late = Session(track, voice, from(leak, sample_rate / 10))
-  later = Session(track, voice, from(leak, 2 * sample_rate))
+  late = Session(track, voice, silenced(leak, sample_rate / 10))
+  later = Session(track, voice, silenced(leak, 2 * sample_rate))
   small = Session(bass + track, silence(bass.size) + voice, silence(bass.size) + leak)
   tuned = Session(tuning + track, silence(tuning.size) + voice, leaked(tuning + track))
-  short = Session(track, from(song.voice(size, intro_bars: 0), beat), scaled(leak, 0.1))
+  short = Session(track, silenced(song.voice(size, intro_bars: 0), beat), scaled(leak, 0.1))
   results = [
     meets("a speaker that's 0.1 s late", late.gain(5, 15), 13.0),
     meets("a speaker that's 2 s late", later.gain(5, 15), 10.0),

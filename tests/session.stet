@@ -10,6 +10,19 @@ pub const settings = Settings { sample_rate, delay: 2400 }
 
 pub fn scaled(audio: [F32], factor: F64) -> List<F32> { audio.map(sample => sample * F32(factor)) }
 
+pub fn silence(count: Size) -> List<F32> { List.filled(count, F32(0)) }
+
+// The audio with its first `count` samples silenced.
+pub fn silenced(audio: [F32], count: Size) -> List<F32> { silence(count) + audio[count..] }
+
+// It fades in and out over 5 ms.
+pub fn sine(hertz: F64, level: F64, count: Size, rate: Size) -> List<F32> {
+  List.filled_by(count, i => {
+    edge = min(1.0, F64(min(i, count - i)) / (0.005 * F64(rate)))
+    F32(level * edge * (tau * hertz * F64(i) / F64(rate)).sin())
+  })
+}
+
 // Fills each breath after the introduction by repeating the beat before it, for `length` samples.
 // The breaths on the beats in `kept` are left.
 pub fn filled(voice: [F32], kept: [Int], length: Size = beat) -> List<F32> {

@@ -1,0 +1,143 @@
+// Draws songs and how they open. Whatever the first three seconds are like, two seconds of the band
+// teach the room. And however soon the singer comes in, a phrase isn't taken for such a leak. One
+// rule without the other would be easy to meet.
+
+import leakremover { Remover, SampleRate, Settings, WeightCount }
+import random
+import ./any_song { Song }
+import ./session { meets, mellow, scaled, silence, silenced, sine }
+import /demo/song { Echo, bar, hertz }
+
+const draws = 48
+const seconds = 16
+
+// A song from the start of a bar, with singing all through it. `notes` are those of its first
+// chord.
+data Take {
+  settings: Settings,
+  band: List<F32>,
+  voice: List<F32>,
+  notes: [Int; 3],
+  room: List<Echo>,
+}
+
+data Demo { track: List<F32>, voice: List<F32> }
+
+fn Take.draw(edit rng: random.Rng, demo: Demo, is_demo: Bool) -> Take {
+  rate = SampleRate(if is_demo { song.sample_rate } else { [8000, 16_000, 44_100][rng.below(3)] })
+  settings = Settings {
+    sample_rate: rate,
+    delay: if rng.chance(0.25) { rng.below(24) } else { rng.below(rate / 10) },
+    weights: WeightCount((rate * 16 / 1000).round_up(64)),
+  }
+
+  (count, level) = (seconds * rate, F32(0.1.pow(rng.float())))
+  room = any_song.room(edit rng, rate).map(echo => Echo { ..echo, gain: level * echo.gain })
+  if is_demo {
+    chord = rng.below(song.chords.size)
+    (start, end) = (chord * bar, chord * bar + count)
+    (band, voice) = (demo.track[start..end], demo.voice[start..end])
+    return Take { settings, band, voice, notes: song.chords[chord], room }
+  }
+
+  drawn = Song(edit rng, rate)
+  (start, end) = (8 * drawn.beat, 8 * drawn.beat + count)
+  Take {
+    settings,
+    band: copy drawn.track(edit rng)[start..end],
+    voice: copy drawn.voice(edit rng)[start..end],
+    notes: drawn.chords[2 % drawn.chords.size],
+    room,
+  }
+}
+
+fn Take.leak(self, track: [F32]) -> List<F32> { song.leak(track, @room, @settings.delay) }
+
+fn Take.cleaned(self, recorded: [F32], track: [F32]) -> List<F32> {
+  var remover = Remover.new(@settings), audio = copy recorded
+  remover.clean(edit audio, track)
+  audio
+}
+
+type Opening = late_speaker | swelling_speaker | other_room | lost_note | tuning_note | late_tuning
+
+// The band plays alone for two seconds after the opening. The next ten have to gain about as much
+// as if the remover had been made when the opening was over.
+fn is_learned(seed: Int, demo: Demo) -> Bool {
+  var rng = random.new(seed)
+  drawn = Take.draw(edit rng, demo, seed / Opening.all.size % 2 == 0)
+  rate = drawn.settings.sample_rate
+  opening = Opening.all[seed % Opening.all.size]
+  length = if rng.chance(0.3) { 3 * rate } else { rng.between(rate / 20, 3 * rate) }
+
+  // Neither a faint lead-in nor a rest after a note counts toward the three seconds.
+  lead_in = List.filled_by(rng.below(2) * 6 * rate, _ => F32(1e-4 * (rng.float() - 0.5)))
+  note = sine(55.0 * 16.0.pow(rng.float()), 0.3 * 0.1.pow(rng.float()), length, rate)
+  rest = silence(rng.below(2) * rng.below(3 * rate))
+  has_note = opening is :lost_note | :tuning_note | :late_tuning
+  before = if has_note { lead_in + note + rest } else { copy lead_in }
+  over = before.size + if has_note { 0 } else { length }
+
+  track = before + drawn.band
+  var leak = drawn.leak(track)
+  match opening {
+    :late_speaker | :lost_note => leak[..over].fill(0.0)
+    :swelling_speaker => {
+      for i in 0..length {
+        leak[over - length + i] *= F32(1e-3.pow(1.0 - F64(i) / F64(length)))
+      }
+    }
+    :other_room => {
+      other = song.leak(track, any_song.room(edit rng, rate), drawn.settings.delay)
+      leak = scaled(other[..over], 0.1) + leak[over..]
+    }
+    :tuning_note => {}
+    :late_tuning => leak[..lead_in.size + rng.below(length)].fill(0.0)
+  }
+
+  (start, end) = (over + 2 * rate, over + 12 * rate)
+  voice = silenced(silence(before.size) + drawn.voice, start)
+  recorded = song.record(voice, leak)
+  whole = drawn.cleaned(recorded, track)
+  joined = recorded[..over] + drawn.cleaned(recorded[over..], track[over..])
+  gains = [whole, joined].map(audio => {
+    song.improvement(voice[start..end], recorded[start..end], audio[start..end])
+  })
+
+  meets("opening {seed}, {opening.name} at {rate} Hz", gains[0], gains[1] - 3.0)
+}
+
+type Phrase = bright | mellow | pure | nearly_pure
+
+// The singer comes in after a short introduction, and doesn't stop. Until the eighth second, what
+// the introduction taught has to be kept, and the voice left alone.
+fn is_spared(seed: Int, demo: Demo) -> Bool {
+  var rng = random.new(1000 + seed)
+  phrase = Phrase.all[seed % Phrase.all.size]
+  drawn = Take.draw(edit rng, demo, phrase is :mellow or seed / Phrase.all.size % 2 == 0)
+  rate = drawn.settings.sample_rate
+  (start, end) = (rng.between(rate * 6 / 10, 3 * rate), 8 * rate)
+  (pitch, level) = (hertz(drawn.notes[rng.below(3)]), 0.3 * 0.3.pow(rng.float()))
+  skipped = (4 + (song.chords.find(drawn.notes) else 0)) * bar
+  voice = match phrase {
+    :bright => silenced(drawn.voice[..end], start)
+    :mellow => silenced(mellow(seed)[skipped..skipped + end], start)
+    :pure => silence(start) + sine(pitch, level, end - start, rate)
+    :nearly_pure => silence(start) + sine(1.002 * pitch, level, end - start, rate)
+  }
+
+  track = drawn.band[..end]
+  recorded = song.record(voice, scaled(drawn.leak(track), 0.3))
+  audio = drawn.cleaned(recorded, track)
+  gain = song.improvement(voice[start..], recorded[start..], audio[start..])
+  meets("phrase {seed}, {phrase.name} at {rate} Hz", gain, 5.0)
+}
+
+fn main() -> u8 {
+  count = 4 * bar + seconds * song.sample_rate
+  demo = Demo { track: song.track(count), voice: song.voice(count, intro_bars: 0) }
+  results = List.filled_by(draws, seed => is_learned(seed, demo))
+    + List.filled_by(draws, seed => is_spared(seed, demo))
+
+  if results.has(false) { 1 } else { 0 }
+}
