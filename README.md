@@ -51,10 +51,11 @@ With a `delay` of 24 or more, the track is known far enough ahead for one pass o
 
 ## What to expect
 
-The filter learns when nobody is singing: in the introduction, and in each breath. It takes the cleanest tenth of a second so far as a breath, and all but stops learning while the output is far louder than that. So what was learned lasts through a phrase of any length. Learning only starts over if eight seconds pass without so clean a moment, and the loud output proves to be predictable from the track, as a leak is and a voice isn't.
+The filter learns when nobody is singing: in the introduction, and in each breath. It takes the cleanest tenth of a second so far as a breath, and all but stops learning while the output is far louder than that. So what was learned lasts through a phrase of any length. Learning only starts over if eight seconds pass without so clean a moment, and the loud output proves to be predictable from the track, as a leak is and a voice isn't. In the track's first five seconds, a harder test of that takes the place of the wait.
 
 - If the singer starts with the track, the first phrase may come out worse than it went in. The fainter the leak, the longer that lasts: 10 seconds at a tenth of the demo's level, 30 at a thirtieth, and over a minute with headphones, though by then it's barely above the hiss.
-- If the track starts before it leaks, the leak then counts as a change of room, and stays for 10 to 20 seconds. That happens with a speaker that takes a moment to wake up, or a small one that can't play an opening bass note.
+- The track may open with up to three seconds that don't leak like the song, as with a speaker that takes a moment to wake up, a small one that can't play a bass note, or a tuning note. Silence doesn't count toward that. Two seconds of the band alone then teach the room, though it takes about 0.7 of them to tell its leak from a voice. Thousands of weights need longer.
+- A speaker that comes on later than that counts as a change of room, and its leak can stay for 10 to 20 seconds. If the singer comes in just as a late speaker is noticed, it's much as if they had started with the track.
 - A long phrase keeps what was learned before it, and adds little. Two bars of introduction are enough for 768 weights, but leave the leak only about 7 dB down with 4,096.
 - A long note that's nearly a pure tone, in tune and with little vibrato, can pass for leak. If that happens over eight seconds after the last breath, the voice may be spoiled until the next one. A very soft one can be dulled sooner.
 - A very faint leak comes partly back in a long phrase. At a tenth of the demo's level it stays at least 10 dB down, and at a thirtieth about 8 dB.
@@ -85,6 +86,7 @@ Only tested:
 - After 24 random changes of the room or the speakers' volume, the leak is at least 12 dB down again.
 - On 26 other songs, with their own instruments, singers and rooms, at seven sample rates from 8 to 192 kHz and with 16 ms of weights, the leak is at least 11 dB down after the first 20 seconds, and 8 dB in every five seconds of that. The mean at each rate up to 96 kHz is at least 15 dB.
 - On 32 takes with random delays, weights, count-ins and staccato, the first two phrases gain at least 2 dB, and at most 3 dB less than if the song had been under way.
+- After 48 random openings and two seconds of the band, the first ten seconds of singing gain at most 3 dB less than with a `Remover` made when the opening ended or 0.7 seconds later, whichever does worse. If the opening leaked through another room, it's 6 dB. In 48 takes with an introduction of 0.6 to 3 seconds, an unbroken phrase gains at least 5 dB up to the eighth second, even if it's a pure note.
 - After 18 lead-ins whose track is under -63 dB and shares a hum or an offset with the microphone, the first two phrases gain at least 12 dB.
 - In 36 random sessions, with muting, pauses, headphones and a moved microphone, an offset of up to 0.05 either way costs at most 1 dB in every two seconds.
 - After a microphone that had no leak, at any level from subnormal to the loudest, a leak at half the track's level is learned within 12 seconds, at 8 kHz and with no singing. After a track that was 70 dB louder, it takes up to 150.

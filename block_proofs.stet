@@ -172,7 +172,7 @@ spec fn admitted(
 
   error = heard - filter.prediction()
   level = offset.level(heard)
-  (next_pace, gain) = pace.stepped(error - level, filter.energy(), filter.window())
   (next_limiter, cleaned) = limiter.stepped(heard, error, level)
+  (next_pace, gain) = pace.stepped(error - level, cleaned - level, filter.energy(), filter.window())
   (filter.advanced(gain, played), offset.added(cleaned), next_pace, next_limiter, cleaned)
 }

@@ -233,28 +233,31 @@ inline fn Remover.clean_sample(edit self, heard: F32, played: F32) -> F32 {
 
   is_admitted = @gate.admits(heard, played)
   level = @offset.level(heard)
-  unfaded = match edit @filter {
+  output = match edit @filter {
     :by_groups(filter) => {
       error = heard - filter.prediction()
+      cleaned = if is_admitted { @limiter.output(heard, error, level) } else { heard }
       gain = if is_admitted {
-        @pace.gain(error - level, filter.energy(), filter.window())
+        @pace.gain(error - level, cleaned - level, filter.energy(), filter.window())
       } else {
         0.0
       }
 
       filter.advance(gain, played)
       if not is_admitted { return heard }
-      error
+      cleaned
     }
     :by_samples(filter, delay) => {
       error = heard - filter.predict(flush(delay.shift(played), smallest_sample))
       if not is_admitted { return heard }
-      filter.nudge(flush_gain(@pace.gain(error - level, filter.energy(), filter.window())))
-      error
+      cleaned = @limiter.output(heard, error, level)
+      filter.nudge(
+        flush_gain(@pace.gain(error - level, cleaned - level, filter.energy(), filter.window()))
+      )
+      cleaned
     }
   }
 
-  output = @limiter.output(heard, unfaded, level)
   @offset.add(output)
   output
 }

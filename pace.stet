@@ -5,10 +5,12 @@
 // and output that's far louder than that must be singing.
 //
 // Or else the room has changed. Time can't tell which, since a phrase can last any time. So that
-// moment is kept in mind until a probe shows that the loud output comes from the track.
+// moment is kept in mind until a probe shows that the loud output comes from the track. That takes
+// eight seconds, except at the start of the track, which `Opening` looks after.
 //
 // The constants were tuned on synthesized songs: bright and dull, with loud and faint leaks.
 
+import ./opening { Opening }
 import ./probe { Probe }
 import ./rows { Row, WeightCount, larger }
 import ./stretch { Stretch }
@@ -81,6 +83,12 @@ type Levels {
   output_sum: F32 = 0.0,
 }
 
+// How far a window with this energy is learned from, from 0 to 1.
+inline fn Levels.audible(self, energy: F32) -> F32 {
+  share = larger(energy.mul_add(@per_least_energy, -1.0), 0.0)
+  if share < 1.0 { share } else { 1.0 }
+}
+
 // Each sample waits for the last one's gain, so the steps from `output` to the result are kept few.
 inline fn Levels.gain(edit self, output: F32, energy: F32) -> F32 {
   track_power = energy + @energy_floor
@@ -90,12 +98,9 @@ inline fn Levels.gain(edit self, output: F32, energy: F32) -> F32 {
   @energy_sum += track_power
   @output_sum = output.mul_add(output, @output_sum)
 
-  audible = larger(energy.mul_add(@per_least_energy, -1.0), 0.0)
-  share = if audible < 1.0 { audible } else { 1.0 }
-
   // If this overflows, the gain is zero, as it should be.
   singing = @output * (@alertness / @track)
-  share * output
+  @audible(energy) * output
     / (@output.mul_add(@caution, track_power) * singing.mul_add(singing, F32(1.0 / learning_rate)))
 }
 
@@ -109,10 +114,12 @@ pub type Pace {
   stretch: Stretch = Stretch.new(),
   breaths: Breaths = Breaths {},
   probe: Probe,
-} where 0 < frame_left <= frame_size
+  opening: Opening,
+} where 0 < frame_left <= frame_size and opening.rows == probe.rows()
 
 pub fn Pace.new(sample_rate: SampleRate, window_size: WeightCount) -> Pace {
   attack = 750.0 / F64(sample_rate)
+  probe = Probe.new(sample_rate, window_size)
   Pace {
     levels: Levels {
       kept: F32(1.0 - attack),
@@ -125,7 +132,8 @@ pub fn Pace.new(sample_rate: SampleRate, window_size: WeightCount) -> Pace {
     frame_left: sample_rate / frames_per_second,
     window_size: F64(window_size),
     attack,
-    probe: Probe.new(sample_rate, window_size),
+    opening: Opening.new(F64(sample_rate) / F64(probe.stride), window_size),
+    probe,
   }
 }
 
@@ -133,22 +141,31 @@ pub fn Pace.rows(self) -> Size { @probe.rows() }
 
 // Takes the next sample of output, and the filter's window and its energy, and returns the gain for
 // the nudge. Without the terms for singing, that's learning_rate * output / energy.
-pub inline fn Pace.gain(edit self, output: F32, energy: F32, window: [Row]) -> F32 {
+//
+// `output` has the whole prediction subtracted, and `limited` is what the limiter made of it. Only
+// that can show up an opening, or switching the microphone off would undo what's been learned.
+pub inline fn Pace.gain(edit self, output: F32, limited: F32, energy: F32, window: [Row]) -> F32 {
   require window.size == @rows()
 
-  gain = @uncounted_gain(output, energy, window)
+  gain = @uncounted_gain(output, limited, energy, window)
   @count(1)
   gain
 }
 
 // Like `gain`, for a run of up to `frame_left` samples, which the caller then has to `count`.
-pub inline fn Pace.uncounted_gain(edit self, output: F32, energy: F32, window: [Row]) -> F32 {
+pub inline fn Pace.uncounted_gain(
+  edit self,
+  output: F32,
+  limited: F32,
+  energy: F32,
+  window: [Row],
+) -> F32 {
   require window.size == @rows()
 
   claim @frame_left == old @frame_left
   claim every done in 0..@frame_left {
     identical(
-      (old self).counted(done).stepped(output, energy, window),
+      (old self).counted(done).stepped(output, limited, energy, window),
       (@counted(done + 1), result),
     )
   }
@@ -158,6 +175,9 @@ pub inline fn Pace.uncounted_gain(edit self, output: F32, energy: F32, window: [
   if @probe.is_due() {
     @gather_sums()
     @probe.learn(F64(output), F64(energy), window, @worth(energy))
+    if not @opening.is_over() {
+      @opening.learn(F64(limited), F64(energy), window, F64(@levels.audible(energy)))
+    }
   }
 
   gain
@@ -168,13 +188,19 @@ pub inline fn Pace.count(edit self, samples: Size) {
 }
 
 // A claim can't call a method that edits, so these two make the call on a copy.
-pub fn Pace.stepped(take self, output: F32, energy: F32, window: [Row]) -> (Pace, F32) {
+pub fn Pace.stepped(
+  take self,
+  output: F32,
+  limited: F32,
+  energy: F32,
+  window: [Row],
+) -> (Pace, F32) {
   require window.size == @rows()
 
   claim never panics
   claim terminates
 
-  gain = @gain(output, energy, window)
+  gain = @gain(output, limited, energy, window)
   (self, gain)
 }
 
@@ -209,6 +235,7 @@ fn Pace.end_frame(edit self) {
   @frame_left = @frame_size
   (track, output) = (frame.energy / @window_size, frame.output + output_floor * F64(@frame_size))
   cleanness = @stretch.end_frame(track, output, @window_size / F64(@frame_size))
+  @breaths.forget_above(@opening.end_frame(track / output, @breaths.cleanest))
   @breaths.add(track, output, cleanness, @probe.end_frame())
 
   scale = @attack * @window_size / learning_rate.sqrt()
@@ -225,6 +252,15 @@ type Breaths {
   cleanest: F64 = 0.0,
   track_peak: F64 = 0.0,
 } where position < memory_seconds * frames_per_second
+
+fn Breaths.forget_above(edit self, most: F64) {
+  if most >= @cleanest { return }
+
+  // A loud opening mustn't keep a soft band's frames from taking the place of what's forgotten.
+  @track_peak *= most / @cleanest
+  @cleanest = most
+  for edit best in @seconds { best = min(best, most) }
+}
 
 fn Breaths.add(edit self, track: F64, output: F64, cleanness: F64, unexplained: F64) {
   @track_peak = max(track, peak_decay * @track_peak)

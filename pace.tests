@@ -13,7 +13,7 @@ fn Pace.hold(edit self, tenths: Int, track: F64, output: F64, is_leak: Bool = fa
     if i < 64 { continue }
 
     heard = if is_leak { sign * output } else { output }
-    gain = F64(@gain(F32(heard), filter.energy(), filter.window()))
+    gain = F64(@gain(F32(heard), F32(heard), filter.energy(), filter.window()))
     share = gain / (learning_rate * heard / F64(filter.energy()))
   }
 

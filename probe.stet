@@ -5,7 +5,7 @@
 // predicts is never subtracted, so it may chase the voice freely, and it only needs a few of the
 // samples.
 
-import ./rows { Row, WeightCount, dot, flush, lanes, smallest_gain }
+import ./rows { Row, WeightCount, add_scaled, dot, flush, lanes, shrink, smallest_gain }
 
 const samples_per_second = 3000
 
@@ -24,7 +24,7 @@ const smallest_energy = 1e-8
 
 pub type Probe {
   weights: List<Row>,
-  stride: Size,
+  pub readonly stride: Size,
   skipped: Size = 0,
   decay: F64,
   total_worth: F64 = 0.0,
@@ -68,11 +68,7 @@ pub inline fn Probe.learn(edit self, output: F64, energy: F64, window: [Row], wo
   step = eagerness * worth / (eagerness * worth + @total_worth)
 
   gain = flush(F32(error * (step / (energy + smallest_energy))), smallest_gain)
-  for at, samples in window {
-    var row = @weights[at]
-    for k in 0..lanes { row[k] = gain.mul_add(samples[k], row[k]) }
-    @weights[at] = row
-  }
+  add_scaled(edit @weights, gain, window)
 }
 
 // Returns the share of the output's power that the probe didn't predict, in this frame or the last,
@@ -82,13 +78,7 @@ pub fn Probe.end_frame(edit self) -> F64 {
 
   // Weights that do worse than none are dropped, the more the worse they do. Unlearning them could
   // take many breaths, as after loud singing over a faint track.
-  if unexplained > 1.0 {
-    for edit row in @weights {
-      for k in 0..lanes {
-        row[k] = flush(F32(F64(row[k]) / unexplained), smallest_gain)
-      }
-    }
-  }
+  if unexplained > 1.0 { shrink(edit @weights, unexplained) }
 
   max(replace(edit @last_unexplained, unexplained), unexplained)
 }

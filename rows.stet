@@ -50,6 +50,23 @@ pub inline fn dot(weights: [Row], window: [Row]) -> F32 {
   add_up(sums)
 }
 
+// Adds `gain` times its sample to each weight.
+pub inline fn add_scaled(edit weights: [Row], gain: F32, window: [Row]) {
+  require window.size == weights.size
+
+  for at, samples in window {
+    var row = weights[at]
+    for k in 0..lanes { row[k] = gain.mul_add(samples[k], row[k]) }
+    weights[at] = row
+  }
+}
+
+pub inline fn shrink(edit weights: [Row], divisor: F64) {
+  for edit row in weights {
+    for k in 0..lanes { row[k] = flush(F32(F64(row[k]) / divisor), smallest_gain) }
+  }
+}
+
 // Adds by halves. The order is the same on every processor, and so is the answer.
 pub inline fn add_up(sums: [Row; rows_per_pass]) -> F32 {
   var sixteen = [F32(0); 16], eight = [F32(0); 8], four = [F32(0); 4]

@@ -155,9 +155,10 @@ inline fn clean_in_group(
 
   error = heard - running.prediction()
   level = offset.level(heard)
-  gain = pace.uncounted_gain(error - level, running.energy(), filter.window_at(place))
-  filter.step(edit running, edit sums, place, gain, played)
   output = limiter.output(heard, error, level)
+  gain =
+    pace.uncounted_gain(error - level, output - level, running.energy(), filter.window_at(place))
+  filter.step(edit running, edit sums, place, gain, played)
   offset.add(output)
   output
 }

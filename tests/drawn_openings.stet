@@ -62,7 +62,8 @@ fn Take.cleaned(self, recorded: [F32], track: [F32]) -> List<F32> {
 type Opening = late_speaker | swelling_speaker | other_room | lost_note | tuning_note | late_tuning
 
 // The band plays alone for two seconds after the opening. The next ten have to gain about as much
-// as if the remover had been made when the opening was over.
+// as if the remover had been made when the opening was over, or 0.7 seconds later. It takes that
+// long to tell the leak from a voice, and a chord that's only played in that time isn't learned.
 fn is_learned(seed: Int, demo: Demo) -> Bool {
   var rng = random.new(seed)
   drawn = Take.draw(edit rng, demo, seed / Opening.all.size % 2 == 0)
@@ -98,13 +99,14 @@ fn is_learned(seed: Int, demo: Demo) -> Bool {
   (start, end) = (over + 2 * rate, over + 12 * rate)
   voice = silenced(silence(before.size) + drawn.voice, start)
   recorded = song.record(voice, leak)
-  whole = drawn.cleaned(recorded, track)
-  joined = recorded[..over] + drawn.cleaned(recorded[over..], track[over..])
-  gains = [whole, joined].map(audio => {
+  gains = [0, over, over + rate * 7 / 10].map(made => {
+    audio = recorded[..made] + drawn.cleaned(recorded[made..], track[made..])
     song.improvement(voice[start..end], recorded[start..end], audio[start..end])
   })
 
-  meets("opening {seed}, {opening.name} at {rate} Hz", gains[0], gains[1] - 3.0)
+  // Another room also leaves wrong weights, which stay wrong for chords that haven't come again.
+  least = min(gains[1], gains[2]) - if opening is :other_room { 6.0 } else { 3.0 }
+  meets("opening {seed}, {opening.name} at {rate} Hz", gains[0], least)
 }
 
 type Phrase = bright | mellow | pure | nearly_pure

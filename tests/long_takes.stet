@@ -12,7 +12,8 @@ import random
 import ./plain
 import /demo/song
 
-const seconds = 16
+// How long a take goes on after the room has changed.
+const seconds_after = 13
 const tolerance: F32 = 1e-5
 
 // How many decibels the difference has to be under the leak that the weights leave.
@@ -26,24 +27,25 @@ const hardest_seeds = [282, 324, 672, 845, 1082, 1198, 1358, 1594, 1690, 1984]
 
 data Take { delay: Size, track: List<F32>, voice: List<F32>, recorded: List<F32> }
 
-fn tone(edit rng: random.Rng, rate: Size, level: F64) -> List<F32> {
+fn tone(edit rng: random.Rng, seconds: Size, rate: Size, level: F64) -> List<F32> {
   pitch = 100.0 + 1900.0 * rng.float()
   List.filled_by(seconds * rate, i => F32(level * (tau * pitch * F64(i) / F64(rate)).sin()))
 }
 
-// Noise and a tone, through four echoes that change after three seconds. Half of the takes have
+// Noise and a tone, through four echoes that change at the second `change`. Half of the takes have
 // bursts of another tone for a voice, and half have a microphone that hisses.
-fn Take.new(seed: Int, rate: Size) -> Take {
+fn Take.new(seed: Int, rate: Size, change: Size) -> Take {
+  seconds = change + seconds_after
   var rng = random.new(seed)
   delay = rng.below(60)
   noise = 0.3 * 0.03.pow(rng.float())
-  track = tone(edit rng, rate, 0.3 * rng.float())
+  track = tone(edit rng, seconds, rate, 0.3 * rng.float())
     .map(sample => sample + F32(noise * (2.0 * rng.float() - 1.0)))
   echoes = List.filled_by(4, _ => song.Echo { lag: rng.below(64), gain: F32(rng.float() - 0.5) })
   var leak = song.leak(track, echoes, delay)
-  for edit sample in leak[3 * rate..] { sample *= -0.7 }
+  for edit sample in leak[change * rate..] { sample *= -0.7 }
 
-  var voice = tone(edit rng, rate, if seed % 2 == 0 { 0.0 } else { 0.3 * rng.float() })
+  var voice = tone(edit rng, seconds, rate, if seed % 2 == 0 { 0.0 } else { 0.3 * rng.float() })
   burst = rng.between(rate / 4, 2 * rate)
   for i in 0..voice.size {
     if i / burst % 2 == 0 { voice[i] = 0.0 }
@@ -60,10 +62,15 @@ fn power_of_difference(a: [F32], b: [F32]) -> F64 {
   sum
 }
 
-type Verdict = differs | agrees | agrees_and_starts_over
+type Verdict = differs | agrees | starts_over_at_once | starts_over_later
 
-fn compare(seed: Int, rate: leakremover.SampleRate, weights: leakremover.WeightCount) -> Verdict {
-  Take { delay, track, voice, recorded } = Take(seed, rate)
+fn compare(
+  seed: Int,
+  rate: leakremover.SampleRate,
+  weights: leakremover.WeightCount,
+  change: Size = 3,
+) -> Verdict {
+  Take { delay, track, voice, recorded } = Take(seed, rate, change)
   settings = Settings { sample_rate: rate, delay, weights }
   var remover = Remover.new(settings), actual = copy recorded
   remover.clean(edit actual, track)
@@ -91,14 +98,15 @@ fn compare(seed: Int, rate: leakremover.SampleRate, weights: leakremover.WeightC
     return :differs
   }
 
-  // The old leak is still being subtracted in the fifth second, and the new one is gone in the
-  // last.
-  gain = [4, seconds - 1].map(second => {
+  // Whether the old leak is still being subtracted a second after the change, and the new one is
+  // gone at the end.
+  gain = [change + 1, change + seconds_after - 1].map(second => {
     (start, end) = (second * rate, (second + 1) * rate)
     song.improvement(voice[start..end], recorded[start..end], actual[start..end])
   })
 
-  if gain[0] < 0.0 and gain[1] > 6.0 { :agrees_and_starts_over } else { :agrees }
+  if gain[1] <= 6.0 { return :agrees }
+  if gain[0] < 0.0 { :starts_over_later } else { :starts_over_at_once }
 }
 
 fn main() -> u8 {
@@ -110,7 +118,16 @@ fn main() -> u8 {
     // With no hiss, these are cleaned until nothing but rounding is left.
     + [16, 20, 28, 32, 33].map(seed => compare(seed, 192_000, 64))
 
-  restarts = verdicts.count(verdict => verdict is :agrees_and_starts_over)
-  Console.print("learning started over in {restarts} of {verdicts.size} takes")
-  if verdicts.has(:differs) or restarts < verdicts.size / 3 { 1 } else { 0 }
+  // Those change just in time to count as an opening, and these don't.
+  late = List.filled_by(200, seed => compare(seed, 8000, 64, change: 6))
+    + List.filled_by(12, seed => compare(seed, 11_025, 320, change: 6))
+    + List.filled_by(12, seed => compare(seed, 44_100, 128, change: 6))
+    + [0, 20, 28, 32].map(seed => compare(seed, 192_000, 64, change: 6))
+
+  at_once = verdicts.count(verdict => verdict is :starts_over_at_once)
+  later = late.count(verdict => verdict is :starts_over_later)
+  Console.print("learning started over at once in {at_once} of {verdicts.size} takes")
+  Console.print("it started over later in {later} of {late.size}")
+  is_covered = at_once >= verdicts.size / 3 and later >= late.size / 3
+  if is_covered and not (verdicts + late).has(:differs) { 0 } else { 1 }
 }

@@ -1,5 +1,6 @@
 // An opening that doesn't leak like the song doesn't keep the introduction from teaching the room.
 
+import random
 import ./session { Session, meets, scaled, settings, silence, silenced, sine, size }
 import /demo/song { beat, sample_rate }
 
@@ -10,17 +11,27 @@ fn main() -> u8 {
   leak = leaked(track)
   bass = sine(55.0, 0.15, 4 * beat, sample_rate)
   tuning = sine(440.0, 0.2, 3 * sample_rate, sample_rate) + silence(sample_rate)
+  ringing = List.filled_by(3 * sample_rate, i => tuning[i] * F32((-F64(i) / 30_000.0).exp()))
+  var rng = random.new(1)
+  cough = silenced(List.filled_by(ringing.size, _ => F32(0.1 * rng.normal())), 130_000)
 
   late = Session(track, voice, silenced(leak, sample_rate / 10))
   later = Session(track, voice, silenced(leak, 2 * sample_rate))
+  too_late = Session(track, voice, silenced(leak, 6 * sample_rate))
   small = Session(bass + track, silence(bass.size) + voice, silence(bass.size) + leak)
   tuned = Session(tuning + track, silence(tuning.size) + voice, leaked(tuning + track))
   short = Session(track, silenced(song.voice(size, intro_bars: 0), beat), scaled(leak, 0.1))
+  (blare, soft) = (scaled(tuning, 4.0), scaled(track, 0.05))
+  blared = Session(blare + soft, silence(blare.size) + voice, leaked(blare + soft))
+  rung = Session(ringing + track, cough + voice, silence(ringing.size) + leak)
   results = [
     meets("a speaker that's 0.1 s late", late.gain(5, 15), 13.0),
     meets("a speaker that's 2 s late", later.gain(5, 15), 10.0),
+    meets("a speaker that's 6 s late, as a change of room", too_late.gain(26, 60), 12.0),
     meets("a bass note that doesn't leak", small.gain(5, 15), 12.0),
     meets("a tuning note", tuned.gain(10, 20), 13.0),
+    meets("a loud note and a soft band", blared.gain(10, 20), 12.0),
+    meets("a cough as a note dies away", rung.gain(10, 20), 13.0),
     meets("an introduction of one beat", short.gain(5, 15), 12.0),
   ]
 

@@ -3,6 +3,61 @@
 
 fn is_silent(audio: [F32]) -> Bool { audio.find_last_where(x => x != 0.0) is none }
 
+// A filter for the track's first five seconds. If its weights still predict the output when they're
+// three frames old, and that isn't a pure tone, then earlier clean frames weren't breaths.
+type Opening {
+  weights: List<F32>,
+  // The weights at the start of each frame.
+  past: List<List<F32>>,
+  sounded: F64 = 0.0,
+  // Each sample of output, after 16 zeros, and this frame's errors by the old and current weights.
+  outputs: List<F64> = List.filled(16, 0.0),
+  errors: List<(F64, F64)> = [],
+  // Each frame's doubt and cleanness.
+  frames: List<(F64, F64)> = List.filled(2, (1.0, 0.0)),
+}
+
+fn Opening.learn(edit self, output: F64, window: [F32], energy: F64, audible: F64) {
+  earlier = @past[max(0, @past.size - 3)]
+  var old_guess = F32(0), guess = F32(0)
+  for i, sample in window {
+    old_guess += earlier[i] * sample
+    guess += @weights[i] * sample
+  }
+
+  gain = F32(0.6 * audible * (output - F64(guess)) / (energy + 1e-20))
+  for i, sample in window { @weights[i] = gain.mul_add(sample, @weights[i]) }
+  @sounded += audible
+  @outputs.push(output)
+  @errors.push((output - F64(old_guess), output - F64(guess)))
+}
+
+// Returns the cleanness that the cleanest frame may keep.
+fn Opening.end_frame(edit self, cleanness: F64, cleanest: F64) -> F64 {
+  var power = 1e-20, middles = 1e-20, sides = 0.0, products = 0.0
+  for i in @outputs.size - @errors.size..@outputs.size {
+    (middle, both) = (@outputs[i - 8], @outputs[i - 16] + @outputs[i])
+    power += @outputs[i].powi(2)
+    middles += middle * middle
+    sides += both * both
+    products += middle * both
+  }
+
+  impurity = sides / middles - (products / middles).powi(2)
+  missed = (@errors.sum(errors => errors.0.powi(2)) + 1e-20) / power
+  @frames.push((max(missed, 1.0 - 2.0 * impurity), cleanness))
+
+  left = (@errors.sum(errors => errors.1.powi(2)) + 1e-20) / power
+  if left > 1.0 { @weights = @weights.map(weight => F32(F64(weight) / left)) }
+  @past.push(@weights)
+  @errors.clear()
+
+  last = @frames.last_items(3)
+  doubt = last.sum(frame => frame.0) / 3.0
+  best = max(last[0].1, max(last[1].1, last[2].1))
+  if doubt < 0.15 { max(4.0 * best, cleanest * (doubt / 0.15).powi(16)) } else { cleanest }
+}
+
 pub fn clean(microphone: [F32], track: [F32], rate: Int, delay: Size, size: Size) -> List<F32> {
   run(microphone, track, rate, delay, size).output
 }
@@ -29,6 +84,8 @@ pub fn run(
   var probe = List.filled(size, F32(0)), probed = List<(F64, F64)>()
   var stretch = List<(F64, F64)>(), by_place = [0.0; 32]
   var heard_peaks = [0.0; 2], cleaned_peaks = [0.0; 2], offset = 0.0, averaged = 0
+  var opening = Opening { weights, past: [weights] }
+  opening_size = 5.0 * F64(rate) / F64(rate / 3000)
   var counted = 0, total_worth = 0.0, left_before = 1.0
   for now, heard in microphone {
     is_muted = now >= 31 and is_silent(microphone[now - 31..now + 1])
@@ -68,10 +125,10 @@ pub fn run(
 
     // Nothing is learned or judged from the offset, the output's mean over a quarter second.
     (error, judged) = (cleaned - offset, shown - offset)
+    limited = F64(if guide.is_empty() { output[now] } else { guide[now] }) - offset
     if averaged > 0 or heard != 0.0 {
       averaged = min(averaged + 1, rate / 4)
-      offset += (F64(if guide.is_empty() { output[now] } else { guide[now] }) - offset)
-        / F64(averaged)
+      offset += limited / F64(averaged)
     }
 
     track_power = energy / F64(size) + 1e-10
@@ -79,7 +136,8 @@ pub fn run(
     output_level = max(power, output_level * (1.0 - 96.0 / F64(rate)))
     track_level = max(track_power, track_level * (1.0 - 96.0 / F64(rate)))
     ratio = (output_level / track_level * cleanest / 45.0).powi(2)
-    step = 0.04 / (1.0 + ratio) * (energy / F64(size) / 5e-7 - 1.0).clamp(0.0, 1.0)
+    audible = (energy / F64(size) / 5e-7 - 1.0).clamp(0.0, 1.0)
+    step = 0.04 / (1.0 + ratio) * audible
     gain = F32(step * error / (F64(size) * (track_power + 3.0 * output_level)))
     for i in 0..size { weights[i] = gain.mul_add(window[i], weights[i]) }
 
@@ -96,6 +154,7 @@ pub fn run(
       total_worth += worth + 1e-20 - total_worth * F64(stride) / (2.0 * F64(rate))
       probe_gain = F32(worth / (worth + total_worth / 300.0) * missed / (energy + 1e-8))
       for i in 0..size { probe[i] = probe_gain.mul_add(window[i], probe[i]) }
+      if opening.sounded < opening_size { opening.learn(limited, window, energy, audible) }
     }
 
     frame.push((track_power, judged * judged + 1e-12))
@@ -122,6 +181,15 @@ pub fn run(
       }
 
       loudness = frame.sum(powers => powers.0)
+      if opening.sounded < opening_size {
+        believed = opening.end_frame(loudness / frame.sum(powers => powers.1), cleanest)
+        if believed < cleanest {
+          peak *= believed / cleanest
+          cleanest = believed
+          cleanness = cleanness.map(each_frame => min(each_frame, believed))
+        }
+      }
+
       peak = max(loudness, peak * 0.993)
       if loudness >= peak / 1000.0 {
         cleanness.push(stretch_cleanness)
