@@ -93,4 +93,4 @@ Only tested:
 - On a second of extreme audio, the weights don't blow up behind the limiter. Through five minutes of a pure note, and the band's return, the output stays within 1.5 times the voice and the leak together, and the leak is then learned again.
 - The delay is exact to the sample, a muted microphone stays silent after its click, one that only hisses isn't given the track, and what was learned lasts through muting and through a pause.
 
-No test checks the speed, or that vector instructions are used. Run the benchmark for that.
+On x86-64, test/vector_code.sh reads the machine code, and checks that both filters predict and nudge with whole vectors, in their copies for AVX2 and for AVX-512. No test checks the speed. Run the benchmark for that.
