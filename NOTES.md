@@ -19,7 +19,7 @@
 - After 32 zeros in a row, the microphone counts as muted. Its output stays silent, and what was learned is kept.
 - Once the track has been silent for `delay + weights` samples, the recording is untouched until it plays again, and what was learned is kept.
 - If an opening that doesn't leak like the song is over within the first three seconds in which the track is above -63 dB, two seconds of the band alone teach the room. A speaker that comes on later counts as a change of room.
-- In the track's first five seconds, output is taken for leak sooner only if it stays in step with the track for over half a second, and isn't close to a pure tone.
+- In the track's first five seconds of sound, output is taken for leak sooner only if it stays in step with the track for over half a second, and isn't close to a pure tone.
 - However quiet the microphone was before, as with headphones, a new leak is learned in 8 to 12 seconds if nobody sings, or about 14 if it's twice as loud as the track.
 - The output isn't clipped at full scale. The prediction is faded out as the peak that it leaves goes from two to three times the recording's, over the last 50 ms or so, with or without the offset.
 - An offset from -0.05 to 0.05 costs at most 1 dB, and stays in the output. It's taken to be the output's mean over the last quarter second or so.

@@ -45,9 +45,9 @@ It synthesizes three minutes of band, voice and room at 48 kHz, cleans them, and
     stet build bench/main.stet -o tmp/bench
     tmp/bench
 
-That cleans ten three-minute songs at 48 kHz, with a delay of 2,400 and 768 weights, in blocks of 64 to 512 samples. A song takes 0.3 to 0.6 seconds on one core of a shared, recent Xeon, and about half as long again without AVX-512. The plain version in the tests takes 6 to 11 seconds. A `Remover` with those settings holds about 29 KB.
+That cleans ten three-minute songs at 48 kHz, with a delay of 2,400 and 768 weights, in blocks of 64 to 512 samples. A song takes 0.3 to 0.6 seconds on one core of a shared, recent Xeon, and about half as long again without AVX-512. The plain version in the tests takes 6 to 11 seconds. A `Remover` with those settings holds about 41 KB. The track's first five seconds take about a sixth longer than the rest.
 
-With a `delay` of 24 or more, the track is known far enough ahead for one pass over the weights to serve eight samples. A shorter delay takes about 1.7 times as long. A recording that's all subnormal floats (under 1e-38) takes about five times as long.
+With a `delay` of 24 or more, the track is known far enough ahead for one pass over the weights to serve eight samples. A shorter delay takes about 1.7 times as long. A recording that's all subnormal floats (under 1e-38) takes 5 to 15 times as long.
 
 ## What to expect
 
@@ -56,8 +56,8 @@ The filter learns when nobody is singing: in the introduction, and in each breat
 - If the singer starts with the track, the first phrase may come out worse than it went in. The fainter the leak, the longer that lasts: 10 seconds at a tenth of the demo's level, 30 at a thirtieth, and over a minute with headphones, though by then it's barely above the hiss.
 - The track may open with up to three seconds that don't leak like the song, as with a speaker that takes a moment to wake up, a small one that can't play a bass note, or a tuning note. Silence doesn't count toward that. Two seconds of the band alone then teach the room, though it takes about 0.7 of them to tell its leak from a voice. Thousands of weights need longer.
 - A speaker that comes on later than that counts as a change of room, and its leak can stay for 10 to 20 seconds. If the singer comes in just as a late speaker is noticed, it's much as if they had started with the track.
-- A long phrase keeps what was learned before it, and adds little. Two bars of introduction are enough for 768 weights, but leave the leak only about 7 dB down with 4,096.
-- A long note that's nearly a pure tone, in tune and with little vibrato, can pass for leak. If that happens over eight seconds after the last breath, the voice may be spoiled until the next one. A very soft one can be dulled sooner.
+- A long phrase keeps what was learned before it, and adds little. Two bars of introduction are enough for 768 weights, but leave the leak only about 8 dB down with 4,096.
+- A long note that's nearly a pure tone, in tune and with little vibrato, can pass for leak. If that happens over eight seconds after the last breath, the voice may be spoiled until the next one. A very soft one can be dulled sooner. So can one in the track's first five seconds that has strong harmonics, and stays exactly in step with a held chord for over half a second, since that's just what a late speaker sounds like.
 - A very faint leak comes partly back in a long phrase. At a tenth of the demo's level it stays at least 10 dB down, and at a thirtieth about 8 dB.
 - If the microphone or the speaker moves, the old leak is still subtracted for about eight seconds, unless that makes the recording two or three times as loud, and the new one is learned over the next few breaths. That takes a moment when the singer is much quieter than the leak, so it waits for as long as the singing is unbroken. A track that's more like noise than notes can take a few breaths longer. Make a new `Remover` when you know that the path has changed, as when headphones are plugged in.
 - A track that drops by more than 30 dB isn't used to judge breaths until its old level has sunk out of memory, at 0.3 dB a second. A change of room in that time goes unnoticed.
@@ -80,7 +80,7 @@ The proofs stop there. They show that a block gives what its samples would one a
 
 Only tested:
 - The output is within 0.00001 of a plain version's on 260 takes with random settings of up to 7.5 seconds, on generated audio, and on the whole song, with and without long phrases and a microphone that's moved.
-- That bound doesn't hold for every take. Rounding shifts the moment at which learning starts over, and the two can then be further apart for a few seconds. Of 2,000 takes of 16 seconds with a changed room, one in 16 was over it, and the worst was 0.002, which is about as far as the plain version moves if it just sums backward. On 238 such takes, the difference is tested to be 50 dB under the leak that the weights leave, and within 0.00001 if the plain version judges how fast to learn from the package's output.
+- That bound doesn't hold for every take. Rounding shifts the moment at which learning starts over, and the two can then be further apart for a few seconds. Of 2,178 takes of 16 or 19 seconds with a changed room, one in 13 was over it, and the worst was 0.0006. On 471 such takes, the difference is tested to be at most 0.002, 50 dB under the leak that the weights leave, and within 0.00001 if the plain version judges how fast to learn from the package's output.
 - On the demo's song at 48 kHz, the leak goes down by at least 12 dB in ten kinds of session, including very loud singing and a microphone that's moved.
 - On that song, with the default weights, through phrases of 9 seconds and more, the leak stays at least 12 dB down in every five seconds, or 10 dB if it's faint. That includes six ballads in a soft, mellow voice. It stays 10 dB down in 24 sessions with random rooms, levels and breaths.
 - After 24 random changes of the room or the speakers' volume, the leak is at least 12 dB down again.

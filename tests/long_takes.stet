@@ -22,7 +22,7 @@ const least_margin = 50.0
 // How far apart any sample may be when the plain version runs by itself.
 const furthest: F32 = 0.002
 
-// These have drifted furthest of the first 2,000, apart from 282, where only the package drifts.
+// These were once found to drift furthest of the first 2,000.
 const hardest_seeds = [282, 324, 672, 845, 1082, 1198, 1358, 1594, 1690, 1984]
 
 data Take { delay: Size, track: List<F32>, voice: List<F32>, recorded: List<F32> }
@@ -118,7 +118,7 @@ fn main() -> u8 {
     // With no hiss, these are cleaned until nothing but rounding is left.
     + [16, 20, 28, 32, 33].map(seed => compare(seed, 192_000, 64))
 
-  // Those change just in time to count as an opening, and these don't.
+  // The takes above change just in time for their start to count as an opening, and these don't.
   late = List.filled_by(200, seed => compare(seed, 8000, 64, change: 6))
     + List.filled_by(12, seed => compare(seed, 11_025, 320, change: 6))
     + List.filled_by(12, seed => compare(seed, 44_100, 128, change: 6))
