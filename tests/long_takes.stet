@@ -109,25 +109,32 @@ fn compare(
   if gain[0] < 0.0 { :starts_over_later } else { :starts_over_at_once }
 }
 
-fn main() -> u8 {
-  verdicts = List.filled_by(200, seed => compare(seed, 8000, 64))
+// The room changes just in time for what came before to count as an opening.
+fn early_changes() -> List<Verdict> {
+  List.filled_by(200, seed => compare(seed, 8000, 64))
     + hardest_seeds.map(seed => compare(seed, 8000, 64))
     + List.filled_by(12, seed => compare(seed, 11_025, 320))
     + List.filled_by(12, seed => compare(seed, 44_100, 128))
     + List.filled_by(4, seed => compare(seed, 192_000, 64))
     // With no hiss, these are cleaned until nothing but rounding is left.
     + [16, 20, 28, 32, 33].map(seed => compare(seed, 192_000, 64))
+}
 
-  // The takes above change just in time for their start to count as an opening, and these don't.
-  late = List.filled_by(200, seed => compare(seed, 8000, 64, change: 6))
+fn late_changes() -> List<Verdict> {
+  List.filled_by(200, seed => compare(seed, 8000, 64, change: 6))
     + List.filled_by(12, seed => compare(seed, 11_025, 320, change: 6))
     + List.filled_by(12, seed => compare(seed, 44_100, 128, change: 6))
     + [0, 20, 28, 32].map(seed => compare(seed, 192_000, 64, change: 6))
+}
 
-  at_once = verdicts.count(verdict => verdict is :starts_over_at_once)
-  later = late.count(verdict => verdict is :starts_over_later)
-  Console.print("learning started over at once in {at_once} of {verdicts.size} takes")
-  Console.print("it started over later in {later} of {late.size}")
-  is_covered = at_once >= verdicts.size / 3 and later >= late.size / 3
-  if is_covered and not (verdicts + late).has(:differs) { 0 } else { 1 }
+fn main() -> u8 {
+  (verdicts, usual) = if Env.args() is ["late"] {
+    (late_changes(), Verdict.starts_over_later)
+  } else {
+    (early_changes(), Verdict.starts_over_at_once)
+  }
+
+  restarts = verdicts.count(verdict => verdict == usual)
+  Console.print("{usual.name} in {restarts} of {verdicts.size} takes")
+  if verdicts.has(:differs) or restarts < verdicts.size / 3 { 1 } else { 0 }
 }
