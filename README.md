@@ -57,7 +57,7 @@ The filter learns when nobody is singing: in the introduction, and in each breat
 - The track may open with up to three seconds that don't leak like the song, as with a speaker that takes a moment to wake up, a small one that can't play a bass note, or a tuning note. Silence doesn't count toward that. Two seconds of the band alone then teach the room, though it takes about 0.7 of them to tell its leak from a voice. Thousands of weights need longer.
 - A speaker that comes on later than that counts as a change of room, and its leak can stay for 10 to 20 seconds. If the singer comes in just as a late speaker is noticed, it's much as if they had started with the track.
 - A long phrase keeps what was learned before it, and adds little. Two bars of introduction are enough for 768 weights, but leave the leak only about 8 dB down with 4,096.
-- A long note that's nearly a pure tone, in tune and with little vibrato, can pass for leak. If that happens over eight seconds after the last breath, the voice may be spoiled until the next one. A very soft one can be dulled sooner. So can one in the track's first five seconds that has strong harmonics, and stays exactly in step with a held chord for over half a second, since that's just what a late speaker sounds like.
+- A long note that's nearly a pure tone, in tune and with little vibrato, can pass for leak. If that happens over eight seconds after the last breath, the voice may be spoiled until the next one. A very soft one can be dulled sooner. In the track's first five seconds, a note can also be spoiled if it has strong harmonics, and stays exactly in step with a held chord for over half a second, since that's just what a late speaker sounds like.
 - A very faint leak comes partly back in a long phrase. At a tenth of the demo's level it stays at least 10 dB down, and at a thirtieth about 8 dB.
 - If the microphone or the speaker moves, the old leak is still subtracted for about eight seconds, unless that makes the recording two or three times as loud, and the new one is learned over the next few breaths. That takes a moment when the singer is much quieter than the leak, so it waits for as long as the singing is unbroken. A track that's more like noise than notes can take a few breaths longer. Make a new `Remover` when you know that the path has changed, as when headphones are plugged in.
 - A track that drops by more than 30 dB isn't used to judge breaths until its old level has sunk out of memory, at 0.3 dB a second. A change of room in that time goes unnoticed.
