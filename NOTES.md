@@ -2,22 +2,25 @@
 
 ## Rules that must always hold
 1. If the track is silent throughout, my recording comes through untouched, offset and all.
-2. However the app cuts the audio into blocks, I get exactly the same result.
-3. What I get is what a plain filter would give, apart from rounding.
+2. However the app cuts the audio into blocks, the same delay is found at the same sample, and I get exactly the same result.
+3. What I get is what a plain filter would give, apart from rounding, if it's told when the delay was set, and to what.
 4. The track gets much quieter in my recording, and once the room has been learned, singing a long phrase, loud or soft, doesn't bring it back or spoil my voice.
 5. A bad block changes neither my recording nor what has been learned.
 6. Cleaning a block never allocates memory or crashes, so it's safe in an audio callback.
 7. My recording never comes out more than twice as loud as it has been.
 8. If my speaker wakes a moment late, or the track opens with a tuning note, the introduction is still enough to learn the room.
 9. A constant offset in my microphone doesn't bring the track back or spoil my voice.
+10. Until the delay is found, my recording comes through untouched, so with headphones it's untouched for the whole song.
+
+With a search, these hold apart from the time that finding takes.
 
 ## Other rules
-- Nudges may reach the weights late, so long as every prediction is as if they hadn't, apart from rounding. A filter by Fourier transforms isn't wanted.
+- Nudges may reach the weights late, so long as every prediction is as if they hadn't, apart from rounding. A filter by Fourier transforms isn't wanted, but the search may use any method.
 - Just after learning starts over, the output may be 0.002 from the plain version's, so long as that's 50 dB under the leak that the weights leave.
 - Learning a changed room without the app's help matters more than sparing a pure note that has gone ten seconds with no breath.
 - The limits in tests/singing.stet, and the first eight in tests/long_phrases.stet, are how much of the leak the owner says has to go.
 - After 32 zeros in a row, the microphone counts as muted. Its output stays silent, and what was learned is kept.
-- Once the track has been silent for `delay + weights` samples, the recording is untouched until it plays again, and what was learned is kept.
+- Once the track has been silent for `delay + weights` samples, or `longest_delay + weights` with a search, the recording is untouched until it plays again, and what was learned is kept.
 - If an opening that doesn't leak like the song is over within the first three seconds in which the track is above -63 dB, two seconds of the band alone teach the room. A speaker that comes on later counts as a change of room.
 - In the track's first five seconds of sound, output is taken for leak sooner only if it stays in step with the track for over half a second, and isn't close to a pure tone.
 - However quiet the microphone was before, as with headphones, a new leak is learned in 8 to 12 seconds if nobody sings, or about 14 if it's twice as loud as the track.
@@ -26,3 +29,10 @@
 - No output counts as quieter than -120 dB when breaths are judged.
 - Learning slows for a track under -60 dB, and stops at -63 dB. What was learned is still subtracted.
 - Track samples under 1e-10 (-200 dB) are filtered as zeros.
+- The longest delay is from 0 to one second's worth of samples. Any other is a bad setting, and so is giving it along with a delay other than 0.
+- The search is for the strongest echo, of either sign, from 0 to the longest delay. The delay used is from a sixteenth to a quarter of the weights before it, or 0 if there's no room for that.
+- A band with drums is found within two seconds of its leak reaching the microphone, with or without singing. A voice, an offset or a muted microphone is never taken for an echo.
+- If the strongest echo leaves the first half of the weights' span, and is within the longest delay, a new delay is in use within five seconds of a band with drums. A smaller move is a change of room.
+- Otherwise the delay stays, and so does what was learned: through long phrases, pauses, muting and headphones. It doesn't go back and forth between echoes that are about as strong.
+- A remover that's given its delay never searches, and answers with that delay when it's asked.
+- With a search up to 24,000 samples at 48 kHz, a song takes at most three times as long as without, and no block of 64 samples takes longer to clean than to play.
