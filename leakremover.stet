@@ -2,19 +2,14 @@
 
 pub module
 
-part block_proofs, loudness_proofs, silence_proofs, whole_groups
+part block_proofs, loudness_proofs, silence_proofs
 
 must not panic
 
-import ./delay_line { DelayLine }
-import ./gate { Gate }
-import ./group_filter { GroupFilter, Running, Sums, no_sums }
-import ./limiter { Limiter }
-import ./offset { Offset }
-import ./pace { Pace }
-import ./rows { flush, flush_gain, smallest_sample }
-import ./sample_filter { SampleFilter }
-import ./tape { Place, group, lookahead }
+import ./by_samples { Block, Stepper, output_at, resumes, state_after, went_by_samples }
+import ./cleaner { Cleaner }
+import ./pace
+import ./rows
 
 // Samples a second, from 8,000 up.
 pub type SampleRate = pace.SampleRate
@@ -52,28 +47,17 @@ BadBlock is Shown {
   }
 }
 
-// Both make the same predictions, apart from rounding. Groups are faster, but need some delay.
-type Filter = by_groups(GroupFilter) | by_samples(SampleFilter, DelayLine)
-
-fn Filter.rows(self) -> Size {
-  match self {
-    :by_groups(filter) => filter.rows()
-    :by_samples(filter, _) => filter.rows()
-  }
-}
-
 // Cleans one stream of mono audio. All that it remembers is counted in samples and not in blocks.
-pub type Remover { filter: Filter, offset: Offset, pace: Pace, gate: Gate, limiter: Limiter }
-  where pace.rows() == filter.rows()
+pub type Remover { cleaner: Cleaner }
 
 // For how many samples a sound of the track affects the recording, counting the sound's own.
-pub spec fn Remover.reach(self) -> Int { @gate.reach }
+pub spec fn Remover.reach(self) -> Int { @cleaner.reach() }
 
 // How many more samples of silence it takes for the track's last sound to be out of reach.
 pub spec fn Remover.echo_left(self) -> Int {
   claim 0 <= result < @reach()
 
-  @gate.audible_for
+  @cleaner.echo_left()
 }
 
 // True until the track makes a sound, and again once that's further back than the filter reaches.
@@ -81,7 +65,7 @@ pub spec fn Remover.is_idle(self) -> Bool { @echo_left() == 0 }
 
 // True of any level up to `max_sample` that no sample of the recording has gone over.
 pub spec fn Remover.has_heard_at_most(self, level: F32) -> Bool {
-  @limiter.has_heard_at_most(level)
+  @cleaner.has_heard_at_most(level)
 }
 
 pub fn Remover.new(settings: Settings) -> Remover {
@@ -90,18 +74,7 @@ pub fn Remover.new(settings: Settings) -> Remover {
     if 0.0 <= level <= max_sample { result.has_heard_at_most(level) }
   }
 
-  Settings { sample_rate, delay, weights } = settings
-  Remover {
-    filter: if delay >= lookahead {
-      :by_groups(GroupFilter(delay, weights))
-    } else {
-      :by_samples(SampleFilter(weights), DelayLine(delay))
-    },
-    gate: Gate.new(delay + weights),
-    offset: Offset.new(sample_rate),
-    pace: Pace.new(sample_rate, weights),
-    limiter: Limiter.new(sample_rate),
-  }
+  Remover { cleaner: Cleaner.new(settings.sample_rate, settings.delay, settings.weights) }
 }
 
 // Subtracts the predicted leak from the next block of the recording, in place. `track` is what was
@@ -179,40 +152,22 @@ pub spec fn is_within(audio: [F32], level: F32) -> Bool {
 
 fn is_bad(sample: F32) -> Bool { not (sample.abs() <= max_sample) }
 
-simd fn Remover.clean_samples(edit self, edit microphone: [F32], track: [F32]) {
+fn Remover.clean_samples(edit self, edit microphone: [F32], track: [F32]) {
   require microphone.size == track.size
 
   claim went_by_samples(old self, old microphone, track, self, microphone)
 
-  spec block = Block { start: self, heard: microphone, played: track }
-  var at: Size = 0
-  loop {
-    // Groups or not, the samples before `at` are as if they'd been cleaned one at a time.
-    invariant block.got_to(at, self, microphone)
-
-    proof resumes(block, at, track.size, self, microphone)
-    if track.size - at >= group
-        and edit @filter is :by_groups(filter)
-        and filter.is_between_groups() {
-      at += clean_groups(
-        edit filter,
-        edit @offset,
-        edit @pace,
-        edit @gate,
-        edit @limiter,
-        edit microphone[at..],
-        track[at..],
-      )
-    }
-
-    prove block.got_to(at, self, microphone)
-    if at >= track.size { return }
-    microphone[at] = @clean_sample(microphone[at], track[at])
-    at += 1
+  prove every count in 0..track.size + 1 {
+    identical(
+      state_after(self, microphone, track, count).cleaner,
+      state_after(@cleaner, microphone, track, count),
+    )
   }
+
+  @cleaner.clean_samples(edit microphone, track)
 }
 
-inline fn Remover.clean_sample(edit self, heard: F32, played: F32) -> F32 {
+fn Remover.clean_sample(edit self, heard: F32, played: F32) -> F32 {
   claim if (old self).is_idle() and played == 0.0 { identical(result, heard) and @is_idle() }
   claim @reach() == (old self).reach()
   claim @echo_left()
@@ -223,41 +178,5 @@ inline fn Remover.clean_sample(edit self, heard: F32, played: F32) -> F32 {
     }
   }
 
-  claim if old @filter is :by_groups(filter)
-      and (old @gate).stepped(heard, played) is (gate, true) {
-    admitted(filter, old @offset, old @pace, old @limiter, heard, played)
-        is (next, offset, pace, limiter, cleaned)
-      and identical(self, joined(next, offset, pace, gate, limiter))
-      and identical(result, cleaned)
-  }
-
-  is_admitted = @gate.admits(heard, played)
-  level = @offset.level(heard)
-  output = match edit @filter {
-    :by_groups(filter) => {
-      error = heard - filter.prediction()
-      cleaned = if is_admitted { @limiter.output(heard, error, level) } else { heard }
-      gain = if is_admitted {
-        @pace.gain(error - level, cleaned - level, filter.energy(), filter.window())
-      } else {
-        0.0
-      }
-
-      filter.advance(gain, played)
-      if not is_admitted { return heard }
-      cleaned
-    }
-    :by_samples(filter, delay) => {
-      error = heard - filter.predict(flush(delay.shift(played), smallest_sample))
-      if not is_admitted { return heard }
-      cleaned = @limiter.output(heard, error, level)
-      filter.nudge(
-        flush_gain(@pace.gain(error - level, cleaned - level, filter.energy(), filter.window()))
-      )
-      cleaned
-    }
-  }
-
-  @offset.add(output)
-  output
+  @cleaner.clean_sample(heard, played)
 }

@@ -42,8 +42,8 @@ fn unlimited_peak(settings: Settings, microphone: [F32], track: [F32]) -> F32 {
   var remover = Remover.new(settings), most = F32(0)
   for i, heard in microphone {
     output = remover.clean_sample(heard, track[i])
-    expect remover.limiter.error_peak.is_finite() and output.is_finite()
-    most = max(most, max(remover.limiter.error_peak, output.abs()))
+    expect remover.cleaner.limiter.error_peak.is_finite() and output.is_finite()
+    most = max(most, max(remover.cleaner.limiter.error_peak, output.abs()))
   }
 
   most

@@ -1,7 +1,7 @@
 // The fast way through a block, which cleans eight samples at a time. Each function here is proved
 // to give what `clean_sample` would, to the last bit.
 
-part of leakremover
+part of cleaner
 
 // Cleans as many whole groups as the block, the frame and the gate allow, and returns the number of
 // samples.
@@ -168,4 +168,36 @@ spec fn is_ready(filter: GroupFilter, pace: Pace, start: Pace) -> Bool {
   filter.is_between_groups()
     and pace.rows() == filter.rows()
     and pace.frame_left == start.frame_left
+}
+
+spec fn joined(
+  filter: GroupFilter,
+  offset: Offset,
+  pace: Pace,
+  gate: Gate,
+  limiter: Limiter,
+) -> Cleaner {
+  require pace.rows() == filter.rows()
+
+  Cleaner { filter: :by_groups(filter), offset, pace, gate, limiter }
+}
+
+// What `clean_sample` does with a sample that the gate admits, if the filter goes by groups.
+spec fn admitted(
+  filter: GroupFilter,
+  offset: Offset,
+  pace: Pace,
+  limiter: Limiter,
+  heard: F32,
+  played: F32,
+) -> (GroupFilter, Offset, Pace, Limiter, F32) {
+  require pace.rows() == filter.rows()
+
+  claim result.0.rows() == result.2.rows()
+
+  error = heard - filter.prediction()
+  level = offset.level(heard)
+  (next_limiter, cleaned) = limiter.stepped(heard, error, level)
+  (next_pace, gain) = pace.stepped(error - level, cleaned - level, filter.energy(), filter.window())
+  (filter.advanced(gain, played), offset.added(cleaned), next_pace, next_limiter, cleaned)
 }

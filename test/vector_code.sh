@@ -12,7 +12,7 @@ trap 'rm -r "$folder"' EXIT
 
 # The benchmark takes its settings from its arguments, so it has the code for every delay.
 stet build bench/main.stet -o "$folder/bench"
-for function in clean_groups Remover.clean_samples; do
+for function in clean_groups Cleaner.clean_samples; do
   stet asm "$function" "$folder/bench" -v > "$folder/$function"
 done
 
@@ -44,8 +44,8 @@ check() {
 
 check "predicting by groups" clean_groups group_filter.stet 'sums[i][k] ='
 check "nudging by groups" clean_groups group_filter.stet 'tile[r][k] ='
-check "predicting part of a group" Remover.clean_samples group_filter.stet 'sums[i][k] ='
-check "nudging part of a group" Remover.clean_samples group_filter.stet 'tile[r][k] ='
-check "predicting by samples" Remover.clean_samples sample_filter.stet 'sums[r][k] ='
-check "nudging by samples" Remover.clean_samples sample_filter.stet 'row[k] ='
+check "predicting part of a group" Cleaner.clean_samples group_filter.stet 'sums[i][k] ='
+check "nudging part of a group" Cleaner.clean_samples group_filter.stet 'tile[r][k] ='
+check "predicting by samples" Cleaner.clean_samples sample_filter.stet 'sums[r][k] ='
+check "nudging by samples" Cleaner.clean_samples sample_filter.stet 'row[k] ='
 exit $status

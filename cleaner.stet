@@ -1,0 +1,152 @@
+// Learns and subtracts the leak at a delay that's known.
+
+part whole_groups
+
+import ./by_samples { Block, Stepper, resumes, went_by_samples }
+import ./delay_line { DelayLine }
+import ./gate { Gate }
+import ./group_filter { GroupFilter, Running, Sums, no_sums }
+import ./limiter { Limiter }
+import ./offset { Offset }
+import ./pace { Pace, SampleRate }
+import ./rows { WeightCount, flush, flush_gain, smallest_sample }
+import ./sample_filter { SampleFilter }
+import ./tape { Place, group, lookahead }
+
+// Both make the same predictions, apart from rounding. Groups are faster, but need some delay.
+type Filter = by_groups(GroupFilter) | by_samples(SampleFilter, DelayLine)
+
+fn Filter.rows(self) -> Size {
+  match self {
+    :by_groups(filter) => filter.rows()
+    :by_samples(filter, _) => filter.rows()
+  }
+}
+
+pub type Cleaner {
+  filter: Filter,
+  offset: Offset,
+  pace: Pace,
+  gate: Gate,
+  pub readonly limiter: Limiter,
+} where pace.rows() == filter.rows()
+
+pub spec fn Cleaner.reach(self) -> Int { @gate.reach }
+
+pub spec fn Cleaner.echo_left(self) -> Int {
+  claim 0 <= result < @reach()
+
+  @gate.audible_for
+}
+
+pub spec fn Cleaner.has_heard_at_most(self, level: F32) -> Bool {
+  @limiter.has_heard_at_most(level)
+}
+
+pub fn Cleaner.new(sample_rate: SampleRate, delay: Size, weights: WeightCount) -> Cleaner {
+  Cleaner {
+    filter: if delay >= lookahead {
+      :by_groups(GroupFilter(delay, weights))
+    } else {
+      :by_samples(SampleFilter(weights), DelayLine(delay))
+    },
+    gate: Gate.new(delay + weights),
+    offset: Offset.new(sample_rate),
+    pace: Pace.new(sample_rate, weights),
+    limiter: Limiter.new(sample_rate),
+  }
+}
+
+pub simd fn Cleaner.clean_samples(edit self, edit microphone: [F32], track: [F32]) {
+  require microphone.size == track.size
+
+  claim went_by_samples(old self, old microphone, track, self, microphone)
+
+  spec block = Block { start: self, heard: microphone, played: track }
+  var at: Size = 0
+  loop {
+    // Groups or not, the samples before `at` are as if they'd been cleaned one at a time.
+    invariant block.got_to(at, self, microphone)
+
+    proof resumes(block, at, track.size, self, microphone)
+    if track.size - at >= group
+        and edit @filter is :by_groups(filter)
+        and filter.is_between_groups() {
+      at += clean_groups(
+        edit filter,
+        edit @offset,
+        edit @pace,
+        edit @gate,
+        edit @limiter,
+        edit microphone[at..],
+        track[at..],
+      )
+    }
+
+    prove block.got_to(at, self, microphone)
+    if at >= track.size { return }
+    microphone[at] = @clean_sample(microphone[at], track[at])
+    at += 1
+  }
+}
+
+pub inline fn Cleaner.clean_sample(edit self, heard: F32, played: F32) -> F32 {
+  claim if (old self).echo_left() == 0 and played == 0.0 { identical(result, heard) }
+  claim @reach() == (old self).reach()
+  claim @echo_left()
+    == if played == 0.0 { max((old self).echo_left() - 1, 0) } else { @reach() - 1 }
+  claim every level: F32 {
+    if (old self).has_heard_at_most(level) and heard.abs() <= level {
+      @has_heard_at_most(level) and result.abs() <= 2.0 * level
+    }
+  }
+
+  claim if old @filter is :by_groups(filter)
+      and (old @gate).stepped(heard, played) is (gate, true) {
+    admitted(filter, old @offset, old @pace, old @limiter, heard, played)
+        is (next, offset, pace, limiter, cleaned)
+      and identical(self, joined(next, offset, pace, gate, limiter))
+      and identical(result, cleaned)
+  }
+
+  is_admitted = @gate.admits(heard, played)
+  level = @offset.level(heard)
+  output = match edit @filter {
+    :by_groups(filter) => {
+      error = heard - filter.prediction()
+      cleaned = if is_admitted { @limiter.output(heard, error, level) } else { heard }
+      gain = if is_admitted {
+        @pace.gain(error - level, cleaned - level, filter.energy(), filter.window())
+      } else {
+        0.0
+      }
+
+      filter.advance(gain, played)
+      if not is_admitted { return heard }
+      cleaned
+    }
+    :by_samples(filter, delay) => {
+      error = heard - filter.predict(flush(delay.shift(played), smallest_sample))
+      if not is_admitted { return heard }
+      cleaned = @limiter.output(heard, error, level)
+      filter.nudge(
+        flush_gain(@pace.gain(error - level, cleaned - level, filter.energy(), filter.window()))
+      )
+      cleaned
+    }
+  }
+
+  @offset.add(output)
+  output
+}
+
+// A claim can't call a method that edits, so this makes the call on a copy.
+pub Cleaner is Stepper {
+  fn stepped(take self, heard: F32, played: F32) -> (Cleaner, F32) {
+    claim never panics
+    claim terminates
+
+    output = @clean_sample(heard, played)
+    (self, output)
+  }
+}
