@@ -9,7 +9,7 @@ import ./group_filter { GroupFilter, Running, Sums, no_sums }
 import ./limiter { Limiter }
 import ./offset { Offset }
 import ./pace { Pace, SampleRate }
-import ./rows { WeightCount, flush, flush_gain, smallest_sample }
+import ./rows { WeightCount, flush, flush_gain, lanes, smallest_sample }
 import ./sample_filter { SampleFilter }
 import ./tape { Place, group, lookahead }
 
@@ -55,6 +55,35 @@ pub fn Cleaner.new(sample_rate: SampleRate, delay: Size, weights: WeightCount) -
     pace: Pace.new(sample_rate, weights),
     limiter: Limiter.new(sample_rate),
   }
+}
+
+// The delays that it can be restarted with, from the first to the second. They're for the kind of
+// filter that it was made with, and go up to at least the delay that it was made with.
+pub spec fn Cleaner.delays(self) -> (Int, Int) {
+  match @filter {
+    :by_groups(filter) => (lookahead, filter.room())
+    :by_samples(_, _) => (0, lookahead - 1)
+  }
+}
+
+pub fn Cleaner.is_by_groups(self) -> Bool { @filter is :by_groups(_) }
+
+// Forgets everything, without allocating. It then gives just what a new cleaner would.
+pub fn Cleaner.restart(edit self, sample_rate: SampleRate, delay: Size) {
+  proved require @delays().0 <= delay <= @delays().1
+
+  match edit @filter {
+    :by_groups(filter) => filter.restart(delay)
+    :by_samples(filter, line) => {
+      filter.restart()
+      line = DelayLine(delay)
+    }
+  }
+
+  @gate = Gate.new(delay + @pace.rows() * lanes)
+  @offset = Offset.new(sample_rate)
+  @pace.restart()
+  @limiter = Limiter.new(sample_rate)
 }
 
 pub simd fn Cleaner.clean_samples(edit self, edit microphone: [F32], track: [F32]) {

@@ -95,6 +95,20 @@ pub fn GroupFilter.new(delay: Size, size: WeightCount) -> GroupFilter {
 
 pub fn GroupFilter.rows(self) -> Size { @core.weights.size }
 
+// The longest delay that it can be restarted with.
+pub spec fn GroupFilter.room(self) -> Int { @core.tape.room(@rows() * lanes) }
+
+pub fn GroupFilter.restart(edit self, delay: Size) {
+  proved require lookahead <= delay <= @room()
+
+  @core.tape.restart(delay, @rows() * lanes)
+  @core.weights.fill([0.0; lanes])
+  @core.history.fill([0.0; lanes])
+  (@core.gains, @core.side) = ([[0.0; group]; 2], 0)
+  (@core.worn_below, @core.played, @core.oldest) = (0.0, [0.0; group], 0)
+  (@running, @sums, @place) = (Running {}, no_sums, 0)
+}
+
 pub fn GroupFilter.is_between_groups(self) -> Bool { @place == 0 }
 
 pub inline fn GroupFilter.prediction(self) -> F32 { @running.prediction() }

@@ -62,6 +62,7 @@ pub type Opening {
   pub readonly rows: Size,
   // The weights that each of the last frames began with, oldest first, and then the current ones.
   weights: List<Row>,
+  samples: F64,
   samples_left: F64,
   // A ring of the last samples of output.
   recent: [F64; 2 * spacing] = [0.0; 2 * spacing],
@@ -72,11 +73,19 @@ pub type Opening {
 
 pub fn Opening.new(samples_per_second: F64, size: WeightCount) -> Opening {
   rows = size / lanes
+  samples = seconds * samples_per_second
   Opening {
     rows,
     weights: List.filled((wait + 1) * rows, [F32(0); lanes]),
-    samples_left: seconds * samples_per_second,
+    samples,
+    samples_left: samples,
   }
+}
+
+pub fn Opening.restart(edit self) {
+  @weights.fill([0.0; lanes])
+  (@samples_left, @recent, @oldest) = (@samples, [0.0; 2 * spacing], 0)
+  (@frame, @verdicts) = (Frame {}, [Verdict {}; frames])
 }
 
 pub inline fn Opening.is_over(self) -> Bool { @samples_left <= 0.0 }

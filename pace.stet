@@ -137,6 +137,15 @@ pub fn Pace.new(sample_rate: SampleRate, window_size: WeightCount) -> Pace {
   }
 }
 
+pub fn Pace.restart(edit self) {
+  Levels { kept, release, energy_floor, per_least_energy, .. } = @levels
+  @levels = Levels { kept, release, energy_floor, per_least_energy, caution: @levels.caution }
+  (@frame_left, @frame) = (@frame_size, Frame {})
+  (@stretch, @breaths) = (Stretch.new(), Breaths {})
+  @probe.restart()
+  @opening.restart()
+}
+
 pub fn Pace.rows(self) -> Size { @probe.rows() }
 
 // Takes the next sample of output, and the filter's window and its energy, and returns the gain for

@@ -43,6 +43,12 @@ pub fn Probe.new(sample_rate: Size, size: WeightCount) -> Probe {
   }
 }
 
+pub fn Probe.restart(edit self) {
+  @weights.fill([0.0; lanes])
+  (@skipped, @total_worth) = (0, 0.0)
+  (@output, @missed, @last_unexplained) = (floor, floor, 1.0)
+}
+
 pub fn Probe.rows(self) -> Size { @weights.size }
 
 // Counts a sample, and says whether it's one to learn from.

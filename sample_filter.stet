@@ -31,6 +31,13 @@ pub fn SampleFilter.new(size: WeightCount) -> SampleFilter {
   }
 }
 
+pub fn SampleFilter.restart(edit self) {
+  @weights.fill([0.0; lanes])
+  @history.fill([0.0; lanes])
+  (@oldest, @due_gain, @latest_gain) = (0, 0.0, 0.0)
+  (@squares, @neighbors, @wear) = (0.0, 0.0, 0.0)
+}
+
 pub fn SampleFilter.rows(self) -> Size { @weights.size }
 
 // The sum of the squares of the window's samples.

@@ -37,6 +37,16 @@ pub fn Tape.new(delay: Size, window_size: WeightCount) -> Tape {
   }
 }
 
+// The longest delay that there's room for, which is at least the one that it was made with.
+pub spec fn Tape.room(self, window_size: Int) -> Int { @size - window_size - group - 1 }
+
+pub fn Tape.restart(edit self, delay: Size, window_size: Size) {
+  proved require lookahead <= delay <= @room(window_size)
+
+  @samples.fill(0.0)
+  (@played, @entering, @leaving) = (0, @size - delay, @size - delay - window_size)
+}
+
 pub inline fn Tape.record(edit self, played: [F32; group]) {
   var audible = played
   for i in 0..group { audible[i] = flush(played[i], smallest_sample) }
