@@ -45,6 +45,16 @@ inline fn ComplexRow.times(self, other: ComplexRow) -> ComplexRow {
   product
 }
 
+// In each lane, the real part of one number times the other's conjugate.
+pub inline fn ComplexRow.dot(self, other: ComplexRow) -> Row {
+  var row = [F32(0); lanes]
+  for k in 0..lanes {
+    row[k] = @real[k].mul_add(other.real[k], @imaginary[k] * other.imaginary[k])
+  }
+
+  row
+}
+
 pub type Fourier {
   // The rotations that go between the transform down the rows and the one across each row.
   twiddles: List<ComplexRow>,
@@ -55,6 +65,8 @@ pub type Fourier {
 } where turns.size == twiddles.size
 
 pub fn Fourier.new(rows: RowCount) -> Fourier {
+  claim result.rows() == rows
+
   var matrix = [ComplexRow {}; lanes]
   for k in 0..lanes { matrix[k] = rotations(F64(k) / F64(lanes)) }
   Fourier {
