@@ -32,7 +32,21 @@ inline fn ComplexRow.add_product(edit self, row: ComplexRow, real: F32, imaginar
   }
 }
 
-inline fn ComplexRow.times(self, other: ComplexRow) -> ComplexRow {
+pub inline fn ComplexRow.plus(self, other: ComplexRow) -> ComplexRow {
+  var sum = self
+  for k in 0..lanes { sum.real[k] += other.real[k] }
+  for k in 0..lanes { sum.imaginary[k] += other.imaginary[k] }
+  sum
+}
+
+inline fn ComplexRow.minus(self, other: ComplexRow) -> ComplexRow {
+  var difference = self
+  for k in 0..lanes { difference.real[k] -= other.real[k] }
+  for k in 0..lanes { difference.imaginary[k] -= other.imaginary[k] }
+  difference
+}
+
+pub inline fn ComplexRow.times(self, other: ComplexRow) -> ComplexRow {
   var product = ComplexRow {}
   for k in 0..lanes {
     product.real[k] = @real[k].mul_add(other.real[k], -@imaginary[k] * other.imaginary[k])
@@ -105,7 +119,7 @@ inline fn Fourier.across(self, row: ComplexRow) -> ComplexRow {
     sums[k % 2].add_product(@matrix[k], row.real[k], row.imaginary[k])
   }
 
-  butterfly(sums[0], sums[1]).0
+  sums[0].plus(sums[1])
 }
 
 // Transforms each lane by itself, by decimation in frequency.
@@ -117,11 +131,11 @@ inline fn Fourier.transform_down(self, edit rows: [ComplexRow]) {
     var start: Size = 0
     while start + 2 * half <= rows.size {
       for j in 0..half {
-        (sum, difference) = butterfly(rows[start + j], rows[start + half + j])
+        (a, b) = (rows[start + j], rows[start + half + j])
         (real, imaginary) = @turns[half + j]
         var turned = ComplexRow {}
-        turned.add_product(difference, real, imaginary)
-        rows[start + j] = sum
+        turned.add_product(a.minus(b), real, imaginary)
+        rows[start + j] = a.plus(b)
         rows[start + half + j] = turned
       }
 
@@ -136,14 +150,4 @@ inline fn Fourier.transform_down(self, edit rows: [ComplexRow]) {
     mirrored = Int(u64(r).reverse_bits() >> unused_bits)
     if mirrored < r { rows.swap(r, mirrored) }
   }
-}
-
-// Returns the sum and the difference.
-inline fn butterfly(a: ComplexRow, b: ComplexRow) -> (ComplexRow, ComplexRow) {
-  var sum = a, difference = a
-  for k in 0..lanes { sum.real[k] += b.real[k] }
-  for k in 0..lanes { sum.imaginary[k] += b.imaginary[k] }
-  for k in 0..lanes { difference.real[k] -= b.real[k] }
-  for k in 0..lanes { difference.imaginary[k] -= b.imaginary[k] }
-  (sum, difference)
 }
