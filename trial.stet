@@ -1,0 +1,152 @@
+// Tries a few peaks on audio that came after they were picked, so that a peak by chance can't pass.
+//
+// The rivals are the highest peaks that the delay in use doesn't cover. They have to beat the best
+// lag that it does cover, which is the holder.
+
+import ./correlation { Correlation, least_sharpness }
+import ./rows { WeightCount }
+import ./spectrum { Spectrum }
+import ./witness { Witness }
+
+// The first seat is the holder's. The rivals follow, from the highest score down.
+pub const seats = 4
+
+pub type Seat = Int where 0 <= it < seats
+
+// A peak that's under this share of the holder's or the first rival's score isn't worth trying.
+const least_share: F32 = 0.15
+
+// A trial begins again for a peak that's this many times as high as the rival whose seat it'd take.
+// Unless that's the first rival, it also has to be sharp, or the notes' many peaks would never let
+// a trial end.
+const upset: F32 = 1.5
+const upset_sharpness: F32 = 8.0
+
+// A frame's mean vote is 0.8 by chance, and up to 1.9 for a voice that starts each note on the
+// beat.
+const least_vote: F32 = 2.0
+
+// A rival has to have earned this share of its score in the trial, so that it isn't just an old
+// one.
+const least_fresh: F32 = 0.25
+
+// A rival has to be 2 dB stronger than the holder, so that two equal echoes don't take turns.
+const margin: F32 = 1.25
+
+// A win is `clear` if one is enough to go by.
+pub type Evidence = faint | clear
+
+// Drums give a sharpness of 20 to 100, even through a speaker that leaves much of them out. Notes
+// alone give 5 to 15, but so can a voice that's exactly in step, or the chords of a beat later.
+// Those are at most 0.2 and 0.5 complete.
+fn evidence_of(sharpness: F32, completeness: F32) -> Evidence? {
+  if sharpness > 16.0 or (sharpness > 6.0 and completeness > 0.6) { return :clear }
+  if sharpness > least_sharpness and completeness > 0.3 { :faint } else { none }
+}
+
+pub data Win { lag: Size, evidence: Evidence }
+
+pub type Trial { pub readonly longest: Size, witnesses: [Witness?; seats] = [none; seats] }
+  claim every seat in 0..seats {
+    if @witnesses[seat] is some(witness) { witness.lag <= @longest }
+  }
+
+// A trial of the peaks as they are now. It has no holder unless there's a rival to compare it with.
+pub fn Trial.new(correlation: Correlation, delay: Size?, weights: WeightCount) -> Trial {
+  require if delay is some(first) { first <= correlation.longest }
+
+  claim result.longest == correlation.longest
+
+  longest = correlation.longest
+  var trial = Trial { longest }
+  if delay is some(first) {
+    trial.witnesses[0] = Witness(correlation.highest(first, min(first + weights / 2 - 1, longest)))
+  }
+
+  for start in 0..=longest by correlation.segment_size() {
+    lag = correlation.peak_from(start) else continue
+    if delay is some(first) and first <= lag < first + weights / 2 { continue }
+    trial.admit(lag, correlation)
+  }
+
+  highest = max(trial.height(0, correlation), trial.height(1, correlation))
+  for seat in 1..seats {
+    if trial.height(seat, correlation) < least_share * highest { trial.witnesses[seat] = none }
+  }
+
+  if trial.witnesses[1] is none { trial.witnesses[0] = none }
+  trial
+}
+
+// Puts a rival in the last seat if it's higher than the one there, and moves it up past lower ones.
+fn Trial.admit(edit self, lag: Size, correlation: Correlation) {
+  require lag <= @longest, @longest == correlation.longest
+
+  height = correlation.score(lag).abs()
+  for seat in reverse 1..seats {
+    if height <= @height(seat, correlation) { return }
+    if seat + 1 < seats { @witnesses[seat + 1] = @witnesses[seat] }
+    @witnesses[seat] = Witness(lag)
+  }
+}
+
+pub fn Trial.lag(self, seat: Seat) -> Size? {
+  claim if result is some(lag) { lag <= @longest }
+
+  @witnesses[seat]?.lag
+}
+
+fn Trial.height(self, seat: Seat, correlation: Correlation) -> F32 {
+  require @longest == correlation.longest
+
+  if @lag(seat) is some(lag) { correlation.score(lag).abs() } else { 0.0 }
+}
+
+pub fn Trial.hear(edit self, seat: Seat, heard: Spectrum, played: Spectrum, lowest: Size) {
+  require heard.bins.size == played.bins.size
+
+  if edit @witnesses[seat] is some(witness) { witness.hear(heard, played, lowest) }
+}
+
+// Whether a newer trial has a rival that this one can't do without.
+pub fn Trial.is_upset_by(self, newer: Trial, correlation: Correlation) -> Bool {
+  require @longest == correlation.longest, newer.longest == correlation.longest
+
+  for rank in 1..seats {
+    lag = newer.lag(rank) else break
+    var about_as_high = 0
+    for seat in 1..seats {
+      if upset * @height(seat, correlation) >= correlation.score(lag).abs() { about_as_high += 1 }
+    }
+
+    if about_as_high < rank and (rank == 1 or correlation.sharpness(lag) > upset_sharpness) {
+      return true
+    }
+  }
+
+  false
+}
+
+// The strongest rival, if it has proved to be an echo and beats the holder, after this many frames.
+pub fn Trial.winner(self, frames: Size, correlation: Correlation) -> Win? {
+  require @longest == correlation.longest
+
+  claim if result is some(win) { win.lag <= @longest }
+
+  var best = try @witnesses[1]
+  for seat in 2..seats {
+    if @witnesses[seat] is some(rival) and rival.strength() > best.strength() { best = rival }
+  }
+
+  // In a pause, a later echo is still heard when the holder's is over.
+  if @witnesses[0] is some(holder)
+      and (best.strength() <= margin * holder.strength() or best.frames > 2.0 * holder.frames) {
+    return none
+  }
+
+  // Silent frames don't count against a rival, up to half of the trial.
+  if best.votes <= least_vote * max(best.frames, F32(frames) / 2.0) { return none }
+  if not (best.score / correlation.score(best.lag) > least_fresh) { return none }
+  evidence = try evidence_of(correlation.sharpness(best.lag), best.completeness())
+  Win { lag: best.lag, evidence }
+}
