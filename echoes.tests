@@ -9,9 +9,9 @@ pub const count = 64
 pub const size = count * lanes
 pub const longest = 1800
 
-pub fn noise(seed: Int) -> List<F32> {
+pub fn noise(seed: Int, length: Size = 6 * size) -> List<F32> {
   var rng = random.new(seed)
-  List.filled_by(6 * size, _ => F32(rng.float() - 0.5))
+  List.filled_by(length, _ => F32(rng.float() - 0.5))
 }
 
 pub fn correlated(microphone: [F32], track: [F32]) -> Correlation {

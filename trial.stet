@@ -51,6 +51,8 @@ pub type Trial { pub readonly longest: Size, witnesses: [Witness?; seats] = [non
     if @witnesses[seat] is some(witness) { witness.lag <= @longest }
   }
 
+pub fn Trial.empty(longest: Size) -> Trial { Trial { longest } }
+
 // A trial of the peaks as they are now. It has no holder unless there's a rival to compare it with.
 pub fn Trial.new(correlation: Correlation, delay: Size?, weights: WeightCount) -> Trial {
   require if delay is some(first) { first <= correlation.longest }
@@ -58,7 +60,7 @@ pub fn Trial.new(correlation: Correlation, delay: Size?, weights: WeightCount) -
   claim result.longest == correlation.longest
 
   longest = correlation.longest
-  var trial = Trial { longest }
+  var trial = Trial.empty(longest)
   if delay is some(first) {
     trial.witnesses[0] = Witness(correlation.highest(first, min(first + weights / 2 - 1, longest)))
   }

@@ -32,7 +32,7 @@ test "the rivals are the three highest peaks that the delay doesn't cover" {
 }
 
 test "nothing is tried while the delay covers the only peak" {
-  expect Trial.new(heard_in([(600, 0.5)]), 592, 64) == Trial { longest }
+  expect Trial.new(heard_in([(600, 0.5)]), 592, 64) == Trial.empty(longest)
 }
 
 test "a trial is upset by a new peak, but not by its own changing places" {
@@ -40,7 +40,7 @@ test "a trial is upset by a new peak, but not by its own changing places" {
   newer = Trial.new(after, none, 64)
   expect not Trial.new(before, none, 64).is_upset_by(newer, after)
   expect Trial.new(heard_in([(100, 0.5)]), none, 64).is_upset_by(newer, after)
-  expect Trial { longest }.is_upset_by(newer, after)
+  expect Trial.empty(longest).is_upset_by(newer, after)
 }
 
 test "the strongest echo in the trial wins, whichever was picked first" {

@@ -1,0 +1,195 @@
+// Finds the delay from the music itself, and follows it when it jumps.
+//
+// Each frame of the track and the recording is whitened, and added to a correlation of all lags.
+// Its peaks go on trial, and one that wins often enough sets the delay. The work on a frame is done
+// in small jobs while the next hop is recorded. They're due at fixed samples, so no block has much
+// to do, and block sizes can't matter.
+//
+// The constants here and in the parts were tuned on synthesized songs, with and without a leak.
+
+import ./correlation { Correlation }
+import ./fourier { RowCount }
+import ./pace { SampleRate }
+import ./rows { WeightCount, lanes }
+import ./spectrum { Spectrum, Whitener }
+import ./trial { Trial, Win, seats }
+
+// A frame's size is a power of two, so it lasts from this long to twice as long.
+const most_frames_per_second = 12
+
+// A delay of a second has at most 14 parts, which leaves enough of these for the other jobs.
+const jobs_per_hop = 32
+const first_seat_job = 2
+const first_part_job = first_seat_job + seats
+
+// The scores are brought up to date this often, and sink by a factor of e in `memory_seconds`.
+const reviews_per_second = 6
+const memory_seconds = 1.0
+
+// A trial ends at the first review after this. It has to last for more than one beat of a drum.
+const trial_ms = 750
+
+// A trial leaves out the bass, under this.
+const lowest_hertz = 300
+
+// Wins in a row add up. Moving takes more than finding does, since it loses what has been learned.
+const clear_credit = 4
+const faint_credit = 1
+const credit_to_find = 4
+const credit_to_move = 8
+
+// The delay is this share of the weights before the echo, where a sixteenth to a quarter is
+// allowed.
+const weights_per_lead = 8
+
+// A hop lasts from 42 to 83 ms.
+type Timing { hops_per_review: Size, hops_per_trial: Size, kept: F32, lowest_bin: Size }
+  where hops_per_review > 0
+
+fn Timing.new(sample_rate: SampleRate, hop: Size) -> Timing {
+  require 0 < hop <= sample_rate / 10
+
+  hops_per_review = (sample_rate / reviews_per_second + hop / 2) / hop
+  Timing {
+    hops_per_review,
+    hops_per_trial: (sample_rate / 1000 * trial_ms).ceil_div(hop),
+    kept: F32((-F64(hops_per_review * hop) / F64(sample_rate) / memory_seconds).exp()),
+    lowest_bin: 2 * hop / (sample_rate / lowest_hertz),
+  }
+}
+
+pub type Search {
+  pub readonly delay: Size? = none,
+  weights: WeightCount,
+  timing: Timing,
+  // The last whole frame and the hop that's being recorded. The track has the longest delay too.
+  heard: List<F32>,
+  played: List<F32>,
+  // How much of that hop has been recorded, and how much will have been at the next job.
+  recorded: Size = 0,
+  due: Size,
+  // Which hop of the trial this is, counting from 1.
+  hops: Size = 1,
+  whitener: Whitener,
+  heard_spectrum: Spectrum,
+  played_spectrum: Spectrum,
+  correlation: Correlation,
+  trial: Trial,
+  // The last trial's winner, and the credit for its wins in a row.
+  leader: Size = 0,
+  credit: Size = 0,
+}
+  claim @whitener.rows() == @correlation.rows and @trial.longest == @correlation.longest
+  claim @heard_spectrum.bins.size == @correlation.rows
+  claim @played_spectrum.bins.size == @correlation.rows
+  claim @heard.size == 3 * @hop() and @played.size == @correlation.longest + 3 * @hop()
+  claim @recorded < @due <= @hop()
+  claim if @delay is some(delay) { delay <= @correlation.longest }
+
+pub fn Search.new(sample_rate: SampleRate, longest: Size, weights: WeightCount) -> Search {
+  require longest <= sample_rate
+
+  claim result.delay is none and result.longest() == longest
+
+  var rows: RowCount = 64
+  while rows * lanes * most_frames_per_second < sample_rate { rows *= 2 }
+  hop = rows * lanes / 2
+  Search {
+    weights,
+    timing: Timing.new(sample_rate, hop),
+    heard: List.filled(3 * hop, F32(0)),
+    played: List.filled(longest + 3 * hop, F32(0)),
+    due: hop / jobs_per_hop,
+    whitener: Whitener.new(rows),
+    heard_spectrum: Spectrum.new(rows),
+    played_spectrum: Spectrum.new(rows),
+    correlation: Correlation.new(rows, longest),
+    trial: Trial.empty(longest),
+  }
+}
+
+pub inline fn Search.longest(self) -> Size { @correlation.longest }
+
+inline fn Search.hop(self) -> Size { @correlation.rows * lanes / 2 }
+
+// Takes the next sample of the recording and of the track. The delay may then have changed.
+pub inline fn Search.hear(edit self, heard: F32, played: F32) {
+  claim @longest() == (old self).longest()
+  claim if old @delay is not none { @delay is not none }
+
+  @heard[2 * @hop() + @recorded] = heard
+  @played[@longest() + 2 * @hop() + @recorded] = played
+  if @recorded + 1 < @due { @recorded += 1 } else { @work() }
+}
+
+fn Search.work(edit self) {
+  claim @longest() == (old self).longest()
+  claim if old @delay is not none { @delay is not none }
+
+  (hop, spacing) = (@hop(), @hop() / jobs_per_hop)
+  @do_job((@due - 1) / spacing)
+  if @due + spacing <= hop {
+    (@recorded, @due) = (@due, @due + spacing)
+    return
+  }
+
+  @heard.copy_items(hop, 0, @heard.size - hop)
+  @played.copy_items(hop, 0, @played.size - hop)
+  (@recorded, @due) = (0, spacing)
+}
+
+fn Search.do_job(edit self, job: Size) {
+  last_job = first_part_job + @correlation.parts
+  is_review = @hops % @timing.hops_per_review == 0
+  if job == 0 {
+    @whiten_track(0)
+    @correlation.add_track(@played_spectrum.bins)
+  } else if job == 1 {
+    @whitener.whiten(edit @heard_spectrum, @heard[..2 * @hop()], :microphone)
+  } else if job < first_part_job {
+    seat = job - first_seat_job
+    @whiten_track(@trial.lag(seat) else return)
+    @trial.hear(seat, @heard_spectrum, @played_spectrum, @timing.lowest_bin)
+  } else if job < last_job {
+    part = job - first_part_job
+    @correlation.add_recording(part, @heard_spectrum.bins)
+    if is_review { @correlation.update(part, @timing.kept, @whitener.fourier) }
+  } else if job == last_job {
+    if is_review { @review() }
+    @hops += 1
+  }
+}
+
+fn Search.whiten_track(edit self, lag: Size) {
+  require lag <= @longest()
+
+  start = @longest() - lag
+  @whitener.whiten(edit @played_spectrum, @played[start..start + 2 * @hop()], :track)
+}
+
+// Ends the trial if it has run its time, and begins the next one then or if it's upset.
+fn Search.review(edit self) {
+  is_over = @hops >= @timing.hops_per_trial
+  if is_over { @count(@trial.winner(@hops, @correlation)) }
+
+  next = Trial.new(@correlation, @delay, @weights)
+  if is_over or @trial.is_upset_by(next, @correlation) { (@trial, @hops) = (next, 0) }
+}
+
+fn Search.count(edit self, winner: Win?) {
+  require if winner is some(win) { win.lag <= @longest() }
+
+  Win { lag, evidence } = winner else {
+    @credit = 0
+    return
+  }
+
+  // The peak of a dull sound is broad, so it may be a few samples from where it was.
+  earlier = if (lag - @leader).abs() <= @hop() / 16 { @credit } else { 0 }
+  credit = earlier + if evidence is :clear { clear_credit } else { faint_credit }
+  if credit < if @delay is none { credit_to_find } else { credit_to_move } {
+    (@leader, @credit) = (lag, credit)
+  } else {
+    (@delay, @credit) = (max(lag - @weights / weights_per_lead, 0), 0)
+  }
+}

@@ -1,0 +1,59 @@
+import ./echoes { noise, room }
+
+const rate = 8000
+
+// Each delay that's set, with the time in seconds.
+fn changes(longest: Size, microphone: [F32], track: [F32]) -> List<(Size, F64)> {
+  var search = Search.new(rate, longest, 64), found = List<(Size, F64)>()
+  for i, heard in microphone {
+    before = search.delay
+    search.hear(heard, track[i])
+    if search.delay != before {
+      found.push((search.delay else panic("a delay is never lost"), F64(i) / F64(rate)))
+    }
+  }
+
+  found
+}
+
+// The changes when the room is one for two seconds, and then another for four.
+fn moved(before: [(Int, F64)], after: [(Int, F64)]) -> List<(Size, F64)> {
+  track = noise(1, 6 * rate)
+  changes(2000, room(track, before)[..2 * rate] + room(track, after)[2 * rate..], track)
+}
+
+test "the delay is an eighth of the weights before the echo, or 0, up to the longest" {
+  (longest, lag) = each((0, 0), (100, 7), (100, 100), (rate, 9), (rate, rate))
+  track = noise(1, lag + 2 * rate)
+  found = changes(longest, room(track, [(lag, each(0.5, -0.01))]), track)
+  expect found.map(change => change.0) == [max(lag - 8, 0)]
+}
+
+test "an echo after the longest delay isn't found" {
+  track = noise(1, 3 * rate)
+  longest = each(0, 1000)
+  expect changes(longest, room(track, [(longest + each(1, 900), 0.5)]), track).is_empty()
+}
+
+test "the delay stays for an echo in the first half of the span, or for none that it can reach" {
+  after = each([(992, 0.5)], [(1023, 0.5)], [(2001, 0.5)], [(0, 0.0)])
+  expect moved([(1000, 0.5)], after).map(change => change.0) == [992]
+}
+
+test "it follows an echo that leaves by a sample, or by far" {
+  lag = each(0, 991, 1024, 2000)
+  found = moved([(1000, 0.5)], [(lag, 0.5)])
+  expect found.map(change => change.0) == [992, max(lag - 8, 0)] and found[1].1 > 2.0
+}
+
+test "it leaves an echo for one that's clearly stronger, but not for one that's about as strong" {
+  before = [(1000, 0.5), (300, 0.2)]
+  expect moved(before, [(1000, 0.5), (300, 0.55)]).size == 1
+  expect moved(before, [(1000, 0.3), (300, 0.5)]).map(change => change.0) == [992, 292]
+}
+
+test "every job fits in a hop, at the longest delay for a frame's size" {
+  sample_rate = each(8000, 12_288, 12_289, 49_152, 49_153)
+  search = Search.new(sample_rate, sample_rate, 64)
+  expect first_part_job + search.correlation.parts < jobs_per_hop
+}
