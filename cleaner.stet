@@ -31,6 +31,8 @@ pub type Cleaner {
   pub readonly limiter: Limiter,
 } where pace.rows() == filter.rows()
 
+pub fn Cleaner.weights(self) -> Size { @pace.rows() * lanes }
+
 pub spec fn Cleaner.reach(self) -> Int { @gate.reach }
 
 pub spec fn Cleaner.echo_left(self) -> Int {
@@ -80,7 +82,7 @@ pub fn Cleaner.restart(edit self, sample_rate: SampleRate, delay: Size) {
     }
   }
 
-  @gate = Gate.new(delay + @pace.rows() * lanes)
+  @gate = Gate.new(delay + @weights())
   @offset = Offset.new(sample_rate)
   @pace.restart()
   @limiter = Limiter.new(sample_rate)

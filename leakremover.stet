@@ -8,6 +8,7 @@ must not panic
 
 import ./by_samples { Block, Stepper, output_at, resumes, state_after, went_by_samples }
 import ./cleaner { Cleaner }
+import ./follower { Follower }
 import ./pace
 import ./rows
 
@@ -22,9 +23,12 @@ pub data Settings {
   // How many samples pass between playing a sound and its first echo in the recording. Round it
   // down, since an echo that comes sooner can't be removed.
   delay: Size = 0,
-  // How many samples of echo are learned, starting at `delay`. The default is 16 ms at 48 kHz.
+  // In place of a delay, the longest one to expect, up to a second's worth of samples. The remover
+  // then finds the delay from the music, and follows it when it jumps.
+  longest_delay: Size? = none,
+  // How many samples of echo are learned, starting at the delay. The default is 16 ms at 48 kHz.
   weights: WeightCount = 768,
-}
+} where if longest_delay is some(longest) { longest <= sample_rate and delay == 0 }
 
 // Full scale is 1. Samples may go far over it, but not so far that the filter could overflow.
 pub const max_sample: F32 = 1000.0
@@ -47,17 +51,41 @@ BadBlock is Shown {
   }
 }
 
+type Mode = given(Cleaner, Size) | searching(Follower)
+
 // Cleans one stream of mono audio. All that it remembers is counted in samples and not in blocks.
-pub type Remover { cleaner: Cleaner }
+pub type Remover { mode: Mode }
+
+// The delay in use, in samples, or none if a search hasn't found it yet. It can be given as the
+// delay of the next take.
+pub fn Remover.delay(self) -> Size? {
+  match @mode {
+    :given(_, delay) => delay
+    :searching(follower) => follower.delay()
+  }
+}
+
+// What it was given in place of a delay.
+pub spec fn Remover.longest_delay(self) -> Int? {
+  if @mode is :searching(follower) { follower.longest() } else { none }
+}
 
 // For how many samples a sound of the track affects the recording, counting the sound's own.
-pub spec fn Remover.reach(self) -> Int { @cleaner.reach() }
+pub spec fn Remover.reach(self) -> Int {
+  match @mode {
+    :given(cleaner, _) => cleaner.reach()
+    :searching(follower) => follower.reach()
+  }
+}
 
 // How many more samples of silence it takes for the track's last sound to be out of reach.
 pub spec fn Remover.echo_left(self) -> Int {
   claim 0 <= result < @reach()
 
-  @cleaner.echo_left()
+  match @mode {
+    :given(cleaner, _) => cleaner.echo_left()
+    :searching(follower) => follower.echo_left()
+  }
 }
 
 // True until the track makes a sound, and again once that's further back than the filter reaches.
@@ -65,16 +93,28 @@ pub spec fn Remover.is_idle(self) -> Bool { @echo_left() == 0 }
 
 // True of any level up to `max_sample` that no sample of the recording has gone over.
 pub spec fn Remover.has_heard_at_most(self, level: F32) -> Bool {
-  @cleaner.has_heard_at_most(level)
+  match @mode {
+    :given(cleaner, _) => cleaner.has_heard_at_most(level)
+    :searching(follower) => follower.has_heard_at_most(level)
+  }
 }
 
 pub fn Remover.new(settings: Settings) -> Remover {
-  claim result.is_idle() and result.reach() == settings.delay + settings.weights
+  claim result.is_idle()
+    and result.reach() == (settings.longest_delay else settings.delay) + settings.weights
+  claim result.longest_delay() == settings.longest_delay
+  claim result.delay() == if settings.longest_delay is none { settings.delay } else { none }
   claim every level: F32 {
     if 0.0 <= level <= max_sample { result.has_heard_at_most(level) }
   }
 
-  Remover { cleaner: Cleaner.new(settings.sample_rate, settings.delay, settings.weights) }
+  Settings { sample_rate, delay, longest_delay, weights } = settings
+  Remover {
+    mode: match longest_delay {
+      some(longest) => :searching(Follower(sample_rate, longest, weights))
+      none => :given(Cleaner(sample_rate, delay, weights), delay)
+    },
+  }
 }
 
 // Subtracts the predicted leak from the next block of the recording, in place. `track` is what was
@@ -157,14 +197,10 @@ fn Remover.clean_samples(edit self, edit microphone: [F32], track: [F32]) {
 
   claim went_by_samples(old self, old microphone, track, self, microphone)
 
-  prove every count in 0..track.size + 1 {
-    identical(
-      state_after(self, microphone, track, count).cleaner,
-      state_after(@cleaner, microphone, track, count),
-    )
+  match edit @mode {
+    :given(cleaner, _) => cleaner.clean_samples(edit microphone, track)
+    :searching(follower) => follower.clean_samples(edit microphone, track)
   }
-
-  @cleaner.clean_samples(edit microphone, track)
 }
 
 fn Remover.clean_sample(edit self, heard: F32, played: F32) -> F32 {
@@ -178,5 +214,8 @@ fn Remover.clean_sample(edit self, heard: F32, played: F32) -> F32 {
     }
   }
 
-  @cleaner.clean_sample(heard, played)
+  match edit @mode {
+    :given(cleaner, _) => cleaner.clean_sample(heard, played)
+    :searching(follower) => follower.clean_sample(heard, played)
+  }
 }

@@ -42,8 +42,9 @@ fn unlimited_peak(settings: Settings, microphone: [F32], track: [F32]) -> F32 {
   var remover = Remover.new(settings), most = F32(0)
   for i, heard in microphone {
     output = remover.clean_sample(heard, track[i])
-    expect remover.cleaner.limiter.error_peak.is_finite() and output.is_finite()
-    most = max(most, max(remover.cleaner.limiter.error_peak, output.abs()))
+    :given(cleaner, _) = remover.mode else panic("these settings have a delay")
+    expect cleaner.limiter.error_peak.is_finite() and output.is_finite()
+    most = max(most, max(cleaner.limiter.error_peak, output.abs()))
   }
 
   most

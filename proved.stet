@@ -6,7 +6,7 @@ import ./leakremover { Remover, Settings, is_silent }
 data Block { microphone: List<F32>, track: List<F32> }
 
 // Whatever song has played, a pause of `delay + weights` samples, in any blocks, is enough for the
-// recording to be untouched again.
+// recording to be untouched again. With a search, that's the longest delay.
 fn a_pause_restores_the_recording(
   settings: Settings,
   song: [Block],
@@ -14,12 +14,13 @@ fn a_pause_restores_the_recording(
   edit next: Block,
 ) {
   proved require every block in pause { is_silent(block.track) }
-  proved require pause.sum(block => block.track.size) >= settings.delay + settings.weights
+  proved require pause.sum(block => block.track.size)
+    >= (settings.longest_delay else settings.delay) + settings.weights
   proved require is_silent(next.track)
 
   claim identical(next.microphone, old next.microphone)
 
-  spec reach = settings.delay + settings.weights
+  spec reach = (settings.longest_delay else settings.delay) + settings.weights
   var remover = Remover.new(settings)
   for block in song { hear(edit remover, block) }
 

@@ -1,0 +1,110 @@
+// A remover that finds its own delay, on a few seconds of noise.
+
+import leakremover { Remover, Settings, max_sample }
+import sim
+import tasks
+import /echoes { noise, room }
+
+const rate = 8000
+const searching = Settings { sample_rate: rate, longest_delay: 600, weights: 64 }
+
+// The delay that was in use from a sample on.
+data Change { at: Size, delay: Size }
+
+data Run { audio: List<F32>, changes: List<Change> }
+
+fn by_samples(microphone: [F32], track: [F32]) -> Run {
+  var remover = Remover.new(searching), audio = copy microphone, changes = List<Change>()
+  for i in 0..audio.size {
+    remover.clean(edit audio[i..i + 1], track[i..i + 1])
+    if remover.delay() is some(delay) and delay != changes.last()?.delay {
+      changes.push(Change { at: i + 1, delay })
+    }
+  }
+
+  Run { audio, changes }
+}
+
+fn cleaned(settings: Settings, microphone: [F32], track: [F32]) -> List<F32> {
+  var remover = Remover.new(settings), audio = copy microphone
+  remover.clean(edit audio, track)
+  audio
+}
+
+fn bits(audio: [F32]) -> List<u32> { audio.map(sample => sample.bits()) }
+
+// The echo is at one lag for a second and a half, and then at another.
+fn jumping(track: [F32], first: Int, second: Int) -> List<F32> {
+  room(track, [(first, 0.5)])[..12_000] + room(track, [(second, 0.5)])[12_000..]
+}
+
+test "the longest delay is from 0 to a second, and takes the place of a delay" {
+  sim.allow_panics(3)
+  for (delay, longest, is_good) in [
+    (0, 0, true),
+    (0, rate, true),
+    (0, rate + 1, false),
+    (0, -1, false),
+    (5, 600, false),
+  ] {
+    is_accepted = {
+      _ = tasks.isolated(() => Settings { ..searching, delay, longest_delay: Size(longest) })
+      true
+    } catch _ {
+      false
+    }
+
+    expect is_accepted == is_good
+  }
+}
+
+test "a remover that's given its delay answers with it, wherever the echo is" {
+  delay = each(0, 400)
+  var remover = Remover.new(Settings { sample_rate: rate, delay, weights: 64 })
+  var audio = room(noise(1, 2 * rate), [(200, 0.5)])
+  expect remover.delay() == delay
+  remover.clean(edit audio, noise(1, 2 * rate))
+  expect remover.delay() == delay
+}
+
+// These go from each kind of filter to each kind.
+test "it's untouched until a delay is set, and then as from a new remover with that delay" {
+  (first, second) = each((3, 600), (500, 20), (31, 3), (100, 300))
+  track = noise(1, 42_000)
+  microphone = jumping(track, first, second)
+  Run { audio, changes } = by_samples(microphone, track)
+  expect changes.map(change => change.delay) == [max(first - 8, 0), max(second - 8, 0)]
+
+  var expected = copy microphone[..changes[0].at]
+  for i, change in changes {
+    end = changes.get(i + 1)?.at else track.size
+    given = Settings { sample_rate: rate, delay: change.delay, weights: 64 }
+    expected += cleaned(given, microphone[change.at..end], track[change.at..end])
+  }
+
+  expect bits(audio) == bits(expected)
+  expect bits(cleaned(searching, microphone, track)) == bits(expected)
+  expect audio.last_items(100).all(sample => sample.abs() < 0.01)
+}
+
+test "the recording is untouched within the longest delay and the weights, after the track" {
+  track = noise(1, 2 * rate) + List.filled(1000, F32(0))
+  microphone = room(track, [(each(3, 600), 0.5)])[..2 * rate] + noise(2, 1000)
+  audio = cleaned(searching, microphone, track)
+  over = 2 * rate + 600 + 64
+  expect audio[2 * rate - 1].abs() < 0.01 and bits(audio[over..]) == bits(microphone[over..])
+}
+
+test "nothing is found in a recording that isn't an echo, however extreme" {
+  track = each(noise(1, 2 * rate), List.filled(2 * rate, max_sample))
+  microphone = each(
+    noise(2, 2 * rate).map(sample => 2.0 * max_sample * sample),
+    noise(2, 2 * rate).map(sample => 1e-40 * sample),
+    List.filled(2 * rate, F32(0)),
+    List.filled(2 * rate, F32(0.05)),
+  )
+
+  var remover = Remover.new(searching), audio = copy microphone
+  remover.clean(edit audio, track)
+  expect remover.delay() is none and bits(audio) == bits(microphone)
+}
