@@ -52,8 +52,8 @@ fn hiss(edit rng: random.Rng, level: F64, decay: F64) -> List<F32> {
   List.filled_by(beat / 2, i => F32(level * rng.normal() * (-decay * seconds_of(i)).exp()))
 }
 
-// The backing track: chords, a bass and drums.
-pub fn track(size: Size) -> List<F32> {
+// The backing track: chords, a bass and perhaps drums.
+pub fn track(size: Size, has_drums: Bool = true) -> List<F32> {
   var audio = List.filled(size, F32(0)), rng = random.new(1)
   strums = chords.map(chord => chord.map(note => pluck(note, beat, 0.08)))
   basses = chords.map(chord => pluck(chord[0] - 24, beat, 0.15))
@@ -62,6 +62,7 @@ pub fn track(size: Size) -> List<F32> {
     chord = start / bar % chords.size
     for string in strums[chord] { mix_in(edit audio, start, string) }
     mix_in(edit audio, start, basses[chord])
+    if not has_drums { continue }
     mix_in(edit audio, start, if start / beat % 2 == 0 { thump } else { hiss(edit rng, 0.1, 25.0) })
     mix_in(edit audio, start + beat / 2, hiss(edit rng, 0.04, 60.0))
   }

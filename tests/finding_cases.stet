@@ -1,0 +1,136 @@
+// The owner's cases for finding and following the delay, on a minute of the demo's song.
+
+import leakremover { Remover, Settings }
+import ./searched { Due, Take, are_same }
+import ./session { meets, scaled, silence, silenced, sine, size }
+import /demo/song { sample_rate }
+
+const settings = Settings { sample_rate, longest_delay: 24_000 }
+
+// The lag of the room's strongest echo.
+const direct = 102
+
+fn leak_of(track: [F32], late: Size = 9000) -> List<F32> { song.leak(track, song.room(1), late) }
+
+fn found_by(second: F64, late: Size = 9000) -> Due {
+  Due { lag: late + direct, after: 0.0, by: second }
+}
+
+fn any_lateness(track: [F32], voice: [F32], late: Size) -> List<Bool> {
+  recorded = song.record(voice, leak_of(track, late))
+  (name, found) = ("{late} late", Take(settings, recorded, track))
+  answer = found.changes.first()?.delay else return [false]
+  given = Take(Settings { sample_rate, delay: answer }, recorded, track)
+  [
+    found.follows(name, [found_by(2.5, late)]),
+    meets("{name}, from 5 to 15 s", found.gain(voice, 5.0, 15.0), 13.0),
+    meets("{name}, from 10 s", found.gain(voice, 10.0, 60.0), 15.5),
+    meets("{name}, given that answer", given.gain(voice, 10.0, 60.0), 15.5),
+  ]
+}
+
+// Whether the delay is found by a time, and the gain from `span.0` to `span.1` is at least
+// `span.2`.
+fn is_found(
+  name: Str,
+  track: [F32],
+  voice: [F32],
+  leak: [F32],
+  by: F64,
+  span: (F64, F64, F64) = (20.0, 60.0, 14.0),
+) -> Bool {
+  found = Take(settings, song.record(voice, leak), track)
+  found.follows(name, [found_by(by)]) and meets(name, found.gain(voice, span.0, span.1), span.2)
+}
+
+fn jumped(track: [F32], late: Size) -> List<F32> {
+  leak_of(track)[..20 * sample_rate] + leak_of(track, late)[20 * sample_rate..]
+}
+
+fn is_followed(track: [F32], voice: [F32], late: Size) -> Bool {
+  (name, found) =
+    ("a jump to {late}", Take(settings, song.record(voice, jumped(track, late)), track))
+  found.follows(name, [found_by(2.5), Due { lag: late + direct, after: 20.0, by: 25.0 }])
+    and meets(name, found.gain(voice, 35.0, 60.0), 12.0)
+}
+
+fn is_kept(band: [F32], voice: [F32]) -> List<Bool> {
+  var track = copy band
+  track[30 * sample_rate..35 * sample_rate].fill(0.0)
+  var recorded = song.record(voice, leak_of(track))
+  recorded[20 * sample_rate..25 * sample_rate].fill(0.0)
+  found = Take(settings, recorded, track)
+  [
+    found.follows("muting and a pause", [found_by(2.5)]),
+    found.is_untouched(30.6, 35.0),
+    meets("after muting", found.gain(voice, 25.0, 30.0), 14.0),
+    meets("after the pause", found.gain(voice, 36.0, 60.0), 14.0),
+  ]
+}
+
+// Whether blocks of this size give the output and the answers that single samples did.
+fn agrees(single: Take, track: [F32], block: Size, refused_after: [Int] = []) -> Bool {
+  var remover = Remover.new(settings), audio = copy single.recorded, refusals = 0
+  for start in 0..size by block {
+    end = min(start + block, size)
+    remover.clean(edit audio[start..end], track[start..end])
+    if refused_after.has(end / block) {
+      var bad = copy single.recorded[start..end]
+      bad[100] = F32.nan()
+      remover.clean(edit bad, track[start..end]) catch _ { refusals += 1 }
+    }
+
+    if remover.delay() != single.changes.last_where(change => change.at <= end)?.delay {
+      Console.print("in blocks of {block}, the answer after {end} samples is different")
+      return false
+    }
+  }
+
+  is_same = are_same(audio, single.cleaned) and refusals == refused_after.size
+  Console.print("blocks of {block}, with {refusals} refused, give the same output: {is_same}")
+  is_same
+}
+
+fn main() -> u8 {
+  (track, chords) = (song.track(size), song.track(size, has_drums: false))
+  (voice, eager) = (song.voice(size, intro_bars: 2), song.voice(size, intro_bars: 0))
+  leak = leak_of(track)
+  raised = voice.map(sample => sample + 0.05)
+  tuned = sine(440.0, 0.2, 3 * sample_rate, sample_rate) + silence(sample_rate) + track
+  waiting = silence(4 * sample_rate) + voice
+  single = Take(settings, song.record(voice, jumped(track, 11_000)), track)
+
+  results = [0, 9000, 23_000].flat_map(late => any_lateness(track, voice, late))
+    + is_kept(track, voice)
+    + [
+      is_found("a faint leak", track, voice, scaled(leak, 0.1), 2.5),
+      is_found("an inverted leak and an offset", track, raised, scaled(leak, -1.0), 2.5),
+      is_found("no introduction", track, eager, leak, 2.5),
+      Take(settings, song.record(voice, silence(size)), track).follows("headphones", []),
+      Take(settings, song.record(eager, silence(size)), track).follows("and no introduction", []),
+      is_found(
+        "a late speaker",
+        track,
+        voice,
+        silenced(leak, sample_rate),
+        3.5,
+        (10.0, 20.0, 13.0),
+      ),
+      is_found(
+        "a tuning note",
+        tuned[..size],
+        waiting[..size],
+        leak_of(tuned[..size]),
+        6.5,
+        (10.0, 20.0, 13.0),
+      ),
+      is_found("no drums", chords, voice, leak_of(chords), 10.0),
+      is_followed(track, voice, 11_000),
+      is_followed(track, voice, 8000),
+      agrees(single, track, 256),
+      agrees(single, track, size),
+      agrees(single, track, 256, refused_after: [10, 3900]),
+    ]
+
+  if results.has(false) { 1 } else { 0 }
+}
