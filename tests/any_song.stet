@@ -28,6 +28,8 @@ pub data Song {
   chords: List<[Int; 3]>,
   instrument: Instrument,
   has_drums: Bool,
+  // In seconds.
+  length: Size = seconds,
 }
 
 pub fn Song.new(edit rng: random.Rng, rate: Size) -> Song {
@@ -70,9 +72,9 @@ simd fn Song.add_note(self, edit audio: [F32], pitch: F64, level: F64, timbre: T
 
 // Chords every two beats, a bass note on each beat, and perhaps a drum on each half beat.
 pub fn Song.track(self, edit rng: random.Rng) -> List<F32> {
-  var audio = List.filled(seconds * @rate + 2 * @beat, F32(0))
+  var audio = List.filled(@length * @rate + 2 * @beat, F32(0))
   bass = Timbre { harmonics: 4, dullness: 1.5, decay: 3.0, attack: 0.005 }
-  for start in 0..seconds * @rate by @beat {
+  for start in 0..@length * @rate by @beat {
     chord = @chord_at(start)
     @add_note(edit audio[start..start + @beat], hertz(chord[rng.below(3)] - 12), 0.12, bass)
     if start / @beat % 2 == 0 {
@@ -90,14 +92,14 @@ pub fn Song.track(self, edit rng: random.Rng) -> List<F32> {
     }
   }
 
-  audio.truncate(seconds * @rate)
+  audio.truncate(@length * @rate)
   audio
 }
 
 // A low or a high voice, which comes in after two bars, and sings the chords' notes in phrases of 3
 // to 12 beats. Each breath lasts a beat.
 pub fn Song.voice(self, edit rng: random.Rng) -> List<F32> {
-  var audio = List.filled(seconds * @rate + 13 * @beat, F32(0)), start = 8 * @beat
+  var audio = List.filled(@length * @rate + 13 * @beat, F32(0)), start = 8 * @beat
   octave = 12 * rng.between(-1, 1)
   level = 0.3 * 0.1.pow(rng.float())
   timbre = Timbre {
@@ -108,7 +110,7 @@ pub fn Song.voice(self, edit rng: random.Rng) -> List<F32> {
     vibrato: 0.01 + 0.02 * rng.float(),
   }
 
-  while start < seconds * @rate {
+  while start < @length * @rate {
     for _ in 0..rng.between(3, 12) {
       pitch = hertz(@chord_at(start)[rng.below(3)] + octave) * (0.99 + 0.02 * rng.float())
       @add_note(edit audio[start..start + @beat], pitch, level, timbre)
@@ -118,7 +120,7 @@ pub fn Song.voice(self, edit rng: random.Rng) -> List<F32> {
     start += @beat
   }
 
-  audio.truncate(seconds * @rate)
+  audio.truncate(@length * @rate)
   audio
 }
 
