@@ -12,7 +12,7 @@ import ./fourier { RowCount }
 import ./pace { SampleRate }
 import ./rows { WeightCount, lanes }
 import ./spectrum { Spectrum, Whitener }
-import ./trial { Trial, Win, seats }
+import ./trial { Trial, Win, credit_to_find, credit_to_move, seats }
 
 // A frame's size is a power of two, so it lasts from this long to twice as long.
 const most_frames_per_second = 12
@@ -31,12 +31,6 @@ const trial_ms = 750
 
 // A trial leaves out the bass, under this.
 const lowest_hertz = 300
-
-// Wins in a row add up. Moving takes more than finding does, since it loses what has been learned.
-const clear_credit = 4
-const faint_credit = 1
-const credit_to_find = 4
-const credit_to_move = 8
 
 // The delay is this share of the weights before the echo, where a sixteenth to a quarter is
 // allowed.
@@ -75,15 +69,15 @@ pub type Search {
   played_spectrum: Spectrum,
   correlation: Correlation,
   trial: Trial,
-  // The last trial's winner, and the credit for its wins in a row.
-  leader: Size = 0,
-  credit: Size = 0,
+  // The last trial's winner, unless it has set the delay.
+  leader: Win? = none,
 }
   claim @whitener.rows() == @correlation.rows and @trial.longest == @correlation.longest
   claim @heard_spectrum.bins.size == @correlation.rows
   claim @played_spectrum.bins.size == @correlation.rows
   claim @heard.size == 3 * @hop() and @played.size == @correlation.longest + 3 * @hop()
   claim @recorded < @due <= @hop()
+  claim if @leader is some(win) { win.credit < credit_to_move }
   claim if @delay is some(delay) { delay <= @correlation.longest }
 
 pub fn Search.new(sample_rate: SampleRate, longest: Size, weights: WeightCount) -> Search {
@@ -170,26 +164,16 @@ fn Search.whiten_track(edit self, lag: Size) {
 // Ends the trial if it has run its time, and begins the next one then or if it's upset.
 fn Search.review(edit self) {
   is_over = @hops >= @timing.hops_per_trial
-  if is_over { @count(@trial.winner(@hops, @correlation)) }
+  if is_over { @end_trial() }
 
   next = Trial.new(@correlation, @delay, @weights)
   if is_over or @trial.is_upset_by(next, @correlation) { (@trial, @hops) = (next, 0) }
 }
 
-fn Search.count(edit self, winner: Win?) {
-  require if winner is some(win) { win.lag <= @longest() }
-
-  Win { lag, evidence } = winner else {
-    @credit = 0
-    return
-  }
-
-  // The peak of a dull sound is broad, so it may be a few samples from where it was.
-  earlier = if (lag - @leader).abs() <= @hop() / 16 { @credit } else { 0 }
-  credit = earlier + if evidence is :clear { clear_credit } else { faint_credit }
-  if credit < if @delay is none { credit_to_find } else { credit_to_move } {
-    (@leader, @credit) = (lag, credit)
-  } else {
-    (@delay, @credit) = (max(lag - @weights / weights_per_lead, 0), 0)
+fn Search.end_trial(edit self) {
+  @leader = @trial.winner(@hops, @leader, @correlation)
+  win = @leader else return
+  if win.credit >= if @delay is none { credit_to_find } else { credit_to_move } {
+    (@delay, @leader) = (max(win.lag - @weights / weights_per_lead, 0), none)
   }
 }

@@ -33,18 +33,28 @@ const least_fresh: F32 = 0.25
 // A rival has to be 2 dB stronger than the holder, so that two equal echoes don't take turns.
 const margin: F32 = 1.25
 
-// A win is `clear` if one is enough to go by.
-pub type Evidence = faint | clear
+// How far a win counts.
+table Evidence | credit: Size {
+  faint        | 1
+  fair         | 3
+  clear        | 4
+}
+
+// Moving the delay takes more than finding it does, since that loses what has been learned.
+pub const credit_to_find = 4
+pub const credit_to_move = 8
 
 // Drums give a sharpness of 20 to 100, even through a speaker that leaves much of them out. Notes
 // alone give 5 to 15, but so can a voice that's exactly in step, or the chords of a beat later.
-// Those are at most 0.2 and 0.5 complete.
+// Those are at most 0.2 and 0.45 complete. An echo beside another as strong is about 0.5.
 fn evidence_of(sharpness: F32, completeness: F32) -> Evidence? {
   if sharpness > 16.0 or (sharpness > 6.0 and completeness > 0.6) { return :clear }
+  if sharpness * min(completeness, 0.6) > 5.0 { return :fair }
   if sharpness > least_sharpness and completeness > 0.3 { :faint } else { none }
 }
 
-pub data Win { lag: Size, evidence: Evidence }
+// The credit is for all of this echo's wins in a row.
+pub data Win { lag: Size, credit: Size }
 
 pub type Trial { pub readonly longest: Size, witnesses: [Witness?; seats] = [none; seats] }
   claim every seat in 0..seats {
@@ -130,14 +140,20 @@ pub fn Trial.is_upset_by(self, newer: Trial, correlation: Correlation) -> Bool {
 }
 
 // The strongest rival, if it has proved to be an echo and beats the holder, after this many frames.
-pub fn Trial.winner(self, frames: Size, correlation: Correlation) -> Win? {
-  require @longest == correlation.longest
+// The last trial's winner has the same margin over the others as the holder does.
+pub fn Trial.winner(self, frames: Size, last: Win?, correlation: Correlation) -> Win? {
+  require @longest == correlation.longest, if last is some(win) { win.credit < credit_to_move }
 
   claim if result is some(win) { win.lag <= @longest }
 
-  var best = try @witnesses[1]
-  for seat in 2..seats {
-    if @witnesses[seat] is some(rival) and rival.strength() > best.strength() { best = rival }
+  // The peak of a dull sound is broad, so it may be a few samples from where it was.
+  near = correlation.segment_size() / 4
+  var best = try @witnesses[1], most = F32(0), streak: Size = 0
+  for seat in 1..seats {
+    rival = @witnesses[seat] else break
+    earlier = if last is some(win) and (rival.lag - win.lag).abs() <= near { win.credit } else { 0 }
+    strength = rival.strength() * if earlier > 0 { margin } else { 1.0 }
+    if strength > most { (best, most, streak) = (rival, strength, earlier) }
   }
 
   // In a pause, a later echo is still heard when the holder's is over.
@@ -149,6 +165,15 @@ pub fn Trial.winner(self, frames: Size, correlation: Correlation) -> Win? {
   // Silent frames don't count against a rival, up to half of the trial.
   if best.votes <= least_vote * max(best.frames, F32(frames) / 2.0) { return none }
   if not (best.score / correlation.score(best.lag) > least_fresh) { return none }
-  evidence = try evidence_of(correlation.sharpness(best.lag), best.completeness())
-  Win { lag: best.lag, evidence }
+  var evidence = try evidence_of(correlation.sharpness(best.lag), best.completeness())
+
+  // Muting can tip one trial either way, so it takes more of them to unseat an echo that's still
+  // there.
+  if evidence is :clear
+      and @witnesses[0] is some(holder)
+      and 2.0 * holder.strength() > best.strength() {
+    evidence = :fair
+  }
+
+  Win { lag: best.lag, credit: streak + evidence.credit }
 }

@@ -6,7 +6,7 @@ fn heard_in(echoes: [(Int, F64)]) -> Correlation { correlated(room(noise(1), ech
 fn Trial.lags(self) -> List<Size?> { List.filled_by(seats, seat => @lag(seat)) }
 
 // Picks the peaks of one room, and tries them on other audio in another.
-fn winner(picked: [(Int, F64)], tried: [(Int, F64)], delay: Size?) -> Win? {
+fn winner(picked: [(Int, F64)], tried: [(Int, F64)], delay: Size?, last: Win? = none) -> Win? {
   correlation = heard_in(picked)
   (track, microphone) = (noise(2), room(noise(2), tried))
   var trial = Trial.new(correlation, delay, 64), whitener = Whitener.new(count)
@@ -20,7 +20,7 @@ fn winner(picked: [(Int, F64)], tried: [(Int, F64)], delay: Size?) -> Win? {
     }
   }
 
-  trial.winner(7, correlation)
+  trial.winner(7, last, correlation)
 }
 
 // A later echo has been heard for less of this short take, which lowers its score.
@@ -45,7 +45,7 @@ test "a trial is upset by a new peak, but not by its own changing places" {
 
 test "the strongest echo in the trial wins, whichever was picked first" {
   expect winner([(100, 0.5), (1100, 0.45)], [(100, 0.3), (1100, 0.5)], none)
-    == Win { lag: 1100, evidence: :clear }
+    == Win { lag: 1100, credit: 4 }
 }
 
 test "a peak that has gone, or changed its sign, doesn't win" {
@@ -55,5 +55,12 @@ test "a peak that has gone, or changed its sign, doesn't win" {
 test "a rival has to be clearly stronger than the holder" {
   picked = [(100, 0.45), (1100, 0.5)]
   expect winner(picked, [(100, 0.44), (1100, 0.5)], 92) is none
-  expect winner(picked, [(100, 0.35), (1100, 0.5)], 92)?.lag == 1100
+  expect winner(picked, [(100, 0.35), (1100, 0.5)], 92) == Win { lag: 1100, credit: 3 }
+  expect winner(picked, [(100, 0.2), (1100, 0.5)], 92) == Win { lag: 1100, credit: 4 }
+}
+
+test "the last winner keeps its credit against one that's about as strong" {
+  (picked, last) = ([(100, 0.5), (1100, 0.45)], Win { lag: 102, credit: 1 })
+  expect winner(picked, [(100, 0.45), (1100, 0.5)], none, last) == Win { lag: 100, credit: 5 }
+  expect winner(picked, [(100, 0.3), (1100, 0.5)], none, last) == Win { lag: 1100, credit: 4 }
 }
