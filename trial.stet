@@ -36,7 +36,7 @@ const margin: F32 = 1.25
 // How far a win counts.
 table Evidence | credit: Size {
   faint        | 1
-  fair         | 3
+  contested    | 3
   clear        | 4
 }
 
@@ -46,10 +46,9 @@ pub const credit_to_move = 8
 
 // Drums give a sharpness of 20 to 100, even through a speaker that leaves much of them out. Notes
 // alone give 5 to 15, but so can a voice that's exactly in step, or the chords of a beat later.
-// Those are at most 0.2 and 0.45 complete. An echo beside another as strong is about 0.5.
+// Times their completeness, those come to at most about 3.
 fn evidence_of(sharpness: F32, completeness: F32) -> Evidence? {
-  if sharpness > 16.0 or (sharpness > 6.0 and completeness > 0.6) { return :clear }
-  if sharpness * min(completeness, 0.6) > 5.0 { return :fair }
+  if sharpness > 16.0 or (sharpness > 6.0 and sharpness * completeness > 3.6) { return :clear }
   if sharpness > least_sharpness and completeness > 0.3 { :faint } else { none }
 }
 
@@ -172,7 +171,7 @@ pub fn Trial.winner(self, frames: Size, last: Win?, correlation: Correlation) ->
   if evidence is :clear
       and @witnesses[0] is some(holder)
       and 2.0 * holder.strength() > best.strength() {
-    evidence = :fair
+    evidence = :contested
   }
 
   Win { lag: best.lag, credit: streak + evidence.credit }
