@@ -4,7 +4,7 @@ import leakremover { SampleRate, Settings, WeightCount }
 import random
 import ./any_song { Song }
 import ./searched { Due, Take }
-import ./session { silenced }
+import ./session { silence, silenced }
 import /demo/song { Echo }
 
 // Frames last longest at 25 kHz, and shortest at 48 kHz.
@@ -83,7 +83,75 @@ fn is_found_without_drums(seed: Int) -> Bool {
   draw.follows("no drums, at {lag}", draw.leak(lag), [draw.due(lag, lag, 10.0)])
 }
 
+// Silences a few stretches of up to `longest` samples, from the sample `from` on.
+fn interrupt(edit rng: random.Rng, edit audio: [F32], from: Size, longest: Size) {
+  for _ in 0..rng.between(1, 4) {
+    start = rng.between(from, audio.size)
+    audio[start..min(start + rng.below(longest), audio.size)].fill(0.0)
+  }
+}
+
+// The track pauses, the microphone is muted, and headphones are plugged in. There may be a second
+// speaker that's about as strong as the first.
+fn is_kept(seed: Int) -> Bool {
+  var rng = random.new(2000 + seed), draw = Draw(edit rng, seed + 1, 24)
+  rate = draw.settings.sample_rate
+  interrupt(edit rng, edit draw.track, 4 * rate, 3 * rate)
+  (lag, other) = (rng.below(draw.longest), rng.below(draw.longest))
+  if rng.chance(0.5) {
+    factor = F32(0.9 + 0.2 * rng.float())
+    draw.room += draw.room.map(echo => Echo { lag: echo.lag + other, gain: factor * echo.gain })
+    for edit echo in draw.room[..draw.room.size / 2] { echo.lag += lag }
+  } else {
+    for edit echo in draw.room { echo.lag += lag }
+  }
+
+  var leak = draw.leak(0)
+  leak[rng.between(16 * rate, leak.size)..].fill(0.0)
+  var recorded = song.record(draw.voice, leak)
+  interrupt(edit rng, edit recorded, 4 * rate, 3 * rate)
+  found = Take(draw.settings, recorded, draw.track)
+  is_other = found.changes.first()?.delay == max(other - draw.settings.weights / 8, 0)
+  due = Due { lag: if is_other { other } else { lag }, after: 0.0, by: 3.0 }
+  found.follows("interrupted, {draw.name}", [due])
+}
+
+// A second speaker is 3 to 6 dB weaker than the first, and then the other way round.
+fn prefers_the_stronger(seed: Int) -> Bool {
+  var rng = random.new(3000 + seed)
+  draw = Draw(edit rng, seed + 1, 12)
+  Settings { sample_rate: rate, weights, .. } = draw.settings
+  lag = rng.below(rate / 5)
+  apart = min(weights, rate / 10)
+  other = (lag + rng.between(apart, rate / 5 - apart)) % (rate / 5)
+  weaker = F32(0.5 + 0.2 * rng.float())
+  (first, second) = (draw.leak(lag), draw.leak(other))
+  leak = List.filled_by(first.size, i => {
+    if i < 6 * rate { first[i] + weaker * second[i] } else { weaker * first[i] + second[i] }
+  })
+
+  draw.follows("two speakers", leak, [draw.due(lag, lag, 2.0), draw.due(other, 6 * rate, 5.0)])
+}
+
+// There's no leak, but the microphone is muted and clicks.
+fn finds_nothing(seed: Int) -> Bool {
+  var rng = random.new(4000 + seed)
+  draw = Draw(edit rng, seed + 1, 20, has_drums: rng.chance(0.5))
+  rate = draw.settings.sample_rate
+  var recorded = song.record(draw.voice, silence(draw.voice.size))
+  interrupt(edit rng, edit recorded, 0, rate)
+  for _ in 0..10 { recorded[rng.below(recorded.size)] += F32(rng.normal()) }
+  Take(draw.settings, recorded, draw.track).follows("headphones, {draw.name}", [])
+}
+
 fn main() -> u8 {
-  results = List.filled_by(48, is_followed) + List.filled_by(16, is_found_without_drums)
+  results = if Env.args() is ["keeping"] {
+    List.filled_by(24, finds_nothing)
+      + List.filled_by(24, is_kept)
+      + List.filled_by(24, prefers_the_stronger)
+  } else {
+    List.filled_by(48, is_followed) + List.filled_by(16, is_found_without_drums)
+  }
+
   if results.has(false) { 1 } else { 0 }
 }
