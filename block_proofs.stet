@@ -70,6 +70,18 @@ fn any_blocks_change_nothing(
   (Outcome { remover: whole, audio: whole_audio }, Outcome { remover: split, audio })
 }
 
+// A remover goes through the states that its cleaner or its follower would.
+proof fn goes_as_its_mode(start: Remover, microphone: [F32], track: [F32]) {
+  require microphone.size == track.size
+
+  claim every count in 0..track.size + 1 {
+    identical(state_after(start, microphone, track, count).mode, match start.mode {
+      :given(cleaner, delay) => Mode.given(state_after(cleaner, microphone, track, count), delay)
+      :searching(follower) => Mode.searching(state_after(follower, microphone, track, count))
+    })
+  }
+}
+
 // A claim can't call a method that edits, so this makes the call on a copy.
 Remover is Stepper {
   fn stepped(take self, heard: F32, played: F32) -> (Remover, F32) {

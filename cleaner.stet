@@ -70,9 +70,22 @@ pub spec fn Cleaner.delays(self) -> (Int, Int) {
 
 pub fn Cleaner.is_by_groups(self) -> Bool { @filter is :by_groups(_) }
 
+pub spec fn Cleaner.is_made_like(self, other: Cleaner) -> Bool {
+  @weights() == other.weights()
+    and @is_by_groups() == other.is_by_groups()
+    and @delays() == other.delays()
+}
+
 // Forgets everything, without allocating. It then gives just what a new cleaner would.
 pub fn Cleaner.restart(edit self, sample_rate: SampleRate, delay: Size) {
   proved require @delays().0 <= delay <= @delays().1
+
+  claim @is_made_like(old self) and @reach() == delay + @weights() and @echo_left() == 0
+  claim every level: F32 {
+    if 0.0 <= level <= 1000.0 { @has_heard_at_most(level) }
+  }
+
+  claim never panics
 
   match edit @filter {
     :by_groups(filter) => filter.restart(delay)
@@ -123,7 +136,7 @@ pub simd fn Cleaner.clean_samples(edit self, edit microphone: [F32], track: [F32
 
 pub inline fn Cleaner.clean_sample(edit self, heard: F32, played: F32) -> F32 {
   claim if (old self).echo_left() == 0 and played == 0.0 { identical(result, heard) }
-  claim @reach() == (old self).reach()
+  claim @reach() == (old self).reach() and @is_made_like(old self)
   claim @echo_left()
     == if played == 0.0 { max((old self).echo_left() - 1, 0) } else { @reach() - 1 }
   claim every level: F32 {

@@ -20,6 +20,7 @@ pub type Follower {
   claim have_room(@cleaner, @spare, @search.longest())
   claim @gate.reach == @search.longest() + @cleaner.weights()
   claim @cleaner.reach() <= @gate.reach and @cleaner.echo_left() <= @gate.audible_for
+  claim if @search.delay is none { @cleaner.echo_left() == 0 }
 
 // Whether one or the other can be restarted with each delay up to the longest.
 spec fn have_room(a: Cleaner, b: Cleaner, longest: Int) -> Bool {
@@ -52,29 +53,67 @@ pub spec fn Follower.has_heard_at_most(self, level: F32) -> Bool {
   @cleaner.has_heard_at_most(level)
 }
 
-// The search goes first, as far as the sample at which the delay changes, and the cleaner follows.
 pub fn Follower.clean_samples(edit self, edit microphone: [F32], track: [F32]) {
   require microphone.size == track.size
 
   claim went_by_samples(old self, old microphone, track, self, microphone)
 
-  var start: Size = 0
-  while start < track.size {
-    before = @search.delay
-    var end = start
-    while end < track.size and @search.delay == before {
-      @search.hear(microphone[end], track[end])
-      _ = @gate.admits(microphone[end], track[end])
-      end += 1
-    }
+  spec block = Block { start: self, heard: microphone, played: track }
+  var at: Size = 0
+  while at < track.size {
+    invariant block.got_to(at, self, microphone)
 
-    if before is not none {
-      @cleaner.clean_samples(edit microphone[start..end], track[start..end])
-    }
-
-    @follow(before)
-    start = end
+    proof resumes(block, at, track.size, self, microphone)
+    at += @clean_run(edit microphone[at..], track[at..])
   }
+}
+
+// Cleans as far as the sample at which the delay changes, and returns the number of samples. The
+// search goes through all of them first, so that the cleaner can then go by groups.
+fn Follower.clean_run(edit self, edit microphone: [F32], track: [F32]) -> Size {
+  require microphone.size == track.size, track.size > 0
+
+  spec block = Block { start: old self, heard: old microphone, played: track }
+  claim result > 0 and block.got_to(result, self, microphone)
+
+  before = @search.delay
+  count = listen(edit @search, edit @gate, microphone, track)
+  proof parts_go_alone(old self, microphone, track, count)
+  if before is not none {
+    proof resumes(
+      Block { start: @cleaner, heard: microphone, played: track },
+      0,
+      count,
+      @cleaner,
+      microphone,
+    )
+    @cleaner.clean_samples(edit microphone[..count], track[..count])
+  }
+
+  follow(edit @cleaner, edit @spare, @sample_rate, before, @search.delay)
+  count
+}
+
+fn listen(edit search: Search, edit gate: Gate, microphone: [F32], track: [F32]) -> Size {
+  require microphone.size == track.size, track.size > 0
+
+  claim 0 < result <= track.size and keeps_delay(old search, microphone, track, result)
+  claim identical(search, state_after(old search, microphone, track, result))
+  claim identical(gate, (old gate).after(microphone, track, result))
+
+  before = search.delay
+  var count: Size = 0
+  while count < track.size and search.delay == before {
+    invariant keeps_delay(old search, microphone, track, count)
+    invariant identical(search, state_after(old search, microphone, track, count))
+    invariant identical(gate, (old gate).after(microphone, track, count))
+
+    search.hear(microphone[count], track[count])
+    _ = gate.admits(microphone[count], track[count])
+    count += 1
+  }
+
+  count
 }
 
 pub fn Follower.clean_sample(edit self, heard: F32, played: F32) -> F32 {
@@ -82,15 +121,40 @@ pub fn Follower.clean_sample(edit self, heard: F32, played: F32) -> F32 {
   @search.hear(heard, played)
   _ = @gate.admits(heard, played)
   output = if before is none { heard } else { @cleaner.clean_sample(heard, played) }
-  @follow(before)
+  follow(edit @cleaner, edit @spare, @sample_rate, before, @search.delay)
   output
 }
 
-fn Follower.follow(edit self, before: Size?) {
-  delay = @search.delay else return
+// Starts over if the delay has changed.
+fn follow(edit cleaner: Cleaner, edit spare: Cleaner, rate: SampleRate, before: Size?, now: Size?) {
+  proved require have_room(cleaner, spare, now else 0)
+
+  delay = now else return
   if delay == before { return }
-  if @cleaner.is_by_groups() != (delay >= lookahead) { swap(edit @cleaner, edit @spare) }
-  @cleaner.restart(@sample_rate, delay)
+  if cleaner.is_by_groups() != (delay >= lookahead) { swap(edit cleaner, edit spare) }
+  cleaner.restart(rate, delay)
+}
+
+// Whether each of the first `count` samples meets the delay that the search started with.
+spec fn keeps_delay(start: Search, microphone: [F32], track: [F32], count: Int) -> Bool {
+  0 <= count <= microphone.size and count <= track.size and every i in 0..count {
+    state_after(start, microphone, track, i).delay == start.delay
+  }
+}
+
+// Until the delay changes, each part goes through the states that it would by itself.
+proof fn parts_go_alone(start: Follower, microphone: [F32], track: [F32], count: Int) {
+  require keeps_delay(start.search, microphone, track, count)
+
+  claim every i in 0..count {
+    spec state = state_after(start, microphone, track, i)
+    spec steps = if start.search.delay is none { 0 } else { i }
+    identical(state.search, state_after(start.search, microphone, track, i))
+      and identical(state.gate, start.gate.after(microphone, track, i))
+      and identical(state.cleaner, state_after(start.cleaner, microphone, track, steps))
+      and identical(state.spare, start.spare)
+      and state.sample_rate == start.sample_rate
+  }
 }
 
 // A claim can't call a method that edits, so this makes the call on a copy.

@@ -130,6 +130,18 @@ pub fn Remover.clean(edit self, edit microphone: [F32], track: [F32]) fails BadB
     if (old self).is_past_echo(track[..i + 1]) { identical(microphone[i], (old microphone)[i]) }
   }
 
+  // It's also untouched until a search has found the delay, which is then never lost.
+  claim if @delay() is none {
+    identical(microphone, old microphone) and (old self).delay() is none
+  }
+
+  // A delay that was given stays, and one that's found is at most the longest.
+  claim @longest_delay() == (old self).longest_delay()
+  claim match @longest_delay() {
+    some(longest) => (@delay() else 0) <= longest
+    none => @delay() == (old self).delay()
+  }
+
   // Silence uses up the echo, however it's cut into blocks, and each sound renews it.
   claim @reach() == (old self).reach()
   claim if succeeds and is_silent(track) {
@@ -165,6 +177,7 @@ pub fn Remover.clean(edit self, edit microphone: [F32], track: [F32]) fails BadB
   if track.find_where(is_bad) is some(at) { fail :bad_track_sample(at) }
 
   proof echo_dies_away(self, microphone, track)
+  proof waits_for_the_delay(self, microphone, track)
   proof never_much_louder(self, microphone, track)
   @clean_samples(edit microphone, track)
 }
@@ -197,6 +210,7 @@ fn Remover.clean_samples(edit self, edit microphone: [F32], track: [F32]) {
 
   claim went_by_samples(old self, old microphone, track, self, microphone)
 
+  proof goes_as_its_mode(self, microphone, track)
   match edit @mode {
     :given(cleaner, _) => cleaner.clean_samples(edit microphone, track)
     :searching(follower) => follower.clean_samples(edit microphone, track)
@@ -204,6 +218,9 @@ fn Remover.clean_samples(edit self, edit microphone: [F32], track: [F32]) {
 }
 
 fn Remover.clean_sample(edit self, heard: F32, played: F32) -> F32 {
+  claim if (old self).delay() is none { identical(result, heard) } else { @delay() is not none }
+  claim @longest_delay() == (old self).longest_delay()
+  claim if @longest_delay() is none { @delay() == (old self).delay() }
   claim if (old self).is_idle() and played == 0.0 { identical(result, heard) and @is_idle() }
   claim @reach() == (old self).reach()
   claim @echo_left()

@@ -7,6 +7,7 @@
 //
 // The constants here and in the parts were tuned on synthesized songs, with and without a leak.
 
+import ./by_samples { Stepper }
 import ./correlation { Correlation }
 import ./fourier { RowCount }
 import ./pace { SampleRate }
@@ -46,7 +47,7 @@ fn Timing.new(sample_rate: SampleRate, hop: Size) -> Timing {
   hops_per_review = (sample_rate / reviews_per_second + hop / 2) / hop
   Timing {
     hops_per_review,
-    hops_per_trial: (sample_rate / 1000 * trial_ms).ceil_div(hop),
+    hops_per_trial: (sample_rate / 1000 * trial_ms).ceil_div(hop).round_up(hops_per_review),
     kept: F32((-F64(hops_per_review * hop) / F64(sample_rate) / memory_seconds).exp()),
     lowest_bin: 2 * hop / (sample_rate / lowest_hertz),
   }
@@ -149,8 +150,7 @@ fn Search.do_job(edit self, job: Size) {
     @correlation.add_recording(part, @heard_spectrum.bins)
     if is_review { @correlation.update(part, @timing.kept, @whitener.fourier) }
   } else if job == last_job {
-    if is_review { @review() }
-    @hops += 1
+    @end_hop(is_review)
   }
 }
 
@@ -161,13 +161,14 @@ fn Search.whiten_track(edit self, lag: Size) {
   @whitener.whiten(edit @played_spectrum, @played[start..start + 2 * @hop()], :track)
 }
 
-// Ends the trial if it has run its time, and begins the next one then or if it's upset.
-fn Search.review(edit self) {
+// Begins the next trial if this one has run its time, or is upset.
+fn Search.end_hop(edit self, is_review: Bool) {
   is_over = @hops >= @timing.hops_per_trial
-  if is_over { @end_trial() }
+  if is_over { @end_trial() } else { @hops += 1 }
+  if not is_review { return }
 
   next = Trial.new(@correlation, @delay, @weights)
-  if is_over or @trial.is_upset_by(next, @correlation) { (@trial, @hops) = (next, 0) }
+  if is_over or @trial.is_upset_by(next, @correlation) { (@trial, @hops) = (next, 1) }
 }
 
 fn Search.end_trial(edit self) {
@@ -175,5 +176,16 @@ fn Search.end_trial(edit self) {
   win = @leader else return
   if win.credit >= if @delay is none { credit_to_find } else { credit_to_move } {
     (@delay, @leader) = (max(win.lag - @weights / weights_per_lead, 0), none)
+  }
+}
+
+// A claim can't call a method that edits, so this makes the call on a copy.
+pub Search is Stepper {
+  fn stepped(take self, heard: F32, played: F32) -> (Search, F32) {
+    claim never panics
+    claim terminates
+
+    @hear(heard, played)
+    (self, heard)
   }
 }

@@ -27,3 +27,19 @@ spec fn echo_after(start: Remover, track: [F32], count: Int) -> Int {
     none => max(start.echo_left() - count, 0)
   }
 }
+
+// What becomes of the delay in a block, and so which samples come before it's found.
+proof fn waits_for_the_delay(start: Remover, microphone: [F32], track: [F32]) {
+  require microphone.size == track.size
+
+  claim every count in 0..track.size + 1 {
+    spec state = state_after(start, microphone, track, count)
+    state.longest_delay() == start.longest_delay()
+      and (if start.longest_delay() is none { state.delay() == start.delay() })
+      and if state.delay() is none {
+        start.delay() is none and every i in 0..count {
+          identical(output_at(start, microphone, track, i), microphone[i])
+        }
+      }
+  }
+}
