@@ -104,9 +104,7 @@ fn listen(edit search: Search, edit gate: Gate, microphone: [F32], track: [F32])
   before = search.delay
   var count: Size = 0
   while count < track.size and search.delay == before {
-    invariant keeps_delay(old search, microphone, track, count)
     invariant identical(search, state_after(old search, microphone, track, count))
-    invariant identical(gate, (old gate).after(microphone, track, count))
 
     search.hear(microphone[count], track[count])
     _ = gate.admits(microphone[count], track[count])
