@@ -1,4 +1,4 @@
-// Cleans a synthesized three-minute song, and reports how well and how fast that went. Given a
+// Finds the delay of a synthesized three-minute song, cleans it, and reports how that went. Given a
 // folder, it also saves the song there, before and after, so that you can listen.
 
 import io
@@ -7,7 +7,8 @@ import ./song { sample_rate }
 
 const song_seconds = 180
 const report_seconds = 20
-const playback_delay = 2400  // 50 ms
+const playback_delay = 2400   // 50 ms
+const longest_delay = 24_000  // 500 ms
 const block_size = 256
 
 // A mono WAV file of 16-bit samples.
@@ -40,7 +41,7 @@ fn main() -> u8 {
   voice = song.voice(size, intro_bars: 2)
   recorded = song.record(voice, song.leak(track, song.room(1), playback_delay))
 
-  var remover = Remover.new(Settings { sample_rate, delay: playback_delay }), audio = copy recorded
+  var remover = Remover.new(Settings { sample_rate, longest_delay }), audio = copy recorded
   started = Clock.monotonic()
   for start in 0..size by block_size {
     end = min(start + block_size, size)
@@ -48,6 +49,9 @@ fn main() -> u8 {
   }
 
   elapsed = Clock.monotonic() - started
+
+  found = if remover.delay() is some(delay) { "{delay} samples" } else { "not found yet" }
+  Console.print("played {playback_delay} samples late, and the delay in use is {found}")
 
   for second in 0..song_seconds by report_seconds {
     (start, end) = (second * sample_rate, (second + report_seconds) * sample_rate)
