@@ -1,6 +1,7 @@
 #!/bin/sh
-# Both filters have to predict and nudge with the widest vectors that a processor has. This reads the
-# machine code and times nothing, so it doesn't matter how busy this machine is, or what it can run.
+# Both filters have to predict and nudge with the widest vectors that a processor has, and the
+# search has to transform with them. This reads the machine code and times nothing, so it doesn't
+# matter how busy this machine is, or what it can run.
 set -e
 if [ "$(uname -m)" != x86_64 ]; then
   echo "it can only read code for x86-64" > "${SKIP_FILE:-/dev/stderr}"
@@ -12,7 +13,7 @@ trap 'rm -r "$folder"' EXIT
 
 # The benchmark takes its settings from its arguments, so it has the code for every delay.
 stet build bench/main.stet -o "$folder/bench"
-for function in clean_groups Cleaner.clean_samples; do
+for function in clean_groups Cleaner.clean_samples Whitener.whiten Correlation.update; do
   stet asm "$function" "$folder/bench" -v > "$folder/$function"
 done
 
@@ -48,4 +49,6 @@ check "predicting part of a group" Cleaner.clean_samples group_filter.stet 'sums
 check "nudging part of a group" Cleaner.clean_samples group_filter.stet 'tile[r][k] ='
 check "predicting by samples" Cleaner.clean_samples sample_filter.stet 'sums[r][k] ='
 check "nudging by samples" Cleaner.clean_samples sample_filter.stet 'row[k] ='
+check "transforming a frame" Whitener.whiten fourier.stet '.add_product('
+check "transforming the scores" Correlation.update fourier.stet '.add_product('
 exit $status
