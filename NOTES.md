@@ -1,5 +1,8 @@
 # Notes
 
+## Open questions
+- Should a jump keep what was learned? The ticket only keeps it while the delay stays, so cleaning starts over. That suits a jump to another speaker. But after a dropout in a long phrase, the leak stays until the next breath, where the old weights would have fitted at once.
+
 ## Rules that must always hold
 1. If the track is silent throughout, my recording comes through untouched, offset and all.
 2. However the app cuts the audio into blocks, the same delay is found at the same sample, and I get exactly the same result.
@@ -27,12 +30,14 @@ With a search, these hold apart from the time that finding takes.
 - The output isn't clipped at full scale. The prediction is faded out as the peak that it leaves goes from two to three times the recording's, over the last 50 ms or so, with or without the offset.
 - An offset from -0.05 to 0.05 costs at most 1 dB, and stays in the output. It's taken to be the output's mean over the last quarter second or so.
 - No output counts as quieter than -120 dB when breaths are judged.
-- Learning slows for a track under -60 dB, and stops at -63 dB. What was learned is still subtracted.
+- Learning slows for a track under -60 dB, and stops at -63 dB, as does the search. What was learned is still subtracted.
 - Track samples under 1e-10 (-200 dB) are filtered as zeros.
 - The longest delay is from 0 to one second's worth of samples. Any other is a bad setting, and so is giving it along with a delay other than 0.
 - The search is for the strongest echo, of either sign, from 0 to the longest delay. The delay used is from a sixteenth to a quarter of the weights before it, or 0 if there's no room for that.
 - A band with drums is found within two seconds of its leak reaching the microphone, with or without singing. A voice, an offset or a muted microphone is never taken for an echo.
 - If the strongest echo leaves the first half of the weights' span, and is within the longest delay, a new delay is in use within five seconds of a band with drums. A smaller move is a change of room.
 - Otherwise the delay stays, and so does what was learned: through long phrases, pauses, muting and headphones. It doesn't go back and forth between echoes that are about as strong.
+- Each time a search sets the delay, cleaning starts over, as with a new remover that's given that delay.
+- Echoes within 2 dB of each other count as about as strong.
 - A remover that's given its delay never searches, and answers with that delay when it's asked.
 - With a search up to 24,000 samples at 48 kHz, a song takes at most three times as long as without, and no block of 64 samples takes longer to clean than to play.

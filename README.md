@@ -1,6 +1,6 @@
 # leakremover
 
-When a singer practices over loudspeakers, the microphone picks up the backing track too. This package learns how the track leaks in, and subtracts the predicted leak from the recording. It's a normalized least-mean-squares filter that predicts and learns with vector instructions.
+When a singer practices over loudspeakers, the microphone picks up the backing track too. This package learns how the track leaks in, and subtracts the predicted leak from the recording. It's a normalized least-mean-squares filter that predicts and learns with vector instructions. It can find the playback delay from the music itself.
 
 ## Using it
 
@@ -10,7 +10,7 @@ Add it with `stet add PATH/TO/THIS/FOLDER audio/leakremover`. Make one `Remover`
 import audio/leakremover { Remover, Settings }
 
 fn main() {
-  var remover = Remover.new(Settings { sample_rate: 48_000, delay: 2400 })
+  var remover = Remover.new(Settings { sample_rate: 48_000, longest_delay: 24_000 })
 
   // In the audio callback. The microphone's block is cleaned in place.
   var microphone = List.filled(256, F32(0.25))
@@ -18,6 +18,12 @@ fn main() {
   remover.clean(edit microphone, track)
 
   Console.print("{microphone[0]}")  // 0.25, since the track was silent
+
+  // Between blocks. A delay that has been found can be the next take's `delay`.
+  match remover.delay() {
+    some(samples) => Console.print("the delay is {samples} samples")
+    none => Console.print("not found yet")
+  }
 }
 ```
 
@@ -27,9 +33,12 @@ Audio is mono, with a full scale of 1. Blocks can have any size, and cleaning ad
 |-|-|-|
 | `sample_rate` | | Samples a second, from 8,000 up. |
 | `delay` | 0 | Samples from playing a sound to its first echo in the recording. |
-| `weights` | 768 | Samples of echo that are learned after that. A multiple of 64, up to 16,384. |
+| `longest_delay` | none | In place of `delay`, the longest one to search for, from 0 to `sample_rate`. |
+| `weights` | 768 | Samples of echo that are learned after the delay. A multiple of 64, up to 16,384. |
 
-**Get the delay right.** Only echoes from `delay` to `delay + weights` samples late are removed, which by default is a span of 16 ms at 48 kHz. The package doesn't measure the delay. Use the device's input and output latency added together, less a millisecond or two. Use more weights if you're unsure of it or the room echoes for long, though learning is then slower.
+A setting that's out of range is a compile error or a panic, and so is a `longest_delay` along with a `delay` other than 0.
+
+**Let it find the delay, unless you know it.** Only echoes from `delay` to `delay + weights` samples late are removed, which by default is a span of 16 ms at 48 kHz. With a `longest_delay`, the recording is untouched until the strongest echo has been found, and the delay is then set an eighth of the weights before it, or to 0. If that echo leaves the first half of the span, the delay follows it. A remover that's given a `delay` never searches. Give it one that an earlier take found, or the device's input and output latency added together, less a millisecond or two. Use more weights if the room echoes for long, though learning is then slower.
 
 **Get the levels right.** The track should be about as loud as its leak, or louder. A leak at 5 times the track's level is still learned well, at 15 times slowly, and at 50 times hardly at all. So if your app plays quietly into loud speakers, hand over the track at its full level. A constant offset in the microphone needs no help. It's ignored for learning, and stays in the output.
 
@@ -38,16 +47,25 @@ Audio is mono, with a full scale of 1. Blocks can have any size, and cleaning ad
     stet build demo/main.stet -o tmp/demo
     tmp/demo tmp/song
 
-It synthesizes three minutes of band, voice and room at 48 kHz, cleans them, and saves before.wav and after.wav in tmp/song. The leak goes down by about 17 dB while the singer sings, with any damage to the voice counted against that.
+It synthesizes three minutes of band, voice and room at 48 kHz, finds the delay and prints it, cleans the song, and saves before.wav and after.wav in tmp/song. The leak goes down by about 17 dB while the singer sings, with any damage to the voice counted against that.
 
 ## Speed and memory
 
     stet build bench/main.stet -o tmp/bench
     tmp/bench
+    tmp/bench 48000 9000 768 64 512 24000
 
-That cleans ten three-minute songs at 48 kHz, with a delay of 2,400 and 768 weights, in blocks of 64 to 512 samples. A song takes 0.3 to 0.6 seconds on one core of a shared, recent Xeon, and about half as long again without AVX-512. The plain version in the tests takes 6 to 11 seconds. A `Remover` with those settings holds about 41 KB. The track's first five seconds take about a sixth longer than the rest.
+The first run cleans ten three-minute songs at 48 kHz, with a delay of 2,400 and 768 weights, in blocks of 64 to 512 samples. A song takes 0.3 to 0.6 seconds on one core of a shared, recent Xeon, and about half as long again without AVX-512. The plain version in the tests takes 6 to 11 seconds. A `Remover` with those settings holds about 49 KB. The track's first five seconds take about a sixth longer than the rest.
 
-With a `delay` of 24 or more, the track is known far enough ahead for one pass over the weights to serve eight samples. A shorter delay takes about 1.7 times as long. A recording that's all subnormal floats (under 1e-38) takes 5 to 15 times as long.
+The second run plays the songs 9,000 samples late, and searches up to 24,000. A song then takes 0.7 to 1.1 seconds, which is about twice as long as without a search, with or without AVX-512. The search costs the same for any number of weights, and more for each echo that rivals the strongest: with four equal speakers, a song takes 2.6 times as long. Its work is spread evenly, so the slowest block of 64 samples takes under 0.04 ms, of the 1.33 ms that it plays for. With a search, a `Remover` holds:
+
+| Sample rate | Longest delay | Memory | Slowest block of 64 |
+|-|-|-|-|
+| 48,000 | 24,000 | 1.4 MB | 0.04 ms |
+| 48,000 | 48,000 | 2.2 MB | 0.05 ms |
+| 192,000 | 192,000 | 8.4 MB | 0.13 ms |
+
+With a delay of 24 or more, the track is known far enough ahead for one pass over the weights to serve eight samples. A shorter delay takes about 1.7 times as long. A recording that's all subnormal floats (under 1e-38) takes 5 to 15 times as long.
 
 ## What to expect
 
@@ -67,16 +85,29 @@ The filter learns when nobody is singing: in the introduction, and in each breat
 - Chords and bass are removed better than drums, which can be mistaken for singing.
 - It has only been tried on synthesized audio. It can't remove a speaker's distortion, or follow clocks that drift apart.
 
+### With a search
+
+The search correlates the whitened recording with the whitened track, and tries the highest peaks on the next 0.8 seconds or so. A band with drums is found 1 to 2 seconds after its leak reaches the microphone, and a jump is followed in 2 to 4. Each time the delay is set, cleaning starts over, just as with a new `Remover` that's given that delay. So all of the above holds from that moment.
+
+- Music without drums may take longer. Of 160 drawn songs, half took about a second, nine in ten at most 2.5, and the slowest 4.9. The demo's chords and bass take one. Through a small speaker, a few plain notes can take tens of seconds, or stay unfound.
+- A steady tone, or a loop that repeats exactly, can't settle the delay. It may stay unfound, or be any that fits.
+- An echo later than the longest delay isn't looked for. But if music without drums repeats its notes exactly, or the drums do too, such an echo can be taken for one that's a beat sooner.
+- After a jump, what was learned is lost. If the singer is in a phrase, it's as if they had started with the track: the leak stays until the next breath, and a faint one can come out worse than it went in.
+- Of two echoes within 2 dB of each other, either may be used. If the stronger of two comes over half a second after the other, the weaker may be used for the first few seconds.
+- A very breathy voice can keep drums from being found for up to five seconds, mostly at low sample rates.
+- Nothing is found from a track under -63 dB.
+
 ## What's proved and what's tested
 
-Proved, for all settings and so for both filters:
-- Cutting the audio into other blocks, of any number and size, changes no bit of the output or of what's learned, as long as no block is refused.
-- A sample of the recording comes through untouched if the track has been silent from the start, or for the last `delay + weights` samples, in whatever blocks. For your own proofs, `clean` claims exactly when `is_idle` holds, and proved.stet shows how to use that.
+Proved, for all settings, and so for both filters and with or without a search:
+- Cutting the audio into other blocks, of any number and size, changes no bit of the output or of what's learned, as long as no block is refused. So the same delay is found at the same sample.
+- A block comes through untouched if the delay still hasn't been found at its end. A delay that's found is at most the longest, and is never lost again. One that's given is always the answer.
+- A sample of the recording comes through untouched if the track has been silent from the start, or for the last `delay + weights` samples, in whatever blocks. With a search, that's `longest_delay + weights`. For your own proofs, `clean` claims exactly when `is_idle` holds, and proved.stet shows how to use that.
 - No sample comes out more than twice as loud as the loudest that the recording has had so far, or as a NaN. A limiter sees to that on every sample, so it doesn't show that the weights are sound.
 - A block is refused exactly when its sizes differ or it has a bad sample, and a refusal changes nothing.
 - `clean` always ends and never panics. The compiler also checks that it doesn't allocate or free memory.
 
-The proofs stop there. They show that a block gives what its samples would one at a time, but not that a sample's arithmetic is right or that any leak is removed. They're about the source, so the built vector code is also tested in other block sizes, on the whole song and on 260 takes with random settings.
+The proofs stop there. They show that a block gives what its samples would one at a time, but not that a sample's arithmetic is right, that any leak is removed, or that a search finds the right delay, or none with headphones. They're about the source, so the built vector code is also tested in other block sizes, on the whole song and on 260 takes with random settings.
 
 Only tested:
 - The output is within 0.00001 of a plain version's on 260 takes with random settings of up to 7.5 seconds, on generated audio, and on the whole song, with and without long phrases and a microphone that's moved.
@@ -92,5 +123,10 @@ Only tested:
 - After a microphone that had no leak, at any level from subnormal to the loudest, a leak at half the track's level is learned within 12 seconds, at 8 kHz and with no singing. After a track that was 70 dB louder, it takes up to 150.
 - On a second of extreme audio, the weights don't blow up behind the limiter. Through five minutes of a pure note, and the band's return, the output stays within 1.5 times the voice and the leak together, and the leak is then learned again.
 - The delay is exact to the sample, a muted microphone stays silent after its click, one that only hisses isn't given the track, and what was learned lasts through muting and through a pause.
+- On 48 songs with drums, at nine sample rates from 8 to 192 kHz and with random weights, rooms and singers, the delay is found within two seconds. It then follows a jump within five, and stays for a small move. On 16 songs without drums, it's found within ten.
+- On 24 songs the delay stays through pauses, muting and headphones, half of them with two equal speakers. On 24 more it goes to the speaker that's 3 to 6 dB stronger.
+- With headphones, no delay is found in 24 drawn songs with muting and clicks, or in the demo's song with six voices, two of which are exactly in step with one of its notes.
+- On the demo's song with a search, the leak is at least 13 dB down from the fifth second, 15.5 dB from the tenth, and 12 dB from 15 seconds after a jump. An echo after the longest delay, or a steady tone, doesn't move the delay.
+- From each change of the delay, the output is that of a new `Remover` with that delay, bit for bit, and within 0.00001 of the plain version's on a song with two jumps.
 
-On x86-64, test/vector_code.sh reads the machine code, and checks that both filters predict and nudge with whole vectors, in their copies for AVX2 and for AVX-512. No test checks the speed. Run the benchmark for that.
+On x86-64, test/vector_code.sh reads the machine code, and checks that both filters predict and nudge with whole vectors, and the search transforms with them, in their copies for AVX2 and for AVX-512. No test checks the speed. Run the benchmark for that.
