@@ -87,7 +87,7 @@ The filter learns when nobody is singing: in the introduction, and in each breat
 
 ### With a search
 
-The search correlates the whitened recording with the whitened track, and tries the highest peaks on the next 0.8 seconds or so. A band with drums is found 1 to 2 seconds after its leak reaches the microphone, and a jump is followed in 2 to 4. Each time the delay is set, cleaning starts over, just as with a new `Remover` that's given that delay. So all of the above holds from that moment.
+The search correlates the whitened recording with the whitened track, and tries the highest peaks on the next 0.8 seconds or so. A band with drums is usually found about a second after its leak reaches the microphone, and a jump is followed in two or three. Each time the delay is set, cleaning starts over, just as with a new `Remover` that's given that delay. So all of the above holds from that moment.
 
 - Music without drums may take longer. Of 160 drawn songs, half took about a second, nine in ten at most 2.5, and the slowest 4.9. The demo's chords and bass take one. Through a small speaker, a few plain notes can take tens of seconds, or stay unfound.
 - A steady tone, or a loop that repeats exactly, can't settle the delay. It may stay unfound, or be any that fits.
@@ -124,7 +124,7 @@ Only tested:
 - On a second of extreme audio, the weights don't blow up behind the limiter. Through five minutes of a pure note, and the band's return, the output stays within 1.5 times the voice and the leak together, and the leak is then learned again.
 - The delay is exact to the sample, a muted microphone stays silent after its click, one that only hisses isn't given the track, and what was learned lasts through muting and through a pause.
 - On 48 songs with drums, at nine sample rates from 8 to 192 kHz and with random weights, rooms and singers, the delay is found within two seconds. It then follows a jump within five, and stays for a small move. On 16 songs without drums, it's found within ten.
-- On 24 songs the delay stays through pauses, muting and headphones, half of them with two equal speakers. On 24 more it goes to the speaker that's 3 to 6 dB stronger.
+- On 24 songs the delay stays through pauses, muting and headphones, some of them with two speakers that are about as strong. On 24 more it goes to the speaker that's 3 to 6 dB stronger.
 - With headphones, no delay is found in 24 drawn songs with muting and clicks, or in the demo's song with six voices, two of which are exactly in step with one of its notes.
 - On the demo's song with a search, the leak is at least 13 dB down from the fifth second, 15.5 dB from the tenth, and 12 dB from 15 seconds after a jump. An echo after the longest delay, or a steady tone, doesn't move the delay.
 - From each change of the delay, the output is that of a new `Remover` with that delay, bit for bit, and within 0.00001 of the plain version's on a song with two jumps.
