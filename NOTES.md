@@ -1,7 +1,7 @@
 # Notes
 
 ## Open questions
-- Should a jump keep what was learned? The ticket only keeps it while the delay stays, so cleaning starts over. That suits a jump to another speaker. But after a dropout in a long phrase, the leak stays until the next breath, where the old weights would have fitted at once.
+- Should a retake be cleaned before the search has confirmed its delay? The ticket has it start as a remover that's given the delay alone does. But that one spoils a voice that's sung with headphones, which rule 10 forbids. So a retake learns from its first sample, but is untouched, and answers "not found yet", until the search finds the echo. That's about a second with drums, and may be never with music that can't settle the delay.
 
 ## Rules that must always hold
 1. If the track is silent throughout, my recording comes through untouched, offset and all.
@@ -14,6 +14,8 @@
 8. If my speaker wakes a moment late, or the track opens with a tuning note, the introduction is still enough to learn the room.
 9. A constant offset in my microphone doesn't bring the track back or spoil my voice.
 10. Until the delay is found, my recording comes through untouched, so with headphones it's untouched for the whole song.
+11. If the last take's delay is still right, the search costs me none of the learning from my count-in.
+12. If the last take's delay is wrong, it leaves no trace once the right one is in use.
 
 With a search, these hold apart from the time that finding takes.
 
@@ -32,12 +34,14 @@ With a search, these hold apart from the time that finding takes.
 - No output counts as quieter than -120 dB when breaths are judged.
 - Learning slows for a track under -60 dB, and stops at -63 dB, as does the search. What was learned is still subtracted.
 - Track samples under 1e-10 (-200 dB) are filtered as zeros.
-- The longest delay is from 0 to one second's worth of samples. Any other is a bad setting, and so is giving it along with a delay other than 0.
+- The longest delay is from 0 to one second's worth of samples. Any other is a bad setting, and so is a delay that's over it.
+- A delay along with a longest delay starts a retake, which learns at that delay from the first sample, and searches as well. A delay of 0 is a search alone.
+- A retake keeps its delay exactly, and all that it has learned, if the strongest echo is in the first half of the weights' span from there. Otherwise the search sets the delay, as it does alone. Either way, it's then kept and followed like any that was found.
 - The search is for the strongest echo, of either sign, from 0 to the longest delay. The delay used is from a sixteenth to a quarter of the weights before it, or 0 if there's no room for that.
 - A band with drums is found within two seconds of its leak reaching the microphone, with or without singing. A voice, an offset or a muted microphone is never taken for an echo.
 - If the strongest echo leaves the first half of the weights' span, and is within the longest delay, a new delay is in use within five seconds of a band with drums. A smaller move is a change of room.
 - Otherwise the delay stays, and so does what was learned: through long phrases, pauses, muting and headphones. It doesn't go back and forth between echoes that are about as strong.
-- Each time a search sets the delay, cleaning starts over, as with a new remover that's given that delay.
+- Each time a search sets a new delay, even after a jump in a long phrase, cleaning starts over, as with a new remover that's given that delay.
 - Echoes within 2 dB of each other count as about as strong.
-- A remover that's given its delay never searches, and answers with that delay when it's asked.
-- With a search up to 24,000 samples at 48 kHz, a song takes at most three times as long as without, and no block of 64 samples takes longer to clean than to play.
+- A remover that's given a delay alone never searches, and answers with that delay when it's asked.
+- With a search up to 24,000 samples at 48 kHz, in a retake too, a song takes at most three times as long as without, and no block of 64 samples takes longer to clean than to play.
