@@ -2,7 +2,7 @@
 
 part whole_groups
 
-import ./by_samples { Block, Stepper, resumes, went_by_samples }
+import ./by_samples { Block, Stepper, resumes, state_after, went_by_samples }
 import ./delay_line { DelayLine }
 import ./gate { Gate }
 import ./group_filter { GroupFilter, Running, Sums, no_sums }
@@ -12,6 +12,9 @@ import ./pace { Pace, SampleRate }
 import ./rows { WeightCount, flush, flush_gain, lanes, smallest_sample }
 import ./sample_filter { SampleFilter }
 import ./tape { Place, group, lookahead }
+
+// How many samples are copied to the stack at a time, to be learned from.
+const scratch_size = 256
 
 // Both make the same predictions, apart from rounding. Groups are faster, but need some delay.
 type Filter = by_groups(GroupFilter) | by_samples(SampleFilter, DelayLine)
@@ -131,6 +134,21 @@ pub simd fn Cleaner.clean_samples(edit self, edit microphone: [F32], track: [F32
     if at >= track.size { return }
     microphone[at] = @clean_sample(microphone[at], track[at])
     at += 1
+  }
+}
+
+// Learns just what cleaning would, but leaves the recording as it is.
+pub fn Cleaner.learn(edit self, microphone: [F32], track: [F32]) {
+  require microphone.size == track.size
+
+  claim identical(self, state_after(old self, microphone, track, track.size))
+
+  var scratch = [F32(0); scratch_size], at: Size = 0
+  while at < track.size {
+    count = min(scratch_size, track.size - at)
+    scratch[..count].copy_from(microphone[at..at + count])
+    @clean_samples(edit scratch[..count], track[at..at + count])
+    at += count
   }
 }
 

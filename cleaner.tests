@@ -24,3 +24,12 @@ test "a cleaner with room for a longer delay gives what a new one does" {
   used.restart(8000, delay)
   expect used.play(2, 4000) == fresh.play(2, 4000)
 }
+
+test "learning leaves the cleaner as cleaning does" {
+  var rng = random.new(1), learner = Cleaner.new(8000, each(5, 29), 64)
+  track = List.filled_by(each(0, 1, 256, 257, 2501), _ => F32(rng.float() - 0.5))
+  var audio = track.map(_ => F32(rng.float() - 0.5)), cleaner = copy learner
+  learner.learn(audio, track)
+  cleaner.clean_samples(edit audio, track)
+  expect learner == cleaner
+}
