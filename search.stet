@@ -13,7 +13,7 @@ import ./fourier { RowCount }
 import ./pace { SampleRate }
 import ./rows { WeightCount, lanes }
 import ./spectrum { Spectrum, Whitener }
-import ./trial { Trial, Win, credit_to_find, credit_to_move, seats }
+import ./trial { Trial, Win, covers, credit_to_find, credit_to_move, seats }
 
 // A frame's size is a power of two, so it lasts from this long to twice as long.
 const most_frames_per_second = 12
@@ -55,6 +55,8 @@ fn Timing.new(sample_rate: SampleRate, hop: Size) -> Timing {
 
 pub type Search {
   pub readonly delay: Size? = none,
+  // A retake's delay, from the last take. It's only used if it covers the first echo that's found.
+  pub readonly hint: Size?,
   weights: WeightCount,
   timing: Timing,
   // The last whole frame and the hop that's being recorded. The track has the longest delay too.
@@ -80,16 +82,23 @@ pub type Search {
   claim @recorded < @due <= @hop()
   claim if @leader is some(win) { win.credit < credit_to_move }
   claim if @delay is some(delay) { delay <= @correlation.longest }
+  claim if @hint is some(delay) { delay <= @correlation.longest }
 
-pub fn Search.new(sample_rate: SampleRate, longest: Size, weights: WeightCount) -> Search {
-  require longest <= sample_rate
+pub fn Search.new(
+  sample_rate: SampleRate,
+  longest: Size,
+  weights: WeightCount,
+  hint: Size? = none,
+) -> Search {
+  require (hint else 0) <= longest <= sample_rate
 
-  claim result.delay is none and result.longest() == longest
+  claim result.delay is none and result.longest() == longest and result.hint == hint
 
   var rows: RowCount = 64
   while rows * lanes * most_frames_per_second < sample_rate { rows *= 2 }
   hop = rows * lanes / 2
   Search {
+    hint,
     weights,
     timing: Timing.new(sample_rate, hop),
     heard: List.filled(3 * hop, F32(0)),
@@ -175,8 +184,13 @@ fn Search.end_trial(edit self) {
   @leader = @trial.winner(@hops, @leader, @correlation)
   win = @leader else return
   if win.credit >= if @delay is none { credit_to_find } else { credit_to_move } {
-    (@delay, @leader) = (max(win.lag - @weights / weights_per_lead, 0), none)
+    (@delay, @leader) = (@delay_for(win.lag), none)
   }
+}
+
+fn Search.delay_for(self, lag: Size) -> Size {
+  if @delay is none and @hint is some(hint) and covers(hint, @weights, lag) { return hint }
+  max(lag - @weights / weights_per_lead, 0)
 }
 
 // A claim can't call a method that edits, so this makes the call on a copy.

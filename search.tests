@@ -3,8 +3,13 @@ import ./echoes { noise, room }
 const rate = 8000
 
 // Each delay that's set, with the time in seconds.
-fn changes(longest: Size, microphone: [F32], track: [F32]) -> List<(Size, F64)> {
-  var search = Search.new(rate, longest, 64), found = List<(Size, F64)>()
+fn changes(
+  longest: Size,
+  microphone: [F32],
+  track: [F32],
+  hint: Size? = none,
+) -> List<(Size, F64)> {
+  var search = Search.new(rate, longest, 64, hint), found = List<(Size, F64)>()
   for i, heard in microphone {
     before = search.delay
     search.hear(heard, track[i])
@@ -17,9 +22,9 @@ fn changes(longest: Size, microphone: [F32], track: [F32]) -> List<(Size, F64)> 
 }
 
 // The changes when the room is one for two seconds, and then another for four.
-fn moved(before: [(Int, F64)], after: [(Int, F64)]) -> List<(Size, F64)> {
+fn moved(before: [(Int, F64)], after: [(Int, F64)], hint: Size? = none) -> List<(Size, F64)> {
   track = noise(1, 6 * rate)
-  changes(2000, room(track, before)[..2 * rate] + room(track, after)[2 * rate..], track)
+  changes(2000, room(track, before)[..2 * rate] + room(track, after)[2 * rate..], track, hint)
 }
 
 test "the delay is an eighth of the weights before the echo, or 0, up to the longest" {
@@ -50,6 +55,20 @@ test "it leaves an echo for one that's clearly stronger, but not for one that's 
   before = [(1000, 0.5), (300, 0.2)]
   expect moved(before, [(1000, 0.5), (300, 0.55)]).size == 1
   expect moved(before, [(1000, 0.3), (300, 0.5)]).map(change => change.0) == [992, 292]
+}
+
+test "a hint is kept just if it covers the echo, which is found as soon as without it" {
+  (hint, delay) = each((1, 992), (968, 992), (969, 969), (1000, 1000), (1001, 992))
+  track = noise(1, 3 * rate)
+  microphone = room(track, [(1000, each(0.5, -0.01))])
+  [(_, second)] = changes(2000, microphone, track) else panic("one echo is found once")
+  expect changes(2000, microphone, track, hint) == [(delay, second)]
+}
+
+test "a hint counts for nothing once a delay has been found" {
+  (before, after) = ([(1000, 0.5)], [(300, 0.5)])
+  expect moved(before, after, hint: 280) == moved(before, after)
+  expect moved(before, after, hint: 992) == moved(before, after)
 }
 
 test "every job fits in a hop, at the longest delay for a frame's size" {

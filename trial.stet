@@ -52,6 +52,11 @@ fn evidence_of(sharpness: F32, completeness: F32) -> Evidence? {
   if sharpness > least_sharpness and completeness > 0.3 { :faint } else { none }
 }
 
+// Whether an echo is in the first half of the span that the weights cover from this delay.
+pub fn covers(delay: Size, weights: WeightCount, lag: Size) -> Bool {
+  delay <= lag < delay + weights / 2
+}
+
 // The credit is for all of this echo's wins in a row.
 pub data Win { lag: Size, credit: Size }
 
@@ -76,7 +81,7 @@ pub fn Trial.new(correlation: Correlation, delay: Size?, weights: WeightCount) -
 
   for start in 0..=longest by correlation.segment_size() {
     lag = correlation.peak_from(start) else continue
-    if delay is some(first) and first <= lag < first + weights / 2 { continue }
+    if delay is some(first) and covers(first, weights, lag) { continue }
     trial.admit(lag, correlation)
   }
 
