@@ -1,4 +1,7 @@
 // Cleans at the delay that a search has found, and starts over whenever that changes.
+//
+// A retake learns at its hint meanwhile. Nothing is subtracted until the search has found an echo,
+// since the singer may have put on headphones.
 
 import ./by_samples { Block, Stepper, resumes, state_after, went_by_samples }
 import ./cleaner { Cleaner }
@@ -20,7 +23,7 @@ pub type Follower {
   claim have_room(@cleaner, @spare, @search.longest())
   claim @gate.reach == @search.longest() + @cleaner.weights()
   claim @cleaner.reach() <= @gate.reach and @cleaner.echo_left() <= @gate.audible_for
-  claim if @search.delay is none { @cleaner.echo_left() == 0 }
+  claim if @search.learning_delay() is none { @cleaner.echo_left() == 0 }
 
 // Whether one or the other can be restarted with each delay up to the longest.
 spec fn have_room(a: Cleaner, b: Cleaner, longest: Int) -> Bool {
@@ -29,14 +32,22 @@ spec fn have_room(a: Cleaner, b: Cleaner, longest: Int) -> Bool {
     and longest <= if a.is_by_groups() { a.delays().1 } else { b.delays().1 }
 }
 
-pub fn Follower.new(sample_rate: SampleRate, longest: Size, weights: WeightCount) -> Follower {
-  require longest <= sample_rate
+pub fn Follower.new(
+  sample_rate: SampleRate,
+  longest: Size,
+  weights: WeightCount,
+  hint: Size?,
+) -> Follower {
+  require (hint else 0) <= longest <= sample_rate
 
+  var cleaner = Cleaner.new(sample_rate, 0, weights)
+  var spare = Cleaner.new(sample_rate, max(longest, lookahead), weights)
+  follow(edit cleaner, edit spare, sample_rate, none, hint)
   Follower {
     sample_rate,
-    search: Search.new(sample_rate, longest, weights),
-    cleaner: Cleaner.new(sample_rate, 0, weights),
-    spare: Cleaner.new(sample_rate, max(longest, lookahead), weights),
+    search: Search.new(sample_rate, longest, weights, hint),
+    cleaner,
+    spare,
     gate: Gate.new(longest + weights),
   }
 }
@@ -76,10 +87,10 @@ fn Follower.clean_run(edit self, edit microphone: [F32], track: [F32]) -> Size {
   spec block = Block { start: old self, heard: old microphone, played: track }
   claim result > 0 and block.got_to(result, self, microphone)
 
-  before = @search.delay
+  (is_found, before) = (@search.delay is not none, @search.learning_delay())
   count = listen(edit @search, edit @gate, microphone, track)
   proof parts_go_alone(old self, microphone, track, count)
-  if before is not none {
+  if is_found {
     proof resumes(
       Block { start: @cleaner, heard: microphone, played: track },
       0,
@@ -88,9 +99,11 @@ fn Follower.clean_run(edit self, edit microphone: [F32], track: [F32]) -> Size {
       microphone,
     )
     @cleaner.clean_samples(edit microphone[..count], track[..count])
+  } else if before is not none {
+    @cleaner.learn(microphone[..count], track[..count])
   }
 
-  follow(edit @cleaner, edit @spare, @sample_rate, before, @search.delay)
+  follow(edit @cleaner, edit @spare, @sample_rate, before, @search.learning_delay())
   count
 }
 
@@ -115,12 +128,12 @@ fn listen(edit search: Search, edit gate: Gate, microphone: [F32], track: [F32])
 }
 
 pub fn Follower.clean_sample(edit self, heard: F32, played: F32) -> F32 {
-  before = @search.delay
+  (is_found, before) = (@search.delay is not none, @search.learning_delay())
   @search.hear(heard, played)
   _ = @gate.admits(heard, played)
-  output = if before is none { heard } else { @cleaner.clean_sample(heard, played) }
-  follow(edit @cleaner, edit @spare, @sample_rate, before, @search.delay)
-  output
+  cleaned = if before is none { heard } else { @cleaner.clean_sample(heard, played) }
+  follow(edit @cleaner, edit @spare, @sample_rate, before, @search.learning_delay())
+  if is_found { cleaned } else { heard }
 }
 
 // Starts over if the delay has changed.
@@ -146,7 +159,7 @@ proof fn parts_go_alone(start: Follower, microphone: [F32], track: [F32], count:
 
   claim every i in 0..count {
     spec state = state_after(start, microphone, track, i)
-    spec steps = if start.search.delay is none { 0 } else { i }
+    spec steps = if start.search.learning_delay() is none { 0 } else { i }
     identical(state.search, state_after(start.search, microphone, track, i))
       and identical(state.gate, start.gate.after(microphone, track, i))
       and identical(state.cleaner, state_after(start.cleaner, microphone, track, steps))

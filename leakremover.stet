@@ -23,12 +23,14 @@ pub data Settings {
   // How many samples pass between playing a sound and its first echo in the recording. Round it
   // down, since an echo that comes sooner can't be removed.
   delay: Size = 0,
-  // In place of a delay, the longest one to expect, up to a second's worth of samples. The remover
-  // then finds the delay from the music, and follows it when it jumps.
+  // The longest delay to expect, up to a second's worth of samples. The remover then finds the
+  // delay from the music, and follows it when it jumps. For a retake, give the last take's `delay`
+  // too. The room is then learned during the search, and that's kept if the delay proves to be
+  // right.
   longest_delay: Size? = none,
   // How many samples of echo are learned, starting at the delay. The default is 16 ms at 48 kHz.
   weights: WeightCount = 768,
-} where if longest_delay is some(longest) { longest <= sample_rate and delay == 0 }
+} where if longest_delay is some(longest) { delay <= longest <= sample_rate }
 
 // Full scale is 1. Samples may go far over it, but not so far that the filter could overflow.
 pub const max_sample: F32 = 1000.0
@@ -65,7 +67,7 @@ pub fn Remover.delay(self) -> Size? {
   }
 }
 
-// What it was given in place of a delay.
+// How far it searches, if it does.
 pub spec fn Remover.longest_delay(self) -> Int? {
   if @mode is :searching(follower) { follower.longest() } else { none }
 }
@@ -109,9 +111,10 @@ pub fn Remover.new(settings: Settings) -> Remover {
   }
 
   Settings { sample_rate, delay, longest_delay, weights } = settings
+  hint = if delay > 0 { some(delay) } else { none }
   Remover {
     mode: match longest_delay {
-      some(longest) => :searching(Follower(sample_rate, longest, weights))
+      some(longest) => :searching(Follower(sample_rate, longest, weights, hint))
       none => :given(Cleaner(sample_rate, delay, weights), delay)
     },
   }
@@ -135,7 +138,7 @@ pub fn Remover.clean(edit self, edit microphone: [F32], track: [F32]) fails BadB
     identical(microphone, old microphone) and (old self).delay() is none
   }
 
-  // A delay that was given stays, and one that's found is at most the longest.
+  // A delay that was given alone stays, and one that's found is at most the longest.
   claim @longest_delay() == (old self).longest_delay()
   claim match @longest_delay() {
     some(longest) => (@delay() else 0) <= longest

@@ -114,6 +114,9 @@ pub fn Search.new(
 
 pub inline fn Search.longest(self) -> Size { @correlation.longest }
 
+// The delay to learn at, which a retake has before any is found.
+pub inline fn Search.learning_delay(self) -> Size? { @delay else @hint }
+
 inline fn Search.hop(self) -> Size { @correlation.rows * lanes / 2 }
 
 // Takes the next sample of the recording and of the track. The delay may then have changed.

@@ -13,8 +13,8 @@ data Change { at: Size, delay: Size }
 
 data Run { audio: List<F32>, changes: List<Change> }
 
-fn by_samples(microphone: [F32], track: [F32]) -> Run {
-  var remover = Remover.new(searching), audio = copy microphone, changes = List<Change>()
+fn by_samples(microphone: [F32], track: [F32], settings: Settings = searching) -> Run {
+  var remover = Remover.new(settings), audio = copy microphone, changes = List<Change>()
   for i in 0..audio.size {
     remover.clean(edit audio[i..i + 1], track[i..i + 1])
     if remover.delay() is some(delay) and delay != changes.last()?.delay {
@@ -38,14 +38,16 @@ fn jumping(track: [F32], first: Int, second: Int) -> List<F32> {
   room(track, [(first, 0.5)])[..12_000] + room(track, [(second, 0.5)])[12_000..]
 }
 
-test "the longest delay is from 0 to a second, and takes the place of a delay" {
+test "the longest delay is from 0 to a second, and a delay can't be over it" {
   sim.allow_panics(3)
   for (delay, longest, is_good) in [
     (0, 0, true),
     (0, rate, true),
     (0, rate + 1, false),
     (0, -1, false),
-    (5, 600, false),
+    (5, 600, true),
+    (600, 600, true),
+    (601, 600, false),
   ] {
     is_accepted = {
       _ = tasks.isolated(() => Settings { ..searching, delay, longest_delay: Size(longest) })
@@ -58,7 +60,7 @@ test "the longest delay is from 0 to a second, and takes the place of a delay" {
   }
 }
 
-test "a remover that's given its delay answers with it, wherever the echo is" {
+test "a remover that's given a delay alone answers with it, wherever the echo is" {
   delay = each(0, 400)
   var remover = Remover.new(Settings { sample_rate: rate, delay, weights: 64 })
   var audio = room(noise(1, 2 * rate), [(200, 0.5)])
@@ -90,7 +92,7 @@ test "it's untouched until a delay is set, and then as from a new remover with t
 test "the recording is untouched within the longest delay and the weights, after the track" {
   track = noise(1, 2 * rate) + List.filled(1000, F32(0))
   microphone = room(track, [(each(3, 600), 0.5)])[..2 * rate] + noise(2, 1000)
-  audio = cleaned(searching, microphone, track)
+  audio = cleaned(Settings { ..searching, delay: each(0, 2, 590) }, microphone, track)
   over = 2 * rate + 600 + 64
   expect audio[2 * rate - 1].abs() < 0.01 and bits(audio[over..]) == bits(microphone[over..])
 }
@@ -104,7 +106,30 @@ test "nothing is found in a recording that isn't an echo, however extreme" {
     List.filled(2 * rate, F32(0.05)),
   )
 
-  var remover = Remover.new(searching), audio = copy microphone
+  var remover = Remover.new(Settings { ..searching, delay: each(0, 100) }), audio = copy microphone
   remover.clean(edit audio, track)
   expect remover.delay() is none and bits(audio) == bits(microphone)
+}
+
+test "a retake whose delay is right is untouched until that's found, and has learned meanwhile" {
+  (delay, lag) = each((1, 1), (23, 54), (24, 30), (569, 600))
+  (retake, track) = (Settings { ..searching, delay }, noise(1, 2 * rate))
+  microphone = room(track, [(lag, 0.5)])
+  Run { audio, changes } = by_samples(microphone, track, retake)
+  expect changes.map(change => change.delay) == [delay]
+
+  alone = cleaned(Settings { ..retake, longest_delay: none }, microphone, track)
+  expected = microphone[..changes[0].at] + alone[changes[0].at..]
+  expect bits(audio) == bits(expected)
+  expect bits(cleaned(retake, microphone, track)) == bits(expected)
+}
+
+// The echo later jumps to where the wrong delay would cover it.
+test "a retake whose delay is wrong gives just what a search alone does" {
+  (delay, lag) = each((5, 4), (5, 37), (300, 3), (300, 299))
+  (retake, track) = (Settings { ..searching, delay }, noise(1, 42_000))
+  microphone = jumping(track, lag, delay + 30)
+  expected = by_samples(microphone, track)
+  expect by_samples(microphone, track, retake).changes == expected.changes
+  expect bits(cleaned(retake, microphone, track)) == bits(expected.audio)
 }
