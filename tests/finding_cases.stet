@@ -1,7 +1,7 @@
 // The owner's cases for finding and following the delay, on a minute of the demo's song.
 
-import leakremover { Remover, Settings }
-import ./searched { Due, Take, are_same }
+import leakremover { Settings }
+import ./searched { Due, Take }
 import ./session { meets, scaled, silence, silenced, sine, size }
 import /demo/song { sample_rate }
 
@@ -68,29 +68,6 @@ fn is_kept(band: [F32], voice: [F32]) -> List<Bool> {
   ]
 }
 
-// Whether blocks of this size give the output and the answers that single samples did.
-fn agrees(single: Take, track: [F32], block: Size, refused_after: [Int] = []) -> Bool {
-  var remover = Remover.new(settings), audio = copy single.recorded, refusals = 0
-  for start in 0..size by block {
-    end = min(start + block, size)
-    remover.clean(edit audio[start..end], track[start..end])
-    if refused_after.has(end / block) {
-      var bad = copy single.recorded[start..end]
-      bad[100] = F32.nan()
-      remover.clean(edit bad, track[start..end]) catch _ { refusals += 1 }
-    }
-
-    if remover.delay() != single.changes.last_where(change => change.at <= end)?.delay {
-      Console.print("in blocks of {block}, the answer after {end} samples is different")
-      return false
-    }
-  }
-
-  is_same = are_same(audio, single.cleaned) and refusals == refused_after.size
-  Console.print("blocks of {block}, with {refusals} refused, give the same output: {is_same}")
-  is_same
-}
-
 fn main() -> u8 {
   (track, chords) = (song.track(size), song.track(size, has_drums: false))
   (voice, eager) = (song.voice(size, intro_bars: 2), song.voice(size, intro_bars: 0))
@@ -127,9 +104,9 @@ fn main() -> u8 {
       is_found("no drums", chords, voice, leak_of(chords), 10.0),
       is_followed(track, voice, 11_000),
       is_followed(track, voice, 8000),
-      agrees(single, track, 256),
-      agrees(single, track, size),
-      agrees(single, track, 256, refused_after: [10, 3900]),
+      single.agrees(track, 256),
+      single.agrees(track, size),
+      single.agrees(track, 256, refused_after: [10, 3900]),
     ]
 
   if results.has(false) { 1 } else { 0 }

@@ -28,6 +28,10 @@ fn Take.sample_at(self, second: F64) -> Size {
 
 pub fn Take.second_of(self, change: Change) -> F64 { F64(change.at) / F64(@settings.sample_rate) }
 
+fn Take.told(self) -> Text {
+  @changes.map(change => "{change.delay} at {@second_of(change).to_fixed(2)} s").join(", ")
+}
+
 // The decibels gained from the second `first` up to the second `last`.
 pub fn Take.gain(self, voice: [F32], first: F64, last: F64) -> F64 {
   (start, end) = (@sample_at(first), @sample_at(last))
@@ -45,7 +49,6 @@ pub data Due { lag: Size, after: F64, by: F64 }
 // Whether the delay was set once for each of these and never otherwise, and the recording was
 // untouched until the first.
 pub fn Take.follows(self, name: Str, echoes: [Due]) -> Bool {
-  told = @changes.map(change => "{change.delay} at {@second_of(change).to_fixed(2)} s").join(", ")
   first = @changes.first()?.at else @recorded.size
   var is_right = @changes.size == echoes.size and are_same(@recorded[..first], @cleaned[..first])
   for i, change in @changes {
@@ -56,8 +59,57 @@ pub fn Take.follows(self, name: Str, echoes: [Due]) -> Bool {
     }
   }
 
-  Console.print("{name}: [{told}]" + if is_right { "" } else { " is wrong for {echoes}" })
+  Console.print("{name}: [{@told()}]" + if is_right { "" } else { " is wrong for {echoes}" })
   is_right
+}
+
+// Whether the retake's own delay was found by this second and never changed, and the output was the
+// recording until then, and after that what the delay alone gives from the first sample.
+pub fn Take.keeps(self, name: Str, track: [F32], by: F64) -> Bool {
+  is_right = @changes is [Change { at, delay }]
+    and delay == @settings.delay
+    and at <= @sample_at(by)
+    and are_same(@cleaned, @recorded[..at] + @given_alone(delay, track, 0)[at..])
+  Console.print(
+    "{name}: [{@told()}]" + if is_right { "" } else { " doesn't keep {@settings.delay}" }
+  )
+  is_right
+}
+
+// Whether the output since the delay last changed is that of a new remover with that delay alone.
+pub fn Take.started_over(self, track: [F32]) -> Bool {
+  Change { at, delay } = @changes.last() else return false
+  are_same(@cleaned[at..], @given_alone(delay, track, at))
+}
+
+fn Take.given_alone(self, delay: Size, track: [F32], from: Size) -> List<F32> {
+  var remover = Remover.new(Settings { ..@settings, delay, longest_delay: none })
+  var audio = copy @recorded[from..]
+  remover.clean(edit audio, track[from..])
+  audio
+}
+
+// Whether blocks of this size give the output and the answers that single samples did.
+pub fn Take.agrees(self, track: [F32], block: Size, refused_after: [Int] = []) -> Bool {
+  var remover = Remover.new(@settings), audio = copy @recorded, refusals = 0
+  for start in 0..audio.size by block {
+    end = min(start + block, audio.size)
+    remover.clean(edit audio[start..end], track[start..end])
+    if refused_after.has(end / block) {
+      var bad = copy @recorded[start..end]
+      bad[100] = F32.nan()
+      remover.clean(edit bad, track[start..end]) catch _ { refusals += 1 }
+    }
+
+    if remover.delay() != @changes.last_where(change => change.at <= end)?.delay {
+      Console.print("in blocks of {block}, the answer after {end} samples is different")
+      return false
+    }
+  }
+
+  is_same = are_same(audio, @cleaned) and refusals == refused_after.size
+  Console.print("blocks of {block}, with {refusals} refused, give the same output: {is_same}")
+  is_same
 }
 
 pub fn are_same(a: [F32], b: [F32]) -> Bool {
