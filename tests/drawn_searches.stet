@@ -144,13 +144,47 @@ fn finds_nothing(seed: Int) -> Bool {
   Take(draw.settings, recorded, draw.track).follows("headphones, {draw.name}", [])
 }
 
+fn Draw.retake(self, delay: Size, leak: [F32]) -> Take {
+  Take(Settings { ..@settings, delay }, song.record(@voice, leak), @track)
+}
+
+// The echo is anywhere in the first half of the span, and often at one end of that.
+fn keeps_a_right_delay(seed: Int) -> Bool {
+  var rng = random.new(5000 + seed)
+  draw = Draw(edit rng, seed, 6)
+  half = draw.settings.weights / 2
+  delay = rng.between(1, draw.longest - half)
+  lag = delay + [0, half - 1, rng.below(half), rng.below(half)][rng.below(4)]
+  draw.retake(delay, draw.leak(lag))
+    .keeps("a retake at {lag}, {draw.name}", draw.track, by: draw.second(lag) + 2.0)
+}
+
+// The delay misses the echo by a sample, covers only the room's reflections, or is anywhere else.
+fn replaces_a_wrong_delay(seed: Int) -> Bool {
+  var rng = random.new(6000 + seed)
+  draw = Draw(edit rng, seed, 6)
+  half = draw.settings.weights / 2
+  lag = rng.between(half + 1, draw.longest - half)
+  elsewhere = if rng.chance(0.5) {
+    rng.between(1, lag - half)
+  } else {
+    rng.between(lag + 1, draw.longest)
+  }
+
+  delay = [lag - half, lag + 1, lag + rng.between(1, half), elsewhere][rng.below(4)]
+  replaced = draw.retake(delay, draw.leak(lag))
+  replaced.follows("a retake from {delay}, {draw.name}", [draw.due(lag, lag, 2.0)])
+    and replaced.started_over(draw.track)
+}
+
 fn main() -> u8 {
-  results = if Env.args() is ["keeping"] {
-    List.filled_by(24, finds_nothing)
+  results = match Env.args() {
+    ["keeping"] => List.filled_by(24, finds_nothing)
       + List.filled_by(24, is_kept)
       + List.filled_by(24, prefers_the_stronger)
-  } else {
-    List.filled_by(48, is_followed) + List.filled_by(16, is_found_without_drums)
+    ["retakes"] =>
+      List.filled_by(32, keeps_a_right_delay) + List.filled_by(32, replaces_a_wrong_delay)
+    else => List.filled_by(48, is_followed) + List.filled_by(16, is_found_without_drums)
   }
 
   if results.has(false) { 1 } else { 0 }
