@@ -55,7 +55,8 @@ fn Timing.new(sample_rate: SampleRate, hop: Size) -> Timing {
 
 pub type Search {
   pub readonly delay: Size? = none,
-  // A retake's delay, from the last take. It's only used if it covers the first echo that's found.
+  // A retake's delay, from the last take. It's only used if it covers the first echo that's found,
+  // or one that's about as strong.
   pub readonly hint: Size?,
   weights: WeightCount,
   timing: Timing,
@@ -116,6 +117,10 @@ pub inline fn Search.longest(self) -> Size { @correlation.longest }
 
 // The delay to learn at, which a retake has before any is found.
 pub inline fn Search.learning_delay(self) -> Size? { @delay else @hint }
+
+fn Search.open_hint(self) -> Size? {
+  if @delay is none { @hint } else { none }
+}
 
 inline fn Search.hop(self) -> Size { @correlation.rows * lanes / 2 }
 
@@ -179,7 +184,8 @@ fn Search.end_hop(edit self, is_review: Bool) {
   if is_over { @end_trial() } else { @hops += 1 }
   if not is_review { return }
 
-  next = Trial.new(@correlation, @delay, @weights)
+  var next = Trial.new(@correlation, @delay, @weights)
+  if @open_hint() is some(hint) { next.add_hint(hint, @weights, @correlation) }
   if is_over or @trial.is_upset_by(next, @correlation) { (@trial, @hops) = (next, 1) }
 }
 
@@ -192,7 +198,11 @@ fn Search.end_trial(edit self) {
 }
 
 fn Search.delay_for(self, lag: Size) -> Size {
-  if @delay is none and @hint is some(hint) and covers(hint, @weights, lag) { return hint }
+  if @open_hint() is some(hint)
+      and (covers(hint, @weights, lag) or @trial.upholds_hint(lag, @correlation)) {
+    return hint
+  }
+
   max(lag - @weights / weights_per_lead, 0)
 }
 

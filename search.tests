@@ -65,6 +65,20 @@ test "a hint is kept just if it covers the echo, which is found as soon as witho
   expect changes(2000, microphone, track, hint) == [(delay, second)]
 }
 
+test "a hint is kept for an echo that's about as strong as any, but not for a weaker one" {
+  (track, other) = (noise(1, 3 * rate), each(300, 980, 1030))
+  (gain, delay) = each((0.52, 992), (0.8, other - 8))
+  found = changes(2000, room(track, [(1000, 0.5), (other, gain)]), track, hint: 992)
+  expect found.map(change => change.0) == [delay]
+}
+
+test "a hint isn't kept for the flank of an echo that it just misses" {
+  track = noise(1, 3 * rate)
+  (flank, hint) = each((999, 968), (1001, 1001))
+  found = changes(2000, room(track, [(1000, 0.5), (flank, 0.48)]), track, hint)
+  expect found.map(change => change.0) == [992]
+}
+
 test "a hint counts for nothing once a delay has been found" {
   (before, after) = ([(1000, 0.5)], [(300, 0.5)])
   expect moved(before, after, hint: 280) == moved(before, after)

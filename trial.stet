@@ -1,7 +1,8 @@
 // Tries a few peaks on audio that came after they were picked, so that a peak by chance can't pass.
 //
 // The rivals are the highest peaks that the delay in use doesn't cover. They have to beat the best
-// lag that it does cover, which is the holder.
+// lag that it does cover, which is the holder. Until a retake has a delay, the holder's seat has
+// the best lag that its hint covers. That one only decides whether the hint is kept.
 
 import ./correlation { Correlation, least_sharpness }
 import ./rows { WeightCount }
@@ -60,7 +61,11 @@ pub fn covers(delay: Size, weights: WeightCount, lag: Size) -> Bool {
 // The credit is for all of this echo's wins in a row.
 pub data Win { lag: Size, credit: Size }
 
-pub type Trial { pub readonly longest: Size, witnesses: [Witness?; seats] = [none; seats] }
+pub type Trial {
+  pub readonly longest: Size,
+  witnesses: [Witness?; seats] = [none; seats],
+  is_hinted: Bool = false,
+}
   claim every seat in 0..seats {
     if @witnesses[seat] is some(witness) { witness.lag <= @longest }
   }
@@ -76,7 +81,7 @@ pub fn Trial.new(correlation: Correlation, delay: Size?, weights: WeightCount) -
   longest = correlation.longest
   var trial = Trial.empty(longest)
   if delay is some(first) {
-    trial.witnesses[0] = Witness(correlation.highest(first, min(first + weights / 2 - 1, longest)))
+    trial.witnesses[0] = best_covered(correlation, first, weights)
   }
 
   for start in 0..=longest by correlation.segment_size() {
@@ -92,6 +97,24 @@ pub fn Trial.new(correlation: Correlation, delay: Size?, weights: WeightCount) -
 
   if trial.witnesses[1] is none { trial.witnesses[0] = none }
   trial
+}
+
+fn best_covered(correlation: Correlation, delay: Size, weights: WeightCount) -> Witness {
+  require delay <= correlation.longest
+
+  Witness(correlation.highest(delay, min(delay + weights / 2 - 1, correlation.longest)))
+}
+
+// Seats a retake's hint, in a trial that has no holder.
+pub fn Trial.add_hint(edit self, hint: Size, weights: WeightCount, correlation: Correlation) {
+  require hint <= @longest, @longest == correlation.longest
+
+  if @witnesses[1] is none { return }
+  (@witnesses[0], @is_hinted) = (best_covered(correlation, hint, weights), true)
+}
+
+fn Trial.holder(self) -> Witness? {
+  if @is_hinted { none } else { @witnesses[0] }
 }
 
 // Puts a rival in the last seat if it's higher than the one there, and moves it up past lower ones.
@@ -161,7 +184,7 @@ pub fn Trial.winner(self, frames: Size, last: Win?, correlation: Correlation) ->
   }
 
   // In a pause, a later echo is still heard when the holder's is over.
-  if @witnesses[0] is some(holder)
+  if @holder() is some(holder)
       and (best.strength() <= margin * holder.strength() or best.frames > 2.0 * holder.frames) {
     return none
   }
@@ -174,10 +197,24 @@ pub fn Trial.winner(self, frames: Size, last: Win?, correlation: Correlation) ->
   // Muting can tip one trial either way, so it takes more of them to unseat an echo that's still
   // there.
   if evidence is :clear
-      and @witnesses[0] is some(holder)
+      and @holder() is some(holder)
       and 2.0 * holder.strength() > best.strength() {
     evidence = :contested
   }
 
   Win { lag: best.lag, credit: streak + evidence.credit }
+}
+
+// Whether the hint covers an echo of its own, which is about as strong as the winner at this lag.
+// The last take may well have found that one.
+pub fn Trial.upholds_hint(self, lag: Size, correlation: Correlation) -> Bool {
+  require @longest == correlation.longest
+
+  hinted = @witnesses[0] else return false
+
+  // Within a millisecond or so, it's only the flank of the winner's peak.
+  @is_hinted
+    and (hinted.lag - lag).abs() > correlation.segment_size() / 16
+    and correlation.sharpness(hinted.lag) > least_sharpness
+    and @witnesses.all(seated => (seated?.strength() else 0.0) <= margin * hinted.strength())
 }

@@ -177,13 +177,37 @@ fn replaces_a_wrong_delay(seed: Int) -> Bool {
     and replaced.started_over(draw.track)
 }
 
+// A second speaker is up to 2 dB weaker than the one that the last take found. It's just outside
+// the first half of the span, or up to a fifth of a second sooner.
+fn keeps_one_of_two_speakers(seed: Int) -> Bool {
+  var rng = random.new(7000 + seed)
+  draw = Draw(edit rng, seed + 1, 6)
+  Settings { sample_rate: rate, weights, .. } = draw.settings
+  delay = rng.between(weights / 2, draw.longest - weights / 2)
+  other = [
+    delay - rng.between(1, weights / 2),
+    delay + rng.between(weights / 2, weights),
+    rng.between(max(delay - rate / 5, 0), delay - 1),
+  ][rng.below(3)]
+  draw.keeps_beside(delay, other, F32(0.8 + 0.2 * rng.float()), seconds: 3.0)
+}
+
+// Whether a retake keeps its delay, within so many seconds of its echo, when there's a weaker one.
+fn Draw.keeps_beside(self, delay: Size, other: Size, weaker: F32, seconds: F64) -> Bool {
+  lag = delay + @settings.weights / 8
+  (first, second) = (@leak(lag), @leak(other))
+  @retake(delay, List.filled_by(first.size, i => first[i] + weaker * second[i]))
+    .keeps("a retake at {lag}, beside {other}, {@name}", @track, by: @second(lag) + seconds)
+}
+
 fn main() -> u8 {
   results = match Env.args() {
     ["keeping"] => List.filled_by(24, finds_nothing)
       + List.filled_by(24, is_kept)
       + List.filled_by(24, prefers_the_stronger)
-    ["retakes"] =>
-      List.filled_by(32, keeps_a_right_delay) + List.filled_by(32, replaces_a_wrong_delay)
+    ["retakes"] => List.filled_by(32, keeps_a_right_delay)
+      + List.filled_by(32, replaces_a_wrong_delay)
+      + List.filled_by(32, keeps_one_of_two_speakers)
     else => List.filled_by(48, is_followed) + List.filled_by(16, is_found_without_drums)
   }
 
