@@ -30,6 +30,10 @@ const memory_seconds = 1.0
 // A trial ends at the first review after this. It has to last for more than one beat of a drum.
 const trial_ms = 750
 
+// A hint's echo has shown itself once the track has played for this much longer than the hint. With
+// a hint of a second, that still leaves time to set another delay within two.
+const hint_wait_ms = 650
+
 // A trial leaves out the bass, under this.
 const lowest_hertz = 300
 
@@ -39,7 +43,7 @@ const weights_per_lead = 8
 
 // A hop lasts from 42 to 83 ms.
 type Timing { hops_per_review: Size, hops_per_trial: Size, kept: F32, lowest_bin: Size }
-  where hops_per_review > 0
+  where 0 < hops_per_review <= hops_per_trial
 
 fn Timing.new(sample_rate: SampleRate, hop: Size) -> Timing {
   require 0 < hop <= sample_rate / 10
@@ -58,6 +62,10 @@ pub type Search {
   // A retake's delay, from the last take. It's only used if it covers the first echo that's found,
   // or one that's about as strong.
   pub readonly hint: Size?,
+  // How many hops it takes for the hint's echo to show, and how many of those have gone by since
+  // the track's first sound.
+  hint_wait: Size,
+  waited: Size = 0,
   weights: WeightCount,
   timing: Timing,
   // The last whole frame and the hop that's being recorded. The track has the longest delay too.
@@ -100,6 +108,7 @@ pub fn Search.new(
   hop = rows * lanes / 2
   Search {
     hint,
+    hint_wait: ((hint else 0) + sample_rate / 1000 * hint_wait_ms) / hop,
     weights,
     timing: Timing.new(sample_rate, hop),
     heard: List.filled(3 * hop, F32(0)),
@@ -156,6 +165,7 @@ fn Search.do_job(edit self, job: Size) {
   if job == 0 {
     @whiten_track(0)
     @correlation.add_track(@played_spectrum.bins)
+    if @waited < @hint_wait and (@waited > 0 or not @played_spectrum.is_silent) { @waited += 1 }
   } else if job == 1 {
     @whitener.whiten(edit @heard_spectrum, @heard[..2 * @hop()], :microphone)
   } else if job < first_part_job {
@@ -181,12 +191,26 @@ fn Search.whiten_track(edit self, lag: Size) {
 // Begins the next trial if this one has run its time, or is upset.
 fn Search.end_hop(edit self, is_review: Bool) {
   is_over = @hops >= @timing.hops_per_trial
+  if is_over and @open_hint() is some(hint) and @is_too_soon_for(hint) {
+    // The trial goes on for another review. Beginning again would hold up the winner too long.
+    @hops -= @timing.hops_per_review - 1
+    @trial.add_hint(hint, @weights, @correlation)
+    return
+  }
+
   if is_over { @end_trial() } else { @hops += 1 }
   if not is_review { return }
 
   var next = Trial.new(@correlation, @delay, @weights)
   if @open_hint() is some(hint) { next.add_hint(hint, @weights, @correlation) }
   if is_over or @trial.is_upset_by(next, @correlation) { (@trial, @hops) = (next, 1) }
+}
+
+// Whether an echo would win before the hint's could be heard, which may be the stronger.
+fn Search.is_too_soon_for(self, hint: Size) -> Bool {
+  @waited < @hint_wait
+    and @trial.winner(@hops, @leader, @correlation) is some(win)
+    and win.lag < hint
 }
 
 fn Search.end_trial(edit self) {

@@ -79,6 +79,14 @@ test "a hint isn't kept for the flank of an echo that it just misses" {
   expect found.map(change => change.0) == [992]
 }
 
+test "a sooner echo waits for a late hint's to be heard, but is still found within two seconds" {
+  quiet = each(0, rate)
+  track = List.filled(quiet, F32(0)) + noise(1, 3 * rate)
+  (gain, delay, by) = each((0.5, rate - 8, 3.0), (0.0, 2, 2.0))
+  found = changes(rate, room(track, [(10, 0.3), (rate, gain)]), track, hint: rate - 8)
+  expect found.map(change => change.0) == [delay] and found[0].1 <= F64(quiet / rate) + by
+}
+
 test "a hint counts for nothing once a delay has been found" {
   (before, after) = ([(1000, 0.5)], [(300, 0.5)])
   expect moved(before, after, hint: 280) == moved(before, after)

@@ -27,8 +27,11 @@ pub table Source | spread: Spread | floor: F32 | least_power: F32 {
 const window_power: F32 = 0.375
 
 // Each bin has been divided by its level.
-pub type Spectrum { pub readonly bins: List<ComplexRow>, pub readonly levels: List<Row> }
-  where levels.size == bins.size
+pub type Spectrum {
+  pub readonly bins: List<ComplexRow>,
+  pub readonly levels: List<Row>,
+  pub readonly is_silent: Bool = true,
+} where levels.size == bins.size
 
 pub fn Spectrum.new(rows: RowCount) -> Spectrum {
   Spectrum { bins: List.filled(rows, ComplexRow {}), levels: List.filled(rows, [F32(1); lanes]) }
@@ -74,7 +77,8 @@ pub simd fn Whitener.whiten(edit self, edit spectrum: Spectrum, frame: [F32], so
 
   // The frame's energy is also the mean power of its bins.
   energy = sums.sum()
-  if energy < source.least_power * window_power * F32(frame.size) {
+  spectrum.is_silent = energy < source.least_power * window_power * F32(frame.size)
+  if spectrum.is_silent {
     spectrum.bins.fill(ComplexRow {})
     spectrum.levels.fill([1.0; lanes])
     return

@@ -105,12 +105,13 @@ fn best_covered(correlation: Correlation, delay: Size, weights: WeightCount) -> 
   Witness(correlation.highest(delay, min(delay + weights / 2 - 1, correlation.longest)))
 }
 
-// Seats a retake's hint, in a trial that has no holder.
+// Seats a retake's hint, in a trial that has no holder. Doing so again moves it to a better lag.
 pub fn Trial.add_hint(edit self, hint: Size, weights: WeightCount, correlation: Correlation) {
   require hint <= @longest, @longest == correlation.longest
 
   if @witnesses[1] is none { return }
-  (@witnesses[0], @is_hinted) = (best_covered(correlation, hint, weights), true)
+  best = best_covered(correlation, hint, weights)
+  if @lag(0) != best.lag { (@witnesses[0], @is_hinted) = (best, true) }
 }
 
 fn Trial.holder(self) -> Witness? {

@@ -192,6 +192,15 @@ fn keeps_one_of_two_speakers(seed: Int) -> Bool {
   draw.keeps_beside(delay, other, F32(0.8 + 0.2 * rng.float()), seconds: 3.0)
 }
 
+// The delay is over half a second, and a speaker that's 2 to 8 dB weaker is heard almost at once.
+fn keeps_a_late_speaker(seed: Int) -> Bool {
+  var rng = random.new(8000 + seed), draw = Draw(edit rng, seed + 1, 6)
+  rate = draw.settings.sample_rate
+  draw.settings = Settings { ..draw.settings, longest_delay: rate }
+  (delay, other) = (rng.between(rate / 2, rate - draw.settings.weights), rng.below(rate / 10))
+  draw.keeps_beside(delay, other, F32(0.4 + 0.4 * rng.float()), seconds: 2.0)
+}
+
 // Whether a retake keeps its delay, within so many seconds of its echo, when there's a weaker one.
 fn Draw.keeps_beside(self, delay: Size, other: Size, weaker: F32, seconds: F64) -> Bool {
   lag = delay + @settings.weights / 8
@@ -208,6 +217,7 @@ fn main() -> u8 {
     ["retakes"] => List.filled_by(32, keeps_a_right_delay)
       + List.filled_by(32, replaces_a_wrong_delay)
       + List.filled_by(32, keeps_one_of_two_speakers)
+      + List.filled_by(16, keeps_a_late_speaker)
     else => List.filled_by(48, is_followed) + List.filled_by(16, is_found_without_drums)
   }
 
