@@ -36,7 +36,7 @@ With a search, these hold apart from the time that finding takes.
 - Track samples under 1e-10 (-200 dB) are filtered as zeros.
 - The longest delay is from 0 to one second's worth of samples. Any other is a bad setting, and so is a delay that's over it.
 - A delay along with a longest delay starts a retake, which learns at that delay from the first sample, and searches as well. A delay of 0 is a search alone.
-- A retake keeps its delay exactly, and all that it has learned, if the strongest echo is in the first half of the weights' span from there. An echo there that's about as strong as the strongest may be enough. Otherwise the search sets the delay, as it does alone. Either way, it's then kept and followed like any that was found.
+- A retake keeps its delay exactly, and all that it has learned, if the strongest echo is in the first half of the weights' span from there, even past the longest delay. An echo there that's about as strong as the strongest may be enough. Otherwise the search sets the delay, as it does alone. Either way, it's then kept and followed like any that was found.
 - A retake sets no sooner delay until the track has played for its own delay and 0.65 seconds, since the echo there may be the stronger.
 - The search is for the strongest echo, of either sign, from 0 to the longest delay. The delay used is from a sixteenth to a quarter of the weights before it, or 0 if there's no room for that.
 - A band with drums is found within two seconds of its leak reaching the microphone, with or without singing. A voice, an offset or a muted microphone is never taken for an echo.

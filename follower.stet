@@ -20,8 +20,8 @@ pub type Follower {
   // The gate of the longest delay, which says when the recording is sure to be untouched.
   gate: Gate,
 }
-  claim have_room(@cleaner, @spare, @search.longest())
-  claim @gate.reach == @search.longest() + @cleaner.weights()
+  claim have_room(@cleaner, @spare, @search.longest)
+  claim @gate.reach == @search.longest + @cleaner.weights()
   claim @cleaner.reach() <= @gate.reach and @cleaner.echo_left() <= @gate.audible_for
   claim if @search.learning_delay() is none { @cleaner.echo_left() == 0 }
 
@@ -54,7 +54,7 @@ pub fn Follower.new(
 
 pub fn Follower.delay(self) -> Size? { @search.delay }
 
-pub spec fn Follower.longest(self) -> Int { @search.longest() }
+pub spec fn Follower.longest(self) -> Int { @search.longest }
 
 pub spec fn Follower.reach(self) -> Int { @gate.reach }
 

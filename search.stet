@@ -18,7 +18,8 @@ import ./trial { Trial, Win, covers, credit_to_find, credit_to_move, seats }
 // A frame's size is a power of two, so it lasts from this long to twice as long.
 const most_frames_per_second = 12
 
-// A delay of a second has at most 14 parts, which leaves enough of these for the other jobs.
+// A delay of a second has at most 14 parts, or 22 with the span of a hint. That leaves enough of
+// these for the other jobs.
 const jobs_per_hop = 32
 const first_seat_job = 2
 const first_part_job = first_seat_job + seats
@@ -58,6 +59,7 @@ fn Timing.new(sample_rate: SampleRate, hop: Size) -> Timing {
 }
 
 pub type Search {
+  pub readonly longest: Size,
   pub readonly delay: Size? = none,
   // A retake's delay, from the last take. It's only used if it covers the first echo that's found,
   // or one that's about as strong.
@@ -68,7 +70,7 @@ pub type Search {
   waited: Size = 0,
   weights: WeightCount,
   timing: Timing,
-  // The last whole frame and the hop that's being recorded. The track has the longest delay too.
+  // The last whole frame and the hop that's being recorded. The track has the last lag too.
   heard: List<F32>,
   played: List<F32>,
   // How much of that hop has been recorded, and how much will have been at the next job.
@@ -90,8 +92,8 @@ pub type Search {
   claim @heard.size == 3 * @hop() and @played.size == @correlation.longest + 3 * @hop()
   claim @recorded < @due <= @hop()
   claim if @leader is some(win) { win.credit < credit_to_move }
-  claim if @delay is some(delay) { delay <= @correlation.longest }
-  claim if @hint is some(delay) { delay <= @correlation.longest }
+  claim if @delay is some(delay) { delay <= @longest }
+  claim (@hint else 0) <= @longest <= @correlation.longest
 
 pub fn Search.new(
   sample_rate: SampleRate,
@@ -101,28 +103,32 @@ pub fn Search.new(
 ) -> Search {
   require (hint else 0) <= longest <= sample_rate
 
-  claim result.delay is none and result.longest() == longest and result.hint == hint
+  claim result.delay is none and result.longest == longest and result.hint == hint
 
   var rows: RowCount = 64
   while rows * lanes * most_frames_per_second < sample_rate { rows *= 2 }
   hop = rows * lanes / 2
+
+  // A hint can be right for an echo that's past the longest delay.
+  last_lag = if hint is some(delay) { max(longest, delay + weights / 2 - 1) } else { longest }
   Search {
+    longest,
     hint,
     hint_wait: ((hint else 0) + sample_rate / 1000 * hint_wait_ms) / hop,
     weights,
     timing: Timing.new(sample_rate, hop),
     heard: List.filled(3 * hop, F32(0)),
-    played: List.filled(longest + 3 * hop, F32(0)),
+    played: List.filled(last_lag + 3 * hop, F32(0)),
     due: hop / jobs_per_hop,
     whitener: Whitener.new(rows),
     heard_spectrum: Spectrum.new(rows),
     played_spectrum: Spectrum.new(rows),
-    correlation: Correlation.new(rows, longest),
-    trial: Trial.empty(longest),
+    correlation: Correlation.new(rows, last_lag),
+    trial: Trial.empty(last_lag),
   }
 }
 
-pub inline fn Search.longest(self) -> Size { @correlation.longest }
+inline fn Search.last_lag(self) -> Size { @correlation.longest }
 
 // The delay to learn at, which a retake has before any is found.
 pub inline fn Search.learning_delay(self) -> Size? { @delay else @hint }
@@ -135,16 +141,16 @@ inline fn Search.hop(self) -> Size { @correlation.rows * lanes / 2 }
 
 // Takes the next sample of the recording and of the track. The delay may then have changed.
 pub inline fn Search.hear(edit self, heard: F32, played: F32) {
-  claim @longest() == (old self).longest()
+  claim @longest == old @longest
   claim if old @delay is not none { @delay is not none }
 
   @heard[2 * @hop() + @recorded] = heard
-  @played[@longest() + 2 * @hop() + @recorded] = played
+  @played[@last_lag() + 2 * @hop() + @recorded] = played
   if @recorded + 1 < @due { @recorded += 1 } else { @work() }
 }
 
 fn Search.work(edit self) {
-  claim @longest() == (old self).longest()
+  claim @longest == old @longest
   claim if old @delay is not none { @delay is not none }
 
   (hop, spacing) = (@hop(), @hop() / jobs_per_hop)
@@ -182,9 +188,9 @@ fn Search.do_job(edit self, job: Size) {
 }
 
 fn Search.whiten_track(edit self, lag: Size) {
-  require lag <= @longest()
+  require lag <= @last_lag()
 
-  start = @longest() - lag
+  start = @last_lag() - lag
   @whitener.whiten(edit @played_spectrum, @played[start..start + 2 * @hop()], :track)
 }
 
@@ -221,12 +227,13 @@ fn Search.end_trial(edit self) {
   }
 }
 
-fn Search.delay_for(self, lag: Size) -> Size {
+fn Search.delay_for(self, lag: Size) -> Size? {
   if @open_hint() is some(hint)
       and (covers(hint, @weights, lag) or @trial.upholds_hint(lag, @correlation)) {
     return hint
   }
 
+  if lag > @longest { return @delay }
   max(lag - @weights / weights_per_lead, 0)
 }
 

@@ -87,6 +87,19 @@ test "a sooner echo waits for a late hint's to be heard, but is still found with
   expect found.map(change => change.0) == [delay] and found[0].1 <= F64(quiet / rate) + by
 }
 
+test "an echo past the longest delay is only found for a hint that covers it" {
+  track = noise(1, 3 * rate)
+  delays = changes(1000, room(track, [(each(1001, 1031), 0.5)]), track, hint: 1000)
+  expect delays.map(change => change.0) == [1000]
+  expect changes(1000, room(track, [(1032, 0.5)]), track, hint: 1000).is_empty()
+}
+
+test "that echo keeps the delay from a weaker one, but can't win it later" {
+  (echoes, late) = ([(2020, 0.5), (300, 0.3)], [(2020, 0.5)])
+  expect moved(echoes, echoes, hint: 2000).map(change => change.0) == [2000]
+  expect moved([(300, 0.5)], late, hint: 2000).map(change => change.0) == [292]
+}
+
 test "a hint counts for nothing once a delay has been found" {
   (before, after) = ([(1000, 0.5)], [(300, 0.5)])
   expect moved(before, after, hint: 280) == moved(before, after)
@@ -95,6 +108,6 @@ test "a hint counts for nothing once a delay has been found" {
 
 test "every job fits in a hop, at the longest delay for a frame's size" {
   sample_rate = each(8000, 12_288, 12_289, 49_152, 49_153)
-  search = Search.new(sample_rate, sample_rate, 64)
+  search = Search.new(sample_rate, sample_rate, 16_384, hint: each(none, some(sample_rate)))
   expect first_part_job + search.correlation.parts < jobs_per_hop
 }

@@ -148,12 +148,13 @@ fn Draw.retake(self, delay: Size, leak: [F32]) -> Take {
   Take(Settings { ..@settings, delay }, song.record(@voice, leak), @track)
 }
 
-// The echo is anywhere in the first half of the span, and often at one end of that.
+// The echo is anywhere in the first half of the span, and often at one end of that. It may be past
+// the longest delay.
 fn keeps_a_right_delay(seed: Int) -> Bool {
   var rng = random.new(5000 + seed)
   draw = Draw(edit rng, seed, 6)
   half = draw.settings.weights / 2
-  delay = rng.between(1, draw.longest - half)
+  delay = if rng.chance(0.25) { draw.longest } else { rng.between(1, draw.longest) }
   lag = delay + [0, half - 1, rng.below(half), rng.below(half)][rng.below(4)]
   draw.retake(delay, draw.leak(lag))
     .keeps("a retake at {lag}, {draw.name}", draw.track, by: draw.second(lag) + 2.0)
