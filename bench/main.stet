@@ -12,7 +12,7 @@ const size = 180 * sample_rate
 type BlockSize = Size where it > 0
 
 // The song is played `delay` samples late, which the settings have too unless they ask for a
-// search.
+// search. A retake's have the last take's delay, which needn't be right.
 data Load {
   settings: Settings = Settings { sample_rate, delay: 2400 },
   delay: Size = 2400,
@@ -37,6 +37,11 @@ fn Load.parse(numbers: [Int?]) -> Load? {
       [some(longest)] if 0 <= longest <= given.sample_rate => Settings {
         ..given,
         delay: 0,
+        longest_delay: longest,
+      }
+      [some(longest), some(last)] if 0 <= last <= longest <= given.sample_rate => Settings {
+        ..given,
+        delay: last,
         longest_delay: longest,
       }
       else => return none
@@ -76,7 +81,7 @@ fn Load.slowest_block(self, recorded: [F32], track: [F32]) -> Duration {
 fn main() -> u8 {
   load = Load.parse(Env.args().map(arg => arg.to_int())) else return io.report(
     2,
-    "usage: bench [RATE DELAY WEIGHTS SMALLEST_BLOCK LARGEST_BLOCK [LONGEST_DELAY]]",
+    "usage: bench [RATE DELAY WEIGHTS SMALLEST_BLOCK LARGEST_BLOCK [LONGEST_DELAY [LAST_DELAY]]]",
   )
 
   track = song.track(size)
