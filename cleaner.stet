@@ -145,8 +145,17 @@ pub fn Cleaner.learn(edit self, microphone: [F32], track: [F32]) {
 
   var scratch = [F32(0); scratch_size], at: Size = 0
   while at < track.size {
+    invariant at <= track.size and identical(self, state_after(old self, microphone, track, at))
+
     count = min(scratch_size, track.size - at)
     scratch[..count].copy_from(microphone[at..at + count])
+    prove every i in 0..count + 1 {
+      identical(
+        state_after(self, scratch[..count], track[at..at + count], i),
+        state_after(old self, microphone, track, at + i),
+      )
+    }
+
     @clean_samples(edit scratch[..count], track[at..at + count])
     at += count
   }

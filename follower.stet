@@ -161,6 +161,7 @@ proof fn parts_go_alone(start: Follower, microphone: [F32], track: [F32], count:
     spec state = state_after(start, microphone, track, i)
     spec steps = if start.search.learning_delay() is none { 0 } else { i }
     identical(state.search, state_after(start.search, microphone, track, i))
+      and state.search.hint == start.search.hint
       and identical(state.gate, start.gate.after(microphone, track, i))
       and identical(state.cleaner, state_after(start.cleaner, microphone, track, steps))
       and identical(state.spare, start.spare)

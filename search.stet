@@ -141,7 +141,7 @@ inline fn Search.hop(self) -> Size { @correlation.rows * lanes / 2 }
 
 // Takes the next sample of the recording and of the track. The delay may then have changed.
 pub inline fn Search.hear(edit self, heard: F32, played: F32) {
-  claim @longest == old @longest
+  claim @longest == old @longest and @hint == old @hint
   claim if old @delay is not none { @delay is not none }
 
   @heard[2 * @hop() + @recorded] = heard
@@ -150,7 +150,7 @@ pub inline fn Search.hear(edit self, heard: F32, played: F32) {
 }
 
 fn Search.work(edit self) {
-  claim @longest == old @longest
+  claim @longest == old @longest and @hint == old @hint
   claim if old @delay is not none { @delay is not none }
 
   (hop, spacing) = (@hop(), @hop() / jobs_per_hop)
@@ -220,11 +220,9 @@ fn Search.is_too_soon_for(self, hint: Size) -> Bool {
 }
 
 fn Search.end_trial(edit self) {
-  @leader = @trial.winner(@hops, @leader, @correlation)
-  win = @leader else return
-  if win.credit >= if @delay is none { credit_to_find } else { credit_to_move } {
-    (@delay, @leader) = (@delay_for(win.lag), none)
-  }
+  win = @trial.winner(@hops, @leader.take(), @correlation) else return
+  needed = if @delay is none { credit_to_find } else { credit_to_move }
+  if win.credit < needed { @leader = win } else { @delay = @delay_for(win.lag) }
 }
 
 fn Search.delay_for(self, lag: Size) -> Size? {
