@@ -27,7 +27,8 @@ test "a cleaner with room for a longer delay gives what a new one does" {
 
 test "learning leaves the cleaner as cleaning does" {
   var rng = random.new(1), learner = Cleaner.new(8000, each(5, 29), 64)
-  track = List.filled_by(each(0, 1, 256, 257, 2501), _ => F32(rng.float() - 0.5))
+  track =
+    List.filled_by(each(0, 1, scratch_size, scratch_size + 1, 2501), _ => F32(rng.float() - 0.5))
   var audio = track.map(_ => F32(rng.float() - 0.5)), cleaner = copy learner
   learner.learn(audio, track)
   cleaner.clean_samples(edit audio, track)

@@ -3,7 +3,7 @@
 // A retake learns at its hint meanwhile. Nothing is subtracted until the search has found an echo,
 // since the singer may have put on headphones.
 
-import ./by_samples { Block, Stepper, resumes, state_after, went_by_samples }
+import ./by_samples { Block, Stepper, output_at, resumes, state_after, went_by_samples }
 import ./cleaner { Cleaner }
 import ./gate { Gate }
 import ./pace { SampleRate }
@@ -166,6 +166,32 @@ proof fn parts_go_alone(start: Follower, microphone: [F32], track: [F32], count:
       and identical(state.cleaner, state_after(start.cleaner, microphone, track, steps))
       and identical(state.spare, start.spare)
       and state.sample_rate == start.sample_rate
+  }
+}
+
+// So long as a retake answers with none or its hint, the search costs it nothing that it has
+// learned. From when the hint is upheld, the output is what its cleaner would give with no search
+// at all.
+pub proof fn retake_loses_nothing(start: Follower, microphone: [F32], track: [F32]) {
+  require microphone.size == track.size, start.search.hint is not none
+  require every i in 0..track.size + 1 {
+    spec delay = state_after(start, microphone, track, i).delay()
+    delay is none or delay == start.search.hint
+  }
+
+  claim every i in 0..track.size + 1 {
+    spec state = state_after(start, microphone, track, i)
+    state.search.hint == start.search.hint
+      and identical(state.cleaner, state_after(start.cleaner, microphone, track, i))
+  }
+
+  claim every i in 0..track.size {
+    if state_after(start, microphone, track, i).delay() is not none {
+      identical(
+        output_at(start, microphone, track, i),
+        output_at(start.cleaner, microphone, track, i),
+      )
+    }
   }
 }
 
