@@ -33,12 +33,25 @@ Audio is mono, with a full scale of 1. Blocks can have any size, and cleaning ad
 |-|-|-|
 | `sample_rate` | | Samples a second, from 8,000 up. |
 | `delay` | 0 | Samples from playing a sound to its first echo in the recording. |
-| `longest_delay` | none | In place of `delay`, the longest one to search for, from 0 to `sample_rate`. |
+| `longest_delay` | none | The longest delay to search for, from 0 to `sample_rate`. Along with a `delay`, it starts a retake. |
 | `weights` | 768 | Samples of echo that are learned after the delay. A multiple of 64, up to 16,384. |
 
-A setting that's out of range is a compile error or a panic, and so is a `longest_delay` along with a `delay` other than 0.
+A setting that's out of range is a compile error or a panic, and so is a `delay` that's over the `longest_delay`.
 
-**Let it find the delay, unless you know it.** Only echoes from `delay` to `delay + weights` samples late are removed, which by default is a span of 16 ms at 48 kHz. With a `longest_delay`, the recording is untouched until the strongest echo has been found, and the delay is then set an eighth of the weights before it, or to 0. If that echo leaves the first half of the span, the delay follows it. A remover that's given a `delay` never searches. Give it one that an earlier take found, or the device's input and output latency added together, less a millisecond or two. Use more weights if the room echoes for long, though learning is then slower.
+**Let it find the delay, unless you know it.** Only echoes from `delay` to `delay + weights` samples late are removed, which by default is a span of 16 ms at 48 kHz. With a `longest_delay`, the recording is untouched until the strongest echo has been found, and the delay is then set an eighth of the weights before it, or to 0. If that echo leaves the first half of the span, the delay follows it. A remover that's given a `delay` alone never searches, so it loses the take if that's wrong. Give it the device's input and output latency added together, less a millisecond or two. Use more weights if the room echoes for long, though learning is then slower.
+
+**Start a retake from the last take's delay.** A search alone uses up a short count-in, so the room is unlearned when the singer comes in. Give both settings instead:
+
+```stet
+import audio/leakremover { Remover, Settings }
+
+fn start_retake(last: Remover) -> Remover {
+  // A delay of 0 is a search alone, so this also suits a take that never found one.
+  Remover.new(Settings { sample_rate: 48_000, delay: last.delay() else 0, longest_delay: 24_000 })
+}
+```
+
+A retake learns at that delay from its first sample, and searches as well. If the strongest echo is in the first half of the span, the delay stays exactly as it was given, and so does all that has been learned. Otherwise the search sets the delay, and cleaning starts over there. Until the search has found the echo, which takes about a second with drums, the recording is untouched and `delay()` is none, since the singer may have put on headphones.
 
 **Get the levels right.** The track should be about as loud as its leak, or louder. A leak at 5 times the track's level is still learned well, at 15 times slowly, and at 50 times hardly at all. So if your app plays quietly into loud speakers, hand over the track at its full level. A constant offset in the microphone needs no help. It's ignored for learning, and stays in the output.
 
@@ -64,6 +77,8 @@ The second run plays the songs 9,000 samples late, and searches up to 24,000. A 
 | 48,000 | 24,000 | 1.4 MB | 0.04 ms |
 | 48,000 | 48,000 | 2.2 MB | 0.05 ms |
 | 192,000 | 192,000 | 8.4 MB | 0.13 ms |
+
+For a retake, add the last take's delay to the second run, as in `24000 9006`. That takes as long as a search alone does, whether the delay is right or wrong. If no echo is ever found, it goes on learning, and a song takes up to 2.4 times as long as without a search. Its slowest block is no slower.
 
 With a delay of 24 or more, the track is known far enough ahead for one pass over the weights to serve eight samples. A shorter delay takes about 1.7 times as long. A recording that's all subnormal floats (under 1e-38) takes 5 to 15 times as long.
 
@@ -92,22 +107,31 @@ The search correlates the whitened recording with the whitened track, and tries 
 - Music without drums may take longer. Of 160 drawn songs, half took about a second, nine in ten at most 2.5, and the slowest 4.9. The demo's chords and bass take one. Through a small speaker, a few plain notes can take tens of seconds, or stay unfound.
 - A steady tone, or a loop that repeats exactly, can't settle the delay. It may stay unfound, or be any that fits.
 - An echo later than the longest delay isn't looked for. But if music without drums repeats its notes exactly, or the drums do too, such an echo can be taken for one that's a beat sooner.
-- After a jump, what was learned is lost. If the singer is in a phrase, it's as if they had started with the track: the leak stays until the next breath, and a faint one can come out worse than it went in.
+- A jump starts the cleaning over, so what was learned is lost. If the singer is in a phrase, it's as if they had started with the track, and a faint leak can come out worse than it went in. In long phrases, it can take several breaths to recover from that.
 - Of two echoes within 2 dB of each other, either may be used. If the stronger of two comes over half a second after the other, the weaker may be used for the first few seconds.
 - A very breathy voice can keep drums from being found for up to five seconds, mostly at low sample rates.
 - Nothing is found from a track under -63 dB.
 
+### In a retake
+
+On the demo's song with a count-in of two beats, the first phrases gain 13 dB, where a search alone gives 4.5. The search's limits hold here too, so music that leaves the delay unfound isn't cleaned, even if the last take's delay is right.
+
+- The echo may be past the longest delay, so long as it's in the first half of the span from the given one.
+- With two speakers that are about as strong, the delay is kept for the one that the last take found, unless the other measures clearly stronger. That can be misjudged, and the count-in's learning is then lost. With drums it was in 1 of 594 drawn retakes, and without drums in about one of ten.
+- A sooner echo doesn't set the delay until the track has played for the given delay and 0.65 seconds, since the echo there may be the stronger. So a wrong delay of over a third of a second can be replaced later than a search alone would find one, but with drums still within two seconds.
+
 ## What's proved and what's tested
 
-Proved, for all settings, and so for both filters and with or without a search:
+Proved, for all settings, and so for both filters and with or without a search or a retake:
 - Cutting the audio into other blocks, of any number and size, changes no bit of the output or of what's learned, as long as no block is refused. So the same delay is found at the same sample.
-- A block comes through untouched if the delay still hasn't been found at its end. A delay that's found is at most the longest, and is never lost again. One that's given is always the answer.
+- A block comes through untouched if the delay still hasn't been found at its end. A delay that's found is at most the longest, and is never lost again. One that's given alone is always the answer.
+- While a retake's answer is none or the delay that it was given, its filter learns exactly what it would with no search beside it, and from the moment that the delay is found, the output is that filter's. That the filter starts like that of a `Remover` with the delay alone is only tested.
 - A sample of the recording comes through untouched if the track has been silent from the start, or for the last `delay + weights` samples, in whatever blocks. With a search, that's `longest_delay + weights`. For your own proofs, `clean` claims exactly when `is_idle` holds, and proved.stet shows how to use that.
 - No sample comes out more than twice as loud as the loudest that the recording has had so far, or as a NaN. A limiter sees to that on every sample, so it doesn't show that the weights are sound.
 - A block is refused exactly when its sizes differ or it has a bad sample, and a refusal changes nothing.
 - `clean` always ends and never panics. The compiler also checks that it doesn't allocate or free memory.
 
-The proofs stop there. They show that a block gives what its samples would one at a time, but not that a sample's arithmetic is right, that any leak is removed, or that a search finds the right delay, or none with headphones. They're about the source, so the built vector code is also tested in other block sizes, on the whole song and on 260 takes with random settings.
+The proofs stop there. They show that a block gives what its samples would one at a time, but not that a sample's arithmetic is right, that any leak is removed, or that a search finds the right delay, keeps a retake's, or finds none with headphones. They're about the source, so the built vector code is also tested in other block sizes, on the whole song and on 260 takes with random settings.
 
 Only tested:
 - The output is within 0.00001 of a plain version's on 260 takes with random settings of up to 7.5 seconds, on generated audio, and on the whole song, with and without long phrases and a microphone that's moved.
@@ -127,6 +151,8 @@ Only tested:
 - On 24 songs the delay stays through pauses, muting and headphones, some of them with two speakers that are about as strong. On 24 more it goes to the speaker that's 3 to 6 dB stronger.
 - With headphones, no delay is found in 24 drawn songs with muting and clicks, or in the demo's song with six voices, two of which are exactly in step with one of its notes.
 - On the demo's song with a search, the leak is at least 13 dB down from the fifth second, 15.5 dB from the tenth, and 12 dB from 15 seconds after a jump. An echo after the longest delay, or a steady tone, doesn't move the delay.
-- From each change of the delay, the output is that of a new `Remover` with that delay, bit for bit, and within 0.00001 of the plain version's on a song with two jumps.
+- From each change of the delay that a search alone makes, the output is that of a new `Remover` with that delay, bit for bit, and within 0.00001 of the plain version's on a song with two jumps.
+- In 32 drawn retakes at nine sample rates, a right delay is kept, and from when it's found the output is that of a `Remover` that had it alone from the first sample, bit for bit. So it is in 48 more with a weaker second speaker. In 32 others a wrong delay is replaced within two seconds, and the output is then a new `Remover`'s.
+- On the demo's song with a count-in of two beats, a retake gains at least 12.5 dB from 2.5 to 10 seconds, with a faint leak too. It follows a later jump, and with headphones it's untouched.
 
 On x86-64, test/vector_code.sh reads the machine code, and checks that both filters predict and nudge with whole vectors, and the search transforms with them, in their copies for AVX2 and for AVX-512. No test checks the speed. Run the benchmark for that.
