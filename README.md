@@ -122,16 +122,19 @@ On the demo's song with a count-in of two beats, the first phrases gain 13 dB, w
 
 ## What's proved and what's tested
 
-Proved, for all settings, and so for both filters and with or without a search or a retake:
+Proved, for all settings, with or without a search or a retake:
 - Cutting the audio into other blocks, of any number and size, changes no bit of the output or of what's learned, as long as no block is refused. So the same delay is found at the same sample.
-- A block comes through untouched if the delay still hasn't been found at its end. A delay that's found is at most the longest, and is never lost again. One that's given alone is always the answer.
-- While a retake's answer is none or the delay that it was given, its filter learns exactly what it would with no search beside it, and from the moment that the delay is found, the output is that filter's. That the filter starts like that of a `Remover` with the delay alone is only tested.
-- A sample of the recording comes through untouched if the track has been silent from the start, or for the last `delay + weights` samples, in whatever blocks. With a search, that's `longest_delay + weights`. For your own proofs, `clean` claims exactly when `is_idle` holds, and proved.stet shows how to use that.
-- No sample comes out more than twice as loud as the loudest that the recording has had so far, or as a NaN. A limiter sees to that on every sample, so it doesn't show that the weights are sound.
+- A block comes through untouched if the delay still hasn't been found at its end.
+- Once a delay has been found, `delay()` may change, but it's never none again, and never over the longest delay. With a delay alone, it's always that delay.
+- The search costs a retake none of its learning, until it first sets a delay other than the given one. From when the given delay is confirmed until then, the output is what it would be with no search. Starting a retake is only tested: that it begins at the given delay, like a `Remover` with that delay alone.
+- A sample of the recording comes through untouched if the track has been silent from the start, or for the last `delay + weights` samples. With a search or a retake, that's `longest_delay + weights`. Silent means exact zeros, so a pause with dither in it doesn't count.
+- No sample comes out more than twice as loud as the loudest that the recording has had so far, or as a NaN. A limiter sees to that on every sample, so it doesn't show that what was learned is right.
 - A block is refused exactly when its sizes differ or it has a bad sample, and a refusal changes nothing.
 - `clean` always ends and never panics. The compiler also checks that it doesn't allocate or free memory.
 
-The proofs stop there. They show that a block gives what its samples would one at a time, but not that a sample's arithmetic is right, that any leak is removed, or that a search finds the right delay, keeps a retake's, or finds none with headphones. They're about the source, so the built vector code is also tested in other block sizes, on the whole song and on 260 takes with random settings.
+The proofs stop there. They don't show that the arithmetic is right, that any leak is removed, or that the voice is unharmed. Nor do they show that a search finds the right delay, follows a jump, tells a retake's right delay from a wrong one, or finds none with headphones. REVIEWS.md has takes in which some of those go wrong.
+
+The proofs are about the source, so the built vector code is also tested in other block sizes, on the whole song and on 260 takes with random settings. For an app's own proofs, proved.stet shows how to use the rule about silence.
 
 Only tested:
 - The output is within 0.00001 of a plain version's on 260 takes with random settings of up to 7.5 seconds, on generated audio, and on the whole song, with and without long phrases and a microphone that's moved.
