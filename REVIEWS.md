@@ -40,3 +40,35 @@ README.md or the ticket allows most of these, but each could hurt a singer.
 - **An echo past the longest delay can get a wrong answer, with no warning.** Played 30,000 late, the chords give 1,206 and gain 3 to 5 dB. So they do with a drum machine.
 - **Two speakers can cost a retake its count-in,** against rule 11. The delay wasn't kept in 4 of 60 drawn retakes without drums.
 - **Little may be removed in a real room.** A dense tail that's as strong as the direct sound leaves a gain of 3 to 4 dB. Clocks that are 100 parts in a million apart leave 1 to 7 dB, and a break of hi-hat and snare alone leaves under 1 dB for ten seconds.
+
+## 2027-01-07, at a74acee
+
+A second review of the same code, in places that the first didn't look. Three more bugs, numbered on from its three. Takes, settings and gains are as above.
+
+**Tried, with no fault found:** an hour's session with one remover; 50 drawn songs with pauses, dither, soft passages and instruments that drop out; changes of key; introductions of drums, hi-hat or chords alone; a guide vocal, and the singer's own voice in the track; a jump in a pause, in muting, and every ten seconds; speaker dropouts; pops up to 1,000; a skipped block; a leak at 5 and 15 times the track's level; tracks with nothing above 16 kHz, at 96 and 192 kHz; and the time with 64 weights. Nothing panicked. In three new takes, the output was within 0.000001 of the plain version's.
+
+### Bug 4. With a little breath in the voice and a faint leak, a jump is followed late or never
+- **Input:** the leak times 0.1, played 11,000 late from 24 seconds on. Each sample of the voice is multiplied by `1 + 0.06 * rng.normal()`, which adds white noise 24 dB under it while it sounds. I tried three seeds.
+- **Right:** a new delay by 29 seconds, as NOTES.md says for a band with drums. README.md's only exception is "up to five seconds", for a very breathy voice. Without the noise, the delay changes at 26.6 seconds, with or without breaths.
+- **Seen:** in one long phrase, `session.filled(voice, [])`, it still answers 9,006 at 60 seconds. It goes on subtracting the old leak, so the recording is 2.5 dB worse than it went in. With the demo's breaths, the delay changes at 29.8 to 34.3 seconds, and with 0.18 for 0.06, at 53.4 or never. If the long phrase starts with the track, the first delay isn't found in 60 seconds either. At the demo's own level of leak, noise 15 dB under the voice does no harm.
+
+### Bug 5. After an introduction of bass alone, the band's leak isn't learned for the rest of the song
+- **Input:** three minutes, whose first four bars have only the demo's own bass line. The whole band then plays two bars, and the singer comes in at 14.4 seconds, with the demo's breaths.
+- **Right:** about 17 dB, which is what a delay of 9,006 alone gains from 20 seconds on if those four bars are silent. README.md says that two bars of introduction are enough. If the bass counts as an opening that's too long, it says that the leak can stay for 10 to 20 seconds.
+- **Seen:** 10.4 dB from 20 seconds on, and still 10.6 in the last ten seconds, after over 30 breaths. A search and a retake do the same. Rooms 2 to 6 lose 5 to 7 dB too. Two bars of bass are enough to do it with the delay alone or in a retake, which takes 100 seconds to reach 12 dB. Of 16 drawn songs with their first four bars cut at 200 Hz, seven lost 3.5 to 6.5 dB from 30 to 60 seconds, but all had recovered by 90.
+
+### Bug 6. A small move of the microphone takes a minute or more to learn, where a larger one takes 20 seconds
+- **Input:** three minutes. From 20 seconds on, the song is played 10 samples later or sooner, as when the microphone moves 7 cm. The delay is 9,006 alone.
+- **Right:** README.md says that the old leak is subtracted for about eight seconds, and the new one is learned over the next few breaths. After a move of 30 samples it is, with 15 to 16 dB from 40 to 60 seconds in rooms 1 to 3.
+- **Seen:** the gain falls from 16 dB to 7 or 8, and is under 10 from 40 to 60 seconds. It's back at 12 dB only 60 seconds after the move, which is 12 breaths. That takes 80 seconds for 12 samples in `room(2)`, and 100 for 14 in `room(3)`. With a search, the three take 50 to 90.
+
+### For the owner to decide
+- **A mute that isn't exact zeros loses what was learned.** After one second of dither, or of a constant -1/32,768, the rest of a long phrase gains 0.5 dB for 40 seconds. After a second of zeros it gains 15 to 16. With breaths, three seconds of dither cost the next 12.
+- **A noise gate before the remover can spoil the voice.** With the leak times 0.1 and a gate that gives zeros under 0.03, the introduction is never heard. A long phrase then gains -20 dB to its end, and with breaths the first 30 seconds are worse than they went in. README.md doesn't say that the microphone's own processing has to be off.
+- **A compressor or clipping on the microphone leaves much of the leak.** At 2 to 1 above a level of 0.1, the gain under singing is 1 to 2 dB. With the voice times 3 and clipped at full scale, it's 8 dB.
+- **A bass-heavy track through a small speaker is hardly cleaned.** Through two second-order high-passes at 400 Hz, the demo's song gains 7 to 8 dB. With a sine of 0.45 on each bass note, which that speaker can't play, it gains 2 to 4 dB for all three minutes.
+- **Humming along with a soft introduction spoils it.** With four bars of chords at 0.03 of their level, the first 15 seconds gain -5 to -12 dB, with or without a search.
+- **A take that found a delay of 0 can't start a retake,** though rule 11 makes no exception. That's any echo within an eighth of the weights. With an echo at 82, a count-in and the leak times 0.1, it gains 10.2 dB from 2.5 to 10 seconds, where a delay of 1 gives 13.2. With 4,096 weights and an echo at 502, it's 0.8 against 5.8.
+- **Unplugging headphones in a retake is learned more slowly than with a search alone.** If that's at 20 seconds, it gains 9 dB from 30 to 40, against 15.
+- **A moved microphone in a track that has dropped by 34 dB** leaves the recording about 1 dB worse than it went in, for 30 seconds.
+- **The default weights suit other sample rates less well.** At 8 kHz, two of five drawn songs gain 2 to 6 dB from 5 to 20 seconds. At 96 kHz, all five stay under 12 dB for the whole minute.
