@@ -80,12 +80,7 @@ fn is_close_to_plain(track: [F32], voice: [F32]) -> Bool {
 
 fn lasts_through_a_phrase(name: Str, track: [F32], voice: [F32], leak: [F32], least: F64) -> Bool {
   cleaned = searched(voice, leak, track)
-  var worst = F64.infinity()
-  for second in 10..60 by 5 {
-    worst = min(worst, cleaned.gain(voice, F64(second), F64(second + 5)))
-  }
-
-  cleaned.follows(name, [found]) and meets(name, worst, least)
+  cleaned.follows(name, [found]) and meets(name, cleaned.worst_gain(voice), least)
 }
 
 fn main() -> u8 {

@@ -38,6 +38,16 @@ pub fn Take.gain(self, voice: [F32], first: F64, last: F64) -> F64 {
   song.improvement(voice[start..end], @recorded[start..end], @cleaned[start..end])
 }
 
+// The gain in the worst five-second stretch from 10 to 60 seconds.
+pub fn Take.worst_gain(self, voice: [F32]) -> F64 {
+  var worst = F64.infinity()
+  for second in 10..60 by 5 {
+    worst = min(worst, @gain(voice, F64(second), F64(second + 5)))
+  }
+
+  worst
+}
+
 pub fn Take.is_untouched(self, first: F64, last: F64) -> Bool {
   (start, end) = (@sample_at(first), @sample_at(last))
   are_same(@recorded[start..end], @cleaned[start..end])

@@ -23,6 +23,12 @@ pub fn sine(hertz: F64, level: F64, count: Size, rate: Size) -> List<F32> {
   })
 }
 
+// Adds white noise with this root mean square.
+pub fn noisy(audio: [F32], level: F64, seed: Int = 5) -> List<F32> {
+  var rng = random.new(seed)
+  audio.map(sample => sample + F32(level * rng.normal()))
+}
+
 // Fills each breath after the introduction by repeating the beat before it, for `length` samples.
 // The breaths on the beats in `kept` are left.
 pub fn filled(voice: [F32], kept: [Int], length: Size = beat) -> List<F32> {
