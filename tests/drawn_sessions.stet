@@ -2,7 +2,7 @@
 // however the room changes, it's learned again. One rule without the other would be easy to meet.
 
 import random
-import ./session { Session, filled, meets, ringing, scaled, settings, size }
+import ./session { Session, filled, meets, noisy, ringing, scaled, settings, silence, size }
 import /demo/song { beat, sample_rate }
 
 const draws = 24
@@ -39,6 +39,49 @@ fn stays_learned(seed: Int, track: [F32], voice: [F32]) -> Bool {
   meets("singing {seed}", sung.worst_gain(), 10.0)
 }
 
+fn loudness(audio: [F32]) -> F64 {
+  (audio.sum(sample => F64(sample).powi(2)) / F64(audio.size)).sqrt()
+}
+
+// Turns white noise into pink, as from a fan, of about the same loudness.
+fn pink(hiss: [F32]) -> List<F32> {
+  var low = F32(0), middle = F32(0), high = F32(0), audio = List<F32>()
+  for sample in hiss {
+    low = 0.99765 * low + 0.099 * sample
+    middle = 0.963 * middle + 0.2965 * sample
+    high = 0.57 * high + 1.0527 * sample
+    audio.push((low + middle + high + 0.1848 * sample) / 3.0)
+  }
+
+  audio
+}
+
+// The noise is white and 5 to 15 dB under the leak, or pink and 20 dB under it. It counts as part
+// of the voice, which is at least 25 dB over it. A voice that may swell and sink is 40 dB over it.
+fn stays_learned_in_noise(seed: Int, track: [F32], voice: [F32]) -> Bool {
+  var rng = random.new(1000 + seed)
+  leak = scaled(any_leak(edit rng, track), level(edit rng, 0.1, 1.0))
+  hiss = noisy(silence(size), 0.56 * loudness(leak), seed)
+  noise = match seed % 3 {
+    0 => hiss
+    1 => scaled(hiss, level(edit rng, 0.32, 1.0))
+    else => scaled(pink(hiss), 0.18)
+  }
+
+  (singing, ratio) = match rng.below(3) {
+    0 => (copy voice, level(edit rng, 18.0, 100.0))
+    1 => (filled(voice, []), level(edit rng, 18.0, 100.0))
+    else => (any_singing(edit rng, voice), 100.0)
+  }
+
+  sung = scaled(singing, ratio * loudness(noise) / loudness(singing))
+  heard = List.filled_by(size, i => sung[i] + noise[i])
+
+  // Pink noise is loudest among the bass's notes, and some of it is learned along with them.
+  least = if seed % 3 == 2 { 8.0 } else { 10.0 }
+  meets("noise {seed}", Session(track, heard, leak).worst_gain(), least)
+}
+
 // The microphone moves, or the speakers are turned up or down, or they were off until then.
 fn is_learned_again(seed: Int, track: [F32], voice: [F32]) -> Bool {
   var rng = random.new(seed)
@@ -57,8 +100,11 @@ fn is_learned_again(seed: Int, track: [F32], voice: [F32]) -> Bool {
 fn main() -> u8 {
   track = song.track(size)
   voice = song.voice(size, intro_bars: 2)
-  results = List.filled_by(draws, seed => stays_learned(seed, track, voice))
-    + List.filled_by(draws, seed => is_learned_again(seed, track, voice))
+  results = match Env.args() {
+    ["noise"] => List.filled_by(2 * draws, seed => stays_learned_in_noise(seed, track, voice))
+    else => List.filled_by(draws, seed => stays_learned(seed, track, voice))
+      + List.filled_by(draws, seed => is_learned_again(seed, track, voice))
+  }
 
   if results.has(false) { 1 } else { 0 }
 }
