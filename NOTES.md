@@ -7,7 +7,7 @@
 1. If the track is silent throughout, my recording comes through untouched, offset and all.
 2. However the app cuts the audio into blocks, the same delay is found at the same sample, and I get exactly the same result.
 3. What I get is what a plain filter would give, apart from rounding, if it's told when the delay was set, and to what.
-4. The track gets much quieter in my recording, and once the room has been learned, singing a long phrase, loud or soft, doesn't bring it back or spoil my voice.
+4. The track gets much quieter in my recording, and once the room has been learned, singing a long phrase, loud or soft, doesn't bring it back or spoil my voice, even with steady background noise.
 5. A bad block changes neither my recording nor what has been learned.
 6. Cleaning a block never allocates memory or crashes, so it's safe in an audio callback.
 7. My recording never comes out more than twice as loud as it has been.
@@ -23,6 +23,7 @@ With a search, these hold apart from the time that finding takes.
 - Nudges may reach the weights late, so long as every prediction is as if they hadn't, apart from rounding. A filter by Fourier transforms isn't wanted, but the search may use any method.
 - Just after learning starts over, the output may be 0.002 from the plain version's, so long as that's 50 dB under the leak that the weights leave.
 - Learning a changed room without the app's help matters more than sparing a pure note that has gone ten seconds with no breath.
+- Steady background noise counts as part of the voice. It isn't removed, and README.md says how much of it rule 4 holds for.
 - The limits in tests/singing.stet, and the first eight in tests/long_phrases.stet, are how much of the leak the owner says has to go.
 - After 32 zeros in a row, the microphone counts as muted. Its output stays silent, and what was learned is kept.
 - Once the track has been silent for `delay + weights` samples, or `longest_delay + weights` with a search, the recording is untouched until it plays again, and what was learned is kept.

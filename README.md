@@ -91,6 +91,7 @@ The filter learns when nobody is singing: in the introduction, and in each breat
 - A speaker that comes on later than that counts as a change of room, and its leak can stay for 10 to 20 seconds. If the singer comes in just as a late speaker is noticed, it's much as if they had started with the track.
 - A long phrase keeps what was learned before it, and adds little. Two bars of introduction are enough for 768 weights, but leave the leak only about 8 dB down with 4,096.
 - A long note that's nearly a pure tone, in tune and with little vibrato, can pass for leak. If that happens over eight seconds after the last breath, the voice may be spoiled until the next one. A very soft one can be dulled sooner. In the track's first five seconds, a note can also be spoiled if it has strong harmonics, and stays exactly in step with a held chord for over half a second, since that's just what a late speaker sounds like.
+- Steady background noise stays in the output. The leak stays at least 10 dB down, with or without breaths, so long as a hiss is at least 5 dB under the leak and 25 dB under the voice. Pink noise, as from a fan, does more harm: at 20 dB under the leak, it's at least 8 dB. A deep rumble is worse still, and singing that's within about 20 dB of any noise can undo what was learned.
 - A very faint leak comes partly back in a long phrase. At a tenth of the demo's level it stays at least 10 dB down, and at a thirtieth about 8 dB.
 - If the microphone or the speaker moves, the old leak is still subtracted for about eight seconds, unless that makes the recording two or three times as loud, and the new one is learned over the next few breaths. That takes a moment when the singer is much quieter than the leak, so it waits for as long as the singing is unbroken. A track that's more like noise than notes can take a few breaths longer. Make a new `Remover` when you know that the path has changed, as when headphones are plugged in.
 - A track that drops by more than 30 dB isn't used to judge breaths until its old level has sunk out of memory, at 0.3 dB a second. A change of room in that time goes unnoticed.
@@ -141,6 +142,7 @@ Only tested:
 - That bound doesn't hold for every take. Rounding shifts the moment at which learning starts over, and the two can then be further apart for a few seconds. Of 2,178 takes of 16 or 19 seconds with a changed room, one in 13 was over it, and the worst was 0.0006. On 471 such takes, the difference is tested to be at most 0.002, 50 dB under the leak that the weights leave, and within 0.00001 if the plain version judges how fast to learn from the package's output.
 - On the demo's song at 48 kHz, the leak goes down by at least 12 dB in ten kinds of session, including very loud singing and a microphone that's moved.
 - On that song, with the default weights, through phrases of 9 seconds and more, the leak stays at least 12 dB down in every five seconds, or 10 dB if it's faint. That includes six ballads in a soft, mellow voice. It stays 10 dB down in 24 sessions with random rooms, levels and breaths.
+- With white noise 35 dB under the voice and a tenth of the demo's leak, the leak stays at least 10 dB down in every five seconds, with or without breaths or a search. So it does in 32 drawn sessions with white noise up to the limits above, and 8 dB in 16 with pink noise.
 - After 24 random changes of the room or the speakers' volume, the leak is at least 12 dB down again.
 - On 26 other songs, with their own instruments, singers and rooms, at seven sample rates from 8 to 192 kHz and with 16 ms of weights, the leak is at least 11 dB down after the first 20 seconds, and 8 dB in every five seconds of that. The mean at each rate up to 96 kHz is at least 15 dB.
 - On 32 takes with random delays, weights, count-ins and staccato, the first two phrases gain at least 2 dB, and at most 3 dB less than if the song had been under way.

@@ -8,7 +8,7 @@ import ./gate { Gate }
 import ./group_filter { GroupFilter, Running, Sums, no_sums }
 import ./limiter { Limiter }
 import ./offset { Offset }
-import ./pace { Pace, SampleRate }
+import ./pace { Pace, Sample, SampleRate }
 import ./rows { WeightCount, flush, flush_gain, lanes, smallest_sample }
 import ./sample_filter { SampleFilter }
 import ./tape { Place, group, lookahead }
@@ -184,10 +184,12 @@ pub inline fn Cleaner.clean_sample(edit self, heard: F32, played: F32) -> F32 {
   level = @offset.level(heard)
   output = match edit @filter {
     :by_groups(filter) => {
-      error = heard - filter.prediction()
+      predicted = filter.prediction()
+      error = heard - predicted
       cleaned = if is_admitted { @limiter.output(heard, error, level) } else { heard }
       gain = if is_admitted {
-        @pace.gain(error - level, cleaned - level, filter.energy(), filter.window())
+        sample = Sample { predicted, output: error - level, limited: cleaned - level }
+        @pace.gain(sample, filter.energy(), filter.window())
       } else {
         0.0
       }
@@ -197,12 +199,12 @@ pub inline fn Cleaner.clean_sample(edit self, heard: F32, played: F32) -> F32 {
       cleaned
     }
     :by_samples(filter, delay) => {
-      error = heard - filter.predict(flush(delay.shift(played), smallest_sample))
+      predicted = filter.predict(flush(delay.shift(played), smallest_sample))
+      error = heard - predicted
       if not is_admitted { return heard }
       cleaned = @limiter.output(heard, error, level)
-      filter.nudge(
-        flush_gain(@pace.gain(error - level, cleaned - level, filter.energy(), filter.window()))
-      )
+      sample = Sample { predicted, output: error - level, limited: cleaned - level }
+      filter.nudge(flush_gain(@pace.gain(sample, filter.energy(), filter.window())))
       cleaned
     }
   }

@@ -10,6 +10,7 @@
 //
 // The constants were tuned on synthesized songs: bright and dull, with loud and faint leaks.
 
+import ./background { Background }
 import ./opening { Opening }
 import ./probe { Probe }
 import ./rows { Row, WeightCount, larger }
@@ -58,8 +59,20 @@ const output_floor = 1e-12
 
 pub type SampleRate = Size where it >= 8000
 
-// Sums over the frame so far, of the window's energy and the output's power.
-type Frame { energy: F64 = 0.0, output: F64 = 0.0 }
+// Sums over the frame so far.
+type Frame {
+  // The window's energy.
+  energy: F64 = 0.0,
+  // The power of the output, and of its steps from one sample to the next.
+  output: F64 = 0.0,
+  treble: F64 = 0.0,
+  // The prediction's power, at the probe's samples alone.
+  leak: F64 = 0.0,
+}
+
+// What came of one sample. `output` has the whole `predicted` leak subtracted, and `limited` is
+// what the limiter made of it. Neither of those has the microphone's offset.
+pub data Sample { predicted: F32, output: F32, limited: F32 }
 
 // All that each sample needs. It's in single precision, and scaled to save multiplications: the
 // track's power is times the window's size, and the output's is over the attack.
@@ -81,6 +94,8 @@ type Levels {
   // The last few samples' part of the frame's sums.
   energy_sum: F32 = 0.0,
   output_sum: F32 = 0.0,
+  treble_sum: F32 = 0.0,
+  last_sample: F32 = 0.0,
 }
 
 // How far a window with this energy is learned from, from 0 to 1.
@@ -97,6 +112,8 @@ inline fn Levels.gain(edit self, output: F32, energy: F32) -> F32 {
   @track = larger(track_power, @track.mul_add(-@release, @track))
   @energy_sum += track_power
   @output_sum = output.mul_add(output, @output_sum)
+  step = output - replace(edit @last_sample, output)
+  @treble_sum = step.mul_add(step, @treble_sum)
 
   // If this overflows, the gain is zero, as it should be.
   singing = @output * (@alertness / @track)
@@ -112,6 +129,7 @@ pub type Pace {
   pub readonly frame_left: Size,
   frame: Frame = Frame {},
   stretch: Stretch = Stretch.new(),
+  background: Background = Background.new(),
   breaths: Breaths = Breaths {},
   probe: Probe,
   opening: Opening,
@@ -141,7 +159,7 @@ pub fn Pace.restart(edit self) {
   Levels { kept, release, energy_floor, per_least_energy, .. } = @levels
   @levels = Levels { kept, release, energy_floor, per_least_energy, caution: @levels.caution }
   (@frame_left, @frame) = (@frame_size, Frame {})
-  (@stretch, @breaths) = (Stretch.new(), Breaths {})
+  (@stretch, @background, @breaths) = (Stretch.new(), Background.new(), Breaths {})
   @probe.restart()
   @opening.restart()
 }
@@ -151,38 +169,34 @@ pub fn Pace.rows(self) -> Size { @probe.rows() }
 // Takes the next sample of output, and the filter's window and its energy, and returns the gain for
 // the nudge. Without the terms for singing, that's learning_rate * output / energy.
 //
-// `output` has the whole prediction subtracted, and `limited` is what the limiter made of it. Only
-// that can show up an opening, or switching the microphone off would undo what's been learned.
-pub inline fn Pace.gain(edit self, output: F32, limited: F32, energy: F32, window: [Row]) -> F32 {
+// Only the limited output can show up an opening, or switching the microphone off would undo what's
+// been learned.
+pub inline fn Pace.gain(edit self, sample: Sample, energy: F32, window: [Row]) -> F32 {
   require window.size == @rows()
 
-  gain = @uncounted_gain(output, limited, energy, window)
+  gain = @uncounted_gain(sample, energy, window)
   @count(1)
   gain
 }
 
 // Like `gain`, for a run of up to `frame_left` samples, which the caller then has to `count`.
-pub inline fn Pace.uncounted_gain(
-  edit self,
-  output: F32,
-  limited: F32,
-  energy: F32,
-  window: [Row],
-) -> F32 {
+pub inline fn Pace.uncounted_gain(edit self, sample: Sample, energy: F32, window: [Row]) -> F32 {
   require window.size == @rows()
 
   claim @frame_left == old @frame_left
   claim every done in 0..@frame_left {
     identical(
-      (old self).counted(done).stepped(output, limited, energy, window),
+      (old self).counted(done).stepped(sample, energy, window),
       (@counted(done + 1), result),
     )
   }
 
+  Sample { predicted, output, limited } = sample
   gain = @levels.gain(output, energy)
   @stretch.add(window)
   if @probe.is_due() {
     @gather_sums()
+    @frame.leak += F64(predicted) * F64(predicted)
     @probe.learn(F64(output), F64(energy), window, @worth(energy))
     if not @opening.is_over() {
       @opening.learn(F64(limited), F64(energy), window, F64(@levels.audible(energy)))
@@ -197,19 +211,13 @@ pub inline fn Pace.count(edit self, samples: Size) {
 }
 
 // A claim can't call a method that edits, so these two make the call on a copy.
-pub fn Pace.stepped(
-  take self,
-  output: F32,
-  limited: F32,
-  energy: F32,
-  window: [Row],
-) -> (Pace, F32) {
+pub fn Pace.stepped(take self, sample: Sample, energy: F32, window: [Row]) -> (Pace, F32) {
   require window.size == @rows()
 
   claim never panics
   claim terminates
 
-  gain = @gain(output, limited, energy, window)
+  gain = @gain(sample, energy, window)
   (self, gain)
 }
 
@@ -236,6 +244,7 @@ inline fn Pace.worth(self, energy: F32) -> F64 {
 inline fn Pace.gather_sums(edit self) {
   @frame.energy += F64(replace(edit @levels.energy_sum, 0.0))
   @frame.output += F64(replace(edit @levels.output_sum, 0.0))
+  @frame.treble += F64(replace(edit @levels.treble_sum, 0.0))
 }
 
 fn Pace.end_frame(edit self) {
@@ -243,7 +252,10 @@ fn Pace.end_frame(edit self) {
   frame = replace(edit @frame, Frame {})
   @frame_left = @frame_size
   (track, output) = (frame.energy / @window_size, frame.output + output_floor * F64(@frame_size))
-  cleanness = @stretch.end_frame(track, output, @window_size / F64(@frame_size))
+  leak = frame.leak * F64(@probe.stride)
+  @background.add(track, leak, frame.treble + output_floor * F64(@frame_size))
+  cleanness =
+    @background.without_noise(@stretch.end_frame(track, output, @window_size / F64(@frame_size)))
   @breaths.forget_above(@opening.end_frame(track / output, @breaths.cleanest))
   @breaths.add(track, output, cleanness, @probe.end_frame())
 
@@ -252,7 +264,7 @@ fn Pace.end_frame(edit self) {
 }
 
 // Remembers the cleanest frame that still counts. A frame's cleanness is its track's power over its
-// output's, as far as `Stretch` can vouch for that.
+// output's, as far as `Stretch` can vouch for that, and without the `Background`.
 type Breaths {
   // The best frame of each second, in a ring. Zero means that there was none.
   seconds: [F64; memory_seconds] = [0.0; memory_seconds],

@@ -13,7 +13,8 @@ fn Pace.hold(edit self, tenths: Int, track: F64, output: F64, is_leak: Bool = fa
     if i < 64 { continue }
 
     heard = if is_leak { sign * output } else { output }
-    gain = F64(@gain(F32(heard), F32(heard), filter.energy(), filter.window()))
+    sample = Sample { predicted: 0.0, output: F32(heard), limited: F32(heard) }
+    gain = F64(@gain(sample, filter.energy(), filter.window()))
     share = gain / (learning_rate * heard / F64(filter.energy()))
   }
 

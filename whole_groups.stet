@@ -153,11 +153,12 @@ inline fn clean_in_group(
     )
   }
 
-  error = heard - running.prediction()
+  predicted = running.prediction()
+  error = heard - predicted
   level = offset.level(heard)
   output = limiter.output(heard, error, level)
-  gain =
-    pace.uncounted_gain(error - level, output - level, running.energy(), filter.window_at(place))
+  sample = Sample { predicted, output: error - level, limited: output - level }
+  gain = pace.uncounted_gain(sample, running.energy(), filter.window_at(place))
   filter.step(edit running, edit sums, place, gain, played)
   offset.add(output)
   output
@@ -195,9 +196,11 @@ spec fn admitted(
 
   claim result.0.rows() == result.2.rows()
 
-  error = heard - filter.prediction()
+  predicted = filter.prediction()
+  error = heard - predicted
   level = offset.level(heard)
   (next_limiter, cleaned) = limiter.stepped(heard, error, level)
-  (next_pace, gain) = pace.stepped(error - level, cleaned - level, filter.energy(), filter.window())
+  sample = Sample { predicted, output: error - level, limited: cleaned - level }
+  (next_pace, gain) = pace.stepped(sample, filter.energy(), filter.window())
   (filter.advanced(gain, played), offset.added(cleaned), next_pace, next_limiter, cleaned)
 }

@@ -58,6 +58,24 @@ fn Opening.end_frame(edit self, cleanness: F64, cleanest: F64) -> F64 {
   if doubt < 0.15 { max(4.0 * best, cleanest * (doubt / 0.15).powi(16)) } else { cleanest }
 }
 
+// A frame's sums of power. The treble is the output's steps from one sample to the next.
+data Powers { track: F64, leak: F64, treble: F64 }
+
+// How many times cleaner the last frame would be without steady noise, which is output that's well
+// under the leak, with the same treble in four frames. It's never made out to be 450 times under.
+fn quieting(frames: [Powers], cleanness: F64) -> F64 {
+  var track = 0.0, leak = 0.0
+  for frame in frames {
+    (track, leak) = (0.9 * track + frame.track, 0.9 * leak + frame.leak + 1e-20)
+  }
+
+  trebles = (List.filled(3, 0.0) + frames.map(frame => frame.treble)).last_items(4).sorted()
+  wavering = (trebles[3] - trebles[0]) / frames[frames.size - 1].treble
+  depth = cleanness * leak / track
+  steadiness = 1.0 / (0.05 + 4.0 * wavering * wavering)
+  max(1.0, min(steadiness, min(450.0 / depth, depth * depth / 4.0)))
+}
+
 pub fn clean(microphone: [F32], track: [F32], rate: Int, delay: Size, size: Size) -> List<F32> {
   run(microphone, track, rate, delay, size).output
 }
@@ -87,6 +105,7 @@ pub fn run(
   var opening = Opening { weights, past: [weights] }
   opening_size = 5.0 * F64(rate) / F64(rate / 3000)
   var counted = 0, total_worth = 0.0, left_before = 1.0
+  var leak = 0.0, treble = 0.0, last_judged = 0.0, frames = List<Powers>()
   for now, heard in microphone {
     is_muted = now >= 31 and is_silent(microphone[now - 31..now + 1])
     if is_muted or is_silent(track[..now + 1].last_items(delay + size)) {
@@ -149,6 +168,7 @@ pub fn run(
       for i in 0..size { guess += probe[i] * window[i] }
       missed = judged - F64(guess)
       probed.push((judged * judged, missed * missed))
+      leak += F64(stride) * F64(prediction).powi(2)
 
       worth = min(ratio / (1.0 + ratio) * track_power / output_level, 1000.0)
       total_worth += worth + 1e-20 - total_worth * F64(stride) / (2.0 * F64(rate))
@@ -158,6 +178,8 @@ pub fn run(
     }
 
     frame.push((track_power, judged * judged + 1e-12))
+    treble += (judged - last_judged).powi(2) + 1e-12
+    last_judged = judged
 
     // The track's power at both ends of each sixteenth of the window.
     for k in 0..32 {
@@ -181,6 +203,7 @@ pub fn run(
       }
 
       loudness = frame.sum(powers => powers.0)
+      frames.push(Powers { track: loudness, leak, treble })
       if opening.sounded < opening_size {
         believed = opening.end_frame(loudness / frame.sum(powers => powers.1), cleanest)
         if believed < cleanest {
@@ -192,7 +215,7 @@ pub fn run(
 
       peak = max(loudness, peak * 0.993)
       if loudness >= peak / 1000.0 {
-        cleanness.push(stretch_cleanness)
+        cleanness.push(stretch_cleanness * quieting(frames, stretch_cleanness))
 
         // The cleanest frame is forgotten only as far as the probe predicts the output.
         enough = 15.0 * loudness / frame.sum(powers => powers.1)
@@ -208,6 +231,7 @@ pub fn run(
 
       frame.clear()
       probed.clear()
+      (leak, treble) = (0.0, 0.0)
     }
   }
 
