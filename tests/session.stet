@@ -1,7 +1,7 @@
 // A minute of the demo's song, for tests that vary how it's sung and how it leaks.
 
 import leakremover { Remover, Settings, WeightCount }
-import math { tau }
+import math { pi, tau }
 import random
 import /demo/song { bar, beat, sample_rate }
 
@@ -27,6 +27,18 @@ pub fn sine(hertz: F64, level: F64, count: Size, rate: Size) -> List<F32> {
 pub fn noisy(audio: [F32], level: F64, seed: Int = 5) -> List<F32> {
   var rng = random.new(seed)
   audio.map(sample => sample + F32(level * rng.normal()))
+}
+
+// Cuts off all above `hertz`, by a Blackman-windowed sinc of 129 taps that adds no delay.
+pub fn dulled(audio: [F32], hertz: F64, rate: Size = sample_rate) -> List<F32> {
+  width = 2.0 * hertz / F64(rate)
+  taps = List.filled_by(129, lag => {
+    (x, turn) = (pi * F64(lag - 64), tau * F64(lag) / 128.0)
+    sinc = if lag == 64 { width } else { (width * x).sin() / x }
+    song.Echo { lag, gain: F32(sinc * (0.42 - 0.5 * turn.cos() + 0.08 * (2.0 * turn).cos())) }
+  })
+
+  copy song.leak(audio + silence(64), taps, 0)[64..]
 }
 
 // Fills each breath after the introduction by repeating the beat before it, for `length` samples.
