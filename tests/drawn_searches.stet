@@ -4,7 +4,7 @@ import leakremover { SampleRate, Settings, WeightCount }
 import random
 import ./any_song { Song }
 import ./searched { Due, Take }
-import ./session { silence, silenced }
+import ./session { dulled, noisy, silence, silenced }
 import /demo/song { Echo }
 
 // Frames last longest at 25 kHz, and shortest at 48 kHz.
@@ -210,6 +210,48 @@ fn Draw.keeps_beside(self, delay: Size, other: Size, weaker: F32, seconds: F64) 
     .keeps("a retake at {lag}, beside {other}, {@name}", @track, by: @second(lag) + seconds)
 }
 
+// A recording whose leak has no treble, or that has none at all. The cut is from 3,400 Hz up to
+// twice that, as far as the sample rate allows.
+fn Draw.dull_recording(self, edit rng: random.Rng, voice: [F32], leak: [F32]) -> List<F32> {
+  rate = @settings.sample_rate
+  hertz = min(if rng.chance(0.5) { 3400.0 } else { 3400.0 * (1.0 + rng.float()) }, 0.45 * F64(rate))
+  if rng.chance(0.5) {
+    song.record(voice, dulled(leak, hertz, rate))
+  } else {
+    dulled(song.record(voice, leak), hertz, rate)
+  }
+}
+
+// Half of these are retakes, whose delay is right until the jump. The owner's cases allow 2.3
+// seconds from when the leak arrives.
+fn dull_leak_is_followed(seed: Int) -> Bool {
+  var rng = random.new(9000 + seed)
+  draw = Draw(edit rng, seed + 1, 12)
+  Settings { sample_rate: rate, weights, .. } = draw.settings
+  lag = rng.between(weights / 4, draw.longest)
+  later = (lag + rng.between(weights, draw.longest - weights / 2)) % draw.longest
+  jump = rng.between(5 * rate, 7 * rate)
+  leak = draw.leak(lag)[..jump] + draw.leak(later)[jump..]
+  settings = Settings {
+    ..draw.settings,
+    delay: if rng.chance(0.5) { lag - weights / 8 } else { 0 },
+  }
+
+  Take(settings, draw.dull_recording(edit rng, draw.voice, leak), draw.track)
+    .follows("dull, from {lag} to {later}, {draw.name}", [
+      draw.due(lag, lag, 2.3),
+      draw.due(later, jump, 5.0),
+    ])
+}
+
+fn finds_nothing_dull(seed: Int) -> Bool {
+  var rng = random.new(10_000 + seed)
+  draw = Draw(edit rng, seed + 1, 20, has_drums: rng.chance(0.5))
+  voice = noisy(draw.voice, if rng.chance(0.5) { 0.003 } else { 0.0 }, seed)
+  recorded = draw.dull_recording(edit rng, voice, silence(voice.size))
+  Take(draw.settings, recorded, draw.track).follows("dull, with headphones, {draw.name}", [])
+}
+
 fn main() -> u8 {
   results = match Env.args() {
     ["keeping"] => List.filled_by(24, finds_nothing)
@@ -219,6 +261,7 @@ fn main() -> u8 {
       + List.filled_by(32, replaces_a_wrong_delay)
       + List.filled_by(32, keeps_one_of_two_speakers)
       + List.filled_by(16, keeps_a_late_speaker)
+    ["dull"] => List.filled_by(48, dull_leak_is_followed) + List.filled_by(16, finds_nothing_dull)
     else => List.filled_by(48, is_followed) + List.filled_by(16, is_found_without_drums)
   }
 

@@ -4,7 +4,7 @@ import leakremover { Remover, Settings }
 import math { tau }
 import ./plain
 import ./searched { Due, Take }
-import ./session { meets, scaled, silence, silenced, sine, size }
+import ./session { dulled, meets, scaled, silence, silenced, sine, size }
 import /demo/song { bar, beat, sample_rate }
 
 const settings = Settings { sample_rate, longest_delay: 24_000 }
@@ -54,6 +54,11 @@ fn later_echoes_are_ignored(track: [F32], voice: [F32], late: Size) -> Bool {
     and searched(voice, jumped, track).follows("a jump to {late}", [found])
 }
 
+// Without its treble, such an echo has less to show that its drums don't fit.
+fn later_dull_echo_is_ignored(track: [F32], voice: [F32], late: Size) -> Bool {
+  searched(voice, dulled(leak_of(track, late), 3400.0), track).follows("dull, {late} late", [])
+}
+
 fn a_steady_tone_moves_nothing(band: [F32], voice: [F32], hertz: F64) -> Bool {
   track = band[..4 * bar] + sine(hertz, 0.2, size - 4 * bar, sample_rate)
   searched(voice, leak_of(track), track).follows("a tone of {hertz} Hz after the band", [found])
@@ -90,6 +95,7 @@ fn main() -> u8 {
   results = voices_are_not_echoes(track)
     + voices_are_not_echoes(chords)
     + [23_899, 26_000, 30_000, 45_000].map(late => later_echoes_are_ignored(track, voice, late))
+    + [30_000, 45_000].map(late => later_dull_echo_is_ignored(track, voice, late))
     + [110.0, 440.0, 1000.0].map(hertz => a_steady_tone_moves_nothing(track, voice, hertz))
     + [
       is_close_to_plain(track, voice),
