@@ -40,7 +40,7 @@ With a search, these hold apart from the time that finding takes.
 - A retake keeps its delay exactly, and all that it has learned, if the strongest echo is in the first half of the weights' span from there, even past the longest delay. An echo there that's about as strong as the strongest may be enough. Otherwise the search sets the delay, as it does alone. Either way, it's then kept and followed like any that was found.
 - A retake sets no sooner delay until the track has played for its own delay and 0.65 seconds, since the echo there may be the stronger.
 - The search is for the strongest echo, of either sign, from 0 to the longest delay. The delay used is from a sixteenth to a quarter of the weights before it, or 0 if there's no room for that.
-- A band with drums is found within two seconds of its leak reaching the microphone, with or without singing. A voice, an offset or a muted microphone is never taken for an echo.
+- A band with drums is found within two seconds of its leak reaching the microphone, with or without singing. That includes a leak or a recording with nothing above 3,400 Hz, which may take 2.3. A voice, an offset or a muted microphone is never taken for an echo.
 - If the strongest echo leaves the first half of the weights' span, and is within the longest delay, a new delay is in use within five seconds of a band with drums. A smaller move is a change of room.
 - Otherwise the delay stays, and so does what was learned: through long phrases, pauses, muting and headphones. It doesn't go back and forth between echoes that are about as strong.
 - Each time a search sets a new delay, even after a jump in a long phrase, cleaning starts over, as with a new remover that's given that delay.

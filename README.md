@@ -106,8 +106,9 @@ The filter learns when nobody is singing: in the introduction, and in each breat
 The search correlates the whitened recording with the whitened track, and tries the highest peaks on the next 0.8 seconds or so. A band with drums is usually found about a second after its leak reaches the microphone, and a jump is followed in two or three. Each time the delay is set, cleaning starts over, just as with a new `Remover` that's given that delay. So all of the above holds from that moment.
 
 - Music without drums may take longer. Of 160 drawn songs, half took about a second, nine in ten at most 2.5, and the slowest 4.9. The demo's chords and bass take one. Through a small speaker, a few plain notes can take tens of seconds, or stay unfound.
+- The leak, or the whole recording, may have nothing above 3,400 Hz, as from a telephone-quality microphone. Drums are then found and followed in the usual times, and nearly always with a cut at 3,000 Hz. At 2,500 Hz, about one song in ten stays unfound, and more jumps aren't followed. A dull leak that's also faint, under a loud voice or background noise, can take ten seconds or be missed, and so can one of two dull speakers.
 - A steady tone, or a loop that repeats exactly, can't settle the delay. It may stay unfound, or be any that fits.
-- An echo later than the longest delay isn't looked for. But if music without drums repeats its notes exactly, or the drums do too, such an echo can be taken for one that's a beat sooner.
+- An echo later than the longest delay isn't looked for. But if the music repeats its notes exactly, such an echo can be taken for one that's a beat or two sooner. That's usual without drums, or if they repeat exactly too. With other drums it was in 7 of 48 drawn songs.
 - A jump starts the cleaning over, so what was learned is lost. If the singer is in a phrase, it's as if they had started with the track, and a faint leak can come out worse than it went in. In long phrases, it can take several breaths to recover from that.
 - Of two echoes within 2 dB of each other, either may be used. If the stronger of two comes over half a second after the other, the weaker may be used for the first few seconds.
 - A very breathy voice can keep drums from being found for up to five seconds, mostly at low sample rates.
@@ -153,6 +154,7 @@ Only tested:
 - On a second of extreme audio, the weights don't blow up behind the limiter. Through five minutes of a pure note, and the band's return, the output stays within 1.5 times the voice and the leak together, and the leak is then learned again.
 - The delay is exact to the sample, a muted microphone stays silent after its click, one that only hisses isn't given the track, and what was learned lasts through muting and through a pause.
 - On 48 songs with drums, at nine sample rates from 8 to 192 kHz and with random weights, rooms and singers, the delay is found within two seconds. It then follows a jump within five, and stays for a small move. On 16 songs without drums, it's found within ten.
+- With the leak or the recording cut at 3,400 to 6,800 Hz, 48 more are found within 2.3 seconds, by a search or a retake, and a jump is followed within five. In 16 with no leak, nothing is found. The demo's song, cut at 3,400 or 4,000 Hz, gains at least 18 dB.
 - On 24 songs the delay stays through pauses, muting and headphones, some of them with two speakers that are about as strong. On 24 more it goes to the speaker that's 3 to 6 dB stronger.
 - With headphones, no delay is found in 24 drawn songs with muting and clicks, or in the demo's song with six voices, two of which are exactly in step with one of its notes.
 - On the demo's song with a search, the leak is at least 13 dB down from the fifth second, 15.5 dB from the tenth, and 12 dB from 15 seconds after a jump. An echo after the longest delay, or a steady tone, doesn't move the delay.

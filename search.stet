@@ -14,6 +14,7 @@ import ./pace { SampleRate }
 import ./rows { WeightCount, lanes }
 import ./spectrum { Spectrum, Whitener }
 import ./trial { Trial, Win, covers, credit_to_find, credit_to_move, seats }
+import ./witness { Edges }
 
 // A frame's size is a power of two, so it lasts from this long to twice as long.
 const most_frames_per_second = 12
@@ -35,15 +36,17 @@ const trial_ms = 750
 // a hint of a second, that still leaves time to set another delay within two.
 const hint_wait_ms = 650
 
-// A trial leaves out the bass, under this.
-const lowest_hertz = 300
+// A trial leaves out the bass, which small speakers can't play, and for a dull leak the treble too.
+// What's between these is about what a telephone passes.
+const bass_hertz = 300
+const treble_hertz = 3000
 
 // The delay is this share of the weights before the echo, where a sixteenth to a quarter is
 // allowed.
 const weights_per_lead = 8
 
 // A hop lasts from 42 to 83 ms.
-type Timing { hops_per_review: Size, hops_per_trial: Size, kept: F32, lowest_bin: Size }
+type Timing { hops_per_review: Size, hops_per_trial: Size, kept: F32, edges: Edges }
   where 0 < hops_per_review <= hops_per_trial
 
 fn Timing.new(sample_rate: SampleRate, hop: Size) -> Timing {
@@ -54,7 +57,10 @@ fn Timing.new(sample_rate: SampleRate, hop: Size) -> Timing {
     hops_per_review,
     hops_per_trial: (sample_rate / 1000 * trial_ms).ceil_div(hop).round_up(hops_per_review),
     kept: F32((-F64(hops_per_review * hop) / F64(sample_rate) / memory_seconds).exp()),
-    lowest_bin: 2 * hop / (sample_rate / lowest_hertz),
+    edges: Edges {
+      bass_end: 2 * hop / (sample_rate / bass_hertz),
+      treble_start: (2 * hop).mul_div(treble_hertz, sample_rate, :floor) else never,
+    },
   }
 }
 
@@ -177,7 +183,7 @@ fn Search.do_job(edit self, job: Size) {
   } else if job < first_part_job {
     seat = job - first_seat_job
     @whiten_track(@trial.lag(seat) else return)
-    @trial.hear(seat, @heard_spectrum, @played_spectrum, @timing.lowest_bin)
+    @trial.hear(seat, @heard_spectrum, @played_spectrum, @timing.edges)
   } else if job < last_job {
     part = job - first_part_job
     @correlation.add_recording(part, @heard_spectrum.bins)

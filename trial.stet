@@ -7,7 +7,7 @@
 import ./correlation { Correlation, least_sharpness }
 import ./rows { WeightCount }
 import ./spectrum { Spectrum }
-import ./witness { Witness }
+import ./witness { Band, Edges, Witness }
 
 // The first seat is the holder's. The rivals follow, from the highest score down.
 pub const seats = 4
@@ -47,7 +47,7 @@ pub const credit_to_move = 8
 
 // Drums give a sharpness of 20 to 100, even through a speaker that leaves much of them out. Notes
 // alone give 5 to 15, but so can a voice that's exactly in step, or the chords of a beat later.
-// Times their completeness, those come to at most about 3.
+// Times their completeness, those come to at most about 3. Drums with no treble give 8 to 16.
 fn evidence_of(sharpness: F32, completeness: F32) -> Evidence? {
   if sharpness > 16.0 or (sharpness > 6.0 and sharpness * completeness > 3.6) { return :clear }
   if sharpness > least_sharpness and completeness > 0.3 { :faint } else { none }
@@ -142,10 +142,10 @@ fn Trial.height(self, seat: Seat, correlation: Correlation) -> F32 {
   if @lag(seat) is some(lag) { correlation.score(lag).abs() } else { 0.0 }
 }
 
-pub fn Trial.hear(edit self, seat: Seat, heard: Spectrum, played: Spectrum, lowest: Size) {
+pub fn Trial.hear(edit self, seat: Seat, heard: Spectrum, played: Spectrum, edges: Edges) {
   require heard.bins.size == played.bins.size
 
-  if edit @witnesses[seat] is some(witness) { witness.hear(heard, played, lowest) }
+  if edit @witnesses[seat] is some(witness) { witness.hear(heard, played, edges) }
 }
 
 // Whether a newer trial has a rival that this one can't do without.
@@ -167,6 +167,18 @@ pub fn Trial.is_upset_by(self, newer: Trial, correlation: Correlation) -> Bool {
   false
 }
 
+// The band to judge all of its echoes in. A dull leak is only complete in the narrow one.
+fn Trial.band(self) -> Band {
+  var wide = F32(0), narrow = F32(0)
+  for seated in @witnesses {
+    witness = seated else continue
+    wide = max(wide, witness.completeness(:wide))
+    narrow = max(narrow, witness.completeness(:narrow))
+  }
+
+  if narrow > 2.0 * wide { :narrow } else { :wide }
+}
+
 // The strongest rival, if it has proved to be an echo and beats the holder, after this many frames.
 // The last trial's winner has the same margin over the others as the holder does.
 pub fn Trial.winner(self, frames: Size, last: Win?, correlation: Correlation) -> Win? {
@@ -174,32 +186,35 @@ pub fn Trial.winner(self, frames: Size, last: Win?, correlation: Correlation) ->
 
   claim if result is some(win) { win.lag <= @longest }
 
+  band = @band()
+
   // The peak of a dull sound is broad, so it may be a few samples from where it was.
   near = correlation.segment_size() / 4
   var best = try @witnesses[1], most = F32(0), streak: Size = 0
   for seat in 1..seats {
     rival = @witnesses[seat] else break
     earlier = if last is some(win) and (rival.lag - win.lag).abs() <= near { win.credit } else { 0 }
-    strength = rival.strength() * if earlier > 0 { margin } else { 1.0 }
+    strength = rival.strength(band) * if earlier > 0 { margin } else { 1.0 }
     if strength > most { (best, most, streak) = (rival, strength, earlier) }
   }
 
   // In a pause, a later echo is still heard when the holder's is over.
   if @holder() is some(holder)
-      and (best.strength() <= margin * holder.strength() or best.frames > 2.0 * holder.frames) {
+      and (best.strength(band) <= margin * holder.strength(band)
+        or best.frames > 2.0 * holder.frames) {
     return none
   }
 
   // Silent frames don't count against a rival, up to half of the trial.
   if best.votes <= least_vote * max(best.frames, F32(frames) / 2.0) { return none }
-  if not (best.score / correlation.score(best.lag) > least_fresh) { return none }
-  var evidence = try evidence_of(correlation.sharpness(best.lag), best.completeness())
+  if not (best.score() / correlation.score(best.lag) > least_fresh) { return none }
+  var evidence = try evidence_of(correlation.sharpness(best.lag), best.completeness(band))
 
   // Muting can tip one trial either way, so it takes more of them to unseat an echo that's still
   // there.
   if evidence is :clear
       and @holder() is some(holder)
-      and 2.0 * holder.strength() > best.strength() {
+      and 2.0 * holder.strength(band) > best.strength(band) {
     evidence = :contested
   }
 
@@ -212,10 +227,13 @@ pub fn Trial.upholds_hint(self, lag: Size, correlation: Correlation) -> Bool {
   require @longest == correlation.longest
 
   hinted = @witnesses[0] else return false
+  band = @band()
 
   // Within a millisecond or so, it's only the flank of the winner's peak.
   @is_hinted
     and (hinted.lag - lag).abs() > correlation.segment_size() / 16
     and correlation.sharpness(hinted.lag) > least_sharpness
-    and @witnesses.all(seated => (seated?.strength() else 0.0) <= margin * hinted.strength())
+    and @witnesses.all(
+      seated => (seated?.strength(band) else 0.0) <= margin * hinted.strength(band)
+    )
 }

@@ -16,7 +16,7 @@ fn winner(picked: [(Int, F64)], tried: [(Int, F64)], delay: Size?, last: Win? = 
     for seat in 0..seats {
       lag = trial.lag(seat) else continue
       whitener.whiten(edit played, track[start - lag..start - lag + size], :track)
-      trial.hear(seat, heard, played, 0)
+      trial.hear(seat, heard, played, Edges { bass_end: 0, treble_start: size / 16 })
     }
   }
 
