@@ -20,10 +20,32 @@ fn lasts_through_noise(name: Str, track: [F32], sung: [F32]) -> List<Bool> {
   })
 }
 
+// The seconds that a gain is measured from, and the least that it may be.
+data Goal { from: F64, least: F64 }
+
+fn is_learned(name: Str, track: [F32], voice: [F32], leak: [F32], goal: Goal) -> List<Bool> {
+  recorded = song.record(voice, leak)
+  ways.map(((way, settings)) => {
+    gain = Take(settings, recorded, track).gain(voice, goal.from, 60.0)
+    meets("{name}, with {way}", gain, goal.least)
+  })
+}
+
+fn learns_a_move(track: [F32], voice: [F32], seed: Int, late: Size) -> List<Bool> {
+  (room, at) = (song.room(seed), 20 * sample_rate)
+  leak = song.leak(track, room, 9000)[..at] + song.leak(track, room, late)[at..]
+  is_learned("a move to {late} in room {seed}", track, voice, leak, Goal {
+    from: 40.0,
+    least: 13.0,
+  })
+}
+
 fn main() -> u8 {
   (track, voice) = (song.track(size), song.voice(size, intro_bars: 2))
+  moves = [(1, 9010), (1, 8990), (2, 9012), (3, 9014)]
   results = lasts_through_noise("noise and no breaths", track, filled(voice, []))
     + lasts_through_noise("noise and breaths", track, voice)
+    + moves.flat_map(((seed, late)) => learns_a_move(track, voice, seed, late))
 
   if results.has(false) { 1 } else { 0 }
 }
