@@ -52,11 +52,21 @@ fn hiss(edit rng: random.Rng, level: F64, decay: F64) -> List<F32> {
   List.filled_by(beat / 2, i => F32(level * rng.normal() * (-decay * seconds_of(i)).exp()))
 }
 
+// The track's bass line by itself.
+pub fn bass(size: Size) -> List<F32> {
+  var audio = List.filled(size, F32(0))
+  notes = bass_notes()
+  for start in 0..size by beat { mix_in(edit audio, start, notes[start / bar % chords.size]) }
+  audio
+}
+
+fn bass_notes() -> List<List<F32>> { chords.map(chord => pluck(chord[0] - 24, beat, 0.15)) }
+
 // The backing track: chords, a bass and perhaps drums.
 pub fn track(size: Size, has_drums: Bool = true) -> List<F32> {
   var audio = List.filled(size, F32(0)), rng = random.new(1)
   strums = chords.map(chord => chord.map(note => pluck(note, beat, 0.08)))
-  basses = chords.map(chord => pluck(chord[0] - 24, beat, 0.15))
+  basses = bass_notes()
   thump = kick()
   for start in 0..size by beat {
     chord = start / bar % chords.size

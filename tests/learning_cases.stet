@@ -3,8 +3,8 @@
 
 import leakremover { Settings }
 import ./searched { Take }
-import ./session { filled, meets, noisy, scaled, size }
-import /demo/song { sample_rate }
+import ./session { filled, meets, noisy, scaled, silenced, size }
+import /demo/song { bar, sample_rate }
 
 const ways = [
   ("a delay alone", Settings { sample_rate, delay: 9006 }),
@@ -40,12 +40,20 @@ fn learns_a_move(track: [F32], voice: [F32], seed: Int, late: Size) -> List<Bool
   })
 }
 
+// The bass plays four bars alone, and the whole band two more, before the singer comes in.
+fn learns_the_band(band: [F32], sung: [F32], seed: Int) -> List<Bool> {
+  (track, voice) = (song.bass(4 * bar) + band[4 * bar..], silenced(sung, 6 * bar))
+  leak = song.leak(track, song.room(seed), 9000)
+  is_learned("bass alone in room {seed}", track, voice, leak, Goal { from: 30.0, least: 14.0 })
+}
+
 fn main() -> u8 {
   (track, voice) = (song.track(size), song.voice(size, intro_bars: 2))
   moves = [(1, 9010), (1, 8990), (2, 9012), (3, 9014)]
   results = lasts_through_noise("noise and no breaths", track, filled(voice, []))
     + lasts_through_noise("noise and breaths", track, voice)
     + moves.flat_map(((seed, late)) => learns_a_move(track, voice, seed, late))
+    + [1, 2, 3].flat_map(seed => learns_the_band(track, voice, seed))
 
   if results.has(false) { 1 } else { 0 }
 }
