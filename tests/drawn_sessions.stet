@@ -2,8 +2,10 @@
 // however the room changes, it's learned again. One rule without the other would be easy to meet.
 
 import random
-import ./session { Session, filled, meets, noisy, ringing, scaled, settings, silence, size }
-import /demo/song { beat, sample_rate }
+import ./session {
+  Session, filled, meets, noisy, ringing, scaled, settings, silence, silenced, size,
+}
+import /demo/song { bar, beat, sample_rate }
 
 const draws = 24
 
@@ -97,11 +99,52 @@ fn is_learned_again(seed: Int, track: [F32], voice: [F32]) -> Bool {
   meets("change {seed}", sung.gain(40, 60), 12.0)
 }
 
+// Leaves out the first samples, so that the remover's frames don't always fall on the beat.
+fn joined_late(skipped: Size, track: [F32], voice: [F32], leak: [F32]) -> Session {
+  rest = silence(skipped)
+  Session(track[skipped..] + rest, voice[skipped..] + rest, leak[skipped..] + rest)
+}
+
+type SmallChange = moving | louder | new_reflection | band_joins | drums_join
+
+// Whatever changes a little, by the 20th second, the last 20 have to gain nearly as much as if it
+// had been that way from the start.
+fn small_change_is_learned(seed: Int, band: [F32], voice: [F32]) -> Bool {
+  var rng = random.new(2000 + seed)
+  change = SmallChange.all[seed % SmallChange.all.size]
+  (room, factor) = (song.room(rng.below(1000)), level(edit rng, 0.3, 2.0))
+  at = rng.between(2, 8) * bar
+  track = match change {
+    :band_joins => song.bass(at) + band[at..]
+    :drums_join => song.track(at, has_drums: false) + band[at..]
+    :moving | :louder | :new_reflection => copy band
+  }
+
+  late = settings.delay + rng.below(40)
+  leak = song.leak(track, room, late)
+  before = match change {
+    :moving => song.leak(track, room, late + rng.between(3, 20) * (2 * rng.below(2) - 1))
+    :louder => scaled(leak, level(edit rng, 0.5, 0.8))
+    :new_reflection => {
+      reflection = song.Echo { lag: rng.between(120, 600), gain: F32(level(edit rng, 0.1, 0.3)) }
+      song.leak(track, room + [reflection], late)
+    }
+    :band_joins | :drums_join => copy leak
+  }
+
+  sung = scaled(silenced(voice, rng.between(2, 6) * bar), level(edit rng, 0.1, 4.0))
+  skipped = rng.below(beat)
+  changed = joined_late(skipped, track, sung, scaled(before[..at] + leak[at..], factor))
+  steady = joined_late(skipped, band, sung, scaled(song.leak(band, room, late), factor))
+  meets("small change {seed}, {change.name}", changed.gain(40, 60), steady.gain(40, 60) - 4.0)
+}
+
 fn main() -> u8 {
   track = song.track(size)
   voice = song.voice(size, intro_bars: 2)
   results = match Env.args() {
     ["noise"] => List.filled_by(2 * draws, seed => stays_learned_in_noise(seed, track, voice))
+    ["small"] => List.filled_by(60, seed => small_change_is_learned(seed, track, voice))
     else => List.filled_by(draws, seed => stays_learned(seed, track, voice))
       + List.filled_by(draws, seed => is_learned_again(seed, track, voice))
   }
