@@ -16,6 +16,7 @@
 10. Until the delay is found, my recording comes through untouched, so with headphones it's untouched for the whole song.
 11. If the last take's delay is still right, the search costs me none of the learning from my count-in.
 12. If the last take's delay is wrong, it leaves no trace once the right one is in use.
+13. If the leak changes a little, or an instrument joins later, it's learned again within a few breaths, as it is after a large change.
 
 With a search, these hold apart from the time that finding takes.
 

@@ -84,7 +84,7 @@ With a delay of 24 or more, the track is known far enough ahead for one pass ove
 
 ## What to expect
 
-The filter learns when nobody is singing: in the introduction, and in each breath. It takes the cleanest tenth of a second so far as a breath, and all but stops learning while the output is far louder than that. So what was learned lasts through a phrase of any length. Learning only starts over if eight seconds pass without so clean a moment, and the loud output proves to be predictable from the track, as a leak is and a voice isn't. In the track's first five seconds, a harder test of that takes the place of the wait.
+The filter learns when nobody is singing: in the introduction, and in each breath. It takes the cleanest tenth of a second so far as a breath, and all but stops learning while the output is far louder than that. So what was learned lasts through a phrase of any length. Learning only starts over if eight seconds pass without so clean a moment, and the loud output proves to be predictable from the track, as a leak is and a voice isn't. Less proof will do if that output is still under the leak, and isn't a single note. In the track's first five seconds, a harder test of that takes the place of the wait.
 
 - If the singer starts with the track, the first phrase may come out worse than it went in. The fainter the leak, the longer that lasts: 10 seconds at a tenth of the demo's level, 30 at a thirtieth, and over a minute with headphones, though by then it's barely above the hiss.
 - The track may open with up to three seconds that don't leak like the song, as with a speaker that takes a moment to wake up, a small one that can't play a bass note, or a tuning note. Silence doesn't count toward that. Two seconds of the band alone then teach the room, though it takes about 0.7 of them to tell its leak from a voice. Thousands of weights need longer.
@@ -94,6 +94,7 @@ The filter learns when nobody is singing: in the introduction, and in each breat
 - Steady background noise stays in the output. The leak stays at least 10 dB down, with or without breaths, so long as a hiss is at least 5 dB under the leak and 25 dB under the voice. Pink noise, as from a fan, does more harm: at 20 dB under the leak, it's at least 8 dB. A deep rumble is worse still, and singing that's within about 20 dB of any noise can undo what was learned.
 - A very faint leak comes partly back in a long phrase. At a tenth of the demo's level it stays at least 10 dB down, and at a thirtieth about 8 dB.
 - If the microphone or the speaker moves, the old leak is still subtracted for about eight seconds, unless that makes the recording two or three times as loud, and the new one is learned over the next few breaths. That takes a moment when the singer is much quieter than the leak, so it waits for as long as the singing is unbroken. A track that's more like noise than notes can take a few breaths longer. Make a new `Remover` when you know that the path has changed, as when headphones are plugged in.
+- A small move, or an instrument that joins later, is learned in the same way, over the next few breaths. Drums take the longest, so 20 seconds later the gain can still be 3 or 4 dB short. A very soft, mellow note in a long phrase is now and then taken for such a change, which costs a few dB until the next breath.
 - A track that drops by more than 30 dB isn't used to judge breaths until its old level has sunk out of memory, at 0.3 dB a second. A change of room in that time goes unnoticed.
 - Nothing is learned from a track under -63 dB. Above that, hum or humming that's in tune with a soft passage can be taken for leak. When the track comes in loud, some of it is then added to the recording until that's unlearned.
 - Muting the microphone leaves a click of 31 samples, at the leak's level.
@@ -145,6 +146,7 @@ Only tested:
 - On that song, with the default weights, through phrases of 9 seconds and more, the leak stays at least 12 dB down in every five seconds, or 10 dB if it's faint. That includes six ballads in a soft, mellow voice. It stays 10 dB down in 24 sessions with random rooms, levels and breaths.
 - With white noise 35 dB under the voice and a tenth of the demo's leak, the leak stays at least 10 dB down in every five seconds, with or without breaths or a search. So it does in 32 drawn sessions with white noise up to the limits above, and 8 dB in 16 with pink noise.
 - After 24 random changes of the room or the speakers' volume, the leak is at least 12 dB down again.
+- On the demo's song, the leak is at least 13 dB down from 20 seconds after a move of 10 to 14 samples, and 14 dB from the 30th second after four bars of bass alone. After 60 drawn small changes, such as a move, a new reflection or drums that join, the last 20 seconds gain within 4 dB of a take that was that way from the start.
 - On 26 other songs, with their own instruments, singers and rooms, at seven sample rates from 8 to 192 kHz and with 16 ms of weights, the leak is at least 11 dB down after the first 20 seconds, and 8 dB in every five seconds of that. The mean at each rate up to 96 kHz is at least 15 dB.
 - On 32 takes with random delays, weights, count-ins and staccato, the first two phrases gain at least 2 dB, and at most 3 dB less than if the song had been under way.
 - After 48 random openings and two seconds of the band, the first ten seconds of singing gain at most 3 dB less than with a `Remover` made when the opening ended or 0.7 seconds later, whichever does worse. If the opening leaked through another room, it's 6 dB. In 48 takes with an introduction of 0.6 to 3 seconds, an unbroken phrase gains at least 5 dB up to the eighth second, even if it's a pure note.

@@ -12,7 +12,7 @@
 
 import ./background { Background }
 import ./opening { Opening }
-import ./probe { Probe }
+import ./probe { Finding, Probe }
 import ./rows { Row, WeightCount, larger }
 import ./stretch { Stretch }
 
@@ -39,6 +39,11 @@ const memory_seconds = 8
 // A frame is leak if the probe leaves less than this share of its power. It leaves about 0.02 of a
 // moved microphone's leak, at least 0.5 of a bright voice and 0.15 of a mellow one.
 const leak_share = 0.15
+
+// After a small change, a frame is also leak if the probe's doubt is under this. That's easier to
+// get wrong, so it only goes for output that has at most this share of the predicted leak's power.
+const most_doubt = 0.85
+const small_share = 0.5
 
 // A frame has to fit inside a breath.
 const frames_per_second = 10
@@ -257,10 +262,19 @@ fn Pace.end_frame(edit self) {
   cleanness =
     @background.without_noise(@stretch.end_frame(track, output, @window_size / F64(@frame_size)))
   @breaths.forget_above(@opening.end_frame(track / output, @breaths.cleanest))
-  @breaths.add(track, output, cleanness, @probe.end_frame())
+  @breaths.add(track, output, cleanness, trust(@probe.end_frame(), leak / output))
 
   scale = @attack * @window_size / learning_rate.sqrt()
   @levels.alertness = F32(@breaths.cleanest / singing_ratio * scale)
+}
+
+// The share of the cleanest frame's cleanness that's still believed, after a frame whose output is
+// `depth` times under the predicted leak. The fade is steep but has no step, so that rounding can't
+// tip it one way or the other.
+fn trust(finding: Finding, depth: F64) -> F64 {
+  any_change = finding.unexplained / leak_share
+  small_change = finding.doubt / most_doubt / min(1.0, small_share * depth)
+  min(1.0, min(any_change, small_change)).powi(16)
 }
 
 // Remembers the cleanest frame that still counts. A frame's cleanness is its track's power over its
@@ -283,7 +297,7 @@ fn Breaths.forget_above(edit self, most: F64) {
   for edit best in @seconds { best = min(best, most) }
 }
 
-fn Breaths.add(edit self, track: F64, output: F64, cleanness: F64, unexplained: F64) {
+fn Breaths.add(edit self, track: F64, output: F64, cleanness: F64, trusted: F64) {
   @track_peak = max(track, peak_decay * @track_peak)
   if track < faint_share * @track_peak { return }
 
@@ -292,9 +306,8 @@ fn Breaths.add(edit self, track: F64, output: F64, cleanness: F64, unexplained: 
   @seconds[second] = max(@seconds[second], cleanness)
   @position = (@position + 1) % (memory_seconds * frames_per_second)
 
-  // The fade is steep but has no step, so that rounding can't tip it one way or the other. It stops
-  // once a frame like this one is learned from, since going further would only let singing in.
-  fade = min(1.0, unexplained / leak_share).powi(16)
-  @cleanest = max(fade * @cleanest, min(@cleanest, track / output * singing_ratio / 3.0))
+  // The fade stops once a frame like this one is learned from, since going further would only let
+  // singing in.
+  @cleanest = max(trusted * @cleanest, min(@cleanest, track / output * singing_ratio / 3.0))
   for best in @seconds { @cleanest = max(@cleanest, best) }
 }

@@ -4,6 +4,9 @@
 // can predict nearly all of a leak, but only part of a voice, even one that's in tune. What it
 // predicts is never subtracted, so it may chase the voice freely, and it only needs a few of the
 // samples.
+//
+// A small change of the room leaves mostly drums and weak notes, of which it predicts no more than
+// of a voice. But a voice is one note, which repeats after a period, and a band's leak is many.
 
 import ./rows { Row, WeightCount, add_scaled, dot, flush, lanes, shrink, smallest_gain }
 
@@ -15,6 +18,20 @@ const memory_seconds = 2.0
 // A sample that's worth 1/300 of that total has half of its error removed. So the probe learns
 // slowly in steady singing, and fast enough in a breath to be done before the breath is.
 const eagerness = 300.0
+
+// A repeat is looked for up to this many of its samples back, which is about 10 ms.
+const longest_period = 32
+
+// A frame is in doubt by the share of its output that was missed, and this many times the share
+// that repeats. The doubt is the mean of this many frames, which fit inside a breath.
+const repeat_weight = 1.2
+const judged_frames = 4
+
+// A breath is far quieter than the singing just before it. So the doubt is divided by a root of how
+// far the output has dropped within this many frames, which takes off up to an eighth, at 20 dB.
+const frames = 7
+const deepest_drop = 100.0
+const drop_power = 0.03
 
 // Keeps divisors from zero, and the total from becoming subnormal.
 const floor = 1e-20
@@ -32,7 +49,23 @@ pub type Probe {
   output: F64 = floor,
   missed: F64 = floor,
   last_unexplained: F64 = 1.0,
+  // The last samples of output, newest first, and the frame's sums of each times those before it.
+  recent: [F64; longest_period] = [0.0; longest_period],
+  products: [F64; longest_period] = [0.0; longest_period],
+  // The last frames, oldest first.
+  verdicts: [Verdict; frames] = [Verdict {}; frames],
 } where weights.size > 0
+
+type Verdict { output: F64 = floor, doubt: F64 = 1.0 }
+
+// Two measures of how much the output seems to be singing.
+pub data Finding {
+  // The share of its power that the probe didn't predict, in this frame or the last, whichever is
+  // more. It can keep up with a held note for one frame by luck, but seldom for two.
+  unexplained: F64,
+  // About 1 for noise, more for a voice, and less for a band that the probe partly predicts.
+  doubt: F64,
+}
 
 pub fn Probe.new(sample_rate: Size, size: WeightCount) -> Probe {
   stride = sample_rate / samples_per_second
@@ -47,6 +80,8 @@ pub fn Probe.restart(edit self) {
   @weights.fill([0.0; lanes])
   (@skipped, @total_worth) = (0, 0.0)
   (@output, @missed, @last_unexplained) = (floor, floor, 1.0)
+  (@recent, @products) = ([0.0; longest_period], [0.0; longest_period])
+  @verdicts = [Verdict {}; frames]
 }
 
 pub fn Probe.rows(self) -> Size { @weights.size }
@@ -69,6 +104,10 @@ pub inline fn Probe.learn(edit self, output: F64, energy: F64, window: [Row], wo
   error = output - F64(dot(@weights, window))
   @output += output * output
   @missed += error * error
+  earlier = @recent
+  for k in 0..longest_period { @products[k] = output.mul_add(earlier[k], @products[k]) }
+  for k in 1..longest_period { @recent[k] = earlier[k - 1] }
+  @recent[0] = output
 
   @total_worth = @decay * @total_worth + worth + floor
   step = eagerness * worth / (eagerness * worth + @total_worth)
@@ -77,14 +116,30 @@ pub inline fn Probe.learn(edit self, output: F64, energy: F64, window: [Row], wo
   add_scaled(edit @weights, gain, window)
 }
 
-// Returns the share of the output's power that the probe didn't predict, in this frame or the last,
-// whichever is more. It can keep up with a held note for one frame by luck, but seldom for two.
-pub fn Probe.end_frame(edit self) -> F64 {
-  unexplained = replace(edit @missed, floor) / replace(edit @output, floor)
+pub fn Probe.end_frame(edit self) -> Finding {
+  output = replace(edit @output, floor)
+  unexplained = replace(edit @missed, floor) / output
 
   // Weights that do worse than none are dropped, the more the worse they do. Unlearning them could
   // take many breaths, as after loud singing over a faint track.
   if unexplained > 1.0 { shrink(edit @weights, unexplained) }
 
-  max(replace(edit @last_unexplained, unexplained), unexplained)
+  var repeating = 0.0
+  for product in replace(edit @products, [0.0; longest_period]) {
+    repeating = max(repeating, (product / output).powi(2))
+  }
+
+  for at in 1..frames { @verdicts[at - 1] = @verdicts[at] }
+  @verdicts[frames - 1] = Verdict { output, doubt: unexplained + repeat_weight * repeating }
+  Finding {
+    unexplained: max(replace(edit @last_unexplained, unexplained), unexplained),
+    doubt: @doubt(output),
+  }
+}
+
+fn Probe.doubt(self, output: F64) -> F64 {
+  var loudest = output
+  for verdict in @verdicts { loudest = max(loudest, verdict.output) }
+  mean = @verdicts[frames - judged_frames..].sum(verdict => verdict.doubt) / F64(judged_frames)
+  mean / min(loudest / output, deepest_drop).pow(drop_power)
 }

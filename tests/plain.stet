@@ -76,6 +76,19 @@ fn quieting(frames: [Powers], cleanness: F64) -> F64 {
   max(1.0, min(steadiness, min(450.0 / depth, depth * depth / 4.0)))
 }
 
+// The largest share of the power of the last `count` samples that repeats after up to 32.
+fn repeating(samples: [F64], count: Size) -> F64 {
+  power = samples.last_items(count).sum(sample => sample * sample) + 1e-20
+  var most = 0.0
+  for period in 1..=32 {
+    var sum = 0.0
+    for i in samples.size - count..samples.size { sum += samples[i] * samples[i - period] }
+    most = max(most, (sum / power).powi(2))
+  }
+
+  most
+}
+
 pub fn clean(microphone: [F32], track: [F32], rate: Int, delay: Size, size: Size) -> List<F32> {
   run(microphone, track, rate, delay, size).output
 }
@@ -106,6 +119,7 @@ pub fn run(
   opening_size = 5.0 * F64(rate) / F64(rate / 3000)
   var counted = 0, total_worth = 0.0, left_before = 1.0
   var leak = 0.0, treble = 0.0, last_judged = 0.0, frames = List<Powers>()
+  var sampled = List.filled(32, 0.0), doubts = List.filled(3, 1.0), volumes = List<F64>()
   for now, heard in microphone {
     is_muted = now >= 31 and is_silent(microphone[now - 31..now + 1])
     if is_muted or is_silent(track[..now + 1].last_items(delay + size)) {
@@ -168,6 +182,7 @@ pub fn run(
       for i in 0..size { guess += probe[i] * window[i] }
       missed = judged - F64(guess)
       probed.push((judged * judged, missed * missed))
+      sampled.push(judged)
       leak += F64(stride) * F64(prediction).powi(2)
 
       worth = min(ratio / (1.0 + ratio) * track_power / output_level, 1000.0)
@@ -191,6 +206,8 @@ pub fn run(
       if left > 1.0 { probe = probe.map(weight => F32(F64(weight) / left)) }
       most_left = max(left, left_before)
       left_before = left
+      doubts.push(left + 1.2 * repeating(sampled, probed.size))
+      volumes.push(probed.sum(powers => powers.0) + 1e-20)
 
       // Frames are judged together until the track has been about as loud all over the window.
       stretch.extend(frame)
@@ -217,11 +234,14 @@ pub fn run(
       if loudness >= peak / 1000.0 {
         cleanness.push(stretch_cleanness * quieting(frames, stretch_cleanness))
 
-        // The cleanest frame is forgotten only as far as the probe predicts the output.
+        // The cleanest frame is forgotten only as far as the probe predicts the output. Less will
+        // do if the output is under half the predicted leak, isn't one note, or has just dropped.
+        louder = max(1.0, 2.0 * frame.sum(powers => powers.1) / leak)
+        drop = volumes.last_items(7).sorted().reversed()[0] / volumes[volumes.size - 1]
+        doubt = doubts.last_items(4).sum() / 4.0 / min(drop, 100.0).pow(0.03)
+        fade = min(most_left / 0.15, doubt / 0.85 * louder)
         enough = 15.0 * loudness / frame.sum(powers => powers.1)
-        if most_left < 0.15 and cleanest > enough {
-          cleanest = max(enough, cleanest * (most_left / 0.15).powi(16))
-        }
+        if fade < 1.0 and cleanest > enough { cleanest = max(enough, cleanest * fade.powi(16)) }
 
         // The best of that, the current second's frames and the seven whole seconds before it.
         for each_frame in cleanness[max(0, (cleanness.size - 1) / 10 - 7) * 10..] {
