@@ -27,6 +27,31 @@ fn is_replaced(delay: Size, voice: [F32], leak: [F32], track: [F32]) -> Bool {
     and meets(name, replaced.gain(voice, 5.0, 15.0), 13.0)
 }
 
+// A second speaker plays the track 9,450 late. Its leak is multiplied by one factor until the 20th
+// second, and then by the other.
+fn two_speakers(track: [F32], room: Int, before: F32, after: F32) -> List<F32> {
+  (first, second) = (leak_of(track), song.leak(track, song.room(room), 9450))
+  List.filled_by(
+    size,
+    i => first[i] + second[i] * if i < 20 * sample_rate { before } else { after },
+  )
+}
+
+// Without drums, the delay stays beside a speaker that's 0.8 dB stronger, but not one that's 8 dB.
+fn only_leaves_for_a_stronger_speaker(voice: [F32]) -> List<Bool> {
+  track = song.track(size, has_drums: false)
+  moved = retake(9006, voice, two_speakers(track, 3, 0.5, 2.5), track)
+  stronger = Due { lag: 9552, after: 20.0, by: 30.0 }
+  [3, 4].map(room => {
+    retake(9006, voice, two_speakers(track, room, 1.1, 1.1), track)
+      .keeps("a second speaker in room {room}", track, by: 10.0)
+  })
+    + [
+      moved.follows("a stronger speaker", [Due { ..found, by: 10.0 }, stronger])
+        and moved.changes[0].delay == 9006,
+    ]
+}
+
 fn main() -> u8 {
   track = song.track(size)
   leak = leak_of(track)
@@ -51,6 +76,7 @@ fn main() -> u8 {
     retake(9006, counted_in, silence(size), track).follows("headphones", []),
   ]
     + [2406, 8600, 9200, 24_000].map(delay => is_replaced(delay, introduced, leak, track))
+    + only_leaves_for_a_stronger_speaker(introduced)
     + [256, size].flat_map(block => [jumped.agrees(track, block), wrong.agrees(track, block)])
 
   if results.has(false) { 1 } else { 0 }
