@@ -4,7 +4,7 @@ import leakremover { SampleRate, Settings, WeightCount }
 import random
 import ./any_song { Song }
 import ./searched { Due, Take }
-import ./session { dulled, noisy, silence, silenced }
+import ./session { dulled, noisy, scaled, silence, silenced }
 import /demo/song { Echo }
 
 // Frames last longest at 25 kHz, and shortest at 48 kHz.
@@ -252,6 +252,72 @@ fn finds_nothing_dull(seed: Int) -> Bool {
   Take(draw.settings, recorded, draw.track).follows("dull, with headphones, {draw.name}", [])
 }
 
+fn demo_room(edit rng: random.Rng) -> List<Echo> {
+  echoes = song.room(rng.below(1000))
+  echoes.map(echo => Echo { ..echo, lag: echo.lag - echoes[0].lag })
+}
+
+// Two speakers have rooms of their own, with direct sounds of the same strength. Half of the tracks
+// are the demo's chords, whose plucked notes say the least about an echo's strength.
+data Pair { draw: Draw, lags: (Size, Size), leaks: (List<F32>, List<F32>) }
+
+fn Pair.new(edit rng: random.Rng, seed: Int, chords: [F32], voice: [F32]) -> Pair {
+  var draw = Draw(edit rng, seed + 1, chords.size / song.sample_rate, has_drums: seed % 8 == 1)
+  var room = any_room(edit rng, draw.settings.sample_rate)
+  if seed % 2 == 0 {
+    (draw.name, draw.track, draw.voice) = ("the demo's chords, draw {seed}", chords, voice)
+    draw.settings = Settings { sample_rate: song.sample_rate, longest_delay: 24_000 }
+    (draw.room, room) = (demo_room(edit rng), demo_room(edit rng))
+  }
+
+  Settings { sample_rate: rate, weights, .. } = draw.settings
+  lag = rng.below(rate / 5)
+  apart = min(weights / 2, rate / 10)
+  furthest = if rng.chance(0.7) { min(3 * apart, rate / 5 - apart) } else { rate / 5 - apart }
+  other = (lag + rng.between(apart, furthest)) % (rate / 5)
+  factor = F64(draw.room[0].gain / room[0].gain)
+  leaks = (draw.leak(lag), scaled(song.leak(draw.track, room, other), factor))
+  Pair { draw, lags: (lag, other), leaks }
+}
+
+// The second speaker's leak is multiplied by one factor until the sample `at`, and then the other.
+fn Pair.leak(self, before: F32, at: Size, after: F32) -> List<F32> {
+  List.filled_by(
+    @leaks.0.size,
+    i => @leaks.0[i] + @leaks.1[i] * if i < at { before } else { after },
+  )
+}
+
+// Whichever of two speakers within 1 dB is found, if either is, the delay then stays. Most of these
+// are retakes, which may start with the one that measures weaker.
+fn stays_between_equals(seed: Int, chords: [F32], voice: [F32]) -> Bool {
+  var rng = random.new(11_000 + seed)
+  pair = Pair(edit rng, seed, chords, voice)
+  factor = F32(0.89 + 0.23 * rng.float())
+  recorded = song.record(pair.draw.voice, pair.leak(factor, 0, factor))
+  hint = if rng.chance(0.8) { max(pair.lags.0 - pair.draw.settings.weights / 8, 0) } else { 0 }
+  changes = Take(Settings { ..pair.draw.settings, delay: hint }, recorded, pair.draw.track).changes
+  Console.print("equal speakers at {pair.lags}, {pair.draw.name}: {changes}")
+  changes.size <= 1
+}
+
+// The second speaker goes from 10 dB weaker to 10 dB stronger. Never moving would pass the other.
+fn leaves_for_a_stronger_one(seed: Int, chords: [F32], voice: [F32]) -> Bool {
+  var rng = random.new(12_000 + seed)
+  pair = Pair(edit rng, seed, chords, voice)
+  Pair { draw, lags: (lag, other), .. } = pair
+  at = 12 * draw.settings.sample_rate
+  due = [draw.due(lag, lag, 10.0), draw.due(other, at, 10.0)]
+  draw.follows("a stronger speaker", pair.leak(0.32, at, 3.2), due)
+}
+
+fn pairs_of_speakers() -> List<Bool> {
+  size = 30 * song.sample_rate
+  (chords, voice) = (song.track(size, has_drums: false), song.voice(size, intro_bars: 2))
+  List.filled_by(40, seed => stays_between_equals(seed, chords, voice))
+    + List.filled_by(16, seed => leaves_for_a_stronger_one(seed, chords, voice))
+}
+
 fn main() -> u8 {
   results = match Env.args() {
     ["keeping"] => List.filled_by(24, finds_nothing)
@@ -262,6 +328,7 @@ fn main() -> u8 {
       + List.filled_by(32, keeps_one_of_two_speakers)
       + List.filled_by(16, keeps_a_late_speaker)
     ["dull"] => List.filled_by(48, dull_leak_is_followed) + List.filled_by(16, finds_nothing_dull)
+    ["speakers"] => pairs_of_speakers()
     else => List.filled_by(48, is_followed) + List.filled_by(16, is_found_without_drums)
   }
 
