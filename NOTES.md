@@ -17,6 +17,7 @@
 11. If the last take's delay is still right, the search costs me none of the learning from my count-in.
 12. If the last take's delay is wrong, it leaves no trace once the right one is in use.
 13. If the leak changes a little, or an instrument joins later, it's learned again within a few breaths, as it is after a large change.
+14. If nothing changes, the delay doesn't move between speakers that are about as strong.
 
 With a search, these hold apart from the time that finding takes.
 
@@ -43,8 +44,8 @@ With a search, these hold apart from the time that finding takes.
 - The search is for the strongest echo, of either sign, from 0 to the longest delay. The delay used is from a sixteenth to a quarter of the weights before it, or 0 if there's no room for that.
 - A band with drums is found within two seconds of its leak reaching the microphone, with or without singing. That includes a leak or a recording with nothing above 3,400 Hz, which may take 2.3. A voice, an offset or a muted microphone is never taken for an echo.
 - If the strongest echo leaves the first half of the weights' span, and is within the longest delay, a new delay is in use within five seconds of a band with drums. A smaller move is a change of room.
-- Otherwise the delay stays, and so does what was learned: through long phrases, pauses, muting and headphones. It doesn't go back and forth between echoes that are about as strong.
+- Otherwise the delay stays, and so does what was learned: through long phrases, pauses, muting and headphones.
 - Each time a search sets a new delay, even after a jump in a long phrase, cleaning starts over, as with a new remover that's given that delay.
-- Echoes within 2 dB of each other count as about as strong.
+- Echoes within 2 dB of each other count as about as strong. A delay that's in use stays unless another echo is clearly stronger, and if the music leaves that in doubt, as it does without drums, that takes up to 6 dB.
 - A remover that's given a delay alone never searches, and answers with that delay when it's asked.
 - With a search up to 24,000 samples at 48 kHz, in a retake too, a song takes at most three times as long as without, and no block of 64 samples takes longer to clean than to play.

@@ -111,7 +111,7 @@ The search correlates the whitened recording with the whitened track, and tries 
 - A steady tone, or a loop that repeats exactly, can't settle the delay. It may stay unfound, or be any that fits.
 - An echo later than the longest delay isn't looked for. But if the music repeats its notes exactly, such an echo can be taken for one that's a beat or two sooner. That's usual without drums, or if they repeat exactly too. With other drums it was in 7 of 48 drawn songs.
 - A jump starts the cleaning over, so what was learned is lost. If the singer is in a phrase, it's as if they had started with the track, and a faint leak can come out worse than it went in. In long phrases, it can take several breaths to recover from that.
-- Of two echoes within 2 dB of each other, either may be used. If the stronger of two comes over half a second after the other, the weaker may be used for the first few seconds.
+- Of two echoes within 2 dB of each other, either may be used, and the delay then stays. Notes say less about an echo's strength than drums do, so without drums or treble, the other may have to measure 6 dB stronger to take over. If the stronger of two comes over half a second after the other, the weaker may be used for the first few seconds.
 - A very breathy voice can keep drums from being found for up to five seconds, mostly at low sample rates.
 - Nothing is found from a track under -63 dB.
 
@@ -158,6 +158,7 @@ Only tested:
 - On 48 songs with drums, at nine sample rates from 8 to 192 kHz and with random weights, rooms and singers, the delay is found within two seconds. It then follows a jump within five, and stays for a small move. On 16 songs without drums, it's found within ten.
 - With the leak or the recording cut at 3,400 to 6,800 Hz, 48 more are found within 2.3 seconds, by a search or a retake, and a jump is followed within five. In 16 with no leak, nothing is found. The demo's song, cut at 3,400 or 4,000 Hz, gains at least 18 dB.
 - On 24 songs the delay stays through pauses, muting and headphones, some of them with two speakers that are about as strong. On 24 more it goes to the speaker that's 3 to 6 dB stronger.
+- In 40 drawn takes with two speakers within 1 dB, most without drums, the delay never moves once it's found. In 16 more it goes within 15 seconds to one that turns 10 dB stronger. A retake of the demo's chords keeps its delay beside a speaker that's 0.8 dB stronger, and leaves it for one that's 8 dB.
 - With headphones, no delay is found in 24 drawn songs with muting and clicks, or in the demo's song with six voices, two of which are exactly in step with one of its notes.
 - On the demo's song with a search, the leak is at least 13 dB down from the fifth second, 15.5 dB from the tenth, and 12 dB from 15 seconds after a jump. An echo after the longest delay, or a steady tone, doesn't move the delay.
 - From each change of the delay that a search alone makes, the output is that of a new `Remover` with that delay, bit for bit, and within 0.00001 of the plain version's on a song with two jumps.

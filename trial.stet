@@ -34,6 +34,26 @@ const least_fresh: F32 = 0.25
 // A rival has to be 2 dB stronger than the holder, so that two equal echoes don't take turns.
 const margin: F32 = 1.25
 
+// Notes alone measure an echo at just their own pitches, where reflections and the other speaker
+// can make it seem 5 dB weaker. So the margin grows to 6 dB as the rival's sharpness falls from
+// about 13 to 8. In the narrow band, notes outweigh the drums even if the peak is sharp.
+const widest_margin: F32 = 2.0
+const narrow_margin: F32 = 1.5
+const margin_times_sharpness: F32 = 16.0
+
+// A rival's win is contested unless it's this much over that margin.
+const contested_within: F32 = 0.75
+
+// How many times as strong as the holder a rival has to measure, to be clearly stronger.
+fn margin_to_move(sharpness: F32, band: Band) -> F32 {
+  least = match band {
+    :wide => margin
+    :narrow => narrow_margin
+  }
+
+  (margin_times_sharpness / sharpness).clamp(least, widest_margin)
+}
+
 // How far a win counts.
 table Evidence | credit: Size {
   faint        | 1
@@ -180,7 +200,7 @@ fn Trial.band(self) -> Band {
 }
 
 // The strongest rival, if it has proved to be an echo and beats the holder, after this many frames.
-// The last trial's winner has the same margin over the others as the holder does.
+// The last trial's winner has a margin over the others too.
 pub fn Trial.winner(self, frames: Size, last: Win?, correlation: Correlation) -> Win? {
   require @longest == correlation.longest, if last is some(win) { win.credit < credit_to_move }
 
@@ -198,9 +218,12 @@ pub fn Trial.winner(self, frames: Size, last: Win?, correlation: Correlation) ->
     if strength > most { (best, most, streak) = (rival, strength, earlier) }
   }
 
+  sharpness = correlation.sharpness(best.lag)
+  needed = margin_to_move(sharpness, band)
+
   // In a pause, a later echo is still heard when the holder's is over.
   if @holder() is some(holder)
-      and (best.strength(band) <= margin * holder.strength(band)
+      and (best.strength(band) <= needed * holder.strength(band)
         or best.frames > 2.0 * holder.frames) {
     return none
   }
@@ -208,13 +231,13 @@ pub fn Trial.winner(self, frames: Size, last: Win?, correlation: Correlation) ->
   // Silent frames don't count against a rival, up to half of the trial.
   if best.votes <= least_vote * max(best.frames, F32(frames) / 2.0) { return none }
   if not (best.score() / correlation.score(best.lag) > least_fresh) { return none }
-  var evidence = try evidence_of(correlation.sharpness(best.lag), best.completeness(band))
+  var evidence = try evidence_of(sharpness, best.completeness(band))
 
-  // Muting can tip one trial either way, so it takes more of them to unseat an echo that's still
-  // there.
+  // Muting or one chord can tip a trial either way, so it takes more of them to unseat an echo
+  // that's still there.
   if evidence is :clear
       and @holder() is some(holder)
-      and 2.0 * holder.strength(band) > best.strength(band) {
+      and best.strength(band) < (needed + contested_within) * holder.strength(band) {
     evidence = :contested
   }
 

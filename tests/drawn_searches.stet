@@ -307,7 +307,7 @@ fn leaves_for_a_stronger_one(seed: Int, chords: [F32], voice: [F32]) -> Bool {
   pair = Pair(edit rng, seed, chords, voice)
   Pair { draw, lags: (lag, other), .. } = pair
   at = 12 * draw.settings.sample_rate
-  due = [draw.due(lag, lag, 10.0), draw.due(other, at, 10.0)]
+  due = [draw.due(lag, lag, 10.0), draw.due(other, at, 15.0)]
   draw.follows("a stronger speaker", pair.leak(0.32, at, 3.2), due)
 }
 
