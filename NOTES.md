@@ -1,7 +1,7 @@
 # Notes
 
 ## Open questions
-- Should a retake be cleaned before the search has confirmed its delay? The ticket has it start as a remover that's given the delay alone does. But that one spoils a voice that's sung with headphones, which rule 10 forbids. So a retake learns from its first sample, but is untouched, and answers "not found yet", until the search finds the echo. That's about a second with drums, and may be never with music that can't settle the delay.
+- "Sessions that are cleaned well today lose at most 1 dB" holds for the ticket's song and nearly all drawn ones, but not for every take. Telling a small change from a very soft, mellow voice is a judgment, and so is telling noise from leak. Of about 520 takes that gained 10 dB or more, tried on a model of the learning rule, six now lose up to 2.2 dB. One more, with a moved microphone and a soft singer, falls from 10.5 to 5.2. Is that trade acceptable?
 
 ## Rules that must always hold
 1. If the track is silent throughout, my recording comes through untouched, offset and all.
@@ -39,6 +39,7 @@ With a search, these hold apart from the time that finding takes.
 - Track samples under 1e-10 (-200 dB) are filtered as zeros.
 - The longest delay is from 0 to one second's worth of samples. Any other is a bad setting, and so is a delay that's over it.
 - A delay along with a longest delay starts a retake, which learns at that delay from the first sample, and searches as well. A delay of 0 is a search alone.
+- A retake is untouched, and answers "not found yet", until the search has found the echo, even if that's never.
 - A retake keeps its delay exactly, and all that it has learned, if the strongest echo is in the first half of the weights' span from there, even past the longest delay. An echo there that's about as strong as the strongest may be enough. Otherwise the search sets the delay, as it does alone. Either way, it's then kept and followed like any that was found.
 - A retake sets no sooner delay until the track has played for its own delay and 0.65 seconds, since the echo there may be the stronger.
 - The search is for the strongest echo, of either sign, from 0 to the longest delay. The delay used is from a sixteenth to a quarter of the weights before it, or 0 if there's no room for that.

@@ -55,6 +55,8 @@ A retake learns at that delay from its first sample, and searches as well. If th
 
 **Get the levels right.** The track should be about as loud as its leak, or louder. A leak at 5 times the track's level is still learned well, at 15 times slowly, and at 50 times hardly at all. So if your app plays quietly into loud speakers, hand over the track at its full level. A constant offset in the microphone needs no help. It's ignored for learning, and stays in the output.
 
+**Turn the microphone's own processing off.** Its noise gate and its compressor must be off, and muting must give exact zeros. Otherwise the leak isn't learned, or what was learned is lost.
+
 ## The demo
 
     stet build demo/main.stet -o tmp/demo
@@ -97,6 +99,7 @@ The filter learns when nobody is singing: in the introduction, and in each breat
 - A small move, or an instrument that joins later, is learned in the same way, over the next few breaths. Drums take the longest, so 20 seconds later the gain can still be 3 or 4 dB short. A very soft, mellow note in a long phrase is now and then taken for such a change, which costs a few dB until the next breath.
 - A track that drops by more than 30 dB isn't used to judge breaths until its old level has sunk out of memory, at 0.3 dB a second. A change of room in that time goes unnoticed.
 - Nothing is learned from a track under -63 dB. Above that, hum or humming that's in tune with a soft passage can be taken for leak. When the track comes in loud, some of it is then added to the recording until that's unlearned.
+- Mains hum can pass for a faint leak's bass.
 - Muting the microphone leaves a click of 31 samples, at the leak's level.
 - Echoes after `delay + weights` mostly stay. A room whose tail is 10 dB under the direct sound leaves the leak about 8 dB down.
 - Chords and bass are removed better than drums, which can be mistaken for singing.
@@ -107,20 +110,24 @@ The filter learns when nobody is singing: in the introduction, and in each breat
 The search correlates the whitened recording with the whitened track, and tries the highest peaks on the next 0.8 seconds or so. A band with drums is usually found about a second after its leak reaches the microphone, and a jump is followed in two or three. Each time the delay is set, cleaning starts over, just as with a new `Remover` that's given that delay. So all of the above holds from that moment.
 
 - Music without drums may take longer. Of 160 drawn songs, half took about a second, nine in ten at most 2.5, and the slowest 4.9. The demo's chords and bass take one. Through a small speaker, a few plain notes can take tens of seconds, or stay unfound.
-- The leak, or the whole recording, may have nothing above 3,400 Hz, as from a telephone-quality microphone. Drums are then found and followed in the usual times, and nearly always with a cut at 3,000 Hz. At 2,500 Hz, about one song in ten stays unfound, and more jumps aren't followed. A dull leak that's also faint, under a loud voice or background noise, can take ten seconds or be missed, and so can one of two dull speakers.
+- The leak, or the whole recording, may have nothing above 3,400 Hz, as from a telephone-quality microphone. Drums are then found and followed in the usual times, and nearly always with a cut at 3,000 Hz. At 2,500 Hz, about one song in ten stays unfound, and in as many again a jump isn't followed. A dull leak that's also faint, under a loud voice or background noise, can take ten seconds or be missed, and so can one of two dull speakers.
 - A steady tone, or a loop that repeats exactly, can't settle the delay. It may stay unfound, or be any that fits.
-- An echo later than the longest delay isn't looked for. But if the music repeats its notes exactly, such an echo can be taken for one that's a beat or two sooner. That's usual without drums, or if they repeat exactly too. With other drums it was in 7 of 48 drawn songs.
+- An echo later than the longest delay isn't looked for. But if the music repeats its notes exactly, such an echo can be taken for one that's a beat or two sooner. That's usual without drums, or if they repeat exactly too. With other drums it was in 6 of 48 drawn songs.
 - A jump starts the cleaning over, so what was learned is lost. If the singer is in a phrase, it's as if they had started with the track, and a faint leak can come out worse than it went in. In long phrases, it can take several breaths to recover from that.
 - Of two echoes within 2 dB of each other, either may be used, and the delay then stays. Notes say less about an echo's strength than drums do, so without drums or treble, the other may have to measure 6 dB stronger to take over. If the stronger of two comes over half a second after the other, the weaker may be used for the first few seconds.
-- A very breathy voice can keep drums from being found for up to five seconds, mostly at low sample rates.
+- A very breathy voice can keep drums from being found for up to five seconds, mostly at low sample rates. With a faint leak, even a little breath in the voice can keep a delay or a jump from being found.
+- A trace of leak from headphones can be found, and a voice that comes in at once is then spoiled.
 - Nothing is found from a track under -63 dB.
 
 ### In a retake
 
 On the demo's song with a count-in of two beats, the first phrases gain 13 dB, where a search alone gives 4.5. The search's limits hold here too, so music that leaves the delay unfound isn't cleaned, even if the last take's delay is right.
 
+- Without drums, a retake can keep a delay that's a few samples after the echo, and little is then removed.
+- A delay of 0 starts no retake, even if the last take found it.
+- A count-in of beeps can leave a retake worse than a search alone.
 - The echo may be past the longest delay, so long as it's in the first half of the span from the given one.
-- With two speakers that are about as strong, the delay is kept for the one that the last take found, unless the other measures clearly stronger. That can be misjudged, and the count-in's learning is then lost. With drums it was in 1 of 594 drawn retakes, and without drums in about one of ten.
+- With two speakers that are about as strong, the delay is kept for the one that the last take found, unless the other measures clearly stronger. That can be misjudged, and the count-in's learning is then lost. With drums it was in 1 of 594 drawn retakes, and without drums in about one of ten, or one of four if the speakers' rooms differ.
 - A sooner echo doesn't set the delay until the track has played for the given delay and 0.65 seconds, since the echo there may be the stronger. So a wrong delay of over a third of a second can be replaced later than a search alone would find one, but with drums still within two seconds.
 
 ## What's proved and what's tested

@@ -72,3 +72,6 @@ A second review of the same code, in places that the first didn't look. Three mo
 - **Unplugging headphones in a retake is learned more slowly than with a search alone.** If that's at 20 seconds, it gains 9 dB from 30 to 40, against 15.
 - **A moved microphone in a track that has dropped by 34 dB** leaves the recording about 1 dB worse than it went in, for 30 seconds.
 - **The default weights suit other sample rates less well.** At 8 kHz, two of five drawn songs gain 2 to 6 dB from 5 to 20 seconds. At 96 kHz, all five stay under 12 dB for the whole minute.
+
+## Since then
+Bugs 1, 2, 5 and 6 are fixed, and so is the delay's moving between two speakers in mid-song. The owner has kept bugs 3 and 4 as limits, which README.md gives.
