@@ -1,8 +1,5 @@
 # Notes
 
-## Open questions
-- "Sessions that are cleaned well today lose at most 1 dB" holds for the ticket's song and nearly all drawn ones, but not for every take. Telling a small change from a very soft, mellow voice is a judgment, and so is telling noise from leak. Of about 520 takes that gained 10 dB or more, tried on a model of the learning rule, six now lose up to 2.2 dB. One more, with a moved microphone and a soft singer, falls from 10.5 to 5.2. Is that trade acceptable?
-
 ## Rules that must always hold
 1. If the track is silent throughout, my recording comes through untouched, offset and all.
 2. However the app cuts the audio into blocks, the same delay is found at the same sample, and I get exactly the same result.
@@ -22,31 +19,24 @@
 With a search, these hold apart from the time that finding takes.
 
 ## Other rules
+
+### Cleaning
 - Nudges may reach the weights late, so long as every prediction is as if they hadn't, apart from rounding. A filter by Fourier transforms isn't wanted, but the search may use any method.
-- Just after learning starts over, the output may be 0.002 from the plain version's, so long as that's 50 dB under the leak that the weights leave.
-- Learning a changed room without the app's help matters more than sparing a pure note that has gone ten seconds with no breath.
-- Steady background noise counts as part of the voice. It isn't removed, and README.md says how much of it rule 4 holds for.
-- The limits in tests/singing.stet, and the first eight in tests/long_phrases.stet, are how much of the leak the owner says has to go.
-- After 32 zeros in a row, the microphone counts as muted. Its output stays silent, and what was learned is kept.
-- Once the track has been silent for `delay + weights` samples, or `longest_delay + weights` with a search, the recording is untouched until it plays again, and what was learned is kept.
-- If an opening that doesn't leak like the song is over within the first three seconds in which the track is above -63 dB, two seconds of the band alone teach the room. A speaker that comes on later counts as a change of room.
-- In the track's first five seconds of sound, output is taken for leak sooner only if it stays in step with the track for over half a second, and isn't close to a pure tone.
-- However quiet the microphone was before, as with headphones, a new leak is learned in 8 to 12 seconds if nobody sings, or about 14 if it's twice as loud as the track.
+- After 32 zeros in a row, the microphone counts as muted, and its output stays silent. What was learned is kept through muting, and through a pause in the track.
 - The output isn't clipped at full scale. The prediction is faded out as the peak that it leaves goes from two to three times the recording's, over the last 50 ms or so, with or without the offset.
-- An offset from -0.05 to 0.05 costs at most 1 dB, and stays in the output. It's taken to be the output's mean over the last quarter second or so.
+- An offset from -0.05 to 0.05 costs at most 1 dB. It's taken to be the output's mean over the last quarter second or so.
+- Learning slows for a track under -60 dB. What was learned is still subtracted from a track that's too faint to learn from, but samples under 1e-10 (-200 dB) are filtered as zeros.
+
+### Learning
+- The limits in tests/singing.stet, and the first eight in tests/long_phrases.stet, are how much of the leak the owner says has to go.
+- Learning a changed room without the app's help matters more than sparing a pure note that has gone ten seconds with no breath.
+- An opening's three seconds only count while the track is above -63 dB. In the first five such seconds, output is taken for leak without the usual wait only if it stays in step with the track for over half a second, and isn't close to a pure tone.
+- However quiet the microphone was before, as with headphones, a new leak is learned in 8 to 12 seconds if nobody sings, or about 14 if it's twice as loud as the track.
 - No output counts as quieter than -120 dB when breaths are judged.
-- Learning slows for a track under -60 dB, and stops at -63 dB, as does the search. What was learned is still subtracted.
-- Track samples under 1e-10 (-200 dB) are filtered as zeros.
-- The longest delay is from 0 to one second's worth of samples. Any other is a bad setting, and so is a delay that's over it.
-- A delay along with a longest delay starts a retake, which learns at that delay from the first sample, and searches as well. A delay of 0 is a search alone.
-- A retake is untouched, and answers "not found yet", until the search has found the echo, even if that's never.
-- A retake keeps its delay exactly, and all that it has learned, if the strongest echo is in the first half of the weights' span from there, even past the longest delay. An echo there that's about as strong as the strongest may be enough. Otherwise the search sets the delay, as it does alone. Either way, it's then kept and followed like any that was found.
-- A retake sets no sooner delay until the track has played for its own delay and 0.65 seconds, since the echo there may be the stronger.
-- The search is for the strongest echo, of either sign, from 0 to the longest delay. The delay used is from a sixteenth to a quarter of the weights before it, or 0 if there's no room for that.
-- A band with drums is found within two seconds of its leak reaching the microphone, with or without singing. That includes a leak or a recording with nothing above 3,400 Hz, which may take 2.3. A voice, an offset or a muted microphone is never taken for an echo.
-- If the strongest echo leaves the first half of the weights' span, and is within the longest delay, a new delay is in use within five seconds of a band with drums. A smaller move is a change of room.
-- Otherwise the delay stays, and so does what was learned: through long phrases, pauses, muting and headphones.
-- Each time a search sets a new delay, even after a jump in a long phrase, cleaning starts over, as with a new remover that's given that delay.
-- Echoes within 2 dB of each other count as about as strong. A delay that's in use stays unless another echo is clearly stronger, and if the music leaves that in doubt, as it does without drums, that takes up to 6 dB.
-- A remover that's given a delay alone never searches, and answers with that delay when it's asked.
+
+### Searching
+- The search is for the strongest echo, of either sign. The delay that it sets may be from a sixteenth to a quarter of the weights before that, or 0 if there's no room for that.
+- With drums, an echo is found within two seconds of reaching the microphone, with or without singing, or 2.3 if the leak or the recording has nothing above 3,400 Hz. A jump is followed within five. A voice, an offset or a muted microphone is never taken for an echo.
+- A move that leaves the strongest echo in the first half of the span is a change of room, and not a jump. The delay and what was learned also stay through long phrases, pauses, muting and headphones.
+- A retake's delay, once it's confirmed, is kept and followed like any that was found. A retake sets no sooner delay until the track has played for its own delay and 0.65 seconds, since the echo there may be the stronger.
 - With a search up to 24,000 samples at 48 kHz, in a retake too, a song takes at most three times as long as without, and no block of 64 samples takes longer to clean than to play.

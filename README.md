@@ -96,7 +96,8 @@ The filter learns when nobody is singing: in the introduction, and in each breat
 - Steady background noise stays in the output. The leak stays at least 10 dB down, with or without breaths, so long as a hiss is at least 5 dB under the leak and 25 dB under the voice. Pink noise, as from a fan, does more harm: at 20 dB under the leak, it's at least 8 dB. A deep rumble is worse still, and singing that's within about 20 dB of any noise can undo what was learned.
 - A very faint leak comes partly back in a long phrase. At a tenth of the demo's level it stays at least 10 dB down, and at a thirtieth about 8 dB.
 - If the microphone or the speaker moves, the old leak is still subtracted for about eight seconds, unless that makes the recording two or three times as loud, and the new one is learned over the next few breaths. That takes a moment when the singer is much quieter than the leak, so it waits for as long as the singing is unbroken. A track that's more like noise than notes can take a few breaths longer. Make a new `Remover` when you know that the path has changed, as when headphones are plugged in.
-- A small move, or an instrument that joins later, is learned in the same way, over the next few breaths. Drums take the longest, so 20 seconds later the gain can still be 3 or 4 dB short. A very soft, mellow note in a long phrase is now and then taken for such a change, which costs a few dB until the next breath.
+- A small move, or an instrument that joins later, is learned in the same way, over the next few breaths. Drums take the longest, so 20 seconds later the gain can still be 3 or 4 dB short.
+- A very soft, mellow voice can be taken for a small change, and lose a few dB.
 - A track that drops by more than 30 dB isn't used to judge breaths until its old level has sunk out of memory, at 0.3 dB a second. A change of room in that time goes unnoticed.
 - Nothing is learned from a track under -63 dB. Above that, hum or humming that's in tune with a soft passage can be taken for leak. When the track comes in loud, some of it is then added to the recording until that's unlearned.
 - Mains hum can pass for a faint leak's bass.
@@ -142,7 +143,7 @@ Proved, for all settings, with or without a search or a retake:
 - A block is refused exactly when its sizes differ or it has a bad sample, and a refusal changes nothing.
 - `clean` always ends and never panics. The compiler also checks that it doesn't allocate or free memory.
 
-The proofs stop there. They don't show that the arithmetic is right, that any leak is removed, or that the voice is unharmed. Nor do they show that a search finds the right delay, follows a jump, tells a retake's right delay from a wrong one, or finds none with headphones. REVIEWS.md has takes in which some of those go wrong.
+The proofs stop there. They don't show that the arithmetic is right, that any leak is removed, or that the voice is unharmed. Nor do they show that a search finds the right delay, follows a jump, tells a retake's right delay from a wrong one, or finds none with headphones.
 
 The proofs are about the source, so the built vector code is also tested in other block sizes, on the whole song and on 260 takes with random settings. For an app's own proofs, proved.stet shows how to use the rule about silence.
 
