@@ -1,4 +1,5 @@
-import ./echoes { correlated, count, longest, noise, room, size }
+import ./echoes { correlated, count, longest, six_frames, size }
+import /tests/helpers/sounds { echoed }
 
 fn Correlation.peaks(self) -> List<Size> {
   List
@@ -8,14 +9,15 @@ fn Correlation.peaks(self) -> List<Size> {
 
 test "an echo of either sign is the only peak, on a hop or between two" {
   (lag, gain) = (each(0, 255, 256, 512, 767, 768, longest), each(0.01, -2.0))
-  correlation = correlated(room(noise(1), [(lag, gain)]), noise(1))
+  correlation = correlated(echoed(six_frames(1), [(lag, gain)]), six_frames(1))
   expect correlation.peaks() == [lag] and correlation.highest(0, longest) == lag
   expect correlation.score(lag) * F32(gain) > 0.0 and correlation.sharpness(lag) > 25.0
 }
 
 test "there's no peak for another sound, silence, or an echo after the longest delay" {
-  microphone = each(noise(2), room(noise(1), []), room(noise(1), [(longest + 1, 0.5)]))
-  expect correlated(microphone, noise(1)).peaks().is_empty()
+  microphone =
+    each(six_frames(2), echoed(six_frames(1), []), echoed(six_frames(1), [(longest + 1, 0.5)]))
+  expect correlated(microphone, six_frames(1)).peaks().is_empty()
 }
 
 test "a steady note has no peak" {
@@ -24,12 +26,12 @@ test "a steady note has no peak" {
 }
 
 test "a reflection isn't a peak, but an echo that's nearly as strong is" {
-  microphone = room(noise(1), [(500, 0.5), (700, 0.2), (1000, 0.45)])
-  expect correlated(microphone, noise(1)).peaks() == [500, 1000]
+  microphone = echoed(six_frames(1), [(500, 0.5), (700, 0.2), (1000, 0.45)])
+  expect correlated(microphone, six_frames(1)).peaks() == [500, 1000]
 }
 
 test "scores fade, all the way to zero" {
-  var correlation = correlated(room(noise(1), [(100, 0.5)]), noise(1))
+  var correlation = correlated(echoed(six_frames(1), [(100, 0.5)]), six_frames(1))
   (before, fourier) = (correlation.score(100), Fourier.new(count))
   correlation.update(0, 0.5, fourier)
   expect correlation.score(100) == 0.5 * before

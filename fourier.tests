@@ -1,6 +1,6 @@
 import random
 
-fn noise(count: RowCount) -> List<ComplexRow> {
+fn any_rows(count: RowCount) -> List<ComplexRow> {
   var rng = random.new(1), rows = List.filled(count, ComplexRow {})
   for edit row in rows {
     for k in 0..lanes {
@@ -17,7 +17,7 @@ fn ComplexRow.has_near(self, lane: Int, real: F64, imaginary: F64) -> Bool {
 
 test "each bin is the textbook's sum" {
   count = each(64, 256)
-  samples = noise(count)
+  samples = any_rows(count)
   var bins = copy samples
   Fourier.new(count).to_bins(edit bins)
   for bin in 0..count * lanes by 37 {
@@ -36,7 +36,7 @@ test "each bin is the textbook's sum" {
 
 test "going to the bins and back reverses the samples, and scales them" {
   count = each(64, 128)
-  (samples, fourier, size) = (noise(count), Fourier.new(count), count * lanes)
+  (samples, fourier, size) = (any_rows(count), Fourier.new(count), count * lanes)
   var rows = copy samples
   fourier.to_bins(edit rows)
   fourier.from_bins(edit rows)

@@ -1,6 +1,8 @@
 import random
+import /tests/helpers/sounds { noise, peak }
 
-fn noise(edit rng: random.Rng, size: Size) -> List<F32> {
+// One in ten is zero, which the gate counts.
+fn any_samples(edit rng: random.Rng, size: Size) -> List<F32> {
   List.filled_by(size, _ => if rng.chance(0.1) { F32(0) } else { F32(rng.float() - 0.5) })
 }
 
@@ -8,11 +10,11 @@ fn noise(edit rng: random.Rng, size: Size) -> List<F32> {
 test "cutting a block anywhere changes neither the audio nor the remover" {
   var rng = random.new(1)
   var remover = Remover.new(Settings { sample_rate: 8000, delay: each(5, 29), weights: 64 })
-  for played in noise(edit rng, each(80, 779)) {
+  for played in any_samples(edit rng, each(80, 779)) {
     _ = remover.clean_sample(F32(rng.float() - 0.5), played)
   }
 
-  (microphone, track) = (noise(edit rng, 32), noise(edit rng, 32))
+  (microphone, track) = (any_samples(edit rng, 32), any_samples(edit rng, 32))
   for cut in 0..=32 {
     (whole, split) = cutting_changes_nothing(remover, microphone, track, cut)
     expect whole == split
@@ -25,17 +27,6 @@ const small = Settings { sample_rate: 8000, delay: 5, weights: 64 }
 
 // One for each filter.
 const both_ways = [small, Settings { ..small, delay: 29 }]
-
-fn hiss(seed: Int, size: Size, level: F64) -> List<F32> {
-  var rng = random.new(seed)
-  List.filled_by(size, _ => F32(level * (2.0 * rng.float() - 1.0)))
-}
-
-fn peak(audio: [F32]) -> F32 {
-  var most = F32(0)
-  for sample in audio { most = max(most, sample.abs()) }
-  most
-}
 
 // The highest peak that subtracting the whole prediction would leave, as the limiter sees it.
 fn unlimited_peak(settings: Settings, microphone: [F32], track: [F32]) -> F32 {
@@ -65,10 +56,10 @@ table Extreme | level: F32? {
 fn Extreme.samples(self, seed: Int) -> List<F32> {
   match self {
     :silence => List.filled(900, F32(0))
-    :subnormal => hiss(seed, 900, 1e-40)
-    :faint => hiss(seed, 900, 1e-5)
-    :ordinary => hiss(seed, 900, 0.3)
-    :loudest => hiss(seed, 900, F64(max_sample))
+    :subnormal => noise(seed, 900, 1e-40)
+    :faint => noise(seed, 900, 1e-5)
+    :ordinary => noise(seed, 900, 0.3)
+    :loudest => noise(seed, 900, F64(max_sample))
     :stuck => List.filled(900, max_sample)
     :alternating => List.filled_by(900, i => if i % 2 == 0 { max_sample } else { -max_sample })
     :click => List.filled_by(900, i => if i == 450 { max_sample } else { F32(1e-5) })
@@ -109,13 +100,13 @@ test "nor does any change of track under a recording that stays quiet" {
 test "a loud track that turns faint doesn't make the filter blow up" {
   var track = List<F32>()
   for seed in 0..4 {
-    track += hiss(seed, 700, F64(max_sample)) + hiss(seed, 2500, 3e-5)
+    track += noise(seed, 700, F64(max_sample)) + noise(seed, 2500, 3e-5)
   }
 
   // A recording that's about as faint as the track passes for leak, until the track is loud again.
   (level, limit) = each((0.3, 0.4), (0.01, 0.03), (1e-4, 1.5), (1e-6, 0.5))
   settings = Settings { ..each(both_ways), weights: 1024 }
-  microphone = hiss(9, track.size, level)
+  microphone = noise(9, track.size, level)
   expect F64(unlimited_peak(settings, microphone[..3200], track[..3200])) < 1.3 * level
   expect F64(unlimited_peak(settings, microphone, track)) < limit
 }

@@ -1,14 +1,17 @@
-import ./echoes { correlated, count, longest, noise, room, size }
+import ./echoes { correlated, count, longest, six_frames, size }
 import ./spectrum { Whitener }
+import /tests/helpers/sounds { echoed }
 
-fn heard_in(echoes: [(Int, F64)]) -> Correlation { correlated(room(noise(1), echoes), noise(1)) }
+fn heard_in(echoes: [(Int, F64)]) -> Correlation {
+  correlated(echoed(six_frames(1), echoes), six_frames(1))
+}
 
 fn Trial.lags(self) -> List<Size?> { List.filled_by(seats, seat => @lag(seat)) }
 
 // Picks the peaks of one room, and tries them on other audio in another.
 fn winner(picked: [(Int, F64)], tried: [(Int, F64)], delay: Size?, last: Win? = none) -> Win? {
   correlation = heard_in(picked)
-  (track, microphone) = (noise(2), room(noise(2), tried))
+  (track, microphone) = (six_frames(2), echoed(six_frames(2), tried))
   var trial = Trial.new(correlation, delay, 64), whitener = Whitener.new(count)
   var heard = Spectrum.new(count), played = Spectrum.new(count)
   for start in 2 * size..=5 * size by size / 2 {

@@ -4,9 +4,10 @@
 
 import leakremover { Remover, SampleRate, Settings, WeightCount }
 import random
-import ./any_song { Song }
-import ./session { meets, mellow, scaled, silence, silenced, sine }
 import /demo/song { Echo, bar, hertz }
+import /tests/helpers/any_song { Song }
+import /tests/helpers/session { meets, mellow }
+import /tests/helpers/sounds { pure_note, scaled, silence, silenced }
 
 const draws = 48
 const seconds = 16
@@ -73,7 +74,7 @@ fn is_learned(seed: Int, demo: Demo) -> Bool {
 
   // Neither a faint lead-in nor a rest after a note counts toward the three seconds.
   lead_in = List.filled_by(rng.below(2) * 6 * rate, _ => F32(1e-4 * (rng.float() - 0.5)))
-  note = sine(55.0 * 16.0.pow(rng.float()), 0.3 * 0.1.pow(rng.float()), length, rate)
+  note = pure_note(55.0 * 16.0.pow(rng.float()), 0.3 * 0.1.pow(rng.float()), length, rate)
   rest = silence(rng.below(2) * rng.below(3 * rate))
   has_note = opening is :lost_note | :tuning_note | :late_tuning
   before = if has_note { lead_in + note + rest } else { copy lead_in }
@@ -124,8 +125,8 @@ fn is_spared(seed: Int, demo: Demo) -> Bool {
   voice = match phrase {
     :bright => silenced(drawn.voice[..end], start)
     :mellow => silenced(mellow(seed)[skipped..skipped + end], start)
-    :pure => silence(start) + sine(pitch, level, end - start, rate)
-    :nearly_pure => silence(start) + sine(1.002 * pitch, level, end - start, rate)
+    :pure => silence(start) + pure_note(pitch, level, end - start, rate)
+    :nearly_pure => silence(start) + pure_note(1.002 * pitch, level, end - start, rate)
   }
 
   track = drawn.band[..end]

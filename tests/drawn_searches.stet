@@ -2,10 +2,10 @@
 
 import leakremover { SampleRate, Settings, WeightCount }
 import random
-import ./any_song { Song }
-import ./searched { Due, Take }
-import ./session { dulled, noisy, scaled, silence, silenced }
 import /demo/song { Echo }
+import /tests/helpers/any_song { Song }
+import /tests/helpers/searched { Due, Take }
+import /tests/helpers/sounds { dulled, noisy, scaled, silence, silenced }
 
 // Frames last longest at 25 kHz, and shortest at 48 kHz.
 const rates: List<SampleRate> = [8000, 11_025, 16_000, 22_050, 25_000, 44_100, 48_000, 96_000]

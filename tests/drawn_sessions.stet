@@ -2,10 +2,9 @@
 // however the room changes, it's learned again. One rule without the other would be easy to meet.
 
 import random
-import ./session {
-  Session, filled, meets, noisy, ringing, scaled, settings, silence, silenced, size,
-}
 import /demo/song { bar, beat, sample_rate }
+import /tests/helpers/session { Session, filled, meets, ringing, settings, size }
+import /tests/helpers/sounds { noisy, scaled, silence, silenced }
 
 const draws = 24
 

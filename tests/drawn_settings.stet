@@ -3,9 +3,9 @@
 
 import leakremover { Remover, Settings }
 import random
-import ./plain
-import ./session { scaled }
 import /demo/song
+import /tests/helpers/sounds { bits, scaled }
+import ./plain
 
 const draws = 260
 
@@ -67,7 +67,7 @@ fn agrees(seed: Int, band: [F32], voice: [F32]) -> Bool {
   actual = cleaned(settings, recorded, track, size)
   for largest in [1, 20, 512] {
     audio = cleaned(settings, recorded, track, largest)
-    if audio.map(sample => sample.bits()) != actual.map(sample => sample.bits()) {
+    if bits(audio) != bits(actual) {
       Console.print("take {seed}, {settings}: blocks of up to {largest} changed the result")
       return false
     }

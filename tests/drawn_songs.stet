@@ -2,9 +2,9 @@
 
 import leakremover { Remover, SampleRate, Settings, WeightCount }
 import random
-import ./any_song { Song, seconds }
-import ./session { meets }
 import /demo/song
+import /tests/helpers/any_song { Song }
+import /tests/helpers/session { meets }
 
 const rates: List<SampleRate> = [8000, 16_000, 22_050, 44_100, 48_000, 96_000]
 const songs_per_rate = 4
@@ -29,7 +29,7 @@ fn measure(seed: Int, rate: SampleRate) -> Gains {
   remover.clean(edit audio, track)
 
   var worst = F64.infinity()
-  for second in settled..seconds by 5 {
+  for second in settled..any_song.seconds by 5 {
     (start, end) = (second * rate, (second + 5) * rate)
     worst = min(worst, song.improvement(voice[start..end], recorded[start..end], audio[start..end]))
   }

@@ -2,9 +2,10 @@
 // song.
 
 import leakremover { Settings }
-import ./searched { Due, Take }
-import ./session { dulled, meets, noisy, silence, size }
 import /demo/song { sample_rate }
+import /tests/helpers/searched { Due, Take }
+import /tests/helpers/session { meets, size }
+import /tests/helpers/sounds { dulled, noisy, silence }
 
 const search = Settings { sample_rate, longest_delay: 24_000 }
 const retake = Settings { ..search, delay: 9006 }

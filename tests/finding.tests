@@ -3,7 +3,7 @@
 import leakremover { Remover, Settings, max_sample }
 import sim
 import tasks
-import /echoes { noise, room }
+import /tests/helpers/sounds { bits, echoed, noise, silence }
 
 const rate = 8000
 const searching = Settings { sample_rate: rate, longest_delay: 600, weights: 64 }
@@ -31,11 +31,9 @@ fn cleaned(settings: Settings, microphone: [F32], track: [F32]) -> List<F32> {
   audio
 }
 
-fn bits(audio: [F32]) -> List<u32> { audio.map(sample => sample.bits()) }
-
 // The echo is at one lag for a second and a half, and then at another.
 fn jumping(track: [F32], first: Int, second: Int) -> List<F32> {
-  room(track, [(first, 0.5)])[..12_000] + room(track, [(second, 0.5)])[12_000..]
+  echoed(track, [(first, 0.5)])[..12_000] + echoed(track, [(second, 0.5)])[12_000..]
 }
 
 test "the longest delay is from 0 to a second, and a delay can't be over it" {
@@ -63,7 +61,7 @@ test "the longest delay is from 0 to a second, and a delay can't be over it" {
 test "a remover that's given a delay alone answers with it, wherever the echo is" {
   delay = each(0, 400)
   var remover = Remover.new(Settings { sample_rate: rate, delay, weights: 64 })
-  var audio = room(noise(1, 2 * rate), [(200, 0.5)])
+  var audio = echoed(noise(1, 2 * rate), [(200, 0.5)])
   expect remover.delay() == delay
   remover.clean(edit audio, noise(1, 2 * rate))
   expect remover.delay() == delay
@@ -90,8 +88,8 @@ test "it's untouched until a delay is set, and then as from a new remover with t
 }
 
 test "the recording is untouched within the longest delay and the weights, after the track" {
-  track = noise(1, 2 * rate) + List.filled(1000, F32(0))
-  microphone = room(track, [(each(3, 600), 0.5)])[..2 * rate] + noise(2, 1000)
+  track = noise(1, 2 * rate) + silence(1000)
+  microphone = echoed(track, [(each(3, 600), 0.5)])[..2 * rate] + noise(2, 1000)
   audio = cleaned(Settings { ..searching, delay: each(0, 2, 590) }, microphone, track)
   over = 2 * rate + 600 + 64
   expect audio[2 * rate - 1].abs() < 0.01 and bits(audio[over..]) == bits(microphone[over..])
@@ -102,7 +100,7 @@ test "nothing is found in a recording that isn't an echo, however extreme" {
   microphone = each(
     noise(2, 2 * rate).map(sample => 2.0 * max_sample * sample),
     noise(2, 2 * rate).map(sample => 1e-40 * sample),
-    List.filled(2 * rate, F32(0)),
+    silence(2 * rate),
     List.filled(2 * rate, F32(0.05)),
   )
 
@@ -114,7 +112,7 @@ test "nothing is found in a recording that isn't an echo, however extreme" {
 test "a retake whose delay is right is untouched until that's found, and has learned meanwhile" {
   (delay, lag) = each((1, 1), (23, 54), (24, 30), (569, 600))
   (retake, track) = (Settings { ..searching, delay }, noise(1, 2 * rate))
-  microphone = room(track, [(lag, 0.5)])
+  microphone = echoed(track, [(lag, 0.5)])
   Run { audio, changes } = by_samples(microphone, track, retake)
   expect changes.map(change => change.delay) == [delay]
 

@@ -1,9 +1,10 @@
 // The owner's cases for finding and following the delay, on a minute of the demo's song.
 
 import leakremover { Settings }
-import ./searched { Due, Take }
-import ./session { meets, scaled, silence, silenced, sine, size }
 import /demo/song { sample_rate }
+import /tests/helpers/searched { Due, Take }
+import /tests/helpers/session { meets, size }
+import /tests/helpers/sounds { pure_note, raised, scaled, silence, silenced }
 
 const settings = Settings { sample_rate, longest_delay: 24_000 }
 
@@ -72,8 +73,7 @@ fn main() -> u8 {
   (track, chords) = (song.track(size), song.track(size, has_drums: false))
   (voice, eager) = (song.voice(size, intro_bars: 2), song.voice(size, intro_bars: 0))
   leak = leak_of(track)
-  raised = voice.map(sample => sample + 0.05)
-  tuned = sine(440.0, 0.2, 3 * sample_rate, sample_rate) + silence(sample_rate) + track
+  tuned = pure_note(440.0, 0.2, 3 * sample_rate, sample_rate) + silence(sample_rate) + track
   waiting = silence(4 * sample_rate) + voice
   single = Take(settings, song.record(voice, jumped(track, 11_000)), track)
 
@@ -81,7 +81,13 @@ fn main() -> u8 {
     + is_kept(track, voice)
     + [
       is_found("a faint leak", track, voice, scaled(leak, 0.1), 2.5),
-      is_found("an inverted leak and an offset", track, raised, scaled(leak, -1.0), 2.5),
+      is_found(
+        "an inverted leak and an offset",
+        track,
+        raised(voice, 0.05),
+        scaled(leak, -1.0),
+        2.5,
+      ),
       is_found("no introduction", track, eager, leak, 2.5),
       Take(settings, song.record(voice, silence(size)), track).follows("headphones", []),
       Take(settings, song.record(eager, silence(size)), track).follows("and no introduction", []),

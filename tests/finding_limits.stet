@@ -1,11 +1,12 @@
 // The demo's song with a search: what mustn't pass for an echo, and the rules that held before.
 
-import leakremover { Remover, Settings }
+import leakremover { Settings }
 import math { tau }
-import ./plain
-import ./searched { Due, Take }
-import ./session { dulled, meets, scaled, silence, silenced, sine, size }
 import /demo/song { bar, beat, sample_rate }
+import /tests/helpers/searched { Due, Take }
+import /tests/helpers/session { meets, size }
+import /tests/helpers/sounds { dulled, pure_note, scaled, silence }
+import ./plain
 
 const settings = Settings { sample_rate, longest_delay: 24_000 }
 
@@ -60,7 +61,7 @@ fn later_dull_echo_is_ignored(track: [F32], voice: [F32], late: Size) -> Bool {
 }
 
 fn a_steady_tone_moves_nothing(band: [F32], voice: [F32], hertz: F64) -> Bool {
-  track = band[..4 * bar] + sine(hertz, 0.2, size - 4 * bar, sample_rate)
+  track = band[..4 * bar] + pure_note(hertz, 0.2, size - 4 * bar, sample_rate)
   searched(voice, leak_of(track), track).follows("a tone of {hertz} Hz after the band", [found])
 }
 

@@ -3,8 +3,9 @@
 import leakremover { Remover, Settings, WeightCount }
 import math { tau }
 import random
-import ./session { meets, scaled }
 import /demo/song { bar, beat, sample_rate }
+import /tests/helpers/session { meets }
+import /tests/helpers/sounds { scaled, silence }
 
 // Two bars of introduction, and two phrases.
 const size = 6 * bar
@@ -28,7 +29,7 @@ data Take { opening: [F32], track: [F32], voice: [F32], missed: Size = 0 }
 
 // The decibels gained in the two phrases. The room's echoes come `slack` samples after the delay.
 fn Take.gain(self, room: [song.Echo], delay: Size, slack: Size, weights: WeightCount) -> F64 {
-  (track, voice) = (@opening + @track, List.filled(@opening.size, F32(0)) + @voice)
+  (track, voice) = (@opening + @track, silence(@opening.size) + @voice)
   recorded = song.record(voice, song.leak(track, room, delay + slack))
   var remover = Remover.new(Settings { sample_rate, delay, weights }), audio = copy recorded
   remover.clean(edit audio[@missed..], track[@missed..])

@@ -4,8 +4,9 @@
 import leakremover { Remover, Settings }
 import math { tau }
 import random
-import ./session { meets }
 import /demo/song { bar, sample_rate }
+import /tests/helpers/session { meets }
+import /tests/helpers/sounds { peak }
 
 const settings = Settings { sample_rate, delay: 2400 }
 
@@ -37,12 +38,6 @@ fn Hum.samples(self, level: F64) -> List<F32> {
   List.filled_by(@seconds * sample_rate, i => {
     F32(level * (tau * @hertz * F64(i) / F64(sample_rate)).cos())
   })
-}
-
-fn peak(audio: [F32]) -> F32 {
-  var most = F32(0)
-  for sample in audio { most = max(most, sample.abs()) }
-  most
 }
 
 fn Song.survives(self, hum: Hum) -> Bool {

@@ -2,9 +2,10 @@
 // with a delay alone and with a search.
 
 import leakremover { Settings }
-import ./searched { Take }
-import ./session { filled, meets, noisy, scaled, silenced, size }
 import /demo/song { bar, sample_rate }
+import /tests/helpers/searched { Take }
+import /tests/helpers/session { filled, meets, size }
+import /tests/helpers/sounds { noisy, scaled, silenced }
 
 const ways = [
   ("a delay alone", Settings { sample_rate, delay: 9006 }),

@@ -1,7 +1,8 @@
 // The leak stays down through a long phrase, and a microphone that's moved is still learned again.
 
-import ./session { Session, filled, meets, mellow, ringing, scaled, settings, size }
 import /demo/song { beat, sample_rate }
+import /tests/helpers/session { Session, filled, meets, mellow, ringing, settings, size }
+import /tests/helpers/sounds { scaled }
 
 fn main() -> u8 {
   track = song.track(size)

@@ -7,10 +7,10 @@
 // to hear.
 
 import leakremover { Remover, Settings }
-import math { tau }
 import random
-import ./plain
 import /demo/song
+import /tests/helpers/sounds { tone }
+import ./plain
 
 // How long a take goes on after the room has changed.
 const seconds_after = 13
@@ -27,9 +27,8 @@ const hardest_seeds = [282, 324, 672, 845, 1082, 1198, 1358, 1594, 1690, 1984]
 
 data Take { delay: Size, track: List<F32>, voice: List<F32>, recorded: List<F32> }
 
-fn tone(edit rng: random.Rng, seconds: Size, rate: Size, level: F64) -> List<F32> {
-  pitch = 100.0 + 1900.0 * rng.float()
-  List.filled_by(seconds * rate, i => F32(level * (tau * pitch * F64(i) / F64(rate)).sin()))
+fn any_tone(edit rng: random.Rng, seconds: Size, rate: Size, level: F64) -> List<F32> {
+  tone(100.0 + 1900.0 * rng.float(), level, seconds * rate, rate)
 }
 
 // Noise and a tone, through four echoes that change at the second `change`. Half of the takes have
@@ -39,13 +38,13 @@ fn Take.new(seed: Int, rate: Size, change: Size) -> Take {
   var rng = random.new(seed)
   delay = rng.below(60)
   noise = 0.3 * 0.03.pow(rng.float())
-  track = tone(edit rng, seconds, rate, 0.3 * rng.float())
+  track = any_tone(edit rng, seconds, rate, 0.3 * rng.float())
     .map(sample => sample + F32(noise * (2.0 * rng.float() - 1.0)))
   echoes = List.filled_by(4, _ => song.Echo { lag: rng.below(64), gain: F32(rng.float() - 0.5) })
   var leak = song.leak(track, echoes, delay)
   for edit sample in leak[change * rate..] { sample *= -0.7 }
 
-  var voice = tone(edit rng, seconds, rate, if seed % 2 == 0 { 0.0 } else { 0.3 * rng.float() })
+  var voice = any_tone(edit rng, seconds, rate, if seed % 2 == 0 { 0.0 } else { 0.3 * rng.float() })
   burst = rng.between(rate / 4, 2 * rate)
   for i in 0..voice.size {
     if i / burst % 2 == 0 { voice[i] = 0.0 }

@@ -2,14 +2,13 @@
 
 import leakremover { Remover, Settings }
 import random
-import ./session { Session, meets, scaled, settings, size }
 import /demo/song { beat, sample_rate }
+import /tests/helpers/session { Session, meets, settings, size }
+import /tests/helpers/sounds { raised, scaled }
 
 const draws = 36
 const drawn_size = 24 * sample_rate
 const stretch = 2 * sample_rate
-
-fn raised(audio: [F32], offset: F64) -> List<F32> { audio.map(sample => sample + F32(offset)) }
 
 // What happens in a drawn session. With headphones, there's no more leak.
 type Event = nothing | muting | muted_start | pause | headphones | moving

@@ -1,16 +1,17 @@
 // An opening that doesn't leak like the song doesn't keep the introduction from teaching the room.
 
 import random
-import ./session { Session, meets, scaled, settings, silence, silenced, sine, size }
 import /demo/song { beat, sample_rate }
+import /tests/helpers/session { Session, meets, settings, size }
+import /tests/helpers/sounds { pure_note, scaled, silence, silenced }
 
 fn leaked(track: [F32]) -> List<F32> { song.leak(track, song.room(1), settings.delay) }
 
 fn main() -> u8 {
   (track, voice) = (song.track(size), song.voice(size, intro_bars: 2))
   leak = leaked(track)
-  bass = sine(55.0, 0.15, 4 * beat, sample_rate)
-  tuning = sine(440.0, 0.2, 3 * sample_rate, sample_rate) + silence(sample_rate)
+  bass = pure_note(55.0, 0.15, 4 * beat, sample_rate)
+  tuning = pure_note(440.0, 0.2, 3 * sample_rate, sample_rate) + silence(sample_rate)
   ringing = List.filled_by(3 * sample_rate, i => tuning[i] * F32((-F64(i) / 30_000.0).exp()))
   var rng = random.new(1)
   cough = silenced(List.filled_by(ringing.size, _ => F32(0.1 * rng.normal())), 130_000)

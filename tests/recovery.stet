@@ -3,9 +3,8 @@
 // back.
 
 import leakremover { Remover, Settings }
-import math { tau }
-import random
 import /demo/song
+import /tests/helpers/sounds { echoed, noise, silence, tone }
 
 const rate = 8000
 
@@ -15,16 +14,7 @@ const delays = [5, 29]
 // From subnormal floats, through one step of 16-bit audio, to the loudest that's allowed.
 const levels = [1e-40, 1e-10, 1e-6, 3e-5, 3e-4, 3e-3, 0.3, 1000.0]
 
-fn noise(seed: Int, seconds: Size, level: F64) -> List<F32> {
-  var rng = random.new(seed)
-  List.filled_by(seconds * rate, _ => F32(level * (2.0 * rng.float() - 1.0)))
-}
-
-fn tone(pitch: F64, seconds: Size, level: F64) -> List<F32> {
-  List.filled_by(seconds * rate, i => F32(level * (tau * pitch * F64(i) / F64(rate)).sin()))
-}
-
-fn echo(track: [F32]) -> List<F32> { song.leak(track, [song.Echo { lag: 40, gain: 0.5 }], 0) }
+fn echo(track: [F32]) -> List<F32> { echoed(track, [(40, 0.5)]) }
 
 fn cleaned(delay: Size, microphone: [F32], track: [F32]) -> List<F32> {
   var remover = Remover.new(Settings { sample_rate: rate, delay, weights: 64 })
@@ -35,9 +25,9 @@ fn cleaned(delay: Size, microphone: [F32], track: [F32]) -> List<F32> {
 
 // The microphone hears only its own noise at first, as with headphones, and then a leak of 0.15.
 fn recovers(delay: Size, heard: (F64, F64), played: F64, limit: Size) -> Bool {
-  band = noise(1, limit + 5, 0.3)
-  microphone = noise(2, 3, heard.0) + noise(3, 3, heard.1) + echo(band)
-  audio = cleaned(delay, microphone, noise(4, 6, played) + band)
+  band = noise(1, (limit + 5) * rate, 0.3)
+  microphone = noise(2, 3 * rate, heard.0) + noise(3, 3 * rate, heard.1) + echo(band)
+  audio = cleaned(delay, microphone, noise(4, 6 * rate, played) + band)
   last_loud = audio.find_last_where(sample => not (sample.abs() < 0.01)) else 0
   seconds = F64(last_loud) / F64(rate) - 6.0
   if seconds > F64(limit) {
@@ -48,8 +38,8 @@ fn recovers(delay: Size, heard: (F64, F64), played: F64, limit: Size) -> Bool {
 }
 
 fn holds_steady(delay: Size, played: F64, sung: F64, level: F64) -> Bool {
-  track = tone(played, 299, 0.3) + noise(1, 16, 0.3)
-  microphone = song.record(tone(sung, 300, level) + noise(2, 15, 0.0), echo(track))
+  track = tone(played, 0.3, 299 * rate, rate) + noise(1, 16 * rate, 0.3)
+  microphone = song.record(tone(sung, level, 300 * rate, rate) + silence(15 * rate), echo(track))
   audio = cleaned(delay, microphone, track)
 
   // The limiter hides weights that have blown up, but then the leak would stay.

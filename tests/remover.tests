@@ -2,6 +2,7 @@
 
 import leakremover { Remover, Settings, max_sample }
 import random
+import /tests/helpers/sounds { bits, distance, echoed, noise, peak, raised, silence }
 import ./plain
 
 const small = Settings { sample_rate: 8000, delay: 5, weights: 64 }
@@ -9,17 +10,8 @@ const small = Settings { sample_rate: 8000, delay: 5, weights: 64 }
 // A delay of 24 or more is cleaned by groups of samples, and a shorter one by single samples.
 const both_ways = [small, Settings { ..small, delay: 29 }]
 
-fn noise(seed: Int, size: Size, level: F64) -> List<F32> {
-  var rng = random.new(seed)
-  List.filled_by(size, _ => F32(level * (2.0 * rng.float() - 1.0)))
-}
-
 // The track at half its level, `lag` samples late.
-fn echo(track: [F32], lag: Size) -> List<F32> {
-  List.filled_by(track.size, i => if i < lag { F32(0) } else { 0.5 * track[i - lag] })
-}
-
-fn raised(audio: [F32], offset: F32) -> List<F32> { audio.map(sample => sample + offset) }
+fn echo(track: [F32], lag: Size) -> List<F32> { echoed(track, [(lag, 0.5)]) }
 
 data Take { microphone: List<F32>, track: List<F32> }
 
@@ -44,14 +36,6 @@ fn cleaned(settings: Settings, microphone: [F32], track: [F32]) -> List<F32> {
   var remover = Remover.new(settings), audio = copy microphone
   remover.clean(edit audio, track)
   audio
-}
-
-fn bits(audio: [F32]) -> List<u32> { audio.map(sample => sample.bits()) }
-
-fn peak(audio: [F32]) -> F32 {
-  var most = F32(0)
-  for sample in audio { most = max(most, sample.abs()) }
-  if audio.all(sample => sample.is_finite()) { most } else { F32.infinity() }
 }
 
 test "an echo is learned at either end of the window" {
@@ -79,7 +63,7 @@ test "a silent track leaves every bit of the recording alone" (samples: List<F32
 }
 
 test "the recording is untouched again once the track's echo is over" {
-  track = noise(1, 2000, 0.3) + List.filled(500, F32(0))
+  track = noise(1, 2000, 0.3) + silence(500)
   settings = each(both_ways)
   over = 2000 + settings.delay + settings.weights
   microphone = echo(track, settings.delay + 4)[..2000] + noise(2, 500, 0.3)
@@ -90,7 +74,7 @@ test "an echo is removed to its last sample, and what was learned lasts through 
   settings = each(both_ways)
   reach = settings.delay + settings.weights
   end = 16_000 + each(0, 3)
-  track = noise(1, end, 0.3) + List.filled(reach + 100_000, F32(0)) + noise(2, 500, 0.3)
+  track = noise(1, end, 0.3) + silence(reach + 100_000) + noise(2, 500, 0.3)
 
   // The hiss keeps the microphone from counting as muted.
   hiss = noise(3, track.size, 1e-4)
@@ -127,7 +111,7 @@ test "a microphone that's switched off, but still hisses, isn't given the track"
 test "an offset stays in the output as the track stops and starts, and through muting" {
   settings = each(both_ways)
   offset = each(F32(0.003), F32(-0.05))
-  track = noise(1, 16_000, 0.3) + List.filled(1000, F32(0)) + noise(2, 3000, 0.3)
+  track = noise(1, 16_000, 0.3) + silence(1000) + noise(2, 3000, 0.3)
   var microphone = raised(echo(track, settings.delay + 4), offset)
   microphone[..each(0, 100)].fill(0.0)
   microphone[18_000..19_000].fill(0.0)
@@ -175,7 +159,7 @@ test "the result is close to the plain version's" (seed: u8) {
   Take { microphone, track } = any_take(seed, 4000, settings.delay)
   expected = plain.clean(microphone, track, settings.sample_rate, settings.delay, settings.weights)
   actual = cleaned(settings, microphone, track)
-  expect peak(List.filled_by(actual.size, i => actual[i] - expected[i])) < 1e-5
+  expect distance(actual, expected) < 1e-5
 }
 
 // A slow wave under a steady track has the weights grow far beyond those of any room.
@@ -200,7 +184,7 @@ test "the most weights, at another sample rate, are close to the plain version t
   Take { microphone, track } = any_take(1, 300)
   expected = plain.clean(microphone, track, 44_100, settings.delay, 16_384)
   actual = cleaned(settings, microphone, track)
-  expect peak(List.filled_by(actual.size, i => actual[i] - expected[i])) < 1e-5
+  expect distance(actual, expected) < 1e-5
 }
 
 test "a refused block changes neither the audio nor what comes after" {

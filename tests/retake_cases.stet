@@ -2,9 +2,10 @@
 // song. The bad setting is in finding.tests.
 
 import leakremover { Settings }
-import ./searched { Due, Take }
-import ./session { meets, scaled, silence, silenced, size }
 import /demo/song { sample_rate }
+import /tests/helpers/searched { Due, Take }
+import /tests/helpers/session { meets, size }
+import /tests/helpers/sounds { scaled, silence, silenced }
 
 // The room's strongest echo is at 102, and the song is played 9,000 late.
 const found = Due { lag: 9102, after: 0.0, by: 2.5 }

@@ -2,11 +2,10 @@
 
 import leakremover { Remover, Settings }
 import /demo/song { sample_rate }
+import /tests/helpers/sounds { scaled }
 
 const size = 60 * sample_rate
 const delay = 960
-
-fn scaled(audio: [F32], factor: F32) -> List<F32> { audio.map(sample => sample * factor) }
 
 // Returns whether the last 20 seconds improved by `least` decibels.
 fn improves(name: Str, track: [F32], voice: [F32], leak: [F32], least: F64 = 14.0) -> Bool {

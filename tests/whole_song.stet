@@ -3,9 +3,10 @@
 
 import leakremover { Remover, Settings }
 import random
-import ./plain
-import ./session
 import /demo/song { sample_rate }
+import /tests/helpers/session
+import /tests/helpers/sounds { bits }
+import ./plain
 
 const size = 180 * sample_rate
 const settings = Settings { sample_rate, delay: 2400 }
@@ -28,7 +29,7 @@ fn agrees(recorded: [F32], track: [F32]) -> Bool {
   whole = cleaned_in_blocks(recorded, track, size, size)
   for (smallest, largest) in [(1, 1), (0, 40), (256, 256), (1, 10_000)] {
     audio = cleaned_in_blocks(recorded, track, smallest, largest)
-    if audio.map(sample => sample.bits()) != whole.map(sample => sample.bits()) {
+    if bits(audio) != bits(whole) {
       Console.print("blocks of {smallest} to {largest} samples changed the result")
       return false
     }

@@ -2,6 +2,7 @@
 
 import leakremover { Remover, Settings }
 import /demo/song
+import ./sounds { bits }
 
 // The delay that was in use from a sample on.
 pub data Change { at: Size, delay: Size }
@@ -50,7 +51,7 @@ pub fn Take.worst_gain(self, voice: [F32]) -> F64 {
 
 pub fn Take.is_untouched(self, first: F64, last: F64) -> Bool {
   (start, end) = (@sample_at(first), @sample_at(last))
-  are_same(@recorded[start..end], @cleaned[start..end])
+  bits(@recorded[start..end]) == bits(@cleaned[start..end])
 }
 
 // The strongest echo's lag, and the seconds between which the delay has to be set for it.
@@ -60,7 +61,8 @@ pub data Due { lag: Size, after: F64, by: F64 }
 // untouched until the first.
 pub fn Take.follows(self, name: Str, echoes: [Due]) -> Bool {
   first = @changes.first()?.at else @recorded.size
-  var is_right = @changes.size == echoes.size and are_same(@recorded[..first], @cleaned[..first])
+  var is_right =
+    @changes.size == echoes.size and bits(@recorded[..first]) == bits(@cleaned[..first])
   for i, change in @changes {
     Due { lag, after, by } = echoes.get(i) else break
     (least, most) = (lag - @settings.weights / 4, lag - @settings.weights / 16)
@@ -79,7 +81,7 @@ pub fn Take.keeps(self, name: Str, track: [F32], by: F64) -> Bool {
   is_right = @changes is [Change { at, delay }]
     and delay == @settings.delay
     and at <= @sample_at(by)
-    and are_same(@cleaned, @recorded[..at] + @given_alone(delay, track, 0)[at..])
+    and bits(@cleaned) == bits(@recorded[..at] + @given_alone(delay, track, 0)[at..])
   Console.print(
     "{name}: [{@told()}]" + if is_right { "" } else { " doesn't keep {@settings.delay}" }
   )
@@ -89,7 +91,7 @@ pub fn Take.keeps(self, name: Str, track: [F32], by: F64) -> Bool {
 // Whether the output since the delay last changed is that of a new remover with that delay alone.
 pub fn Take.started_over(self, track: [F32]) -> Bool {
   Change { at, delay } = @changes.last() else return false
-  are_same(@cleaned[at..], @given_alone(delay, track, at))
+  bits(@cleaned[at..]) == bits(@given_alone(delay, track, at))
 }
 
 fn Take.given_alone(self, delay: Size, track: [F32], from: Size) -> List<F32> {
@@ -117,11 +119,7 @@ pub fn Take.agrees(self, track: [F32], block: Size, refused_after: [Int] = []) -
     }
   }
 
-  is_same = are_same(audio, @cleaned) and refusals == refused_after.size
+  is_same = bits(audio) == bits(@cleaned) and refusals == refused_after.size
   Console.print("blocks of {block}, with {refusals} refused, give the same output: {is_same}")
   is_same
-}
-
-pub fn are_same(a: [F32], b: [F32]) -> Bool {
-  a.map(sample => sample.bits()) == b.map(sample => sample.bits())
 }

@@ -1,45 +1,12 @@
 // A minute of the demo's song, for tests that vary how it's sung and how it leaks.
 
 import leakremover { Remover, Settings, WeightCount }
-import math { pi, tau }
+import math { tau }
 import random
 import /demo/song { bar, beat, sample_rate }
 
 pub const size = 60 * sample_rate
 pub const settings = Settings { sample_rate, delay: 2400 }
-
-pub fn scaled(audio: [F32], factor: F64) -> List<F32> { audio.map(sample => sample * F32(factor)) }
-
-pub fn silence(count: Size) -> List<F32> { List.filled(count, F32(0)) }
-
-// The audio with its first `count` samples silenced.
-pub fn silenced(audio: [F32], count: Size) -> List<F32> { silence(count) + audio[count..] }
-
-// It fades in and out over 5 ms.
-pub fn sine(hertz: F64, level: F64, count: Size, rate: Size) -> List<F32> {
-  List.filled_by(count, i => {
-    edge = min(1.0, F64(min(i, count - i)) / (0.005 * F64(rate)))
-    F32(level * edge * (tau * hertz * F64(i) / F64(rate)).sin())
-  })
-}
-
-// Adds white noise with this root mean square.
-pub fn noisy(audio: [F32], level: F64, seed: Int = 5) -> List<F32> {
-  var rng = random.new(seed)
-  audio.map(sample => sample + F32(level * rng.normal()))
-}
-
-// Cuts off all above `hertz`, by a Blackman-windowed sinc of 129 taps that adds no delay.
-pub fn dulled(audio: [F32], hertz: F64, rate: Size = sample_rate) -> List<F32> {
-  width = 2.0 * hertz / F64(rate)
-  taps = List.filled_by(129, lag => {
-    (x, turn) = (pi * F64(lag - 64), tau * F64(lag) / 128.0)
-    sinc = if lag == 64 { width } else { (width * x).sin() / x }
-    song.Echo { lag, gain: F32(sinc * (0.42 - 0.5 * turn.cos() + 0.08 * (2.0 * turn).cos())) }
-  })
-
-  copy song.leak(audio + silence(64), taps, 0)[64..]
-}
 
 // Fills each breath after the introduction by repeating the beat before it, for `length` samples.
 // The breaths on the beats in `kept` are left.
