@@ -6,7 +6,8 @@ import leakremover { Remover, SampleRate, Settings, WeightCount }
 import random
 import /demo/song { Echo, bar, hertz }
 import /tests/helpers/any_song { Song }
-import /tests/helpers/session { meets, mellow }
+import /tests/helpers/demo_song { mellow }
+import /tests/helpers/report { exit_code, meets }
 import /tests/helpers/sounds { pure_note, scaled, silence, silenced }
 
 const draws = 48
@@ -142,5 +143,5 @@ fn main() -> u8 {
   results = List.filled_by(draws, seed => is_learned(seed, demo))
     + List.filled_by(draws, seed => is_spared(seed, demo))
 
-  if results.has(false) { 1 } else { 0 }
+  exit_code(results)
 }

@@ -4,8 +4,10 @@ import leakremover { SampleRate, Settings, WeightCount }
 import random
 import /demo/song { Echo }
 import /tests/helpers/any_song { Song }
-import /tests/helpers/searched { Due, Take }
+import /tests/helpers/demo_song { retake }
+import /tests/helpers/report { exit_code }
 import /tests/helpers/sounds { dulled, noisy, scaled, silence, silenced }
+import /tests/helpers/takes { Due, Take }
 
 // Frames last longest at 25 kHz, and shortest at 48 kHz.
 const rates: List<SampleRate> = [8000, 11_025, 16_000, 22_050, 25_000, 44_100, 48_000, 96_000]
@@ -51,7 +53,7 @@ fn Draw.leak(self, lag: Size) -> List<F32> { song.leak(@track, @room, lag) }
 fn Draw.second(self, sample: Size) -> F64 { F64(sample) / F64(@settings.sample_rate) }
 
 fn Draw.follows(self, what: Str, leak: [F32], echoes: [Due]) -> Bool {
-  Take(@settings, song.record(@voice, leak), @track).follows("{what}, {@name}", echoes)
+  Take(@settings, @track, @voice, leak).follows("{what}, {@name}", echoes)
 }
 
 fn Draw.due(self, lag: Size, from: Size, seconds: F64) -> Due {
@@ -110,7 +112,7 @@ fn is_kept(seed: Int) -> Bool {
   leak[rng.between(16 * rate, leak.size)..].fill(0.0)
   var recorded = song.record(draw.voice, leak)
   interrupt(edit rng, edit recorded, 4 * rate, 3 * rate)
-  found = Take(draw.settings, recorded, draw.track)
+  found = Take.of_recording(draw.settings, draw.track, draw.voice, recorded)
   is_other = found.changes.first()?.delay == max(other - draw.settings.weights / 8, 0)
   due = Due { lag: if is_other { other } else { lag }, after: 0.0, by: 3.0 }
   found.follows("interrupted, {draw.name}", [due])
@@ -141,11 +143,12 @@ fn finds_nothing(seed: Int) -> Bool {
   var recorded = song.record(draw.voice, silence(draw.voice.size))
   interrupt(edit rng, edit recorded, 0, rate)
   for _ in 0..10 { recorded[rng.below(recorded.size)] += F32(rng.normal()) }
-  Take(draw.settings, recorded, draw.track).follows("headphones, {draw.name}", [])
+  Take.of_recording(draw.settings, draw.track, draw.voice, recorded)
+    .follows("headphones, {draw.name}", [])
 }
 
 fn Draw.retake(self, delay: Size, leak: [F32]) -> Take {
-  Take(Settings { ..@settings, delay }, song.record(@voice, leak), @track)
+  Take(Settings { ..@settings, delay }, @track, @voice, leak)
 }
 
 // The echo is anywhere in the first half of the span, and often at one end of that. It may be past
@@ -157,7 +160,7 @@ fn keeps_a_right_delay(seed: Int) -> Bool {
   delay = if rng.chance(0.25) { draw.longest } else { rng.between(1, draw.longest) }
   lag = delay + [0, half - 1, rng.below(half), rng.below(half)][rng.below(4)]
   draw.retake(delay, draw.leak(lag))
-    .keeps("a retake at {lag}, {draw.name}", draw.track, by: draw.second(lag) + 2.0)
+    .keeps("a retake at {lag}, {draw.name}", by: draw.second(lag) + 2.0)
 }
 
 // The delay misses the echo by a sample, covers only the room's reflections, or is anywhere else.
@@ -175,7 +178,7 @@ fn replaces_a_wrong_delay(seed: Int) -> Bool {
   delay = [lag - half, lag + 1, lag + rng.between(1, half), elsewhere][rng.below(4)]
   replaced = draw.retake(delay, draw.leak(lag))
   replaced.follows("a retake from {delay}, {draw.name}", [draw.due(lag, lag, 2.0)])
-    and replaced.started_over(draw.track)
+    and replaced.started_over()
 }
 
 // A second speaker is up to 2 dB weaker than the one that the last take found. It's just outside
@@ -207,7 +210,7 @@ fn Draw.keeps_beside(self, delay: Size, other: Size, weaker: F32, seconds: F64) 
   lag = delay + @settings.weights / 8
   (first, second) = (@leak(lag), @leak(other))
   @retake(delay, List.filled_by(first.size, i => first[i] + weaker * second[i]))
-    .keeps("a retake at {lag}, beside {other}, {@name}", @track, by: @second(lag) + seconds)
+    .keeps("a retake at {lag}, beside {other}, {@name}", by: @second(lag) + seconds)
 }
 
 // A recording whose leak has no treble, or that has none at all. The cut is from 3,400 Hz up to
@@ -237,7 +240,8 @@ fn dull_leak_is_followed(seed: Int) -> Bool {
     delay: if rng.chance(0.5) { lag - weights / 8 } else { 0 },
   }
 
-  Take(settings, draw.dull_recording(edit rng, draw.voice, leak), draw.track)
+  recorded = draw.dull_recording(edit rng, draw.voice, leak)
+  Take.of_recording(settings, draw.track, draw.voice, recorded)
     .follows("dull, from {lag} to {later}, {draw.name}", [
       draw.due(lag, lag, 2.3),
       draw.due(later, jump, 5.0),
@@ -249,7 +253,8 @@ fn finds_nothing_dull(seed: Int) -> Bool {
   draw = Draw(edit rng, seed + 1, 20, has_drums: rng.chance(0.5))
   voice = noisy(draw.voice, if rng.chance(0.5) { 0.003 } else { 0.0 }, seed)
   recorded = draw.dull_recording(edit rng, voice, silence(voice.size))
-  Take(draw.settings, recorded, draw.track).follows("dull, with headphones, {draw.name}", [])
+  Take.of_recording(draw.settings, draw.track, voice, recorded)
+    .follows("dull, with headphones, {draw.name}", [])
 }
 
 fn demo_room(edit rng: random.Rng) -> List<Echo> {
@@ -294,9 +299,8 @@ fn stays_between_equals(seed: Int, chords: [F32], voice: [F32]) -> Bool {
   var rng = random.new(11_000 + seed)
   pair = Pair(edit rng, seed, chords, voice)
   factor = F32(0.89 + 0.23 * rng.float())
-  recorded = song.record(pair.draw.voice, pair.leak(factor, 0, factor))
   hint = if rng.chance(0.8) { max(pair.lags.0 - pair.draw.settings.weights / 8, 0) } else { 0 }
-  changes = Take(Settings { ..pair.draw.settings, delay: hint }, recorded, pair.draw.track).changes
+  changes = pair.draw.retake(hint, pair.leak(factor, 0, factor)).changes
   Console.print("equal speakers at {pair.lags}, {pair.draw.name}: {changes}")
   changes.size <= 1
 }
@@ -332,5 +336,5 @@ fn main() -> u8 {
     else => List.filled_by(48, is_followed) + List.filled_by(16, is_found_without_drums)
   }
 
-  if results.has(false) { 1 } else { 0 }
+  exit_code(results)
 }

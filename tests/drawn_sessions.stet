@@ -3,8 +3,10 @@
 
 import random
 import /demo/song { bar, beat, sample_rate }
-import /tests/helpers/session { Session, filled, meets, ringing, settings, size }
+import /tests/helpers/demo_song { filled, given, leak_of, ringing, size }
+import /tests/helpers/report { exit_code, meets }
 import /tests/helpers/sounds { noisy, scaled, silence, silenced }
+import /tests/helpers/takes { Take }
 
 const draws = 24
 
@@ -14,7 +16,7 @@ fn level(edit rng: random.Rng, lowest: F64, highest: F64) -> F64 {
 }
 
 fn any_leak(edit rng: random.Rng, track: [F32]) -> List<F32> {
-  song.leak(track, song.room(rng.below(1000)), settings.delay)
+  leak_of(track, given.delay, room: rng.below(1000))
 }
 
 // Few breaths or none, at any level from a whisper up, which may swell and sink or ring.
@@ -36,7 +38,7 @@ fn any_singing(edit rng: random.Rng, voice: [F32]) -> List<F32> {
 fn stays_learned(seed: Int, track: [F32], voice: [F32]) -> Bool {
   var rng = random.new(seed)
   leak = scaled(any_leak(edit rng, track), level(edit rng, 0.1, 4.0))
-  sung = Session(track, any_singing(edit rng, voice), leak)
+  sung = Take(given, track, any_singing(edit rng, voice), leak)
   meets("singing {seed}", sung.worst_gain(), 10.0)
 }
 
@@ -80,7 +82,7 @@ fn stays_learned_in_noise(seed: Int, track: [F32], voice: [F32]) -> Bool {
 
   // Pink noise is loudest among the bass's notes, and some of it is learned along with them.
   least = if seed % 3 == 2 { 8.0 } else { 10.0 }
-  meets("noise {seed}", Session(track, heard, leak).worst_gain(), least)
+  meets("noise {seed}", Take(given, track, heard, leak).worst_gain(), least)
 }
 
 // The microphone moves, or the speakers are turned up or down, or they were off until then.
@@ -94,14 +96,14 @@ fn is_learned_again(seed: Int, track: [F32], voice: [F32]) -> Bool {
   }
 
   at = rng.between(10 * sample_rate, 20 * sample_rate)
-  sung = Session(track, scaled(voice, level(edit rng, 0.01, 4.0)), before[..at] + leak[at..])
-  meets("change {seed}", sung.gain(40, 60), 12.0)
+  sung = Take(given, track, scaled(voice, level(edit rng, 0.01, 4.0)), before[..at] + leak[at..])
+  meets("change {seed}", sung.gain(40.0, 60.0), 12.0)
 }
 
 // Leaves out the first samples, so that the remover's frames don't always fall on the beat.
-fn joined_late(skipped: Size, track: [F32], voice: [F32], leak: [F32]) -> Session {
+fn joined_late(skipped: Size, track: [F32], voice: [F32], leak: [F32]) -> Take {
   rest = silence(skipped)
-  Session(track[skipped..] + rest, voice[skipped..] + rest, leak[skipped..] + rest)
+  Take(given, track[skipped..] + rest, voice[skipped..] + rest, leak[skipped..] + rest)
 }
 
 type SmallChange = moving | louder | new_reflection | band_joins | drums_join
@@ -119,7 +121,7 @@ fn small_change_is_learned(seed: Int, band: [F32], voice: [F32]) -> Bool {
     :moving | :louder | :new_reflection => copy band
   }
 
-  late = settings.delay + rng.below(40)
+  late = given.delay + rng.below(40)
   leak = song.leak(track, room, late)
   before = match change {
     :moving => song.leak(track, room, late + rng.between(3, 20) * (2 * rng.below(2) - 1))
@@ -135,7 +137,11 @@ fn small_change_is_learned(seed: Int, band: [F32], voice: [F32]) -> Bool {
   skipped = rng.below(beat)
   changed = joined_late(skipped, track, sung, scaled(before[..at] + leak[at..], factor))
   steady = joined_late(skipped, band, sung, scaled(song.leak(band, room, late), factor))
-  meets("small change {seed}, {change.name}", changed.gain(40, 60), steady.gain(40, 60) - 4.0)
+  meets(
+    "small change {seed}, {change.name}",
+    changed.gain(40.0, 60.0),
+    steady.gain(40.0, 60.0) - 4.0,
+  )
 }
 
 fn main() -> u8 {
@@ -148,5 +154,5 @@ fn main() -> u8 {
       + List.filled_by(draws, seed => is_learned_again(seed, track, voice))
   }
 
-  if results.has(false) { 1 } else { 0 }
+  exit_code(results)
 }

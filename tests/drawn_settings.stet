@@ -4,6 +4,8 @@
 import leakremover { Remover, Settings }
 import random
 import /demo/song
+import /tests/helpers/demo_song { leak_of }
+import /tests/helpers/report { exit_code }
 import /tests/helpers/sounds { bits, scaled }
 import ./plain
 
@@ -51,7 +53,7 @@ fn agrees(seed: Int, band: [F32], voice: [F32]) -> Bool {
   interrupt(edit rng, edit track, 6000, 1e-3)
 
   sung = scaled(voice[start..start + size], rng.float())
-  var recorded = song.record(sung, song.leak(track, song.room(seed), settings.delay))
+  var recorded = song.record(sung, leak_of(track, settings.delay, room: seed))
   if seed >= first_with_offset {
     offset = F32(0.1 * rng.float() - 0.05)
     for edit sample in recorded { sample += offset }
@@ -87,5 +89,5 @@ fn agrees(seed: Int, band: [F32], voice: [F32]) -> Bool {
 fn main() -> u8 {
   band = song.track(4 * song.bar)
   voice = song.voice(4 * song.bar, intro_bars: 1)
-  if List.filled_by(draws, seed => agrees(seed, band, voice)).has(false) { 1 } else { 0 }
+  exit_code(List.filled_by(draws, seed => agrees(seed, band, voice)))
 }

@@ -4,7 +4,7 @@ import leakremover { Remover, SampleRate, Settings, WeightCount }
 import random
 import /demo/song
 import /tests/helpers/any_song { Song }
-import /tests/helpers/session { meets }
+import /tests/helpers/report { exit_code, meets }
 
 const rates: List<SampleRate> = [8000, 16_000, 22_050, 44_100, 48_000, 96_000]
 const songs_per_rate = 4
@@ -60,5 +60,5 @@ fn main() -> u8 {
 
   // The highest rate takes too long for more than one song.
   results.push(measure(24, 192_000).are_enough("song 24 at 192000 Hz"))
-  if results.has(false) { 1 } else { 0 }
+  exit_code(results)
 }

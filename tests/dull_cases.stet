@@ -1,17 +1,11 @@
 // The owner's cases for finding and following a leak with little treble, on a minute of the demo's
 // song.
 
-import leakremover { Settings }
-import /demo/song { sample_rate }
-import /tests/helpers/searched { Due, Take }
-import /tests/helpers/session { meets, size }
+import /demo/song
+import /tests/helpers/demo_song { followed_to, found_by, jumping, leak_of, retake, search, size }
+import /tests/helpers/report { exit_code, meets }
 import /tests/helpers/sounds { dulled, noisy, silence }
-
-const search = Settings { sample_rate, longest_delay: 24_000 }
-const retake = Settings { ..search, delay: 9006 }
-
-// The room's strongest echo is at 102, and the song is played 9,000 late.
-const found = Due { lag: 9102, after: 0.0, by: 2.5 }
+import /tests/helpers/takes { Take }
 
 table Cut           | hertz: F64 | is_of_all: Bool {
   leak_at_3400      | 3400.0     | false
@@ -29,18 +23,17 @@ fn Cut.recording(self, voice: [F32], leak: [F32]) -> List<F32> {
 
 fn is_found_and_followed(cut: Cut, track: [F32], sung: [F32]) -> List<Bool> {
   voice = if cut.is_of_all { dulled(sung, cut.hertz) } else { copy sung }
-  (leak, at) = (song.leak(track, song.room(1), 9000), 20 * sample_rate)
-  jumping = leak[..at] + song.leak(track, song.room(1), 11_000)[at..]
-  recorded = cut.recording(sung, leak)
-  (searched, retaken) = (Take(search, recorded, track), Take(retake, recorded, track))
-  jumped = Take(search, cut.recording(sung, jumping), track)
+  recorded = cut.recording(sung, leak_of(track))
+  searched = Take.of_recording(search, track, voice, recorded)
+  retaken = Take.of_recording(retake, track, voice, recorded)
+  jumped = Take.of_recording(search, track, voice, cut.recording(sung, jumping(track, 11_000)))
   [
-    searched.follows("a search, {cut.name}", [found]),
-    meets("a search", searched.gain(voice, 10.0, 60.0), 18.0),
-    retaken.keeps("a retake, {cut.name}", track, by: 2.5),
-    meets("a retake", retaken.gain(voice, 10.0, 60.0), 18.0),
-    jumped.follows("a jump, {cut.name}", [found, Due { lag: 11_102, after: 20.0, by: 25.0 }]),
-    meets("after the jump", jumped.gain(voice, 35.0, 60.0), 15.0),
+    searched.follows("a search, {cut.name}", [found_by(2.5)]),
+    meets("a search", searched.gain(10.0, 60.0), 18.0),
+    retaken.keeps("a retake, {cut.name}", by: 2.5),
+    meets("a retake", retaken.gain(10.0, 60.0), 18.0),
+    jumped.follows("a jump, {cut.name}", [found_by(2.5), followed_to(11_000)]),
+    meets("after the jump", jumped.gain(35.0, 60.0), 15.0),
   ]
 }
 
@@ -49,7 +42,9 @@ fn main() -> u8 {
   eager = noisy(song.voice(size, intro_bars: 0), 0.003)
   no_leak = Cut.recording_at_3400.recording(eager, silence(size))
   results = Cut.all.flat_map(cut => is_found_and_followed(cut, track, voice))
-    + [search, retake].map(settings => Take(settings, no_leak, track).follows("no leak", []))
+    + [search, retake].map(
+      settings => Take.of_recording(settings, track, eager, no_leak).follows("no leak", [])
+    )
 
-  if results.has(false) { 1 } else { 0 }
+  exit_code(results)
 }

@@ -4,35 +4,18 @@ import leakremover { Remover, Settings, max_sample }
 import sim
 import tasks
 import /tests/helpers/sounds { bits, echoed, noise, silence }
+import /tests/helpers/takes { Take, cleaned }
 
 const rate = 8000
 const searching = Settings { sample_rate: rate, longest_delay: 600, weights: 64 }
 
-// The delay that was in use from a sample on.
-data Change { at: Size, delay: Size }
-
-data Run { audio: List<F32>, changes: List<Change> }
-
-fn by_samples(microphone: [F32], track: [F32], settings: Settings = searching) -> Run {
-  var remover = Remover.new(settings), audio = copy microphone, changes = List<Change>()
-  for i in 0..audio.size {
-    remover.clean(edit audio[i..i + 1], track[i..i + 1])
-    if remover.delay() is some(delay) and delay != changes.last()?.delay {
-      changes.push(Change { at: i + 1, delay })
-    }
-  }
-
-  Run { audio, changes }
-}
-
-fn cleaned(settings: Settings, microphone: [F32], track: [F32]) -> List<F32> {
-  var remover = Remover.new(settings), audio = copy microphone
-  remover.clean(edit audio, track)
-  audio
+// These recordings are an echo alone, with no voice or hiss.
+fn unsung(settings: Settings, microphone: [F32], track: [F32]) -> Take {
+  Take.of_recording(settings, track, silence(track.size), microphone)
 }
 
 // The echo is at one lag for a second and a half, and then at another.
-fn jumping(track: [F32], first: Int, second: Int) -> List<F32> {
+fn two_lags(track: [F32], first: Int, second: Int) -> List<F32> {
   echoed(track, [(first, 0.5)])[..12_000] + echoed(track, [(second, 0.5)])[12_000..]
 }
 
@@ -71,8 +54,8 @@ test "a remover that's given a delay alone answers with it, wherever the echo is
 test "it's untouched until a delay is set, and then as from a new remover with that delay" {
   (first, second) = each((3, 600), (500, 20), (31, 3), (100, 300))
   track = noise(1, 42_000)
-  microphone = jumping(track, first, second)
-  Run { audio, changes } = by_samples(microphone, track)
+  microphone = two_lags(track, first, second)
+  Take { output: audio, changes, .. } = unsung(searching, microphone, track)
   expect changes.map(change => change.delay) == [max(first - 8, 0), max(second - 8, 0)]
 
   var expected = copy microphone[..changes[0].at]
@@ -113,7 +96,7 @@ test "a retake whose delay is right is untouched until that's found, and has lea
   (delay, lag) = each((1, 1), (23, 54), (24, 30), (569, 600))
   (retake, track) = (Settings { ..searching, delay }, noise(1, 2 * rate))
   microphone = echoed(track, [(lag, 0.5)])
-  Run { audio, changes } = by_samples(microphone, track, retake)
+  Take { output: audio, changes, .. } = unsung(retake, microphone, track)
   expect changes.map(change => change.delay) == [delay]
 
   alone = cleaned(Settings { ..retake, longest_delay: none }, microphone, track)
@@ -126,8 +109,8 @@ test "a retake whose delay is right is untouched until that's found, and has lea
 test "a retake whose delay is wrong gives just what a search alone does" {
   (delay, lag) = each((5, 4), (5, 37), (300, 3), (300, 299))
   (retake, track) = (Settings { ..searching, delay }, noise(1, 42_000))
-  microphone = jumping(track, lag, delay + 30)
-  expected = by_samples(microphone, track)
-  expect by_samples(microphone, track, retake).changes == expected.changes
-  expect bits(cleaned(retake, microphone, track)) == bits(expected.audio)
+  microphone = two_lags(track, lag, delay + 30)
+  expected = unsung(searching, microphone, track)
+  expect unsung(retake, microphone, track).changes == expected.changes
+  expect bits(cleaned(retake, microphone, track)) == bits(expected.output)
 }

@@ -2,31 +2,21 @@
 
 import leakremover { Settings }
 import /demo/song { sample_rate }
-import /tests/helpers/searched { Due, Take }
-import /tests/helpers/session { meets, size }
+import /tests/helpers/demo_song { followed_to, found_by, jumping, leak_of, search, size }
+import /tests/helpers/report { exit_code, meets }
 import /tests/helpers/sounds { pure_note, raised, scaled, silence, silenced }
-
-const settings = Settings { sample_rate, longest_delay: 24_000 }
-
-// The lag of the room's strongest echo.
-const direct = 102
-
-fn leak_of(track: [F32], late: Size = 9000) -> List<F32> { song.leak(track, song.room(1), late) }
-
-fn found_by(second: F64, late: Size = 9000) -> Due {
-  Due { lag: late + direct, after: 0.0, by: second }
-}
+import /tests/helpers/takes { Take }
 
 fn any_lateness(track: [F32], voice: [F32], late: Size) -> List<Bool> {
-  recorded = song.record(voice, leak_of(track, late))
-  (name, found) = ("{late} late", Take(settings, recorded, track))
+  leak = leak_of(track, late)
+  (name, found) = ("{late} late", Take(search, track, voice, leak))
   answer = found.changes.first()?.delay else return [false]
-  given = Take(Settings { sample_rate, delay: answer }, recorded, track)
+  alone = Take(Settings { sample_rate, delay: answer }, track, voice, leak)
   [
     found.follows(name, [found_by(2.5, late)]),
-    meets("{name}, from 5 to 15 s", found.gain(voice, 5.0, 15.0), 13.0),
-    meets("{name}, from 10 s", found.gain(voice, 10.0, 60.0), 15.5),
-    meets("{name}, given that answer", given.gain(voice, 10.0, 60.0), 15.5),
+    meets("{name}, from 5 to 15 s", found.gain(5.0, 15.0), 13.0),
+    meets("{name}, from 10 s", found.gain(10.0, 60.0), 15.5),
+    meets("{name}, given that answer", alone.gain(10.0, 60.0), 15.5),
   ]
 }
 
@@ -40,19 +30,14 @@ fn is_found(
   by: F64,
   span: (F64, F64, F64) = (20.0, 60.0, 14.0),
 ) -> Bool {
-  found = Take(settings, song.record(voice, leak), track)
-  found.follows(name, [found_by(by)]) and meets(name, found.gain(voice, span.0, span.1), span.2)
-}
-
-fn jumped(track: [F32], late: Size) -> List<F32> {
-  leak_of(track)[..20 * sample_rate] + leak_of(track, late)[20 * sample_rate..]
+  found = Take(search, track, voice, leak)
+  found.follows(name, [found_by(by)]) and meets(name, found.gain(span.0, span.1), span.2)
 }
 
 fn is_followed(track: [F32], voice: [F32], late: Size) -> Bool {
-  (name, found) =
-    ("a jump to {late}", Take(settings, song.record(voice, jumped(track, late)), track))
-  found.follows(name, [found_by(2.5), Due { lag: late + direct, after: 20.0, by: 25.0 }])
-    and meets(name, found.gain(voice, 35.0, 60.0), 12.0)
+  (name, found) = ("a jump to {late}", Take(search, track, voice, jumping(track, late)))
+  found.follows(name, [found_by(2.5), followed_to(late)])
+    and meets(name, found.gain(35.0, 60.0), 12.0)
 }
 
 fn is_kept(band: [F32], voice: [F32]) -> List<Bool> {
@@ -60,12 +45,12 @@ fn is_kept(band: [F32], voice: [F32]) -> List<Bool> {
   track[30 * sample_rate..35 * sample_rate].fill(0.0)
   var recorded = song.record(voice, leak_of(track))
   recorded[20 * sample_rate..25 * sample_rate].fill(0.0)
-  found = Take(settings, recorded, track)
+  found = Take.of_recording(search, track, voice, recorded)
   [
     found.follows("muting and a pause", [found_by(2.5)]),
     found.is_untouched(30.6, 35.0),
-    meets("after muting", found.gain(voice, 25.0, 30.0), 14.0),
-    meets("after the pause", found.gain(voice, 36.0, 60.0), 14.0),
+    meets("after muting", found.gain(25.0, 30.0), 14.0),
+    meets("after the pause", found.gain(36.0, 60.0), 14.0),
   ]
 }
 
@@ -75,7 +60,7 @@ fn main() -> u8 {
   leak = leak_of(track)
   tuned = pure_note(440.0, 0.2, 3 * sample_rate, sample_rate) + silence(sample_rate) + track
   waiting = silence(4 * sample_rate) + voice
-  single = Take(settings, song.record(voice, jumped(track, 11_000)), track)
+  single = Take(search, track, voice, jumping(track, 11_000))
 
   results = [0, 9000, 23_000].flat_map(late => any_lateness(track, voice, late))
     + is_kept(track, voice)
@@ -89,8 +74,8 @@ fn main() -> u8 {
         2.5,
       ),
       is_found("no introduction", track, eager, leak, 2.5),
-      Take(settings, song.record(voice, silence(size)), track).follows("headphones", []),
-      Take(settings, song.record(eager, silence(size)), track).follows("and no introduction", []),
+      Take(search, track, voice, silence(size)).follows("headphones", []),
+      Take(search, track, eager, silence(size)).follows("and no introduction", []),
       is_found(
         "a late speaker",
         track,
@@ -110,10 +95,10 @@ fn main() -> u8 {
       is_found("no drums", chords, voice, leak_of(chords), 10.0),
       is_followed(track, voice, 11_000),
       is_followed(track, voice, 8000),
-      single.agrees(track, 256),
-      single.agrees(track, size),
-      single.agrees(track, 256, refused_after: [10, 3900]),
+      single.agrees(256),
+      single.agrees(size),
+      single.agrees(256, refused_after: [10, 3900]),
     ]
 
-  if results.has(false) { 1 } else { 0 }
+  exit_code(results)
 }

@@ -1,23 +1,12 @@
 // The demo's song with a search: what mustn't pass for an echo, and the rules that held before.
 
-import leakremover { Settings }
 import math { tau }
 import /demo/song { bar, beat, sample_rate }
-import /tests/helpers/searched { Due, Take }
-import /tests/helpers/session { meets, size }
-import /tests/helpers/sounds { dulled, pure_note, scaled, silence }
+import /tests/helpers/demo_song { filled, found_by, leak_of, mellow, ringing, search, size }
+import /tests/helpers/report { exit_code, meets }
+import /tests/helpers/sounds { distance, dulled, pure_note, scaled, silence }
+import /tests/helpers/takes { Take }
 import ./plain
-
-const settings = Settings { sample_rate, longest_delay: 24_000 }
-
-// The room's strongest echo is at 102, and the song is played 9,000 late.
-const found = Due { lag: 9102, after: 0.0, by: 2.2 }
-
-fn leak_of(track: [F32], late: Size = 9000) -> List<F32> { song.leak(track, song.room(1), late) }
-
-fn searched(voice: [F32], leak: [F32], track: [F32]) -> Take {
-  Take(settings, song.record(voice, leak), track)
-}
 
 // A voice that's exactly in tune and in step with the lowest note of each chord, 9,000 samples
 // late.
@@ -37,13 +26,13 @@ fn in_step(harmonics: Int) -> List<F32> {
 fn voices_are_not_echoes(track: [F32]) -> List<Bool> {
   sung = song.voice(size, intro_bars: 0)
   voices = [
-    ("a ballad", session.mellow(1)),
-    ("a voice that rings on", session.ringing(sung)),
+    ("a ballad", mellow(1)),
+    ("a voice that rings on", ringing(sung)),
     ("a pure note in step", in_step(1)),
     ("a rich note in step", in_step(8)),
   ]
 
-  voices.map(((name, voice)) => searched(voice, silence(size), track).follows(name, []))
+  voices.map(((name, voice)) => Take(search, track, voice, silence(size)).follows(name, []))
 }
 
 // The chords repeat after a beat of 28,800 samples, so the later ones also fit a lag that's in
@@ -51,18 +40,19 @@ fn voices_are_not_echoes(track: [F32]) -> List<Bool> {
 fn later_echoes_are_ignored(track: [F32], voice: [F32], late: Size) -> Bool {
   half = size / 2
   jumped = leak_of(track)[..half] + leak_of(track, late)[half..]
-  searched(voice, leak_of(track, late), track).follows("{late} late", [])
-    and searched(voice, jumped, track).follows("a jump to {late}", [found])
+  Take(search, track, voice, leak_of(track, late)).follows("{late} late", [])
+    and Take(search, track, voice, jumped).follows("a jump to {late}", [found_by(2.2)])
 }
 
 // Without its treble, such an echo has less to show that its drums don't fit.
 fn later_dull_echo_is_ignored(track: [F32], voice: [F32], late: Size) -> Bool {
-  searched(voice, dulled(leak_of(track, late), 3400.0), track).follows("dull, {late} late", [])
+  Take(search, track, voice, dulled(leak_of(track, late), 3400.0)).follows("dull, {late} late", [])
 }
 
 fn a_steady_tone_moves_nothing(band: [F32], voice: [F32], hertz: F64) -> Bool {
   track = band[..4 * bar] + pure_note(hertz, 0.2, size - 4 * bar, sample_rate)
-  searched(voice, leak_of(track), track).follows("a tone of {hertz} Hz after the band", [found])
+  Take(search, track, voice, leak_of(track))
+    .follows("a tone of {hertz} Hz after the band", [found_by(2.2)])
 }
 
 // Each stretch between two changes of the delay is close to a plain filter's, at that delay.
@@ -70,14 +60,12 @@ fn is_close_to_plain(track: [F32], voice: [F32]) -> Bool {
   jumps = leak_of(track)[..size / 3]
     + leak_of(track, 0)[size / 3..size * 2 / 3]
     + leak_of(track, 23_000)[size * 2 / 3..]
-  Take { recorded, cleaned, changes, .. } = searched(voice, jumps, track)
+  Take { recorded, output, changes, .. } = Take(search, track, voice, jumps)
   var furthest = F32(0)
   for i, change in changes {
     (start, end) = (change.at, changes.get(i + 1)?.at else size)
     expected = plain.clean(recorded[start..end], track[start..end], sample_rate, change.delay, 768)
-    for at, sample in expected {
-      furthest = max(furthest, (sample - cleaned[start + at]).abs())
-    }
+    furthest = max(furthest, distance(output[start..end], expected))
   }
 
   Console.print("with {changes}, no sample is more than {furthest} from the plain version's")
@@ -85,14 +73,14 @@ fn is_close_to_plain(track: [F32], voice: [F32]) -> Bool {
 }
 
 fn lasts_through_a_phrase(name: Str, track: [F32], voice: [F32], leak: [F32], least: F64) -> Bool {
-  cleaned = searched(voice, leak, track)
-  cleaned.follows(name, [found]) and meets(name, cleaned.worst_gain(voice), least)
+  sung = Take(search, track, voice, leak)
+  sung.follows(name, [found_by(2.2)]) and meets(name, sung.worst_gain(), least)
 }
 
 fn main() -> u8 {
   (track, chords) = (song.track(size), song.track(size, has_drums: false))
   (voice, leak) = (song.voice(size, intro_bars: 2), leak_of(track))
-  unbroken = session.filled(voice, [])
+  unbroken = filled(voice, [])
   results = voices_are_not_echoes(track)
     + voices_are_not_echoes(chords)
     + [23_899, 26_000, 30_000, 45_000].map(late => later_echoes_are_ignored(track, voice, late))
@@ -102,9 +90,9 @@ fn main() -> u8 {
       is_close_to_plain(track, voice),
       lasts_through_a_phrase("an unbroken phrase", track, unbroken, leak, 12.0),
       lasts_through_a_phrase("a loud one", track, scaled(unbroken, 4.0), leak, 12.0),
-      lasts_through_a_phrase("a ballad", track, session.mellow(3), leak, 12.0),
+      lasts_through_a_phrase("a ballad", track, mellow(3), leak, 12.0),
       lasts_through_a_phrase("a faint leak", track, unbroken, scaled(leak, 0.1), 10.0),
     ]
 
-  if results.has(false) { 1 } else { 0 }
+  exit_code(results)
 }

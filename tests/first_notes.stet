@@ -4,7 +4,7 @@ import leakremover { Remover, Settings, WeightCount }
 import math { tau }
 import random
 import /demo/song { bar, beat, sample_rate }
-import /tests/helpers/session { meets }
+import /tests/helpers/report { exit_code, meets }
 import /tests/helpers/sounds { scaled, silence }
 
 // Two bars of introduction, and two phrases.
@@ -83,5 +83,5 @@ fn main() -> u8 {
   ]
 
   drawn = List.filled_by(draws, seed => does_as_well(seed, direct))
-  if (results + drawn).has(false) { 1 } else { 0 }
+  exit_code(results + drawn)
 }

@@ -5,7 +5,8 @@ import leakremover { Remover, Settings }
 import math { tau }
 import random
 import /demo/song { bar, sample_rate }
-import /tests/helpers/session { meets }
+import /tests/helpers/demo_song { leak_of }
+import /tests/helpers/report { exit_code, meets }
 import /tests/helpers/sounds { peak }
 
 const settings = Settings { sample_rate, delay: 2400 }
@@ -43,7 +44,7 @@ fn Hum.samples(self, level: F64) -> List<F32> {
 fn Song.survives(self, hum: Hum) -> Bool {
   track = hum.samples(hum.played) + @track
   voice = hum.samples(hum.heard) + @voice
-  recorded = song.record(voice, song.leak(track, song.room(1), settings.delay))
+  recorded = song.record(voice, leak_of(track, settings.delay))
   var remover = Remover.new(settings), audio = copy recorded
   remover.clean(edit audio, track)
 
@@ -64,5 +65,5 @@ fn main() -> u8 {
   ]
 
   drawn = List.filled_by(draws, seed => sung.survives(Hum.draw(seed)))
-  if (results + drawn).has(false) { 1 } else { 0 }
+  exit_code(results + drawn)
 }

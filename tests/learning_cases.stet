@@ -3,21 +3,19 @@
 
 import leakremover { Settings }
 import /demo/song { bar, sample_rate }
-import /tests/helpers/searched { Take }
-import /tests/helpers/session { filled, meets, size }
+import /tests/helpers/demo_song { filled, jumping, leak_of, search, size }
+import /tests/helpers/report { exit_code, meets }
 import /tests/helpers/sounds { noisy, scaled, silenced }
+import /tests/helpers/takes { Take }
 
-const ways = [
-  ("a delay alone", Settings { sample_rate, delay: 9006 }),
-  ("a search", Settings { sample_rate, longest_delay: 24_000 }),
-]
+const ways = [("a delay alone", Settings { sample_rate, delay: 9006 }), ("a search", search)]
 
 // The noise counts as part of the voice, and is 35 dB under it.
 fn lasts_through_noise(name: Str, track: [F32], sung: [F32]) -> List<Bool> {
   voice = noisy(sung, 0.003)
-  recorded = song.record(voice, scaled(song.leak(track, song.room(1), 9000), 0.1))
+  leak = scaled(leak_of(track), 0.1)
   ways.map(((way, settings)) => {
-    meets("{name}, with {way}", Take(settings, recorded, track).worst_gain(voice), 10.0)
+    meets("{name}, with {way}", Take(settings, track, voice, leak).worst_gain(), 10.0)
   })
 }
 
@@ -25,16 +23,14 @@ fn lasts_through_noise(name: Str, track: [F32], sung: [F32]) -> List<Bool> {
 data Goal { from: F64, least: F64 }
 
 fn is_learned(name: Str, track: [F32], voice: [F32], leak: [F32], goal: Goal) -> List<Bool> {
-  recorded = song.record(voice, leak)
   ways.map(((way, settings)) => {
-    gain = Take(settings, recorded, track).gain(voice, goal.from, 60.0)
+    gain = Take(settings, track, voice, leak).gain(goal.from, 60.0)
     meets("{name}, with {way}", gain, goal.least)
   })
 }
 
 fn learns_a_move(track: [F32], voice: [F32], seed: Int, late: Size) -> List<Bool> {
-  (room, at) = (song.room(seed), 20 * sample_rate)
-  leak = song.leak(track, room, 9000)[..at] + song.leak(track, room, late)[at..]
+  leak = jumping(track, late, room: seed)
   is_learned("a move to {late} in room {seed}", track, voice, leak, Goal {
     from: 40.0,
     least: 13.0,
@@ -44,7 +40,7 @@ fn learns_a_move(track: [F32], voice: [F32], seed: Int, late: Size) -> List<Bool
 // The bass plays four bars alone, and the whole band two more, before the singer comes in.
 fn learns_the_band(band: [F32], sung: [F32], seed: Int) -> List<Bool> {
   (track, voice) = (song.bass(4 * bar) + band[4 * bar..], silenced(sung, 6 * bar))
-  leak = song.leak(track, song.room(seed), 9000)
+  leak = leak_of(track, room: seed)
   is_learned("bass alone in room {seed}", track, voice, leak, Goal { from: 30.0, least: 14.0 })
 }
 
@@ -56,5 +52,5 @@ fn main() -> u8 {
     + moves.flat_map(((seed, late)) => learns_a_move(track, voice, seed, late))
     + [1, 2, 3].flat_map(seed => learns_the_band(track, voice, seed))
 
-  if results.has(false) { 1 } else { 0 }
+  exit_code(results)
 }

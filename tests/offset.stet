@@ -3,8 +3,10 @@
 import leakremover { Remover, Settings }
 import random
 import /demo/song { beat, sample_rate }
-import /tests/helpers/session { Session, meets, settings, size }
+import /tests/helpers/demo_song { given, leak_of, size }
+import /tests/helpers/report { exit_code, meets }
 import /tests/helpers/sounds { raised, scaled }
+import /tests/helpers/takes { Take }
 
 const draws = 36
 const drawn_size = 24 * sample_rate
@@ -13,10 +15,10 @@ const stretch = 2 * sample_rate
 // What happens in a drawn session. With headphones, there's no more leak.
 type Event = nothing | muting | muted_start | pause | headphones | moving
 
-data Take { track: List<F32>, voice: List<F32>, leak: List<F32>, delay: Size, muted: (Int, Int) }
+data Session { track: List<F32>, voice: List<F32>, leak: List<F32>, delay: Size, muted: (Int, Int) }
 
 // The singer comes in after one to eight beats. `sung` has no introduction.
-fn Take.draw(edit rng: random.Rng, event: Event, band: [F32], sung: [F32]) -> Take {
+fn Session.draw(edit rng: random.Rng, event: Event, band: [F32], sung: [F32]) -> Session {
   var track = copy band[..drawn_size]
   var voice = scaled(sung[..drawn_size], 4.0 * 0.01.pow(rng.float()))
   voice[..rng.between(1, 8) * beat].fill(0.0)
@@ -25,10 +27,10 @@ fn Take.draw(edit rng: random.Rng, event: Event, band: [F32], sung: [F32]) -> Ta
   if event is :pause { track[at..at + length].fill(0.0) }
 
   delay = if rng.chance(0.3) { rng.below(24) } else { rng.below(5000) }
-  var leak = song.leak(track, song.room(rng.below(1000)), delay)
+  var leak = leak_of(track, delay, room: rng.below(1000))
   if event is :headphones { leak[at..].fill(0.0) }
   if event is :moving {
-    leak = leak[..at] + song.leak(track, song.room(rng.below(1000)), delay)[at..]
+    leak = leak[..at] + leak_of(track, delay, room: rng.below(1000))[at..]
   }
 
   muted = match event {
@@ -37,12 +39,12 @@ fn Take.draw(edit rng: random.Rng, event: Event, band: [F32], sung: [F32]) -> Ta
     else => (0, 0)
   }
 
-  Take { track, voice, leak: scaled(leak, 2.0 * 0.02.pow(rng.float())), delay, muted }
+  Session { track, voice, leak: scaled(leak, 2.0 * 0.02.pow(rng.float())), delay, muted }
 }
 
 // For each stretch, the power of what the output has besides the voice and the offset. So it also
 // counts against the output if any of the offset is taken out.
-fn Take.unwanted(self, offset: F64) -> List<F64> {
+fn Session.unwanted(self, offset: F64) -> List<F64> {
   var voice = raised(@voice, offset), audio = song.record(voice, @leak)
   voice[@muted.0..@muted.1].fill(0.0)
   audio[@muted.0..@muted.1].fill(0.0)
@@ -59,7 +61,7 @@ fn Take.unwanted(self, offset: F64) -> List<F64> {
 fn costs_little(seed: Int, band: [F32], sung: [F32]) -> Bool {
   var rng = random.new(seed)
   event = Event.all[seed % Event.all.size]
-  drawn = Take.draw(edit rng, event, band, sung)
+  drawn = Session.draw(edit rng, event, band, sung)
   level = if rng.chance(0.5) { 0.05 } else { 0.05 * 0.002.pow(rng.float()) }
   offset = if rng.chance(0.5) { level } else { -level }
 
@@ -72,17 +74,17 @@ fn costs_little(seed: Int, band: [F32], sung: [F32]) -> Bool {
 fn main() -> u8 {
   track = song.track(size)
   voice = song.voice(size, intro_bars: 2)
-  leak = song.leak(track, song.room(1), settings.delay)
+  leak = leak_of(track, given.delay)
 
   // An offset counts as part of the voice.
   (small, large) = (raised(voice, 0.003), raised(voice, -0.05))
   results = [
-    meets("an offset of 0.003", Session(track, small, leak).gain(10, 60), 15.7),
-    meets("an offset of -0.05", Session(track, large, leak).gain(10, 60), 15.7),
-    meets("a faint leak", Session(track, small, scaled(leak, 0.1)).gain(10, 60), 14.0),
+    meets("an offset of 0.003", Take(given, track, small, leak).gain(10.0, 60.0), 15.7),
+    meets("an offset of -0.05", Take(given, track, large, leak).gain(10.0, 60.0), 15.7),
+    meets("a faint leak", Take(given, track, small, scaled(leak, 0.1)).gain(10.0, 60.0), 14.0),
   ]
 
   sung = song.voice(drawn_size, intro_bars: 0)
   drawn = List.filled_by(draws, seed => costs_little(seed, track, sung))
-  if (results + drawn).has(false) { 1 } else { 0 }
+  exit_code(results + drawn)
 }

@@ -4,6 +4,7 @@
 
 import leakremover { Remover, Settings }
 import /demo/song
+import /tests/helpers/report { exit_code }
 import /tests/helpers/sounds { echoed, noise, silence, tone }
 
 const rate = 8000
@@ -80,5 +81,5 @@ fn main() -> u8 {
     }
   }
 
-  if results.has(false) { 1 } else { 0 }
+  exit_code(results)
 }

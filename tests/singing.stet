@@ -1,30 +1,25 @@
 // Measures how much of the leak goes, and how well the voice survives, in several kinds of session.
 
-import leakremover { Remover, Settings }
+import leakremover { Settings }
 import /demo/song { sample_rate }
+import /tests/helpers/demo_song { leak_of, size }
+import /tests/helpers/report { exit_code, meets }
 import /tests/helpers/sounds { scaled }
+import /tests/helpers/takes { Take }
 
-const size = 60 * sample_rate
 const delay = 960
 
 // Returns whether the last 20 seconds improved by `least` decibels.
 fn improves(name: Str, track: [F32], voice: [F32], leak: [F32], least: F64 = 14.0) -> Bool {
-  recorded = song.record(voice, leak)
-  var remover = Remover.new(Settings { sample_rate, delay }), audio = copy recorded
-  remover.clean(edit audio, track)
-
-  start = size - 20 * sample_rate
-  decibels = song.improvement(voice[start..], recorded[start..], audio[start..])
-  Console.print("{name}: {decibels.to_fixed(1)} dB, and at least {least} is needed")
-  decibels >= least
+  meets(name, Take(Settings { sample_rate, delay }, track, voice, leak).gain(40.0, 60.0), least)
 }
 
 fn main() -> u8 {
   track = song.track(size)
   voice = song.voice(size, intro_bars: 2)
-  leak = song.leak(track, song.room(1), delay)
+  leak = leak_of(track, delay)
   moved_at = 10 * sample_rate
-  moved = song.leak(track, song.room(2), delay)[..moved_at] + leak[moved_at..]
+  moved = leak_of(track, delay, room: 2)[..moved_at] + leak[moved_at..]
 
   // The band all but stops for 15 seconds, and comes back in the middle of a phrase.
   var hushed = copy track
@@ -43,8 +38,8 @@ fn main() -> u8 {
     improves("a quiet track", scaled(track, 0.05), voice, scaled(leak, 0.05), least: 12.0),
     improves("no introduction", track, song.voice(size, intro_bars: 0), leak),
     improves("a microphone that was moved", track, voice, moved),
-    improves("an unaccompanied verse", hushed, voice, song.leak(hushed, song.room(1), delay)),
+    improves("an unaccompanied verse", hushed, voice, leak_of(hushed, delay)),
   ]
 
-  if results.has(false) { 1 } else { 0 }
+  exit_code(results)
 }

@@ -4,7 +4,8 @@
 import leakremover { Remover, Settings }
 import random
 import /demo/song { sample_rate }
-import /tests/helpers/session
+import /tests/helpers/demo_song { filled, leak_of }
+import /tests/helpers/report { exit_code }
 import /tests/helpers/sounds { bits }
 import ./plain
 
@@ -57,14 +58,14 @@ fn agrees(recorded: [F32], track: [F32]) -> Bool {
 fn main() -> u8 {
   track = song.track(size)
   voice = song.voice(size, intro_bars: 2)
-  leak = song.leak(track, song.room(1), settings.delay)
+  leak = leak_of(track, settings.delay)
   (away, back) = (20 * sample_rate, 100 * sample_rate)
-  moved = leak[..away] + song.leak(track, song.room(2), settings.delay)[away..back] + leak[back..]
+  moved = leak[..away] + leak_of(track, settings.delay, room: 2)[away..back] + leak[back..]
 
   results = [
     agrees(song.record(voice, leak), track),
-    agrees(song.record(session.filled(voice, [31, 55, 79]), moved), track),
+    agrees(song.record(filled(voice, [31, 55, 79]), moved), track),
   ]
 
-  if results.has(false) { 1 } else { 0 }
+  exit_code(results)
 }

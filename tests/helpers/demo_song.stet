@@ -1,12 +1,39 @@
 // A minute of the demo's song, for tests that vary how it's sung and how it leaks.
 
-import leakremover { Remover, Settings, WeightCount }
+import leakremover { Settings }
 import math { tau }
 import random
 import /demo/song { bar, beat, sample_rate }
+import ./takes { Due }
 
 pub const size = 60 * sample_rate
-pub const settings = Settings { sample_rate, delay: 2400 }
+
+pub const given = Settings { sample_rate, delay: 2400 }
+pub const search = Settings { sample_rate, longest_delay: 24_000 }
+
+// Unless a test says otherwise, a song that's searched is played this many samples late, in the
+// demo's room. The strongest echo is then at `usual_late + direct`, and a retake's delay is right.
+const usual_late = 9000
+const direct = 102
+pub const retake = Settings { ..search, delay: 9006 }
+
+pub fn leak_of(track: [F32], late: Size = usual_late, room: Int = 1) -> List<F32> {
+  song.leak(track, song.room(room), late)
+}
+
+// The delay has to be set for `leak_of(track, late)` by this second.
+pub fn found_by(second: F64, late: Size = usual_late) -> Due {
+  Due { lag: late + direct, after: 0.0, by: second }
+}
+
+// The usual leak for 20 seconds, and from then on that of a track that's played `late`.
+pub fn jumping(track: [F32], late: Size, room: Int = 1) -> List<F32> {
+  at = 20 * sample_rate
+  leak_of(track, usual_late, room)[..at] + leak_of(track, late, room)[at..]
+}
+
+// That jump has to be followed within five seconds.
+pub fn followed_to(late: Size) -> Due { Due { lag: late + direct, after: 20.0, by: 25.0 } }
 
 // Fills each breath after the introduction by repeating the beat before it, for `length` samples.
 // The breaths on the beats in `kept` are left.
@@ -50,31 +77,4 @@ pub fn mellow(seed: Int) -> List<F32> {
   }
 
   audio
-}
-
-pub data Session { voice: List<F32>, recorded: List<F32>, cleaned: List<F32> }
-
-pub fn Session.new(track: [F32], voice: [F32], leak: [F32], weights: WeightCount = 768) -> Session {
-  recorded = song.record(voice, leak)
-  var remover = Remover.new(Settings { ..settings, weights }), cleaned = copy recorded
-  remover.clean(edit cleaned, track)
-  Session { voice, recorded, cleaned }
-}
-
-// The decibels gained from the second `first` up to the second `last`.
-pub fn Session.gain(self, first: Int, last: Int) -> F64 {
-  (start, end) = (first * sample_rate, last * sample_rate)
-  song.improvement(@voice[start..end], @recorded[start..end], @cleaned[start..end])
-}
-
-// The gain in the worst five-second stretch after the first ten seconds.
-pub fn Session.worst_gain(self) -> F64 {
-  var worst = F64.infinity()
-  for second in 10..60 by 5 { worst = min(worst, @gain(second, second + 5)) }
-  worst
-}
-
-pub fn meets(name: Str, decibels: F64, least: F64) -> Bool {
-  Console.print("{name}: {decibels.to_fixed(1)} dB, and at least {least.to_fixed(1)} is needed")
-  decibels >= least
 }
