@@ -2,20 +2,21 @@
 // teach the room. And however soon the singer comes in, a phrase isn't taken for such a leak. One
 // rule without the other would be easy to meet.
 
-import leakremover { Remover, SampleRate, Settings, WeightCount }
+import leakremover { SampleRate, Settings, WeightCount }
 import random
 import /demo/song { Echo, bar, hertz }
 import /tests/helpers/any_song { Song }
 import /tests/helpers/demo_song { mellow }
 import /tests/helpers/report { exit_code, meets }
 import /tests/helpers/sounds { pure_note, scaled, silence, silenced }
+import /tests/helpers/takes { Take, cleaned }
 
 const draws = 48
 const seconds = 16
 
 // A song from the start of a bar, with singing all through it. `notes` are those of its first
 // chord.
-data Take {
+data Performance {
   settings: Settings,
   band: List<F32>,
   voice: List<F32>,
@@ -25,7 +26,7 @@ data Take {
 
 data Demo { track: List<F32>, voice: List<F32> }
 
-fn Take.draw(edit rng: random.Rng, demo: Demo, is_demo: Bool) -> Take {
+fn Performance.draw(edit rng: random.Rng, demo: Demo, is_demo: Bool) -> Performance {
   rate = SampleRate(if is_demo { song.sample_rate } else { [8000, 16_000, 44_100][rng.below(3)] })
   settings = Settings {
     sample_rate: rate,
@@ -39,12 +40,12 @@ fn Take.draw(edit rng: random.Rng, demo: Demo, is_demo: Bool) -> Take {
     chord = rng.below(song.chords.size)
     (start, end) = (chord * bar, chord * bar + count)
     (band, voice) = (demo.track[start..end], demo.voice[start..end])
-    return Take { settings, band, voice, notes: song.chords[chord], room }
+    return Performance { settings, band, voice, notes: song.chords[chord], room }
   }
 
   drawn = Song(edit rng, rate)
   (start, end) = (8 * drawn.beat, 8 * drawn.beat + count)
-  Take {
+  Performance {
     settings,
     band: copy drawn.track(edit rng)[start..end],
     voice: copy drawn.voice(edit rng)[start..end],
@@ -53,13 +54,7 @@ fn Take.draw(edit rng: random.Rng, demo: Demo, is_demo: Bool) -> Take {
   }
 }
 
-fn Take.leak(self, track: [F32]) -> List<F32> { song.leak(track, @room, @settings.delay) }
-
-fn Take.cleaned(self, recorded: [F32], track: [F32]) -> List<F32> {
-  var remover = Remover.new(@settings), audio = copy recorded
-  remover.clean(edit audio, track)
-  audio
-}
+fn Performance.leak(self, track: [F32]) -> List<F32> { song.leak(track, @room, @settings.delay) }
 
 type Opening = late_speaker | swelling_speaker | other_room | lost_note | tuning_note | late_tuning
 
@@ -68,7 +63,7 @@ type Opening = late_speaker | swelling_speaker | other_room | lost_note | tuning
 // long to tell the leak from a voice, and a chord that's only played in that time isn't learned.
 fn is_learned(seed: Int, demo: Demo) -> Bool {
   var rng = random.new(seed)
-  drawn = Take.draw(edit rng, demo, seed / Opening.all.size % 2 == 0)
+  drawn = Performance.draw(edit rng, demo, seed / Opening.all.size % 2 == 0)
   rate = drawn.settings.sample_rate
   opening = Opening.all[seed % Opening.all.size]
   length = if rng.chance(0.3) { 3 * rate } else { rng.between(rate / 20, 3 * rate) }
@@ -102,7 +97,7 @@ fn is_learned(seed: Int, demo: Demo) -> Bool {
   voice = silenced(silence(before.size) + drawn.voice, start)
   recorded = song.record(voice, leak)
   gains = [0, over, over + rate * 7 / 10].map(made => {
-    audio = recorded[..made] + drawn.cleaned(recorded[made..], track[made..])
+    audio = recorded[..made] + cleaned(drawn.settings, recorded[made..], track[made..])
     song.improvement(voice[start..end], recorded[start..end], audio[start..end])
   })
 
@@ -118,7 +113,7 @@ type Phrase = bright | mellow | pure | nearly_pure
 fn is_spared(seed: Int, demo: Demo) -> Bool {
   var rng = random.new(1000 + seed)
   phrase = Phrase.all[seed % Phrase.all.size]
-  drawn = Take.draw(edit rng, demo, phrase is :mellow or seed / Phrase.all.size % 2 == 0)
+  drawn = Performance.draw(edit rng, demo, phrase is :mellow or seed / Phrase.all.size % 2 == 0)
   rate = drawn.settings.sample_rate
   (start, end) = (rng.between(rate * 6 / 10, 3 * rate), 8 * rate)
   (pitch, level) = (hertz(drawn.notes[rng.below(3)]), 0.3 * 0.3.pow(rng.float()))
@@ -131,10 +126,8 @@ fn is_spared(seed: Int, demo: Demo) -> Bool {
   }
 
   track = drawn.band[..end]
-  recorded = song.record(voice, scaled(drawn.leak(track), 0.3))
-  audio = drawn.cleaned(recorded, track)
-  gain = song.improvement(voice[start..], recorded[start..], audio[start..])
-  meets("phrase {seed}, {phrase.name} at {rate} Hz", gain, 5.0)
+  sung = Take(drawn.settings, track, voice, scaled(drawn.leak(track), 0.3))
+  meets("phrase {seed}, {phrase.name} at {rate} Hz", sung.gain_in_samples(start, end), 5.0)
 }
 
 fn main() -> u8 {

@@ -1,12 +1,13 @@
 // Draws settings and takes at random, and runs them through the real vector code. Each result has
 // to be close to the plain version's, and the same to the last bit however it's cut into blocks.
 
-import leakremover { Remover, Settings }
+import leakremover { Settings }
 import random
 import /demo/song
 import /tests/helpers/demo_song { leak_of }
-import /tests/helpers/report { exit_code }
+import /tests/helpers/report { exit_code, is_within }
 import /tests/helpers/sounds { bits, scaled }
+import /tests/helpers/takes { cleaned_in_blocks }
 import ./plain
 
 const draws = 260
@@ -33,17 +34,6 @@ fn interrupt(edit rng: random.Rng, edit audio: [F32], longest: Int, factor: F32)
   }
 }
 
-fn cleaned(settings: Settings, recorded: [F32], track: [F32], largest_block: Int) -> List<F32> {
-  var remover = Remover.new(settings), audio = copy recorded, rng = random.new(1), start = 0
-  while start < size {
-    end = min(start + rng.between(0, largest_block), size)
-    remover.clean(edit audio[start..end], track[start..end])
-    start = end
-  }
-
-  audio
-}
-
 fn agrees(seed: Int, band: [F32], voice: [F32]) -> Bool {
   var rng = random.new(seed)
   settings = any_settings(edit rng)
@@ -66,9 +56,9 @@ fn agrees(seed: Int, band: [F32], voice: [F32]) -> Bool {
     recorded = recorded.map(sample => (sample * 32_768.0).round() / 32_768.0)
   }
 
-  actual = cleaned(settings, recorded, track, size)
+  actual = cleaned_in_blocks(settings, recorded, track, 0, size)
   for largest in [1, 20, 512] {
-    audio = cleaned(settings, recorded, track, largest)
+    audio = cleaned_in_blocks(settings, recorded, track, 0, largest)
     if bits(audio) != bits(actual) {
       Console.print("take {seed}, {settings}: blocks of up to {largest} changed the result")
       return false
@@ -76,14 +66,7 @@ fn agrees(seed: Int, band: [F32], voice: [F32]) -> Bool {
   }
 
   expected = plain.clean(recorded, track, settings.sample_rate, settings.delay, settings.weights)
-  for i, sample in actual {
-    if not ((sample - expected[i]).abs() <= tolerance) {
-      Console.print("take {seed}, {settings}: sample {i} is {sample}, and not {expected[i]}")
-      return false
-    }
-  }
-
-  true
+  is_within("take {seed}, {settings}", actual, expected, tolerance)
 }
 
 fn main() -> u8 {

@@ -1,10 +1,11 @@
 // Measures how much of the leak goes in other songs than the demo's, at each common sample rate.
 
-import leakremover { Remover, SampleRate, Settings, WeightCount }
+import leakremover { SampleRate, Settings, WeightCount }
 import random
 import /demo/song
 import /tests/helpers/any_song { Song }
 import /tests/helpers/report { exit_code, meets }
+import /tests/helpers/takes { Take }
 
 const rates: List<SampleRate> = [8000, 16_000, 22_050, 44_100, 48_000, 96_000]
 const songs_per_rate = 4
@@ -24,18 +25,12 @@ fn measure(seed: Int, rate: SampleRate) -> Gains {
   // One song in four goes through the filter for short delays. The weights always span 16 ms.
   delay = if seed % 4 == 0 { rng.below(24) } else { rng.below(rate / 10) }
   weights = WeightCount((rate * 16 / 1000).round_up(64))
-  recorded = song.record(voice, song.leak(track, any_song.room(edit rng, rate), delay))
-  var remover = Remover.new(Settings { sample_rate: rate, delay, weights }), audio = copy recorded
-  remover.clean(edit audio, track)
-
-  var worst = F64.infinity()
-  for second in settled..any_song.seconds by 5 {
-    (start, end) = (second * rate, (second + 5) * rate)
-    worst = min(worst, song.improvement(voice[start..end], recorded[start..end], audio[start..end]))
+  leak = song.leak(track, any_song.room(edit rng, rate), delay)
+  sung = Take(Settings { sample_rate: rate, delay, weights }, track, voice, leak)
+  Gains {
+    overall: sung.gain(F64(settled), F64(drawn.length)),
+    worst: sung.worst_gain(settled, drawn.length),
   }
-
-  from = settled * rate
-  Gains { overall: song.improvement(voice[from..], recorded[from..], audio[from..]), worst }
 }
 
 fn Gains.are_enough(self, name: Str) -> Bool {

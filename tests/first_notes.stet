@@ -1,11 +1,12 @@
 // The room is learned in the introduction, wherever the first notes and their echoes fall.
 
-import leakremover { Remover, Settings, WeightCount }
+import leakremover { Settings, WeightCount }
 import math { tau }
 import random
 import /demo/song { bar, beat, sample_rate }
 import /tests/helpers/report { exit_code, meets }
 import /tests/helpers/sounds { scaled, silence }
+import /tests/helpers/takes { Take }
 
 // Two bars of introduction, and two phrases.
 const size = 6 * bar
@@ -25,17 +26,21 @@ fn count_in() -> List<F32> {
 }
 
 // A song to sing to, what's played before it, and how many samples pass before the remover is made.
-data Take { opening: [F32], track: [F32], voice: [F32], missed: Size = 0 }
+data Arrangement { opening: [F32], track: [F32], voice: [F32], missed: Size = 0 }
 
 // The decibels gained in the two phrases. The room's echoes come `slack` samples after the delay.
-fn Take.gain(self, room: [song.Echo], delay: Size, slack: Size, weights: WeightCount) -> F64 {
+fn Arrangement.gain(
+  self,
+  room: [song.Echo],
+  delay: Size,
+  slack: Size,
+  weights: WeightCount,
+) -> F64 {
   (track, voice) = (@opening + @track, silence(@opening.size) + @voice)
   recorded = song.record(voice, song.leak(track, room, delay + slack))
-  var remover = Remover.new(Settings { sample_rate, delay, weights }), audio = copy recorded
-  remover.clean(edit audio[@missed..], track[@missed..])
-
-  from = @opening.size + 2 * bar
-  song.improvement(voice[from..], recorded[from..], audio[from..])
+  settings = Settings { sample_rate, delay, weights }
+  Take.of_recording(settings, track[@missed..], voice[@missed..], recorded[@missed..])
+    .gain_in_samples(@opening.size + 2 * bar - @missed, track.size - @missed)
 }
 
 // Each half beat is cut off after `length` samples.
@@ -48,7 +53,7 @@ fn staccato(track: [F32], length: Size) -> List<F32> {
 // Draws the settings, where in the window the room's first 700 samples fall, and how the track
 // starts and stops. It has to do about as well as if it had joined the same song under way, with
 // the leak there from its first sample. And however long the filter is, it has to gain something.
-fn does_as_well(seed: Int, direct: Take) -> Bool {
+fn does_as_well(seed: Int, direct: Arrangement) -> Bool {
   var rng = random.new(seed)
   weights = WeightCount([768, 1024, 2048, 4096, 8192, 16_384][rng.below(6)])
   (delay, slack) = (rng.below(10_000), rng.below(weights - 700))
@@ -64,8 +69,8 @@ fn does_as_well(seed: Int, direct: Take) -> Bool {
     copy direct.track
   }
 
-  gain = Take { ..direct, opening, track }.gain(room, delay, slack, weights)
-  under_way = Take { ..direct, opening: track[3 * bar..4 * bar], track, missed: bar }
+  gain = Arrangement { ..direct, opening, track }.gain(room, delay, slack, weights)
+  under_way = Arrangement { ..direct, opening: track[3 * bar..4 * bar], track, missed: bar }
   least = max(under_way.gain(room, 0, slack, weights) - 3.0, 2.0)
   meets("draw {seed}, with {weights} weights", gain, least)
 }
@@ -73,8 +78,8 @@ fn does_as_well(seed: Int, direct: Take) -> Bool {
 fn main() -> u8 {
   (track, voice, clicks) = (song.track(size), song.voice(size, intro_bars: 2), count_in())
   room = song.room(1)
-  direct = Take { opening: [], track, voice }
-  counted = Take { ..direct, opening: clicks }
+  direct = Arrangement { opening: [], track, voice }
+  counted = Arrangement { ..direct, opening: clicks }
   results = [
     meets("a delay of 4,400", direct.gain(room, 4400, 200, 1024), 13.0),
     meets("a delay of 4,600", direct.gain(room, 4600, 200, 1024), 13.0),

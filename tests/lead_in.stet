@@ -1,15 +1,13 @@
 // A track's silent lead-in is seldom all zeros. Whatever it has in common with the microphone's own
 // noise, the song that follows is cleaned as well as it would have been without it.
 
-import leakremover { Remover, Settings }
 import math { tau }
 import random
 import /demo/song { bar, sample_rate }
-import /tests/helpers/demo_song { leak_of }
+import /tests/helpers/demo_song { given, leak_of }
 import /tests/helpers/report { exit_code, meets }
 import /tests/helpers/sounds { peak }
-
-const settings = Settings { sample_rate, delay: 2400 }
+import /tests/helpers/takes { Take }
 
 // Two bars of introduction, and two phrases.
 const size = 6 * bar
@@ -18,8 +16,6 @@ const draws = 16
 
 // One step of 16-bit audio.
 const step = 1.0 / 32_768.0
-
-data Song { track: List<F32>, voice: List<F32> }
 
 // Mains hum, or at 0 Hz an offset. It's in both the track and the microphone, until the band
 // starts.
@@ -41,29 +37,22 @@ fn Hum.samples(self, level: F64) -> List<F32> {
   })
 }
 
-fn Song.survives(self, hum: Hum) -> Bool {
-  track = hum.samples(hum.played) + @track
-  voice = hum.samples(hum.heard) + @voice
-  recorded = song.record(voice, leak_of(track, settings.delay))
-  var remover = Remover.new(settings), audio = copy recorded
-  remover.clean(edit audio, track)
-
-  Console.print("{hum}: the peak went from {peak(recorded)} to {peak(audio)}")
-  from = track.size - 4 * bar
-  meets(
-    "  the first phrases",
-    song.improvement(voice[from..], recorded[from..], audio[from..]),
-    12.0,
-  ) and peak(audio) <= peak(recorded)
+fn survives(hum: Hum, band: [F32], sung: [F32]) -> Bool {
+  track = hum.samples(hum.played) + band
+  hummed = Take(given, track, hum.samples(hum.heard) + sung, leak_of(track, given.delay))
+  (before, after) = (peak(hummed.recorded), peak(hummed.output))
+  Console.print("{hum}: the peak went from {before} to {after}")
+  gain = hummed.gain_in_samples(track.size - 4 * bar, track.size)
+  meets("  the first phrases", gain, 12.0) and after <= before
 }
 
 fn main() -> u8 {
-  sung = Song { track: song.track(size), voice: song.voice(size, intro_bars: 2) }
+  (track, voice) = (song.track(size), song.voice(size, intro_bars: 2))
   results = [
-    sung.survives(Hum { hertz: 0.0, played: step, heard: 1e-3, seconds: 5 }),
-    sung.survives(Hum { hertz: 60.0, played: step, heard: 1e-3, seconds: 5 }),
+    survives(Hum { hertz: 0.0, played: step, heard: 1e-3, seconds: 5 }, track, voice),
+    survives(Hum { hertz: 60.0, played: step, heard: 1e-3, seconds: 5 }, track, voice),
   ]
 
-  drawn = List.filled_by(draws, seed => sung.survives(Hum.draw(seed)))
+  drawn = List.filled_by(draws, seed => survives(Hum.draw(seed), track, voice))
   exit_code(results + drawn)
 }

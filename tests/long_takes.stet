@@ -6,10 +6,12 @@
 // to be as close as on any other take, and by itself, where the difference has to be far too quiet
 // to hear.
 
-import leakremover { Remover, Settings }
+import leakremover { SampleRate, Settings, WeightCount }
 import random
 import /demo/song
+import /tests/helpers/report { is_within }
 import /tests/helpers/sounds { tone }
+import /tests/helpers/takes { Take }
 import ./plain
 
 // How long a take goes on after the room has changed.
@@ -25,15 +27,13 @@ const furthest: F32 = 0.002
 // These were once found to drift furthest of the first 2,000.
 const hardest_seeds = [282, 324, 672, 845, 1082, 1198, 1358, 1594, 1690, 1984]
 
-data Take { delay: Size, track: List<F32>, voice: List<F32>, recorded: List<F32> }
-
 fn any_tone(edit rng: random.Rng, seconds: Size, rate: Size, level: F64) -> List<F32> {
   tone(100.0 + 1900.0 * rng.float(), level, seconds * rate, rate)
 }
 
 // Noise and a tone, through four echoes that change at the second `change`. Half of the takes have
 // bursts of another tone for a voice, and half have a microphone that hisses.
-fn Take.new(seed: Int, rate: Size, change: Size) -> Take {
+fn any_take(seed: Int, rate: SampleRate, weights: WeightCount, change: Size) -> Take {
   seconds = change + seconds_after
   var rng = random.new(seed)
   delay = rng.below(60)
@@ -52,7 +52,7 @@ fn Take.new(seed: Int, rate: Size, change: Size) -> Take {
 
   hiss = if seed % 4 < 2 { 0.0 } else { 1e-3 * 0.01.pow(rng.float()) }
   recorded = List.filled_by(voice.size, i => voice[i] + leak[i] + F32(hiss * (rng.float() - 0.5)))
-  Take { delay, track, voice, recorded }
+  Take.of_recording(Settings { sample_rate: rate, delay, weights }, track, voice, recorded)
 }
 
 fn power_of_difference(a: [F32], b: [F32]) -> F64 {
@@ -63,49 +63,33 @@ fn power_of_difference(a: [F32], b: [F32]) -> F64 {
 
 type Verdict = differs | agrees | starts_over_at_once | starts_over_later
 
-fn compare(
-  seed: Int,
-  rate: leakremover.SampleRate,
-  weights: leakremover.WeightCount,
-  change: Size = 3,
-) -> Verdict {
-  Take { delay, track, voice, recorded } = Take(seed, rate, change)
-  settings = Settings { sample_rate: rate, delay, weights }
-  var remover = Remover.new(settings), actual = copy recorded
-  remover.clean(edit actual, track)
+fn compare(seed: Int, rate: SampleRate, weights: WeightCount, change: Size = 3) -> Verdict {
+  drawn = any_take(seed, rate, weights, change)
+  Take { settings, track, voice, recorded, output, .. } = drawn
+  name = "take {seed}, {settings}"
 
-  guided = plain.run(recorded, track, rate, delay, weights, guide: actual).output
-  for i, sample in actual {
-    if not ((sample - guided[i]).abs() <= tolerance) {
-      Console.print("take {seed}, {settings}: sample {i} is {sample}, and not {guided[i]}")
-      return :differs
-    }
-  }
+  guided = plain.run(recorded, track, rate, settings.delay, weights, guide: output)
+  if not is_within(name, output, guided.output, tolerance) { return :differs }
 
-  alone = plain.run(recorded, track, rate, delay, weights)
-  for i, sample in actual {
-    if not ((sample - alone.output[i]).abs() <= furthest) {
-      Console.print("take {seed}, {settings}: sample {i} is {sample}, far from {alone.output[i]}")
-      return :differs
-    }
-  }
+  alone = plain.run(recorded, track, rate, settings.delay, weights)
+  if not is_within(name, output, alone.output, furthest) { return :differs }
 
   left = power_of_difference(alone.unfaded, voice)
-  margin = 10.0 * (left / power_of_difference(alone.output, actual)).log10()
+  margin = 10.0 * (left / power_of_difference(alone.output, output)).log10()
   if not (margin >= least_margin) {
-    Console.print("take {seed}, {settings}: the difference is only {margin} dB under the leak")
+    Console.print("{name}: the difference is only {margin} dB under the leak")
     return :differs
   }
 
   // Whether the old leak is still being subtracted a second after the change, and the new one is
   // gone at the end.
-  gain = [change + 1, change + seconds_after - 1].map(second => {
-    (start, end) = (second * rate, (second + 1) * rate)
-    song.improvement(voice[start..end], recorded[start..end], actual[start..end])
-  })
-
-  if gain[1] <= 6.0 { return :agrees }
-  if gain[0] < 0.0 { :starts_over_later } else { :starts_over_at_once }
+  (changed, end) = (F64(change), F64(change + seconds_after))
+  if drawn.gain(end - 1.0, end) <= 6.0 { return :agrees }
+  if drawn.gain(changed + 1.0, changed + 2.0) < 0.0 {
+    :starts_over_later
+  } else {
+    :starts_over_at_once
+  }
 }
 
 // The room changes just in time for what came before to count as an opening.

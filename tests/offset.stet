@@ -1,12 +1,12 @@
 // A constant offset in the microphone neither brings the track back nor spoils the voice.
 
-import leakremover { Remover, Settings }
+import leakremover { Settings }
 import random
 import /demo/song { beat, sample_rate }
 import /tests/helpers/demo_song { given, leak_of, size }
 import /tests/helpers/report { exit_code, meets }
 import /tests/helpers/sounds { raised, scaled }
-import /tests/helpers/takes { Take }
+import /tests/helpers/takes { Take, cleaned }
 
 const draws = 36
 const drawn_size = 24 * sample_rate
@@ -45,15 +45,13 @@ fn Session.draw(edit rng: random.Rng, event: Event, band: [F32], sung: [F32]) ->
 // For each stretch, the power of what the output has besides the voice and the offset. So it also
 // counts against the output if any of the offset is taken out.
 fn Session.unwanted(self, offset: F64) -> List<F64> {
-  var voice = raised(@voice, offset), audio = song.record(voice, @leak)
+  var voice = raised(@voice, offset), recorded = song.record(voice, @leak)
   voice[@muted.0..@muted.1].fill(0.0)
-  audio[@muted.0..@muted.1].fill(0.0)
+  recorded[@muted.0..@muted.1].fill(0.0)
 
-  var remover = Remover.new(Settings { sample_rate, delay: @delay })
-  remover.clean(edit audio, @track)
-
+  output = cleaned(Settings { sample_rate, delay: @delay }, recorded, @track)
   var powers = List.filled(drawn_size / stretch, 0.0)
-  for i, sample in audio { powers[i / stretch] += F64(sample - voice[i]).powi(2) }
+  for i, sample in output { powers[i / stretch] += F64(sample - voice[i]).powi(2) }
   powers
 }
 

@@ -2,33 +2,27 @@
 // leaves most of the weights free to drift, doesn't make the filter blow up when the band comes
 // back.
 
-import leakremover { Remover, Settings }
+import leakremover { Settings }
 import /demo/song
 import /tests/helpers/report { exit_code }
 import /tests/helpers/sounds { echoed, noise, silence, tone }
+import /tests/helpers/takes { cleaned }
 
 const rate = 8000
 
 // One for each filter.
-const delays = [5, 29]
+const both_ways = [5, 29].map(delay => Settings { sample_rate: rate, delay, weights: 64 })
 
 // From subnormal floats, through one step of 16-bit audio, to the loudest that's allowed.
 const levels = [1e-40, 1e-10, 1e-6, 3e-5, 3e-4, 3e-3, 0.3, 1000.0]
 
 fn echo(track: [F32]) -> List<F32> { echoed(track, [(40, 0.5)]) }
 
-fn cleaned(delay: Size, microphone: [F32], track: [F32]) -> List<F32> {
-  var remover = Remover.new(Settings { sample_rate: rate, delay, weights: 64 })
-  var audio = copy microphone
-  remover.clean(edit audio, track)
-  audio
-}
-
 // The microphone hears only its own noise at first, as with headphones, and then a leak of 0.15.
-fn recovers(delay: Size, heard: (F64, F64), played: F64, limit: Size) -> Bool {
+fn recovers(settings: Settings, heard: (F64, F64), played: F64, limit: Size) -> Bool {
   band = noise(1, (limit + 5) * rate, 0.3)
   microphone = noise(2, 3 * rate, heard.0) + noise(3, 3 * rate, heard.1) + echo(band)
-  audio = cleaned(delay, microphone, noise(4, 6 * rate, played) + band)
+  audio = cleaned(settings, microphone, noise(4, 6 * rate, played) + band)
   last_loud = audio.find_last_where(sample => not (sample.abs() < 0.01)) else 0
   seconds = F64(last_loud) / F64(rate) - 6.0
   if seconds > F64(limit) {
@@ -38,10 +32,10 @@ fn recovers(delay: Size, heard: (F64, F64), played: F64, limit: Size) -> Bool {
   seconds <= F64(limit)
 }
 
-fn holds_steady(delay: Size, played: F64, sung: F64, level: F64) -> Bool {
+fn holds_steady(settings: Settings, played: F64, sung: F64, level: F64) -> Bool {
   track = tone(played, 0.3, 299 * rate, rate) + noise(1, 16 * rate, 0.3)
   microphone = song.record(tone(sung, level, 300 * rate, rate) + silence(15 * rate), echo(track))
-  audio = cleaned(delay, microphone, track)
+  audio = cleaned(settings, microphone, track)
 
   // The limiter hides weights that have blown up, but then the leak would stay.
   if audio.last_items(rate).any(sample => not (sample.abs() < 0.01)) {
@@ -57,16 +51,16 @@ fn holds_steady(delay: Size, played: F64, sung: F64, level: F64) -> Bool {
 
 fn main() -> u8 {
   var results = List<Bool>()
-  for delay in delays {
+  for settings in both_ways {
     for first in levels {
       for second in levels {
         for played in [1e-5, 0.3] {
-          results.push(recovers(delay, (first, second), played, limit: 12))
+          results.push(recovers(settings, (first, second), played, limit: 12))
         }
       }
 
       // A track that's 70 dB louder has to sink out of memory first.
-      results.push(recovers(delay, (first, first), 1000.0, limit: 150))
+      results.push(recovers(settings, (first, first), 1000.0, limit: 150))
     }
 
     for (played, sung) in [
@@ -77,7 +71,7 @@ fn main() -> u8 {
       (1e-4, 3.0),
       (3999.0, 3990.0),
     ] {
-      for level in [0.003, 0.03, 0.3] { results.push(holds_steady(delay, played, sung, level)) }
+      for level in [0.003, 0.03, 0.3] { results.push(holds_steady(settings, played, sung, level)) }
     }
   }
 

@@ -3,6 +3,7 @@
 import leakremover { Remover, Settings, max_sample }
 import random
 import /tests/helpers/sounds { bits, distance, echoed, noise, peak, raised, silence }
+import /tests/helpers/takes { cleaned }
 import ./plain
 
 const small = Settings { sample_rate: 8000, delay: 5, weights: 64 }
@@ -13,11 +14,11 @@ const both_ways = [small, Settings { ..small, delay: 29 }]
 // The track at half its level, `lag` samples late.
 fn echo(track: [F32], lag: Size) -> List<F32> { echoed(track, [(lag, 0.5)]) }
 
-data Take { microphone: List<F32>, track: List<F32> }
+data Input { microphone: List<F32>, track: List<F32> }
 
 // A track with a silent gap, and a recording of its echo with bursts of another sound, and
 // a moment when it was muted.
-fn any_take(seed: Int, size: Size, delay: Size = 0) -> Take {
+fn any_input(seed: Int, size: Size, delay: Size = 0) -> Input {
   var rng = random.new(seed), track = noise(seed + 1, size, 0.3)
   gap = rng.below(size)
   track[gap..min(gap + rng.below(300), size)].fill(0.0)
@@ -29,13 +30,7 @@ fn any_take(seed: Int, size: Size, delay: Size = 0) -> Take {
 
   muted = rng.below(size)
   microphone[muted..min(muted + rng.below(100), size)].fill(0.0)
-  Take { microphone, track }
-}
-
-fn cleaned(settings: Settings, microphone: [F32], track: [F32]) -> List<F32> {
-  var remover = Remover.new(settings), audio = copy microphone
-  remover.clean(edit audio, track)
-  audio
+  Input { microphone, track }
 }
 
 test "an echo is learned at either end of the window" {
@@ -141,7 +136,7 @@ test "a voice that's over full scale isn't clipped" {
 
 test "block sizes never change the result" (seed: u8, sizes: List<u8>) {
   settings = each(both_ways)
-  Take { microphone, track } = any_take(seed, 4000, settings.delay)
+  Input { microphone, track } = any_input(seed, 4000, settings.delay)
   var remover = Remover.new(settings), audio = copy microphone, at = 0
   for size in sizes {
     end = min(at + size, audio.size)
@@ -156,7 +151,7 @@ test "block sizes never change the result" (seed: u8, sizes: List<u8>) {
 
 test "the result is close to the plain version's" (seed: u8) {
   settings = Settings { ..small, delay: each(0, 5, 24, 45), weights: each(64, 192) }
-  Take { microphone, track } = any_take(seed, 4000, settings.delay)
+  Input { microphone, track } = any_input(seed, 4000, settings.delay)
   expected = plain.clean(microphone, track, settings.sample_rate, settings.delay, settings.weights)
   actual = cleaned(settings, microphone, track)
   expect distance(actual, expected) < 1e-5
@@ -181,7 +176,7 @@ test "no sample comes out more than twice as loud as the recording has been" (se
 
 test "the most weights, at another sample rate, are close to the plain version too" {
   settings = Settings { sample_rate: 44_100, delay: each(0, 24), weights: 16_384 }
-  Take { microphone, track } = any_take(1, 300)
+  Input { microphone, track } = any_input(1, 300)
   expected = plain.clean(microphone, track, 44_100, settings.delay, 16_384)
   actual = cleaned(settings, microphone, track)
   expect distance(actual, expected) < 1e-5
@@ -189,7 +184,7 @@ test "the most weights, at another sample rate, are close to the plain version t
 
 test "a refused block changes neither the audio nor what comes after" {
   settings = each(both_ways)
-  Take { microphone, track } = any_take(1, 1000)
+  Input { microphone, track } = any_input(1, 1000)
   var remover = Remover.new(settings), audio = copy microphone
   remover.clean(edit audio[..500], track[..500])
 

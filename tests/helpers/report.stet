@@ -5,6 +5,20 @@ pub fn meets(name: Str, decibels: F64, least: F64) -> Bool {
   decibels >= least
 }
 
+// Whether no sample is further than `most` from the expected one. It only tells of one that is.
+pub fn is_within(name: Str, actual: [F32], expected: [F32], most: F32) -> Bool {
+  require actual.size == expected.size
+
+  for i, sample in actual {
+    if not ((sample - expected[i]).abs() <= most) {
+      Console.print("{name}: sample {i} is {sample}, which is over {most} from {expected[i]}")
+      return false
+    }
+  }
+
+  true
+}
+
 pub fn exit_code(results: [Bool]) -> u8 {
   if results.has(false) { 1 } else { 0 }
 }
