@@ -1,6 +1,2 @@
 #!/bin/sh
-set -e
-folder=$(mktemp -d)
-trap 'rm -r "$folder"' EXIT
-stet build tests/retake_cases.stet -o "$folder/retake_cases"
-"$folder/retake_cases"
+exec tests/run.sh tests/retake_cases.stet
