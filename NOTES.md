@@ -28,7 +28,7 @@ With a search, these hold apart from the time that finding takes.
 - Learning slows for a track under -60 dB. What was learned is still subtracted from a track that's too faint to learn from, but samples under 1e-10 (-200 dB) are filtered as zeros.
 
 ### Learning
-- The limits in tests/singing.stet, and the first eight in tests/long_phrases.stet, are how much of the leak the owner says has to go.
+- The limits in tests/learning/singing.stet, and `owners_limits` in tests/learning/long_phrases.stet, are how much of the leak the owner says has to go.
 - Learning a changed room without the app's help matters more than sparing a pure note that has gone ten seconds with no breath.
 - An opening's three seconds only count while the track is above -63 dB. In the first five such seconds, output is taken for leak without the usual wait only if it stays in step with the track for over half a second, and isn't close to a pure tone.
 - However quiet the microphone was before, as with headphones, a new leak is learned in 8 to 12 seconds if nobody sings, or about 14 if it's twice as loud as the track.

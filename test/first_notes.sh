@@ -1,2 +1,2 @@
 #!/bin/sh
-exec tests/run.sh tests/first_notes.stet
+exec tests/run.sh tests/learning/first_notes.stet

@@ -1,2 +1,2 @@
 #!/bin/sh
-exec tests/run.sh tests/lead_in.stet
+exec tests/run.sh tests/learning/lead_in.stet

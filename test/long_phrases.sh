@@ -1,2 +1,2 @@
 #!/bin/sh
-exec tests/run.sh tests/long_phrases.stet
+exec tests/run.sh tests/learning/long_phrases.stet

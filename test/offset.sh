@@ -1,2 +1,2 @@
 #!/bin/sh
-exec tests/run.sh tests/offset.stet
+exec tests/run.sh tests/learning/offset.stet

@@ -1,2 +1,2 @@
 #!/bin/sh
-exec tests/run.sh tests/openings.stet
+exec tests/run.sh tests/learning/openings.stet

@@ -1,2 +1,2 @@
 #!/bin/sh
-exec tests/run.sh tests/recovery.stet
+exec tests/run.sh tests/learning/recovery.stet

@@ -1,2 +1,2 @@
 #!/bin/sh
-exec tests/run.sh tests/singing.stet
+exec tests/run.sh tests/learning/singing.stet

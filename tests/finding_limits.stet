@@ -2,9 +2,9 @@
 
 import math { tau }
 import /demo/song { bar, beat, sample_rate }
-import /tests/helpers/demo_song { filled, found_by, leak_of, mellow, ringing, search, size }
-import /tests/helpers/report { exit_code, meets }
-import /tests/helpers/sounds { distance, dulled, pure_note, scaled, silence }
+import /tests/helpers/demo_song { found_by, leak_of, mellow, ringing, search, size }
+import /tests/helpers/report { exit_code }
+import /tests/helpers/sounds { distance, dulled, pure_note, silence }
 import /tests/helpers/takes { Take }
 import ./plain
 
@@ -72,27 +72,15 @@ fn is_close_to_plain(track: [F32], voice: [F32]) -> Bool {
   changes.size == 3 and furthest <= 1e-5
 }
 
-fn lasts_through_a_phrase(name: Str, track: [F32], voice: [F32], leak: [F32], least: F64) -> Bool {
-  sung = Take(search, track, voice, leak)
-  sung.follows(name, [found_by(2.2)]) and meets(name, sung.worst_gain(), least)
-}
-
 fn main() -> u8 {
   (track, chords) = (song.track(size), song.track(size, has_drums: false))
-  (voice, leak) = (song.voice(size, intro_bars: 2), leak_of(track))
-  unbroken = filled(voice, [])
+  voice = song.voice(size, intro_bars: 2)
   results = voices_are_not_echoes(track)
     + voices_are_not_echoes(chords)
     + [23_899, 26_000, 30_000, 45_000].map(late => later_echoes_are_ignored(track, voice, late))
     + [30_000, 45_000].map(late => later_dull_echo_is_ignored(track, voice, late))
     + [110.0, 440.0, 1000.0].map(hertz => a_steady_tone_moves_nothing(track, voice, hertz))
-    + [
-      is_close_to_plain(track, voice),
-      lasts_through_a_phrase("an unbroken phrase", track, unbroken, leak, 12.0),
-      lasts_through_a_phrase("a loud one", track, scaled(unbroken, 4.0), leak, 12.0),
-      lasts_through_a_phrase("a ballad", track, mellow(3), leak, 12.0),
-      lasts_through_a_phrase("a faint leak", track, unbroken, scaled(leak, 0.1), 10.0),
-    ]
+    + [is_close_to_plain(track, voice)]
 
   exit_code(results)
 }

@@ -17,6 +17,12 @@ const usual_late = 9000
 const direct = 102
 pub const retake = Settings { ..search, delay: 9006 }
 
+// Two ways to clean such a song, for rules that hold with or without a search.
+pub const with_and_without_search = [
+  ("a delay alone", Settings { sample_rate, delay: retake.delay }),
+  ("a search", search),
+]
+
 pub fn leak_of(track: [F32], late: Size = usual_late, room: Int = 1) -> List<F32> {
   song.leak(track, song.room(room), late)
 }
