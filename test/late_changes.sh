@@ -1,2 +1,2 @@
 #!/bin/sh
-exec tests/run.sh tests/long_takes.stet late
+exec tests/run.sh tests/exactness/late_changes.stet

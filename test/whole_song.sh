@@ -1,2 +1,2 @@
 #!/bin/sh
-exec tests/run.sh tests/whole_song.stet
+exec tests/run.sh tests/exactness/whole_song.stet

@@ -60,7 +60,6 @@ fn main() -> u8 {
   leak = leak_of(track)
   tuned = pure_note(440.0, 0.2, 3 * sample_rate, sample_rate) + silence(sample_rate) + track
   waiting = silence(4 * sample_rate) + voice
-  single = Take(search, track, voice, jumping(track, 11_000))
 
   results = [0, 9000, 23_000].flat_map(late => any_lateness(track, voice, late))
     + is_kept(track, voice)
@@ -95,9 +94,6 @@ fn main() -> u8 {
       is_found("no drums", chords, voice, leak_of(chords), 10.0),
       is_followed(track, voice, 11_000),
       is_followed(track, voice, 8000),
-      single.agrees(256),
-      single.agrees(size),
-      single.agrees(256, refused_after: [10, 3900]),
     ]
 
   exit_code(results)

@@ -4,9 +4,8 @@ import math { tau }
 import /demo/song { bar, beat, sample_rate }
 import /tests/helpers/demo_song { found_by, leak_of, mellow, ringing, search, size }
 import /tests/helpers/report { exit_code }
-import /tests/helpers/sounds { distance, dulled, pure_note, silence }
+import /tests/helpers/sounds { dulled, pure_note, silence }
 import /tests/helpers/takes { Take }
-import ./plain
 
 // A voice that's exactly in tune and in step with the lowest note of each chord, 9,000 samples
 // late.
@@ -55,23 +54,6 @@ fn a_steady_tone_moves_nothing(band: [F32], voice: [F32], hertz: F64) -> Bool {
     .follows("a tone of {hertz} Hz after the band", [found_by(2.2)])
 }
 
-// Each stretch between two changes of the delay is close to a plain filter's, at that delay.
-fn is_close_to_plain(track: [F32], voice: [F32]) -> Bool {
-  jumps = leak_of(track)[..size / 3]
-    + leak_of(track, 0)[size / 3..size * 2 / 3]
-    + leak_of(track, 23_000)[size * 2 / 3..]
-  Take { recorded, output, changes, .. } = Take(search, track, voice, jumps)
-  var furthest = F32(0)
-  for i, change in changes {
-    (start, end) = (change.at, changes.get(i + 1)?.at else size)
-    expected = plain.clean(recorded[start..end], track[start..end], sample_rate, change.delay, 768)
-    furthest = max(furthest, distance(output[start..end], expected))
-  }
-
-  Console.print("with {changes}, no sample is more than {furthest} from the plain version's")
-  changes.size == 3 and furthest <= 1e-5
-}
-
 fn main() -> u8 {
   (track, chords) = (song.track(size), song.track(size, has_drums: false))
   voice = song.voice(size, intro_bars: 2)
@@ -80,7 +62,6 @@ fn main() -> u8 {
     + [23_899, 26_000, 30_000, 45_000].map(late => later_echoes_are_ignored(track, voice, late))
     + [30_000, 45_000].map(late => later_dull_echo_is_ignored(track, voice, late))
     + [110.0, 440.0, 1000.0].map(hertz => a_steady_tone_moves_nothing(track, voice, hertz))
-    + [is_close_to_plain(track, voice)]
 
   exit_code(results)
 }

@@ -3,9 +3,11 @@
 
 import leakremover { Settings }
 import /demo/song { sample_rate }
-import /tests/helpers/demo_song { followed_to, found_by, jumping, leak_of, retake, search, size }
+import /tests/helpers/demo_song {
+  counted_in, followed_to, found_by, jumping, leak_of, retake, search, size,
+}
 import /tests/helpers/report { exit_code, meets }
-import /tests/helpers/sounds { scaled, silence, silenced }
+import /tests/helpers/sounds { scaled, silence }
 import /tests/helpers/takes { Due, Take }
 
 fn is_kept(name: Str, delay: Size, voice: [F32], leak: [F32], track: [F32], least: F64) -> Bool {
@@ -48,16 +50,14 @@ fn only_leaves_for_a_stronger_speaker(voice: [F32]) -> List<Bool> {
 fn main() -> u8 {
   track = song.track(size)
   leak = leak_of(track)
-  introduced = song.voice(size, intro_bars: 2)
-  counted_in = silenced(song.voice(size, intro_bars: 0), 2 * song.beat)
-  jumped = Take(retake, track, counted_in, jumping(track, 11_000))
-  wrong = Take(Settings { ..search, delay: 9200 }, track, introduced, leak)
+  (introduced, eager) = (song.voice(size, intro_bars: 2), counted_in())
+  jumped = Take(retake, track, eager, jumping(track, 11_000))
   alone = Take(Settings { ..search, delay: 0 }, track, introduced, leak)
 
   results = [
-    is_kept("the same delay", 9006, counted_in, leak, track, 12.5),
-    is_kept("a faint leak", 9006, counted_in, scaled(leak, 0.1), track, 12.5),
-    is_kept("a delay that's a little short", 8800, counted_in, leak, track, 11.5),
+    is_kept("the same delay", 9006, eager, leak, track, 12.5),
+    is_kept("a faint leak", 9006, eager, scaled(leak, 0.1), track, 12.5),
+    is_kept("a delay that's a little short", 8800, eager, leak, track, 11.5),
     jumped.follows("a jump", [found_by(2.5), followed_to(11_000)])
       and jumped.changes[0].delay == 9006,
     meets("before the jump", jumped.gain(2.5, 10.0), 12.5),
@@ -65,11 +65,10 @@ fn main() -> u8 {
     alone.follows("a delay of 0", [found_by(1.2)])
       and alone.changes[0].delay == 9006
       and alone.started_over(),
-    Take(retake, track, counted_in, silence(size)).follows("headphones", []),
+    Take(retake, track, eager, silence(size)).follows("headphones", []),
   ]
     + [2406, 8600, 9200, 24_000].map(delay => is_replaced(delay, introduced, leak, track))
     + only_leaves_for_a_stronger_speaker(introduced)
-    + [256, size].flat_map(block => [jumped.agrees(block), wrong.agrees(block)])
 
   exit_code(results)
 }

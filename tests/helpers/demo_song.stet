@@ -4,6 +4,7 @@ import leakremover { Settings }
 import math { tau }
 import random
 import /demo/song { bar, beat, sample_rate }
+import ./sounds { silenced }
 import ./takes { Due }
 
 pub const size = 60 * sample_rate
@@ -40,6 +41,9 @@ pub fn jumping(track: [F32], late: Size, room: Int = 1) -> List<F32> {
 
 // That jump has to be followed within five seconds.
 pub fn followed_to(late: Size) -> Due { Due { lag: late + direct, after: 20.0, by: 25.0 } }
+
+// A voice that comes in after two beats.
+pub fn counted_in() -> List<F32> { silenced(song.voice(size, intro_bars: 0), 2 * beat) }
 
 // Fills each breath after the introduction by repeating the beat before it, for `length` samples.
 // The breaths on the beats in `kept` are left.

@@ -9,10 +9,10 @@
 import leakremover { SampleRate, Settings, WeightCount }
 import random
 import /demo/song
-import /tests/helpers/report { is_within }
-import /tests/helpers/sounds { tone }
-import /tests/helpers/takes { Take }
-import ./plain
+import ./report { is_within }
+import ./sounds { tone }
+import ./takes { Take }
+import /tests/plain
 
 // How long a take goes on after the room has changed.
 const seconds_after = 13
@@ -23,9 +23,6 @@ const least_margin = 50.0
 
 // How far apart any sample may be when the plain version runs by itself.
 const furthest: F32 = 0.002
-
-// These were once found to drift furthest of the first 2,000.
-const hardest_seeds = [282, 324, 672, 845, 1082, 1198, 1358, 1594, 1690, 1984]
 
 fn any_tone(edit rng: random.Rng, seconds: Size, rate: Size, level: F64) -> List<F32> {
   tone(100.0 + 1900.0 * rng.float(), level, seconds * rate, rate)
@@ -61,9 +58,9 @@ fn power_of_difference(a: [F32], b: [F32]) -> F64 {
   sum
 }
 
-type Verdict = differs | agrees | starts_over_at_once | starts_over_later
+pub type Verdict = differs | agrees | starts_over_at_once | starts_over_later
 
-fn compare(seed: Int, rate: SampleRate, weights: WeightCount, change: Size = 3) -> Verdict {
+pub fn compare(seed: Int, rate: SampleRate, weights: WeightCount, change: Size = 3) -> Verdict {
   drawn = any_take(seed, rate, weights, change)
   Take { settings, track, voice, recorded, output, .. } = drawn
   name = "take {seed}, {settings}"
@@ -92,32 +89,9 @@ fn compare(seed: Int, rate: SampleRate, weights: WeightCount, change: Size = 3) 
   }
 }
 
-// The room changes just in time for what came before to count as an opening.
-fn early_changes() -> List<Verdict> {
-  List.filled_by(200, seed => compare(seed, 8000, 64))
-    + hardest_seeds.map(seed => compare(seed, 8000, 64))
-    + List.filled_by(12, seed => compare(seed, 11_025, 320))
-    + List.filled_by(12, seed => compare(seed, 44_100, 128))
-    + List.filled_by(4, seed => compare(seed, 192_000, 64))
-    // With no hiss, these are cleaned until nothing but rounding is left.
-    + [16, 20, 28, 32, 33].map(seed => compare(seed, 192_000, 64))
-}
-
-fn late_changes() -> List<Verdict> {
-  List.filled_by(200, seed => compare(seed, 8000, 64, change: 6))
-    + List.filled_by(12, seed => compare(seed, 11_025, 320, change: 6))
-    + List.filled_by(12, seed => compare(seed, 44_100, 128, change: 6))
-    + [0, 20, 28, 32].map(seed => compare(seed, 192_000, 64, change: 6))
-}
-
-fn main() -> u8 {
-  (verdicts, usual) = if Env.args() is ["late"] {
-    (late_changes(), Verdict.starts_over_later)
-  } else {
-    (early_changes(), Verdict.starts_over_at_once)
-  }
-
+// A third of the takes also have to start over in the `usual` way, or they would show little.
+pub fn all_agree(verdicts: [Verdict], usual: Verdict) -> Bool {
   restarts = verdicts.count(verdict => verdict == usual)
   Console.print("{usual.name} in {restarts} of {verdicts.size} takes")
-  if verdicts.has(:differs) or restarts < verdicts.size / 3 { 1 } else { 0 }
+  not verdicts.has(:differs) and restarts >= verdicts.size / 3
 }

@@ -1,0 +1,2 @@
+#!/bin/sh
+exec tests/run.sh tests/exactness/any_settings.stet
