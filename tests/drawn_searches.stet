@@ -1,122 +1,13 @@
 // Draws songs, singers, rooms and settings, and checks which delays a search sets, and when.
 
-import leakremover { SampleRate, Settings, WeightCount }
+import leakremover { Settings }
 import random
 import /demo/song { Echo }
-import /tests/helpers/any_song { Song }
+import /tests/helpers/any_search { Draw, any_room }
 import /tests/helpers/demo_song { retake }
 import /tests/helpers/report { exit_code }
-import /tests/helpers/sounds { dulled, noisy, scaled, silence, silenced }
-import /tests/helpers/takes { Due, Take }
-
-// Frames last longest at 25 kHz, and shortest at 48 kHz.
-const rates: List<SampleRate> = [8000, 11_025, 16_000, 22_050, 25_000, 44_100, 48_000, 96_000]
-
-data Draw {
-  name: Text,
-  settings: Settings,
-  longest: Size,
-  track: List<F32>,
-  voice: List<F32>,
-  // Its strongest echo comes first, at a lag of 0.
-  room: List<Echo>,
-}
-
-fn Draw.new(edit rng: random.Rng, seed: Int, length: Size, has_drums: Bool = true) -> Draw {
-  rate = if seed == 0 { 192_000 } else { rates[seed % rates.size] }
-  drawn = Song { ..Song(edit rng, rate), has_drums, length: length + 8 }
-  longest = if rng.chance(0.3) { rate } else { rng.between(rate / 5, rate) }
-  weights = if rng.chance(0.5) { (rate * 16 / 1000).round_up(64) } else { 64 * rng.between(1, 16) }
-
-  // Half of the singers come in with the band, and some microphones have an offset.
-  skipped = if rng.chance(0.5) { 8 * drawn.beat } else { 0 }
-  offset = F32(if rng.chance(0.3) { 0.1 * rng.float() - 0.05 } else { 0.0 })
-  Draw {
-    name: "song {seed} at {rate} Hz",
-    settings: Settings { sample_rate: rate, longest_delay: longest, weights: WeightCount(weights) },
-    longest,
-    track: drawn.track(edit rng)[skipped..skipped + length * rate].list(),
-    voice: drawn.voice(edit rng)[skipped..skipped + length * rate].map(sample => sample + offset),
-    room: any_room(edit rng, rate),
-  }
-}
-
-// A room of either sign, which is as loud as usual or down to a tenth of that.
-fn any_room(edit rng: random.Rng, rate: Size) -> List<Echo> {
-  echoes = any_song.room(edit rng, rate)
-  factor = F32(0.1.pow(rng.float()) * if rng.chance(0.5) { 1.0 } else { -1.0 })
-  echoes.map(echo => Echo { lag: echo.lag - echoes[0].lag, gain: factor * echo.gain })
-}
-
-fn Draw.leak(self, lag: Size) -> List<F32> { song.leak(@track, @room, lag) }
-
-fn Draw.second(self, sample: Size) -> F64 { F64(sample) / F64(@settings.sample_rate) }
-
-fn Draw.follows(self, what: Str, leak: [F32], echoes: [Due]) -> Bool {
-  Take(@settings, @track, @voice, leak).follows("{what}, {@name}", echoes)
-}
-
-fn Draw.due(self, lag: Size, from: Size, seconds: F64) -> Due {
-  Due { lag, after: @second(from), by: @second(from) + seconds }
-}
-
-// The speaker may wake late. After that the echo jumps, by a little or by a lot.
-fn is_followed(seed: Int) -> Bool {
-  var rng = random.new(seed)
-  draw = Draw(edit rng, seed, 12)
-  Settings { sample_rate: rate, weights, .. } = draw.settings
-  lag = [0, draw.longest, rng.below(draw.longest), rng.below(draw.longest)][rng.below(4)]
-  awake = if rng.chance(0.5) { rng.between(lag, 2 * rate) } else { lag }
-  jump = rng.between(5 * rate, 7 * rate)
-  near = (lag + rng.between(-weights, weights)).clamp(0, draw.longest)
-  later = if rng.chance(0.5) { near } else { rng.below(draw.longest) }
-
-  var echoes: List<Due> = [draw.due(lag, awake, 2.0)]
-  delay = max(lag - weights / 8, 0)
-  if not (delay <= later < delay + weights / 2) { echoes.push(draw.due(later, jump, 5.0)) }
-  leak = silenced(draw.leak(lag), awake)[..jump] + draw.leak(later)[jump..]
-  draw.follows("from {lag} to {later}", leak, echoes)
-}
-
-fn is_found_without_drums(seed: Int) -> Bool {
-  var rng = random.new(1000 + seed)
-  draw = Draw(edit rng, seed + 1, 20, has_drums: false)
-  lag = rng.below(draw.longest)
-  draw.follows("no drums, at {lag}", draw.leak(lag), [draw.due(lag, lag, 10.0)])
-}
-
-// Silences a few stretches of up to `longest` samples, from the sample `from` on.
-fn interrupt(edit rng: random.Rng, edit audio: [F32], from: Size, longest: Size) {
-  for _ in 0..rng.between(1, 4) {
-    start = rng.between(from, audio.size)
-    audio[start..min(start + rng.below(longest), audio.size)].fill(0.0)
-  }
-}
-
-// The track pauses, the microphone is muted, and headphones are plugged in. There may be a second
-// speaker that's about as strong as the first.
-fn is_kept(seed: Int) -> Bool {
-  var rng = random.new(2000 + seed), draw = Draw(edit rng, seed + 1, 24)
-  rate = draw.settings.sample_rate
-  interrupt(edit rng, edit draw.track, 4 * rate, 3 * rate)
-  (lag, other) = (rng.below(draw.longest), rng.below(draw.longest))
-  if rng.chance(0.5) {
-    factor = F32(0.9 + 0.2 * rng.float())
-    draw.room += draw.room.map(echo => Echo { lag: echo.lag + other, gain: factor * echo.gain })
-    for edit echo in draw.room[..draw.room.size / 2] { echo.lag += lag }
-  } else {
-    for edit echo in draw.room { echo.lag += lag }
-  }
-
-  var leak = draw.leak(0)
-  leak[rng.between(16 * rate, leak.size)..].fill(0.0)
-  var recorded = song.record(draw.voice, leak)
-  interrupt(edit rng, edit recorded, 4 * rate, 3 * rate)
-  found = Take.of_recording(draw.settings, draw.track, draw.voice, recorded)
-  is_other = found.changes.first()?.delay == max(other - draw.settings.weights / 8, 0)
-  due = Due { lag: if is_other { other } else { lag }, after: 0.0, by: 3.0 }
-  found.follows("interrupted, {draw.name}", [due])
-}
+import /tests/helpers/sounds { dulled, noisy, scaled, silence }
+import /tests/helpers/takes { Take }
 
 // A second speaker is 3 to 6 dB weaker than the first, and then the other way round.
 fn prefers_the_stronger(seed: Int) -> Bool {
@@ -133,22 +24,6 @@ fn prefers_the_stronger(seed: Int) -> Bool {
   })
 
   draw.follows("two speakers", leak, [draw.due(lag, lag, 2.0), draw.due(other, 6 * rate, 5.0)])
-}
-
-// There's no leak, but the microphone is muted and clicks.
-fn finds_nothing(seed: Int) -> Bool {
-  var rng = random.new(4000 + seed)
-  draw = Draw(edit rng, seed + 1, 20, has_drums: rng.chance(0.5))
-  rate = draw.settings.sample_rate
-  var recorded = song.record(draw.voice, silence(draw.voice.size))
-  interrupt(edit rng, edit recorded, 0, rate)
-  for _ in 0..10 { recorded[rng.below(recorded.size)] += F32(rng.normal()) }
-  Take.of_recording(draw.settings, draw.track, draw.voice, recorded)
-    .follows("headphones, {draw.name}", [])
-}
-
-fn Draw.retake(self, delay: Size, leak: [F32]) -> Take {
-  Take(Settings { ..@settings, delay }, @track, @voice, leak)
 }
 
 // The echo is anywhere in the first half of the span, and often at one end of that. It may be past
@@ -193,7 +68,7 @@ fn keeps_one_of_two_speakers(seed: Int) -> Bool {
     delay + rng.between(weights / 2, weights),
     rng.between(max(delay - rate / 5, 0), delay - 1),
   ][rng.below(3)]
-  draw.keeps_beside(delay, other, F32(0.8 + 0.2 * rng.float()), seconds: 3.0)
+  keeps_beside(draw, delay, other, F32(0.8 + 0.2 * rng.float()), seconds: 3.0)
 }
 
 // The delay is over half a second, and a speaker that's 2 to 8 dB weaker is heard almost at once.
@@ -202,21 +77,21 @@ fn keeps_a_late_speaker(seed: Int) -> Bool {
   rate = draw.settings.sample_rate
   draw.settings = Settings { ..draw.settings, longest_delay: rate }
   (delay, other) = (rng.between(rate / 2, rate - draw.settings.weights), rng.below(rate / 10))
-  draw.keeps_beside(delay, other, F32(0.4 + 0.4 * rng.float()), seconds: 2.0)
+  keeps_beside(draw, delay, other, F32(0.4 + 0.4 * rng.float()), seconds: 2.0)
 }
 
 // Whether a retake keeps its delay, within so many seconds of its echo, when there's a weaker one.
-fn Draw.keeps_beside(self, delay: Size, other: Size, weaker: F32, seconds: F64) -> Bool {
-  lag = delay + @settings.weights / 8
-  (first, second) = (@leak(lag), @leak(other))
-  @retake(delay, List.filled_by(first.size, i => first[i] + weaker * second[i]))
-    .keeps("a retake at {lag}, beside {other}, {@name}", by: @second(lag) + seconds)
+fn keeps_beside(draw: Draw, delay: Size, other: Size, weaker: F32, seconds: F64) -> Bool {
+  lag = delay + draw.settings.weights / 8
+  (first, second) = (draw.leak(lag), draw.leak(other))
+  draw.retake(delay, List.filled_by(first.size, i => first[i] + weaker * second[i]))
+    .keeps("a retake at {lag}, beside {other}, {draw.name}", by: draw.second(lag) + seconds)
 }
 
 // A recording whose leak has no treble, or that has none at all. The cut is from 3,400 Hz up to
 // twice that, as far as the sample rate allows.
-fn Draw.dull_recording(self, edit rng: random.Rng, voice: [F32], leak: [F32]) -> List<F32> {
-  rate = @settings.sample_rate
+fn dull_recording(edit rng: random.Rng, draw: Draw, voice: [F32], leak: [F32]) -> List<F32> {
+  rate = draw.settings.sample_rate
   hertz = min(if rng.chance(0.5) { 3400.0 } else { 3400.0 * (1.0 + rng.float()) }, 0.45 * F64(rate))
   if rng.chance(0.5) {
     song.record(voice, dulled(leak, hertz, rate))
@@ -240,7 +115,7 @@ fn dull_leak_is_followed(seed: Int) -> Bool {
     delay: if rng.chance(0.5) { lag - weights / 8 } else { 0 },
   }
 
-  recorded = draw.dull_recording(edit rng, draw.voice, leak)
+  recorded = dull_recording(edit rng, draw, draw.voice, leak)
   Take.of_recording(settings, draw.track, draw.voice, recorded)
     .follows("dull, from {lag} to {later}, {draw.name}", [
       draw.due(lag, lag, 2.3),
@@ -252,7 +127,7 @@ fn finds_nothing_dull(seed: Int) -> Bool {
   var rng = random.new(10_000 + seed)
   draw = Draw(edit rng, seed + 1, 20, has_drums: rng.chance(0.5))
   voice = noisy(draw.voice, if rng.chance(0.5) { 0.003 } else { 0.0 }, seed)
-  recorded = draw.dull_recording(edit rng, voice, silence(voice.size))
+  recorded = dull_recording(edit rng, draw, voice, silence(voice.size))
   Take.of_recording(draw.settings, draw.track, voice, recorded)
     .follows("dull, with headphones, {draw.name}", [])
 }
@@ -324,16 +199,13 @@ fn pairs_of_speakers() -> List<Bool> {
 
 fn main() -> u8 {
   results = match Env.args() {
-    ["keeping"] => List.filled_by(24, finds_nothing)
-      + List.filled_by(24, is_kept)
-      + List.filled_by(24, prefers_the_stronger)
     ["retakes"] => List.filled_by(32, keeps_a_right_delay)
       + List.filled_by(32, replaces_a_wrong_delay)
       + List.filled_by(32, keeps_one_of_two_speakers)
       + List.filled_by(16, keeps_a_late_speaker)
     ["dull"] => List.filled_by(48, dull_leak_is_followed) + List.filled_by(16, finds_nothing_dull)
     ["speakers"] => pairs_of_speakers()
-    else => List.filled_by(48, is_followed) + List.filled_by(16, is_found_without_drums)
+    else => List.filled_by(24, prefers_the_stronger)
   }
 
   exit_code(results)

@@ -1,11 +1,21 @@
-// The demo's song with a search: what mustn't pass for an echo, and the rules that held before.
+// No delay is set for a voice or a click, or for an echo that's past the longest delay.
 
 import math { tau }
+import random
 import /demo/song { bar, beat, sample_rate }
+import /tests/helpers/any_search { Draw, interrupt }
 import /tests/helpers/demo_song { found_by, leak_of, mellow, ringing, search, size }
 import /tests/helpers/report { exit_code }
-import /tests/helpers/sounds { dulled, pure_note, silence }
+import /tests/helpers/sounds { dulled, silence }
 import /tests/helpers/takes { Take }
+
+fn headphones(track: [F32], voice: [F32]) -> List<Bool> {
+  eager = song.voice(size, intro_bars: 0)
+  [
+    Take(search, track, voice, silence(size)).follows("headphones", []),
+    Take(search, track, eager, silence(size)).follows("and no introduction", []),
+  ]
+}
 
 // A voice that's exactly in tune and in step with the lowest note of each chord, 9,000 samples
 // late.
@@ -48,20 +58,26 @@ fn later_dull_echo_is_ignored(track: [F32], voice: [F32], late: Size) -> Bool {
   Take(search, track, voice, dulled(leak_of(track, late), 3400.0)).follows("dull, {late} late", [])
 }
 
-fn a_steady_tone_moves_nothing(band: [F32], voice: [F32], hertz: F64) -> Bool {
-  track = band[..4 * bar] + pure_note(hertz, 0.2, size - 4 * bar, sample_rate)
-  Take(search, track, voice, leak_of(track))
-    .follows("a tone of {hertz} Hz after the band", [found_by(2.2)])
+// There's no leak, but the microphone is muted and clicks.
+fn finds_nothing(seed: Int) -> Bool {
+  var rng = random.new(4000 + seed)
+  draw = Draw(edit rng, seed + 1, 20, has_drums: rng.chance(0.5))
+  rate = draw.settings.sample_rate
+  var recorded = song.record(draw.voice, silence(draw.voice.size))
+  interrupt(edit rng, edit recorded, 0, rate)
+  for _ in 0..10 { recorded[rng.below(recorded.size)] += F32(rng.normal()) }
+  Take.of_recording(draw.settings, draw.track, draw.voice, recorded)
+    .follows("headphones, {draw.name}", [])
 }
 
 fn main() -> u8 {
-  (track, chords) = (song.track(size), song.track(size, has_drums: false))
-  voice = song.voice(size, intro_bars: 2)
-  results = voices_are_not_echoes(track)
-    + voices_are_not_echoes(chords)
-    + [23_899, 26_000, 30_000, 45_000].map(late => later_echoes_are_ignored(track, voice, late))
-    + [30_000, 45_000].map(late => later_dull_echo_is_ignored(track, voice, late))
-    + [110.0, 440.0, 1000.0].map(hertz => a_steady_tone_moves_nothing(track, voice, hertz))
-
-  exit_code(results)
+  (track, voice) = (song.track(size), song.voice(size, intro_bars: 2))
+  exit_code(
+    headphones(track, voice)
+      + voices_are_not_echoes(track)
+      + voices_are_not_echoes(song.track(size, has_drums: false))
+      + [23_899, 26_000, 30_000, 45_000].map(late => later_echoes_are_ignored(track, voice, late))
+      + [30_000, 45_000].map(late => later_dull_echo_is_ignored(track, voice, late))
+      + List.filled_by(24, finds_nothing)
+  )
 }
