@@ -1,2 +1,0 @@
-#!/bin/sh
-exec tests/run.sh tests/retake_cases.stet

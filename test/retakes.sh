@@ -1,0 +1,2 @@
+#!/bin/sh
+exec tests/run.sh tests/search/retakes.stet
