@@ -205,3 +205,17 @@ test "a refusal says what was wrong" {
   expect "{leakremover.BadBlock.bad_track_sample(7)}"
     == "track sample 7 isn't a number from -1000 to 1000"
 }
+
+// What's said of a block of 16 samples, with NaNs at these places.
+fn refusal(in_microphone: [Int], in_track: [Int]) -> Text {
+  var remover = Remover.new(small), microphone = noise(1, 16), track = noise(2, 16)
+  for at in in_microphone { microphone[at] = F32.nan() }
+  for at in in_track { track[at] = F32.nan() }
+  remover.clean(edit microphone, track) catch problem { return "{problem}" }
+  "it was accepted"
+}
+
+test "a refusal names the microphone's first bad sample, or else the track's" {
+  expect refusal([7, 9], [2]) == "microphone sample 7 isn't a number from -1000 to 1000"
+  expect refusal([], [2, 5]) == "track sample 2 isn't a number from -1000 to 1000"
+}

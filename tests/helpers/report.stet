@@ -5,6 +5,12 @@ pub fn meets(name: Str, decibels: F64, least: F64) -> Bool {
   decibels >= least
 }
 
+// Whether a gain is just what's expected, to a tenth of a decibel.
+pub fn comes_to(name: Str, decibels: F64, expected: F64) -> Bool {
+  Console.print("{name}: {decibels.to_fixed(1)} dB, and {expected.to_fixed(1)} is expected")
+  decibels.to_fixed(1) == expected.to_fixed(1)
+}
+
 // Whether no sample is further than `most` from the expected one. It only tells of one that is.
 pub fn is_within(name: Str, actual: [F32], expected: [F32], most: F32) -> Bool {
   require actual.size == expected.size

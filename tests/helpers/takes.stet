@@ -120,6 +120,17 @@ pub fn Take.follows(self, name: Str, echoes: [Due]) -> Bool {
   is_right
 }
 
+// Like `follows`, where each of the delays is known to the sample.
+pub fn Take.answers(self, name: Str, delays: [Size], echoes: [Due]) -> Bool {
+  if not @follows(name, echoes) { return false }
+  is_right = @changes.map(change => change.delay) == delays
+  if not is_right {
+    Console.print("{name}: the delays should have been {delays}")
+  }
+
+  is_right
+}
+
 // Whether the retake's own delay was found by this second and never changed, and the output was the
 // recording until then, and after that what the delay alone gives from the first sample.
 pub fn Take.keeps(self, name: Str, by: F64) -> Bool {

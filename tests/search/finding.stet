@@ -4,10 +4,10 @@ import leakremover { Settings }
 import random
 import /demo/song { sample_rate }
 import /tests/helpers/any_search { Draw }
-import /tests/helpers/demo_song { found_by, leak_of, search, size }
-import /tests/helpers/report { exit_code, meets }
+import /tests/helpers/demo_song { found_by, leak_of, retake, search, size }
+import /tests/helpers/report { comes_to, exit_code, meets }
 import /tests/helpers/sounds { pure_note, raised, scaled, silence, silenced }
-import /tests/helpers/takes { Take }
+import /tests/helpers/takes { Due, Take }
 
 fn any_lateness(track: [F32], voice: [F32], late: Size) -> List<Bool> {
   leak = leak_of(track, late)
@@ -52,6 +52,45 @@ fn openings(track: [F32], voice: [F32]) -> List<Bool> {
   ]
 }
 
+// The second that a gain is measured from, and what it comes to with a search and in a retake.
+data Gains { first: F64, searched: F64, retaken: F64 }
+
+// Whether a search and a retake both find the usual leak between the seconds `after` and `by`.
+fn both_find(name: Str, searched: Take, after: F64, by: F64, gains: Gains) -> List<Bool> {
+  retaken = Take.of_recording(retake, searched.track, searched.voice, searched.recorded)
+  due = Due { ..found_by(by), after }
+  [
+    searched.answers("{name}, with a search", [9006], [due]),
+    comes_to("{name}, with a search", searched.gain(gains.first, 60.0), gains.searched),
+    retaken.answers("{name}, in a retake", [9006], [due]),
+    comes_to("{name}, in a retake", retaken.gain(gains.first, 60.0), gains.retaken),
+  ]
+}
+
+fn headphones_are_unplugged(track: [F32], voice: [F32]) -> List<Bool> {
+  searched = Take(search, track, voice, silenced(leak_of(track), 20 * sample_rate))
+  gains = Gains { first: 40.0, searched: 16.4, retaken: 14.8 }
+  both_find("headphones for 20 s", searched, after: 20.0, by: 21.1, gains: gains)
+}
+
+fn a_muted_start(track: [F32], voice: [F32]) -> List<Bool> {
+  recorded = silenced(song.record(voice, leak_of(track)), 3 * sample_rate)
+  searched = Take.of_recording(search, track, voice, recorded)
+  gains = Gains { first: 10.0, searched: 16.0, retaken: 15.7 }
+  both_find("muted for 3 s", searched, after: 3.0, by: 4.2, gains: gains)
+}
+
+// Nothing is found from the fainter of these, which is under -63 dB.
+fn quiet_tracks(track: [F32], voice: [F32]) -> List<Bool> {
+  leak = leak_of(track)
+  searched = Take(search, scaled(track, 0.02), voice, scaled(leak, 0.02))
+  gains = Gains { first: 10.0, searched: 13.5, retaken: 13.6 }
+  both_find("a quiet track", searched, after: 0.0, by: 1.2, gains: gains)
+    + [search, retake].map(settings => {
+      Take(settings, scaled(track, 0.002), voice, scaled(leak, 0.002)).follows("a faint track", [])
+    })
+}
+
 fn is_found_without_drums(seed: Int) -> Bool {
   var rng = random.new(1000 + seed)
   draw = Draw(edit rng, seed + 1, 20, has_drums: false)
@@ -65,6 +104,9 @@ fn main() -> u8 {
     [0, 9000, 23_000].flat_map(late => any_lateness(track, voice, late))
       + hard_songs(track, voice)
       + openings(track, voice)
+      + headphones_are_unplugged(track, voice)
+      + a_muted_start(track, voice)
+      + quiet_tracks(track, voice)
       + List.filled_by(16, is_found_without_drums)
   )
 }

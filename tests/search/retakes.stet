@@ -8,7 +8,7 @@ import /tests/helpers/any_search { Draw }
 import /tests/helpers/demo_song {
   counted_in, followed_to, found_by, jumping, leak_of, retake, search, size,
 }
-import /tests/helpers/report { exit_code, meets }
+import /tests/helpers/report { comes_to, exit_code, meets }
 import /tests/helpers/sounds { scaled, silence }
 import /tests/helpers/takes { Take }
 
@@ -42,9 +42,27 @@ fn is_replaced(track: [F32], voice: [F32], delay: Size) -> Bool {
 
 fn zero_is_a_search_alone(track: [F32], voice: [F32]) -> Bool {
   alone = Take(Settings { ..search, delay: 0 }, track, voice, leak_of(track))
-  alone.follows("a delay of 0", [found_by(1.2)])
-    and alone.changes[0].delay == 9006
-    and alone.started_over()
+  alone.answers("a delay of 0", [9006], [found_by(1.2)]) and alone.started_over()
+}
+
+// A retake from the last take's answer.
+fn after(last: Take, voice: [F32], leak: [F32]) -> Take {
+  Take(Settings { ..search, delay: last.changes.last()?.delay else 0 }, last.track, voice, leak)
+}
+
+// The echo moves within the span and then out of it, and at last the singer puts on headphones.
+fn takes_in_a_row(track: [F32], voice: [F32]) -> List<Bool> {
+  first = Take(search, track, voice, leak_of(track))
+  second = after(first, counted_in(), leak_of(track, 9100))
+  third = after(second, voice, leak_of(track, 9300))
+  fourth = after(third, voice, silence(size))
+  [
+    first.answers("the first take", [9006], [found_by(2.5)]),
+    second.keeps("the second take", by: 2.5),
+    comes_to("the second take", second.gain(2.5, 10.0), 12.9),
+    third.answers("the third take", [9306], [found_by(2.5, 9300)]),
+    fourth.follows("the fourth take", []),
+  ]
 }
 
 // The echo is anywhere in the first half of the span, and often at one end of that. It may be past
@@ -83,6 +101,7 @@ fn main() -> u8 {
     after_a_count_in(track)
       + [2406, 8600, 9200, 24_000].map(delay => is_replaced(track, voice, delay))
       + [zero_is_a_search_alone(track, voice)]
+      + takes_in_a_row(track, voice)
       + List.filled_by(32, keeps_a_right_delay)
       + List.filled_by(32, replaces_a_wrong_delay)
   )
