@@ -4,7 +4,7 @@ import leakremover { Remover, Settings, max_sample }
 import random
 import /tests/helpers/sounds { bits, distance, echoed, noise, peak, raised, silence }
 import /tests/helpers/takes { cleaned }
-import ./plain
+import /tests/plain/plain
 
 const small = Settings { sample_rate: 8000, delay: 5, weights: 64 }
 

@@ -8,7 +8,7 @@ import /tests/helpers/demo_song { leak_of }
 import /tests/helpers/report { exit_code, is_within }
 import /tests/helpers/sounds { bits, scaled }
 import /tests/helpers/takes { cleaned_in_blocks }
-import /tests/plain
+import /tests/plain/plain
 
 const draws = 260
 

@@ -6,7 +6,7 @@ import /tests/helpers/demo_song { filled, given, leak_of }
 import /tests/helpers/report { exit_code, is_within }
 import /tests/helpers/sounds { bits, distance }
 import /tests/helpers/takes { cleaned, cleaned_in_blocks }
-import /tests/plain
+import /tests/plain/plain
 
 const size = 180 * sample_rate
 

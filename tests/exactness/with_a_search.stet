@@ -7,7 +7,7 @@ import /tests/helpers/demo_song { counted_in, jumping, leak_of, retake, search, 
 import /tests/helpers/report { exit_code }
 import /tests/helpers/sounds { distance }
 import /tests/helpers/takes { Take }
-import /tests/plain
+import /tests/plain/plain
 
 fn blocks_leave_a_search_alone(track: [F32], voice: [F32]) -> List<Bool> {
   jumped = Take(search, track, voice, jumping(track, 11_000))

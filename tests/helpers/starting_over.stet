@@ -12,7 +12,7 @@ import /demo/song
 import ./report { is_within }
 import ./sounds { tone }
 import ./takes { Take }
-import /tests/plain
+import /tests/plain/plain
 
 // How long a take goes on after the room has changed.
 const seconds_after = 13
