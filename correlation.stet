@@ -30,14 +30,14 @@ type Segment { height: F32 = 0.0, power: F32 = 0.0 }
 
 pub type Correlation {
   pub readonly rows: RowCount,
-  pub readonly longest: Size,
+  pub readonly last_lag: Size,
   pub readonly parts: Size,
   // A ring of the track's last frames, two for each part.
   history: List<ComplexRow>,
   newest: Size = 0,
   // For each part, the sum of the frames' products since its scores were brought up to date.
   products: List<ComplexRow>,
-  // They start half a hop before a lag of 0, and go on for at least a frame after the longest.
+  // They start half a hop before a lag of 0, and go on for at least a frame after the last.
   scores: List<F32>,
   segments: List<Segment>,
   // Makes up for the frames' windows, which overlap less between two hops.
@@ -45,16 +45,16 @@ pub type Correlation {
 }
   where history.size == 2 * parts * rows and newest < 2 * parts and products.size == parts * rows,
     scores.size == parts * rows * lanes and segments.size == parts * segments_per_part,
-    boosts.size == rows * lanes / 2 and longest + rows * lanes <= scores.size
+    boosts.size == rows * lanes / 2 and last_lag + rows * lanes <= scores.size
 
-pub fn Correlation.new(rows: RowCount, longest: Size) -> Correlation {
-  claim result.rows == rows and result.longest == longest
+pub fn Correlation.new(rows: RowCount, last_lag: Size) -> Correlation {
+  claim result.rows == rows and result.last_lag == last_lag
 
   size = rows * lanes
-  parts = (longest + size / 4) / size + 2
+  parts = (last_lag + size / 4) / size + 2
   Correlation {
     rows,
-    longest,
+    last_lag,
     parts,
     history: List.filled(2 * parts * rows, ComplexRow {}),
     products: List.filled(parts * rows, ComplexRow {}),
@@ -155,14 +155,14 @@ pub inline fn Correlation.segment_size(self) -> Size { @rows * lanes / segments_
 inline fn Correlation.index(self, lag: Size) -> Size { lag + @rows * lanes / 4 }
 
 pub fn Correlation.score(self, lag: Size) -> F32 {
-  require lag <= @longest
+  require lag <= @last_lag
 
   @scores[@index(lag)]
 }
 
 // The lag from `first` to `last` with the highest score, of either sign.
 pub fn Correlation.highest(self, first: Size, last: Size) -> Size {
-  require first <= last < @longest + @segment_size()
+  require first <= last < @last_lag + @segment_size()
 
   claim first <= result <= last
 
@@ -176,7 +176,7 @@ pub fn Correlation.highest(self, first: Size, last: Size) -> Size {
 
 // How far a lag's score stands out of those around it, or 0 if a higher one dwarfs it.
 pub fn Correlation.sharpness(self, lag: Size) -> F32 {
-  require lag <= @longest
+  require lag <= @last_lag
 
   @sharpness_of(@score(lag).abs(), @index(lag) / @segment_size())
 }
@@ -195,14 +195,14 @@ fn Correlation.sharpness_of(self, height: F32, segment: Size) -> F32 {
   if height > least_share * highest { height / (power / count).sqrt() } else { 0.0 }
 }
 
-// The peak in the segment that starts at this lag, if it has one that's within the longest delay.
+// The peak in the segment that starts at this lag, if it has one up to the last lag.
 pub fn Correlation.peak_from(self, start: Size) -> Size? {
-  require start <= @longest
+  require start <= @last_lag
 
-  claim if result is some(lag) { lag <= @longest }
+  claim if result is some(lag) { lag <= @last_lag }
 
   segment = @index(start) / @segment_size()
   if @sharpness_of(@segments[segment].height, segment) < least_sharpness { return none }
   lag = @highest(start, start + @segment_size() - 1)
-  if lag <= @longest { lag } else { none }
+  if lag <= @last_lag { lag } else { none }
 }

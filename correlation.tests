@@ -1,22 +1,22 @@
-import ./echoes { correlated, count, longest, six_frames, size }
+import ./echoes { correlated, count, last_lag, six_frames, size }
 import /tests/helpers/sounds { echoed }
 
 fn Correlation.peaks(self) -> List<Size> {
   List
-    .filled_by(@longest / @segment_size() + 1, i => i * @segment_size())
+    .filled_by(@last_lag / @segment_size() + 1, i => i * @segment_size())
     .filter_map(start => @peak_from(start))
 }
 
 test "an echo of either sign is the only peak, on a hop or between two" {
-  (lag, gain) = (each(0, 255, 256, 512, 767, 768, longest), each(0.01, -2.0))
+  (lag, gain) = (each(0, 255, 256, 512, 767, 768, last_lag), each(0.01, -2.0))
   correlation = correlated(echoed(six_frames(1), [(lag, gain)]), six_frames(1))
-  expect correlation.peaks() == [lag] and correlation.highest(0, longest) == lag
+  expect correlation.peaks() == [lag] and correlation.highest(0, last_lag) == lag
   expect correlation.score(lag) * F32(gain) > 0.0 and correlation.sharpness(lag) > 25.0
 }
 
-test "there's no peak for another sound, silence, or an echo after the longest delay" {
+test "there's no peak for another sound, silence, or an echo after the last lag" {
   microphone =
-    each(six_frames(2), echoed(six_frames(1), []), echoed(six_frames(1), [(longest + 1, 0.5)]))
+    each(six_frames(2), echoed(six_frames(1), []), echoed(six_frames(1), [(last_lag + 1, 0.5)]))
   expect correlated(microphone, six_frames(1)).peaks().is_empty()
 }
 

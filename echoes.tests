@@ -7,13 +7,13 @@ import /tests/helpers/sounds { noise }
 
 pub const count = 64
 pub const size = count * lanes
-pub const longest = 1800
+pub const last_lag = 1800
 
 pub fn six_frames(seed: Int) -> List<F32> { noise(seed, 6 * size) }
 
 pub fn correlated(microphone: [F32], track: [F32]) -> Correlation {
   var whitener = Whitener.new(count), spectrum = Spectrum.new(count)
-  var correlation = Correlation.new(count, longest)
+  var correlation = Correlation.new(count, last_lag)
   for start in 0..=track.size - size by size / 2 {
     whitener.whiten(edit spectrum, track[start..start + size], :track)
     correlation.add_track(spectrum.bins)

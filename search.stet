@@ -65,6 +65,7 @@ fn Timing.new(sample_rate: SampleRate, hop: Size) -> Timing {
 }
 
 pub type Search {
+  // The longest delay that it may set. In a retake, the correlation's last lag can be later.
   pub readonly longest: Size,
   pub readonly delay: Size? = none,
   // A retake's delay, from the last take. It's only used if it covers the first echo that's found,
@@ -82,8 +83,10 @@ pub type Search {
   // How much of that hop has been recorded, and how much will have been at the next job.
   recorded: Size = 0,
   due: Size,
-  // Which hop of the trial this is, counting from 1.
-  hops: Size = 1,
+  // How many hops there are until the next review, and until the trial has run its time. Both count
+  // the one that's being recorded.
+  hops_to_review: Size,
+  hops_to_verdict: Size,
   whitener: Whitener,
   heard_spectrum: Spectrum,
   played_spectrum: Spectrum,
@@ -92,14 +95,14 @@ pub type Search {
   // The last trial's winner, unless it has set the delay.
   leader: Win? = none,
 }
-  claim @whitener.rows() == @correlation.rows and @trial.longest == @correlation.longest
+  claim @whitener.rows() == @correlation.rows and @trial.last_lag == @correlation.last_lag
   claim @heard_spectrum.bins.size == @correlation.rows
   claim @played_spectrum.bins.size == @correlation.rows
-  claim @heard.size == 3 * @hop() and @played.size == @correlation.longest + 3 * @hop()
+  claim @heard.size == 3 * @hop() and @played.size == @correlation.last_lag + 3 * @hop()
   claim @recorded < @due <= @hop()
   claim if @leader is some(win) { win.credit < credit_to_move }
   claim if @delay is some(delay) { delay <= @longest }
-  claim (@hint else 0) <= @longest <= @correlation.longest
+  claim (@hint else 0) <= @longest <= @correlation.last_lag
 
 pub fn Search.new(
   sample_rate: SampleRate,
@@ -117,15 +120,18 @@ pub fn Search.new(
 
   // A hint can be right for an echo that's past the longest delay.
   last_lag = if hint is some(delay) { max(longest, delay + weights / 2 - 1) } else { longest }
+  timing = Timing.new(sample_rate, hop)
   Search {
     longest,
     hint,
     hint_wait: ((hint else 0) + sample_rate / 1000 * hint_wait_ms) / hop,
     weights,
-    timing: Timing.new(sample_rate, hop),
+    timing,
     heard: List.filled(3 * hop, F32(0)),
     played: List.filled(last_lag + 3 * hop, F32(0)),
     due: hop / jobs_per_hop,
+    hops_to_review: timing.hops_per_review,
+    hops_to_verdict: timing.hops_per_trial,
     whitener: Whitener.new(rows),
     heard_spectrum: Spectrum.new(rows),
     played_spectrum: Spectrum.new(rows),
@@ -134,7 +140,7 @@ pub fn Search.new(
   }
 }
 
-inline fn Search.last_lag(self) -> Size { @correlation.longest }
+inline fn Search.last_lag(self) -> Size { @correlation.last_lag }
 
 // The delay to learn at, which a retake has before any is found.
 pub inline fn Search.learning_delay(self) -> Size? { @delay else @hint }
@@ -173,7 +179,6 @@ fn Search.work(edit self) {
 
 fn Search.do_job(edit self, job: Size) {
   last_job = first_part_job + @correlation.parts
-  is_review = @hops % @timing.hops_per_review == 0
   if job == 0 {
     @whiten_track(0)
     @correlation.add_track(@played_spectrum.bins)
@@ -187,9 +192,9 @@ fn Search.do_job(edit self, job: Size) {
   } else if job < last_job {
     part = job - first_part_job
     @correlation.add_recording(part, @heard_spectrum.bins)
-    if is_review { @correlation.update(part, @timing.kept, @whitener.fourier) }
+    if @is_review() { @correlation.update(part, @timing.kept, @whitener.fourier) }
   } else if job == last_job {
-    @end_hop(is_review)
+    @end_hop()
   }
 }
 
@@ -200,33 +205,44 @@ fn Search.whiten_track(edit self, lag: Size) {
   @whitener.whiten(edit @played_spectrum, @played[start..start + 2 * @hop()], :track)
 }
 
+inline fn Search.is_review(self) -> Bool { @hops_to_review <= 1 }
+
+fn Search.end_hop(edit self) {
+  if @hops_to_verdict > 0 { @hops_to_verdict -= 1 }
+  if @is_review() {
+    @hops_to_review = @timing.hops_per_review
+    @review()
+  } else {
+    @hops_to_review -= 1
+  }
+}
+
 // Begins the next trial if this one has run its time, or is upset.
-fn Search.end_hop(edit self, is_review: Bool) {
-  is_over = @hops >= @timing.hops_per_trial
+fn Search.review(edit self) {
+  is_over = @hops_to_verdict == 0
   if is_over and @open_hint() is some(hint) and @is_too_soon_for(hint) {
-    // The trial goes on for another review. Beginning again would hold up the winner too long.
-    @hops -= @timing.hops_per_review - 1
+    // The verdict waits for the next review. Beginning again would hold up the winner too long.
     @trial.add_hint(hint, @weights, @correlation)
     return
   }
 
-  if is_over { @end_trial() } else { @hops += 1 }
-  if not is_review { return }
-
+  if is_over { @end_trial() }
   var next = Trial.new(@correlation, @delay, @weights)
   if @open_hint() is some(hint) { next.add_hint(hint, @weights, @correlation) }
-  if is_over or @trial.is_upset_by(next, @correlation) { (@trial, @hops) = (next, 1) }
+  if is_over or @trial.is_upset_by(next, @correlation) {
+    (@trial, @hops_to_verdict) = (next, @timing.hops_per_trial)
+  }
 }
 
 // Whether an echo would win before the hint's could be heard, which may be the stronger.
 fn Search.is_too_soon_for(self, hint: Size) -> Bool {
   @waited < @hint_wait
-    and @trial.winner(@hops, @leader, @correlation) is some(win)
+    and @trial.winner(@timing.hops_per_trial, @leader, @correlation) is some(win)
     and win.lag < hint
 }
 
 fn Search.end_trial(edit self) {
-  win = @trial.winner(@hops, @leader.take(), @correlation) else return
+  win = @trial.winner(@timing.hops_per_trial, @leader.take(), @correlation) else return
   needed = if @delay is none { credit_to_find } else { credit_to_move }
   if win.credit < needed { @leader = win } else { @delay = @delay_for(win.lag) }
 }

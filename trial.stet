@@ -82,29 +82,29 @@ pub fn covers(delay: Size, weights: WeightCount, lag: Size) -> Bool {
 pub data Win { lag: Size, credit: Size }
 
 pub type Trial {
-  pub readonly longest: Size,
+  pub readonly last_lag: Size,
   witnesses: [Witness?; seats] = [none; seats],
   is_hinted: Bool = false,
 }
   claim every seat in 0..seats {
-    if @witnesses[seat] is some(witness) { witness.lag <= @longest }
+    if @witnesses[seat] is some(witness) { witness.lag <= @last_lag }
   }
 
-pub fn Trial.empty(longest: Size) -> Trial { Trial { longest } }
+pub fn Trial.empty(last_lag: Size) -> Trial { Trial { last_lag } }
 
 // A trial of the peaks as they are now. It has no holder unless there's a rival to compare it with.
 pub fn Trial.new(correlation: Correlation, delay: Size?, weights: WeightCount) -> Trial {
-  require if delay is some(first) { first <= correlation.longest }
+  require if delay is some(first) { first <= correlation.last_lag }
 
-  claim result.longest == correlation.longest
+  claim result.last_lag == correlation.last_lag
 
-  longest = correlation.longest
-  var trial = Trial.empty(longest)
+  last_lag = correlation.last_lag
+  var trial = Trial.empty(last_lag)
   if delay is some(first) {
     trial.witnesses[0] = best_covered(correlation, first, weights)
   }
 
-  for start in 0..=longest by correlation.segment_size() {
+  for start in 0..=last_lag by correlation.segment_size() {
     lag = correlation.peak_from(start) else continue
     if delay is some(first) and covers(first, weights, lag) { continue }
     trial.admit(lag, correlation)
@@ -120,14 +120,14 @@ pub fn Trial.new(correlation: Correlation, delay: Size?, weights: WeightCount) -
 }
 
 fn best_covered(correlation: Correlation, delay: Size, weights: WeightCount) -> Witness {
-  require delay <= correlation.longest
+  require delay <= correlation.last_lag
 
-  Witness(correlation.highest(delay, min(delay + weights / 2 - 1, correlation.longest)))
+  Witness(correlation.highest(delay, min(delay + weights / 2 - 1, correlation.last_lag)))
 }
 
 // Seats a retake's hint, in a trial that has no holder. Doing so again moves it to a better lag.
 pub fn Trial.add_hint(edit self, hint: Size, weights: WeightCount, correlation: Correlation) {
-  require hint <= @longest, @longest == correlation.longest
+  require hint <= @last_lag, @last_lag == correlation.last_lag
 
   if @witnesses[1] is none { return }
   best = best_covered(correlation, hint, weights)
@@ -140,7 +140,7 @@ fn Trial.holder(self) -> Witness? {
 
 // Puts a rival in the last seat if it's higher than the one there, and moves it up past lower ones.
 fn Trial.admit(edit self, lag: Size, correlation: Correlation) {
-  require lag <= @longest, @longest == correlation.longest
+  require lag <= @last_lag, @last_lag == correlation.last_lag
 
   height = correlation.score(lag).abs()
   for seat in reverse 1..seats {
@@ -151,13 +151,13 @@ fn Trial.admit(edit self, lag: Size, correlation: Correlation) {
 }
 
 pub fn Trial.lag(self, seat: Seat) -> Size? {
-  claim if result is some(lag) { lag <= @longest }
+  claim if result is some(lag) { lag <= @last_lag }
 
   @witnesses[seat]?.lag
 }
 
 fn Trial.height(self, seat: Seat, correlation: Correlation) -> F32 {
-  require @longest == correlation.longest
+  require @last_lag == correlation.last_lag
 
   if @lag(seat) is some(lag) { correlation.score(lag).abs() } else { 0.0 }
 }
@@ -170,7 +170,7 @@ pub fn Trial.hear(edit self, seat: Seat, heard: Spectrum, played: Spectrum, edge
 
 // Whether a newer trial has a rival that this one can't do without.
 pub fn Trial.is_upset_by(self, newer: Trial, correlation: Correlation) -> Bool {
-  require @longest == correlation.longest, newer.longest == correlation.longest
+  require @last_lag == correlation.last_lag, newer.last_lag == correlation.last_lag
 
   for rank in 1..seats {
     lag = newer.lag(rank) else break
@@ -202,9 +202,9 @@ fn Trial.band(self) -> Band {
 // The strongest rival, if it has proved to be an echo and beats the holder, after this many frames.
 // The last trial's winner has a margin over the others too.
 pub fn Trial.winner(self, frames: Size, last: Win?, correlation: Correlation) -> Win? {
-  require @longest == correlation.longest, if last is some(win) { win.credit < credit_to_move }
+  require @last_lag == correlation.last_lag, if last is some(win) { win.credit < credit_to_move }
 
-  claim if result is some(win) { win.lag <= @longest }
+  claim if result is some(win) { win.lag <= @last_lag }
 
   band = @band()
 
@@ -247,7 +247,7 @@ pub fn Trial.winner(self, frames: Size, last: Win?, correlation: Correlation) ->
 // Whether the hint covers an echo of its own, which is about as strong as the winner at this lag.
 // The last take may well have found that one.
 pub fn Trial.upholds_hint(self, lag: Size, correlation: Correlation) -> Bool {
-  require @longest == correlation.longest
+  require @last_lag == correlation.last_lag
 
   hinted = @witnesses[0] else return false
   band = @band()

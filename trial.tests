@@ -1,4 +1,4 @@
-import ./echoes { correlated, count, longest, six_frames, size }
+import ./echoes { correlated, count, last_lag, six_frames, size }
 import ./spectrum { Whitener }
 import /tests/helpers/sounds { echoed }
 
@@ -35,7 +35,7 @@ test "the rivals are the three highest peaks that the delay doesn't cover" {
 }
 
 test "nothing is tried while the delay covers the only peak" {
-  expect Trial.new(heard_in([(600, 0.5)]), 592, 64) == Trial.empty(longest)
+  expect Trial.new(heard_in([(600, 0.5)]), 592, 64) == Trial.empty(last_lag)
 }
 
 test "a trial is upset by a new peak, but not by its own changing places" {
@@ -43,7 +43,7 @@ test "a trial is upset by a new peak, but not by its own changing places" {
   newer = Trial.new(after, none, 64)
   expect not Trial.new(before, none, 64).is_upset_by(newer, after)
   expect Trial.new(heard_in([(100, 0.5)]), none, 64).is_upset_by(newer, after)
-  expect Trial.empty(longest).is_upset_by(newer, after)
+  expect Trial.empty(last_lag).is_upset_by(newer, after)
 }
 
 test "the strongest echo in the trial wins, whichever was picked first" {
