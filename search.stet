@@ -23,7 +23,7 @@ const most_frames_per_second = 12
 // these for the other jobs.
 const jobs_per_hop = 32
 const first_seat_job = 2
-const first_part_job = first_seat_job + seats
+const first_part_job = first_seat_job + seats.size
 
 // The scores are brought up to date this often, and sink by a factor of e in `memory_seconds`.
 const reviews_per_second = 6
@@ -186,7 +186,7 @@ fn Search.do_job(edit self, job: Size) {
   } else if job == 1 {
     @whitener.whiten(edit @heard_spectrum, @heard[..2 * @hop()], :microphone)
   } else if job < first_part_job {
-    seat = job - first_seat_job
+    seat = seats[job - first_seat_job]
     @whiten_track(@trial.lag(seat) else return)
     @trial.hear(seat, @heard_spectrum, @played_spectrum, @timing.edges)
   } else if job < last_job {

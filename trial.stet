@@ -1,18 +1,24 @@
 // Tries a few peaks on audio that came after they were picked, so that a peak by chance can't pass.
 //
 // The rivals are the highest peaks that the delay in use doesn't cover. They have to beat the best
-// lag that it does cover, which is the holder. Until a retake has a delay, the holder's seat has
-// the best lag that its hint covers. That one only decides whether the hint is kept.
+// lag that it does cover, which is the holder.
 
 import ./correlation { Correlation, least_sharpness }
 import ./rows { WeightCount }
 import ./spectrum { Spectrum }
 import ./witness { Band, Edges, Witness }
 
-// The first seat is the holder's. The rivals follow, from the highest score down.
-pub const seats = 4
+const most_rivals = 3
 
-pub type Seat = Int where 0 <= it < seats
+// The rivals are ranked by their scores, from the top down.
+pub type Rank = Int where 0 <= it < most_rivals
+
+const top: Rank = 0
+
+// Each seat may have a witness, who has to hear every frame.
+pub type Seat = incumbent | rival(Rank)
+
+pub const seats = [Seat.incumbent, :rival(0), :rival(1), :rival(2)]
 
 // A peak that's under this share of the holder's or the first rival's score isn't worth trying.
 const least_share: F32 = 0.15
@@ -81,13 +87,30 @@ pub fn covers(delay: Size, weights: WeightCount, lag: Size) -> Bool {
 // The credit is for all of this echo's wins in a row.
 pub data Win { lag: Size, credit: Size }
 
+// Whom the rivals are compared with.
+type Incumbent =
+  | nobody
+  // The best lag that the delay in use covers, which a rival has to beat.
+  | holder(Witness)
+  // The best lag that a retake's hint covers, while there's no delay yet. It keeps no rival from
+  // winning, and only decides whether the hint is then kept.
+  | hinted(Witness)
+
+fn Incumbent.witness(self) -> Witness? {
+  match self {
+    :nobody => none
+    :holder(witness) | :hinted(witness) => witness
+  }
+}
+
 pub type Trial {
   pub readonly last_lag: Size,
-  witnesses: [Witness?; seats] = [none; seats],
-  is_hinted: Bool = false,
+  incumbent: Incumbent = :nobody,
+  rivals: [Witness?; most_rivals] = [none; most_rivals],
 }
-  claim every seat in 0..seats {
-    if @witnesses[seat] is some(witness) { witness.lag <= @last_lag }
+  claim if @incumbent.witness() is some(witness) { witness.lag <= @last_lag }
+  claim every rank in 0..most_rivals {
+    if @rivals[rank] is some(witness) { witness.lag <= @last_lag }
   }
 
 pub fn Trial.empty(last_lag: Size) -> Trial { Trial { last_lag } }
@@ -101,7 +124,7 @@ pub fn Trial.new(correlation: Correlation, delay: Size?, weights: WeightCount) -
   last_lag = correlation.last_lag
   var trial = Trial.empty(last_lag)
   if delay is some(first) {
-    trial.witnesses[0] = best_covered(correlation, first, weights)
+    trial.incumbent = :holder(best_covered(correlation, first, weights))
   }
 
   for start in 0..=last_lag by correlation.segment_size() {
@@ -110,12 +133,12 @@ pub fn Trial.new(correlation: Correlation, delay: Size?, weights: WeightCount) -
     trial.admit(lag, correlation)
   }
 
-  highest = max(trial.height(0, correlation), trial.height(1, correlation))
-  for seat in 1..seats {
-    if trial.height(seat, correlation) < least_share * highest { trial.witnesses[seat] = none }
+  highest = max(trial.height(:incumbent, correlation), trial.height(:rival(top), correlation))
+  for rank in 0..most_rivals {
+    if trial.height(:rival(rank), correlation) < least_share * highest { trial.rivals[rank] = none }
   }
 
-  if trial.witnesses[1] is none { trial.witnesses[0] = none }
+  if not trial.has_rivals() { trial.incumbent = :nobody }
   trial
 }
 
@@ -129,13 +152,18 @@ fn best_covered(correlation: Correlation, delay: Size, weights: WeightCount) -> 
 pub fn Trial.add_hint(edit self, hint: Size, weights: WeightCount, correlation: Correlation) {
   require hint <= @last_lag, @last_lag == correlation.last_lag
 
-  if @witnesses[1] is none { return }
+  if not @has_rivals() { return }
   best = best_covered(correlation, hint, weights)
-  if @lag(0) != best.lag { (@witnesses[0], @is_hinted) = (best, true) }
+  if @lag(:incumbent) != best.lag { @incumbent = :hinted(best) }
 }
 
-fn Trial.holder(self) -> Witness? {
-  if @is_hinted { none } else { @witnesses[0] }
+fn Trial.has_rivals(self) -> Bool { @rivals[top] is not none }
+
+fn Trial.witness(self, seat: Seat) -> Witness? {
+  match seat {
+    :incumbent => @incumbent.witness()
+    :rival(rank) => @rivals[rank]
+  }
 }
 
 // Puts a rival in the last seat if it's higher than the one there, and moves it up past lower ones.
@@ -143,17 +171,17 @@ fn Trial.admit(edit self, lag: Size, correlation: Correlation) {
   require lag <= @last_lag, @last_lag == correlation.last_lag
 
   height = correlation.score(lag).abs()
-  for seat in reverse 1..seats {
-    if height <= @height(seat, correlation) { return }
-    if seat + 1 < seats { @witnesses[seat + 1] = @witnesses[seat] }
-    @witnesses[seat] = Witness(lag)
+  for rank in reverse 0..most_rivals {
+    if height <= @height(:rival(rank), correlation) { return }
+    if rank + 1 < most_rivals { @rivals[rank + 1] = @rivals[rank] }
+    @rivals[rank] = Witness(lag)
   }
 }
 
 pub fn Trial.lag(self, seat: Seat) -> Size? {
   claim if result is some(lag) { lag <= @last_lag }
 
-  @witnesses[seat]?.lag
+  @witness(seat)?.lag
 }
 
 fn Trial.height(self, seat: Seat, correlation: Correlation) -> F32 {
@@ -165,21 +193,27 @@ fn Trial.height(self, seat: Seat, correlation: Correlation) -> F32 {
 pub fn Trial.hear(edit self, seat: Seat, heard: Spectrum, played: Spectrum, edges: Edges) {
   require heard.bins.size == played.bins.size
 
-  if edit @witnesses[seat] is some(witness) { witness.hear(heard, played, edges) }
+  match seat {
+    :incumbent => if edit @incumbent is :holder(witness) | :hinted(witness) {
+      witness.hear(heard, played, edges)
+    }
+    :rival(rank) => if edit @rivals[rank] is some(witness) { witness.hear(heard, played, edges) }
+  }
 }
 
 // Whether a newer trial has a rival that this one can't do without.
 pub fn Trial.is_upset_by(self, newer: Trial, correlation: Correlation) -> Bool {
   require @last_lag == correlation.last_lag, newer.last_lag == correlation.last_lag
 
-  for rank in 1..seats {
-    lag = newer.lag(rank) else break
+  for rank in 0..most_rivals {
+    lag = newer.lag(:rival(rank)) else break
+    height = correlation.score(lag).abs()
     var about_as_high = 0
-    for seat in 1..seats {
-      if upset * @height(seat, correlation) >= correlation.score(lag).abs() { about_as_high += 1 }
+    for other in 0..most_rivals {
+      if upset * @height(:rival(other), correlation) >= height { about_as_high += 1 }
     }
 
-    if about_as_high < rank and (rank == 1 or correlation.sharpness(lag) > upset_sharpness) {
+    if about_as_high <= rank and (rank == top or correlation.sharpness(lag) > upset_sharpness) {
       return true
     }
   }
@@ -190,8 +224,8 @@ pub fn Trial.is_upset_by(self, newer: Trial, correlation: Correlation) -> Bool {
 // The band to judge all of its echoes in. A dull leak is only complete in the narrow one.
 fn Trial.band(self) -> Band {
   var wide = F32(0), narrow = F32(0)
-  for seated in @witnesses {
-    witness = seated else continue
+  for seat in seats {
+    witness = @witness(seat) else continue
     wide = max(wide, witness.completeness(:wide))
     narrow = max(narrow, witness.completeness(:narrow))
   }
@@ -210,9 +244,9 @@ pub fn Trial.winner(self, frames: Size, last: Win?, correlation: Correlation) ->
 
   // The peak of a dull sound is broad, so it may be a few samples from where it was.
   near = correlation.segment_size() / 4
-  var best = try @witnesses[1], most = F32(0), streak: Size = 0
-  for seat in 1..seats {
-    rival = @witnesses[seat] else break
+  var best = try @rivals[top], most = F32(0), streak: Size = 0
+  for rank in 0..most_rivals {
+    rival = @rivals[rank] else break
     earlier = if last is some(win) and (rival.lag - win.lag).abs() <= near { win.credit } else { 0 }
     strength = rival.strength(band) * if earlier > 0 { margin } else { 1.0 }
     if strength > most { (best, most, streak) = (rival, strength, earlier) }
@@ -222,7 +256,7 @@ pub fn Trial.winner(self, frames: Size, last: Win?, correlation: Correlation) ->
   needed = margin_to_move(sharpness, band)
 
   // In a pause, a later echo is still heard when the holder's is over.
-  if @holder() is some(holder)
+  if @incumbent is :holder(holder)
       and (best.strength(band) <= needed * holder.strength(band)
         or best.frames > 2.0 * holder.frames) {
     return none
@@ -236,7 +270,7 @@ pub fn Trial.winner(self, frames: Size, last: Win?, correlation: Correlation) ->
   // Muting or one chord can tip a trial either way, so it takes more of them to unseat an echo
   // that's still there.
   if evidence is :clear
-      and @holder() is some(holder)
+      and @incumbent is :holder(holder)
       and best.strength(band) < (needed + contested_within) * holder.strength(band) {
     evidence = :contested
   }
@@ -249,14 +283,13 @@ pub fn Trial.winner(self, frames: Size, last: Win?, correlation: Correlation) ->
 pub fn Trial.upholds_hint(self, lag: Size, correlation: Correlation) -> Bool {
   require @last_lag == correlation.last_lag
 
-  hinted = @witnesses[0] else return false
+  :hinted(hinted) = @incumbent else return false
   band = @band()
 
   // Within a millisecond or so, it's only the flank of the winner's peak.
-  @is_hinted
-    and (hinted.lag - lag).abs() > correlation.segment_size() / 16
+  (hinted.lag - lag).abs() > correlation.segment_size() / 16
     and correlation.sharpness(hinted.lag) > least_sharpness
-    and @witnesses.all(
-      seated => (seated?.strength(band) else 0.0) <= margin * hinted.strength(band)
+    and seats.all(
+      seat => (@witness(seat)?.strength(band) else 0.0) <= margin * hinted.strength(band)
     )
 }

@@ -6,7 +6,7 @@ fn heard_in(echoes: [(Int, F64)]) -> Correlation {
   correlated(echoed(six_frames(1), echoes), six_frames(1))
 }
 
-fn Trial.lags(self) -> List<Size?> { List.filled_by(seats, seat => @lag(seat)) }
+fn Trial.lags(self) -> List<Size?> { seats.map(seat => @lag(seat)) }
 
 // Picks the peaks of one room, and tries them on other audio in another.
 fn winner(picked: [(Int, F64)], tried: [(Int, F64)], delay: Size?, last: Win? = none) -> Win? {
@@ -16,7 +16,7 @@ fn winner(picked: [(Int, F64)], tried: [(Int, F64)], delay: Size?, last: Win? = 
   var heard = Spectrum.new(count), played = Spectrum.new(count)
   for start in 2 * size..=5 * size by size / 2 {
     whitener.whiten(edit heard, microphone[start..start + size], :microphone)
-    for seat in 0..seats {
+    for seat in seats {
       lag = trial.lag(seat) else continue
       whitener.whiten(edit played, track[start - lag..start - lag + size], :track)
       trial.hear(seat, heard, played, Edges { bass_end: 0, treble_start: size / 16 })
@@ -31,7 +31,7 @@ test "the rivals are the three highest peaks that the delay doesn't cover" {
   correlation = heard_in([(88, 0.35), (600, 0.5), (1112, -0.5), (1624, 0.42)])
   expect Trial.new(correlation, none, 64).lags() == [none, 600, 1112, 88]
   expect Trial.new(correlation, each(569, 600), 64).lags() == [600, 1112, 88, 1624]
-  expect Trial.new(correlation, each(568, 601), 64).lag(1) == 600
+  expect Trial.new(correlation, each(568, 601), 64).lag(:rival(top)) == 600
 }
 
 test "nothing is tried while the delay covers the only peak" {
