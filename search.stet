@@ -7,6 +7,7 @@
 //
 // The constants here and in the parts were tuned on synthesized songs, with and without a leak.
 
+import ./band { Edges }
 import ./by_samples { Stepper }
 import ./correlation { Correlation }
 import ./fourier { RowCount }
@@ -14,7 +15,6 @@ import ./pace { SampleRate }
 import ./rows { WeightCount, lanes }
 import ./spectrum { Spectrum, Whitener }
 import ./trial { Trial, Win, covers, credit_to_find, credit_to_move, seats }
-import ./witness { Edges }
 
 // A frame's size is a power of two, so it lasts from this long to twice as long.
 const most_frames_per_second = 12
@@ -36,11 +36,6 @@ const trial_ms = 750
 // a hint of a second, that still leaves time to set another delay within two.
 const hint_wait_ms = 650
 
-// A trial leaves out the bass, which small speakers can't play, and for a dull leak the treble too.
-// What's between these is about what a telephone passes.
-const bass_hertz = 300
-const treble_hertz = 3000
-
 // The delay is this share of the weights before the echo, where a sixteenth to a quarter is
 // allowed.
 const weights_per_lead = 8
@@ -57,10 +52,7 @@ fn Timing.new(sample_rate: SampleRate, hop: Size) -> Timing {
     hops_per_review,
     hops_per_trial: (sample_rate / 1000 * trial_ms).ceil_div(hop).round_up(hops_per_review),
     kept: F32((-F64(hops_per_review * hop) / F64(sample_rate) / memory_seconds).exp()),
-    edges: Edges {
-      bass_end: 2 * hop / (sample_rate / bass_hertz),
-      treble_start: (2 * hop).mul_div(treble_hertz, sample_rate, :floor) else never,
-    },
+    edges: Edges.new(sample_rate, 2 * hop),
   }
 }
 

@@ -3,10 +3,11 @@
 // The rivals are the highest peaks that the delay in use doesn't cover. They have to beat the best
 // lag that it does cover, which is the holder.
 
+import ./band { Band, Completeness, Edges, band_for }
 import ./correlation { Correlation, least_sharpness }
 import ./rows { WeightCount }
 import ./spectrum { Spectrum }
-import ./witness { Band, Edges, Witness }
+import ./witness { Witness }
 
 const most_rivals = 3
 
@@ -221,16 +222,14 @@ pub fn Trial.is_upset_by(self, newer: Trial, correlation: Correlation) -> Bool {
   false
 }
 
-// The band to judge all of its echoes in. A dull leak is only complete in the narrow one.
+// All of its echoes are judged in one band, so that their strengths can be compared.
 fn Trial.band(self) -> Band {
-  var wide = F32(0), narrow = F32(0)
+  var best = Completeness {}
   for seat in seats {
-    witness = @witness(seat) else continue
-    wide = max(wide, witness.completeness(:wide))
-    narrow = max(narrow, witness.completeness(:narrow))
+    if @witness(seat) is some(witness) { best = best.or_better(witness.completeness()) }
   }
 
-  if narrow > 2.0 * wide { :narrow } else { :wide }
+  band_for(best)
 }
 
 // The strongest rival, if it has proved to be an echo and beats the holder, after this many frames.
@@ -265,7 +264,7 @@ pub fn Trial.winner(self, frames: Size, last: Win?, correlation: Correlation) ->
   // Silent frames don't count against a rival, up to half of the trial.
   if best.votes <= least_vote * max(best.frames, F32(frames) / 2.0) { return none }
   if not (best.score() / correlation.score(best.lag) > least_fresh) { return none }
-  var evidence = try evidence_of(sharpness, best.completeness(band))
+  var evidence = try evidence_of(sharpness, best.completeness().in_band(band))
 
   // Muting or one chord can tip a trial either way, so it takes more of them to unseat an echo
   // that's still there.

@@ -3,26 +3,15 @@
 // It's a least-squares fit, which trusts a bin the more, the quieter the recording is there beside
 // the track. A voice only ever adds to a recording, but a quiet bin proves that an echo is missing.
 //
-// Or else the speaker or the microphone can't pass that frequency. So the bass is always left out,
-// and a second fit leaves out the treble too.
+// Or else the speaker or the microphone can't pass that frequency. So each band has its own fit.
 
+import ./band { Band, Completeness, Edges }
 import ./rows { Row, lanes }
 import ./spectrum { Spectrum }
 
 // A frame's vote is how far it matches, in standard deviations of chance. With this limit, a click
 // or a note that happens to start with the track's can't outvote the frames around it.
 const most_vote: F32 = 4.0
-
-// A recording has no treble if the narrow fit is this many times as complete as the wide one.
-const dull_ratio: F32 = 25.0
-
-// The narrow fit then counts for this share of its completeness.
-const dull_share: F32 = 0.68
-
-pub type Band = wide | narrow
-
-// The first bin that's above the bass, and the first that's in the treble.
-pub data Edges { bass_end: Size, treble_start: Size }
 
 // Sums over a band's bins.
 type Fit {
@@ -132,16 +121,6 @@ pub fn Witness.strength(self, band: Band) -> F32 {
   }
 }
 
-// About 1 if all of the track is in the recording, and 0 if some is plainly missing, as when a
-// voice is in step with just one of its notes, or its chords repeat and its drums don't.
-//
-// Those chords are still about half of the narrow band. So that counts for less, and only by its
-// square if the recording has some treble, where the drums could have shown themselves.
-pub fn Witness.completeness(self, band: Band) -> F32 {
-  (wide, narrow) = (@wide.completeness(), @narrow.completeness())
-  match band {
-    :wide => wide
-    :narrow if narrow > dull_ratio * wide => dull_share * narrow
-    :narrow => narrow * narrow.clamp(0.0, 1.0)
-  }
+pub fn Witness.completeness(self) -> Completeness {
+  Completeness.discounted(@wide.completeness(), @narrow.completeness())
 }

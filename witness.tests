@@ -28,7 +28,7 @@ test "an echo's strength follows its gain, even behind a loud note" {
   witness =
     witnessed(mix(noise(1, length), gain, note(0.5), each(F32(0), F32(2))), noise(1, length))
   expect (witness.strength(:wide) / gain.abs() - 1.0).abs() < 0.01 and witness.score() * gain > 0.0
-  expect witness.votes == 12.0 * most_vote and witness.completeness(:wide) > 0.8
+  expect witness.votes == 12.0 * most_vote and witness.completeness().wide > 0.8
 }
 
 test "another sound gets the votes of chance, and a burst of the track adds only a frame's" {
@@ -43,25 +43,25 @@ test "another sound gets the votes of chance, and a burst of the track adds only
 test "a recording that has only one of the track's notes is far from complete" {
   witness =
     witnessed(mix(note(0.5), 1.0, noise(2, length), 1e-3), mix(note(0.5), 1.0, note(0.9), 1.0))
-  expect witness.completeness(:wide) < 0.1
+  expect witness.completeness().wide < 0.1
 }
 
 test "a speaker that can't play the bass is still complete" {
   witness =
     witnessed(mix(note(0.5), 1.0, noise(2, length), 1e-3), mix(note(0.5), 1.0, note(0.1), 1.0))
-  expect witness.completeness(:wide) > 0.6
+  expect witness.completeness().wide > 0.6
 }
 
 test "an echo with no treble has its strength, and is complete, only in the narrow band" {
   low = mix(note(0.5), 1.0, note(1.5), 1.0)
   witness = witnessed(mix(low, 0.5, noise(2, length), 1e-4), mix(low, 1.0, note(2.8), 1.0))
   expect (witness.strength(:narrow) / 0.5 - 1.0).abs() < 0.05 and witness.strength(:wide) < 0.05
-  expect witness.completeness(:narrow) > 0.6 and witness.completeness(:wide) < 0.1
+  expect witness.completeness().narrow > 0.6 and witness.completeness().wide < 0.1
 }
 
 test "frames don't count if either sound is silent" {
   silence = List.filled(length, F32(0))
   expect witnessed(silence, noise(1, length)) == Witness.new(0)
   expect witnessed(noise(1, length), silence) == Witness.new(0)
-  expect Witness.new(0).strength(:wide) == 0.0 and Witness.new(0).completeness(:wide) == 0.0
+  expect Witness.new(0).strength(:wide) == 0.0 and Witness.new(0).completeness().wide == 0.0
 }
