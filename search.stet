@@ -10,11 +10,12 @@
 import ./band { Edges }
 import ./by_samples { Stepper }
 import ./correlation { Correlation }
+import ./evidence { credit_to_find, credit_to_move }
 import ./fourier { RowCount }
 import ./pace { SampleRate }
 import ./rows { WeightCount, lanes }
 import ./spectrum { Spectrum, Whitener }
-import ./trial { Trial, Win, covers, credit_to_find, credit_to_move, seats }
+import ./trial { Trial, Win, covers, seats }
 
 // A frame's size is a power of two, so it lasts from this long to twice as long.
 const most_frames_per_second = 12

@@ -5,6 +5,7 @@
 
 import ./band { Band, Completeness, Edges, band_for }
 import ./correlation { Correlation, least_sharpness }
+import ./evidence { beats_chance, credit_to_move, evidence_for, is_fresh, margin }
 import ./rows { WeightCount }
 import ./spectrum { Spectrum }
 import ./witness { Witness }
@@ -29,56 +30,6 @@ const least_share: F32 = 0.15
 // a trial end.
 const upset: F32 = 1.5
 const upset_sharpness: F32 = 8.0
-
-// A frame's mean vote is 0.8 by chance, and up to 1.9 for a voice that starts each note on the
-// beat.
-const least_vote: F32 = 2.0
-
-// A rival has to have earned this share of its score in the trial, so that it isn't just an old
-// one.
-const least_fresh: F32 = 0.25
-
-// A rival has to be 2 dB stronger than the holder, so that two equal echoes don't take turns.
-const margin: F32 = 1.25
-
-// Notes alone measure an echo at just their own pitches, where reflections and the other speaker
-// can make it seem 5 dB weaker. So the margin grows to 6 dB as the rival's sharpness falls from
-// about 13 to 8. In the narrow band, notes outweigh the drums even if the peak is sharp.
-const widest_margin: F32 = 2.0
-const narrow_margin: F32 = 1.5
-const margin_times_sharpness: F32 = 16.0
-
-// A rival's win is contested unless it's this much over that margin.
-const contested_within: F32 = 0.75
-
-// How many times as strong as the holder a rival has to measure, to be clearly stronger.
-fn margin_to_move(sharpness: F32, band: Band) -> F32 {
-  least = match band {
-    :wide => margin
-    :narrow => narrow_margin
-  }
-
-  (margin_times_sharpness / sharpness).clamp(least, widest_margin)
-}
-
-// How far a win counts.
-table Evidence | credit: Size {
-  faint        | 1
-  contested    | 3
-  clear        | 4
-}
-
-// Moving the delay takes more than finding it does, since that loses what has been learned.
-pub const credit_to_find = 4
-pub const credit_to_move = 8
-
-// Drums give a sharpness of 20 to 100, even through a speaker that leaves much of them out. Notes
-// alone give 5 to 15, but so can a voice that's exactly in step, or the chords of a beat later.
-// Times their completeness, those come to at most about 3. Drums with no treble give 8 to 16.
-fn evidence_of(sharpness: F32, completeness: F32) -> Evidence? {
-  if sharpness > 16.0 or (sharpness > 6.0 and sharpness * completeness > 3.6) { return :clear }
-  if sharpness > least_sharpness and completeness > 0.3 { :faint } else { none }
-}
 
 // Whether an echo is in the first half of the span that the weights cover from this delay.
 pub fn covers(delay: Size, weights: WeightCount, lag: Size) -> Bool {
@@ -232,49 +183,47 @@ fn Trial.band(self) -> Band {
   band_for(best)
 }
 
-// The strongest rival, if it has proved to be an echo and beats the holder, after this many frames.
-// The last trial's winner has a margin over the others too.
+// The strongest rival, if it has proved to be an echo and beats the holder. A trial is meant to
+// have this many `frames`, and `last` is the last one's winner.
 pub fn Trial.winner(self, frames: Size, last: Win?, correlation: Correlation) -> Win? {
   require @last_lag == correlation.last_lag, if last is some(win) { win.credit < credit_to_move }
 
   claim if result is some(win) { win.lag <= @last_lag }
 
   band = @band()
-
-  // The peak of a dull sound is broad, so it may be a few samples from where it was.
-  near = correlation.segment_size() / 4
-  var best = try @rivals[top], most = F32(0), streak: Size = 0
-  for rank in 0..most_rivals {
-    rival = @rivals[rank] else break
-    earlier = if last is some(win) and (rival.lag - win.lag).abs() <= near { win.credit } else { 0 }
-    strength = rival.strength(band) * if earlier > 0 { margin } else { 1.0 }
-    if strength > most { (best, most, streak) = (rival, strength, earlier) }
-  }
-
-  sharpness = correlation.sharpness(best.lag)
-  needed = margin_to_move(sharpness, band)
-
-  // In a pause, a later echo is still heard when the holder's is over.
-  if @incumbent is :holder(holder)
-      and (best.strength(band) <= needed * holder.strength(band)
-        or best.frames > 2.0 * holder.frames) {
+  best = try @strongest_rival(band, last, correlation)
+  if not (beats_chance(best, frames) and is_fresh(best, correlation.score(best.lag))) {
     return none
   }
 
-  // Silent frames don't count against a rival, up to half of the trial.
-  if best.votes <= least_vote * max(best.frames, F32(frames) / 2.0) { return none }
-  if not (best.score() / correlation.score(best.lag) > least_fresh) { return none }
-  var evidence = try evidence_of(sharpness, best.completeness().in_band(band))
+  evidence = try evidence_for(best, @holder(), correlation.sharpness(best.lag), band)
+  Win { lag: best.lag, credit: earlier_credit(best.lag, last, correlation) + evidence.credit }
+}
 
-  // Muting or one chord can tip a trial either way, so it takes more of them to unseat an echo
-  // that's still there.
-  if evidence is :clear
-      and @incumbent is :holder(holder)
-      and best.strength(band) < (needed + contested_within) * holder.strength(band) {
-    evidence = :contested
+// The last trial's winner has a margin over the others.
+fn Trial.strongest_rival(self, band: Band, last: Win?, correlation: Correlation) -> Witness? {
+  claim if result is some(rival) { rival.lag <= @last_lag }
+
+  var best = try @rivals[top], most = F32(0)
+  for rank in 0..most_rivals {
+    rival = @rivals[rank] else break
+    has_won = earlier_credit(rival.lag, last, correlation) > 0
+    strength = rival.strength(band) * if has_won { margin } else { 1.0 }
+    if strength > most { (best, most) = (rival, strength) }
   }
 
-  Win { lag: best.lag, credit: streak + evidence.credit }
+  best
+}
+
+// The credit that the echo at this lag brings from the last trial. The peak of a dull sound is
+// broad, so it may be a few samples from where it was.
+fn earlier_credit(lag: Size, last: Win?, correlation: Correlation) -> Size {
+  near = correlation.segment_size() / 4
+  if last is some(win) and (lag - win.lag).abs() <= near { win.credit } else { 0 }
+}
+
+fn Trial.holder(self) -> Witness? {
+  if @incumbent is :holder(witness) { witness } else { none }
 }
 
 // Whether the hint covers an echo of its own, which is about as strong as the winner at this lag.

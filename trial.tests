@@ -62,12 +62,6 @@ test "a rival has to be clearly stronger than the holder" {
   expect winner(picked, [(100, 0.2), (1100, 0.5)], 92) == Win { lag: 1100, credit: 4 }
 }
 
-test "it takes 2 dB to move the delay with drums, and 6 dB if the music leaves that in doubt" {
-  expect margin_to_move(each(F32(13), F32(100)), :wide) == 1.25
-  expect margin_to_move(each(F32(13), F32(100)), :narrow) == 1.5
-  expect margin_to_move(each(F32(0), F32(8)), each(Band.all)) == 2.0
-}
-
 test "the last winner keeps its credit against one that's about as strong" {
   (picked, last) = ([(100, 0.5), (1100, 0.45)], Win { lag: 102, credit: 1 })
   expect winner(picked, [(100, 0.45), (1100, 0.5)], none, last) == Win { lag: 100, credit: 5 }
