@@ -4,7 +4,7 @@
 // and the narrow one leaves out the treble too. A trial uses the narrow band if its echoes are
 // clearly more complete there, after a discount for how little that band proves.
 
-import ./pace { SampleRate }
+import ./audio { SampleRate }
 
 // What's between these is about what a telephone passes.
 const bass_hertz = 300

@@ -2,13 +2,14 @@
 
 part whole_groups
 
+import ./audio { SampleRate }
 import ./by_samples { Block, Stepper, resumes, state_after, went_by_samples }
 import ./delay_line { DelayLine }
 import ./gate { Gate }
 import ./group_filter { GroupFilter, Running, Sums, no_sums }
 import ./limiter { Limiter }
 import ./offset { Offset }
-import ./pace { Pace, Sample, SampleRate }
+import ./pace { Pace, Sample }
 import ./rows { WeightCount, flush, flush_gain, lanes, smallest_sample }
 import ./sample_filter { SampleFilter }
 import ./tape { Place, group, lookahead }

@@ -3,10 +3,10 @@
 // A retake learns at its hint meanwhile. Nothing is subtracted until the search has found an echo,
 // since the singer may have put on headphones.
 
+import ./audio { SampleRate }
 import ./by_samples { Block, Stepper, output_at, resumes, state_after, went_by_samples }
 import ./cleaner { Cleaner }
 import ./gate { Gate }
-import ./pace { SampleRate }
 import ./rows { WeightCount }
 import ./search { Search }
 import ./tape { lookahead }

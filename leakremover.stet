@@ -6,14 +6,14 @@ part block_proofs, loudness_proofs, silence_proofs
 
 must not panic
 
+import ./audio
 import ./by_samples { Block, Stepper, output_at, resumes, state_after, went_by_samples }
 import ./cleaner { Cleaner }
 import ./follower { Follower }
-import ./pace
 import ./rows
 
 // Samples a second, from 8,000 up.
-pub type SampleRate = pace.SampleRate
+pub type SampleRate = audio.SampleRate
 
 // A multiple of 64, from 64 to 16,384.
 pub type WeightCount = rows.WeightCount

@@ -4,7 +4,7 @@
 // hummed along with, or the microphone has been switched off. The prediction is then faded out. The
 // filter still learns from its whole error.
 
-import ./pace { SampleRate }
+import ./audio { SampleRate }
 import ./rows { larger }
 
 // A peak sinks by a factor of e in 50 ms.

@@ -3,7 +3,7 @@
 // It's the mean of the output. The recording's mean would waver with the leak, and hide how clean a
 // breath is. The error's would waver with a wrong prediction, which the limiter keeps out.
 
-import ./pace { SampleRate }
+import ./audio { SampleRate }
 
 // The mean is of all the samples so far, until they span a quarter of a second. So it's right from
 // the first one, and an offset of any size leaves the same sound behind.

@@ -10,6 +10,7 @@
 //
 // The constants were tuned on synthesized songs: bright and dull, with loud and faint leaks.
 
+import ./audio { SampleRate, least_track_power }
 import ./background { Background }
 import ./opening { Opening }
 import ./probe { Finding, Probe }
@@ -26,11 +27,6 @@ const singing_ratio = 45.0
 // The output's power is added to the track's, this many times over. That limits a nudge even before
 // the first breath has been heard.
 const caution = 3.0
-
-// Nothing is learned from a track under this power of -63 dB, and the full share from twice that.
-// So faint a track has no leak to speak of. But its hum could predict the microphone's own, with
-// weights far too large for the song that follows.
-const least_track = 5e-7
 
 // A breath is remembered for this long, whatever the probe finds. So if the room changes, it takes
 // this long for fast learning to resume.
@@ -62,8 +58,6 @@ const most_worth = 1000.0
 const track_floor = 1e-10
 const output_floor = 1e-12
 
-pub type SampleRate = Size where it >= 8000
-
 // Sums over the frame so far.
 type Frame {
   // The window's energy.
@@ -86,7 +80,7 @@ type Levels {
   kept: F32,
   release: F32,
   energy_floor: F32,
-  // One over the window's energy at `least_track`.
+  // One over the window's energy at `least_track_power`.
   per_least_energy: F32,
   caution: F32,
   // Turns the ratio of the two levels into how much the output seems to be singing.
@@ -103,7 +97,7 @@ type Levels {
   last_sample: F32 = 0.0,
 }
 
-// How far a window with this energy is learned from, from 0 to 1.
+// How far a window with this energy is learned from: 0 at the least power, and 1 from twice that.
 inline fn Levels.audible(self, energy: F32) -> F32 {
   share = larger(energy.mul_add(@per_least_energy, -1.0), 0.0)
   if share < 1.0 { share } else { 1.0 }
@@ -148,7 +142,7 @@ pub fn Pace.new(sample_rate: SampleRate, window_size: WeightCount) -> Pace {
       kept: F32(1.0 - attack),
       release: F32(96.0 / F64(sample_rate)),
       energy_floor: F32(track_floor * F64(window_size)),
-      per_least_energy: F32(1.0 / (least_track * F64(window_size))),
+      per_least_energy: F32(1.0 / (least_track_power * F64(window_size))),
       caution: F32(caution * attack * F64(window_size)),
     },
     frame_size: sample_rate / frames_per_second,

@@ -7,12 +7,12 @@
 //
 // The constants here and in the parts were tuned on synthesized songs, with and without a leak.
 
+import ./audio { SampleRate }
 import ./band { Edges }
 import ./by_samples { Stepper }
 import ./correlation { Correlation }
 import ./evidence { credit_to_find, credit_to_move }
 import ./fourier { RowCount }
-import ./pace { SampleRate }
 import ./rows { WeightCount, lanes }
 import ./spectrum { Spectrum, Whitener }
 import ./trial { Trial, Win, covers, seats }

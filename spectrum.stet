@@ -5,6 +5,7 @@
 // bins also keeps a voice to the few that it's in, however loud it is.
 
 import math { tau }
+import ./audio { least_track_power }
 import ./fourier { ComplexRow, Fourier, RowCount }
 import ./rows { Row, lanes, shifted }
 
@@ -16,10 +17,9 @@ type Spread = Int where 0 <= it <= widest_spread
 // mean power. A frame under `least_power` is taken as silent.
 //
 // The track's wide spread and high floor keep the shape of a steady note, whose skirts would pass
-// for a click. Its least power is the -63 dB under which nothing is learned either. The
-// microphone's floor is low enough to hear a faint leak behind a loud voice.
+// for a click. The microphone's floor is low enough to hear a faint leak behind a loud voice.
 pub table Source | spread: Spread | floor: F32 | least_power: F32 {
-  track          | 3              | 1e-3       | 5e-7
+  track          | 3              | 1e-3       | F32(least_track_power)
   microphone     | 1              | 1e-7       | 1e-14
 }
 
