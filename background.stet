@@ -1,19 +1,19 @@
 // Keeps steady background noise from passing for leak that's still to be learned.
 //
-// What's left of a leak comes and goes with the drums, so the filter learns from output that's far
-// louder than the cleanest frame's. If that frame is nearly all noise, such output is as loud as
-// the whole leak, and the first moment of each sung note undoes what was learned. So a frame's
-// cleanness leaves out as much of the output as is steady.
+// What's left of a leak comes and goes with the drums, so the filter learns from an error that's
+// far louder than the cleanest frame's. If that frame is nearly all noise, such an error is as loud
+// as the whole leak, and the first moment of each sung note undoes what was learned. So a frame's
+// cleanness leaves out as much of the error as is steady.
 
-// How much the output wavers is measured over this many frames. All of it is counted once the
+// How much the error wavers is measured over this many frames. All of it is counted once the
 // loudest and the quietest of them differ by about this share.
 const frames = 4
 const most_wavering = 0.5
 
-// This share of the output is always counted, so that the noise itself doesn't pass for singing.
+// This share of the error is always counted, so that the noise itself doesn't pass for singing.
 const least_share = 0.05
 
-// The output isn't made out to be more than this many times under the leak. That's enough to keep a
+// The error isn't made out to be more than this many times under the leak. That's enough to keep a
 // voice from being learned, and more would only keep out the drums.
 const enough_depth = 450.0
 
@@ -35,7 +35,7 @@ pub type Background {
 
 pub fn Background.new() -> Background { Background {} }
 
-// Takes a frame's sums of power: the track's, the predicted leak's, and that of the output's
+// Takes a frame's sums of power: the track's, the predicted leak's, and that of the error's
 // treble. A frame is too short for a rumble to seem steady, but its treble is, and that of drums
 // isn't.
 pub fn Background.add(edit self, track: F64, leak: F64, treble: F64) {

@@ -5,16 +5,16 @@ fn judged(trebles: [F64], leak: F64) -> F64 {
   background.without_noise(100.0)
 }
 
-test "steady output that's under the leak is mostly left out" {
+test "a steady error that's under the leak is mostly left out" {
   expect judged([1.0; frames], leak: 0.1).is_near(2000.0, 0.01)
 }
 
-test "output that wavers is all counted" {
+test "an error that wavers is all counted" {
   var trebles = [1.0; frames]
   trebles[each(0..frames)] = each(0.5, 2.0)
   expect judged(trebles, leak: 0.1) == 100.0
 }
 
-test "steady output is all counted if it's about as loud as the leak, or already far under it" {
+test "a steady error is all counted if it's about as loud as the leak, or already far under it" {
   expect judged([1.0; frames], leak: each(0.0, 0.015, 8.0)) == 100.0
 }

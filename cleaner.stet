@@ -189,7 +189,7 @@ pub inline fn Cleaner.clean_sample(edit self, heard: F32, played: F32) -> F32 {
       error = heard - predicted
       cleaned = if is_admitted { @limiter.output(heard, error, level) } else { heard }
       gain = if is_admitted {
-        sample = Sample { predicted, output: error - level, limited: cleaned - level }
+        sample = Sample { predicted, error: error - level, output: cleaned - level }
         @pace.gain(sample, filter.energy(), filter.window())
       } else {
         0.0
@@ -204,7 +204,7 @@ pub inline fn Cleaner.clean_sample(edit self, heard: F32, played: F32) -> F32 {
       error = heard - predicted
       if not is_admitted { return heard }
       cleaned = @limiter.output(heard, error, level)
-      sample = Sample { predicted, output: error - level, limited: cleaned - level }
+      sample = Sample { predicted, error: error - level, output: cleaned - level }
       filter.nudge(flush_gain(@pace.gain(sample, filter.energy(), filter.window())))
       cleaned
     }

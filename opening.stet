@@ -13,7 +13,7 @@ import ./rows { Row, WeightCount, add_scaled, dot, flush, lanes, shrink, smalles
 // Three for an opening, and two for the band. Only the time in which the track sounds is counted.
 const seconds = 5.0
 
-// The share of its error that a sample removes.
+// The share of what it misses in a sample that it learns.
 const learning_rate = 0.6
 
 // Weights are tried in the third frame after they're set aside, and three frames are judged at
@@ -42,8 +42,8 @@ const floor = 1e-20
 type Frame {
   // The output's power, and that of what the oldest and the current weights didn't predict.
   output: F64 = floor,
+  missed_by_oldest: F64 = floor,
   missed: F64 = floor,
-  error: F64 = floor,
   // In a sine, the sum of the samples on both sides of any one is a fixed multiple of it. These are
   // the powers of that sample and of that sum, and their product.
   middles: F64 = floor,
@@ -53,7 +53,7 @@ type Frame {
 
 fn Frame.doubt(self) -> F64 {
   impurity = (@sides - @products * @products / @middles) / @middles
-  max(@missed / @output, 1.0 - impurity / least_impurity)
+  max(@missed_by_oldest / @output, 1.0 - impurity / least_impurity)
 }
 
 type Verdict { doubt: F64 = 1.0, cleanness: F64 = 0.0 }
@@ -95,10 +95,10 @@ pub inline fn Opening.learn(edit self, output: F64, energy: F64, window: [Row], 
   require window.size == @rows
 
   @samples_left -= audible
-  missed = output - F64(dot(@weights[..@rows], window))
+  missed_by_oldest = output - F64(dot(@weights[..@rows], window))
   edit current = @weights[wait * @rows..]
-  error = output - F64(dot(current, window))
-  gain = flush(F32(learning_rate * audible * error / (energy + floor)), smallest_gain)
+  missed = output - F64(dot(current, window))
+  gain = flush(F32(learning_rate * audible * missed / (energy + floor)), smallest_gain)
   add_scaled(edit current, gain, window)
 
   middle = @recent[(@oldest + spacing) % (2 * spacing)]
@@ -106,8 +106,8 @@ pub inline fn Opening.learn(edit self, output: F64, energy: F64, window: [Row], 
   @oldest = (@oldest + 1) % (2 * spacing)
 
   @frame.output += output * output
+  @frame.missed_by_oldest += missed_by_oldest * missed_by_oldest
   @frame.missed += missed * missed
-  @frame.error += error * error
   @frame.middles += middle * middle
   @frame.sides += sides * sides
   @frame.products += middle * sides
@@ -119,8 +119,8 @@ pub fn Opening.end_frame(edit self, cleanness: F64, cleanest: F64) -> F64 {
 
   // As in the probe, weights that do worse than none are dropped.
   frame = replace(edit @frame, Frame {})
-  if frame.error > frame.output {
-    shrink(edit @weights[wait * @rows..], frame.error / frame.output)
+  if frame.missed > frame.output {
+    shrink(edit @weights[wait * @rows..], frame.missed / frame.output)
   }
 
   for at in 0..wait * @rows { @weights[at] = @weights[at + @rows] }

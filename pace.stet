@@ -2,10 +2,10 @@
 //
 // A voice is in tune with the track, so a filter that goes on learning will use the track to cancel
 // it. But a singer has to breathe. The cleanest moment so far shows how much leak is really left,
-// and output that's far louder than that must be singing.
+// and an error that's far louder than that must be singing.
 //
 // Or else the room has changed. Time can't tell which, since a phrase can last any time. So that
-// moment is kept in mind until a probe shows that the loud output comes from the track. That takes
+// moment is kept in mind until a probe shows that the loud error comes from the track. That takes
 // eight seconds, except at the start of the track, which `Opening` looks after.
 //
 // The constants were tuned on synthesized songs: bright and dull, with loud and faint leaks.
@@ -20,11 +20,11 @@ import ./stretch { Stretch }
 // The share of the error that a nudge removes when nobody is singing.
 const learning_rate = 0.04
 
-// Learning is at half speed when the output has this many times its cleanest power, beside the
+// Learning is at half speed when the error has this many times its cleanest power, beside the
 // track's. Beyond that it slows by the square.
 const singing_ratio = 45.0
 
-// The output's power is added to the track's, this many times over. That limits a nudge even before
+// The error's power is added to the track's, this many times over. That limits a nudge even before
 // the first breath has been heard.
 const caution = 3.0
 
@@ -37,7 +37,8 @@ const memory_seconds = 8
 const leak_share = 0.15
 
 // After a small change, a frame is also leak if the probe's doubt is under this. That's easier to
-// get wrong, so it only goes for output that has at most this share of the predicted leak's power.
+// get wrong, so it only goes for an error that has at most this share of the predicted leak's
+// power.
 const most_doubt = 0.85
 const small_share = 0.5
 
@@ -56,43 +57,43 @@ const most_worth = 1000.0
 // Powers of -100 dB and -120 dB. They keep divisors from zero, and levels from becoming subnormal.
 // The second is under any microphone's hiss, but keeps rounding from deciding how clean a frame is.
 const track_floor = 1e-10
-const output_floor = 1e-12
+const error_floor = 1e-12
 
 // Sums over the frame so far.
 type Frame {
   // The window's energy.
   energy: F64 = 0.0,
-  // The power of the output, and of its steps from one sample to the next.
-  output: F64 = 0.0,
+  // The power of the error, and of its steps from one sample to the next.
+  error: F64 = 0.0,
   treble: F64 = 0.0,
   // The prediction's power, at the probe's samples alone.
   leak: F64 = 0.0,
 }
 
-// What came of one sample. `output` has the whole `predicted` leak subtracted, and `limited` is
+// What came of one sample. `error` has the whole `predicted` leak subtracted, and `output` is
 // what the limiter made of it. Neither of those has the microphone's offset.
-pub data Sample { predicted: F32, output: F32, limited: F32 }
+pub data Sample { predicted: F32, error: F32, output: F32 }
 
 // All that each sample needs. It's in single precision, and scaled to save multiplications: the
-// track's power is times the window's size, and the output's is over the attack.
+// track's power is times the window's size, and the error's is over the attack.
 type Levels {
-  // The share of the output's power that's kept for the next sample, and of a level that's lost.
+  // The share of the error's power that's kept for the next sample, and of a level that's lost.
   kept: F32,
   release: F32,
   energy_floor: F32,
   // One over the window's energy at `least_track_power`.
   per_least_energy: F32,
   caution: F32,
-  // Turns the ratio of the two levels into how much the output seems to be singing.
+  // Turns the ratio of the two levels into how much the error seems to be singing.
   alertness: F32 = 0.0,
-  // The output's power over the last millisecond or so.
-  output_power: F32 = 0.0,
+  // The error's power over the last millisecond or so.
+  error_power: F32 = 0.0,
   // Levels follow a power up at once, and down over about 10 ms.
-  output: F32 = 0.0,
+  error: F32 = 0.0,
   track: F32 = 0.0,
   // The last few samples' part of the frame's sums.
   energy_sum: F32 = 0.0,
-  output_sum: F32 = 0.0,
+  error_sum: F32 = 0.0,
   treble_sum: F32 = 0.0,
   last_sample: F32 = 0.0,
 }
@@ -103,21 +104,21 @@ inline fn Levels.audible(self, energy: F32) -> F32 {
   if share < 1.0 { share } else { 1.0 }
 }
 
-// Each sample waits for the last one's gain, so the steps from `output` to the result are kept few.
-inline fn Levels.gain(edit self, output: F32, energy: F32) -> F32 {
+// Each sample waits for the last one's gain, so the steps from `error` to the result are kept few.
+inline fn Levels.gain(edit self, error: F32, energy: F32) -> F32 {
   track_power = energy + @energy_floor
-  @output_power = output.mul_add(output, @output_power.mul_add(@kept, F32(output_floor)))
-  @output = larger(@output_power, @output.mul_add(-@release, @output))
+  @error_power = error.mul_add(error, @error_power.mul_add(@kept, F32(error_floor)))
+  @error = larger(@error_power, @error.mul_add(-@release, @error))
   @track = larger(track_power, @track.mul_add(-@release, @track))
   @energy_sum += track_power
-  @output_sum = output.mul_add(output, @output_sum)
-  step = output - replace(edit @last_sample, output)
+  @error_sum = error.mul_add(error, @error_sum)
+  step = error - replace(edit @last_sample, error)
   @treble_sum = step.mul_add(step, @treble_sum)
 
   // If this overflows, the gain is zero, as it should be.
-  singing = @output * (@alertness / @track)
-  @audible(energy) * output
-    / (@output.mul_add(@caution, track_power) * singing.mul_add(singing, F32(1.0 / learning_rate)))
+  singing = @error * (@alertness / @track)
+  @audible(energy) * error
+    / (@error.mul_add(@caution, track_power) * singing.mul_add(singing, F32(1.0 / learning_rate)))
 }
 
 pub type Pace {
@@ -165,10 +166,10 @@ pub fn Pace.restart(edit self) {
 
 pub fn Pace.rows(self) -> Size { @probe.rows() }
 
-// Takes the next sample of output, and the filter's window and its energy, and returns the gain for
-// the nudge. Without the terms for singing, that's learning_rate * output / energy.
+// Takes the next sample, and the filter's window and its energy, and returns the gain for
+// the nudge. Without the terms for singing, that's learning_rate * error / energy.
 //
-// Only the limited output can show up an opening, or switching the microphone off would undo what's
+// Only the output can show up an opening, or switching the microphone off would undo what's
 // been learned.
 pub inline fn Pace.gain(edit self, sample: Sample, energy: F32, window: [Row]) -> F32 {
   require window.size == @rows()
@@ -190,15 +191,15 @@ pub inline fn Pace.uncounted_gain(edit self, sample: Sample, energy: F32, window
     )
   }
 
-  Sample { predicted, output, limited } = sample
-  gain = @levels.gain(output, energy)
+  Sample { predicted, error, output } = sample
+  gain = @levels.gain(error, energy)
   @stretch.add(window)
   if @probe.is_due() {
     @gather_sums()
     @frame.leak += F64(predicted) * F64(predicted)
-    @probe.learn(F64(output), F64(energy), window, @worth(energy))
+    @probe.learn(F64(error), F64(energy), window, @worth(energy))
     if not @opening.is_over() {
-      @opening.learn(F64(limited), F64(energy), window, F64(@levels.audible(energy)))
+      @opening.learn(F64(output), F64(energy), window, F64(@levels.audible(energy)))
     }
   }
 
@@ -231,7 +232,7 @@ pub fn Pace.counted(take self, samples: Size) -> Pace {
 
 // The probe learns from what the filter passes over, and most from the cleanest of that.
 inline fn Pace.worth(self, energy: F32) -> F64 {
-  level = F64(@levels.output)
+  level = F64(@levels.error)
   singing = level * F64(@levels.alertness / @levels.track)
   squared = singing * singing
   worth = squared * F64(energy + @levels.energy_floor)
@@ -242,7 +243,7 @@ inline fn Pace.worth(self, energy: F32) -> F64 {
 // Single precision is too coarse to sum a whole frame in.
 inline fn Pace.gather_sums(edit self) {
   @frame.energy += F64(replace(edit @levels.energy_sum, 0.0))
-  @frame.output += F64(replace(edit @levels.output_sum, 0.0))
+  @frame.error += F64(replace(edit @levels.error_sum, 0.0))
   @frame.treble += F64(replace(edit @levels.treble_sum, 0.0))
 }
 
@@ -250,19 +251,19 @@ fn Pace.end_frame(edit self) {
   @gather_sums()
   frame = replace(edit @frame, Frame {})
   @frame_left = @frame_size
-  (track, output) = (frame.energy / @window_size, frame.output + output_floor * F64(@frame_size))
+  (track, error) = (frame.energy / @window_size, frame.error + error_floor * F64(@frame_size))
   leak = frame.leak * F64(@probe.stride)
-  @background.add(track, leak, frame.treble + output_floor * F64(@frame_size))
+  @background.add(track, leak, frame.treble + error_floor * F64(@frame_size))
   cleanness =
-    @background.without_noise(@stretch.end_frame(track, output, @window_size / F64(@frame_size)))
-  @breaths.forget_above(@opening.end_frame(track / output, @breaths.cleanest))
-  @breaths.add(track, output, cleanness, trust(@probe.end_frame(), leak / output))
+    @background.without_noise(@stretch.end_frame(track, error, @window_size / F64(@frame_size)))
+  @breaths.forget_above(@opening.end_frame(track / error, @breaths.cleanest))
+  @breaths.add(track, error, cleanness, trust(@probe.end_frame(), leak / error))
 
   scale = @attack * @window_size / learning_rate.sqrt()
   @levels.alertness = F32(@breaths.cleanest / singing_ratio * scale)
 }
 
-// The share of the cleanest frame's cleanness that's still believed, after a frame whose output is
+// The share of the cleanest frame's cleanness that's still believed, after a frame whose error is
 // `depth` times under the predicted leak. The fade is steep but has no step, so that rounding can't
 // tip it one way or the other.
 fn trust(finding: Finding, depth: F64) -> F64 {
@@ -272,7 +273,7 @@ fn trust(finding: Finding, depth: F64) -> F64 {
 }
 
 // Remembers the cleanest frame that still counts. A frame's cleanness is its track's power over its
-// output's, as far as `Stretch` can vouch for that, and without the `Background`.
+// error's, as far as `Stretch` can vouch for that, and without the `Background`.
 type Breaths {
   // The best frame of each second, in a ring. Zero means that there was none.
   seconds: [F64; memory_seconds] = [0.0; memory_seconds],
@@ -291,7 +292,7 @@ fn Breaths.forget_above(edit self, most: F64) {
   for edit best in @seconds { best = min(best, most) }
 }
 
-fn Breaths.add(edit self, track: F64, output: F64, cleanness: F64, trusted: F64) {
+fn Breaths.add(edit self, track: F64, error: F64, cleanness: F64, trusted: F64) {
   @track_peak = max(track, peak_decay * @track_peak)
   if track < faint_share * @track_peak { return }
 
@@ -302,6 +303,6 @@ fn Breaths.add(edit self, track: F64, output: F64, cleanness: F64, trusted: F64)
 
   // The fade stops once a frame like this one is learned from, since going further would only let
   // singing in.
-  @cleanest = max(trusted * @cleanest, min(@cleanest, track / output * singing_ratio / 3.0))
+  @cleanest = max(trusted * @cleanest, min(@cleanest, track / error * singing_ratio / 3.0))
   for best in @seconds { @cleanest = max(@cleanest, best) }
 }

@@ -1,4 +1,4 @@
-// Measures how clean the output is, counting only the track that must have been heard by now.
+// Measures how clean the error is, counting only the track that must have been heard by now.
 //
 // A sound stays in the window for `weights` samples, and its echo may come at any one of them. So
 // a frame can have a sound but not its echo, and seem spotless though nothing has been learned.
@@ -14,7 +14,7 @@ pub type Stretch {
   by_lag: [Row; 2] = [[0.0; lanes]; 2],
   // Sums of power over its whole frames. The track's is the mean of all lags.
   track: F64 = 0.0,
-  output: F64 = 0.0,
+  error: F64 = 0.0,
   frames: F64 = 0.0,
 }
 
@@ -33,9 +33,9 @@ pub inline fn Stretch.add(edit self, window: [Row]) {
 }
 
 // Takes a frame's sums of power, and returns the cleanness of the stretch so far.
-pub fn Stretch.end_frame(edit self, track: F64, output: F64, frames_per_window: F64) -> F64 {
+pub fn Stretch.end_frame(edit self, track: F64, error: F64, frames_per_window: F64) -> F64 {
   @track += track
-  @output += output
+  @error += error
   @frames += 1.0
 
   var least = F32.infinity()
@@ -44,7 +44,7 @@ pub fn Stretch.end_frame(edit self, track: F64, output: F64, frames_per_window: 
   }
 
   most = leeway * F64(least)
-  cleanness = min(@track, most) / @output
+  cleanness = min(@track, most) / @error
 
   // Waiting any longer would only put off the next breath, as after a drop in the track's level.
   if @track <= most or @frames >= frames_per_window + 1.0 { self = Stretch {} }

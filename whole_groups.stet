@@ -157,7 +157,7 @@ inline fn clean_in_group(
   error = heard - predicted
   level = offset.level(heard)
   output = limiter.output(heard, error, level)
-  sample = Sample { predicted, output: error - level, limited: output - level }
+  sample = Sample { predicted, error: error - level, output: output - level }
   gain = pace.uncounted_gain(sample, running.energy(), filter.window_at(place))
   filter.step(edit running, edit sums, place, gain, played)
   offset.add(output)
@@ -200,7 +200,7 @@ spec fn admitted(
   error = heard - predicted
   level = offset.level(heard)
   (next_limiter, cleaned) = limiter.stepped(heard, error, level)
-  sample = Sample { predicted, output: error - level, limited: cleaned - level }
+  sample = Sample { predicted, error: error - level, output: cleaned - level }
   (next_pace, gain) = pace.stepped(sample, filter.energy(), filter.window())
   (filter.advanced(gain, played), offset.added(cleaned), next_pace, next_limiter, cleaned)
 }
