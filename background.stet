@@ -5,6 +5,8 @@
 // as the whole leak, and the first moment of each sung note undoes what was learned. So a frame's
 // cleanness leaves out as much of the error as is steady.
 
+import ./frame { Frame }
+
 // How much the error wavers is measured over this many frames. All of it is counted once the
 // loudest and the quietest of them differ by about this share.
 const frames = 4
@@ -35,18 +37,16 @@ pub type Background {
 
 pub fn Background.new() -> Background { Background {} }
 
-// Takes a frame's sums of power: the track's, the predicted leak's, and that of the error's
-// treble. A frame is too short for a rumble to seem steady, but its treble is, and that of drums
-// isn't.
-pub fn Background.add(edit self, track: F64, leak: F64, treble: F64) {
+// A frame is too short for a rumble to seem steady, but its treble is, and that of drums isn't.
+pub fn Background.add(edit self, frame: Frame) {
   for at in 1..frames { @trebles[at - 1] = @trebles[at] }
-  @trebles[frames - 1] = treble
-  @track = kept * @track + track
-  @leak = kept * @leak + leak + floor
+  @trebles[frames - 1] = frame.treble
+  @track = kept * @track + frame.track
+  @leak = kept * @leak + frame.leak + floor
 }
 
-// How clean the last frame would have been without the noise.
-pub fn Background.without_noise(self, cleanness: F64) -> F64 {
+// The last frame's cleanness, which is its ratio of track to error without the noise.
+pub fn Background.without_noise(self, ratio: F64) -> F64 {
   last = @trebles[frames - 1]
   var lowest = last, highest = last
   for treble in @trebles {
@@ -56,7 +56,7 @@ pub fn Background.without_noise(self, cleanness: F64) -> F64 {
   counted = least_share + ((highest - lowest) / last / most_wavering).powi(2)
 
   // These have no step, so that rounding can't tip them one way or the other.
-  depth = cleanness * @leak / @track
+  depth = ratio * @leak / @track
   most = min(enough_depth / depth, (depth / least_depth).powi(2))
-  cleanness * max(1.0, min(1.0 / counted, most))
+  ratio * max(1.0, min(1.0 / counted, most))
 }

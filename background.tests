@@ -1,7 +1,10 @@
-// What's made of a cleanness of 100, after frames with a track of 1.
+// What's made of a ratio of 100, after frames with a track of 1.
 fn judged(trebles: [F64], leak: F64) -> F64 {
   var background = Background.new()
-  for treble in trebles { background.add(1.0, leak, treble) }
+  for treble in trebles {
+    background.add(Frame { track: 1.0, error: 0.01, treble, leak })
+  }
+
   background.without_noise(100.0)
 }
 

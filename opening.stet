@@ -8,7 +8,9 @@
 // its weights have to predict the output some time after they've been set aside. A room stays the
 // same, but a voice soon drifts out of step with the track.
 
+import ./frame { Frame }
 import ./rows { Row, WeightCount, add_scaled, dot, flush, lanes, shrink, smallest_gain }
+import ./trust { steep_fade }
 
 // Three for an opening, and two for the band. Only the time in which the track sounds is counted.
 const seconds = 5.0
@@ -25,7 +27,7 @@ const frames = 3
 // speaker, and over 0.25 for a mellow voice.
 const leak_share = 0.15
 
-// Breaths are then forgotten down to this many times the cleanness of the best of those frames.
+// Breaths are then forgotten down to this many times the best ratio of those frames.
 const headroom = 4.0
 
 // A pure tone needn't drift, so output is in doubt as its impurity falls under this. That's 0 for a
@@ -39,7 +41,7 @@ const spacing = 8
 const floor = 1e-20
 
 // Sums over the frame so far.
-type Frame {
+type Sums {
   // The output's power, and that of what the oldest and the current weights didn't predict.
   output: F64 = floor,
   missed_by_oldest: F64 = floor,
@@ -51,12 +53,12 @@ type Frame {
   products: F64 = 0.0,
 }
 
-fn Frame.doubt(self) -> F64 {
+fn Sums.doubt(self) -> F64 {
   impurity = (@sides - @products * @products / @middles) / @middles
   max(@missed_by_oldest / @output, 1.0 - impurity / least_impurity)
 }
 
-type Verdict { doubt: F64 = 1.0, cleanness: F64 = 0.0 }
+type Verdict { doubt: F64 = 1.0, ratio: F64 = 0.0 }
 
 pub type Opening {
   pub readonly rows: Size,
@@ -67,7 +69,7 @@ pub type Opening {
   // A ring of the last samples of output.
   recent: [F64; 2 * spacing] = [0.0; 2 * spacing],
   oldest: Size = 0,
-  frame: Frame = Frame {},
+  sums: Sums = Sums {},
   verdicts: [Verdict; frames] = [Verdict {}; frames],
 } where weights.size == (wait + 1) * rows and oldest < 2 * spacing
 
@@ -85,7 +87,7 @@ pub fn Opening.new(samples_per_second: F64, size: WeightCount) -> Opening {
 pub fn Opening.restart(edit self) {
   @weights.fill([0.0; lanes])
   (@samples_left, @recent, @oldest) = (@samples, [0.0; 2 * spacing], 0)
-  (@frame, @verdicts) = (Frame {}, [Verdict {}; frames])
+  (@sums, @verdicts) = (Sums {}, [Verdict {}; frames])
 }
 
 pub inline fn Opening.is_over(self) -> Bool { @samples_left <= 0.0 }
@@ -105,31 +107,30 @@ pub inline fn Opening.learn(edit self, output: F64, energy: F64, window: [Row], 
   sides = output + replace(edit @recent[@oldest], output)
   @oldest = (@oldest + 1) % (2 * spacing)
 
-  @frame.output += output * output
-  @frame.missed_by_oldest += missed_by_oldest * missed_by_oldest
-  @frame.missed += missed * missed
-  @frame.middles += middle * middle
-  @frame.sides += sides * sides
-  @frame.products += middle * sides
+  @sums.output += output * output
+  @sums.missed_by_oldest += missed_by_oldest * missed_by_oldest
+  @sums.missed += missed * missed
+  @sums.middles += middle * middle
+  @sums.sides += sides * sides
+  @sums.products += middle * sides
 }
 
-// Takes a frame's cleanness and the cleanest so far, and returns the most that can be believed.
-pub fn Opening.end_frame(edit self, cleanness: F64, cleanest: F64) -> F64 {
+// Takes a frame and the best cleanness so far, and returns the most that can be believed.
+pub fn Opening.end_frame(edit self, frame: Frame, cleanest: F64) -> F64 {
   if @is_over() { return cleanest }
 
   // As in the probe, weights that do worse than none are dropped.
-  frame = replace(edit @frame, Frame {})
-  if frame.missed > frame.output {
-    shrink(edit @weights[wait * @rows..], frame.missed / frame.output)
+  sums = replace(edit @sums, Sums {})
+  if sums.missed > sums.output {
+    shrink(edit @weights[wait * @rows..], sums.missed / sums.output)
   }
 
   for at in 0..wait * @rows { @weights[at] = @weights[at + @rows] }
   for at in 1..frames { @verdicts[at - 1] = @verdicts[at] }
-  @verdicts[frames - 1] = Verdict { doubt: frame.doubt(), cleanness }
+  @verdicts[frames - 1] = Verdict { doubt: sums.doubt(), ratio: frame.ratio() }
 
-  // The fade is steep but has no step, so that rounding can't tip it one way or the other.
   doubt = @verdicts.sum(verdict => verdict.doubt) / F64(frames)
-  var most = min(1.0, doubt / leak_share).powi(16) * cleanest
-  for verdict in @verdicts { most = max(most, headroom * verdict.cleanness) }
+  var most = steep_fade(doubt / leak_share) * cleanest
+  for verdict in @verdicts { most = max(most, headroom * verdict.ratio) }
   most
 }

@@ -1,4 +1,5 @@
 import random
+import ./levels { learning_rate }
 import ./sample_filter { SampleFilter }
 
 const rate = 8000
