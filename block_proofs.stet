@@ -5,41 +5,8 @@ part of leakremover
 
 type Outcome { remover: Remover, audio: List<F32> }
 
-// Cutting a block in two, anywhere, changes neither the audio nor the remover that's left.
-fn cutting_changes_nothing(
-  start: Remover,
-  microphone: [F32],
-  track: [F32],
-  cut: Size,
-) -> (Outcome, Outcome) {
-  proved require cut <= microphone.size, microphone.size == track.size
-  proved require is_audio(microphone), is_audio(track)
-
-  claim succeeds and identical(result.0, result.1)
-
-  var whole = start, whole_audio = copy microphone
-  whole.clean(edit whole_audio, track)
-
-  var split = start, first = copy microphone[..cut], second = copy microphone[cut..]
-  split.clean(edit first, track[..cut])
-  split.clean(edit second, track[cut..])
-
-  // The second block goes through the same states as the rest of the whole one.
-  spec middle = state_after(start, microphone, track, cut)
-  prove every i in 0..track.size - cut + 1 {
-    identical(
-      state_after(middle, microphone[cut..], track[cut..], i),
-      state_after(start, microphone, track, cut + i),
-    )
-  }
-
-  (
-    Outcome { remover: whole, audio: whole_audio },
-    Outcome { remover: split, audio: first + second },
-  )
-}
-
-// Nor does cutting a stream into any number of blocks, of any sizes, even empty ones.
+// Cutting a stream into any number of blocks, of any sizes, even empty ones, changes neither the
+// audio nor the remover that's left.
 fn any_blocks_change_nothing(
   start: Remover,
   microphone: [F32],

@@ -63,12 +63,14 @@ pub fn Cleaner.new(sample_rate: SampleRate, delay: Size, weights: WeightCount) -
   }
 }
 
-// The delays that it can be restarted with, from the first to the second. They're for the kind of
-// filter that it was made with, and go up to at least the delay that it was made with.
-pub spec fn Cleaner.delays(self) -> (Int, Int) {
+pub spec data Delays { shortest: Int, longest: Int }
+
+// The delays that it can be restarted with. They're for the kind of filter that it was made with,
+// and go up to at least the delay that it was made with.
+pub spec fn Cleaner.delays(self) -> Delays {
   match @filter {
-    :by_groups(filter) => (lookahead, filter.room())
-    :by_samples(_, _) => (0, lookahead - 1)
+    :by_groups(filter) => Delays { shortest: lookahead, longest: filter.room() }
+    :by_samples(_, _) => Delays { shortest: 0, longest: lookahead - 1 }
   }
 }
 
@@ -82,7 +84,7 @@ pub spec fn Cleaner.is_made_like(self, other: Cleaner) -> Bool {
 
 // Forgets everything, without allocating. It then gives just what a new cleaner would.
 pub fn Cleaner.restart(edit self, sample_rate: SampleRate, delay: Size) {
-  proved require @delays().0 <= delay <= @delays().1
+  proved require @delays().shortest <= delay <= @delays().longest
 
   claim @is_made_like(old self) and @reach() == delay + @weights() and @echo_left() == 0
   claim every level: F32 {

@@ -29,7 +29,7 @@ pub type Follower {
 spec fn have_room(a: Cleaner, b: Cleaner, longest: Int) -> Bool {
   a.weights() == b.weights()
     and a.is_by_groups() != b.is_by_groups()
-    and longest <= if a.is_by_groups() { a.delays().1 } else { b.delays().1 }
+    and longest <= if a.is_by_groups() { a.delays().longest } else { b.delays().longest }
 }
 
 pub fn Follower.new(

@@ -16,7 +16,7 @@ test "cutting a block anywhere changes neither the audio nor the remover" {
 
   (microphone, track) = (any_samples(edit rng, 32), any_samples(edit rng, 32))
   for cut in 0..=32 {
-    (whole, split) = cutting_changes_nothing(remover, microphone, track, cut)
+    (whole, split) = any_blocks_change_nothing(remover, microphone, track, [cut])
     expect whole == split
   }
 }

@@ -3,15 +3,16 @@
 
 import ./leakremover { Remover, Settings, is_silent }
 
-data Block { microphone: List<F32>, track: List<F32> }
+// What an app hands over for one block.
+data Buffers { microphone: List<F32>, track: List<F32> }
 
 // Whatever song has played, a pause of `delay + weights` samples, in any blocks, is enough for the
 // recording to be untouched again. With a search, that's the longest delay.
 fn a_pause_restores_the_recording(
   settings: Settings,
-  song: [Block],
-  pause: [Block],
-  edit next: Block,
+  song: [Buffers],
+  pause: [Buffers],
+  edit next: Buffers,
 ) {
   proved require every block in pause { is_silent(block.track) }
   proved require pause.sum(block => block.track.size)
@@ -33,7 +34,7 @@ fn a_pause_restores_the_recording(
   remover.clean(edit next.microphone, next.track)
 }
 
-fn hear(edit remover: Remover, block: Block) {
+fn hear(edit remover: Remover, block: Buffers) {
   var audio = copy block.microphone
   remover.clean(edit audio, block.track)
 }

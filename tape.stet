@@ -11,7 +11,8 @@ pub type Place = Int where 0 <= it < group
 // or the last of them wouldn't have been played yet.
 pub const lookahead = group + lanes
 
-pub type Offset = Int where 0 <= it < lookahead
+// How far a sample is from the start of a group.
+pub type Ahead = Int where 0 <= it < lookahead
 
 pub type Tape {
   // A ring of `size` samples. Its start is repeated after its end, so that a read never wraps.
@@ -64,8 +65,8 @@ inline fn Tape.after(self, at: Size) -> Size {
   if at + group < @size { at + group } else { at + group - @size }
 }
 
-// The sample that enters the window `offset` samples after the start of this group.
-pub inline fn Tape.entering_at(self, offset: Offset) -> F32 { @samples[@entering + offset] }
+// The sample that enters the window `ahead` samples after the start of this group.
+pub inline fn Tape.entering_at(self, ahead: Ahead) -> F32 { @samples[@entering + ahead] }
 
 // A window's overlaps are its dot products with itself and with each of the next 15 windows.
 // Returns those at `place`, given those of the sample before it.
