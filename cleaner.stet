@@ -10,7 +10,7 @@ import ./group_filter { GroupFilter, Running, Sums, no_sums }
 import ./limiter { Limiter }
 import ./offset { Offset }
 import ./pace { Pace, Sample }
-import ./rows { WeightCount, flush, flush_gain, lanes, smallest_sample }
+import ./rows { Row, WeightCount, flush, flush_gain, lanes, smallest_sample }
 import ./sample_filter { SampleFilter }
 import ./tape { Place, group, lookahead }
 
@@ -184,36 +184,50 @@ pub inline fn Cleaner.clean_sample(edit self, heard: F32, played: F32) -> F32 {
   }
 
   is_admitted = @gate.admits(heard, played)
-  level = @offset.level(heard)
-  output = match edit @filter {
+  match edit @filter {
     :by_groups(filter) => {
-      predicted = filter.prediction()
-      error = heard - predicted
-      cleaned = if is_admitted { @limiter.output(heard, error, level) } else { heard }
-      gain = if is_admitted {
-        sample = Sample { predicted, error: error - level, output: cleaned - level }
-        @pace.gain(sample, filter.energy(), filter.window())
+      (predicted, energy) = (filter.prediction(), filter.energy())
+      (output, gain) = if is_admitted {
+        subtract(edit @offset, edit @pace, edit @limiter, heard, predicted, energy, filter.window())
       } else {
-        0.0
+        (heard, F32(0))
       }
 
       filter.advance(gain, played)
-      if not is_admitted { return heard }
-      cleaned
+      output
     }
-    :by_samples(filter, delay) => {
-      predicted = filter.predict(flush(delay.shift(played), smallest_sample))
-      error = heard - predicted
+    :by_samples(filter, line) => {
+      predicted = filter.predict(flush(line.shift(played), smallest_sample))
       if not is_admitted { return heard }
-      cleaned = @limiter.output(heard, error, level)
-      sample = Sample { predicted, error: error - level, output: cleaned - level }
-      filter.nudge(flush_gain(@pace.gain(sample, filter.energy(), filter.window())))
-      cleaned
+      energy = filter.energy()
+      (output, gain) =
+        subtract(edit @offset, edit @pace, edit @limiter, heard, predicted, energy, filter.window())
+      filter.nudge(flush_gain(gain))
+      output
     }
   }
+}
 
-  @offset.add(output)
-  output
+// Takes either filter's prediction off a sample that the gate admits. Returns the output, and the
+// gain for that filter's nudge.
+inline fn subtract(
+  edit offset: Offset,
+  edit pace: Pace,
+  edit limiter: Limiter,
+  heard: F32,
+  predicted: F32,
+  energy: F32,
+  window: [Row],
+) -> (F32, F32) {
+  require window.size == pace.rows()
+
+  error = heard - predicted
+  level = offset.level(heard)
+  output = limiter.output(heard, error, level)
+  sample = Sample { predicted, error: error - level, output: output - level }
+  gain = pace.gain(sample, energy, window)
+  offset.add(output)
+  (output, gain)
 }
 
 // A claim can't call a method that edits, so this makes the call on a copy.
