@@ -27,7 +27,7 @@ fn any_settings(edit rng: random.Rng) -> Settings {
 }
 
 // Scales a few stretches, which start and end abruptly.
-fn interrupt(edit rng: random.Rng, edit audio: [F32], longest: Int, factor: F32) {
+fn scale_stretches(edit rng: random.Rng, edit audio: [F32], longest: Int, factor: F32) {
   for _ in 0..rng.below(4) {
     start = rng.below(size)
     for edit sample in audio[start..min(start + rng.below(longest), size)] { sample *= factor }
@@ -39,8 +39,8 @@ fn agrees(seed: Int, band: [F32], voice: [F32]) -> Bool {
   settings = any_settings(edit rng)
   start = rng.below(band.size - size)
   var track = copy band[start..start + size]
-  interrupt(edit rng, edit track, 6000, 0.0)
-  interrupt(edit rng, edit track, 6000, 1e-3)
+  scale_stretches(edit rng, edit track, 6000, 0.0)
+  scale_stretches(edit rng, edit track, 6000, 1e-3)
 
   sung = scaled(voice[start..start + size], rng.float())
   var recorded = song.record(sung, leak_of(track, settings.delay, room: seed))
@@ -49,7 +49,7 @@ fn agrees(seed: Int, band: [F32], voice: [F32]) -> Bool {
     for edit sample in recorded { sample += offset }
   }
 
-  interrupt(edit rng, edit recorded, 100, 0.0)
+  scale_stretches(edit rng, edit recorded, 100, 0.0)
 
   // With 16 bits, a quiet moment has many zeros.
   if rng.chance(0.5) {

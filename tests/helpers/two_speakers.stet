@@ -21,8 +21,7 @@ pub fn leak_of_two(track: [F32], room: Int, before: F32, after: F32) -> List<F32
 // Whether a retake keeps its delay, within so many seconds of its echo, when there's a weaker one.
 pub fn keeps_beside(draw: Draw, delay: Size, other: Size, weaker: F32, seconds: F64) -> Bool {
   lag = delay + draw.settings.weights / 8
-  (first, second) = (draw.leak(lag), draw.leak(other))
-  draw.retake(delay, List.filled_by(first.size, i => first[i] + weaker * second[i]))
+  draw.retake(delay, mixed(draw.leak(lag), draw.leak(other), weaker, 0, weaker))
     .keeps("a retake at {lag}, beside {other}, {draw.name}", by: draw.second(lag) + seconds)
 }
 

@@ -11,11 +11,12 @@ import /tests/helpers/report { exit_code, meets }
 import /tests/helpers/sounds { pure_note, scaled, silence, silenced }
 import /tests/helpers/takes { Take, cleaned }
 
-fn leaked(track: [F32]) -> List<F32> { leak_of(track, given.delay) }
+const draws = 48
+const seconds = 16
 
 fn demo_openings() -> List<Bool> {
   (track, voice) = (song.track(size), song.voice(size, intro_bars: 2))
-  leak = leaked(track)
+  leak = leak_of(track, given.delay)
   bass = pure_note(55.0, 0.15, 4 * beat, sample_rate)
   tuning = pure_note(440.0, 0.2, 3 * sample_rate, sample_rate) + silence(sample_rate)
   dying = List.filled_by(3 * sample_rate, i => tuning[i] * F32((-F64(i) / 30_000.0).exp()))
@@ -26,10 +27,12 @@ fn demo_openings() -> List<Bool> {
   later = Take(given, track, voice, silenced(leak, 2 * sample_rate))
   too_late = Take(given, track, voice, silenced(leak, 6 * sample_rate))
   small = Take(given, bass + track, silence(bass.size) + voice, silence(bass.size) + leak)
-  tuned = Take(given, tuning + track, silence(tuning.size) + voice, leaked(tuning + track))
+  tuned =
+    Take(given, tuning + track, silence(tuning.size) + voice, leak_of(tuning + track, given.delay))
   short = Take(given, track, silenced(song.voice(size, intro_bars: 0), beat), scaled(leak, 0.1))
   (blare, soft) = (scaled(tuning, 4.0), scaled(track, 0.05))
-  blared = Take(given, blare + soft, silence(blare.size) + voice, leaked(blare + soft))
+  blared =
+    Take(given, blare + soft, silence(blare.size) + voice, leak_of(blare + soft, given.delay))
   rung = Take(given, dying + track, cough + voice, silence(dying.size) + leak)
   [
     meets("a speaker that's 0.1 s late", late.gain(5.0, 15.0), 13.0),
@@ -42,9 +45,6 @@ fn demo_openings() -> List<Bool> {
     meets("an introduction of one beat", short.gain(5.0, 15.0), 12.0),
   ]
 }
-
-const draws = 48
-const seconds = 16
 
 // A song from the start of a bar, with singing all through it. `notes` are those of its first
 // chord.
@@ -59,7 +59,7 @@ data Performance {
 data Demo { track: List<F32>, voice: List<F32> }
 
 fn Performance.draw(edit rng: random.Rng, demo: Demo, is_demo: Bool) -> Performance {
-  rate = SampleRate(if is_demo { song.sample_rate } else { [8000, 16_000, 44_100][rng.below(3)] })
+  rate = SampleRate(if is_demo { sample_rate } else { [8000, 16_000, 44_100][rng.below(3)] })
   settings = Settings {
     sample_rate: rate,
     delay: if rng.chance(0.25) { rng.below(24) } else { rng.below(rate / 10) },
@@ -163,7 +163,7 @@ fn is_spared(seed: Int, demo: Demo) -> Bool {
 }
 
 fn main() -> u8 {
-  count = 4 * bar + seconds * song.sample_rate
+  count = 4 * bar + seconds * sample_rate
   demo = Demo { track: song.track(count), voice: song.voice(count, intro_bars: 0) }
   results = demo_openings()
     + List.filled_by(draws, seed => is_learned(seed, demo))

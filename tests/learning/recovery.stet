@@ -10,18 +10,19 @@ import /tests/helpers/takes { cleaned }
 
 const rate = 8000
 
+// One echo, at this lag and gain.
+const room = [(40, 0.5)]
+
 // One for each filter.
 const both_ways = [5, 29].map(delay => Settings { sample_rate: rate, delay, weights: 64 })
 
 // From subnormal floats, through one step of 16-bit audio, to the loudest that's allowed.
 const levels = [1e-40, 1e-10, 1e-6, 3e-5, 3e-4, 3e-3, 0.3, 1000.0]
 
-fn echo(track: [F32]) -> List<F32> { echoed(track, [(40, 0.5)]) }
-
 // The microphone hears only its own noise at first, as with headphones, and then a leak of 0.15.
 fn recovers(settings: Settings, heard: (F64, F64), played: F64, limit: Size) -> Bool {
   band = noise(1, (limit + 5) * rate, 0.3)
-  microphone = noise(2, 3 * rate, heard.0) + noise(3, 3 * rate, heard.1) + echo(band)
+  microphone = noise(2, 3 * rate, heard.0) + noise(3, 3 * rate, heard.1) + echoed(band, room)
   audio = cleaned(settings, microphone, noise(4, 6 * rate, played) + band)
   last_loud = audio.find_last_where(sample => not (sample.abs() < 0.01)) else 0
   seconds = F64(last_loud) / F64(rate) - 6.0
@@ -34,7 +35,8 @@ fn recovers(settings: Settings, heard: (F64, F64), played: F64, limit: Size) -> 
 
 fn holds_steady(settings: Settings, played: F64, sung: F64, level: F64) -> Bool {
   track = tone(played, 0.3, 299 * rate, rate) + noise(1, 16 * rate, 0.3)
-  microphone = song.record(tone(sung, level, 300 * rate, rate) + silence(15 * rate), echo(track))
+  microphone =
+    song.record(tone(sung, level, 300 * rate, rate) + silence(15 * rate), echoed(track, room))
   audio = cleaned(settings, microphone, track)
 
   // The limiter hides weights that have blown up, but then the leak would stay.
